@@ -1,0 +1,22 @@
+# Notes
+
+## Open questions
+- **What is the "best-filled" view?** Here it's the most even one. The whole box is refined a level
+  at a time while the next level fits, and what's left of the budget then splits the cubes that hold
+  the most points. Cubes near a camera aren't favored, since a query is given no camera.
+- **Should a view look ahead past a level that doesn't fit?** A coarse cube can touch the box while
+  all of its points lie outside, so a box that grazes a surface can have fewer cubes at full depth
+  than at a coarser level. A query doesn't look ahead, since that could read the whole file for a
+  small budget. It returns the coarser view, which still covers every point in the box.
+- **How separate is a chunk?** Each is one range of bytes with its own checksum. Reading it takes
+  the cubes above it, as colors are differences from the parent, and nothing beside or below it.
+
+## Rules that must always hold
+1. At full depth, every point that I put in lies inside a decoded cube.
+2. Every decoded cube held one of my points.
+3. The cubes' counts add up exactly to the number of points that I put in.
+4. A query never gives me more points than my budget.
+5. A view has no holes: with any budget above zero, each of my points in the box is in just one of
+   its cubes.
+6. A cube's color is the rounded average of its points, however deep it is.
+7. A damaged file is refused. It doesn't crash my viewer or show me a wrong scan.
