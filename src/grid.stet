@@ -1,0 +1,157 @@
+// Turns positions into whole numbers of cells, and cells back into positions.
+//
+// Along each axis, cell n runs from `n * precision` up to, but not including,
+// `(n + 1) * precision`. Those products are rounded, so a division alone can put a point just
+// outside its cell. `edge` is therefore the only definition of a cell's sides, for the encoder and
+// the decoder alike.
+
+import parallel
+import ./geometry { Bounds, Point, Position }
+
+// The tree has at most this many levels below its root, so that a cell's coordinate fits in a u32.
+pub const max_depth = 32
+
+// This far from zero, an F64 has only a few values left inside each cell.
+pub const max_cell = 1 << 50
+
+// A cube of height h is 2^h cells wide.
+pub type Height = u8 where it <= max_depth
+
+// A cell's number along one axis, counted from zero in the scan's units.
+pub type CellNumber = Int where -max_cell <= it <= max_cell
+
+// A cell's place in the tree, counted from the root's low corner.
+pub data Cell { x: u32, y: u32, z: u32 }
+
+// A box of cells, which includes both of its corners.
+pub data CellBox { low: Cell, high: Cell }
+
+// The cells that a scan reaches along one axis are first, first + 1, and so on up to first + span.
+pub data Axis { first: CellNumber, span: u32 }
+
+pub data Grid { precision: F64, x: Axis, y: Axis, z: Axis }
+
+// Why a scan can't be encoded. A number is the index of the first point that's at fault.
+pub type BadScan = bad_precision | not_finite(Size) | too_far_out(Size) | too_wide
+
+BadScan is Shown {
+  fn text(self) -> Text {
+    match self {
+      :bad_precision => "the precision has to be above 0, and at most 1e290"
+      :not_finite(index) => "point {index} has a coordinate that isn't finite"
+      :too_far_out(index) => "point {index} is over 2^50 times the precision away from zero"
+      :too_wide => "the scan is over 2^32 times as wide as the precision"
+    }
+  }
+}
+
+// The upper limit keeps every edge finite.
+pub fn is_precision(precision: F64) -> Bool { 0.0 < precision <= 1e290 }
+
+// Returns the smallest grid that has a cell for each of the points.
+pub fn Grid.around(points: [Point], precision: F64) -> Grid fails BadScan {
+  if not is_precision(precision) { fail :bad_precision }
+
+  limit = edge(max_cell, precision)
+  if parallel.find_where(points, point => not is_within(point.position, limit)) is some(index) {
+    is_finite = is_within(points[index].position, F64.max_value())
+    fail if is_finite { BadScan.too_far_out(index) } else { BadScan.not_finite(index) }
+  }
+
+  start = points.first()?.position else Position { x: 0.0, y: 0.0, z: 0.0 }
+  Bounds { low, high } = parallel.reduce(
+    points,
+    Bounds { low: start, high: start },
+    (bounds, point) => union(bounds, Bounds { low: point.position, high: point.position }),
+    union,
+  )
+
+  Grid {
+    precision,
+    x: Axis.between(low.x, high.x, precision),
+    y: Axis.between(low.y, high.y, precision),
+    z: Axis.between(low.z, high.z, precision),
+  }
+}
+
+// Returns the number of levels below the root, which is also the root's height.
+pub fn Grid.depth(self) -> Height { u8((@x.span | @y.span | @z.span).bit_width()) }
+
+// Returns the cell of one of the points that the grid was made for.
+pub fn Grid.cell_of(self, position: Position) -> Cell {
+  Cell {
+    x: u32(cell_number(position.x, @precision) - @x.first),
+    y: u32(cell_number(position.y, @precision) - @y.first),
+    z: u32(cell_number(position.z, @precision) - @z.first),
+  }
+}
+
+// Returns the scan's cells that touch a box, or none if the box misses them all.
+pub fn Grid.cells_in(self, box: Bounds) -> CellBox? {
+  (low_x, high_x) = try @x.cells_in(box.low.x, box.high.x, @precision)
+  (low_y, high_y) = try @y.cells_in(box.low.y, box.high.y, @precision)
+  (low_z, high_z) = try @z.cells_in(box.low.z, box.high.z, @precision)
+  CellBox {
+    low: Cell { x: low_x, y: low_y, z: low_z },
+    high: Cell { x: high_x, y: high_y, z: high_z },
+  }
+}
+
+// Returns the space that a box of cells takes up. Its high sides belong to the next cells.
+pub fn Grid.bounds_of(self, cells: CellBox) -> Bounds {
+  Bounds {
+    low: Position {
+      x: edge(@x.first + cells.low.x, @precision),
+      y: edge(@y.first + cells.low.y, @precision),
+      z: edge(@z.first + cells.low.z, @precision),
+    },
+    high: Position {
+      x: edge(@x.first + cells.high.x + 1, @precision),
+      y: edge(@y.first + cells.high.y + 1, @precision),
+      z: edge(@z.first + cells.high.z + 1, @precision),
+    },
+  }
+}
+
+fn Axis.between(low: F64, high: F64, precision: F64) -> Axis fails BadScan {
+  first = cell_number(low, precision)
+  Axis { first, span: u32.of(cell_number(high, precision) - first) else fail :too_wide }
+}
+
+fn Axis.cells_in(self, low: F64, high: F64, precision: F64) -> (u32, u32)? {
+  start = edge(@first, precision)
+  end = edge(@first + @span + 1, precision)
+  if not (low < end and high >= start) { return none }
+
+  (
+    if low <= start { 0 } else { u32(cell_number(low, precision) - @first) },
+    if high >= end { @span } else { u32(cell_number(high, precision) - @first) },
+  )
+}
+
+// Returns where a cell begins.
+fn edge(cell: Int, precision: F64) -> F64 { F64(cell) * precision }
+
+// Returns the cell that holds a coordinate, which has to be within about `max_cell` cells of zero.
+inline fn cell_number(coordinate: F64, precision: F64) -> Int {
+  // Rounding can leave the quotient one cell off in either direction.
+  var cell = (coordinate / precision).to_int() else panic("the coordinate is off the grid")
+  while not (edge(cell, precision) <= coordinate) { cell -= 1 }
+  while edge(cell + 1, precision) <= coordinate { cell += 1 }
+  cell
+}
+
+fn is_within(position: Position, limit: F64) -> Bool {
+  position.x.abs() <= limit and position.y.abs() <= limit and position.z.abs() <= limit
+}
+
+fn union(a: Bounds, b: Bounds) -> Bounds {
+  Bounds {
+    low: Position { x: min(a.low.x, b.low.x), y: min(a.low.y, b.low.y), z: min(a.low.z, b.low.z) },
+    high: Position {
+      x: max(a.high.x, b.high.x),
+      y: max(a.high.y, b.high.y),
+      z: max(a.high.z, b.high.z),
+    },
+  }
+}

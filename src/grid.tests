@@ -1,0 +1,63 @@
+import ./geometry { Color }
+
+fn at(x: F64, y: F64 = 0.0, z: F64 = 0.0) -> Point {
+  Point { position: Position { x, y, z }, color: Color { red: 0, green: 0, blue: 0 } }
+}
+
+fn along_x(low: F64, high: F64) -> Bounds {
+  Bounds { low: at(low).position, high: at(high).position }
+}
+
+test "the grid starts at the lowest cell of each axis, and is as deep as the widest needs" {
+  grid = Grid.around([at(-1.2, 10.0, 3.0), at(1.0, 10.4, 3.5)], 0.5)
+  expect grid.x == Axis { first: -3, span: 5 }
+  expect grid.y == Axis { first: 20, span: 0 }
+  expect grid.z == Axis { first: 6, span: 1 }
+  expect grid.depth() == 3
+  expect Grid.around([], 0.5).depth() == 0
+}
+
+test "a coordinate at an edge, or one step from it, is inside its cell" (cell: CellNumber) {
+  for precision in [0.001, 0.1, 0.3, 1.0, 7.0, 5e-324, 1e290] {
+    on_edge = F64(cell) * precision
+    expect cell_number(on_edge, precision) == cell
+    expect cell_number(on_edge.nextafter(-F64.infinity()), precision) == cell - 1
+  }
+}
+
+test "rounding doesn't put a point in the cell next door" {
+  // 1.7 / 0.1 is 17, but 17 * 0.1 is above 1.7. And 4.3 / 0.1 is below 43, but 43 * 0.1 is 4.3.
+  expect cell_number(1.7, 0.1) == 16
+  expect cell_number(4.3, 0.1) == 43
+}
+
+test "a scan that no grid can hold is refused" {
+  for precision in [0.0, -1.0, F64.nan(), F64.infinity(), 1e291] {
+    expect Grid.around([at(0.0)], precision) fails :bad_precision
+  }
+
+  expect Grid.around([at(0.0), at(0.0, F64.nan())], 1.0) fails :not_finite(1)
+  expect Grid.around([at(0.0, 0.0, -F64.infinity())], 1.0) fails :not_finite(0)
+  expect Grid.around([at(F64(max_cell) + 1.0)], 1.0) fails :too_far_out(0)
+  expect Grid.around([at(-F64(max_cell))], 1.0).x.first == -max_cell
+  expect Grid.around([at(0.0), at(4_294_967_296.0)], 1.0) fails :too_wide
+  expect Grid.around([at(0.0), at(4_294_967_295.5)], 1.0).depth() == 32
+}
+
+test "a box includes its sides, and a cell includes only its low side" {
+  grid = Grid.around([at(10.0), at(19.5)], 1.0)
+  expect grid.cells_in(along_x(12.0, 14.0)).map(cells => (cells.low.x, cells.high.x)) == (2, 4)
+  expect grid.cells_in(along_x(0.0, 10.0)).map(cells => (cells.low.x, cells.high.x)) == (0, 0)
+  expect grid.cells_in(along_x(19.9, 1e300)).map(cells => (cells.low.x, cells.high.x)) == (9, 9)
+  expect grid.cells_in(along_x(20.0, 30.0)) is none
+  expect grid.cells_in(along_x(0.0, 9.9)) is none
+}
+
+test "a cell's bounds are in the scan's units" {
+  point = at(-0.75, 2.0, 5.25)
+  grid = Grid.around([at(-3.0, 1.0, 5.0), point], 0.5)
+  cell = grid.cell_of(point.position)
+  expect cell == Cell { x: 4, y: 2, z: 0 }
+  expect grid.bounds_of(CellBox { low: cell, high: cell })
+    == Bounds { low: at(-1.0, 2.0, 5.0).position, high: at(-0.5, 2.5, 5.5).position }
+}
