@@ -1,0 +1,50 @@
+// A cube of the tree, and where its eight children are.
+//
+// A child's octant is a number from 0 to 7, whose bits 0, 1 and 2 are set if it's in the high half
+// of x, y and z. A set of children is a byte with one bit for each octant. Cubes are always listed
+// in tree order, which is by the octants on the way down from the root (Morton order).
+
+import ./geometry { Color }
+import ./grid { Cell, CellBox, Height }
+
+// No list is longer than this, so no scan is.
+pub const max_count = 1 << 48
+
+pub type Count = Int where 1 <= it <= max_count
+
+// A cube that holds at least one point of the scan.
+pub data Cube {
+  corner: Cell,    // Its lowest cell.
+  height: Height,  // It's 2^height cells wide, so the cubes at full depth have a height of 0.
+  color: Color,    // The average of its points' colors, rounded half up.
+  count: Count,    // How many points it holds.
+}
+
+pub fn Cube.cells(self) -> CellBox {
+  last = u32((1 << @height) - 1)
+  CellBox {
+    low: @corner,
+    high: Cell { x: @corner.x | last, y: @corner.y | last, z: @corner.z | last },
+  }
+}
+
+// Returns which of its parent's children this is.
+pub fn Cube.octant(self) -> Int {
+  require @height < 32
+
+  Int(
+    (@corner.x >> @height) & 1 | ((@corner.y >> @height) & 1) << 1
+      | ((@corner.z >> @height) & 1) << 2
+  )
+}
+
+pub fn Cube.child_corner(self, octant: Int) -> Cell {
+  require @height > 0, 0 <= octant < 8
+
+  shift = @height - 1
+  Cell {
+    x: @corner.x | (u32(octant & 1) << shift),
+    y: @corner.y | (u32((octant >> 1) & 1) << shift),
+    z: @corner.z | (u32(octant >> 2) << shift),
+  }
+}

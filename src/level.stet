@@ -1,0 +1,159 @@
+// Codes one level of the tree, which is the children of a list of parents that the reader has.
+//
+// A level begins with one byte for each parent, which is the set of its occupied children. They
+// come first so that a query can tell what a level would cost before it decodes any of it. Then
+// there are bit fields, lowest bit first and padded to a whole byte, for each parent with several
+// children:
+//
+//   4 bits       w, the width of its color differences, from 0 to 8
+//   3 * w bits   for each child, its red, green and blue minus the parent's. They wrap at 256, and
+//                have zigzag codes
+//   c bits       for each child but the last, its count minus 1. The width c is just enough for the
+//                parent's count minus its number of children
+//
+// The last child has the points that are left, so counts can't fail to add up. An only child has
+// its parent's color and count, and takes no bits.
+
+import cursor/low_bits
+import ./cube { Cube }
+import ./damage { BadFile }
+import ./geometry { Color }
+
+const width_bits = 4
+
+// Appends a level. The children are in tree order, and hold exactly the parents' points.
+pub fn write(parents: [Cube], children: [Cube], edit output: List<u8>) {
+  var fields = low_bits.Writer.new(), next = 0
+  for parent in parents {
+    first = next
+    var occupied = u8(0), points = 0
+    while points < parent.count {
+      occupied |= u8(1) << children[next].octant()
+      points += children[next].count
+      next += 1
+    }
+
+    output.push(occupied)
+    if next - first > 1 { write_family(parent, children[first..next], edit fields) }
+  }
+
+  fields.align()
+  output.extend(fields.bytes())
+}
+
+inline fn write_family(parent: Cube, children: [Cube], edit fields: low_bits.Writer) {
+  var magnitudes = u8(0)
+  for child in children {
+    magnitudes |= zigzag(child.color.red -% parent.color.red)
+      | zigzag(child.color.green -% parent.color.green)
+      | zigzag(child.color.blue -% parent.color.blue)
+  }
+
+  width = magnitudes.bit_width()
+  fields.put(width, width_bits)
+  for child in children {
+    red = Int(zigzag(child.color.red -% parent.color.red))
+    green = Int(zigzag(child.color.green -% parent.color.green))
+    blue = Int(zigzag(child.color.blue -% parent.color.blue))
+    fields.put(red | (green << width) | (blue << (2 * width)), 3 * width)
+  }
+
+  count_width = (parent.count - children.size).bit_width()
+  for child in children[..children.size - 1] {
+    // The writer takes at most 32 bits at a time.
+    fields.put(child.count - 1, min(count_width, 32))
+    if count_width > 32 { fields.put((child.count - 1) >> 32, count_width - 32) }
+  }
+}
+
+// Returns each parent's set of occupied children, from bytes that begin with their level.
+pub fn occupancy(bytes: [u8], parents: [Cube]) -> [u8] fails BadFile {
+  bytes.slice(0, parents.size) else fail :malformed
+}
+
+// Returns all of the parents' children, and the size of their level in bytes.
+pub fn read_all(bytes: [u8], parents: [Cube]) -> (List<Cube>, Size) fails BadFile {
+  sets = occupancy(bytes, parents)
+  var children = List<Cube>(), position = 8 * parents.size
+  children.reserve_exact(sets.sum(set => set.count_ones()))
+  for index, parent in parents {
+    read_family(bytes, edit position, parent, sets[index], sets[index], edit children)
+  }
+
+  (children, (position + 7) / 8)
+}
+
+// Appends those of a parent's occupied children that are wanted, and moves past its bit fields.
+inline fn read_family(
+  bytes: [u8],
+  edit position: Int,
+  parent: Cube,
+  occupied: u8,
+  wanted: u8,
+  edit output: List<Cube>,
+) fails BadFile {
+  require parent.height > 0
+
+  size = occupied.count_ones()
+  if size == 0 or size > parent.count { fail :malformed }
+  height = parent.height - 1
+  if size == 1 {
+    if wanted != 0 {
+      output.push(Cube { ..parent, corner: parent.child_corner(occupied.trailing_zeros()), height })
+    }
+
+    return
+  }
+
+  // Each child has one point for certain, and the counts share out the spare ones.
+  var spare = parent.count - size
+  count_width = spare.bit_width()
+  width = field(bytes, position, width_bits)
+  var color_at = position + width_bits, count_at = color_at + size * 3 * width
+  end = count_at + (size - 1) * count_width
+  if width > 8 or end > 8 * bytes.size { fail :malformed }
+  position = end
+  if wanted == 0 { return }
+
+  var remaining = occupied
+  while remaining != 0 {
+    octant = remaining.trailing_zeros()
+    remaining &= remaining - 1
+    extra = if remaining == 0 { spare } else { field(bytes, count_at, count_width) }
+    if extra > spare { fail :malformed }
+    if (wanted >> octant) & 1 == 1 {
+      color = add_differences(parent.color, low_bits.peek_at(bytes, color_at), width)
+      output.push(Cube { corner: parent.child_corner(octant), height, color, count: extra + 1 })
+    }
+
+    spare -= extra
+    color_at += 3 * width
+    count_at += count_width
+  }
+}
+
+inline fn field(bytes: [u8], position: Int, width: Int) -> Int {
+  require position >= 0, 0 <= width <= 57
+
+  Int(low_bits.peek_at(bytes, position) & ((u64(1) << width) - 1))
+}
+
+inline fn add_differences(color: Color, codes: u64, width: Int) -> Color {
+  require 0 <= width <= 8
+
+  mask = (u64(1) << width) - 1
+  Color {
+    red: color.red +% from_zigzag(u8(codes & mask)),
+    green: color.green +% from_zigzag(u8((codes >> width) & mask)),
+    blue: color.blue +% from_zigzag(u8((codes >> (2 * width)) & mask)),
+  }
+}
+
+// Gives the differences 0, -1, 1, -2, 2… the codes 0, 1, 2, 3, 4…, so that small ones are short.
+fn zigzag(difference: u8) -> u8 {
+  claim from_zigzag(result) == difference
+
+  (difference <<% 1) ^ (u8(0) -% (difference >> 7))
+}
+
+fn from_zigzag(code: u8) -> u8 { (code >> 1) ^ (u8(0) -% (code & 1)) }
