@@ -1,0 +1,38 @@
+import ./geometry { Color, Position }
+
+fn red_at(x: F64, y: F64, red: u8) -> Point {
+  Point { position: Position { x, y, z: 0.0 }, color: Color { red, green: 0, blue: 0 } }
+}
+
+test "a file of three chunks, worked by hand" {
+  points = [red_at(3.5, 3.5, 10), red_at(0.5, 0.5, 10), red_at(1.5, 0.5, 11)]
+  file = encode(points, 1.0, Chunking { levels: 1, cubes: 1 })
+
+  // The root's red is 10, and its children's are 11 and 10. The first has the one spare point.
+  top: List<u8> = [0b1001, 0b00_10_0010, 0, 0b1]
+  low_corner: List<u8> = [0b0011, 0b0001_0001, 0]
+  high_corner: List<u8> = [0b1000]
+  var first = copy top
+  Link.to(low_corner, 1, header_size + 4 + 2 * link_size).write(edit first)
+  Link.to(high_corner, 1, header_size + 4 + 2 * link_size + 3).write(edit first)
+  expect file[header_size..] == first + low_corner + high_corner
+
+  parsed = Header.parse(file)
+  expect parsed.root?.count == 3 and parsed.root?.color.red == 10
+  expect parsed.first_chunk == Link.to(first, 1, header_size)
+}
+
+test "a scan with one cell or none is only a header" {
+  expect encode([], 1.0, Chunking {}).size == header_size
+  file = encode([red_at(0.1, 0.1, 0), red_at(0.9, 0.9, 255)], 1.0, Chunking {})
+  expect file.size == header_size
+  expect Header.parse(file).root?.color.red == 128
+}
+
+test "a run takes whole subtrees until it's large enough, and takes in a small remainder" {
+  // These are four cubes of height 1, with 3, 2, 4 and 1 occupied cells.
+  joins: List<u8> = [0, 1, 1, 2, 0, 1, 2, 1, 1, 1, 3]
+  expect runs(joins, 1, Chunking { levels: 1, cubes: 2 }) == [(0, 3), (3, 6), (6, 10), (10, 11)]
+  expect runs(joins, 1, Chunking { levels: 1, cubes: 4 }) == [(0, 6), (6, 11)]
+  expect runs(joins, 1, Chunking { levels: 1, cubes: 99 }) == [(0, 11)]
+}
