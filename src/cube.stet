@@ -48,3 +48,31 @@ pub fn Cube.child_corner(self, octant: Int) -> Cell {
     z: @corner.z | (u32(octant >> 2) << shift),
   }
 }
+
+pub fn Cube.touches(self, box: CellBox) -> Bool {
+  CellBox { low, high } = @cells()
+  low.x <= box.high.x
+    and low.y <= box.high.y
+    and low.z <= box.high.z
+    and high.x >= box.low.x
+    and high.y >= box.low.y
+    and high.z >= box.low.z
+}
+
+// Returns the set of children that would touch a box, if they were all occupied.
+pub inline fn Cube.children_in(self, box: CellBox) -> u8 {
+  require @height > 0
+
+  half = 1 << (@height - 1)
+  halves_in(@corner.x, half, box.low.x, box.high.x, 0b0101_0101)
+    & halves_in(@corner.y, half, box.low.y, box.high.y, 0b0011_0011)
+    & halves_in(@corner.z, half, box.low.z, box.high.z, 0b0000_1111)
+}
+
+// Returns the children that reach the cells from `low` to `high` along one axis, given the set of
+// those in its low half.
+inline fn halves_in(start: u32, half: Int, low: u32, high: u32, low_half: u8) -> u8 {
+  middle = Int(start) + half
+  (if start <= high and middle > low { low_half } else { 0 })
+    | (if middle <= high and middle + half > low { ~low_half } else { 0 })
+}

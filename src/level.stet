@@ -18,6 +18,7 @@ import cursor/low_bits
 import ./cube { Cube }
 import ./damage { BadFile }
 import ./geometry { Color }
+import ./plan { Choice }
 
 const width_bits = 4
 
@@ -81,6 +82,23 @@ pub fn read_all(bytes: [u8], parents: [Cube]) -> (List<Cube>, Size) fails BadFil
   }
 
   (children, (position + 7) / 8)
+}
+
+// Returns what a view shows of each parent: either the parent itself, or some of its children.
+pub fn read_chosen(bytes: [u8], parents: [Cube], choices: [Choice]) -> List<Cube> fails BadFile {
+  require choices.size == parents.size
+
+  sets = occupancy(bytes, parents)
+  var shown = List<Cube>(), position = 8 * parents.size
+  shown.reserve_exact(plan.cost(choices))
+  for index, parent in parents {
+    choice = choices[index]
+    if not choice.is_split { shown.push(parent) }
+    wanted = if choice.is_split { choice.children } else { 0 }
+    read_family(bytes, edit position, parent, sets[index], wanted, edit shown)
+  }
+
+  shown
 }
 
 // Appends those of a parent's occupied children that are wanted, and moves past its bit fields.

@@ -60,3 +60,22 @@ test "an impossible level is refused" {
   expect read_all([0b11, 8, 0], parents) fails :malformed  // The colors are cut short.
   expect read_all([], parents) fails :malformed
 }
+
+test "a parent that's kept or out of sight doesn't disturb the ones after it" {
+  parents = [cube_at(0, 0, 0, 1, 9), cube_at(2, 0, 0, 1, 9), cube_at(0, 2, 0, 1, 9)]
+  children = parents.flat_map(parent => List.filled_by(3, octant => Cube {
+    corner: parent.child_corner(octant),
+    height: 0,
+    color: Color { ..gray, red: u8(parent.corner.y * 50 + u32(octant)) },
+    count: octant + 2,
+  }))
+
+  choices = [
+    Choice { children: 0b111, is_split: false },
+    Choice { children: 0, is_split: true },
+    Choice { children: 0b101, is_split: true },
+  ]
+
+  shown = read_chosen(written(parents, children), parents, choices)
+  expect shown == [parents[0], children[6], children[8]]
+}
