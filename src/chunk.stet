@@ -2,6 +2,7 @@
 
 import ./cube { Cube }
 import ./damage { BadFile }
+import ./grid { CellBox }
 import ./level
 import ./link { Link, link_size }
 
@@ -22,15 +23,17 @@ pub fn Chunk.descended(self) -> Chunk fails BadFile {
   Chunk { cubes, rest: @rest[size..] }
 }
 
-// Returns the child chunks of one that has been read to its lowest level, short of full depth.
-pub fn Chunk.branches(self) -> List<Branch> fails BadFile {
+// Returns the child chunks that reach into a box. This one has to be at its lowest level, and short
+// of full depth.
+pub fn Chunk.branches_in(self, box: CellBox) -> List<Branch> fails BadFile {
   if @rest.size % link_size != 0 { fail :malformed }
 
   var branches = List<Branch>(), start = 0
   for at in 0..@rest.size by link_size {
     child = Link.parse(@rest[at..at + link_size])
     if child.subtrees == 0 or child.subtrees > @cubes.size - start { fail :malformed }
-    branches.push(Branch { link: child, roots: copy @cubes[start..start + child.subtrees] })
+    roots = @cubes[start..start + child.subtrees]
+    if roots.any(root => root.touches(box)) { branches.push(Branch { link: child, roots }) }
     start += child.subtrees
   }
 

@@ -9,11 +9,12 @@ const root = Cube {
 }
 
 // Reads a chunk whose one level has three cubes, and whose links have these numbers of subtrees.
-fn branches_of(shares: [u32], extra_bytes: Size = 0) -> List<Branch> {
+fn branches_of(shares: [u32], extra_bytes: Size = 0, box: CellBox = root.cells()) -> List<Branch> {
   var bytes: List<u8> = [0b1000_0011, 0]
   for subtrees in shares { Link.to("child", subtrees, 500).write(edit bytes) }
   bytes.grow_by(extra_bytes, 0)
-  Chunk.open(Branch { link: Link.to(bytes, 1, 0), roots: [root] }, bytes).descended().branches()
+  chunk = Chunk.open(Branch { link: Link.to(bytes, 1, 0), roots: [root] }, bytes)
+  chunk.descended().branches_in(box)
 }
 
 test "a chunk is read from its own bytes, and its links share out its lowest cubes" {
@@ -28,4 +29,9 @@ test "links that don't cover each cube once are refused" {
   expect branches_of([2, 2]) fails :malformed
   expect branches_of([3, 0]) fails :malformed
   expect branches_of([3], extra_bytes: 1) fails :malformed
+}
+
+test "a child chunk outside the box is left out" {
+  corner = CellBox { low: root.corner, high: root.corner }
+  expect branches_of([2, 1], box: corner).map(branch => branch.link.subtrees) == [2]
 }

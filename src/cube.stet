@@ -4,8 +4,8 @@
 // of x, y and z. A set of children is a byte with one bit for each octant. Cubes are always listed
 // in tree order, which is by the octants on the way down from the root (Morton order).
 
-import ./geometry { Color }
-import ./grid { Cell, CellBox, Height }
+import ./geometry { Bounds, Color }
+import ./grid { Cell, CellBox, Grid, Height }
 
 // No list is longer than this, so no scan is.
 pub const max_count = 1 << 48
@@ -20,7 +20,9 @@ pub data Cube {
   count: Count,    // How many points it holds.
 }
 
-pub fn Cube.cells(self) -> CellBox {
+pub fn bounds(cube: Cube, grid: Grid) -> Bounds { grid.bounds_of(cube.cells()) }
+
+internal fn Cube.cells(self) -> CellBox {
   last = u32((1 << @height) - 1)
   CellBox {
     low: @corner,
@@ -29,7 +31,7 @@ pub fn Cube.cells(self) -> CellBox {
 }
 
 // Returns which of its parent's children this is.
-pub fn Cube.octant(self) -> Int {
+internal fn Cube.octant(self) -> Int {
   require @height < 32
 
   Int(
@@ -38,7 +40,7 @@ pub fn Cube.octant(self) -> Int {
   )
 }
 
-pub fn Cube.child_corner(self, octant: Int) -> Cell {
+internal fn Cube.child_corner(self, octant: Int) -> Cell {
   require @height > 0, 0 <= octant < 8
 
   shift = @height - 1
@@ -49,7 +51,7 @@ pub fn Cube.child_corner(self, octant: Int) -> Cell {
   }
 }
 
-pub fn Cube.touches(self, box: CellBox) -> Bool {
+internal fn Cube.touches(self, box: CellBox) -> Bool {
   CellBox { low, high } = @cells()
   low.x <= box.high.x
     and low.y <= box.high.y
@@ -60,7 +62,7 @@ pub fn Cube.touches(self, box: CellBox) -> Bool {
 }
 
 // Returns the set of children that would touch a box, if they were all occupied.
-pub inline fn Cube.children_in(self, box: CellBox) -> u8 {
+internal inline fn Cube.children_in(self, box: CellBox) -> u8 {
   require @height > 0
 
   half = 1 << (@height - 1)

@@ -97,6 +97,13 @@ pub fn Grid.cells_in(self, box: Bounds) -> CellBox? {
   }
 }
 
+// Returns the box of cells that the scan reaches.
+fn Grid.cells(self) -> CellBox {
+  CellBox { low: Cell { x: 0, y: 0, z: 0 }, high: Cell { x: @x.span, y: @y.span, z: @z.span } }
+}
+
+pub fn Grid.bounds(self) -> Bounds { @bounds_of(@cells()) }
+
 // Returns the space that a box of cells takes up. Its high sides belong to the next cells.
 pub fn Grid.bounds_of(self, cells: CellBox) -> Bounds {
   Bounds {

@@ -1,0 +1,62 @@
+fn point(x: F64, y: F64, z: F64, red: u8 = 0) -> Point {
+  Point { position: Position { x, y, z }, color: Color { red, green: 7, blue: 255 } }
+}
+
+fn box(low: F64, high: F64) -> Bounds {
+  Bounds { low: point(low, low, low).position, high: point(high, high, high).position }
+}
+
+const corners = [
+  point(0.1, 0.1, 0.1, 10),
+  point(0.2, 0.4, 0.3, 21),
+  point(0.6, 0.1, 0.1, 200),
+  point(3.9, 3.9, 3.9, 0),
+]
+
+test "a small scan is decoded at full depth" {
+  file = encode(corners, 0.5)
+  cloud = open(file[..header_size])
+  expect cloud.point_count() == 4 and cloud.depth() == 3 and cloud.precision() == 0.5
+  expect cloud.bounds() == box(0.0, 4.0)
+
+  cubes = cloud.decode(file)
+  expect cubes.map(found => (found.count, found.color.red)) == [(2, 16), (1, 200), (1, 0)]
+  expect cloud.bounds_of(cubes[2]) == box(3.5, 4.0)
+  expect cloud.center_of(cubes[1]) == Position { x: 0.75, y: 0.25, z: 0.25 }
+}
+
+test "a view is as fine as its budget allows, and a smaller box gets more detail" {
+  file = encode(corners, 0.5)
+  cloud = open(file)
+  expect cloud.view(file, everywhere, 0) == []
+  expect cloud.view(file, everywhere, 1).map(found => (found.height, found.count)) == [(3, 4)]
+  expect cloud.view(file, everywhere, 2).map(found => (found.height, found.count))
+    == [(1, 3), (0, 1)]
+  expect cloud.view(file, everywhere, 3) == cloud.decode(file)
+  expect cloud.view(file, box(0.0, 1.0), 2) == cloud.decode(file)[..2]
+  expect cloud.view(file, box(1.0, 2.0), 9) == []
+  expect cloud.view(file, box(5.0, 6.0), 9) == []
+}
+
+test "an empty scan, and one that fits in a cell" {
+  empty = encode([], 1.0)
+  expect open(empty).point_count() == 0 and open(empty).bounds() is none
+  expect open(empty).decode(empty) == [] and open(empty).view(empty, everywhere, 9) == []
+
+  single = encode(corners, 10.0)
+  expect open(single).decode(single).map(found => (found.height, found.count)) == [(0, 4)]
+  expect open(single).view(single, box(11.0, 12.0), 9) == []
+}
+
+test "a box with swapped corners or a NaN is refused" {
+  cloud = open(encode(corners, 0.5))
+  expect cloud.query(box(1.0, 0.0), 9) fails BadBox {}
+  expect cloud.query(box(0.0, F64.nan()), 9) fails BadBox {}
+}
+
+data Offline {}
+
+test "a fetch's own failure reaches the caller" {
+  cloud = open(encode(corners, 0.5))
+  expect cloud.read_view(everywhere, 9, _ => fail Offline {}) fails Offline {}
+}
