@@ -1,0 +1,147 @@
+// Tries the rules of NOTES.md on generated scans, through the package's interface.
+
+import arrays
+import octree { Bounds, Chunking, Cloud, Color, Cube, Point, Position, everywhere }
+import random
+import ./model { along }
+
+const chunkings = [
+  Chunking {},
+  Chunking { levels: 1, cubes: 1 },
+  Chunking { levels: 2, cubes: 6 },
+  Chunking { levels: 3, cubes: 20 },
+  Chunking { levels: 32, cubes: 1 },
+]
+
+// Returns up to 80 points, in clusters that are up to 2^32 steps wide. Many of them repeat another,
+// or lie just on a step.
+fn scan(edit rng: random.Rng, step: F64) -> List<Point> {
+  width = 1 << [0, 2, 3, 5, 9, 31][rng.below(6)]
+  start = rng.between(-1_000_000_000_000, 1_000_000_000_000) * rng.below(2) - width / 2
+  var steps = [0, 0, 0]
+  List.filled_by(rng.below(81), _ => {
+    jump = min(width, 1 << [0, 1, 3, 31][rng.below(4)])
+    for edit along_axis in steps { along_axis = (along_axis + rng.below(jump)) % width }
+    [x, y, z] = arrays.map(steps, count => (F64(start + count) + F64(rng.below(3)) / 4.0) * step)
+    [red, green, blue] = rng.bytes(3)[..] else panic("there are three bytes")
+    Point { position: Position { x, y, z }, color: Color { red, green: green / 64, blue } }
+  })
+}
+
+// Returns a box whose sides pass through points, pass near them, or are infinite.
+fn box_near(points: [Point], edit rng: random.Rng, step: F64) -> Bounds {
+  if points.is_empty() { return everywhere }
+  a = points[rng.below(points.size)].position
+  b = points[rng.below(points.size)].position
+  sides = List.filled_by(3, axis => {
+    nudge = F64(rng.between(-2, 2)) * step
+    ends = [along(a, axis), along(b, axis) + nudge].sorted()
+    if rng.chance(0.4) { (-F64.infinity(), F64.infinity()) } else { (ends[0], ends[1]) }
+  })
+
+  Bounds {
+    low: Position { x: sides[0].0, y: sides[1].0, z: sides[2].0 },
+    high: Position { x: sides[0].1, y: sides[1].1, z: sides[2].1 },
+  }
+}
+
+fn holds(cloud: Cloud, cube: Cube, point: Point) -> Bool {
+  Bounds { low, high } = cloud.bounds_of(cube)
+  [0, 1, 2].all(axis => along(low, axis) <= along(point.position, axis) < along(high, axis))
+}
+
+fn is_in(point: Point, box: Bounds) -> Bool {
+  [0, 1, 2].all(
+    axis => along(box.low, axis) <= along(point.position, axis) <= along(box.high, axis)
+  )
+}
+
+// Each point in the box is in one cube, and each cube tells the truth about the points in it.
+fn expect_faithful(cloud: Cloud, cubes: [Cube], points: [Point], box: Bounds) {
+  for point in points {
+    if is_in(point, box) { expect cubes.count(cube => holds(cloud, cube, point)) == 1 }
+  }
+
+  for cube in cubes {
+    held = points.filter(point => holds(cloud, cube, point))
+    expect held.size > 0 and cube.count == held.size
+    expect cube.color == model.average_color(held)
+  }
+}
+
+test "at full depth, the cubes hold exactly the points" (seed: u64) {
+  var rng = random.new(seed)
+  precision = [0.001, 0.1, 0.3, 1.0, 7.0, 1e-300, 1e290][rng.below(7)]
+  points = scan(edit rng, precision)
+  file = octree.encode(points, precision, chunkings[rng.below(chunkings.size)])
+  cloud = octree.open(file)
+  cubes = cloud.decode(file)
+  expect cubes.all(cube => cube.height == 0)
+  expect cubes.sum(cube => cube.count) == points.size and cloud.point_count() == points.size
+  expect_faithful(cloud, cubes, points, everywhere)
+}
+
+test "each stage of a query is within its budget and has no holes" (seed: u64) {
+  var rng = random.new(seed)
+  points = scan(edit rng, 0.1)
+  file = octree.encode(points, 0.1, chunkings[rng.below(chunkings.size)])
+  cloud = octree.open(file)
+  box = box_near(points, edit rng, 0.1)
+  budget = rng.below(points.size + 2) + 1
+  var query = cloud.query(box, budget), read_up_to = octree.header_size
+  loop {
+    expect query.cubes.size <= budget
+    expect_faithful(cloud, query.cubes, points, box)
+    if query.is_done() { break }
+    query.refine(query.wanted().map(range => {
+      expect range.offset >= read_up_to
+      read_up_to = range.offset + range.size
+      copy file[range.offset..read_up_to]
+    }))
+  }
+
+  // A split adds at most seven cubes, so there's less room than that unless nothing is left to
+  // split.
+  expect query.cubes.size > budget - 7 or query.cubes.all(cube => cube.height == 0)
+}
+
+test "a view is the plain version's, however the file is chunked" (seed: u64) {
+  var rng = random.new(seed)
+  points = scan(edit rng, 1.0)
+  files = arrays.map(chunkings, chunking => octree.encode(points, 1.0, chunking))
+  for box in [everywhere, box_near(points, edit rng, 1.0), box_near(points, edit rng, 1.0)] {
+    budget = rng.below(points.size + 2)
+    expected = model.view(points, box, budget)
+    for file in files { expect octree.open(file).view(file, box, budget) == expected }
+  }
+}
+
+test "the order of the points makes no difference" (seed: u64) {
+  var rng = random.new(seed)
+  var points = scan(edit rng, 0.1)
+  file = octree.encode(points, 0.1)
+  rng.shuffle(edit points)
+  expect octree.encode(points, 0.1) == file
+}
+
+test "any floats are either refused or kept" (points: List<Point>, precision: F64) {
+  file = octree.encode(points, precision) catch _ { return }
+  cloud = octree.open(file)
+  expect_faithful(cloud, cloud.decode(file), points, everywhere)
+}
+
+test "a tree of the greatest depth keeps its far corners" {
+  white = Color { red: 255, green: 255, blue: 255 }
+  points = [-2_147_483_648.0, 2_147_483_646.0, 2_147_483_647.5].map(at => Point {
+    position: Position { x: at, y: at, z: at },
+    color: white,
+  })
+
+  file = octree.encode(points, 1.0, chunkings[each(0..chunkings.size)])
+  cloud = octree.open(file)
+  expect cloud.depth() == 32
+  for budget in 1..=3 {
+    expect cloud.view(file, everywhere, budget) == model.view(points, everywhere, budget)
+    expect_faithful(cloud, cloud.view(file, everywhere, budget), points, everywhere)
+  }
+}
