@@ -86,7 +86,8 @@ pub fn Grid.cell_of(self, position: Position) -> Cell {
   }
 }
 
-// Returns the scan's cells that touch a box, or none if the box misses them all.
+// Returns the cells that touch a box, or none if the box misses the scan. A box that goes past the
+// scan takes in the rest of the tree, so a header that understates a span can't hide any points.
 pub fn Grid.cells_in(self, box: Bounds) -> CellBox? {
   (low_x, high_x) = try @x.cells_in(box.low.x, box.high.x, @precision)
   (low_y, high_y) = try @y.cells_in(box.low.y, box.high.y, @precision)
@@ -97,12 +98,11 @@ pub fn Grid.cells_in(self, box: Bounds) -> CellBox? {
   }
 }
 
-// Returns the box of cells that the scan reaches.
-fn Grid.cells(self) -> CellBox {
-  CellBox { low: Cell { x: 0, y: 0, z: 0 }, high: Cell { x: @x.span, y: @y.span, z: @z.span } }
+// Returns the space that the scan's cells take up.
+pub fn Grid.bounds(self) -> Bounds {
+  last = Cell { x: @x.span, y: @y.span, z: @z.span }
+  @bounds_of(CellBox { low: Cell { x: 0, y: 0, z: 0 }, high: last })
 }
-
-pub fn Grid.bounds(self) -> Bounds { @bounds_of(@cells()) }
 
 // Returns the space that a box of cells takes up. Its high sides belong to the next cells.
 pub fn Grid.bounds_of(self, cells: CellBox) -> Bounds {
@@ -132,7 +132,7 @@ fn Axis.cells_in(self, low: F64, high: F64, precision: F64) -> (u32, u32)? {
 
   (
     if low <= start { 0 } else { u32(cell_number(low, precision) - @first) },
-    if high >= end { @span } else { u32(cell_number(high, precision) - @first) },
+    if high >= end { u32.max_value() } else { u32(cell_number(high, precision) - @first) },
   )
 }
 

@@ -48,7 +48,9 @@ test "a box includes its sides, and a cell includes only its low side" {
   grid = Grid.around([at(10.0), at(19.5)], 1.0)
   expect grid.cells_in(along_x(12.0, 14.0)).map(cells => (cells.low.x, cells.high.x)) == (2, 4)
   expect grid.cells_in(along_x(0.0, 10.0)).map(cells => (cells.low.x, cells.high.x)) == (0, 0)
-  expect grid.cells_in(along_x(19.9, 1e300)).map(cells => (cells.low.x, cells.high.x)) == (9, 9)
+  expect grid.cells_in(along_x(19.9, 19.9)).map(cells => (cells.low.x, cells.high.x)) == (9, 9)
+  expect grid.cells_in(along_x(19.9, 1e300)).map(cells => (cells.low.x, cells.high.x))
+    == (9, u32.max_value())
   expect grid.cells_in(along_x(20.0, 30.0)) is none
   expect grid.cells_in(along_x(0.0, 9.9)) is none
 }

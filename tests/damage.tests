@@ -1,0 +1,81 @@
+import crc
+import octree { Chunking, Color, Point, Position, everywhere, header_size }
+
+const points = List.filled_by(40, index => Point {
+  position: Position { x: F64(index % 11), y: F64(index * index % 13), z: F64(index % 2) },
+  color: Color { red: u8(index * 6), green: u8(index % 3), blue: 9 },
+})
+
+const small_chunks = Chunking { levels: 2, cubes: 4 }
+
+// Makes the checksums of the header and the first chunk right again, as a forger would.
+fn reseal(edit file: [u8]) {
+  first_end = header_size + Int(file.load_le64(73))
+  file.store_le32(81, crc.crc32c(0, file[header_size..first_end]))
+  file.store_le32(85, crc.crc32c(0, file[..85]))
+}
+
+test "a change to any byte is noticed" {
+  var file = octree.encode(points, 1.0, small_chunks)
+  cloud = octree.open(file)
+  for at in header_size..file.size {
+    file[at] ^= 1 << (at % 8)
+    expect cloud.decode(file) fails :bad_checksum
+    file[at] ^= 1 << (at % 8)
+  }
+}
+
+test "a file that's cut short is refused, though its start still has a coarse view" {
+  file = octree.encode(points, 1.0, small_chunks)
+  cloud = octree.open(file)
+  for size in 0..file.size { expect cloud.decode(file[..size]) fails :truncated }
+
+  first = cloud.query(everywhere, 4).wanted()[0]
+  expect cloud.view(file[..first.offset + first.size], everywhere, 4)
+    == cloud.view(file, everywhere, 4)
+}
+
+test "a refinement that fails can be tried again" {
+  file = octree.encode(points, 1.0, small_chunks)
+  cloud = octree.open(file)
+  var query = cloud.query(everywhere, 30)
+  while not query.is_done() {
+    chunks = query.wanted().map(range => copy file[range.offset..range.offset + range.size])
+    before = copy query.cubes
+    expect query.refine(chunks[1..]) fails :truncated
+    expect query.refine(chunks.map(chunk => chunk.reversed())) fails :bad_checksum
+    expect query.cubes == before
+    query.refine(chunks)
+  }
+
+  expect query.cubes == cloud.view(file, everywhere, 30)
+  expect query.wanted() == []
+}
+
+test "a forged file is refused, or else keeps the rules on counts and budgets" {
+  original = octree.encode(points, 1.0, each(small_chunks, Chunking { levels: 32 }))
+  for at in 5..header_size + Int(original.load_le64(73)) {
+    if 73 <= at < header_size { continue }  // Resealing needs the size, and writes the rest.
+    for bit in 0..8 {
+      var file = copy original
+      file[at] ^= 1 << bit
+      reseal(edit file)
+      cloud = octree.open(file) catch _ { continue }
+      for budget in [9, 1000] {
+        cubes = cloud.view(file, everywhere, budget) catch _ { continue }
+        expect cubes.size <= budget and cubes.sum(cube => cube.count) == cloud.point_count()
+      }
+    }
+  }
+}
+
+test "two links can't share a chunk" {
+  twins = [0.0, 2.0].map(x => Point { ..points[0], position: Position { x, y: 0.0, z: 0.0 } })
+  var file = octree.encode(twins, 1.0, Chunking { levels: 1, cubes: 1 })
+
+  // The first chunk is two bytes and two links, and the chunks below it are equal.
+  first_link = header_size + 2
+  file.copy_items(first_link, first_link + 24, 24)
+  reseal(edit file)
+  expect octree.open(file).decode(file) fails :malformed
+}
