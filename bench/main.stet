@@ -1,0 +1,54 @@
+// Times the package on a made-up scan, and checks that no point is lost.
+//
+//     bench [POINTS]
+
+import octree { Bounds, Position, everywhere }
+import ../demo/landscape
+
+data BadArgument {}
+
+BadArgument is Shown {
+  fn text(self) -> Text { "usage: bench [POINTS]" }
+}
+
+fn main() {
+  size = match Env.args() {
+    [] => 20_000_000
+    [argument] => Size.of(argument.to_int() else fail BadArgument {}) else fail BadArgument {}
+    else => fail BadArgument {}
+  }
+
+  points = landscape.scan(size)
+  var start = Clock.monotonic()
+  file = octree.encode(points, 0.01)
+  per_point = F64(file.size) / F64(points.size)
+  Console.print("encode: {Clock.monotonic() - start}, {per_point.to_fixed(2)} bytes a point")
+
+  cloud = octree.open(file)
+  tower = Bounds {
+    low: Position { x: 120.0, y: 60.0, z: 0.0 },
+    high: Position { x: 140.0, y: 80.0, z: 50.0 },
+  }
+
+  for (name, box) in [("whole", everywhere), ("tower", tower)] {
+    for budget in [10_000, 100_000, 1_000_000] {
+      var reads = 0, bytes = 0
+      start = Clock.monotonic()
+      cubes = cloud.read_view(box, budget, range => {
+        reads += 1
+        bytes += range.size
+        copy file[range.offset..range.offset + range.size]
+      })
+
+      time = Clock.monotonic() - start
+      Console.print(
+        "{name}, {budget}: {time}, {cubes.size} cubes, {bytes / 1000} KB in {reads} reads"
+      )
+    }
+  }
+
+  start = Clock.monotonic()
+  cubes = cloud.decode(file)
+  Console.print("decode: {Clock.monotonic() - start}, {cubes.size} cubes")
+  if cubes.sum(cube => cube.count) != points.size { panic("the counts don't add up") }
+}

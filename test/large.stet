@@ -1,0 +1,59 @@
+// Runs a scan that's large enough for many chunks and for threads, which plain tests don't use.
+
+import arrays
+import octree { Bounds, Cloud, Cube, Point, Position, everywhere }
+import ../demo/landscape
+
+const precision = 0.0625  // A power of two, so that a plain division finds a point's cell exactly.
+
+data Broken { rule: Text }
+
+fn confirm(holds: Bool, rule: Str) {
+  if not holds { fail Broken { rule } }
+}
+
+// The scan is within 2^16 cells of zero on each axis.
+fn cell_key(position: Position) -> Int {
+  [x, y, z] = arrays.map([position.x, position.y, position.z], coordinate => {
+    (coordinate / precision).floor().to_int() else panic("the scan is finite")
+  })
+
+  (x << 40) + (y << 20) + z
+}
+
+// Each cube, repeated by its count, has to match the points' cells one for one.
+fn has_same_cells(cloud: Cloud, cubes: [Cube], points: [Point]) -> Bool {
+  keys = cubes.flat_map(cube => List.filled(cube.count, cell_key(cloud.bounds_of(cube).low)))
+  keys.sorted() == points.map(point => cell_key(point.position)).sorted()
+}
+
+fn main() {
+  points = landscape.scan(2_000_000)
+  file = octree.encode(points, precision)
+  cloud = octree.open(file)
+  cubes = cloud.decode(file)
+  confirm(has_same_cells(cloud, cubes, points), "the cubes hold exactly the points")
+  confirm(file.size < 4 * points.size, "a point takes under four bytes")
+
+  for budget in [1000, 50_000, 1_000_000] {
+    view = cloud.view(file, everywhere, budget)
+    confirm(budget - 7 < view.size <= budget, "a view fills its budget")
+    confirm(view.sum(cube => cube.count) == points.size, "a whole view counts every point")
+  }
+
+  patch = Bounds {
+    low: Position { x: 150.0, y: 150.0, z: 0.0 },
+    high: Position { x: 159.99, y: 159.99, z: 50.0 },
+  }
+
+  var bytes_read = 0
+  detail = cloud.read_view(patch, 100_000, range => {
+    bytes_read += range.size
+    copy file[range.offset..range.offset + range.size]
+  })
+
+  inside =
+    points.filter(point => 150.0 <= point.position.x < 160.0 and 150.0 <= point.position.y < 160.0)
+  confirm(has_same_cells(cloud, detail, inside), "a small box gets its points at full depth")
+  confirm(bytes_read < file.size / 20, "a small box reads a small part of the file")
+}
