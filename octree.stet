@@ -88,7 +88,7 @@ pub fn Cloud.center_of(self, of: Cube) -> Position {
 // Returns every cube at full depth, from a file that's in memory.
 pub fn Cloud.decode(self, file: [u8]) -> List<Cube> fails BadFile {
   whole = queries.start(@header, @header.grid.cells_in(everywhere), @point_count())
-  finish(whole, range => bytes_at(file, range))
+  whole.finish(range => bytes_at(file, range))
 }
 
 // Returns the best view of a box that has at most `budget` cubes, from a file that's in memory. The
@@ -105,7 +105,7 @@ pub fn Cloud.read_view<E>(
   budget: Size,
   fetch: fn(ByteRange) -> List<u8> fails E,
 ) -> List<Cube> fails E | BadFile | BadBox {
-  finish(@query(box, budget), fetch)
+  @query(box, budget).finish(fetch)
 }
 
 // Starts the same view, for a caller that draws while it loads or fetches several chunks at once.
@@ -113,12 +113,6 @@ pub fn Cloud.query(self, box: Bounds, budget: Size) -> Query fails BadBox {
   Bounds { low, high } = box
   if not (low.x <= high.x and low.y <= high.y and low.z <= high.z) { fail BadBox {} }
   queries.start(@header, @header.grid.cells_in(box), budget)
-}
-
-fn finish<E>(take query: Query, fetch: fn(ByteRange) -> List<u8> fails E) -> List<Cube>
-    fails E | BadFile {
-  while not query.is_done() { query.refine(query.wanted().map(fetch)) }
-  query.cubes
 }
 
 fn bytes_at(file: [u8], range: ByteRange) -> List<u8> {

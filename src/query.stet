@@ -54,12 +54,30 @@ pub fn Query.refine(edit self, chunks: [List<u8>]) fails BadFile {
   descent = @pending else return
   if chunks.size != descent.branches.size { fail :truncated }
 
-  (cubes, pending) = descent.run(chunks, @budget)
+  (cubes, pending) = descent.run(chunks, @budget, shows_progress: true)
   self = Query { budget: @budget, cubes, pending }
 }
 
-// Returns the best view that this band allows, and the next band if it could be better still.
-fn Descent.run(self, bytes: [List<u8>], budget: Size) -> (List<Cube>, Descent?) fails BadFile {
+// Does all of the refining that's left, calling `fetch` for each chunk, and returns the last view.
+pub fn Query.finish<E>(take self, fetch: fn(ByteRange) -> List<u8> fails E) -> List<Cube>
+    fails E | BadFile {
+  var cubes = take @cubes, pending = take @pending
+  while pending is some(descent) {
+    chunks = descent.branches.map(branch => fetch(branch.link.range))
+    (cubes, pending) = descent.run(chunks, @budget, shows_progress: false)
+  }
+
+  cubes
+}
+
+// Returns the best view that this band allows, and the next band if it could be better still. If
+// there's a next band, the view is only made for a caller that shows progress.
+fn Descent.run(
+  self,
+  bytes: [List<u8>],
+  budget: Size,
+  shows_progress: Bool,
+) -> (List<Cube>, Descent?) fails BadFile {
   bottom = max(@height - @chunk_levels, 0)
   var chunks = parallel.filled_by(bytes.size, index => Chunk.open(@branches[index], bytes[index]))
   var height = @height
@@ -78,7 +96,10 @@ fn Descent.run(self, bytes: [List<u8>], budget: Size) -> (List<Cube>, Descent?) 
     }
 
     if height == 0 { return (shown(chunks, choices), none) }
-    if height == bottom { return (shown(chunks, choices), @next(chunks, bottom)) }
+    if height == bottom {
+      return (if shows_progress { shown(chunks, choices) } else { [] }, @next(chunks, bottom))
+    }
+
     chunks = parallel.map(chunks, chunk => chunk.descended())
   }
 }

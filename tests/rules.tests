@@ -100,6 +100,8 @@ test "each stage of a query is within its budget and has no holes" (seed: u64) {
     }))
   }
 
+  expect query.cubes == cloud.view(file, box, budget)
+
   // A split adds at most seven cubes, so there's less room than that unless nothing is left to
   // split.
   expect query.cubes.size > budget - 7 or query.cubes.all(cube => cube.height == 0)
