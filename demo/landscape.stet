@@ -51,7 +51,7 @@ fn on_ground(edit rng: random.Rng) -> Point {
 
 fn in_tree(edit rng: random.Rng) -> Point {
   tree = F64(rng.below(40))
-  foot = ground_at(10.0 + (tree * 37.3).floor_mod(70.0), 10.0 + (tree * 23.9).floor_mod(180.0))
+  foot = ground_at(10.0 + (tree * 55.6).floor_mod(90.0), 110.0 + 2.0 * tree)
   below_top = rng.float().sqrt()
   position = around(foot, 4.0 * below_top, 14.0 - 12.0 * below_top, tau * rng.float())
   Point { position, color: speckled(20.0, 130.0 - 70.0 * below_top, 40.0, edit rng) }
