@@ -95,6 +95,8 @@ pub fn Cloud.decode(self, file: [u8]) -> List<Cube> fails BadFile {
 // box includes its sides, which may be infinite.
 pub fn Cloud.view(self, file: [u8], box: Bounds, budget: Size) -> List<Cube>
     fails BadBox | BadFile {
+  claim if succeeds { result.size <= budget }
+
   @read_view(box, budget, range => bytes_at(file, range))
 }
 
@@ -105,11 +107,15 @@ pub fn Cloud.read_view<E>(
   budget: Size,
   fetch: fn(ByteRange) -> List<u8> fails E,
 ) -> List<Cube> fails E | BadFile | BadBox {
+  claim if succeeds { result.size <= budget }
+
   @query(box, budget).finish(fetch)
 }
 
 // Starts the same view, for a caller that draws while it loads or fetches several chunks at once.
 pub fn Cloud.query(self, box: Bounds, budget: Size) -> Query fails BadBox {
+  claim if succeeds { result.budget == budget }
+
   Bounds { low, high } = box
   if not (low.x <= high.x and low.y <= high.y and low.z <= high.z) { fail BadBox {} }
   queries.start(@header, @header.grid.cells_in(box), budget)

@@ -55,6 +55,8 @@ fn draft_chunk(
   height: Height,
   chunking: Chunking,
 ) -> (Draft, Tally) {
+  decreases height
+
   bottom = band_bottom(height, chunking)
   var children = List<Draft>(), lowest = Tally.with_room(0)
   if bottom == 0 {

@@ -141,7 +141,9 @@ fn edge(cell: Int, precision: F64) -> F64 { F64(cell) * precision }
 
 // Returns the cell that holds a coordinate, which has to be within about `max_cell` cells of zero.
 inline fn cell_number(coordinate: F64, precision: F64) -> Int {
-  // Rounding can leave the quotient one cell off in either direction.
+  claim edge(result, precision) <= coordinate and not (edge(result + 1, precision) <= coordinate)
+
+  // The quotient is rounded, and then cut toward zero, so it can be a step off in either direction.
   var cell = (coordinate / precision).to_int() else panic("the coordinate is off the grid")
   while not (edge(cell, precision) <= coordinate) { cell -= 1 }
   while edge(cell + 1, precision) <= coordinate { cell += 1 }

@@ -72,8 +72,12 @@ pub fn occupancy(bytes: [u8], parents: [Cube]) -> [u8] fails BadFile {
   bytes.slice(0, parents.size) else fail :malformed
 }
 
+spec fn points_in(cubes: [Cube]) -> Int { cubes.sum(cube => cube.count) }
+
 // Returns all of the parents' children, and the size of their level in bytes.
 pub fn read_all(bytes: [u8], parents: [Cube]) -> (List<Cube>, Size) fails BadFile {
+  claim if succeeds { points_in(result.0) == points_in(parents) }
+
   sets = occupancy(bytes, parents)
   var children = List<Cube>(), position = 8 * parents.size
   children.reserve_exact(sets.sum(set => set.count_ones()))
@@ -87,11 +91,14 @@ pub fn read_all(bytes: [u8], parents: [Cube]) -> (List<Cube>, Size) fails BadFil
 // Returns what a view shows of each parent: either the parent itself, or some of its children.
 pub fn read_chosen(bytes: [u8], parents: [Cube], choices: [Choice]) -> List<Cube> fails BadFile {
   require choices.size == parents.size
+  claim if succeeds { result.size <= plan.exact_cost(choices) }
 
   sets = occupancy(bytes, parents)
   var shown = List<Cube>(), position = 8 * parents.size
   shown.reserve_exact(plan.cost(choices))
   for index, parent in parents {
+    invariant shown.size <= plan.exact_cost(choices[..index])
+
     choice = choices[index]
     if not choice.is_split { shown.push(parent) }
     wanted = if choice.is_split { choice.children } else { 0 }
@@ -111,6 +118,10 @@ inline fn read_family(
   edit output: List<Cube>,
 ) fails BadFile {
   require parent.height > 0
+  claim if succeeds { output.size <= old output.size + wanted.count_ones() }
+  claim if succeeds and wanted == occupied {
+    points_in(output) == points_in(old output) + parent.count
+  }
 
   size = occupied.count_ones()
   if size == 0 or size > parent.count { fail :malformed }
@@ -135,6 +146,14 @@ inline fn read_family(
 
   var remaining = occupied
   while remaining != 0 {
+    invariant output.size + (remaining & wanted).count_ones()
+      <= old output.size + wanted.count_ones()
+    invariant remaining & occupied == remaining and (remaining != 0 or spare == 0)
+    invariant if wanted == occupied {
+      points_in(output) + spare + remaining.count_ones() == points_in(old output) + parent.count
+    }
+
+    proof without_lowest(remaining, wanted)
     octant = remaining.trailing_zeros()
     remaining &= remaining - 1
     extra = if remaining == 0 { spare } else { field(bytes, count_at, count_width) }
@@ -175,3 +194,14 @@ fn zigzag(difference: u8) -> u8 {
 }
 
 fn from_zigzag(code: u8) -> u8 { (code >> 1) ^ (u8(0) -% (code & 1)) }
+
+// What removing the lowest octant does to a set, and to the part of it that's wanted.
+proof fn without_lowest(set: u8, wanted: u8) {
+  require set != 0
+
+  spec rest = set & (set - 1)
+  spec is_wanted = (wanted >> set.trailing_zeros()) & 1 == 1
+  claim rest.count_ones() == set.count_ones() - 1 by bits
+  claim (rest & wanted).count_ones() == (set & wanted).count_ones() - Int(is_wanted) by bits
+  claim if set & wanted == set { is_wanted and rest & wanted == rest } by bits
+}

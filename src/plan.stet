@@ -10,7 +10,13 @@ pub data Choice {
 }
 
 // Returns how many cubes the choices put in a view.
-pub fn cost(choices: [Choice]) -> Int { choices.sum(choice => choice.cost()) }
+pub fn cost(choices: [Choice]) -> Int {
+  claim result == exact_cost(choices)
+
+  choices.sum(choice => choice.cost())
+}
+
+pub spec fn exact_cost(choices: [Choice]) -> Int { choices.sum(choice => choice.cost()) }
 
 fn Choice.cost(self) -> Int {
   if @is_split { @children.count_ones() } else { 1 }
@@ -30,6 +36,7 @@ pub fn split_all(cubes: [Cube], occupancy: [u8], box: CellBox) -> List<Choice> {
 // splits each one that there's still room for. The budget has to allow one for each cube in view.
 pub fn fit(edit choices: [Choice], counts: [Count], budget: Size) {
   require counts.size == choices.size
+  claim exact_cost(choices) <= budget
 
   // A split that leaves one cube or none is free.
   var queue = List<u64>()
@@ -45,6 +52,8 @@ pub fn fit(edit choices: [Choice], counts: [Count], budget: Size) {
 
   numbers.sort_u64s(edit queue)
   for key in queue {
+    invariant room >= 0 and exact_cost(choices) + room == budget
+
     if room == 0 { break }
     edit choice = choices[Int(key & index_mask)]
     extra = choice.children.count_ones() - choice.cost()

@@ -16,13 +16,16 @@ pub type Query {
   pub readonly budget: Size,
   pub readonly cubes: List<Cube>,  // The view so far, in tree order.
   pending: Descent?,
-} where cubes.size <= budget
+}
+  claim @cubes.size <= @budget
 
 // The next band of chunks. All of their roots have the same height, which is above 0.
 type Descent { box: CellBox, height: Int, chunk_levels: ChunkLevels, branches: List<Branch> }
 
 // Starts with a view of just the root. `box` is none if it misses the scan.
 pub fn start(header: Header, box: CellBox?, budget: Size) -> Query {
+  claim result.budget == budget
+
   empty = Query { budget, cubes: [], pending: none }
   root = header.root else return empty
   cells = box else return empty
@@ -51,6 +54,8 @@ pub fn Query.wanted(self) -> List<ByteRange> {
 // Takes the bytes of each wanted range, in that order, and makes the view up to one band finer. If
 // it fails, the query is unchanged, so the ranges can be fetched again.
 pub fn Query.refine(edit self, chunks: [List<u8>]) fails BadFile {
+  claim @budget == old @budget
+
   descent = @pending else return
   if chunks.size != descent.branches.size { fail :truncated }
 
@@ -61,6 +66,8 @@ pub fn Query.refine(edit self, chunks: [List<u8>]) fails BadFile {
 // Does all of the refining that's left, calling `fetch` for each chunk, and returns the last view.
 pub fn Query.finish<E>(take self, fetch: fn(ByteRange) -> List<u8> fails E) -> List<Cube>
     fails E | BadFile {
+  claim if succeeds { result.size <= old @budget }
+
   var cubes = take @cubes, pending = take @pending
   while pending is some(descent) {
     chunks = descent.branches.map(branch => fetch(branch.link.range))
@@ -78,6 +85,8 @@ fn Descent.run(
   budget: Size,
   shows_progress: Bool,
 ) -> (List<Cube>, Descent?) fails BadFile {
+  claim if succeeds { result.0.size <= budget }
+
   bottom = max(@height - @chunk_levels, 0)
   var chunks = parallel.filled_by(bytes.size, index => Chunk.open(@branches[index], bytes[index]))
   var height = @height
@@ -124,12 +133,29 @@ fn Descent.next(self, chunks: [Chunk], height: Int) -> Descent? fails BadFile {
 
 // Returns the view that the choices make. There's one for each cube of each chunk, in order.
 fn shown(chunks: [Chunk], choices: [Choice]) -> List<Cube> fails BadFile {
+  claim if succeeds { result.size <= plan.exact_cost(choices) }
+
   var starts: List<Int> = [0]
   for index, chunk in chunks { starts.push(starts[index] + chunk.cubes.size) }
-  parallel
-    .filled_by(chunks.size, index => {
-      own = choices[starts[index]..starts[index + 1]]
-      level.read_chosen(chunks[index].rest, chunks[index].cubes, own)
-    })
-    .flatten()
+  parts = parallel.filled_by(chunks.size, index => {
+    own = choices[starts[index]..starts[index + 1]]
+    level.read_chosen(chunks[index].rest, chunks[index].cubes, own)
+  })
+
+  proof costs_add_up(parts, choices, starts, parts.size)
+  parts.flatten()
+}
+
+// If each part of a view is within the cost of its own choices, so are the first few together.
+proof fn costs_add_up(parts: [List<Cube>], choices: [Choice], starts: [Int], count: Int) {
+  require 0 <= count <= parts.size, starts.size == parts.size + 1, starts[0] == 0
+  require every index, part in parts {
+    0 <= starts[index] <= starts[index + 1] <= choices.size
+      and part.size <= plan.exact_cost(choices[starts[index]..starts[index + 1]])
+  }
+
+  claim 0 <= starts[count] <= choices.size
+  claim parts[..count].flat_map(part => part).size <= plan.exact_cost(choices[..starts[count]])
+
+  if count > 0 { costs_add_up(parts, choices, starts, count - 1) }
 }

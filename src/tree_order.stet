@@ -32,6 +32,8 @@ pub fn sort(edit samples: [Sample], part_size: Size = 1 << index_bits) {
   if samples.size <= part_size { return sort_by_keys(edit samples, height) }
 
   starts = divide(edit samples, max(height - bucket_levels, 0), 2 * part_size)
+
+  // allow(may-not-terminate): each part is in a cube four levels down, so this goes at most 8 deep.
   parallel.parts(edit samples, starts, (_, edit part) => sort(edit part, part_size))
 }
 
@@ -112,6 +114,8 @@ fn sort_by_keys(edit samples: [Sample], height: Int) {
   var start = 0
   for end in 1..=keys.size {
     if end < keys.size and keys[end] >> index_bits == keys[start] >> index_bits { continue }
+
+    // allow(may-not-terminate): two keys cover all 32 levels, so this goes only one call deeper.
     if end - start > 1 { sort_by_keys(edit samples[start..end], lowest) }
     start = end
   }
