@@ -1,6 +1,5 @@
 // Makes up a laser scan, in meters: 200 m of hills with a lake, some trees and a round tower.
 
-import arrays
 import math { tau }
 import octree { Color, Point, Position }
 import random
@@ -83,7 +82,9 @@ fn around(foot: Position, radius: F64, height: F64, angle: F64) -> Position {
 
 // Adds a camera's noise.
 fn speckled(red: F64, green: F64, blue: F64, edit rng: random.Rng) -> Color {
-  [r, g, b] =
-    arrays.map([red, green, blue], value => u8((value + 12.0 * rng.float()).to_int_clamped(0, 255)))
-  Color { red: r, green: g, blue: b }
+  Color { red: noisy(red, edit rng), green: noisy(green, edit rng), blue: noisy(blue, edit rng) }
+}
+
+fn noisy(value: F64, edit rng: random.Rng) -> u8 {
+  u8((value + 12.0 * rng.float()).to_int_clamped(0, 255))
 }

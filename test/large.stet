@@ -1,6 +1,5 @@
 // Runs a scan that's large enough for many chunks and for threads, which plain tests don't use.
 
-import arrays
 import octree { Bounds, Cloud, Cube, Point, Position, everywhere }
 import ../demo/landscape
 
@@ -14,11 +13,11 @@ fn confirm(holds: Bool, rule: Str) {
 
 // The scan is within 2^16 cells of zero on each axis.
 fn cell_key(position: Position) -> Int {
-  [x, y, z] = arrays.map([position.x, position.y, position.z], coordinate => {
-    (coordinate / precision).floor().to_int() else panic("the scan is finite")
-  })
+  (cell(position.x) << 40) + (cell(position.y) << 20) + cell(position.z)
+}
 
-  (x << 40) + (y << 20) + z
+fn cell(coordinate: F64) -> Int {
+  (coordinate / precision).floor().to_int() else panic("the scan is finite")
 }
 
 // Each cube, repeated by its count, has to match the points' cells one for one.

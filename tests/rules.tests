@@ -1,6 +1,5 @@
 // Tries the rules of NOTES.md on generated scans, through the package's interface.
 
-import arrays
 import octree { Bounds, Chunking, Cloud, Color, Cube, Point, Position, everywhere }
 import random
 import ./model { along }
@@ -22,9 +21,10 @@ fn scan(edit rng: random.Rng, step: F64) -> List<Point> {
   List.filled_by(rng.below(81), _ => {
     jump = min(width, 1 << [0, 1, 3, 31][rng.below(4)])
     for edit along_axis in steps { along_axis = (along_axis + rng.below(jump)) % width }
-    [x, y, z] = arrays.map(steps, count => (F64(start + count) + F64(rng.below(3)) / 4.0) * step)
+    place = steps.map(count => (F64(start + count) + F64(rng.below(3)) / 4.0) * step)
     [red, green, blue] = rng.bytes(3)[..] else panic("there are three bytes")
-    Point { position: Position { x, y, z }, color: Color { red, green: green / 64, blue } }
+    position = Position { x: place[0], y: place[1], z: place[2] }
+    Point { position, color: Color { red, green: green / 64, blue } }
   })
 }
 
@@ -110,7 +110,7 @@ test "each stage of a query is within its budget and has no holes" (seed: u64) {
 test "a view is the plain version's, however the file is chunked" (seed: u64) {
   var rng = random.new(seed)
   points = scan(edit rng, 1.0)
-  files = arrays.map(chunkings, chunking => octree.encode(points, 1.0, chunking))
+  files = chunkings.map(chunking => octree.encode(points, 1.0, chunking))
   for box in [everywhere, box_near(points, edit rng, 1.0), box_near(points, edit rng, 1.0)] {
     budget = rng.below(points.size + 2)
     expected = model.view(points, box, budget)
