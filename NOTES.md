@@ -20,3 +20,20 @@
    its cubes.
 6. A cube's color is the rounded average of its points, however deep it is.
 7. A damaged file is refused. It doesn't crash my viewer or show me a wrong scan.
+
+## Other rules
+- The smallest cubes have their edges at whole multiples of the precision. A cube includes its low
+  sides and not its high ones, and a viewing box includes all of its sides.
+- The root cube starts at the scan's lowest cell on each axis, so a coarse cube, and even its center,
+  can lie past the far sides of the scan.
+- A box that misses the scan's bounds, or a budget of 0, gives an empty view. A box with swapped
+  corners or a NaN is refused.
+- Among cubes with equally many points, the earlier in tree order is split first. Counts above 2^24
+  are compared to 24 bits.
+- Colors have 8 bits a channel, and an average's half rounds up. Points have no other attributes.
+- A scan with no points is valid. Points that repeat are all counted.
+- The same points give the same file, in any order.
+- The precision has to be above 0 and at most 1e290, which keeps every edge finite.
+- Damage is noticed only in the chunks that a view reads, so the start of a file that's still
+  arriving gives a coarse view. Bytes after the last chunk are ignored.
+- A refinement that fails leaves its query as it was.
