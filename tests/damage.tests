@@ -1,5 +1,6 @@
 import crc
-import octree { Chunking, Color, Point, Position, everywhere, header_size }
+import octree { BadFile, Bounds, Chunking, Color, Cube, Point, Position, everywhere, header_size }
+import ./plain
 
 const points = List.filled_by(40, index => Point {
   position: Position { x: F64(index % 11), y: F64(index * index % 13), z: F64(index % 2) },
@@ -65,6 +66,28 @@ test "a forged file is refused, or else keeps the rules on counts and budgets" {
         cubes = cloud.view(file, everywhere, budget) catch _ { continue }
         expect cubes.size <= budget and cubes.sum(cube => cube.count) == cloud.point_count()
       }
+    }
+  }
+}
+
+type Outcome = shown(List<Cube>) | refused(BadFile)
+
+fn outcome(view: fn() -> List<Cube> fails BadFile) -> Outcome {
+  :shown(view() catch reason { return :refused(reason) })
+}
+
+test "a forged chunk is read or refused as the plain version does" {
+  original = octree.encode(points, 1.0, each(small_chunks, Chunking { levels: 32 }))
+  corner = Bounds { low: points[0].position, high: Position { x: 4.0, y: 9.0, z: 0.0 } }
+  for at in header_size..header_size + Int(original.load_le64(73)) {
+    var file = copy original
+    file[at] ^= 1 << (at % 8)
+    reseal(edit file)
+    cloud = octree.open(file)
+    expect outcome(() => cloud.decode(file)) == outcome(() => plain.view(file, everywhere, 1000))
+    for (box, budget) in [(everywhere, 20), (corner, 5), (corner, 1000)] {
+      expect outcome(() => cloud.view(file, box, budget) catch octree.BadBox(_) { panic("no box") })
+        == outcome(() => plain.view(file, box, budget))
     }
   }
 }

@@ -3,6 +3,7 @@
 import octree { Bounds, Chunking, Cloud, Color, Cube, Point, Position, everywhere }
 import random
 import ./model { along }
+import ./plain { Stage }
 
 const chunkings = [
   Chunking {},
@@ -116,6 +117,27 @@ test "a view is the plain version's, however the file is chunked" (seed: u64) {
     expected = model.view(points, box, budget)
     for file in files { expect octree.open(file).view(file, box, budget) == expected }
   }
+}
+
+test "a file and each stage of a query are the plain version's" (seed: u64) {
+  var rng = random.new(seed)
+  precision = [0.001, 0.3, 1.0, 1e-300, 1e290][rng.below(5)]
+  points = scan(edit rng, precision)
+  chunking = chunkings[rng.below(chunkings.size)]
+  file = octree.encode(points, precision, chunking)
+  expect file == plain.encode(points, precision, chunking)
+
+  box = box_near(points, edit rng, precision)
+  budget = rng.below(points.size + 2)
+  var query = octree.open(file).query(box, budget)
+  var stages: List<Stage> = [Stage { wanted: [], cubes: query.cubes }]
+  while not query.is_done() {
+    wanted = query.wanted()
+    query.refine(wanted.map(range => copy file[range.offset..range.offset + range.size]))
+    stages.push(Stage { wanted, cubes: query.cubes })
+  }
+
+  expect stages == plain.stages(file, box, budget)
 }
 
 test "the order of the points makes no difference" (seed: u64) {

@@ -1,0 +1,66 @@
+// Compares the package with the plain version, on scans that are large enough for many chunks and
+// for threads.
+
+import octree { Bounds, Chunking, Point, Position, everywhere }
+import random
+import ../bench/survey
+import ../demo/landscape
+import ../tests/plain { Stage }
+
+data Differs { scan: Text, part: Text }
+
+fn main() {
+  site = survey.scan(600_000)
+  compare("a survey", site, 0.001, Chunking {})
+  compare("a survey in deep chunks", site[..200_000], 0.001, Chunking { levels: 5, cubes: 300 })
+  compare("a coarse survey", site, 0.5, Chunking { levels: 1, cubes: 100 })
+  compare("a sparse survey", site[..100_000], 1e-7, Chunking {})
+
+  var hills = landscape.scan(400_000)
+  compare("a shuffled scan", hills, 0.01, Chunking {})
+  hills.push(Point { ..hills[0], position: Position { x: -4e6, y: 9e6, z: 1e5 } })
+  compare("a scan with a stray point", hills, 0.25, Chunking {})
+}
+
+fn compare(scan: Str, points: [Point], precision: F64, chunking: Chunking) {
+  file = octree.encode(points, precision, chunking)
+  if file != plain.encode(points, precision, chunking) { fail Differs { scan, part: "the file" } }
+
+  cloud = octree.open(file)
+  if cloud.decode(file) != plain.view(file, everywhere, points.size) {
+    fail Differs { scan, part: "the decoded cubes" }
+  }
+
+  var rng = random.new(points.size)
+  for turn in 0..12 {
+    box = box_for(turn, points[rng.below(points.size)].position, 50.0 * rng.float())
+    budget = rng.between(1000, points.size / 2)
+    var query = cloud.query(box, budget)
+    var stages: List<Stage> = [Stage { wanted: [], cubes: query.cubes }]
+    while not query.is_done() {
+      wanted = query.wanted()
+      query.refine(wanted.map(range => copy file[range.offset..range.offset + range.size]))
+      stages.push(Stage { wanted, cubes: query.cubes })
+    }
+
+    if stages != plain.stages(file, box, budget) or cloud.view(file, box, budget) != query.cubes {
+      fail Differs { scan, part: "view {turn}" }
+    }
+  }
+}
+
+// Returns the whole scan, a cube or a slice, by turns.
+fn box_for(turn: Int, at: Position, reach: F64) -> Bounds {
+  var box = everywhere
+  match turn % 4 {
+    0 => {}
+    1 => (box.low.x, box.high.x) = (at.x, at.x + reach / 100.0)
+    2 => (box.low.z, box.high.z) = (at.z, at.z + reach / 100.0)
+    else => {
+      box.low = Position { x: at.x - reach, y: at.y - reach, z: at.z - reach }
+      box.high = Position { x: at.x + reach, y: at.y + reach, z: at.z + reach }
+    }
+  }
+
+  box
+}
