@@ -10,14 +10,15 @@
 // A file is a header (header.stet) and then the chunks, band by band and in tree order. So the
 // start of a file is a coarse view of the whole scan, and a query only ever reads forward.
 
+import masks
 import parallel
+import ./cube { Cube }
 import ./geometry { Point }
-import ./grid { BadScan, Grid, Height }
+import ./grid { BadScan, Cell, Grid, Height }
 import ./header { ChunkLevels, Header, header_size }
-import ./level
 import ./link { Link, link_size }
-import ./tally { Tally }
-import ./tree_order { Sample, joining_height }
+import ./tally { Scan, Tally }
+import ./tree_order
 
 // How a tree is cut into chunks. Larger numbers mean fewer reads, and more bytes that a view reads
 // but doesn't use. They don't affect what a view shows.
@@ -27,74 +28,88 @@ pub data Chunking {
 }
 
 // A chunk that has no links yet, since its children have no places in the file.
-type Draft { subtrees: u32, levels: List<u8>, children: List<Draft> }
+type Draft { subtrees: u32, levels: List<u8>, children: Size }
+
+// Some neighboring cubes of one height, and the chunks of each band below them, deepest band first.
+type Drafted { roots: Tally, bands: List<List<Draft>> }
 
 pub fn encode(points: [Point], precision: F64, chunking: Chunking) -> List<u8> fails BadScan {
   grid = Grid.around(points, precision)
-  var samples =
-    parallel.map(points, point => Sample { cell: grid.cell_of(point.position), color: point.color })
-
-  tree_order.sort(edit samples)
-  joins = parallel.filled_by(samples.size, index => {
-    u8(joining_height(samples[max(index - 1, 0)].cell, samples[index].cell))
-  })
-
-  (draft, top) = draft_chunk(samples, joins, grid.depth(), chunking)
-  var file = List.filled(header_size, u8(0))
-  first_chunk: Link? = if grid.depth() > 0 { append_chunks(draft, edit file) } else { none }
-  header = Header { grid, chunk_levels: chunking.levels, root: top.cubes.first(), first_chunk }
-  file[..header_size].copy_from(header.bytes())
-  file
+  (root, bands) = draft_tree(points, grid, chunking)
+  (file, first_chunk) = lay_out(bands)
+  header = Header { grid, chunk_levels: chunking.levels, root, first_chunk }
+  var whole = take file
+  whole[..header_size].copy_from(header.bytes())
+  whole
 }
 
-// Codes everything below some cubes of one height, given their sorted samples, and returns those
-// cubes too. Each of `joins` is the height at which a sample joins the one before it.
-fn draft_chunk(
-  samples: [Sample],
-  joins: [u8],
-  height: Height,
-  chunking: Chunking,
-) -> (Draft, Tally) {
+// The sorted points are freed when this returns, before the file takes its own memory.
+fn draft_tree(points: [Point], grid: Grid, chunking: Chunking) -> (Cube?, List<List<Draft>>) {
+  if points.is_empty() { return (none, []) }
+
+  scan = Scan.of(tree_order.sort(points, grid))
+  height = grid.depth()
+  Drafted { roots, bands } = draft_chunk(scan, 0, points.size, height, chunking)
+  root = Cube {
+    corner: Cell { x: 0, y: 0, z: 0 },
+    height,
+    color: roots.color(0),
+    count: points.size,
+  }
+
+  (root, if height == 0 { [] } else { bands })
+}
+
+// Codes everything below some cubes of one height, which hold the points from `start` up to `end`.
+fn draft_chunk(scan: Scan, start: Size, end: Size, height: Height, chunking: Chunking) -> Drafted {
   decreases height
 
   bottom = band_bottom(height, chunking)
-  var children = List<Draft>(), lowest = Tally.with_room(0)
+  var bands = List<List<Draft>>(), parts = List<Tally>(), children = 0
   if bottom == 0 {
-    lowest = Tally.of_cells(samples)
+    parts.push(Tally.of_cells(scan, start, end))
   } else {
-    parts = parallel.map(runs(joins, bottom, chunking), ((start, end)) => {
-      draft_chunk(samples[start..end], joins[start..end], bottom, chunking)
-    })
-
-    lowest = Tally.with_room(parts.sum(part => part.1.cubes.size))
-    for (child, roots) in take parts {
-      children.push(child)
-      lowest.extend(roots)
+    ranges = runs(scan.joins[start..end], bottom, chunking)
+    children = ranges.size
+    for child in take parallel.map(
+      ranges,
+      ((from, to)) => draft_chunk(scan, start + from, start + to, bottom, chunking),
+    ) {
+      Drafted { roots, bands: own } = take child
+      parts.push(roots)
+      bands.grow_to(own.size, [])
+      for band, drafts in take own { bands[band].append(drafts) }
     }
   }
 
   // The levels are tallied from the bottom up, and stored from the top down.
-  var levels = List<List<u8>>(), tally = take lowest
-  for above in bottom + 1..=height {
-    parents = tally.parents(above)
-    var bytes = List<u8>()
-    level.write(parents.cubes, tally.cubes, edit bytes)
-    levels.insert(0, bytes)
-    tally = parents
-  }
-
-  (Draft { subtrees: u32(tally.cubes.size), levels: levels.flatten(), children }, tally)
+  var roots = Tally.joined(parts)
+  var levels = List.filled_by(height - bottom, level => roots.climb(scan, bottom + level))
+  levels.reverse()
+  bands.push([Draft { subtrees: u32(roots.size), levels: levels.flatten(), children }])
+  Drafted { roots, bands }
 }
 
 fn band_bottom(top: Height, chunking: Chunking) -> Height { u8(max(Int(top) - chunking.levels, 0)) }
 
-// Divides the samples of some cubes of one height among chunks, and returns each one's range.
-fn runs(joins: [u8], height: Height, chunking: Chunking) -> List<(Int, Int)> {
+// Divides the points of some cubes of one height among chunks, and returns each one's range. Each
+// of `joins` is the height at which a point joins the one before it.
+simd fn runs(joins: [u8], height: Height, chunking: Chunking) -> List<(Int, Int)> {
   bottom = band_bottom(height, chunking)
   var ranges = List<(Int, Int)>(), end = 0
   while end < joins.size {
     var start = end, cubes = 1
     end += 1
+
+    // Whole strides are counted at once, while the chunk is sure not to end in them.
+    while end + stride <= joins.size {
+      more = masks.bitmask_x64(k => joins[end + k] > bottom).count_ones()
+      may_end = masks.bitmask_x64(k => joins[end + k] > height) != 0
+      if cubes + more >= chunking.cubes and may_end { break }
+      cubes += more
+      end += stride
+    }
+
     while end < joins.size and (cubes < chunking.cubes or joins[end] <= height) {
       cubes += Int(joins[end] > bottom)
       end += 1
@@ -108,34 +123,33 @@ fn runs(joins: [u8], height: Height, chunking: Chunking) -> List<(Int, Int)> {
   ranges
 }
 
-// Appends a chunk and all that are below it, and returns its link.
-fn append_chunks(first: Draft, edit file: List<u8>) -> Link {
-  var band_sizes = List<Int>(), offsets = List<Int>(), end = file.size
-  measure(first, 0, edit band_sizes)
-  for size in band_sizes {
-    offsets.push(end)
-    end += size
+const stride = 64
+
+// Returns a file with room for its header, and the first chunk's link.
+fn lay_out(take bands: List<List<Draft>>) -> (List<u8>, Link?) {
+  var end = header_size + bands.sum(band => band.sum(draft => draft.size()))
+  var file = List.filled(end, u8(0)), links = List<Link>()
+
+  // A chunk has its children's checksums, so the deepest band is written first.
+  for band in take bands {
+    end -= band.sum(draft => draft.size())
+    var offsets: List<Int> = [end], first_links: List<Int> = [0]
+    for index, draft in band {
+      offsets.push(offsets[index] + draft.size())
+      first_links.push(first_links[index] + draft.children)
+    }
+
+    links = parallel.map_parts(edit file, offsets, (index, edit chunk) => {
+      draft = band[index]
+      var own = List<u8>()
+      for child in links[first_links[index]..first_links[index + 1]] { child.write(edit own) }
+      chunk[..draft.levels.size].copy_from(draft.levels)
+      chunk[draft.levels.size..].copy_from(own)
+      Link.to(chunk, draft.subtrees, offsets[index])
+    })
   }
 
-  file.grow_to(end, 0)
-  place(first, edit offsets, edit file)
+  (file, links.first())
 }
 
-fn measure(draft: Draft, band: Int, edit band_sizes: List<Int>) {
-  band_sizes.grow_to(band + 1, 0)
-  band_sizes[band] += draft.levels.size + link_size * draft.children.size
-  for child in draft.children { measure(child, band + 1, edit band_sizes) }
-}
-
-// `offsets` has the next free place in the chunk's own band, and in each band below it.
-fn place(draft: Draft, edit offsets: [Int], edit file: [u8]) -> Link {
-  var links = List<u8>()
-  for child in draft.children { place(child, edit offsets[1..], edit file).write(edit links) }
-
-  start = offsets[0]
-  offsets[0] += draft.levels.size + links.size
-  edit chunk = file[start..offsets[0]]
-  chunk[..draft.levels.size].copy_from(draft.levels)
-  chunk[draft.levels.size..].copy_from(links)
-  Link.to(chunk, draft.subtrees, start)
-}
+fn Draft.size(self) -> Int { @levels.size + link_size * @children }

@@ -1,3 +1,5 @@
+import random
+import ../tests/plain
 import ./geometry { Color, Position }
 
 fn red_at(x: F64, y: F64, red: u8) -> Point {
@@ -35,4 +37,24 @@ test "a run takes whole subtrees until it's large enough, and takes in a small r
   expect runs(joins, 1, Chunking { levels: 1, cubes: 2 }) == [(0, 3), (3, 6), (6, 10), (10, 11)]
   expect runs(joins, 1, Chunking { levels: 1, cubes: 4 }) == [(0, 6), (6, 11)]
   expect runs(joins, 1, Chunking { levels: 1, cubes: 99 }) == [(0, 11)]
+}
+
+test "long runs are cut as the plain version cuts them" (seed: u64) {
+  var rng = random.new(seed)
+  points =
+    List.filled_by(300, _ => red_at(40.0 * rng.float(), 9.0 * rng.float(), u8(rng.below(256))))
+  chunking = Chunking { levels: rng.between(1, 3), cubes: rng.between(1, 200) }
+  expect encode(points, 1.0, chunking) == plain.encode(points, 1.0, chunking)
+}
+
+test "averages are exact on both sides of the count that one word can total" {
+  count = each(4095, 4096, 4097, 9000)
+  white = Color { red: 255, green: 255, blue: 255 }
+  var points = List.filled_by(count, index => Point {
+    ..red_at(1.5, 0.5, 0),
+    color: Color { ..white, green: u8(255 - index % 2) },
+  })
+
+  points.extend([red_at(0.5, 0.5, 7), red_at(3.5, 0.5, 9)])
+  expect encode(points, 1.0, Chunking {}) == plain.encode(points, 1.0)
 }

@@ -5,6 +5,8 @@
 // outside its cell. `edge` is therefore the only definition of a cell's sides, for the encoder and
 // the decoder alike.
 
+import hint
+import masks
 import parallel
 import ./geometry { Bounds, Point, Position }
 
@@ -13,6 +15,9 @@ pub const max_depth = 32
 
 // This far from zero, an F64 has only a few values left inside each cell.
 pub const max_cell = 1 << 50
+
+// How many points are put on the grid at a time.
+pub const batch_size = 16
 
 // A cube of height h is 2^h cells wide.
 pub type Height = u8 where it <= max_depth
@@ -52,19 +57,21 @@ pub fn is_precision(precision: F64) -> Bool { 0.0 < precision <= 1e290 }
 pub fn Grid.around(points: [Point], precision: F64) -> Grid fails BadScan {
   if not is_precision(precision) { fail :bad_precision }
 
+  start = points.first()?.position else Position { x: 0.0, y: 0.0, z: 0.0 }
+  var bounds = Bounds { low: start, high: start }, has_nan = false
+  for (own, own_has_nan) in parallel.map(points.chunks(1 << 16).list(), part => extent(part)) {
+    bounds = union(bounds, own)
+    has_nan |= own_has_nan
+  }
+
+  Bounds { low, high } = bounds
   limit = edge(max_cell, precision)
-  if parallel.find_where(points, point => not is_within(point.position, limit)) is some(index) {
+  if has_nan or not is_within(low, limit) or not is_within(high, limit) {
+    index = points.find_where(point => not is_within(point.position, limit))
+      else panic("some point set those bounds")
     is_finite = is_within(points[index].position, F64.max_value())
     fail if is_finite { BadScan.too_far_out(index) } else { BadScan.not_finite(index) }
   }
-
-  start = points.first()?.position else Position { x: 0.0, y: 0.0, z: 0.0 }
-  Bounds { low, high } = parallel.reduce(
-    points,
-    Bounds { low: start, high: start },
-    (bounds, point) => union(bounds, Bounds { low: point.position, high: point.position }),
-    union,
-  )
 
   Grid {
     precision,
@@ -84,6 +91,20 @@ pub fn Grid.cell_of(self, position: Position) -> Cell {
     y: u32(cell_number(position.y, @precision) - @y.first),
     z: u32(cell_number(position.z, @precision) - @z.first),
   }
+}
+
+// Does what `cell_of` does for a batch of points, with vector instructions. The result has a row of
+// cells for each axis.
+pub inline fn Grid.cells_of(self, points: [Point]) -> [[u32; batch_size]; 3] {
+  require points.size == batch_size
+
+  var xs = [0.0; batch_size], ys = [0.0; batch_size], zs = [0.0; batch_size]
+  for k in 0..batch_size {
+    Position { x, y, z } = points[k].position
+    (xs[k], ys[k], zs[k]) = (x, y, z)
+  }
+
+  [@x.cells_of(xs, @precision), @y.cells_of(ys, @precision), @z.cells_of(zs, @precision)]
 }
 
 // Returns the cells that touch a box, or none if the box misses the scan. A box that goes past the
@@ -125,6 +146,31 @@ fn Axis.between(low: F64, high: F64, precision: F64) -> Axis fails BadScan {
   Axis { first, span: u32.of(cell_number(high, precision) - first) else fail :too_wide }
 }
 
+inline fn Axis.cells_of(self, coordinates: [F64; batch_size], precision: F64) -> [u32; batch_size] {
+  // Once 2^52 has been added to a u32, the float's low bits are that number.
+  offset = F64((1 << 52) - @first)
+  scale = 1.0 / precision
+  var guesses = [0.0; batch_size], cells = [u32(0); batch_size]
+  for k in 0..batch_size {
+    nearest = (coordinates[k] * scale).round_half_even()
+    guesses[k] = if nearest * precision <= coordinates[k] { nearest } else { nearest - 1.0 }
+  }
+
+  for k in 0..batch_size { cells[k] = u32.wrap((guesses[k] + offset).bits()) }
+  hits = masks.bitmask_x16(k => guesses[k] * precision <= coordinates[k])
+    & masks.bitmask_x16(k => coordinates[k] < (guesses[k] + 1.0) * precision)
+
+  // The guess can be wrong if the precision is so small that its inverse is infinite.
+  if hits != 0xffff {
+    hint.cold_path()
+    for k in 0..batch_size {
+      cells[k] = u32(cell_number(coordinates[k], precision) - @first)
+    }
+  }
+
+  cells
+}
+
 fn Axis.cells_in(self, low: F64, high: F64, precision: F64) -> (u32, u32)? {
   start = edge(@first, precision)
   end = edge(@first + @span + 1, precision)
@@ -152,6 +198,31 @@ inline fn cell_number(coordinate: F64, precision: F64) -> Int {
 
 fn is_within(position: Position, limit: F64) -> Bool {
   position.x.abs() <= limit and position.y.abs() <= limit and position.z.abs() <= limit
+}
+
+// Returns the bounds of some points, and whether any has a NaN, which the bounds may not show.
+simd fn extent(points: [Point]) -> (Bounds, Bool) {
+  require points.size > 0
+
+  var low = points[0].position, high = low, has_nan = false
+  for index, Point { position, .. } in points {
+    points.prefetch(index + 64)
+    Position { x, y, z } = position
+    low = Position { x: lesser(low.x, x), y: lesser(low.y, y), z: lesser(low.z, z) }
+    high = Position { x: greater(high.x, x), y: greater(high.y, y), z: greater(high.z, z) }
+    has_nan |= x.is_nan() | y.is_nan() | z.is_nan()
+  }
+
+  (Bounds { low, high }, has_nan)
+}
+
+// These take one instruction, where `min` and `max` take several to deal with NaNs.
+inline fn lesser(a: F64, b: F64) -> F64 {
+  if a < b { a } else { b }
+}
+
+inline fn greater(a: F64, b: F64) -> F64 {
+  if a > b { a } else { b }
 }
 
 fn union(a: Bounds, b: Bounds) -> Bounds {

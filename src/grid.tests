@@ -25,6 +25,21 @@ test "a coordinate at an edge, or one step from it, is inside its cell" (cell: C
   }
 }
 
+test "a batch of points gets the cells that each gets alone" (first: CellNumber, steps: [u32; 16]) {
+  for precision in [0.001, 0.1, 0.3, 1.0, 7.0, 5e-324, 1e-310, 1e290] {
+    points = steps.map(step => {
+      on_edge = F64(first - first.sign() * (step / 2) - first.sign()) * precision
+      at(on_edge, on_edge.nextafter(-F64.infinity()), on_edge.nextafter(F64.infinity()))
+    })
+
+    grid = Grid.around(points, precision)
+    [x, y, z] = grid.cells_of(points)
+    for k, point in points {
+      expect Cell { x: x[k], y: y[k], z: z[k] } == grid.cell_of(point.position)
+    }
+  }
+}
+
 test "rounding doesn't put a point in the cell next door" {
   // 1.7 / 0.1 is 17, but 17 * 0.1 is above 1.7. And 4.3 / 0.1 is below 43, but 43 * 0.1 is 4.3.
   expect cell_number(1.7, 0.1) == 16
@@ -37,6 +52,8 @@ test "a scan that no grid can hold is refused" {
   }
 
   expect Grid.around([at(0.0), at(0.0, F64.nan())], 1.0) fails :not_finite(1)
+  expect Grid.around([at(0.0), at(F64.nan()), at(1.0), at(1e300)], 1.0) fails :not_finite(1)
+  expect Grid.around([at(0.0), at(1e300), at(F64.nan())], 1.0) fails :too_far_out(1)
   expect Grid.around([at(0.0, 0.0, -F64.infinity())], 1.0) fails :not_finite(0)
   expect Grid.around([at(F64(max_cell) + 1.0)], 1.0) fails :too_far_out(0)
   expect Grid.around([at(-F64(max_cell))], 1.0).x.first == -max_cell

@@ -1,4 +1,5 @@
-// Codes one level of the tree, which is the children of a list of parents that the reader has.
+// Reads one level of the tree, which is the children of a list of parents that the reader has.
+// tally.stet writes them.
 //
 // A level begins with one byte for each parent, which is the set of its occupied children. They
 // come first so that a query can tell what a level would cost before it decodes any of it. Then
@@ -20,52 +21,7 @@ import ./damage { BadFile }
 import ./geometry { Color }
 import ./plan { Choice }
 
-const width_bits = 4
-
-// Appends a level. The children are in tree order, and hold exactly the parents' points.
-pub fn write(parents: [Cube], children: [Cube], edit output: List<u8>) {
-  var fields = low_bits.Writer.new(), next = 0
-  for parent in parents {
-    first = next
-    var occupied = u8(0), points = 0
-    while points < parent.count {
-      occupied |= u8(1) << children[next].octant()
-      points += children[next].count
-      next += 1
-    }
-
-    output.push(occupied)
-    if next - first > 1 { write_family(parent, children[first..next], edit fields) }
-  }
-
-  fields.align()
-  output.extend(fields.bytes())
-}
-
-inline fn write_family(parent: Cube, children: [Cube], edit fields: low_bits.Writer) {
-  var magnitudes = u8(0)
-  for child in children {
-    magnitudes |= zigzag(child.color.red -% parent.color.red)
-      | zigzag(child.color.green -% parent.color.green)
-      | zigzag(child.color.blue -% parent.color.blue)
-  }
-
-  width = magnitudes.bit_width()
-  fields.put(width, width_bits)
-  for child in children {
-    red = Int(zigzag(child.color.red -% parent.color.red))
-    green = Int(zigzag(child.color.green -% parent.color.green))
-    blue = Int(zigzag(child.color.blue -% parent.color.blue))
-    fields.put(red | (green << width) | (blue << (2 * width)), 3 * width)
-  }
-
-  count_width = (parent.count - children.size).bit_width()
-  for child in children[..children.size - 1] {
-    // The writer takes at most 32 bits at a time.
-    fields.put(child.count - 1, min(count_width, 32))
-    if count_width > 32 { fields.put((child.count - 1) >> 32, count_width - 32) }
-  }
-}
+pub const width_bits = 4
 
 // Returns each parent's set of occupied children, from bytes that begin with their level.
 pub fn occupancy(bytes: [u8], parents: [Cube]) -> [u8] fails BadFile {
@@ -186,13 +142,8 @@ inline fn add_differences(color: Color, codes: u64, width: Int) -> Color {
   }
 }
 
-// Gives the differences 0, -1, 1, -2, 2… the codes 0, 1, 2, 3, 4…, so that small ones are short.
-fn zigzag(difference: u8) -> u8 {
-  claim from_zigzag(result) == difference
-
-  (difference <<% 1) ^ (u8(0) -% (difference >> 7))
-}
-
+// The codes 0, 1, 2, 3, 4… stand for the differences 0, -1, 1, -2, 2…, so that small ones are
+// short.
 fn from_zigzag(code: u8) -> u8 { (code >> 1) ^ (u8(0) -% (code & 1)) }
 
 // What removing the lowest octant does to a set, and to the part of it that's wanted.

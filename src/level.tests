@@ -1,3 +1,4 @@
+import ../tests/plain
 import ./cube { max_count }
 import ./grid { Cell }
 
@@ -8,9 +9,10 @@ fn cube_at(x: u32, y: u32, z: u32, height: u8, count: Int, color: Color = gray) 
 }
 
 fn written(parents: [Cube], children: [Cube]) -> List<u8> {
-  var bytes = List<u8>()
-  write(parents, children, edit bytes)
-  bytes
+  plain.write_level(parents.map(parent => plain.Family {
+    parent,
+    children: children.filter(child => child.touches(parent.cells())),
+  }))
 }
 
 test "a level, worked by hand" {

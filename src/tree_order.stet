@@ -1,140 +1,318 @@
 // Sorts points into tree order, so that each cube's points are next to each other.
 //
-// A long list is divided among cubes a few levels down, on all cores, until each part fits in a
-// core's cache. A part is then sorted by keys of 64 bits, with vector instructions.
+// A cell's path is the octants on the way down to it, in three bits each. A whole path can take 96
+// bits, so the points are first grouped into buckets, which are the cubes of one height. A point is
+// then a key of 64 bits, with its path inside its bucket and below that its color.
 
+import masks
 import parallel
 import sorted/numbers
-import ./geometry { Color }
-import ./grid { Cell }
+import ./geometry { Color, Point }
+import ./grid { Grid, batch_size, max_depth }
 
-// A point that has been put on the grid.
-pub data Sample { cell: Cell, color: Color }
+// A key's red, green and blue are its lowest three bytes.
+pub const color_bits = 24
 
-const blank = Sample { cell: Cell { x: 0, y: 0, z: 0 }, color: Color { red: 0, green: 0, blue: 0 } }
+// A key has room for this many levels.
+const max_bucket_height = (64 - color_bits) / 3
 
-// A key has three bits for each of its levels, and then the sample's index.
-const key_levels = 16
-const index_bits = 16
+pub type BucketHeight = Int where 0 <= it <= max_bucket_height
 
-const bucket_levels = 4
-const bucket_count = 1 << (3 * bucket_levels)
-
-// Some samples in order of their buckets. Bucket b is from starts[b] up to starts[b + 1].
-type Block { samples: List<Sample>, starts: List<u32> }
-
-// Tests pass a smaller `part_size`, so that a short list takes every path.
-pub fn sort(edit samples: [Sample], part_size: Size = 1 << index_bits) {
-  require 1 <= part_size <= 1 << index_bits
-
-  height = common_height(samples)
-  if height == 0 { return }
-  if samples.size <= part_size { return sort_by_keys(edit samples, height) }
-
-  starts = divide(edit samples, max(height - bucket_levels, 0), 2 * part_size)
-
-  // allow(may-not-terminate): each part is in a cube four levels down, so this goes at most 8 deep.
-  parallel.parts(edit samples, starts, (_, edit part) => sort(edit part, part_size))
+// A scan in tree order. Bucket b has the keys from starts[b] up to starts[b + 1].
+pub data Sorted {
+  keys: List<u64>,
+  bucket_height: BucketHeight,
+  paths: List<Int>,  // The path from the root to each bucket that has any points.
+  starts: List<Int>,
 }
 
-// Returns the height of the smallest cube that holds both cells.
-pub fn joining_height(a: Cell, b: Cell) -> Int { differences(a, b).bit_width() }
+// The keys of one bucket that came from one block of points.
+data Piece { path: Int, start: Int, size: u32 }
 
-fn differences(a: Cell, b: Cell) -> u32 { (a.x ^ b.x) | (a.y ^ b.y) | (a.z ^ b.z) }
+// A block's keys fit in a core's cache. Tests pass a smaller `block_size`, so that a short list
+// takes every path.
+pub fn sort(points: [Point], cells: Grid, block_size: Size = 1 << 16) -> Sorted {
+  require 1 <= block_size <= 1 << 16
 
-// Returns the height of the smallest cube that holds all of the samples.
-fn common_height(samples: [Sample]) -> Int {
-  first = samples.first() else return 0
-  parallel
-    .reduce(
-      samples,
-      u32(0),
-      (bits, sample) => bits | differences(sample.cell, first.cell),
-      (a, b) => a | b,
-    )
-    .bit_width()
-}
+  // Even a shallow tree gets enough buckets to share among the cores.
+  height = (Int(cells.depth()) - 4).clamp(0, max_bucket_height)
+  var grouped = List.filled(points.size, u64(0))
+  blocks =
+    List.filled_by(points.size.ceil_div(block_size) + 1, n => min(n * block_size, points.size))
+  var pieces = parallel
+    .map_parts(edit grouped, blocks, (block, edit own) => {
+      group(points[blocks[block]..blocks[block + 1]], cells, height, blocks[block], edit own)
+    })
+    .flatten()
 
-// Groups the samples by their cubes of a given height, and returns where each group starts.
-fn divide(edit samples: [Sample], height: Int, block_size: Size) -> List<Int> {
-  blocks = parallel.map(samples.chunks(block_size).list(), block => Block.of(block, height))
-  var starts = List.filled(bucket_count + 1, 0)
-  for block in blocks {
-    for bucket, start in block.starts { starts[bucket] += start }
+  parallel.sort_by_int(edit pieces, piece => piece.path)
+  var paths = List<Int>(), starts = List<Int>(), first_pieces = List<Int>(), end = 0
+  for index, piece in pieces {
+    if paths.last() != piece.path {
+      paths.push(piece.path)
+      starts.push(end)
+      first_pieces.push(index)
+    }
+
+    end += piece.size
   }
 
-  parallel.parts(edit samples, starts, (bucket, edit part) => {
-    if part.is_empty() { return }
+  starts.push(end)
+  first_pieces.push(pieces.size)
+  var keys = List.filled(points.size, u64(0))
+  parallel.parts(edit keys, starts, (bucket, edit own) => {
+    sort_pieces(
+      grouped,
+      pieces[first_pieces[bucket]..first_pieces[bucket + 1]],
+      3 * height,
+      block_size,
+      edit own,
+    )
+  })
+
+  Sorted { keys, bucket_height: height, paths, starts }
+}
+
+// Returns the octants of the cubes that hold a point, from a height up, for as many as fit.
+pub fn Sorted.path_of(self, index: Int, height: Int) -> u64 {
+  require 0 <= height <= max_depth
+
+  above = u64(@paths[@starts.partition_point(start => start <= index) - 1])
+  if height >= @bucket_height { return above >> min(3 * (height - @bucket_height), 63) }
+  (above <<% (3 * (@bucket_height - height))) | (@keys[index] >> (color_bits + 3 * height))
+}
+
+// Returns the height of the smallest cube that holds each point and the one before it. The first
+// point's is above any cube's.
+pub fn Sorted.joins(self) -> List<u8> {
+  var joins = List.filled(@keys.size, u8(0))
+  joins.parallel_chunks(1 << 16, (start, edit own) => {
+    first = max(start, 1)
+    find_joins(@keys[first - 1..start + own.size], edit own[first - start..])
+  })
+
+  for bucket, path in @paths {
+    joins[@starts[bucket]] = u8(
+      if bucket == 0 {
+        max_depth + 1
+      } else {
+        @bucket_height + levels_in(u64(path ^ @paths[bucket - 1]))
+      }
+    )
+  }
+
+  joins
+}
+
+simd fn find_joins(keys: [u64], edit joins: [u8]) {
+  require keys.size == joins.size + 1
+
+  for index in 0..joins.size {
+    joins[index] = u8(levels_in((keys[index] ^ keys[index + 1]) >> color_bits))
+  }
+}
+
+inline fn levels_in(path: u64) -> Int { ((path.bit_width() + 2) * 43) >> 7 }
+
+// Makes the keys of a block of points, with each bucket's together. The block begins at `start`.
+fn group(
+  points: [Point],
+  cells: Grid,
+  height: BucketHeight,
+  start: Int,
+  edit grouped: [u64],
+) -> List<Piece> {
+  var keys = List.filled(points.size.round_up(batch_size), u64(0))
+  var buckets = List.filled(keys.size, u64(0))
+  whole = points.size - points.size % batch_size
+  make_keys(points[..whole], cells, height, edit keys[..whole], edit buckets[..whole])
+  if whole < points.size {
+    padded = List.filled_by(batch_size, k => points[min(whole + k, points.size - 1)])
+    make_keys(padded, cells, height, edit keys[whole..], edit buckets[whole..])
+  }
+
+  // A scanner's points come in runs that share a bucket, and each run is moved as one.
+  ends = run_ends(buckets[..points.size])
+  var numbering = Map<u64, u32>(), pieces = List<Piece>(), run_start = u32(0)
+  owners = ends.map(end => {
+    bucket = buckets[run_start]
+    owner = numbering.get_or_insert(bucket, u32(pieces.size))
+    if owner == pieces.size {
+      pieces.push(Piece { path: bucket_path(bucket), start: 0, size: 0 })
+    }
+
+    pieces[owner].size += end - run_start
+    run_start = end
+    owner
+  })
+
+  var places = List<Int>(), filled = 0
+  for edit piece in pieces {
+    places.push(filled)
+    piece.start = start + filled
+    filled += piece.size
+  }
+
+  run_start = 0
+  for run, end in ends {
+    edit place = places[owners[run]]
+    for index in run_start..end {
+      grouped[place] = keys[index]
+      place += 1
+    }
+
+    run_start = end
+  }
+
+  pieces
+}
+
+// A bucket is given as its x, y and z, in 21 bits each.
+simd fn make_keys(
+  points: [Point],
+  cells: Grid,
+  height: BucketHeight,
+  edit keys: [u64],
+  edit buckets: [u64],
+) {
+  require keys.size == points.size, buckets.size == points.size, points.size % batch_size == 0
+
+  inside = (u32(1) << height) - 1
+  for at in 0..points.size by batch_size {
+    for k in 0..batch_size by 2 { points.prefetch(at + 4 * batch_size + k) }
+    batch = points[at..at + batch_size]
+    [x, y, z] = cells.cells_of(batch)
+    var colors = [u32(0); batch_size]
+    for k in 0..batch_size {
+      Color { red, green, blue } = batch[k].color
+      colors[k] = u32(red) | (u32(green) << 8) | (u32(blue) << 16)
+    }
+
+    for k in 0..batch_size {
+      low = interleave(x[k] & inside & 255, y[k] & inside & 255, z[k] & inside & 255)
+      high = interleave((x[k] & inside) >> 8, (y[k] & inside) >> 8, (z[k] & inside) >> 8)
+      keys[at + k] = (u64(high) <<% (color_bits + 24)) | (u64(low) << color_bits) | colors[k]
+    }
+
+    for k in 0..batch_size {
+      buckets[at + k] =
+        u64(x[k] >> height) | (u64(y[k] >> height) << 21) | (u64(z[k] >> height) <<% 42)
+    }
+  }
+}
+
+fn bucket_path(bucket: u64) -> Int {
+  var path = 0
+  for shift in [14, 7, 0] {
+    (x, y, z) =
+      ((bucket >> shift) & 127, (bucket >> (21 + shift)) & 127, (bucket >> (42 + shift)) & 127)
+    path = (path << 21) | interleave(u32(x), u32(y), u32(z))
+  }
+
+  path
+}
+
+// Returns the path of eight levels to a cell whose coordinates are below 256.
+inline fn interleave(x: u32, y: u32, z: u32) -> u32 {
+  spread(x) | (spread(y) <<% 1) | (spread(z) <<% 2)
+}
+
+// Moves each bit of a byte to three times its position.
+inline fn spread(byte: u32) -> u32 {
+  fours = (byte | (byte <<% 8)) & 0x00_f00f
+  twos = (fours | (fours <<% 4)) & 0x0c_30c3
+  (twos | (twos <<% 2)) & 0x24_9249
+}
+
+// Returns where each run of equal numbers ends.
+simd fn run_ends(buckets: [u64]) -> List<u32> {
+  var ends = List<u32>(), at = 0
+  while at + 64 < buckets.size {
+    var changes = masks.bitmask_x64(k => buckets[at + k] != buckets[at + k + 1])
+    while changes != 0 {
+      ends.push(u32(at + changes.trailing_zeros() + 1))
+      changes &= changes - 1
+    }
+
+    at += 64
+  }
+
+  for end in at + 1..=buckets.size {
+    if end == buckets.size or buckets[end] != buckets[end - 1] { ends.push(u32(end)) }
+  }
+
+  ends
+}
+
+// Gathers and sorts keys whose paths differ only in their lowest `bits` bits. Many keys are first
+// divided by their highest bits, as the vector sort is fastest on short lists.
+fn sort_pieces(source: [u64], pieces: [Piece], bits: Int, block_size: Size, edit keys: [u64]) {
+  decreases bits
+
+  if bits == 0 or keys.size <= block_size / 64 {
     var filled = 0
-    for block in blocks {
-      piece = block.samples[block.starts[bucket]..block.starts[bucket + 1]]
-      part[filled..filled + piece.size].copy_from(piece)
+    for piece in pieces {
+      keys[filled..filled + piece.size].copy_from(source[piece.start..piece.start + piece.size])
       filled += piece.size
     }
+
+    if bits > 0 { numbers.sort_u64s(edit keys) }
+    return
+  }
+
+  digit_bits = min(bits, (keys.size.bit_width() - 4).clamp(3, 12))
+  bits_left = bits - digit_bits
+  ends = divide(source, pieces, color_bits + bits_left, digit_bits, edit keys)
+  if bits_left == 0 { return }
+
+  // Neighboring digits share a part while it's short, so a part that's divided again has only one.
+  var starts: List<Int> = [0], last_end = 0
+  for end in ends {
+    start = starts[starts.size - 1]
+    if end - start > block_size / 512 and start < last_end < end { starts.push(last_end) }
+    last_end = end
+  }
+
+  starts.push(keys.size)
+  parallel.parts(edit keys, starts, (_, edit part) => {
+    if part.size <= block_size / 16 { return numbers.sort_u64s(edit part) }
+    whole = List.filled_by(part.size.ceil_div(block_size), n => Piece {
+      path: 0,
+      start: n * block_size,
+      size: u32(min(block_size, part.size - n * block_size)),
+    })
+
+    sort_pieces(copy part, whole, bits_left, block_size, edit part)
   })
-
-  starts
 }
 
-fn Block.of(samples: [Sample], height: Int) -> Block {
-  buckets = samples.map(sample => u16(octants(sample.cell, height, bucket_levels)))
+// Puts the pieces' keys in order of one digit, and returns where each digit's keys end.
+fn divide(
+  source: [u64],
+  pieces: [Piece],
+  shift: Int,
+  digit_bits: Int,
+  edit keys: [u64],
+) -> List<Int> {
+  require 0 <= shift < 64, 0 <= digit_bits <= 12
 
-  // Each entry begins as its bucket's end, and moves down to the start as the bucket is filled.
-  var starts = List.filled(bucket_count + 1, u32(0))
-  for bucket in buckets { starts[bucket] += 1 }
-  for bucket in 0..bucket_count { starts[bucket + 1] += starts[bucket] }
-
-  var sorted = List.filled(samples.size, blank)
-  for index, bucket in buckets {
-    starts[bucket] -= 1
-    sorted[starts[bucket]] = samples[index]
+  mask = (u64(1) << digit_bits) - 1
+  var places = List.filled(1 << digit_bits, 0), end = 0
+  for index, piece in pieces {
+    if pieces.get(index + 2) is some(later) { source.prefetch(later.start) }
+    for key in source[piece.start..piece.start + piece.size] {
+      places[Int((key >> shift) & mask)] += 1
+    }
   }
 
-  Block { samples: sorted, starts }
-}
-
-// Sorts samples that all lie in one cube of the given height.
-fn sort_by_keys(edit samples: [Sample], height: Int) {
-  lowest = max(height - key_levels, 0)
-  var keys = List.filled_by(samples.size, index => {
-    cell = samples[index].cell
-    path = (octants(cell, lowest + 8, 8) << 24) | octants(cell, lowest, 8)
-    (path << index_bits) | u64(index)
-  })
-
-  numbers.sort_u64s(edit keys)
-  unsorted = copy samples
-  for index, key in keys {
-    samples[index] = unsorted[Int(key & ((1 << index_bits) - 1))]
+  for edit place in places { (place, end) = (end, end + place) }
+  for piece in pieces {
+    for key in source[piece.start..piece.start + piece.size] {
+      edit place = places[Int((key >> shift) & mask)]
+      keys[place] = key
+      place += 1
+    }
   }
 
-  if lowest == 0 { return }
-
-  // The keys had no room for the lowest levels, so samples with equal keys aren't in order yet.
-  var start = 0
-  for end in 1..=keys.size {
-    if end < keys.size and keys[end] >> index_bits == keys[start] >> index_bits { continue }
-
-    // allow(may-not-terminate): two keys cover all 32 levels, so this goes only one call deeper.
-    if end - start > 1 { sort_by_keys(edit samples[start..end], lowest) }
-    start = end
-  }
+  places
 }
-
-// Returns the octants of up to 8 cubes above a cell, from the given height up, in three bits each.
-inline fn octants(cell: Cell, height: Int, levels: Int) -> u64 {
-  require 0 <= height < 64, 0 <= levels <= 8
-
-  mask = (1 << levels) - 1
-  x = spread[(Int(cell.x) >> height) & mask]
-  y = spread[(Int(cell.y) >> height) & mask]
-  z = spread[(Int(cell.z) >> height) & mask]
-  u64(x) | (u64(y) << 1) | (u64(z) << 2)
-}
-
-// Each byte, with its bits moved to three times their positions.
-const spread: List<u32> = List.filled_by(256, byte => {
-  var bits = u32(0)
-  for position in 0..8 { bits |= u32((byte >> position) & 1) << (3 * position) }
-  bits
-})
