@@ -88,16 +88,16 @@ pub fn Cloud.center_of(self, of: Cube) -> Position {
 // Returns every cube at full depth, from a file that's in memory.
 pub fn Cloud.decode(self, file: [u8]) -> List<Cube> fails BadFile {
   whole = queries.start(@header, @header.grid.cells_in(everywhere), @point_count())
-  whole.finish(range => bytes_at(file, range))
+  whole.finish_in(file)
 }
 
 // Returns the best view of a box that has at most `budget` cubes, from a file that's in memory. The
 // box includes its sides, which may be infinite.
 pub fn Cloud.view(self, file: [u8], box: Bounds, budget: Size) -> List<Cube>
     fails BadBox | BadFile {
-  claim if succeeds { result.size <= budget }
+  tested claim if succeeds { result.size <= budget }
 
-  @read_view(box, budget, range => bytes_at(file, range))
+  @query(box, budget).finish_in(file)
 }
 
 // Returns the same view, and calls `fetch` for just the chunks that it needs, in the file's order.
@@ -107,7 +107,7 @@ pub fn Cloud.read_view<E>(
   budget: Size,
   fetch: fn(ByteRange) -> List<u8> fails E,
 ) -> List<Cube> fails E | BadFile | BadBox {
-  claim if succeeds { result.size <= budget }
+  tested claim if succeeds { result.size <= budget }
 
   @query(box, budget).finish(fetch)
 }
@@ -119,8 +119,4 @@ pub fn Cloud.query(self, box: Bounds, budget: Size) -> Query fails BadBox {
   Bounds { low, high } = box
   if not (low.x <= high.x and low.y <= high.y and low.z <= high.z) { fail BadBox {} }
   queries.start(@header, @header.grid.cells_in(box), budget)
-}
-
-fn bytes_at(file: [u8], range: ByteRange) -> List<u8> {
-  file.slice(range.offset, range.offset + range.size) else fail BadFile.truncated
 }

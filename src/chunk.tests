@@ -1,3 +1,5 @@
+import ./cube { Cube }
+import ./fixtures { all_cells, cubes_of, run_of }
 import ./geometry { Color }
 import ./grid { Cell }
 
@@ -9,18 +11,19 @@ const root = Cube {
 }
 
 // Reads a chunk whose one level has three cubes, and whose links have these numbers of subtrees.
-fn branches_of(shares: [u32], extra_bytes: Size = 0, box: CellBox = root.cells()) -> List<Branch> {
+fn branches_of(shares: [u32], extra_bytes: Size = 0, box: CellBox = all_cells) -> List<Branch> {
   var bytes: List<u8> = [0b1000_0011, 0]
   for subtrees in shares { Link.to("child", subtrees, 500).write(edit bytes) }
   bytes.grow_by(extra_bytes, 0)
-  chunk = Chunk.open(Branch { link: Link.to(bytes, 1, 0), roots: [root] }, bytes)
-  chunk.descended().branches_in(box)
+  branch = Branch { link: Link.to(bytes, 1, 0), roots: run_of([root]) }
+  branches_in(first_level(branch, bytes, box), bytes, box)
 }
 
 test "a chunk is read from its own bytes, and its links share out its lowest cubes" {
   [first, second] = branches_of([2, 1]) else panic("there should be two branches")
-  expect first.roots.map(cube => cube.corner.x) == [0, 2]
-  expect second.roots == [Cube { ..root, corner: Cell { x: 2, y: 2, z: 2 }, height: 1, count: 1 }]
+  expect cubes_of(first.roots).map(own => own.corner.x) == [0, 2]
+  expect cubes_of(second.roots)
+    == [Cube { ..root, corner: Cell { x: 2, y: 2, z: 2 }, height: 1, count: 1 }]
 }
 
 test "links that don't cover each cube once are refused" {

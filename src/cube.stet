@@ -20,61 +20,20 @@ pub data Cube {
   count: Count,    // How many points it holds.
 }
 
+// What a list of cubes holds until they're written.
+pub const blank = Cube {
+  corner: Cell { x: 0, y: 0, z: 0 },
+  height: 0,
+  color: Color { red: 0, green: 0, blue: 0 },
+  count: 1,
+}
+
 pub fn bounds(cube: Cube, grid: Grid) -> Bounds { grid.bounds_of(cube.cells()) }
 
-internal fn Cube.cells(self) -> CellBox {
+fn Cube.cells(self) -> CellBox {
   last = u32((1 << @height) - 1)
   CellBox {
     low: @corner,
     high: Cell { x: @corner.x | last, y: @corner.y | last, z: @corner.z | last },
   }
-}
-
-// Returns which of its parent's children this is.
-internal fn Cube.octant(self) -> Int {
-  require @height < 32
-
-  Int(
-    (@corner.x >> @height) & 1 | ((@corner.y >> @height) & 1) << 1
-      | ((@corner.z >> @height) & 1) << 2
-  )
-}
-
-internal fn Cube.child_corner(self, octant: Int) -> Cell {
-  require @height > 0, 0 <= octant < 8
-
-  shift = @height - 1
-  Cell {
-    x: @corner.x | (u32(octant & 1) << shift),
-    y: @corner.y | (u32((octant >> 1) & 1) << shift),
-    z: @corner.z | (u32(octant >> 2) << shift),
-  }
-}
-
-internal fn Cube.touches(self, box: CellBox) -> Bool {
-  CellBox { low, high } = @cells()
-  low.x <= box.high.x
-    and low.y <= box.high.y
-    and low.z <= box.high.z
-    and high.x >= box.low.x
-    and high.y >= box.low.y
-    and high.z >= box.low.z
-}
-
-// Returns the set of children that would touch a box, if they were all occupied.
-internal inline fn Cube.children_in(self, box: CellBox) -> u8 {
-  require @height > 0
-
-  half = 1 << (@height - 1)
-  halves_in(@corner.x, half, box.low.x, box.high.x, 0b0101_0101)
-    & halves_in(@corner.y, half, box.low.y, box.high.y, 0b0011_0011)
-    & halves_in(@corner.z, half, box.low.z, box.high.z, 0b0000_1111)
-}
-
-// Returns the children that reach the cells from `low` to `high` along one axis, given the set of
-// those in its low half.
-inline fn halves_in(start: u32, half: Int, low: u32, high: u32, low_half: u8) -> u8 {
-  middle = Int(start) + half
-  (if start <= high and middle > low { low_half } else { 0 })
-    | (if middle <= high and middle + half > low { ~low_half } else { 0 })
 }

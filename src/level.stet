@@ -14,145 +14,224 @@
 //
 // The last child has the points that are left, so counts can't fail to add up. An only child has
 // its parent's color and count, and takes no bits.
+//
+// A first pass (fields.stet) goes through the families in order, as each one's place depends on the
+// last. It leaves a note and a color code for each child, from which a second pass works out
+// corners and colors, with a child in each lane of a vector.
 
-import cursor/low_bits
 import ./cube { Cube }
 import ./damage { BadFile }
-import ./geometry { Color }
-import ./plan { Choice }
+import ./fields { Unpacked, members, note_parent_shift, note_unsplit, note_width_shift }
+import ./grid { CellBox }
+import ./layer { Layer, Run, Span, blue_shift, green_shift, padding, unsplit_shift }
 
-pub const width_bits = 4
-
-// Returns each parent's set of occupied children, from bytes that begin with their level.
-pub fn occupancy(bytes: [u8], parents: [Cube]) -> [u8] fails BadFile {
-  bytes.slice(0, parents.size) else fail :malformed
+// A level whose sets have been read, and nothing else yet. Its methods take its chunk's bytes
+// again.
+pub data Level {
+  parents: Run,
+  start: Size,       // Where it is in the chunk.
+  wanted: List<u8>,  // For each parent, the set of its children that touch the box.
+  cost: Size,        // How many of those children there are.
+  is_inside: Bool,   // Whether all of every parent is in the box.
 }
 
-spec fn points_in(cubes: [Cube]) -> Int { cubes.sum(cube => cube.count) }
+pub fn Level.open(take parents: Run, chunk: [u8], start: Size, box: CellBox) -> Level
+    fails BadFile {
+  sets = chunk.slice(start, start + parents.size) else fail :malformed
+  if sets.has(0) { fail :malformed }
 
-// Returns all of the parents' children, and the size of their level in bytes.
-pub fn read_all(bytes: [u8], parents: [Cube]) -> (List<Cube>, Size) fails BadFile {
-  claim if succeeds { points_in(result.0) == points_in(parents) }
-
-  sets = occupancy(bytes, parents)
-  var children = List<Cube>(), position = 8 * parents.size
-  children.reserve_exact(sets.sum(set => set.count_ones()))
-  for index, parent in parents {
-    read_family(bytes, edit position, parent, sets[index], sets[index], edit children)
-  }
-
-  (children, (position + 7) / 8)
+  (wanted, is_inside) = parents.clip(sets, box)
+  Level { parents, start, cost: members(wanted), wanted, is_inside }
 }
 
-// Returns what a view shows of each parent: either the parent itself, or some of its children.
-pub fn read_chosen(bytes: [u8], parents: [Cube], choices: [Choice]) -> List<Cube> fails BadFile {
-  require choices.size == parents.size
-  claim if succeeds { result.size <= plan.exact_cost(choices) }
-
-  sets = occupancy(bytes, parents)
-  var shown = List<Cube>(), position = 8 * parents.size
-  shown.reserve_exact(plan.cost(choices))
-  for index, parent in parents {
-    invariant shown.size <= plan.exact_cost(choices[..index])
-
-    choice = choices[index]
-    if not choice.is_split { shown.push(parent) }
-    wanted = if choice.is_split { choice.children } else { 0 }
-    read_family(bytes, edit position, parent, sets[index], wanted, edit shown)
-  }
-
-  shown
+// Returns the children, and where this level ends in the chunk.
+pub fn Level.descend(self, chunk: [u8]) -> (Run, Size) fails BadFile {
+  (children, size) = @split(chunk[@start..], chunk[@start..@start + @wanted.size], [])
+  (children, @start + size)
 }
 
-// Appends those of a parent's occupied children that are wanted, and moves past its bit fields.
-inline fn read_family(
-  bytes: [u8],
-  edit position: Int,
-  parent: Cube,
-  occupied: u8,
-  wanted: u8,
-  edit output: List<Cube>,
-) fails BadFile {
-  require parent.height > 0
-  claim if succeeds { output.size <= old output.size + wanted.count_ones() }
-  claim if succeeds and wanted == occupied {
-    points_in(output) == points_in(old output) + parent.count
+// Writes what a view shows of each parent: its children that touch the box, or the parent itself if
+// it has an entry in `kept` that isn't 0. The list has to have room for just those.
+pub simd fn Level.show(self, chunk: [u8], kept: [u8], box: CellBox, edit cubes: [Cube])
+    fails BadFile {
+  // A parent that's kept or out of sight has its first child stand in for all of them. So their
+  // fields aren't decoded, and that child is either marked as the parent or left out of the view.
+  bytes = chunk[@start..]
+  var sets = copy bytes[..@wanted.size]
+  wanted = @wanted[..sets.size]
+  for index, edit set in sets {
+    set = if wanted[index] == 0 { set & (u8(0) -% set) } else { set }
   }
 
-  size = occupied.count_ones()
-  if size == 0 or size > parent.count { fail :malformed }
-  height = parent.height - 1
-  if size == 1 {
-    if wanted != 0 {
-      output.push(Cube { ..parent, corner: parent.child_corner(occupied.trailing_zeros()), height })
+  for index, edit set in sets[..kept.size] {
+    set = if kept[index] != 0 { set & (u8(0) -% set) } else { set }
+  }
+
+  @split(bytes, sets, kept).0.write(box, edit cubes)
+}
+
+fn Level.split(self, bytes: [u8], sets: [u8], kept: [u8]) -> (Run, Size) fails BadFile {
+  Run { layer: above, first, .. } = @parents
+  Unpacked { notes, codes, counts, size } = fields.unpack(bytes, sets, kept, above.counts, first)
+  sources = @wanted_spans()
+  var spans = List<Span>(), counted = 0, place = 0, slot = 0
+  for source in sources {
+    start = source.place - first
+    place += members(sets[counted..start])
+    span = Span { place, slot, size: members(sets[start..start + source.size]) }
+    spans.push(span)
+    (counted, place, slot) = (start + source.size, place + span.size, slot + span.size)
+  }
+
+  var xs = with_room(slot), ys = with_room(slot), zs = with_room(slot), colors = with_room(slot)
+  for index, span in spans {
+    source = sources[index]
+    (from, from_end) = (source.slot, source.slot + source.size + padding)
+    expand(
+      above.height - 1,
+      u8.wrap(source.place - first),
+      notes[span.place..span.place + span.size + padding],
+      codes[span.place..span.place + span.size + padding],
+      above.xs[from..from_end],
+      above.ys[from..from_end],
+      above.zs[from..from_end],
+      above.colors[from..from_end],
+      edit xs,
+      edit ys,
+      edit zs,
+      edit colors,
+    )
+  }
+
+  xs.extend([u32(0); padding])
+  ys.extend([u32(0); padding])
+  zs.extend([u32(0); padding])
+  colors.extend([u32(0); padding])
+  layer = Layer {
+    height: above.height - 1,
+    counts,
+    spans,
+    xs,
+    ys,
+    zs,
+    colors,
+    is_inside: @is_inside,
+  }
+
+  (Run.of(layer, notes.size - padding, @cost), size)
+}
+
+// Lists are left empty until they're written, as filling them first takes nearly as long again.
+fn with_room(size: Size) -> List<u32> {
+  var list = List<u32>()
+  list.reserve_exact(size + padding)
+  list
+}
+
+// Returns spans that take in each parent that has a child in the box. They go on over short gaps.
+fn Level.wanted_spans(self) -> List<Span> {
+  if @is_inside { return @parents.spans }
+
+  var found = List<Span>()
+  for span in @parents.spans {
+    wanted = @wanted[span.place - @parents.first..span.place - @parents.first + span.size]
+    var end = 0
+    while wanted[end..].find_where(set => set != 0) is some(gap) {
+      start = end + gap
+      end = start + 1
+      while end < wanted.size {
+        ahead = wanted[end..].load_le64_padded()
+        if ahead == 0 { break }
+        end += (ahead.bit_width() + 7) >> 3
+      }
+
+      found.push(Span { place: span.place + start, slot: span.slot + start, size: end - start })
+    }
+  }
+
+  found
+}
+
+// Works out the corners and colors of a span's children, which have the given height. `first` is
+// the low byte of its first parent's number. Each list has padding.
+simd fn expand(
+  height: Int,
+  first: u8,
+  notes: [u16],
+  codes: [u32],
+  parent_xs: [u32],
+  parent_ys: [u32],
+  parent_zs: [u32],
+  parent_colors: [u32],
+  edit xs: List<u32>,
+  edit ys: List<u32>,
+  edit zs: List<u32>,
+  edit colors: List<u32>,
+) {
+  require 0 <= height < 32, codes.size == notes.size
+  require parent_ys.size == parent_xs.size, parent_zs.size == parent_xs.size
+  require parent_colors.size == parent_xs.size
+
+  half = u32(1) << height
+  end = xs.size + notes.size - padding
+  var parent: Size = 0, number = first
+  for at in 0..notes.size - padding by 16 {
+    // Sixteen children have at most sixteen parents, from the first one's on.
+    next_number = u8(notes[at] >> note_parent_shift)
+    parent += next_number -% number
+    number = next_number
+    if parent + 16 > parent_xs.size { panic("each child's parent is in the span") }
+
+    var own = [u32(0); 16], lanes = [u32(0); 16]
+    for k in 0..16 { own[k] = u32(notes[at + k]) }
+    for k in 0..16 { lanes[k] = (own[k] >> note_parent_shift) -% u32(number) }
+    xs.extend(with_half(pick(parent_xs, parent, lanes), own, 1, half))
+    ys.extend(with_half(pick(parent_ys, parent, lanes), own, 2, half))
+    zs.extend(with_half(pick(parent_zs, parent, lanes), own, 4, half))
+
+    var color = pick(parent_colors, parent, lanes)
+    for k in 0..16 {
+      sum = add_differences(color[k], codes[at + k], Int((own[k] >> note_width_shift) & 15))
+      color[k] = if own[k] & note_unsplit != 0 { sum | (1 << unsplit_shift) } else { sum }
     }
 
-    return
+    colors.extend(color)
   }
 
-  // Each child has one point for certain, and the counts share out the spare ones.
-  var spare = parent.count - size
-  count_width = spare.bit_width()
-  width = field(bytes, position, width_bits)
-  var color_at = position + width_bits, count_at = color_at + size * 3 * width
-  end = count_at + (size - 1) * count_width
-  if width > 8 or end > 8 * bytes.size { fail :malformed }
-  position = end
-  if wanted == 0 { return }
+  xs.truncate(end)
+  ys.truncate(end)
+  zs.truncate(end)
+  colors.truncate(end)
+}
 
-  var remaining = occupied
-  while remaining != 0 {
-    invariant output.size + (remaining & wanted).count_ones()
-      <= old output.size + wanted.count_ones()
-    invariant remaining & occupied == remaining and (remaining != 0 or spare == 0)
-    invariant if wanted == occupied {
-      points_in(output) + spare + remaining.count_ones() == points_in(old output) + parent.count
-    }
-
-    proof without_lowest(remaining, wanted)
-    octant = remaining.trailing_zeros()
-    remaining &= remaining - 1
-    extra = if remaining == 0 { spare } else { field(bytes, count_at, count_width) }
-    if extra > spare { fail :malformed }
-    if (wanted >> octant) & 1 == 1 {
-      color = add_differences(parent.color, low_bits.peek_at(bytes, color_at), width)
-      output.push(Cube { corner: parent.child_corner(octant), height, color, count: extra + 1 })
-    }
-
-    spare -= extra
-    color_at += 3 * width
-    count_at += count_width
+// Moves the corners whose notes have an axis's bit to the high half of their parents.
+inline fn with_half(corners: [u32; 16], notes: [u32; 16], bit: u32, half: u32) -> [u32; 16] {
+  var moved = corners
+  for k in 0..16 {
+    moved[k] = if notes[k] & bit != 0 { corners[k] | half } else { corners[k] }
   }
+
+  moved
 }
 
-inline fn field(bytes: [u8], position: Int, width: Int) -> Int {
-  require position >= 0, 0 <= width <= 57
-
-  Int(low_bits.peek_at(bytes, position) & ((u64(1) << width) - 1))
+// Returns items from among the sixteen at `start`, by the low four bits of each lane.
+inline fn pick(items: [u32], start: Size, lanes: [u32; 16]) -> [u32; 16] {
+  var row = [u32(0); 16], picked = [u32(0); 16]
+  for k in 0..16 { row[k] = items[start + k] }
+  for k in 0..16 { picked[k] = row[Int(lanes[k] & 15)] }
+  picked
 }
 
-inline fn add_differences(color: Color, codes: u64, width: Int) -> Color {
-  require 0 <= width <= 8
+// `bits` begins with three zigzag codes, which are 0, 1, 2, 3, 4… for the differences 0, -1, 1, -2,
+// 2…
+inline fn add_differences(color: u32, bits: u32, width: Int) -> u32 {
+  require 0 <= width < 16
 
-  mask = (u64(1) << width) - 1
-  Color {
-    red: color.red +% from_zigzag(u8(codes & mask)),
-    green: color.green +% from_zigzag(u8((codes >> width) & mask)),
-    blue: color.blue +% from_zigzag(u8((codes >> (2 * width)) & mask)),
-  }
-}
-
-// The codes 0, 1, 2, 3, 4… stand for the differences 0, -1, 1, -2, 2…, so that small ones are
-// short.
-fn from_zigzag(code: u8) -> u8 { (code >> 1) ^ (u8(0) -% (code & 1)) }
-
-// What removing the lowest octant does to a set, and to the part of it that's wanted.
-proof fn without_lowest(set: u8, wanted: u8) {
-  require set != 0
-
-  spec rest = set & (set - 1)
-  spec is_wanted = (wanted >> set.trailing_zeros()) & 1 == 1
-  claim rest.count_ones() == set.count_ones() - 1 by bits
-  claim (rest & wanted).count_ones() == (set & wanted).count_ones() - Int(is_wanted) by bits
-  claim if set & wanted == set { is_wanted and rest & wanted == rest } by bits
+  ones = u32(1) | (u32(1) << green_shift) | (u32(1) << blue_shift)
+  mask = (u32(1) << width) - 1
+  codes = (bits & mask)
+    | (((bits >> width) & mask) <<% green_shift)
+    | ((((bits >> width) >> width) & mask) <<% blue_shift)
+  signs = codes & ones
+  (color +% (((codes >> 1) & (127 * ones)) ^ ((signs <<% 8) -% signs))) & (255 * ones)
 }

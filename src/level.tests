@@ -1,5 +1,8 @@
+import random
 import ../tests/plain
 import ./cube { max_count }
+import ./fixtures { all_cells, cubes_of, run_of }
+import ./geometry { Color }
 import ./grid { Cell }
 
 const gray = Color { red: 100, green: 100, blue: 100 }
@@ -11,8 +14,17 @@ fn cube_at(x: u32, y: u32, z: u32, height: u8, count: Int, color: Color = gray) 
 fn written(parents: [Cube], children: [Cube]) -> List<u8> {
   plain.write_level(parents.map(parent => plain.Family {
     parent,
-    children: children.filter(child => child.touches(parent.cells())),
+    children: children.filter(child => plain.touches(parent, CellBox {
+      low: child.corner,
+      high: child.corner,
+    })),
   }))
+}
+
+// Returns the children in a box, and the level's size.
+fn read_all(bytes: [u8], parents: [Cube], box: CellBox = all_cells) -> (List<Cube>, Size) {
+  (children, end) = Level.open(run_of(parents), bytes, 0, box).descend(bytes)
+  (cubes_of(children, box), end)
 }
 
 test "a level, worked by hand" {
@@ -66,18 +78,72 @@ test "an impossible level is refused" {
 test "a parent that's kept or out of sight doesn't disturb the ones after it" {
   parents = [cube_at(0, 0, 0, 1, 9), cube_at(2, 0, 0, 1, 9), cube_at(0, 2, 0, 1, 9)]
   children = parents.flat_map(parent => List.filled_by(3, octant => Cube {
-    corner: parent.child_corner(octant),
+    corner: plain.child_of(parent, octant).corner,
     height: 0,
     color: Color { ..gray, red: u8(parent.corner.y * 50 + u32(octant)) },
     count: octant + 2,
   }))
 
-  choices = [
-    Choice { children: 0b111, is_split: false },
-    Choice { children: 0, is_split: true },
-    Choice { children: 0b101, is_split: true },
-  ]
-
-  shown = read_chosen(written(parents, children), parents, choices)
+  // The box leaves out the second parent, and one child of each of the others.
+  box = CellBox { ..all_cells, high: Cell { x: 0, y: 3, z: 0 } }
+  bytes = written(parents, children)
+  var shown = List.filled(3, cube.blank)
+  Level.open(run_of(parents), bytes, 0, box).show(bytes, [1, 0, 0], box, edit shown)
   expect shown == [parents[0], children[6], children[8]]
+}
+
+// Returns a row of parents along x, with long runs of only children and counts of every width.
+fn any_level(edit rng: random.Rng) -> List<plain.Family> {
+  (chance, widest) = (rng.float().powi(2), [0, 3, 25, 26, 29, 45][rng.below(6)])
+  List.filled_by(rng.between(1, 300), index => {
+    var parent = cube_at(u32(2 * index), 0, 0, 1, 1, any_color(edit rng, 256))
+    set = if rng.chance(chance) { rng.between(1, 255) } else { 1 << rng.below(8) }
+    var children = List<Cube>(), reach = 1 << rng.below(9)
+    for octant in 0..8 {
+      if (set >> octant) % 2 == 0 { continue }
+      color = if set.count_ones() == 1 {
+        parent.color
+      } else {
+        any_color(edit rng, reach, parent.color)
+      }
+
+      children.push(Cube {
+        ..plain.child_of(parent, octant),
+        color,
+        count: rng.between(1, 1 << widest),
+      })
+    }
+
+    parent.count = children.sum(child => child.count)
+    plain.Family { parent, children }
+  })
+}
+
+fn any_color(edit rng: random.Rng, reach: Int, near: Color = gray) -> Color {
+  [red, green, blue] = [near.red, near.green, near.blue].map(
+    from => u8.wrap(from + rng.below(reach) - reach / 2)
+  )[..] else panic("there are three channels")
+  Color { red, green, blue }
+}
+
+test "any level reads back in any box, and a changed one is read as the plain version does" (
+  seed: u64,
+) {
+  var rng = random.new(seed)
+  families = any_level(edit rng)
+  parents = families.map(family => family.parent)
+  var bytes = plain.write_level(families)
+  low = Cell { x: u32(rng.below(parents.size)), y: u32(rng.below(2)), z: 0 }
+  box = CellBox { low, high: Cell { x: low.x + u32(rng.below(600)), y: 1, z: u32(rng.below(2)) } }
+  children = families.flat_map(family => family.children)
+  expect read_all(bytes, parents) == (children, bytes.size)
+  expect read_all(bytes, parents, box).0 == children.filter(child => plain.touches(child, box))
+
+  bytes[rng.below(bytes.size)] ^= u8(1 << rng.below(8))
+  (changed, size) = plain.read_level(bytes, parents, List.filled(parents.size, true)) catch _ {
+    expect read_all(bytes, parents) fails :malformed
+    return
+  }
+
+  expect read_all(bytes, parents) == (changed.flat_map(family => family.children), size)
 }

@@ -1,7 +1,22 @@
+import ../tests/plain
+import ./cube { Count, Cube }
+import ./fixtures { run_of }
+
+// Each cube is given as its set of children in the box, and its count. They're shared among chunks.
+fn choices_for(cubes: [(u8, Count)], budget: Size) -> List<Choice> {
+  levels = cubes.chunks(3).map(own => Level {
+    parents: run_of(own.map(((_, count)) => Cube { ..cube.blank, height: 1, count })),
+    start: 0,
+    wanted: own.map(pair => pair.0),
+    cost: own.sum(pair => pair.0.count_ones()),
+    is_inside: false,
+  })
+
+  fit(levels, budget)
+}
+
 fn splits(cubes: [(u8, Count)], budget: Size) -> List<Bool> {
-  var choices = cubes.map(cube => Choice { children: cube.0, is_split: true })
-  fit(edit choices, cubes.map(cube => cube.1), budget)
-  choices.map(choice => choice.is_split)
+  choices_for(cubes, budget).flat_map(choice => choice.kept.map(kept => kept == 0))
 }
 
 test "the fullest cubes are split first, and a smaller split takes up what's left" {
@@ -19,10 +34,22 @@ test "a cube with no child in the box makes room for others" {
 }
 
 test "the choices fit, and no further split would" (cubes: List<(u8, Count)>, spare: u8) {
-  budget = cubes.count(cube => cube.0 != 0) + spare
-  var choices = cubes.map(cube => Choice { children: cube.0, is_split: true })
-  fit(edit choices, cubes.map(cube => cube.1), budget)
-  room = budget - cost(choices)
-  expect room >= 0
-  expect choices.all(choice => choice.is_split or choice.children.count_ones() - 1 > room)
+  budget = cubes.count(pair => pair.0 != 0) + spare
+  sizes = cubes.map(pair => pair.0.count_ones())
+  chosen = splits(cubes, budget)
+  cost = List.filled_by(sizes.size, index => if chosen[index] { sizes[index] } else { 1 }).sum()
+  expect cost <= budget and cost == choices_for(cubes, budget).sum(choice => choice.size)
+  for index, size in sizes { expect chosen[index] or size - 1 > budget - cost }
+}
+
+test "the choices are those of a plain sort, with ties and rounded counts" (
+  cubes: List<(u8, u8)>,
+  spare: u8,
+) {
+  for base in [1, (1 << 24) - 4, (1 << 29) - 4, 1 << 47] {
+    counted: List<(u8, Count)> = cubes.map(((set, more)) => (set, base + more % 8))
+    budget = cubes.count(pair => pair.0 != 0) + spare % 32
+    expect splits(counted, budget)
+      == plain.choose(counted.map(pair => pair.1), cubes.map(pair => pair.0.count_ones()), budget)
+  }
 }

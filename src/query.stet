@@ -1,12 +1,13 @@
 // Goes down the tree inside a box, for as long as the view fits a budget.
 
 import parallel
-import ./chunk { Branch, Chunk }
+import ./chunk { Branch }
 import ./cube { Cube }
 import ./damage { BadFile }
 import ./grid { CellBox }
 import ./header { ChunkLevels, Header }
-import ./level
+import ./layer { Layer, Run }
+import ./level { Level }
 import ./link { ByteRange }
 import ./plan { Choice }
 
@@ -17,7 +18,7 @@ pub type Query {
   pub readonly cubes: List<Cube>,  // The view so far, in tree order.
   pending: Descent?,
 }
-  claim @cubes.size <= @budget
+  tested claim @cubes.size <= @budget
 
 // The next band of chunks. All of their roots have the same height, which is above 0.
 type Descent { box: CellBox, height: Int, chunk_levels: ChunkLevels, branches: List<Branch> }
@@ -35,7 +36,7 @@ pub fn start(header: Header, box: CellBox?, budget: Size) -> Query {
     box: cells,
     height: root.height,
     chunk_levels: header.chunk_levels,
-    branches: [Branch { link: first, roots: [root] }],
+    branches: [Branch { link: first, roots: Run.of(Layer.of(root.height, [root]), 1, 1) }],
   })
 
   Query { budget, cubes: [root], pending }
@@ -59,66 +60,126 @@ pub fn Query.refine(edit self, chunks: [List<u8>]) fails BadFile {
   descent = @pending else return
   if chunks.size != descent.branches.size { fail :truncated }
 
-  (cubes, pending) = descent.run(chunks, @budget, shows_progress: true)
-  self = Query { budget: @budget, cubes, pending }
+  // The view so far is the roots of the wanted chunks, so it can be put back.
+  next = descent.run(chunks.map(bytes => bytes[..]), @budget, edit @cubes) catch reason {
+    descent.show_roots(edit @cubes)
+    fail reason
+  }
+
+  if next is some(below) { below.show_roots(edit @cubes) }
+  @pending = next
 }
 
 // Does all of the refining that's left, calling `fetch` for each chunk, and returns the last view.
 pub fn Query.finish<E>(take self, fetch: fn(ByteRange) -> List<u8> fails E) -> List<Cube>
     fails E | BadFile {
-  claim if succeeds { result.size <= old @budget }
+  tested claim if succeeds { result.size <= old @budget }
 
   var cubes = take @cubes, pending = take @pending
   while pending is some(descent) {
     chunks = descent.branches.map(branch => fetch(branch.link.range))
-    (cubes, pending) = descent.run(chunks, @budget, shows_progress: false)
+    pending = descent.run(chunks.map(bytes => bytes[..]), @budget, edit cubes)
   }
 
   cubes
 }
 
-// Returns the best view that this band allows, and the next band if it could be better still. If
-// there's a next band, the view is only made for a caller that shows progress.
-fn Descent.run(
-  self,
-  bytes: [List<u8>],
-  budget: Size,
-  shows_progress: Bool,
-) -> (List<Cube>, Descent?) fails BadFile {
-  claim if succeeds { result.0.size <= budget }
+// Does the same from a file that's in memory, without copying its chunks.
+pub fn Query.finish_in(take self, file: [u8]) -> List<Cube> fails BadFile {
+  tested claim if succeeds { result.size <= old @budget }
 
-  bottom = max(@height - @chunk_levels, 0)
-  var chunks = parallel.filled_by(bytes.size, index => Chunk.open(@branches[index], bytes[index]))
-  var height = @height
-  loop {
-    var choices = parallel
-      .map(chunks, chunk => {
-        plan.split_all(chunk.cubes, level.occupancy(chunk.rest, chunk.cubes), @box)
+  var cubes = take @cubes, pending = take @pending
+  while pending is some(descent) {
+    pending = descent.run(descent.chunks_in(file), @budget, edit cubes)
+  }
+
+  cubes
+}
+
+fn Descent.chunks_in(self, file: [u8]) -> List<[u8]> fails BadFile {
+  @branches.map(branch => {
+    ByteRange { offset, size } = branch.link.range
+    file.slice(offset, offset + size) else fail BadFile.truncated
+  })
+}
+
+// Reads a band. Returns the next one if the view could be better still, and otherwise writes the
+// view.
+fn Descent.run(self, chunks: [[u8]], budget: Size, edit cubes: List<Cube>) -> Descent?
+    fails BadFile {
+  match take @read(chunks, budget) {
+    :below(next) => next
+    :last(levels, choices) => {
+      starts = make_room(choices.map(choice => choice.size), edit cubes)
+      parallel.parts(edit cubes, starts, (index, edit own) => {
+        levels[index].show(chunks[index], choices[index].kept, @box, edit own)
       })
-      .flatten()
 
-    height -= 1
-    if plan.cost(choices) > budget {
-      counts = parallel.map(chunks, chunk => chunk.cubes.map(cube => cube.count)).flatten()
-      plan.fit(edit choices, counts, budget)
-      return (shown(chunks, choices), none)
+      none
     }
-
-    if height == 0 { return (shown(chunks, choices), none) }
-    if height == bottom {
-      return (if shows_progress { shown(chunks, choices) } else { [] }, @next(chunks, bottom))
-    }
-
-    chunks = parallel.map(chunks, chunk => chunk.descended())
   }
 }
 
-// Returns the band below, given chunks that are one level above their lowest.
-fn Descent.next(self, chunks: [Chunk], height: Int) -> Descent? fails BadFile {
-  var branches = List<Branch>()
-  for part in take parallel.map(chunks, chunk => chunk.descended().branches_in(@box)) {
-    branches.append(part)
+// A band leads either to another, or to the level at which the view ends.
+type Outcome = below(Descent) | last(List<Level>, List<Choice>)
+
+fn Descent.read(self, chunks: [[u8]], budget: Size) -> Outcome fails BadFile {
+  bottom = max(@height - @chunk_levels, 0)
+  var levels = parallel.filled_by(
+    chunks.size,
+    index => chunk.first_level(@branches[index], chunks[index], @box),
+  )
+  var height = @height
+  loop {
+    height -= 1
+    cost = levels.sum(level => level.cost)
+    if cost > budget or height == 0 {
+      choices = if cost > budget {
+        plan.fit(levels, budget)
+      } else {
+        levels.map(level => Choice { kept: [], size: level.cost })
+      }
+
+      return :last(levels, choices)
+    }
+
+    if height == bottom {
+      return @below(
+        parallel.filled_by(
+          chunks.size,
+          index => chunk.branches_in(levels[index], chunks[index], @box),
+        ),
+        bottom,
+      )
+    }
+
+    // If the last level will fit, it's best read with this one, while the cubes are in the cache.
+    growth = F64(cost) / F64(levels.sum(level => level.parents.shown))
+    if height - 1 == bottom and bottom > 0 and F64(cost) * growth <= F64(budget) {
+      if @read_two(levels, chunks, budget) is some(branches) { return @below(branches, bottom) }
+    }
+
+    levels =
+      parallel.filled_by(chunks.size, index => chunk.next_level(levels[index], chunks[index], @box))
   }
+}
+
+// Reads the last two levels of each chunk. Returns none if the second doesn't fit, or if either is
+// malformed, since a view that ends there reads less and might not see that.
+fn Descent.read_two(self, levels: [Level], chunks: [[u8]], budget: Size) -> List<List<Branch>>? {
+  branches = parallel.filled_by(chunks.size, index => {
+    chunk.branches_in(chunk.next_level(levels[index], chunks[index], @box), chunks[index], @box)
+  }) catch _ {
+    return none
+  }
+
+  if branches.sum(own => own.sum(branch => branch.roots.shown)) <= budget { branches } else { none }
+}
+
+// Takes each chunk's child chunks in the box.
+fn Descent.below(self, take children: List<List<Branch>>, height: Int) -> Outcome fails BadFile {
+  var branches = List<Branch>()
+  for own in take children { branches.append(own) }
 
   // Links that went back could share a chunk, and so make a few bytes into billions of cubes.
   var end = @branches.last().map(last => last.link.range.offset + last.link.range.size) else 0
@@ -127,35 +188,24 @@ fn Descent.next(self, chunks: [Chunk], height: Int) -> Descent? fails BadFile {
     end = branch.link.range.offset + branch.link.range.size
   }
 
-  if branches.is_empty() { return none }
-  Descent { box: @box, height, chunk_levels: @chunk_levels, branches }
+  if branches.is_empty() { return :last([], []) }
+  :below(Descent { box: @box, height, chunk_levels: @chunk_levels, branches })
 }
 
-// Returns the view that the choices make. There's one for each cube of each chunk, in order.
-fn shown(chunks: [Chunk], choices: [Choice]) -> List<Cube> fails BadFile {
-  claim if succeeds { result.size <= plan.exact_cost(choices) }
+fn Descent.show_roots(self, edit cubes: List<Cube>) {
+  starts = make_room(@branches.map(branch => branch.roots.shown), edit cubes)
+  parallel.parts(
+    edit cubes,
+    starts,
+    (index, edit own) => @branches[index].roots.write(@box, edit own),
+  )
+}
 
+// Makes a list just long enough for parts of these sizes, and returns their bounds.
+fn make_room(sizes: [Size], edit cubes: List<Cube>) -> List<Int> {
   var starts: List<Int> = [0]
-  for index, chunk in chunks { starts.push(starts[index] + chunk.cubes.size) }
-  parts = parallel.filled_by(chunks.size, index => {
-    own = choices[starts[index]..starts[index + 1]]
-    level.read_chosen(chunks[index].rest, chunks[index].cubes, own)
-  })
-
-  proof costs_add_up(parts, choices, starts, parts.size)
-  parts.flatten()
-}
-
-// If each part of a view is within the cost of its own choices, so are the first few together.
-proof fn costs_add_up(parts: [List<Cube>], choices: [Choice], starts: [Int], count: Int) {
-  require 0 <= count <= parts.size, starts.size == parts.size + 1, starts[0] == 0
-  require every index, part in parts {
-    0 <= starts[index] <= starts[index + 1] <= choices.size
-      and part.size <= plan.exact_cost(choices[starts[index]..starts[index + 1]])
-  }
-
-  claim 0 <= starts[count] <= choices.size
-  claim parts[..count].flat_map(part => part).size <= plan.exact_cost(choices[..starts[count]])
-
-  if count > 0 { costs_add_up(parts, choices, starts, count - 1) }
+  for index, size in sizes { starts.push(starts[index] + size) }
+  cubes.grow_to(starts[sizes.size], cube.blank)
+  cubes.truncate(starts[sizes.size])
+  starts
 }

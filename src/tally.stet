@@ -8,8 +8,9 @@
 import hint
 import masks
 import parallel
+import ./fields { width_bits }
 import ./geometry { Color }
-import ./level { width_bits }
+import ./lanes { lanes_below, pack, row }
 import ./tree_order { Sorted, color_bits }
 
 // Totals are kept in one word, with this many bits for each of red, green and blue. The word wraps,
@@ -66,7 +67,8 @@ pub simd fn Tally.of_cells(scan: Scan, start: Size, end: Size) -> Tally {
   keys = scan.sorted.keys[start..end]
   joins = scan.joins[start..end]
   var tally = Tally.with_room(joins.count(join => join > 0))
-  var sum = pack(scan.totals[start / span]) +% sum_of(scan.sorted.keys[start - start % span..start])
+  var sum =
+    as_word(scan.totals[start / span]) +% sum_of(scan.sorted.keys[start - start % span..start])
   var next = 0
   for index, key in keys {
     tally.tags[next] = (key & (path_mask | color_mask)) | (u64(joins[index]) <<% join_shift)
@@ -212,15 +214,15 @@ simd fn write_fields(
 ) -> Size {
   require starts.size == tags.size
 
-  var fields = Fields { at: start }
+  var writer = Fields { at: start }
   for Family { first, size, color } in families {
     edit own_tags = tags[first..first + 9]
-    fields.put_colors(own_tags, size, color, edit bytes)
-    fields.put_counts(starts[first..first + 9], size, edit bytes)
+    writer.put_colors(own_tags, size, color, edit bytes)
+    writer.put_counts(starts[first..first + 9], size, edit bytes)
     own_tags[0] = (own_tags[0] & ~color_mask) | color
   }
 
-  fields.at + Int(fields.waiting > 0)
+  writer.at + Int(writer.waiting > 0)
 }
 
 // Moves the first children together, which makes them the parents.
@@ -243,33 +245,12 @@ simd fn keep_firsts(
 
     // Multiplying gathers the eight marks into the top byte.
     marks = u8((is_first.load_le64(at) *% 0x0102_0408_1020_4080) >> 56)
-    lanes = set_bits[marks]
-    pack_row(edit tags, at, lanes, next)
-    pack_row(edit starts, at, lanes, next)
-    pack_row(edit sums, at, lanes, next)
-    word = sets.load_le64(at)
-    var kept = [u8(0); 8]
-    for k in 0..8 { kept[k] = u8.wrap(word >> (8 * Int(lanes[k] & 7))) }
-    for k in 0..8 { sets[next + k] = kept[k] }
+    pack(row(tags, at), marks, edit tags, next)
+    pack(row(starts, at), marks, edit starts, next)
+    pack(row(sums, at), marks, edit sums, next)
+    pack(row(sets, at), marks, edit sets, next)
     next += marks.count_ones()
   }
-}
-
-// For each byte, the positions of its set bits.
-const set_bits: List<[u64; 8]> = List.filled_by(256, byte => {
-  var row = [u64(0); 8], filled = 0
-  for bit in 0..8 {
-    row[filled] = u64(bit)
-    filled += (byte >> bit) & 1
-  }
-
-  row
-})
-
-inline fn pack_row<T: Plain>(edit items: [T], from: Size, lanes: [u64; 8], to: Size) {
-  var row = [items[from]; 8]
-  for k in 0..8 { row[k] = items[from + k] }
-  for k in 0..8 { items[to + k] = row[Int(lanes[k] & 7)] }
 }
 
 // Bit fields that are being written. The low `waiting` bits of `word` go in the byte at `at`.
@@ -338,21 +319,6 @@ inline fn Fields.put_counts(edit self, starts: [Int], size: u32, edit bytes: [u8
   @put(u64(all), last * width, edit bytes)
 }
 
-// Row n has all bits set in its first n lanes.
-const lanes_below: [[u32; 8]; 9] = [
-  [0, 0, 0, 0, 0, 0, 0, 0],
-  [on, 0, 0, 0, 0, 0, 0, 0],
-  [on, on, 0, 0, 0, 0, 0, 0],
-  [on, on, on, 0, 0, 0, 0, 0],
-  [on, on, on, on, 0, 0, 0, 0],
-  [on, on, on, on, on, 0, 0, 0],
-  [on, on, on, on, on, on, 0, 0],
-  [on, on, on, on, on, on, on, 0],
-  [on, on, on, on, on, on, on, on],
-]
-
-const on = u32.max_value()
-
 // Returns the color of the cubes from `first` up to `end` together, as a tag has it.
 inline fn Tally.average(self, scan: Scan, first: Int, end: Int) -> u32 {
   count = @starts[end] - @starts[first]
@@ -366,7 +332,8 @@ inline fn Tally.average(self, scan: Scan, first: Int, end: Int) -> u32 {
   }
 
   // Halves round up.
-  [red, green, blue] = unpack(@sums[end] -% @sums[first] +% u64(count >> 1) *% widen(0x01_0101))
+  [red, green, blue] =
+    channels_of(@sums[end] -% @sums[first] +% u64(count >> 1) *% widen(0x01_0101))
   inverse = inverses[count]
   u32(((red * inverse) >> 32) | (((green * inverse) >> 32) << 8) | (((blue * inverse) >> 32) << 16))
 }
@@ -386,7 +353,7 @@ fn large_average(before: [Int; 3], after: [Int; 3], count: Int) -> u32 {
 // Returns the sums of the colors before a point, given their total in one word.
 fn Scan.totals_at(self, index: Int, word: u64) -> [Int; 3] {
   known = @totals[index / span]
-  plus(known, word -% pack(known))
+  plus(known, word -% as_word(known))
 }
 
 simd fn sum_of(keys: [u64]) -> u64 {
@@ -400,16 +367,16 @@ inline fn widen(key: u64) -> u64 {
   (key & 0xff) | ((key & 0xff00) << (sum_bits - 8)) | ((key & 0xff_0000) << (2 * sum_bits - 16))
 }
 
-fn pack(sums: [Int; 3]) -> u64 {
+fn as_word(sums: [Int; 3]) -> u64 {
   u64(sums[0]) +% (u64(sums[1]) <<% sum_bits) +% (u64(sums[2]) <<% (2 * sum_bits))
 }
 
-inline fn unpack(word: u64) -> [Int; 3] {
+inline fn channels_of(word: u64) -> [Int; 3] {
   mask = (u64(1) << sum_bits) - 1
   [Int(word & mask), Int((word >> sum_bits) & mask), Int(word >> (2 * sum_bits))]
 }
 
 fn plus(sums: [Int; 3], word: u64) -> [Int; 3] {
-  [red, green, blue] = unpack(word)
+  [red, green, blue] = channels_of(word)
   [sums[0] + red, sums[1] + green, sums[2] + blue]
 }

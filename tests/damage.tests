@@ -92,6 +92,16 @@ test "a forged chunk is read or refused as the plain version does" {
   }
 }
 
+test "a refinement that fails part way through a forged chunk leaves its query as it was" {
+  var file = octree.encode(points, 1.0, Chunking { levels: 32 })
+  file[file.size - 9..].fill(255)
+  reseal(edit file)
+  var query = octree.open(file).query(everywhere, 1000)
+  before = copy query.cubes
+  expect query.refine([copy file[header_size..]]) fails :malformed
+  expect query.cubes == before and not query.is_done()
+}
+
 test "two links can't share a chunk" {
   twins = [0.0, 2.0].map(x => Point { ..points[0], position: Position { x, y: 0.0, z: 0.0 } })
   var file = octree.encode(twins, 1.0, Chunking { levels: 1, cubes: 1 })

@@ -1,0 +1,240 @@
+// The cubes of one level of one chunk, with a list for each field so that vectors can work on them.
+//
+// Every cube's count shapes the bytes of the level below, so a layer has them all. It has corners
+// and colors only for some spans of cubes, which take in all that touch the query's box.
+
+import masks
+import ./cube { Cube }
+import ./geometry { Color }
+import ./grid { Cell, CellBox }
+
+// Cubes are read and written up to this many at a time, so each list has that much spare room.
+pub const padding = 16
+
+// A color is kept in one word, with room for each channel to overflow when a difference is added.
+pub const green_shift = 10
+pub const blue_shift = 20
+
+// This bit of a color marks a cube that wasn't split, and so is one level higher than its layer.
+pub const unsplit_shift = 30
+
+// Below this, all of a family's counts add up within 32 bits.
+pub const narrow_limit = 1 << 29
+
+// Only the top of a vast scan has wide counts, so those needn't be fast.
+pub type Counts = narrow(List<u32>) | wide(List<Int>)
+
+pub fn Counts.of(take counts: List<Int>) -> Counts {
+  if counts.any(count => count >= narrow_limit) { return :wide(counts) }
+  :narrow(counts.map(count => u32(count)))
+}
+
+pub inline fn Counts.at(self, place: Int) -> Int {
+  match self {
+    :narrow(counts) => counts[place]
+    :wide(counts) => counts[place]
+  }
+}
+
+// Neighboring cubes. The first has this place in its level, and this slot in the layer's lists.
+pub data Span { place: Size, slot: Size, size: Size }
+
+pub data Layer {
+  height: Int,
+  counts: Counts,
+  spans: List<Span>,
+  xs: List<u32>,
+  ys: List<u32>,
+  zs: List<u32>,
+  colors: List<u32>,
+  is_inside: Bool,  // If so, one span has every cube, and all of each one is in the box.
+}
+
+// The cubes have to be of the given height.
+pub fn Layer.of(height: Int, cubes: [Cube]) -> Layer {
+  padded = cubes + List.filled(padding, cube.blank)
+  Layer {
+    height,
+    counts: Counts.of(padded.map(own => own.count)),
+    spans: [Span { place: 0, slot: 0, size: cubes.size }],
+    xs: padded.map(own => own.corner.x),
+    ys: padded.map(own => own.corner.y),
+    zs: padded.map(own => own.corner.z),
+    colors: padded.map(own => {
+      u32(own.color.red)
+        | (u32(own.color.green) << green_shift)
+        | (u32(own.color.blue) << blue_shift)
+    }),
+    is_inside: false,
+  }
+}
+
+// Returns a bit for each of up to 16 cubes of a span from `at` on, which is set if it touches the
+// box.
+inline fn Layer.touching(self, span: Span, at: Int, box: CellBox) -> u16 {
+  (start, end) = (span.slot + at, span.slot + at + 16)
+  (xs, ys, zs, colors) = (@xs[start..end], @ys[start..end], @zs[start..end], @colors[start..end])
+  last = u32((1 << @height) - 1)
+  found = masks.bitmask_x16(k => xs[k] <= box.high.x)
+    & masks.bitmask_x16(k => xs[k] | last >= box.low.x)
+    & masks.bitmask_x16(k => ys[k] <= box.high.y)
+    & masks.bitmask_x16(k => ys[k] | last >= box.low.y)
+    & masks.bitmask_x16(k => zs[k] <= box.high.z)
+    & masks.bitmask_x16(k => zs[k] | last >= box.low.z)
+
+  // A cube is left whole only if some of its children touch the box.
+  unsplit = masks.bitmask_x16(k => colors[k] >> unsplit_shift != 0)
+  (found | unsplit) & u16((1 << min(span.size - at, 16)) - 1)
+}
+
+// Writes the cubes of some spans that touch the box. The list has to have room for just those.
+pub simd fn Layer.write(self, spans: [Span], box: CellBox, edit cubes: [Cube]) {
+  var filled = 0
+  for span in spans {
+    if @is_inside {
+      @write_all(span, edit cubes[filled..filled + span.size])
+      filled += span.size
+      continue
+    }
+
+    // Cubes are written in stretches that all touch the box, and most are long.
+    var stretch = Span { ..span, size: 0 }
+    for at in 0..span.size by 16 {
+      var found = u32(@touching(span, at, box))
+      while found != 0 {
+        first = found.trailing_zeros()
+        size = (~(found >> first)).trailing_zeros()
+        found &= found + (u32(1) << first)
+        if stretch.slot + stretch.size == span.slot + at + first {
+          stretch.size += size
+        } else {
+          @write_all(stretch, edit cubes[filled..filled + stretch.size])
+          filled += stretch.size
+          stretch = Span { place: span.place + at + first, slot: span.slot + at + first, size }
+        }
+      }
+    }
+
+    @write_all(stretch, edit cubes[filled..filled + stretch.size])
+    filled += stretch.size
+  }
+
+  if filled < cubes.size { panic("the cubes that touch the box were counted") }
+}
+
+fn Layer.write_all(self, span: Span, edit cubes: [Cube]) {
+  require cubes.size == span.size
+
+  (start, end) = (span.slot, span.slot + span.size)
+  (xs, ys, zs, colors) = (@xs[start..end], @ys[start..end], @zs[start..end], @colors[start..end])
+  height = u8(@height)
+  match @counts {
+    :narrow(all) => {
+      counts = all[span.place..span.place + span.size]
+      for index, edit own in cubes {
+        own = as_cube(xs[index], ys[index], zs[index], height, colors[index], counts[index])
+      }
+    }
+
+    :wide(all) => {
+      counts = all[span.place..span.place + span.size]
+      for index, edit own in cubes {
+        own = as_cube(xs[index], ys[index], zs[index], height, colors[index], counts[index])
+      }
+    }
+  }
+}
+
+inline fn as_cube(x: u32, y: u32, z: u32, height: u8, color: u32, count: Int) -> Cube {
+  Cube {
+    corner: Cell { x, y, z },
+    height: height + u8((color >> unsplit_shift) & 1),
+    color: Color {
+      red: u8.wrap(color),
+      green: u8.wrap(color >> green_shift),
+      blue: u8.wrap(color >> blue_shift),
+    },
+    count,
+  }
+}
+
+// Some neighboring cubes of a layer, which several chunks may share: `size` of them from the place
+// `first` on. `spans` has the parts of the layer's spans that are among them, and `shown` is how
+// many touch the box.
+pub data Run { layer: Frozen<Layer>, first: Size, size: Size, spans: List<Span>, shown: Size }
+
+// Returns all of a layer's cubes, given how many there are and how many touch the box.
+pub fn Run.of(take layer: Layer, size: Size, shown: Size) -> Run {
+  spans = copy layer.spans
+  Run { layer: Frozen.of(layer), first: 0, size, spans, shown }
+}
+
+pub simd fn Run.part(self, first: Size, size: Size, box: CellBox) -> Run {
+  var spans = List<Span>(), shown = 0
+  for span in @spans[@spans.partition_point(span => span.place + span.size <= first)..] {
+    if span.place >= first + size { break }
+    place = max(span.place, first)
+    own = Span {
+      place,
+      slot: span.slot + place - span.place,
+      size: min(span.place + span.size, first + size) - place,
+    }
+
+    spans.push(own)
+    if @layer.is_inside {
+      shown += own.size
+    } else {
+      for at in 0..own.size by 16 { shown += @layer.touching(own, at, box).count_ones() }
+    }
+  }
+
+  Run { layer: @layer, first, size, spans, shown }
+}
+
+pub fn Run.write(self, box: CellBox, edit cubes: [Cube]) { @layer.write(@spans, box, edit cubes) }
+
+// Takes each cube's set of children, and returns the sets of those that touch the box, and whether
+// every cube is all inside it.
+pub fn Run.clip(self, sets: [u8], box: CellBox) -> (List<u8>, Bool) {
+  if @layer.is_inside { return (copy sets, true) }
+
+  var wanted = List.filled(sets.size, u8(0)), inside = 0
+  for span in @spans {
+    (start, end) = (span.place - @first, span.place - @first + span.size)
+    if @layer.clip(span, box, sets[start..end], edit wanted[start..end]) { inside += span.size }
+  }
+
+  (wanted, inside == sets.size)
+}
+
+simd fn Layer.clip(self, span: Span, box: CellBox, sets: [u8], edit wanted: [u8]) -> Bool {
+  require sets.size == span.size, wanted.size == span.size, 1 <= @height <= 32
+
+  (start, end) = (span.slot, span.slot + span.size)
+  (xs, ys, zs) = (@xs[start..end], @ys[start..end], @zs[start..end])
+  half = u32(1) << (@height - 1)
+  var outside = u32(0)
+  for index in 0..sets.size {
+    touching = halves_in(xs[index], half, box.low.x, box.high.x, 0b0101_0101)
+      & halves_in(ys[index], half, box.low.y, box.high.y, 0b0011_0011)
+      & halves_in(zs[index], half, box.low.z, box.high.z, 0b0000_1111)
+    wanted[index] = sets[index] & u8.wrap(touching)
+    outside |= reaches_out(xs[index], half, box.low.x, box.high.x)
+      | reaches_out(ys[index], half, box.low.y, box.high.y)
+      | reaches_out(zs[index], half, box.low.z, box.high.z)
+  }
+
+  outside == 0
+}
+
+// Returns the children that reach the cells from `low` to `high` along one axis, given the set of
+// those in its low half.
+inline fn halves_in(start: u32, half: u32, low: u32, high: u32, low_half: u32) -> u32 {
+  (if (start <= high) & (start | (half -% 1) >= low) { low_half } else { 0 })
+    | (if (start | half <= high) & (start | half | (half -% 1) >= low) { ~low_half } else { 0 })
+}
+
+// This isn't 0 if a cube has cells below `low` or above `high`.
+inline fn reaches_out(start: u32, half: u32, low: u32, high: u32) -> u32 {
+  (max(start, low) ^ start) | (max(start | half | (half -% 1), high) ^ high)
+}
