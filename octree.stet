@@ -88,7 +88,7 @@ pub fn Cloud.center_of(self, of: Cube) -> Position {
 // Returns every cube at full depth, from a file that's in memory.
 pub fn Cloud.decode(self, file: [u8]) -> List<Cube> fails BadFile {
   whole = queries.start(@header, @header.grid.cells_in(everywhere), @point_count())
-  whole.finish_in(file)
+  queries.finish_in(whole, file)
 }
 
 // Returns the best view of a box that has at most `budget` cubes, from a file that's in memory. The
@@ -97,7 +97,7 @@ pub fn Cloud.view(self, file: [u8], box: Bounds, budget: Size) -> List<Cube>
     fails BadBox | BadFile {
   tested claim if succeeds { result.size <= budget }
 
-  @query(box, budget).finish_in(file)
+  queries.finish_in(@query(box, budget), file)
 }
 
 // Returns the same view, and calls `fetch` for just the chunks that it needs, in the file's order.

@@ -1,26 +1,40 @@
-// Unpacks the bit fields of a level, which level.stet describes.
+// Unpacks the bit fields of a level, which level.stet describes. Each family's place depends on the
+// one before it, so they're taken in order.
 
 import hint
 import masks
 import cursor/low_bits
 import ./damage { BadFile }
 import ./lanes { lanes_below, set_bits }
-import ./layer { Counts, padding }
+import ./layer { Counts, Span, padding }
 
 pub const width_bits = 4
 
-// A child's note has its octant in the low three bits, and then these. Of its parent's number in
-// the level, it has the low byte.
+// A child's note has its octant in the low three bits, and then these. The top byte counts
+// parents, so it goes up by one from each parent of a span to the next.
 pub const note_unsplit = 8
 pub const note_width_shift = 4
 pub const note_parent_shift = 8
 
-// Each list has an entry for each child, and then padding.
+// The children of some spans of parents. Each list ends with padding.
 pub data Unpacked {
-  notes: List<u16>,
+  spans: List<Span>,
+  notes: List<u16>,  // These are by slot, as are the codes.
   codes: List<u32>,  // The low bits are the child's color differences, and the rest mean nothing.
-  counts: Counts,
-  size: Size,  // The level's, in bytes.
+  counts: Counts,    // These are by place.
+  children: Size,    // How many there are in the whole level.
+  size: Size,        // The level's, in bytes.
+}
+
+// The parents of a level, and what's to be done with them.
+pub data Request {
+  // Each is the level's own set, or one child that stands in for a family that isn't to be decoded.
+  sets: [u8],
+  kept: [u8],  // If a parent has an entry here that isn't 0, its child is marked as unsplit.
+  counts: read Counts,
+  first: Size,  // The first parent's place, which the counts and spans go by.
+  spans: [Span],
+  needs_all_counts: Bool,  // If not, children outside the spans are left without counts.
 }
 
 // Returns how many members the sets have in all.
@@ -30,34 +44,98 @@ pub simd fn members(sets: [u8]) -> Size {
   total + sets.last_items(sets.size % 8).load_le64_padded().count_ones()
 }
 
-// Each of `sets` is the level's own, or one of its children that stands in for a family that isn't
-// to be decoded. That child is marked as unsplit if the parent has an entry in `kept` that isn't 0.
-// The parents' counts begin at `first`.
-pub fn unpack(bytes: [u8], sets: [u8], kept: [u8], counts: Counts, first: Size) -> Unpacked
-    fails BadFile {
-  parent_notes = only_child_notes(sets, kept)
-  room = members(sets) + padding
-  var notes = List.filled(room, u16(0)), codes = List.filled(room, u32(0))
-  end = first + sets.size + padding
-  match counts {
+pub fn unpack(bytes: [u8], request: Request) -> Unpacked fails BadFile {
+  Request { sets, first, .. } = request
+  var spans = List<Span>(), end = 0, children = 0, slots = 0
+  for parents in request.spans {
+    start = parents.place - first
+    place = children + members(sets[end..start])
+    end = start + parents.size
+    size = members(sets[start..end])
+    spans.push(Span { place, slot: slots, size })
+    (children, slots) = (place + size, slots + size)
+  }
+
+  children += members(sets[end..])
+  var notes = List.filled(slots + padding, u16(0)), codes = List.filled(slots + padding, u32(0))
+  var reader = Reader.new(bytes, sets.size)
+  counts = match request.counts {
     :narrow(all) => {
-      var own = List.filled(room, u32(0))
-      size =
-        unpack_narrow(bytes, sets, parent_notes, all[first..end], edit notes, edit codes, edit own)
-      Unpacked { notes, codes, counts: :narrow(own), size }
+      var own = List.filled(children + padding, u32(0))
+      reader.read_narrow(request, all[first..], spans, edit notes, edit codes, edit own)
+      Counts.narrow(own)
     }
 
     :wide(all) => {
-      var own = List.filled(room, 0)
-      size =
-        unpack_wide(bytes, sets, parent_notes, all[first..end], edit notes, edit codes, edit own)
-      Unpacked { notes, codes, counts: Counts.of(own), size }
+      var own = List.filled(children + padding, 0)
+      reader.read_wide(request, all[first..], spans, edit notes, edit codes, edit own)
+      Counts.of(own)
     }
+  }
+
+  if reader.position > 8 * bytes.size { fail :malformed }
+  Unpacked { spans, notes, codes, counts, children, size: reader.position.ceil_div(8) }
+}
+
+// A family's fields are all in this many bytes, from the one that they start in, with enough after
+// them for a vector's load.
+const window_size = 64
+
+// `tail` has the last window's worth of the bytes, and then zeros.
+type Reader { bytes: [u8], position: Size, tail: [u8; 2 * window_size] }
+
+fn Reader.new(bytes: [u8], parents: Size) -> Reader {
+  last = bytes.last_items(window_size)
+  var tail = [u8(0); 2 * window_size]
+  tail[window_size - last.size..window_size].copy_from(last)
+  Reader { bytes, position: 8 * parents, tail }
+}
+
+fn Reader.read_narrow(
+  edit self,
+  request: Request,
+  parent_counts: [u32],
+  spans: [Span],
+  edit notes: [u16],
+  edit codes: [u32],
+  edit counts: [u32],
+) fails BadFile {
+  var end = 0, place = 0
+  for index in 0..=spans.size {
+    // First come the parents between this span and the last.
+    start = if index < spans.size {
+      request.spans[index].place - request.first
+    } else {
+      request.sets.size
+    }
+
+    if start > end {
+      (sets, own_counts) = (@bytes[end..start], parent_counts[end..start + padding])
+      @position = if request.needs_all_counts {
+        @read_counts(sets, own_counts, edit counts[place..])
+      } else {
+        @skip(sets, own_counts)
+      }
+    }
+
+    span = spans.get(index) else break
+    end = start + request.spans[index].size
+    place = span.place + span.size
+    @position = @read_families(
+      @bytes[start..end],
+      request.sets[start..end],
+      only_child_notes(request, start, end),
+      parent_counts[start..end + padding],
+      edit notes[span.slot..span.slot + span.size + padding],
+      edit codes[span.slot..span.slot + span.size + padding],
+      edit counts[span.place..place + padding],
+    )
   }
 }
 
 // Returns the note that each parent's child gets if it's the only one, and then padding.
-simd fn only_child_notes(sets: [u8], kept: [u8]) -> List<u16> {
+simd fn only_child_notes(request: Request, start: Size, end: Size) -> List<u16> {
+  sets = request.sets[start..end]
   var notes = List.filled(sets.size + padding, u16(0))
   for index, edit note in notes[..sets.size] {
     set = u16(sets[index])
@@ -67,100 +145,170 @@ simd fn only_child_notes(sets: [u8], kept: [u8]) -> List<u16> {
       | min(set & 0b1111_0000, 4)
   }
 
-  for index, edit note in notes[..kept.size] {
-    note = if kept[index] != 0 { (note & ~7) | note_unsplit } else { note }
+  if request.kept.slice(start, end) is some(kept) {
+    for index, edit note in notes[..kept.size] {
+      note = if kept[index] != 0 { (note & ~7) | note_unsplit } else { note }
+    }
   }
 
   notes
 }
 
-// A family's fields are all in this many bytes, from the one that they start in, with enough after
-// them for a vector's load.
-const window_size = 64
-
-// Decodes each family with a child in each lane, and returns the level's size.
-simd fn unpack_narrow(
-  bytes: [u8],
+// Decodes each family with a child in each lane, and returns the position after them. `sets` is
+// from the level, and `requested` from the request.
+simd fn Reader.read_families(
+  self,
   sets: [u8],
+  requested: [u8],
   parent_notes: [u16],
   parent_counts: [u32],
   edit notes: [u16],
   edit codes: [u32],
   edit counts: [u32],
 ) -> Size fails BadFile {
-  require sets.size <= bytes.size, parent_notes.size == sets.size + padding
+  require requested.size == sets.size, parent_notes.size == sets.size + padding
   require parent_counts.size == parent_notes.size,
     codes.size == notes.size,
     counts.size == notes.size
 
-  tail_start = max(bytes.size - window_size, 0)
-  var tail = [u8(0); 2 * window_size]
-  tail[..bytes.size - tail_start].copy_from(bytes[tail_start..])
-
-  // A child's place is `extra` more than its parent's, for the families that have been passed.
-  var position: Size = 8 * sets.size, next: Size = 0, extra: Size = 0
+  var position = @position, next: Size = 0, child: Size = 0
   for block in 0..sets.size by 64 {
-    var several = several_in(bytes[..sets.size], block)
+    var several = several_in(sets, block)
+    decoded = several_in(requested, block)
     while several != 0 {
-      parent = block + several.trailing_zeros()
+      bit = several.trailing_zeros()
       several &= several - 1
-      at = position >> 3
-      window = if at + window_size <= bytes.size {
-        bytes[at..at + window_size]
-      } else {
-        hint.cold_path()
-        if at > bytes.size { fail :malformed }
-        tail[at - tail_start..at - tail_start + window_size]
-      }
-
-      // Each child has one point for certain, and the counts share out the spare ones.
-      set = bytes[parent]
-      size = set.count_ones()
-      spare = Int(parent_counts[parent]) - size
-      width = Int((window.load_le16(0) >> (position & 7)) & 15)
-      if spare < 0 or width > 8 or size == 0 { fail :malformed }
-      count_width = spare.bit_width()
-      colors_at = (position & 7) + width_bits
-      counts_at = colors_at + 3 * size * width
-      position = (position & ~7) + (size - 1) * count_width + counts_at
-      if sets[parent] != set { continue }
+      parent = block + bit
+      if parent >= sets.size { break }
+      window = @window(position)
+      family = Family.at(window, edit position, sets[parent], parent_counts[parent])
+      if (decoded >> bit) & 1 == 0 { continue }
 
       // The parents since the last family each have one child.
-      loop {
-        copy_row(parent_notes, next, edit notes, next + extra)
-        copy_row(parent_counts, next, edit counts, next + extra)
-        next += 16
-        if next >= parent { break }
+      while parent - next > 16 {
+        copy_row(parent_notes, next, edit notes, child)
+        copy_row(parent_counts, next, edit counts, child)
+        (next, child) = (next + 16, child + 16)
       }
 
-      child = parent + extra
+      copy_row(parent_notes, next, edit notes, child)
+      copy_row(parent_counts, next, edit counts, child)
+      child += parent - next
       if child + 8 > notes.size { panic("there's room for each child") }
-      shared = (u16.wrap(parent) <<% note_parent_shift) | (u16(width) << note_width_shift)
-      for k in 0..8 { notes[child + k] = octants[set][k] | shared }
-      colors = read_fields(window, colors_at, 3 * width)
+      shared = (u16.wrap(parent) <<% note_parent_shift) | (u16(family.width) << note_width_shift)
+      for k in 0..8 { notes[child + k] = octants[sets[parent]][k] | shared }
+      colors = read_fields(window, family.colors_at, 3 * family.width)
       for k in 0..8 { codes[child + k] = colors[k] }
-
-      var extras = read_fields(window, counts_at, count_width), sum = u32(0)
-      for k in 0..8 {
-        extras[k] &= field_masks[count_width] & lanes_below[size - 1][k]
-      }
-
-      for k in 0..8 { sum +%= extras[k] }
-      if sum > spare { fail :malformed }
-      for k in 0..8 { counts[child + k] = extras[k] +% 1 }
-      counts[child + size - 1] = u32(spare - sum) +% 1
-      next = parent + 1
-      extra += size - 1
+      family.share_out(window, edit counts[child..child + 8])
+      (next, child) = (parent + 1, child + family.size)
     }
   }
 
   for start in next..sets.size by 16 {
-    copy_row(parent_notes, start, edit notes, start + extra)
-    copy_row(parent_counts, start, edit counts, start + extra)
+    copy_row(parent_notes, start, edit notes, child + start - next)
+    copy_row(parent_counts, start, edit counts, child + start - next)
   }
 
-  if position > 8 * bytes.size { fail :malformed }
-  position.ceil_div(8)
+  position
+}
+
+// Does the same for just the counts.
+simd fn Reader.read_counts(self, sets: [u8], parent_counts: [u32], edit counts: [u32]) -> Size
+    fails BadFile {
+  require parent_counts.size == sets.size + padding
+
+  var position = @position, next: Size = 0, child: Size = 0
+  for block in 0..sets.size by 64 {
+    var several = several_in(sets, block)
+    while several != 0 {
+      parent = block + several.trailing_zeros()
+      several &= several - 1
+      window = @window(position)
+      family = Family.at(window, edit position, sets[parent], parent_counts[parent])
+      while parent - next > 16 {
+        copy_row(parent_counts, next, edit counts, child)
+        (next, child) = (next + 16, child + 16)
+      }
+
+      copy_row(parent_counts, next, edit counts, child)
+      child += parent - next
+      family.share_out(window, edit counts[child..child + 8])
+      (next, child) = (parent + 1, child + family.size)
+    }
+  }
+
+  for start in next..sets.size by 16 {
+    copy_row(parent_counts, start, edit counts, child + start - next)
+  }
+
+  position
+}
+
+// Returns the position after some parents' fields.
+simd fn Reader.skip(self, sets: [u8], parent_counts: [u32]) -> Size fails BadFile {
+  var position = @position
+  for block in 0..sets.size by 64 {
+    var several = several_in(sets, block)
+    while several != 0 {
+      parent = block + several.trailing_zeros()
+      several &= several - 1
+      _ = Family.at(@window(position), edit position, sets[parent], parent_counts[parent])
+    }
+  }
+
+  position
+}
+
+inline fn Reader.window(self, position: Size) -> [u8] fails BadFile {
+  claim if succeeds { result.size == window_size }
+
+  at = position >> 3
+  if at + window_size <= @bytes.size { return @bytes[at..at + window_size] }
+
+  hint.cold_path()
+  if at > @bytes.size { fail :malformed }
+  start = at + window_size - @bytes.size
+  @tail[start..start + window_size]
+}
+
+// A parent with several children. Each child has one point for certain, and the counts share out
+// the spare ones. The positions are in its window.
+data Family {
+  size: Int where 1 <= it <= 8,
+  width: Int where 0 <= it <= 8,
+  spare: u32,
+  colors_at: Int where 0 <= it <= 7 + width_bits,
+  counts_at: Int where 0 <= it <= 7 + width_bits + 3 * 8 * 8,
+}
+
+// Moves the position past the family.
+inline fn Family.at(window: [u8], edit position: Size, set: u8, count: u32) -> Family
+    fails BadFile {
+  require window.size == window_size
+
+  size = set.count_ones()
+  width = Int((window.load_le32(0) >> (position & 7)) & 15)
+  if size == 0 or size > count or width > 8 { fail :malformed }
+  spare = u32(count - size)
+  colors_at = (position & 7) + width_bits
+  position += width_bits + (size - 1) * spare.bit_width() + (3 * size) * width
+  Family { size, width, spare, colors_at, counts_at: colors_at + (3 * size) * width }
+}
+
+// Writes the children's counts in the first of eight lanes.
+inline fn Family.share_out(self, window: [u8], edit counts: [u32]) fails BadFile {
+  require window.size == window_size, counts.size == 8
+
+  count_width = @spare.bit_width()
+  var extras = read_fields(window, @counts_at, count_width), sum = u32(0)
+  for k in 0..8 {
+    extras[k] &= field_masks[count_width] & lanes_below[@size - 1][k]
+  }
+
+  for k in 0..8 { sum +%= extras[k] }
+  if sum > @spare { fail :malformed }
+  for k in 0..8 { counts[k] = extras[k] +% 1 }
+  counts[@size - 1] = (@spare - sum) +% 1
 }
 
 inline fn has_several(set: u8) -> Bool { set & (set -% 1) != 0 }
@@ -189,7 +337,7 @@ inline fn read_fields(window: [u8], position: Int, width: Int) -> [u32; 8] {
   for k in 0..8 { lows[k] = window.load_le32(at + 4 * k) }
   for k in 0..8 { highs[k] = window.load_le32(at + 4 + 4 * k) <<% 1 }
   for k in 0..8 {
-    bit = u32(position & 7) +% field_starts[width][k]
+    bit = field_starts[width][position & 7][k]
     word = Int((bit >> 5) & 7)
     found[k] = (lows[word] >> Int(bit & 31)) | (highs[word] <<% Int(~bit & 31))
   }
@@ -197,70 +345,91 @@ inline fn read_fields(window: [u8], position: Int, width: Int) -> [u32; 8] {
   found
 }
 
-// These are by a field's width. Loading them takes fewer instructions than working them out.
-const field_masks: List<u32> = List.filled_by(33, width => u32((1 << width) - 1))
+// Loading from these tables takes fewer instructions than working things out. This one is by width.
+const field_masks: [u32; 33] = make_field_masks()
 
-const field_starts: List<[u32; 8]> = List.filled_by(33, width => {
-  var starts = [u32(0); 8]
-  for k in 0..8 { starts[k] = u32(k * width) }
-  starts
-})
+fn make_field_masks() -> [u32; 33] {
+  var table = [u32(0); 33]
+  for width, edit mask in table { mask = u32((1 << width) - 1) }
+  table
+}
+
+// Where eight fields start, by their width and the first one's start.
+const field_starts: [[[u32; 8]; 8]; 33] = make_field_starts()
+
+fn make_field_starts() -> [[[u32; 8]; 8]; 33] {
+  var table = [[[u32(0); 8]; 8]; 33]
+  for width, edit rows in table {
+    for first, edit row in rows {
+      for k in 0..8 { row[k] = u32(first + k * width) }
+    }
+  }
+
+  table
+}
 
 // For each set, the octants that are in it.
-const octants: List<[u16; 8]> = set_bits.map(bits => {
-  var own = [u16(0); 8]
-  for k in 0..8 { own[k] = u16(bits[k]) }
-  own
-})
+const octants: [[u16; 8]; 256] = make_octants()
 
-// Does the same a field at a time, for counts of any size.
-fn unpack_wide(
-  bytes: [u8],
-  sets: [u8],
-  parent_notes: [u16],
+fn make_octants() -> [[u16; 8]; 256] {
+  var table = [[u16(0); 8]; 256]
+  for set, edit row in table {
+    for k in 0..8 { row[k] = u16(set_bits[set][k]) }
+  }
+
+  table
+}
+
+// Does what `read_narrow` does, a field at a time, for counts of any size.
+fn Reader.read_wide(
+  edit self,
+  request: Request,
   parent_counts: [Int],
+  spans: [Span],
   edit notes: [u16],
   edit codes: [u32],
   edit counts: [Int],
-) -> Size fails BadFile {
-  var position = 8 * sets.size, child = 0
-  for parent, set in sets {
-    (notes[child], counts[child]) = (parent_notes[parent], parent_counts[parent])
-    size = bytes[parent].count_ones()
-    if size > 1 {
-      var spare = parent_counts[parent] - size
-      width = field(bytes, position, width_bits)
-      if spare < 0 or width > 8 { fail :malformed }
-      count_width = spare.bit_width()
-      colors_at = position + width_bits
-      counts_at = colors_at + 3 * size * width
-      position = counts_at + (size - 1) * count_width
-      for k in 0..(if set == bytes[parent] { size } else { 0 }) {
-        extra = if k == size - 1 {
-          spare
-        } else {
-          field(bytes, counts_at + k * count_width, count_width)
-        }
-
-        if extra > spare { fail :malformed }
-        spare -= extra
-        notes[child + k] = octants[set][k]
-          | (u16.wrap(parent) <<% note_parent_shift)
-          | (u16(width) << note_width_shift)
-        codes[child + k] = u32(field(bytes, colors_at + 3 * k * width, 3 * width))
-        counts[child + k] = extra + 1
-      }
+) fails BadFile {
+  all_notes = only_child_notes(request, 0, request.sets.size)
+  var child_notes = List<u16>(), child_codes = List<u32>()
+  for parent, set in request.sets {
+    first = child_notes.size
+    size = @bytes[parent].count_ones()
+    var spare = parent_counts[parent] - size
+    width = if size > 1 { @field(@position, width_bits) } else { 0 }
+    if spare < 0 or width > 8 { fail :malformed }
+    (colors_at, count_width) = (@position + width_bits, spare.bit_width())
+    counts_at = colors_at + 3 * size * width
+    if size > 1 { @position = counts_at + (size - 1) * count_width }
+    if not has_several(set) {
+      child_notes.push(all_notes[parent])
+      child_codes.push(0)
+      counts[first] = parent_counts[parent]
+      continue
     }
 
-    child += set.count_ones()
+    for k in 0..size {
+      extra = if k == size - 1 { spare } else { @field(counts_at + k * count_width, count_width) }
+      if extra > spare { fail :malformed }
+      spare -= extra
+      child_notes.push(
+        octants[set][k]
+          | (u16.wrap(parent) <<% note_parent_shift)
+          | (u16(width) << note_width_shift)
+      )
+      child_codes.push(u32(@field(colors_at + 3 * k * width, 3 * width)))
+      counts[first + k] = extra + 1
+    }
   }
 
-  if position > 8 * bytes.size { fail :malformed }
-  position.ceil_div(8)
+  for Span { place, slot, size } in spans {
+    notes[slot..slot + size].copy_from(child_notes[place..place + size])
+    codes[slot..slot + size].copy_from(child_codes[place..place + size])
+  }
 }
 
-fn field(bytes: [u8], position: Int, width: Int) -> Int {
+fn Reader.field(self, position: Int, width: Int) -> Int {
   require position >= 0, 0 <= width <= 57
 
-  Int(low_bits.peek_at(bytes, position) & ((u64(1) << width) - 1))
+  Int(low_bits.peek_at(@bytes, position) & ((u64(1) << width) - 1))
 }

@@ -1,24 +1,27 @@
 // Helpers for working on eight items at a time, which a `simd fn` does with one vector.
 
 // For each byte, the positions of its set bits. For a set of children, those are their octants.
-pub const set_bits: List<[u32; 8]> = List.filled_by(256, byte => {
-  var positions = [u32(0); 8], filled = 0
-  for bit in 0..8 {
-    if (byte >> bit) & 1 == 1 {
-      positions[filled] = u32(bit)
-      filled += 1
+pub const set_bits: [[u32; 8]; 256] = make_set_bits()
+
+fn make_set_bits() -> [[u32; 8]; 256] {
+  var table = [[u32(0); 8]; 256]
+  for byte, edit positions in table {
+    for index, bit in [0, 1, 2, 3, 4, 5, 6, 7].filter(bit => (byte >> bit) & 1 == 1) {
+      positions[index] = u32(bit)
     }
   }
 
-  positions
-})
+  table
+}
 
 // Row n has all bits set in its first n lanes, and none in the others.
-pub const lanes_below: List<[u32; 8]> = List.filled_by(9, count => {
-  var lanes = [u32(0); 8]
-  for k in 0..count { lanes[k] = u32.max_value() }
-  lanes
-})
+pub const lanes_below: [[u32; 8]; 9] = make_lanes_below()
+
+fn make_lanes_below() -> [[u32; 8]; 9] {
+  var table = [[u32(0); 8]; 9]
+  for count, edit lanes in table { lanes[..count].fill(u32.max_value()) }
+  table
+}
 
 // Returns eight items, from `at` on.
 pub inline fn row<T: Plain>(items: [T], at: Int) -> [T; 8] {

@@ -3,6 +3,7 @@
 // Every cube's count shapes the bytes of the level below, so a layer has them all. It has corners
 // and colors only for some spans of cubes, which take in all that touch the query's box.
 
+import hint
 import masks
 import ./cube { Cube }
 import ./geometry { Color }
@@ -10,13 +11,6 @@ import ./grid { Cell, CellBox }
 
 // Cubes are read and written up to this many at a time, so each list has that much spare room.
 pub const padding = 16
-
-// A color is kept in one word, with room for each channel to overflow when a difference is added.
-pub const green_shift = 10
-pub const blue_shift = 20
-
-// This bit of a color marks a cube that wasn't split, and so is one level higher than its layer.
-pub const unsplit_shift = 30
 
 // Below this, all of a family's counts add up within 32 bits.
 pub const narrow_limit = 1 << 29
@@ -46,6 +40,9 @@ pub data Layer {
   xs: List<u32>,
   ys: List<u32>,
   zs: List<u32>,
+
+  // From the lowest byte up, each cube's height, red, green and blue, as a Cube has them. A cube
+  // that wasn't split is one level higher than its layer.
   colors: List<u32>,
   is_inside: Bool,  // If so, one span has every cube, and all of each one is in the box.
 }
@@ -60,11 +57,9 @@ pub fn Layer.of(height: Int, cubes: [Cube]) -> Layer {
     xs: padded.map(own => own.corner.x),
     ys: padded.map(own => own.corner.y),
     zs: padded.map(own => own.corner.z),
-    colors: padded.map(own => {
-      u32(own.color.red)
-        | (u32(own.color.green) << green_shift)
-        | (u32(own.color.blue) << blue_shift)
-    }),
+    colors: padded.map(
+      own => [u8(height), own.color.red, own.color.green, own.color.blue].load_le32(0)
+    ),
     is_inside: false,
   }
 }
@@ -83,7 +78,7 @@ inline fn Layer.touching(self, span: Span, at: Int, box: CellBox) -> u16 {
     & masks.bitmask_x16(k => zs[k] | last >= box.low.z)
 
   // A cube is left whole only if some of its children touch the box.
-  unsplit = masks.bitmask_x16(k => colors[k] >> unsplit_shift != 0)
+  unsplit = masks.bitmask_x16(k => colors[k] & 255 != u32(@height))
   (found | unsplit) & u16((1 << min(span.size - at, 16)) - 1)
 }
 
@@ -127,35 +122,46 @@ fn Layer.write_all(self, span: Span, edit cubes: [Cube]) {
 
   (start, end) = (span.slot, span.slot + span.size)
   (xs, ys, zs, colors) = (@xs[start..end], @ys[start..end], @zs[start..end], @colors[start..end])
-  height = u8(@height)
   match @counts {
-    :narrow(all) => {
-      counts = all[span.place..span.place + span.size]
-      for index, edit own in cubes {
-        own = as_cube(xs[index], ys[index], zs[index], height, colors[index], counts[index])
-      }
-    }
-
+    :narrow(all) =>
+      write_cubes(xs, ys, zs, colors, all[span.place..span.place + span.size], edit cubes)
     :wide(all) => {
-      counts = all[span.place..span.place + span.size]
       for index, edit own in cubes {
-        own = as_cube(xs[index], ys[index], zs[index], height, colors[index], counts[index])
+        own = as_cube(xs[index], ys[index], zs[index], colors[index], all[span.place + index])
       }
     }
   }
 }
 
-inline fn as_cube(x: u32, y: u32, z: u32, height: u8, color: u32, count: Int) -> Cube {
-  Cube {
-    corner: Cell { x, y, z },
-    height: height + u8((color >> unsplit_shift) & 1),
-    color: Color {
-      red: u8.wrap(color),
-      green: u8.wrap(color >> green_shift),
-      blue: u8.wrap(color >> blue_shift),
-    },
-    count,
+fn write_cubes(xs: [u32], ys: [u32], zs: [u32], colors: [u32], counts: [u32], edit cubes: [Cube]) {
+  require xs.size == cubes.size, ys.size == cubes.size, zs.size == cubes.size
+  require colors.size == cubes.size, counts.size == cubes.size
+
+  hint.no_inline()
+  var at: Size = 0
+  while at + 8 <= cubes.size {
+    // The lists are too short for the processor to notice in time that they're read in order.
+    xs.prefetch(at + 96)
+    ys.prefetch(at + 96)
+    zs.prefetch(at + 96)
+    colors.prefetch(at + 96)
+    counts.prefetch(at + 96)
+    for k in [0, 3, 6] { cubes.prefetch(at + 64 + k) }
+    for k in 0..8 {
+      cubes[at + k] = as_cube(xs[at + k], ys[at + k], zs[at + k], colors[at + k], counts[at + k])
+    }
+
+    at += 8
   }
+
+  for index in at..cubes.size {
+    cubes[index] = as_cube(xs[index], ys[index], zs[index], colors[index], counts[index])
+  }
+}
+
+inline fn as_cube(x: u32, y: u32, z: u32, color: u32, count: Int) -> Cube {
+  [height, red, green, blue] = color.le_bytes()
+  Cube { corner: Cell { x, y, z }, height, color: Color { red, green, blue }, count }
 }
 
 // Some neighboring cubes of a layer, which several chunks may share: `size` of them from the place

@@ -21,9 +21,9 @@
 
 import ./cube { Cube }
 import ./damage { BadFile }
-import ./fields { Unpacked, members, note_parent_shift, note_unsplit, note_width_shift }
+import ./fields { Request, Unpacked, members, note_parent_shift, note_unsplit, note_width_shift }
 import ./grid { CellBox }
-import ./layer { Layer, Run, Span, blue_shift, green_shift, padding, unsplit_shift }
+import ./layer { Layer, Run, Span, padding }
 
 // A level whose sets have been read, and nothing else yet. Its methods take its chunk's bytes
 // again.
@@ -46,7 +46,8 @@ pub fn Level.open(take parents: Run, chunk: [u8], start: Size, box: CellBox) -> 
 
 // Returns the children, and where this level ends in the chunk.
 pub fn Level.descend(self, chunk: [u8]) -> (Run, Size) fails BadFile {
-  (children, size) = @split(chunk[@start..], chunk[@start..@start + @wanted.size], [])
+  (children, size) =
+    @split(chunk[@start..], chunk[@start..@start + @wanted.size], [], needs_all_counts: true)
   (children, @start + size)
 }
 
@@ -67,31 +68,31 @@ pub simd fn Level.show(self, chunk: [u8], kept: [u8], box: CellBox, edit cubes: 
     set = if kept[index] != 0 { set & (u8(0) -% set) } else { set }
   }
 
-  @split(bytes, sets, kept).0.write(box, edit cubes)
+  @split(bytes, sets, kept, needs_all_counts: false).0.write(box, edit cubes)
 }
 
-fn Level.split(self, bytes: [u8], sets: [u8], kept: [u8]) -> (Run, Size) fails BadFile {
+fn Level.split(self, bytes: [u8], sets: [u8], kept: [u8], needs_all_counts: Bool) -> (Run, Size)
+    fails BadFile {
   Run { layer: above, first, .. } = @parents
-  Unpacked { notes, codes, counts, size } = fields.unpack(bytes, sets, kept, above.counts, first)
   sources = @wanted_spans()
-  var spans = List<Span>(), counted = 0, place = 0, slot = 0
-  for source in sources {
-    start = source.place - first
-    place += members(sets[counted..start])
-    span = Span { place, slot, size: members(sets[start..start + source.size]) }
-    spans.push(span)
-    (counted, place, slot) = (start + source.size, place + span.size, slot + span.size)
-  }
+  Unpacked { spans, notes, codes, counts, children, size } = fields.unpack(bytes, Request {
+    sets,
+    kept,
+    counts: above.counts,
+    first,
+    spans: sources,
+    needs_all_counts,
+  })
 
-  var xs = with_room(slot), ys = with_room(slot), zs = with_room(slot), colors = with_room(slot)
+  slots = notes.size - padding
+  var xs = with_room(slots), ys = with_room(slots), zs = with_room(slots), colors = with_room(slots)
   for index, span in spans {
     source = sources[index]
     (from, from_end) = (source.slot, source.slot + source.size + padding)
     expand(
       above.height - 1,
-      u8.wrap(source.place - first),
-      notes[span.place..span.place + span.size + padding],
-      codes[span.place..span.place + span.size + padding],
+      notes[span.slot..span.slot + span.size + padding],
+      codes[span.slot..span.slot + span.size + padding],
       above.xs[from..from_end],
       above.ys[from..from_end],
       above.zs[from..from_end],
@@ -118,7 +119,7 @@ fn Level.split(self, bytes: [u8], sets: [u8], kept: [u8]) -> (Run, Size) fails B
     is_inside: @is_inside,
   }
 
-  (Run.of(layer, notes.size - padding, @cost), size)
+  (Run.of(layer, children, @cost), size)
 }
 
 // Lists are left empty until they're written, as filling them first takes nearly as long again.
@@ -152,11 +153,10 @@ fn Level.wanted_spans(self) -> List<Span> {
   found
 }
 
-// Works out the corners and colors of a span's children, which have the given height. `first` is
-// the low byte of its first parent's number. Each list has padding.
+// Works out the corners and colors of a span's children, which have the given height, and appends
+// them. Each list that's read has padding.
 simd fn expand(
   height: Int,
-  first: u8,
   notes: [u16],
   codes: [u32],
   parent_xs: [u32],
@@ -174,7 +174,7 @@ simd fn expand(
 
   half = u32(1) << height
   end = xs.size + notes.size - padding
-  var parent: Size = 0, number = first
+  var parent: Size = 0, number = u8(notes[0] >> note_parent_shift)
   for at in 0..notes.size - padding by 16 {
     // Sixteen children have at most sixteen parents, from the first one's on.
     next_number = u8(notes[at] >> note_parent_shift)
@@ -182,6 +182,14 @@ simd fn expand(
     number = next_number
     if parent + 16 > parent_xs.size { panic("each child's parent is in the span") }
 
+    parent_xs.prefetch(parent + 128)
+    parent_ys.prefetch(parent + 128)
+    parent_zs.prefetch(parent + 128)
+    parent_colors.prefetch(parent + 128)
+    xs.prefetch(xs.size + 128)
+    ys.prefetch(xs.size + 128)
+    zs.prefetch(xs.size + 128)
+    colors.prefetch(xs.size + 128)
     var own = [u32(0); 16], lanes = [u32(0); 16]
     for k in 0..16 { own[k] = u32(notes[at + k]) }
     for k in 0..16 { lanes[k] = (own[k] >> note_parent_shift) -% u32(number) }
@@ -192,7 +200,7 @@ simd fn expand(
     var color = pick(parent_colors, parent, lanes)
     for k in 0..16 {
       sum = add_differences(color[k], codes[at + k], Int((own[k] >> note_width_shift) & 15))
-      color[k] = if own[k] & note_unsplit != 0 { sum | (1 << unsplit_shift) } else { sum }
+      color[k] = if own[k] & note_unsplit != 0 { sum } else { sum -% 1 }
     }
 
     colors.extend(color)
@@ -227,11 +235,13 @@ inline fn pick(items: [u32], start: Size, lanes: [u32; 16]) -> [u32; 16] {
 inline fn add_differences(color: u32, bits: u32, width: Int) -> u32 {
   require 0 <= width < 16
 
-  ones = u32(1) | (u32(1) << green_shift) | (u32(1) << blue_shift)
   mask = (u32(1) << width) - 1
-  codes = (bits & mask)
-    | (((bits >> width) & mask) <<% green_shift)
-    | ((((bits >> width) >> width) & mask) <<% blue_shift)
-  signs = codes & ones
-  (color +% (((codes >> 1) & (127 * ones)) ^ ((signs <<% 8) -% signs))) & (255 * ones)
+  codes = ((bits & mask) <<% 8)
+    | (((bits >> width) & mask) <<% 16)
+    | ((((bits >> width) >> width) & mask) <<% 24)
+  signs = codes & 0x0101_0100
+  differences = ((codes >> 1) & 0x7f7f_7f00) ^ ((signs <<% 8) -% signs)
+
+  // Each byte wraps by itself.
+  ((color & 0x7f7f_7f7f) +% (differences & 0x7f7f_7f7f)) ^ ((color ^ differences) & 0x8080_8080)
 }

@@ -17,6 +17,13 @@ pub const link_size = 24
 // Some bytes of a file.
 pub data ByteRange { offset: Size, size: Size }
 
+// Returns those parts of a file that's in memory.
+pub fn bytes_at(file: [u8], ranges: [ByteRange]) -> List<[u8]> fails BadFile {
+  ranges.map(
+    range => file.slice(range.offset, range.offset + range.size) else fail BadFile.truncated
+  )
+}
+
 pub data Link { subtrees: u32, range: ByteRange, checksum: u32 }
 
 // Returns a link to a chunk that's stored at the given offset.

@@ -1,0 +1,142 @@
+// Reads one band of chunks, on all cores, for as long as the view fits a budget.
+
+import parallel
+import ./chunk { Branch }
+import ./cube { Cube }
+import ./damage { BadFile }
+import ./grid { CellBox }
+import ./header { ChunkLevels, Header }
+import ./layer { Layer, Run }
+import ./level { Level }
+import ./link { ByteRange }
+import ./plan { Choice }
+
+// The next band of chunks. All of their roots have the same height, which is above 0.
+pub data Descent { box: CellBox, height: Int, chunk_levels: ChunkLevels, branches: List<Branch> }
+
+// Returns the first band, unless the tree has no cubes below its root.
+pub fn Descent.first(header: Header, box: CellBox) -> Descent? {
+  root = try header.root
+  roots = Run.of(Layer.of(root.height, [root]), 1, 1)
+  branch = Branch { link: try header.first_chunk, roots }
+  Descent { box, height: root.height, chunk_levels: header.chunk_levels, branches: [branch] }
+}
+
+pub fn Descent.wanted(self) -> List<ByteRange> { @branches.map(branch => branch.link.range) }
+
+// How many of the roots touch the box. Those are the view so far.
+pub fn Descent.shown(self) -> Size { @branches.sum(branch => branch.roots.shown) }
+
+// Writes the view so far, in a list that's just long enough.
+pub fn Descent.write(self, edit cubes: [Cube]) {
+  starts = bounds_of(@branches.map(branch => branch.roots.shown))
+  parallel.parts(
+    edit cubes,
+    starts,
+    (index, edit own) => @branches[index].roots.write(@box, edit own),
+  )
+}
+
+// A band leads either to another, or to the end of the view.
+pub type Outcome = below(Descent) | ending(Ending)
+
+// The level at which a view ends, in each chunk, and what's to be shown of it.
+pub type Ending { levels: List<Level> = [], choices: List<Choice> = [] }
+
+pub fn Ending.size(self) -> Size { @choices.sum(choice => choice.size) }
+
+// Decodes the level straight into a list that's just long enough. If it's malformed, the list is
+// left partly written.
+pub fn Ending.write(take self, chunks: [[u8]], box: CellBox, edit cubes: [Cube]) fails BadFile {
+  parallel.parts(edit cubes, bounds_of(@choices.map(choice => choice.size)), (index, edit own) => {
+    @levels[index].show(chunks[index], @choices[index].kept, box, edit own)
+  })
+
+  free(take @levels)
+}
+
+// Takes the bytes of each wanted chunk.
+pub fn Descent.read(self, chunks: [[u8]], budget: Size) -> Outcome fails BadFile {
+  bottom = max(@height - @chunk_levels, 0)
+  var levels = parallel.filled_by(
+    chunks.size,
+    index => chunk.first_level(@branches[index], chunks[index], @box),
+  )
+  var height = @height
+  loop {
+    height -= 1
+    cost = levels.sum(level => level.cost)
+    if cost > budget or height == 0 {
+      choices = if cost > budget {
+        plan.fit(levels, budget)
+      } else {
+        levels.map(level => Choice { kept: [], size: level.cost })
+      }
+
+      return :ending(Ending { levels, choices })
+    }
+
+    if height == bottom {
+      children = parallel.filled_by(
+        chunks.size,
+        index => chunk.branches_in(levels[index], chunks[index], @box),
+      )
+      free(levels)
+      return @below(children, bottom)
+    }
+
+    // If the band's last level is likely to fit, it's best read while this one is in the cache.
+    growth = F64(cost) / F64(levels.sum(level => level.parents.shown))
+    if height - 1 == bottom and bottom > 0 and F64(cost) * growth <= F64(budget) {
+      if @read_two(levels, chunks, budget) is some(children) { return @below(children, bottom) }
+    }
+
+    levels.parallel_each((index, edit level) => {
+      level = chunk.next_level(level, chunks[index], @box)
+    })
+  }
+}
+
+// Reads the last two levels of each chunk. Returns none if the second doesn't fit, or if either is
+// malformed, since a view that ends there reads less and might not see that.
+fn Descent.read_two(self, levels: [Level], chunks: [[u8]], budget: Size) -> List<List<Branch>>? {
+  children = parallel.filled_by(chunks.size, index => {
+    chunk.branches_in(chunk.next_level(levels[index], chunks[index], @box), chunks[index], @box)
+  }) catch _ {
+    return none
+  }
+
+  if children.sum(own => own.sum(branch => branch.roots.shown)) <= budget { children } else { none }
+}
+
+// Takes each chunk's child chunks in the box.
+fn Descent.below(self, take children: List<List<Branch>>, height: Int) -> Outcome fails BadFile {
+  var branches = List<Branch>()
+  for own in take children { branches.append(own) }
+
+  // Links that went back could share a chunk, and so make a few bytes into billions of cubes.
+  var end = @branches.last().map(last => last.link.range.offset + last.link.range.size) else 0
+  for branch in branches {
+    if branch.link.range.offset < end { fail :malformed }
+    end = branch.link.range.offset + branch.link.range.size
+  }
+
+  if branches.is_empty() { return :ending(Ending {}) }
+  :below(Descent { box: @box, height, chunk_levels: @chunk_levels, branches })
+}
+
+// Returns where parts of these sizes start, and where the last one ends.
+fn bounds_of(sizes: [Size]) -> List<Int> {
+  var starts: List<Int> = [0]
+  for index, size in sizes { starts.push(starts[index] + size) }
+  starts
+}
+
+// A large view has thousands of lists, which would take one core a while to free.
+pub fn free<T: Owned>(take items: List<T>) {
+  if items.size < 64 { return }
+
+  var slots = List<T?>()
+  for item in take items { slots.push(item) }
+  slots.parallel_each((_, edit slot) => { slot = none })
+}
