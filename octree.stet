@@ -12,6 +12,7 @@ pub module
 
 import ./src/cube
 import ./src/damage
+import ./src/decoder
 import ./src/encoder
 import ./src/geometry
 import ./src/grid
@@ -87,8 +88,7 @@ pub fn Cloud.center_of(self, of: Cube) -> Position {
 
 // Returns every cube at full depth, from a file that's in memory.
 pub fn Cloud.decode(self, file: [u8]) -> List<Cube> fails BadFile {
-  whole = queries.start(@header, @header.grid.cells_in(everywhere), @point_count())
-  queries.finish_in(whole, file)
+  decoder.decode(@header, @header.grid.cells_in(everywhere) else return [], file)
 }
 
 // Returns the best view of a box that has at most `budget` cubes, from a file that's in memory. The

@@ -37,6 +37,23 @@ pub fn Descent.write(self, edit cubes: [Cube]) {
   )
 }
 
+// Divides the chunks evenly, into parts that have from `size` to about twice that many roots.
+pub fn Descent.parts(take self, size: Size) -> List<Descent> {
+  require size > 0
+
+  total = @shown()
+  share = total.ceil_div(max(total / size, 1))
+  empty = Descent { box: @box, height: @height, chunk_levels: @chunk_levels, branches: [] }
+  var parts = List<Descent>(), roots = 0
+  for branch in take @branches {
+    if roots >= parts.size * share { parts.push(empty) }
+    roots += branch.roots.shown
+    parts[parts.size - 1].branches.push(branch)
+  }
+
+  parts
+}
+
 // A band leads either to another, or to the end of the view.
 pub type Outcome = below(Descent) | ending(Ending)
 

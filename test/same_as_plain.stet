@@ -10,7 +10,7 @@ import ../tests/plain { Stage }
 data Differs { scan: Text, part: Text }
 
 fn main() {
-  site = survey.scan(600_000)
+  site = survey.scan(700_000)
   compare("a survey", site, 0.001, Chunking {})
   compare("a survey in deep chunks", site[..200_000], 0.001, Chunking { levels: 5, cubes: 300 })
   compare("a coarse survey", site, 0.5, Chunking { levels: 1, cubes: 100 })

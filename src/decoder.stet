@@ -1,0 +1,89 @@
+// Decodes a whole file. A view needs all of a level before it can go on, to know what fits. With no
+// budget to keep to, the tree is instead taken a part at a time, each all the way down, so that
+// little is in memory beside the result.
+
+import parallel
+import ./cube { Cube }
+import ./damage { BadFile }
+import ./descent { Descent }
+import ./grid { CellBox, max_depth }
+import ./header { Header }
+import ./link
+
+// Enough roots to keep every core busy. Tests pass a smaller `part_size`.
+pub fn decode(header: Header, box: CellBox, file: [u8], part_size: Size = 200_000) -> List<Cube>
+    fails BadFile {
+  root = header.root else return []
+  first = Descent.first(header, box) else return [root]
+
+  // Each cube has at least a bit in the file, and nearly always more than a byte.
+  var decoder = Decoder { part_size, most: min(root.count, file.size) }
+  decoder.cubes.reserve_exact(decoder.most)
+  decoder.add(first, file)
+  decoder.check_bands()
+
+  var cubes = take decoder.cubes
+  cubes.truncate(decoder.written)
+  if cubes.size < decoder.most / 2 { cubes.shrink_to_fit() }
+  cubes
+}
+
+// The bytes that a band's chunks have been found in so far.
+data Extent { start: Int, end: Int }
+
+type Decoder {
+  part_size: Size,
+  most: Size,  // A guess at how many cubes there can be.
+  cubes: List<Cube> = [],
+  written: Size = 0,                                        // The cubes after these are blank.
+  bands: [Extent?; max_depth + 1] = [none; max_depth + 1],  // By the height of their roots.
+}
+
+fn Decoder.add(edit self, take band: Descent, file: [u8]) fails BadFile {
+  decreases band.height
+
+  for part in take band.parts(@part_size) {
+    @note_extent(part)
+    chunks = link.bytes_at(file, part.wanted())
+
+    // As for a view, one core fills the list meanwhile. It can fill about a cube for every three
+    // bytes that the others read.
+    size =
+      min(@cubes.size + chunks.sum(own => own.size) / 3, min(@most, @written + 16 * @part_size))
+    edit cubes = @cubes
+    (outcome, _) = parallel.both_complete(
+      () => part.read(chunks, cube.max_count),
+      () => cubes.grow_to(size, cube.blank),
+    )
+    box = part.box
+    descent.free(take part.branches)
+    match take outcome {
+      :below(next) => @add(next, file)
+      :ending(ending) => {
+        end = @written + ending.size()
+        @cubes.grow_to(end, cube.blank)
+        ending.write(chunks, box, edit @cubes[@written..end])
+        @written = end
+      }
+    }
+  }
+}
+
+// Links that went back could share a chunk. `Descent.read` refuses that within a part, and these
+// two do between parts.
+fn Decoder.note_extent(edit self, part: Descent) fails BadFile {
+  ranges = part.wanted()
+  (first, last) = (ranges[0], ranges[ranges.size - 1])
+  edit extent = @bands[part.height]
+  if extent is some(earlier) and first.offset < earlier.end { fail :malformed }
+  extent = Extent { start: extent?.start else first.offset, end: last.offset + last.size }
+}
+
+fn Decoder.check_bands(self) fails BadFile {
+  var end = 0
+  for band in reverse @bands {
+    extent = band else continue
+    if extent.start < end { fail :malformed }
+    end = extent.end
+  }
+}
