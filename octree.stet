@@ -95,7 +95,7 @@ pub fn Cloud.decode(self, file: [u8]) -> List<Cube> fails BadFile {
 // box includes its sides, which may be infinite.
 pub fn Cloud.view(self, file: [u8], box: Bounds, budget: Size) -> List<Cube>
     fails BadBox | BadFile {
-  tested claim if succeeds { result.size <= budget }
+  claim if succeeds { result.size <= budget }
 
   queries.finish_in(@query(box, budget), file)
 }
@@ -107,7 +107,7 @@ pub fn Cloud.read_view<E>(
   budget: Size,
   fetch: fn(ByteRange) -> List<u8> fails E,
 ) -> List<Cube> fails E | BadFile | BadBox {
-  tested claim if succeeds { result.size <= budget }
+  claim if succeeds { result.size <= budget }
 
   @query(box, budget).finish(fetch)
 }

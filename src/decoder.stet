@@ -2,7 +2,6 @@
 // budget to keep to, the tree is instead taken a part at a time, each all the way down, so that
 // little is in memory beside the result.
 
-import parallel
 import ./cube { Cube }
 import ./damage { BadFile }
 import ./descent { Descent }
@@ -35,29 +34,25 @@ type Decoder {
   part_size: Size,
   most: Size,  // A guess at how many cubes there can be.
   cubes: List<Cube> = [],
-  written: Size = 0,                                        // The cubes after these are blank.
-  bands: [Extent?; max_depth + 1] = [none; max_depth + 1],  // By the height of their roots.
+  written: Size = 0,  // The cubes after these are blank.
+
+  // These are by the height of their roots.
+  bands: [Extent?; max_depth + 1] = [none; max_depth + 1],
 }
 
 fn Decoder.add(edit self, take band: Descent, file: [u8]) fails BadFile {
-  decreases band.height
-
   for part in take band.parts(@part_size) {
     @note_extent(part)
     chunks = link.bytes_at(file, part.wanted())
 
-    // As for a view, one core fills the list meanwhile. It can fill about a cube for every three
-    // bytes that the others read.
-    size =
-      min(@cubes.size + chunks.sum(own => own.size) / 3, min(@most, @written + 16 * @part_size))
-    edit cubes = @cubes
-    (outcome, _) = parallel.both_complete(
-      () => part.read(chunks, cube.max_count),
-      () => cubes.grow_to(size, cube.blank),
-    )
+    // One core can fill about a cube for every three bytes that the others read.
+    paced = @cubes.size + chunks.sum(own => own.size) / 3
+    room = min(paced, min(@most, @written + 16 * @part_size))
+    outcome = part.read(chunks, cube.max_count, edit @cubes, room)
     box = part.box
     descent.free(take part.branches)
     match take outcome {
+      // allow(may-not-terminate): each band is lower than the last, and there are at most 32.
       :below(next) => @add(next, file)
       :ending(ending) => {
         end = @written + ending.size()

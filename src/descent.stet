@@ -72,8 +72,33 @@ pub fn Ending.write(take self, chunks: [[u8]], box: CellBox, edit cubes: [Cube])
   free(take @levels)
 }
 
-// Takes the bytes of each wanted chunk.
-pub fn Descent.read(self, chunks: [[u8]], budget: Size) -> Outcome fails BadFile {
+// Takes the bytes of each wanted chunk, and meanwhile makes `cubes` at least `room` long.
+//
+// A Cube can't be all zeros, so one core has to fill a list of them before the others can write in
+// it. That takes about as long as reading a band, so the two are done together.
+pub fn Descent.read(
+  self,
+  chunks: [[u8]],
+  budget: Size,
+  edit cubes: List<Cube>,
+  room: Size,
+) -> Outcome fails BadFile {
+  claim cubes.size <= max(old cubes.size, room)
+
+  if room - cubes.size < worth_a_core {
+    cubes.grow_to(room, cube.blank)
+    return @read_levels(chunks, budget)
+  }
+
+  parallel.both_complete(
+    () => @read_levels(chunks, budget),
+    () => cubes.grow_to(room, cube.blank),
+  ).0
+}
+
+const worth_a_core = 20_000
+
+fn Descent.read_levels(self, chunks: [[u8]], budget: Size) -> Outcome fails BadFile {
   bottom = max(@height - @chunk_levels, 0)
   var levels = parallel.filled_by(
     chunks.size,

@@ -1,7 +1,6 @@
 // Unpacks the bit fields of a level, which level.stet describes. Each family's place depends on the
 // one before it, so they're taken in order.
 
-import hint
 import masks
 import cursor/low_bits
 import ./damage { BadFile }
@@ -265,7 +264,6 @@ inline fn Reader.window(self, position: Size) -> [u8] fails BadFile {
   at = position >> 3
   if at + window_size <= @bytes.size { return @bytes[at..at + window_size] }
 
-  hint.cold_path()
   if at > @bytes.size { fail :malformed }
   start = at + window_size - @bytes.size
   @tail[start..start + window_size]
@@ -299,6 +297,7 @@ inline fn Family.at(window: [u8], edit position: Size, set: u8, count: u32) -> F
 inline fn Family.share_out(self, window: [u8], edit counts: [u32]) fails BadFile {
   require window.size == window_size, counts.size == 8
 
+  // A narrow count has at most 29 bits, so seven fields of its width can't overflow a lane.
   count_width = @spare.bit_width()
   var extras = read_fields(window, @counts_at, count_width), sum = u32(0)
   for k in 0..8 {
@@ -308,7 +307,7 @@ inline fn Family.share_out(self, window: [u8], edit counts: [u32]) fails BadFile
   for k in 0..8 { sum +%= extras[k] }
   if sum > @spare { fail :malformed }
   for k in 0..8 { counts[k] = extras[k] +% 1 }
-  counts[@size - 1] = (@spare - sum) +% 1
+  counts[@size - 1] = @spare - sum + 1
 }
 
 inline fn has_several(set: u8) -> Bool { set & (set -% 1) != 0 }

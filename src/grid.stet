@@ -5,7 +5,6 @@
 // outside its cell. `edge` is therefore the only definition of a cell's sides, for the encoder and
 // the decoder alike.
 
-import hint
 import masks
 import parallel
 import ./geometry { Bounds, Point, Position }
@@ -162,7 +161,6 @@ inline fn Axis.cells_of(self, coordinates: [F64; batch_size], precision: F64) ->
 
   // The guess can be wrong if the precision is so small that its inverse is infinite.
   if hits != 0xffff {
-    hint.cold_path()
     for k in 0..batch_size {
       cells[k] = u32(cell_number(coordinates[k], precision) - @first)
     }

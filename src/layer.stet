@@ -3,7 +3,6 @@
 // Every cube's count shapes the bytes of the level below, so a layer has them all. It has corners
 // and colors only for some spans of cubes, which take in all that touch the query's box.
 
-import hint
 import masks
 import ./cube { Cube }
 import ./geometry { Color }
@@ -137,7 +136,6 @@ fn write_cubes(xs: [u32], ys: [u32], zs: [u32], colors: [u32], counts: [u32], ed
   require xs.size == cubes.size, ys.size == cubes.size, zs.size == cubes.size
   require colors.size == cubes.size, counts.size == cubes.size
 
-  hint.no_inline()
   var at: Size = 0
   while at + 8 <= cubes.size {
     // The lists are too short for the processor to notice in time that they're read in order.

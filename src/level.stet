@@ -182,6 +182,7 @@ simd fn expand(
     number = next_number
     if parent + 16 > parent_xs.size { panic("each child's parent is in the span") }
 
+    // The lists are too short for the processor to notice in time that they're used in order.
     parent_xs.prefetch(parent + 128)
     parent_ys.prefetch(parent + 128)
     parent_zs.prefetch(parent + 128)
@@ -197,6 +198,7 @@ simd fn expand(
     ys.extend(with_half(pick(parent_ys, parent, lanes), own, 2, half))
     zs.extend(with_half(pick(parent_zs, parent, lanes), own, 4, half))
 
+    // The low byte is the height, which goes down by one unless the parent wasn't split.
     var color = pick(parent_colors, parent, lanes)
     for k in 0..16 {
       sum = add_differences(color[k], codes[at + k], Int((own[k] >> note_width_shift) & 15))
@@ -230,8 +232,7 @@ inline fn pick(items: [u32], start: Size, lanes: [u32; 16]) -> [u32; 16] {
   picked
 }
 
-// `bits` begins with three zigzag codes, which are 0, 1, 2, 3, 4… for the differences 0, -1, 1, -2,
-// 2…
+// `bits` begins with three zigzag codes. The codes 0, 1, 2, 3… are the differences 0, -1, 1, -2…
 inline fn add_differences(color: u32, bits: u32, width: Int) -> u32 {
   require 0 <= width < 16
 

@@ -147,3 +147,23 @@ test "any level reads back in any box, and a changed one is read as the plain ve
 
   expect read_all(bytes, parents) == (changed.flat_map(family => family.children), size)
 }
+
+test "any choice of parents to keep whole is shown, in any box" (seed: u64) {
+  var rng = random.new(seed)
+  families = any_level(edit rng)
+  low = Cell { x: u32(rng.below(families.size)), y: u32(rng.below(2)), z: 0 }
+  box = CellBox { low, high: Cell { x: low.x + u32(rng.below(600)), y: 1, z: u32(rng.below(2)) } }
+  var kept = List<u8>(), expected = List<Cube>()
+  for family in families {
+    children = family.children.filter(child => plain.touches(child, box))
+    is_kept = children.size > 1 and rng.chance(0.5)
+    kept.push(u8(is_kept))
+    if is_kept { expected.push(family.parent) } else { expected.extend(children) }
+  }
+
+  bytes = plain.write_level(families)
+  var shown = List.filled(expected.size, cube.blank)
+  parents = run_of(families.map(family => family.parent))
+  Level.open(parents, bytes, 0, box).show(bytes, kept, box, edit shown)
+  expect shown == expected
+}

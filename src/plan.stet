@@ -73,6 +73,7 @@ fn all_fit(queues: [Queue], rank: u32, room: Int) -> Bool {
 type Queue { keys: List<u32>, in_view: Size }
 
 simd fn Queue.of(wanted: [u8], counts: Counts, first: Size) -> Queue {
+  // A count is nearly always its own rank, which vectors can work out.
   var keys = List.filled(wanted.size, u32(0)), is_ranked = false
   if counts is :narrow(all) {
     var bits = u32(0)
@@ -109,6 +110,7 @@ fn rank_of(count: Int) -> u32 {
 
 // Returns what it would add to split every cube of a rank or above.
 simd fn Queue.cost_from(self, rank: u32) -> Int {
+  // A block is short enough that its sum can't overflow a lane.
   var total = 0
   for block in @keys.chunks(1 << 24) {
     var sum = u32(0)

@@ -1,6 +1,5 @@
 // Goes down the tree inside a box, for as long as the view fits a budget.
 
-import parallel
 import ./cube { Cube }
 import ./damage { BadFile }
 import ./descent { Descent }
@@ -16,7 +15,7 @@ pub type Query {
   pending: Descent?,
   growth: F64 = 1.0,  // How many times more cubes were in view after the last band than before it.
 }
-  tested claim @cubes.size <= @budget
+  claim @cubes.size <= @budget
 
 // Starts with a view of just the root. `box` is none if it misses the scan.
 pub fn start(header: Header, box: CellBox?, budget: Size) -> Query {
@@ -57,7 +56,7 @@ pub fn Query.refine(edit self, chunks: [List<u8>]) fails BadFile {
 // Does all of the refining that's left, calling `fetch` for each chunk, and returns the last view.
 pub fn Query.finish<E>(take self, fetch: fn(ByteRange) -> List<u8> fails E) -> List<Cube>
     fails E | BadFile {
-  tested claim if succeeds { result.size <= old @budget }
+  claim if succeeds { result.size <= old @budget }
 
   while not @is_done() {
     chunks = @wanted().map(range => fetch(range))
@@ -69,7 +68,7 @@ pub fn Query.finish<E>(take self, fetch: fn(ByteRange) -> List<u8> fails E) -> L
 
 // Does the same from a file that's in memory, without copying its chunks.
 pub fn finish_in(take query: Query, file: [u8]) -> List<Cube> fails BadFile {
-  tested claim if succeeds { result.size <= old query.budget }
+  claim if succeeds { result.size <= old query.budget }
 
   while not query.is_done() {
     query.advance(link.bytes_at(file, query.wanted()), shows_progress: false)
@@ -84,26 +83,15 @@ fn Query.advance(edit self, chunks: [[u8]], shows_progress: Bool) fails BadFile 
   claim @budget == old @budget
 
   band = @pending else return
+  bytes = chunks.sum(own => own.size)
 
-  // A Cube can't be all zeros, so one core has to fill a list of them before the others can write
-  // in it. That takes about as long as reading a band, so it's done meanwhile, to a guessed size.
-  guess = (F64(band.shown()) * @growth.pow(0.8)).to_int_clamped(
-    0,
-    min(@budget, 8 * chunks.sum(own => own.size)),
-  )
+  // The view usually grows a little less than it last did. Each cube takes at least a bit.
+  guess = (F64(band.shown()) * @growth.pow(0.8)).to_int_clamped(0, min(@budget, 8 * bytes))
   is_near_budget = 4 * guess >= @budget
-  is_needed = shows_progress or is_near_budget or band.height <= band.chunk_levels
   if is_near_budget { @cubes.reserve_exact(@budget - @cubes.size) }
+  is_needed = shows_progress or is_near_budget or band.height <= band.chunk_levels
   budget = @budget
-  edit cubes = @cubes
-  outcome = if is_needed and guess > cubes.size + 20_000 {
-    parallel.both_complete(
-      () => band.read(chunks, budget),
-      () => cubes.grow_to(guess, cube.blank),
-    ).0
-  } else {
-    band.read(chunks, budget)
-  }
+  outcome = band.read(chunks, budget, edit @cubes, if is_needed { guess } else { 0 })
 
   var next: Descent? = none
   match take outcome {

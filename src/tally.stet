@@ -5,7 +5,6 @@
 // of running totals. Averages come from those and not from the children's averages, so rounding
 // errors don't pile up.
 
-import hint
 import masks
 import parallel
 import ./fields { width_bits }
@@ -146,7 +145,7 @@ pub fn Tally.climb(edit self, scan: Scan, height: Int) -> List<u8> {
   bytes
 }
 
-// Gives each cube the bit for its octant, and marks and counts those that are their parents' first.
+// Gives each cube the bit for its octant, and marks those that are their parents' first.
 simd fn mark(tags: [u64], height: Int, used: Int, edit sets: [u8], edit is_first: [u8]) {
   require sets.size == tags.size, is_first.size == tags.size, tags.size % 8 == 0
   require 0 <= used < path_levels, 0 <= height < 32
@@ -167,7 +166,7 @@ simd fn mark(tags: [u64], height: Int, used: Int, edit sets: [u8], edit is_first
 simd fn count_marks(marks: [u8]) -> Size { marks.count(mark => mark != 0) }
 
 // A parent that has several children. An only child is the same as its parent, and takes no work.
-data Family { first: Int, size: u32, color: u32 }
+data Family { first: Int, size: u32 where 2 <= it <= 8, color: u32 }
 
 // Finds the families, and gives each one's first child the set of all of their octants.
 simd fn find_families(
@@ -197,7 +196,7 @@ simd fn find_families(
   // Multiplying adds up the bytes of a word in its top one.
   for Family { first, size, .. } in families {
     sets[first] =
-      u8(((sets.load_le64(first) <<% ((64 - 8 * Int(size)) & 63)) *% 0x0101_0101_0101_0101) >> 56)
+      u8(((sets.load_le64(first) <<% (64 - 8 * Int(size))) *% 0x0101_0101_0101_0101) >> 56)
   }
 
   families
@@ -262,7 +261,7 @@ inline fn Fields.put(edit self, value: u64, width: Int, edit bytes: [u8]) {
   word = @word | (value <<% @waiting)
   bits = @waiting + width
   bytes.store_le64(@at, word)
-  self = Fields { at: @at +% (bits >> 3), word: word >> (bits & 56), waiting: bits & 7 }
+  self = Fields { at: @at + (bits >> 3), word: word >> (bits & 56), waiting: bits & 7 }
 }
 
 inline fn Fields.put_colors(edit self, tags: [u64], size: u32, parent: u32, edit bytes: [u8]) {
@@ -294,9 +293,22 @@ inline fn pair(codes: [u32; 8], first: Int, step: Int) -> u64 {
 
 // Returns the zigzag codes of the differences between two colors, in a byte each.
 inline fn zigzag(color: u32, from: u32) -> u32 {
+  claim reads_back(result, from, color, 0) by bits
+  claim reads_back(result, from, color, 8) by bits
+  claim reads_back(result, from, color, 16) by bits
+
   differences = ((color | 0x80_8080) -% (from & 0x7f_7f7f)) ^ ((color ^ ~from) & 0x80_8080)
   signs = (differences >> 7) & 0x01_0101
   ((differences <<% 1) & 0xfe_fefe) ^ ((signs << 8) -% signs)
+}
+
+// The codes 0, 1, 2, 3, 4… stand for the differences 0, -1, 1, -2, 2…, which wrap at 256.
+spec fn reads_back(codes: u32, from: u32, color: u32, shift: Int) -> Bool {
+  require 0 <= shift <= 16
+
+  (code, start) = (u8.wrap(codes >> shift), u8.wrap(from >> shift))
+  u8.wrap(color >> shift)
+    == if code & 1 == 0 { start +% (code >> 1) } else { start -% (code >> 1) -% 1 }
 }
 
 inline fn Fields.put_counts(edit self, starts: [Int], size: u32, edit bytes: [u8]) {
@@ -323,7 +335,6 @@ inline fn Fields.put_counts(edit self, starts: [Int], size: u32, edit bytes: [u8
 inline fn Tally.average(self, scan: Scan, first: Int, end: Int) -> u32 {
   count = @starts[end] - @starts[first]
   if count > span {
-    hint.cold_path()
     return large_average(
       scan.totals_at(@starts[first], @sums[first]),
       scan.totals_at(@starts[end], @sums[end]),

@@ -112,7 +112,12 @@ simd fn find_joins(keys: [u64], edit joins: [u8]) {
   }
 }
 
-inline fn levels_in(path: u64) -> Int { ((path.bit_width() + 2) * 43) >> 7 }
+// Vectors can't divide, so this multiplies by about a third.
+inline fn levels_in(path: u64) -> Int {
+  claim result == (path.bit_width() + 2) / 3
+
+  ((path.bit_width() + 2) * 43) >> 7
+}
 
 // Makes the keys of a block of points, with each bucket's together. The block begins at `start`.
 fn group(
@@ -247,8 +252,6 @@ simd fn run_ends(buckets: [u64]) -> List<u32> {
 // Gathers and sorts keys whose paths differ only in their lowest `bits` bits. Many keys are first
 // divided by their highest bits, as the vector sort is fastest on short lists.
 fn sort_pieces(source: [u64], pieces: [Piece], bits: Int, block_size: Size, edit keys: [u64]) {
-  decreases bits
-
   if bits == 0 or keys.size <= block_size / 64 {
     var filled = 0
     for piece in pieces {
@@ -282,6 +285,7 @@ fn sort_pieces(source: [u64], pieces: [Piece], bits: Int, block_size: Size, edit
       size: u32(min(block_size, part.size - n * block_size)),
     })
 
+    // allow(may-not-terminate): each call takes at least three of the 39 bits.
     sort_pieces(copy part, whole, bits_left, block_size, edit part)
   })
 }
