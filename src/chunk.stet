@@ -11,19 +11,25 @@ pub data Branch { link: Link, roots: Run }
 
 pub fn first_level(branch: Branch, bytes: [u8], box: CellBox) -> Level fails BadFile {
   branch.link.verify(bytes)
-  Level.open(branch.roots, bytes, 0, box)
+  Level.open(branch.roots, bytes, box)
 }
 
-pub fn next_level(above: Level, bytes: [u8], box: CellBox) -> Level fails BadFile {
-  (cubes, end) = above.descend(bytes)
-  Level.open(cubes, bytes, end, box)
+pub fn next_level(above: Level, box: CellBox) -> Level fails BadFile {
+  (cubes, end) = above.descend()
+  Level.open(cubes, above.bytes[end..], box)
+}
+
+// Does the same in place, which frees the level above on the core that read it.
+pub fn step_down(edit level: Level, box: CellBox) fails BadFile {
+  (cubes, end) = level.descend()
+  level = Level.open(cubes, level.bytes[end..], box)
 }
 
 // Reads a chunk's last level, which has to be short of full depth, and returns the child chunks
 // that reach into the box.
-pub fn branches_in(last: Level, bytes: [u8], box: CellBox) -> List<Branch> fails BadFile {
-  (cubes, end) = last.descend(bytes)
-  links = bytes[end..]
+pub fn branches_in(last: Level, box: CellBox) -> List<Branch> fails BadFile {
+  (cubes, end) = last.descend()
+  links = last.bytes[end..]
   if links.size % link_size != 0 { fail :malformed }
 
   var branches = List<Branch>(), start = 0

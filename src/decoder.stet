@@ -57,7 +57,7 @@ fn Decoder.add(edit self, take band: Descent, file: [u8]) fails BadFile {
       :ending(ending) => {
         end = @written + ending.size()
         @cubes.grow_to(end, cube.blank)
-        ending.write(chunks, box, edit @cubes[@written..end])
+        ending.write(box, edit @cubes[@written..end])
         @written = end
       }
     }

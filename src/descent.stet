@@ -64,9 +64,9 @@ pub fn Ending.size(self) -> Size { @choices.sum(choice => choice.size) }
 
 // Decodes the level straight into a list that's just long enough. If it's malformed, the list is
 // left partly written.
-pub fn Ending.write(take self, chunks: [[u8]], box: CellBox, edit cubes: [Cube]) fails BadFile {
+pub fn Ending.write(take self, box: CellBox, edit cubes: [Cube]) fails BadFile {
   parallel.parts(edit cubes, bounds_of(@choices.map(choice => choice.size)), (index, edit own) => {
-    @levels[index].show(chunks[index], @choices[index].kept, box, edit own)
+    @levels[index].show(@choices[index].kept, box, edit own)
   })
 
   free(take @levels)
@@ -90,10 +90,14 @@ pub fn Descent.read(
     return @read_levels(chunks, budget)
   }
 
-  parallel.both_complete(
-    () => @read_levels(chunks, budget),
+  // The outcome borrows the chunks, so it can't be a job's result.
+  var outcome = Outcome.ending(Ending {})
+  _ = parallel.both_complete(
+    () => { outcome = @read_levels(chunks, budget) },
     () => cubes.grow_to(room, cube.blank),
-  ).0
+  )
+
+  outcome
 }
 
 const worth_a_core = 20_000
@@ -119,10 +123,7 @@ fn Descent.read_levels(self, chunks: [[u8]], budget: Size) -> Outcome fails BadF
     }
 
     if height == bottom {
-      children = parallel.filled_by(
-        chunks.size,
-        index => chunk.branches_in(levels[index], chunks[index], @box),
-      )
+      children = parallel.map(levels, level => chunk.branches_in(level, @box))
       free(levels)
       return @below(children, bottom)
     }
@@ -130,20 +131,18 @@ fn Descent.read_levels(self, chunks: [[u8]], budget: Size) -> Outcome fails BadF
     // If the band's last level is likely to fit, it's best read while this one is in the cache.
     growth = F64(cost) / F64(levels.sum(level => level.parents.shown))
     if height - 1 == bottom and bottom > 0 and F64(cost) * growth <= F64(budget) {
-      if @read_two(levels, chunks, budget) is some(children) { return @below(children, bottom) }
+      if @read_two(levels, budget) is some(children) { return @below(children, bottom) }
     }
 
-    levels.parallel_each((index, edit level) => {
-      level = chunk.next_level(level, chunks[index], @box)
-    })
+    levels.parallel_each((_, edit level) => chunk.step_down(edit level, @box))
   }
 }
 
 // Reads the last two levels of each chunk. Returns none if the second doesn't fit, or if either is
 // malformed, since a view that ends there reads less and might not see that.
-fn Descent.read_two(self, levels: [Level], chunks: [[u8]], budget: Size) -> List<List<Branch>>? {
-  children = parallel.filled_by(chunks.size, index => {
-    chunk.branches_in(chunk.next_level(levels[index], chunks[index], @box), chunks[index], @box)
+fn Descent.read_two(self, levels: [Level], budget: Size) -> List<List<Branch>>? {
+  children = parallel.map(levels, level => {
+    chunk.branches_in(chunk.next_level(level, @box), @box)
   }) catch _ {
     return none
   }
@@ -175,7 +174,7 @@ fn bounds_of(sizes: [Size]) -> List<Int> {
 }
 
 // A large view has thousands of lists, which would take one core a while to free.
-pub fn free<T: Owned>(take items: List<T>) {
+pub fn free<T>(take items: List<T>) {
   if items.size < 64 { return }
 
   var slots = List<T?>()

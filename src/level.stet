@@ -25,40 +25,38 @@ import ./fields { Request, Unpacked, members, note_parent_shift, note_unsplit, n
 import ./grid { CellBox }
 import ./layer { Layer, Run, Span, padding }
 
-// A level whose sets have been read, and nothing else yet. Its methods take its chunk's bytes
-// again.
+// A level whose sets have been read, and nothing else yet.
 pub data Level {
   parents: Run,
-  start: Size,       // Where it is in the chunk.
+  bytes: [u8],       // The rest of its chunk, from its own first byte on.
   wanted: List<u8>,  // For each parent, the set of its children that touch the box.
   cost: Size,        // How many of those children there are.
   is_inside: Bool,   // Whether all of every parent is in the box.
 }
 
-pub fn Level.open(take parents: Run, chunk: [u8], start: Size, box: CellBox) -> Level
-    fails BadFile {
-  sets = chunk.slice(start, start + parents.size) else fail :malformed
+pub fn Level.open(take parents: Run, bytes: [u8], box: CellBox) -> Level fails BadFile {
+  from bytes
+
+  sets = bytes.slice(0, parents.size) else fail :malformed
   if sets.has(0) { fail :malformed }
 
   (wanted, is_inside) = parents.clip(sets, box)
-  Level { parents, start, cost: members(wanted), wanted, is_inside }
+  Level { parents, bytes, cost: members(wanted), wanted, is_inside }
 }
 
-// Returns the children, and where this level ends in the chunk.
-pub fn Level.descend(self, chunk: [u8]) -> (Run, Size) fails BadFile {
-  (children, size) =
-    @split(chunk[@start..], chunk[@start..@start + @wanted.size], [], needs_all_counts: true)
-  (children, @start + size)
+// Returns the children, and the level's size in bytes.
+pub fn Level.descend(self) -> (Run, Size) fails BadFile {
+  @split(@bytes[..@wanted.size], [], needs_all_counts: true)
 }
 
 // Writes what a view shows of each parent: its children that touch the box, or the parent itself if
 // it has an entry in `kept` that isn't 0. The list has to have room for just those.
-pub simd fn Level.show(self, chunk: [u8], kept: [u8], box: CellBox, edit cubes: [Cube])
-    fails BadFile {
+pub simd fn Level.show(self, kept: [u8], box: CellBox, edit cubes: [Cube]) fails BadFile {
+  require @size_shown(kept) == cubes.size
+
   // A parent that's kept or out of sight has its first child stand in for all of them. So their
   // fields aren't decoded, and that child is either marked as the parent or left out of the view.
-  bytes = chunk[@start..]
-  var sets = copy bytes[..@wanted.size]
+  var sets = copy @bytes[..@wanted.size]
   wanted = @wanted[..sets.size]
   for index, edit set in sets {
     set = if wanted[index] == 0 { set & (u8(0) -% set) } else { set }
@@ -68,14 +66,29 @@ pub simd fn Level.show(self, chunk: [u8], kept: [u8], box: CellBox, edit cubes: 
     set = if kept[index] != 0 { set & (u8(0) -% set) } else { set }
   }
 
-  @split(bytes, sets, kept, needs_all_counts: false).0.write(box, edit cubes)
+  @split(sets, kept, needs_all_counts: false).0.write(box, edit cubes)
 }
 
-fn Level.split(self, bytes: [u8], sets: [u8], kept: [u8], needs_all_counts: Bool) -> (Run, Size)
-    fails BadFile {
+// Returns how many cubes `show` writes, or none if those parents can't be kept. `kept` has to be
+// empty or have an entry for each parent, and a parent can only be kept if it has a child in the
+// box.
+simd fn Level.size_shown(self, kept: [u8]) -> Int? {
+  if kept.is_empty() { return @cost }
+  if kept.size != @wanted.size { return none }
+
+  var sets = copy @wanted, keeps_unseen = false
+  for index, edit set in sets {
+    keeps_unseen |= (kept[index] != 0) & (set == 0)
+    set = if kept[index] != 0 { 1 } else { set }
+  }
+
+  if keeps_unseen { none } else { members(sets) }
+}
+
+fn Level.split(self, sets: [u8], kept: [u8], needs_all_counts: Bool) -> (Run, Size) fails BadFile {
   Run { layer: above, first, .. } = @parents
   sources = @wanted_spans()
-  Unpacked { spans, notes, codes, counts, children, size } = fields.unpack(bytes, Request {
+  Unpacked { spans, notes, codes, counts, children, size } = fields.unpack(@bytes, Request {
     sets,
     kept,
     counts: above.counts,

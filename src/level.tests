@@ -23,7 +23,7 @@ fn written(parents: [Cube], children: [Cube]) -> List<u8> {
 
 // Returns the children in a box, and the level's size.
 fn read_all(bytes: [u8], parents: [Cube], box: CellBox = all_cells) -> (List<Cube>, Size) {
-  (children, end) = Level.open(run_of(parents), bytes, 0, box).descend(bytes)
+  (children, end) = Level.open(run_of(parents), bytes, box).descend()
   (cubes_of(children, box), end)
 }
 
@@ -88,7 +88,7 @@ test "a parent that's kept or out of sight doesn't disturb the ones after it" {
   box = CellBox { ..all_cells, high: Cell { x: 0, y: 3, z: 0 } }
   bytes = written(parents, children)
   var shown = List.filled(3, cube.blank)
-  Level.open(run_of(parents), bytes, 0, box).show(bytes, [1, 0, 0], box, edit shown)
+  Level.open(run_of(parents), bytes, box).show([1, 0, 0], box, edit shown)
   expect shown == [parents[0], children[6], children[8]]
 }
 
@@ -164,6 +164,6 @@ test "any choice of parents to keep whole is shown, in any box" (seed: u64) {
   bytes = plain.write_level(families)
   var shown = List.filled(expected.size, cube.blank)
   parents = run_of(families.map(family => family.parent))
-  Level.open(parents, bytes, 0, box).show(bytes, kept, box, edit shown)
+  Level.open(parents, bytes, box).show(kept, box, edit shown)
   expect shown == expected
 }

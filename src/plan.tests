@@ -6,7 +6,7 @@ import ./fixtures { run_of }
 fn choices_for(cubes: [(u8, Count)], budget: Size) -> List<Choice> {
   levels = cubes.chunks(3).map(own => Level {
     parents: run_of(own.map(((_, count)) => Cube { ..cube.blank, height: 1, count })),
-    start: 0,
+    bytes: [],
     wanted: own.map(pair => pair.0),
     cost: own.sum(pair => pair.0.count_ones()),
     is_inside: false,

@@ -102,7 +102,7 @@ fn Query.advance(edit self, chunks: [[u8]], shows_progress: Bool) fails BadFile 
 
     :ending(ending) => {
       resize(edit @cubes, ending.size(), budget)
-      ending.write(chunks, band.box, edit @cubes)
+      ending.write(band.box, edit @cubes)
     }
   }
 
