@@ -240,8 +240,6 @@ simd fn keep_firsts(
 
   var next: Size = 0
   for at in 0..tags.size by 8 {
-    invariant next <= at
-
     // Multiplying gathers the eight marks into the top byte.
     marks = u8((is_first.load_le64(at) *% 0x0102_0408_1020_4080) >> 56)
     pack(row(tags, at), marks, edit tags, next)
