@@ -4,7 +4,7 @@
 // of x, y and z. A set of children is a byte with one bit for each octant. Cubes are always listed
 // in tree order, which is by the octants on the way down from the root (Morton order).
 
-import ./geometry { Bounds, Color }
+import ./geometry { Bounds, Color, Position }
 import ./grid { Cell, CellBox, Grid, Height }
 
 // No list is longer than this, so no scan is.
@@ -29,6 +29,16 @@ pub const blank = Cube {
 }
 
 pub fn bounds(cube: Cube, grid: Grid) -> Bounds { grid.bounds_of(cube.cells()) }
+
+// A position in a cell is inside the bounds that a caller is given for that cell's cube.
+pub proof fn bounds_hold_the_cell(cube: Cube, grid: Grid, position: Position) {
+  require cube.height == 0, 0.0 < grid.precision <= 1e290, grid.holds(cube.corner, position)
+
+  spec box = bounds(cube, grid)
+  claim box.low.x <= position.x < box.high.x
+  claim box.low.y <= position.y < box.high.y
+  claim box.low.z <= position.z < box.high.z
+}
 
 fn Cube.cells(self) -> CellBox {
   last = u32((1 << @height) - 1)

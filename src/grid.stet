@@ -83,8 +83,17 @@ pub fn Grid.around(points: [Point], precision: F64) -> Grid fails BadScan {
 // Returns the number of levels below the root, which is also the root's height.
 pub fn Grid.depth(self) -> Height { u8((@x.span | @y.span | @z.span).bit_width()) }
 
+// Whether a position is inside a cell.
+pub spec fn Grid.holds(self, cell: Cell, position: Position) -> Bool {
+  is_in_cell(position.x, @x.first + cell.x, @precision)
+    and is_in_cell(position.y, @y.first + cell.y, @precision)
+    and is_in_cell(position.z, @z.first + cell.z, @precision)
+}
+
 // Returns the cell of one of the points that the grid was made for.
 pub fn Grid.cell_of(self, position: Position) -> Cell {
+  claim @holds(result, position)
+
   Cell {
     x: u32(cell_number(position.x, @precision) - @x.first),
     y: u32(cell_number(position.y, @precision) - @y.first),
@@ -96,6 +105,9 @@ pub fn Grid.cell_of(self, position: Position) -> Cell {
 // cells for each axis.
 pub inline fn Grid.cells_of(self, points: [Point]) -> [[u32; batch_size]; 3] {
   require points.size == batch_size
+  claim every k in 0..batch_size {
+    @holds(Cell { x: result[0][k], y: result[1][k], z: result[2][k] }, points[k].position)
+  }
 
   var xs = [0.0; batch_size], ys = [0.0; batch_size], zs = [0.0; batch_size]
   for k in 0..batch_size {
@@ -146,6 +158,8 @@ fn Axis.between(low: F64, high: F64, precision: F64) -> Axis fails BadScan {
 }
 
 inline fn Axis.cells_of(self, coordinates: [F64; batch_size], precision: F64) -> [u32; batch_size] {
+  claim every k in 0..batch_size { is_in_cell(coordinates[k], @first + result[k], precision) }
+
   // Once 2^52 has been added to a u32, the float's low bits are that number.
   offset = F64((1 << 52) - @first)
   scale = 1.0 / precision
@@ -156,8 +170,25 @@ inline fn Axis.cells_of(self, coordinates: [F64; batch_size], precision: F64) ->
   }
 
   for k in 0..batch_size { cells[k] = u32.wrap((guesses[k] + offset).bits()) }
-  hits = masks.bitmask_x16(k => guesses[k] * precision <= coordinates[k])
-    & masks.bitmask_x16(k => coordinates[k] < (guesses[k] + 1.0) * precision)
+
+  // It's the cells that are tested, and not the guesses, so nothing rests on that trick.
+  var numbers = [0.0; batch_size]
+  for k in 0..batch_size { numbers[k] = F64(@first) + F64(cells[k]) }
+  hits = masks.bitmask_x16(k => numbers[k] * precision <= coordinates[k])
+    & masks.bitmask_x16(k => coordinates[k] < (numbers[k] + 1.0) * precision)
+
+  prove every k in 0..batch_size {
+    identical(numbers[k], F64(@first + cells[k]))
+      and identical(numbers[k] + 1.0, F64(@first + cells[k] + 1))
+  } by {
+    adds_exactly(@first, cells[k])
+  }
+
+  prove if hits == 0xffff {
+    every k in 0..batch_size {
+      numbers[k] * precision <= coordinates[k] < (numbers[k] + 1.0) * precision
+    }
+  }
 
   // The guess can be wrong if the precision is so small that its inverse is infinite.
   if hits != 0xffff {
@@ -167,6 +198,11 @@ inline fn Axis.cells_of(self, coordinates: [F64; batch_size], precision: F64) ->
   }
 
   cells
+}
+
+proof fn adds_exactly(first: CellNumber, cell: u32) {
+  claim identical(F64(first) + F64(cell), F64(first + cell))
+  claim identical(F64(first + cell) + 1.0, F64(first + cell + 1))
 }
 
 fn Axis.cells_in(self, low: F64, high: F64, precision: F64) -> (u32, u32)? {
@@ -183,9 +219,13 @@ fn Axis.cells_in(self, low: F64, high: F64, precision: F64) -> (u32, u32)? {
 // Returns where a cell begins.
 fn edge(cell: Int, precision: F64) -> F64 { F64(cell) * precision }
 
+spec fn is_in_cell(coordinate: F64, cell: Int, precision: F64) -> Bool {
+  edge(cell, precision) <= coordinate and not (edge(cell + 1, precision) <= coordinate)
+}
+
 // Returns the cell that holds a coordinate, which has to be within about `max_cell` cells of zero.
 inline fn cell_number(coordinate: F64, precision: F64) -> Int {
-  claim edge(result, precision) <= coordinate and not (edge(result + 1, precision) <= coordinate)
+  claim is_in_cell(coordinate, result, precision)
 
   // The quotient is rounded, and then cut toward zero, so it can be a step off in either direction.
   var cell = (coordinate / precision).to_int() else panic("the coordinate is off the grid")
