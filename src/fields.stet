@@ -4,8 +4,9 @@
 import masks
 import cursor/low_bits
 import ./damage { BadFile }
+import ./families { adds_up, adds_up_to, member_count, word_has_members }
 import ./lanes { lanes_below, set_bits }
-import ./layer { Counts, Span, padding }
+import ./layer { Counts, Span, are_narrow, are_ordered, narrow_limit, padding }
 
 pub const width_bits = 4
 
@@ -36,18 +37,111 @@ pub data Request {
   needs_all_counts: Bool,  // If not, children outside the spans are left without counts.
 }
 
-// Returns how many members the sets have in all.
-pub simd fn members(sets: [u8]) -> Size {
-  var total = 0
-  for at in 0..sets.size - 7 by 8 { total += sets.load_le64(at).count_ones() }
-  total + sets.last_items(sets.size % 8).load_le64_padded().count_ones()
+pub spec fn Request.suits(self, bytes: [u8]) -> Bool {
+  @sets.size <= bytes.size
+    and stand_for(@sets, bytes[..@sets.size])
+    and (not @needs_all_counts or @sets == bytes[..@sets.size])
+    and @counts.is_valid()
+    and @first + @sets.size <= @counts.values().size
+    and are_ordered(@spans, @first, @first + @sets.size)
 }
 
-pub fn unpack(bytes: [u8], request: Request) -> Unpacked fails BadFile {
-  Request { sets, first, .. } = request
+spec fn stand_for(requested: [u8], sets: [u8]) -> Bool {
+  requested.size == sets.size and every i in 0..sets.size {
+    sets[i] != 0 and (requested[i] == sets[i] or requested[i].count_ones() == 1)
+  }
+}
+
+pub spec fn Request.gets_all_counts(self) -> Bool {
+  @needs_all_counts or (@spans.size == 1 and @spans[0].size == @sets.size)
+}
+
+// Whether a span has the places of the children of a span of parents.
+pub spec fn Request.leads_to(self, parents: Span, children: Span) -> Bool {
+  start = parents.place - @first
+  0 <= start
+    and start + parents.size <= @sets.size
+    and children.place == member_count(@sets[..start])
+    and children.size == member_count(@sets[start..start + parents.size])
+}
+
+// Whether the count of each parent in a span is the sum of its children's. `parent_counts` begins
+// with the first parent's.
+pub spec fn Request.adds_up_in(
+  self,
+  parents: Span,
+  parent_counts: [Int],
+  children: Span,
+  counts: [Int],
+) -> Bool {
+  (start, end) = (parents.place - @first, parents.place - @first + parents.size)
+  0 <= start
+    and end <= min(@sets.size, parent_counts.size)
+    and children.place + children.size <= counts.size
+    and adds_up(
+      @sets[start..end],
+      parent_counts[start..end],
+      counts[children.place..children.place + children.size],
+    )
+}
+
+// Whether these are the spans of the children of the request's spans, with slots from 0 on.
+pub spec fn Request.has_children(self, spans: [Span]) -> Bool {
+  spans.size == @spans.size
+    and (every i in 0..spans.size { @leads_to(@spans[i], spans[i]) })
+    and are_ordered(spans, 0, member_count(@sets))
+    and are_packed(spans)
+}
+
+pub spec fn are_packed(spans: [Span]) -> Bool {
+  every j in 0..spans.size {
+    spans[j].slot == slots_before(spans, j)
+      and every i in 0..j { spans[i].slot + spans[i].size <= spans[j].slot }
+  }
+}
+
+pub spec fn slots_before(spans: [Span], index: Int) -> Int {
+  if 0 < index <= spans.size { spans[index - 1].slot + spans[index - 1].size } else { 0 }
+}
+
+// Returns how many members the sets have in all.
+pub simd fn members(sets: [u8]) -> Size {
+  claim result == member_count(sets)
+
+  var total = 0, at: Size = 0
+  while at + 8 <= sets.size {
+    invariant at <= sets.size and total == member_count(sets[..at])
+
+    proof word_has_members(sets[at..at + 8], sets.load_le64(at))
+    total += sets.load_le64(at).count_ones()
+    at += 8
+  }
+
+  proof word_has_members(sets[at..], sets[at..].load_le64_padded())
+  total + sets[at..].load_le64_padded().count_ones()
+}
+
+// Returns the children's spans, how many children the level has, and how many the spans have.
+fn Request.place_children(self) -> (List<Span>, Size, Size) {
+  proved require are_ordered(@spans, @first, @first + @sets.size)
+  claim @has_children(result.0) and result.1 == member_count(@sets)
+
+  Request { sets, first, .. } = self
   var spans = List<Span>(), end = 0, children = 0, slots = 0
-  for parents in request.spans {
+  for index, parents in @spans {
+    invariant spans.size == index
+      and 0 <= end <= sets.size
+      and children == member_count(sets[..end])
+    invariant end
+      == if index == 0 { 0 } else { @spans[index - 1].place + @spans[index - 1].size - first }
+    invariant every i in 0..index { @leads_to(@spans[i], spans[i]) }
+    invariant are_ordered(spans, 0, children)
+    invariant are_packed(spans) and slots == slots_before(spans, index)
+    invariant every span in spans { span.slot + span.size <= slots }
+
     start = parents.place - first
+    proof families.members_split(sets, end, start)
+    proof families.members_split(sets, start, start + parents.size)
     place = children + members(sets[end..start])
     end = start + parents.size
     size = members(sets[start..end])
@@ -55,7 +149,34 @@ pub fn unpack(bytes: [u8], request: Request) -> Unpacked fails BadFile {
     (children, slots) = (place + size, slots + size)
   }
 
-  children += members(sets[end..])
+  proof families.members_split(sets, end, sets.size)
+  (spans, children + members(sets[end..]), slots)
+}
+
+pub fn unpack(bytes: [u8], request: Request) -> Unpacked fails BadFile {
+  proved require request.suits(bytes)
+
+  spec parents = request.counts.values()[request.first..]
+  claim if succeeds {
+    request.has_children(result.spans) and result.counts.is_valid()
+  }
+
+  claim if succeeds {
+    result.children == member_count(request.sets) <= result.counts.values().size
+  }
+
+  claim if succeeds {
+    every i in 0..result.spans.size {
+      request.adds_up_in(request.spans[i], parents, result.spans[i], result.counts.values())
+    }
+  }
+
+  claim if succeeds and request.gets_all_counts() {
+    adds_up_to(request.sets, parents, request.sets.size, result.counts.values(), result.children)
+  }
+
+  Request { sets, first, .. } = request
+  (spans, children, slots) = request.place_children()
   var notes = List.filled(slots + padding, u16(0)), codes = List.filled(slots + padding, u32(0))
   var reader = Reader.new(bytes, sets.size)
   counts = match request.counts {
@@ -99,27 +220,52 @@ fn Reader.read_narrow(
   edit codes: [u32],
   edit counts: [u32],
 ) fails BadFile {
-  var end = 0, place = 0
-  for index in 0..=spans.size {
-    // First come the parents between this span and the last.
-    start = if index < spans.size {
-      request.spans[index].place - request.first
-    } else {
-      request.sets.size
+  proved require request.suits(@bytes), request.has_children(spans)
+  proved require are_narrow(parent_counts),
+    request.sets.size <= parent_counts.size,
+    are_narrow(counts)
+  claim if succeeds { are_narrow(counts) }
+  claim if succeeds {
+    every i in 0..spans.size {
+      request.adds_up_in(request.spans[i], parent_counts, spans[i], counts)
     }
+  }
 
-    if start > end {
-      (sets, own_counts) = (@bytes[end..start], parent_counts[end..start + padding])
-      @position = if request.needs_all_counts {
-        @read_counts(sets, own_counts, edit counts[place..])
+  claim if succeeds and request.gets_all_counts() {
+    adds_up_to(request.sets, parent_counts, request.sets.size, counts, member_count(request.sets))
+  }
+
+  var end: Size = 0, place: Size = 0
+  for index, span in spans {
+    invariant @bytes == old @bytes and are_narrow(counts)
+    invariant end
+      == if index == 0 {
+        0
       } else {
-        @skip(sets, own_counts)
+        request.spans[index - 1].place + request.spans[index - 1].size - request.first
       }
+
+    invariant end <= request.sets.size
+      and place == member_count(request.sets[..end])
+      and place <= counts.size
+    invariant every i in 0..index { spans[i].place + spans[i].size <= place }
+    invariant every i in 0..index {
+      request.adds_up_in(request.spans[i], parent_counts, spans[i], counts)
     }
 
-    span = spans.get(index) else break
+    invariant if request.needs_all_counts {
+      adds_up_to(request.sets, parent_counts, end, counts, place)
+    }
+
+    start = request.spans[index].place - request.first
+    spec earlier = counts
+    proof families.members_split(request.sets, end, start)
+    @pass_over(request, parent_counts, end, start, edit counts, place)
+    spec before = counts
+    spec kept = place
     end = start + request.spans[index].size
     place = span.place + span.size
+    proof families.members_split(request.sets, start, end)
     @position = @read_families(
       @bytes[start..end],
       request.sets[start..end],
@@ -129,6 +275,97 @@ fn Reader.read_narrow(
       edit codes[span.slot..span.slot + span.size + padding],
       edit counts[span.place..place + padding],
     )
+
+    prove request.adds_up_in(request.spans[index], parent_counts, span, counts)
+    proof counts_stay(request, parent_counts, spans, index, earlier, counts, kept)
+    proof if request.needs_all_counts {
+      families.add_families(
+        request.sets, parent_counts, start, end, before, counts, span.place, place,
+      )
+    }
+  }
+
+  spec earlier = counts
+  @pass_over(request, parent_counts, end, request.sets.size, edit counts, place)
+  proof counts_stay(request, parent_counts, spans, spans.size, earlier, counts, place)
+  prove if spans.size == 1 {
+    request.adds_up_in(request.spans[0], parent_counts, spans[0], counts)
+  }
+}
+
+// The spans that are done still add up if the counts before `place` are left alone.
+proof fn counts_stay(
+  request: Request,
+  parents: [Int],
+  spans: [Span],
+  done: Int,
+  before: [Int],
+  after: [Int],
+  place: Int,
+) {
+  require 0 <= done <= min(spans.size, request.spans.size),
+    after.size == before.size,
+    0 <= place <= after.size
+  require every i in 0..done { spans[i].place + spans[i].size <= place }
+  require every i in 0..done {
+    request.adds_up_in(request.spans[i], parents, spans[i], before)
+  }
+
+  require every i in 0..place { after[i] == before[i] }
+  claim every i in 0..done {
+    request.adds_up_in(request.spans[i], parents, spans[i], after)
+  } by {
+    (start, end) = (spans[i].place, spans[i].place + spans[i].size)
+    prove after[start..end] == before[start..end]
+  }
+}
+
+// Reads past parents that aren't in any span. Their children begin at `place`.
+fn Reader.pass_over(
+  edit self,
+  request: Request,
+  parent_counts: [u32],
+  start: Size,
+  end: Size,
+  edit counts: [u32],
+  place: Size,
+) fails BadFile {
+  proved require request.suits(@bytes), start <= end <= request.sets.size, place <= counts.size
+  proved require are_narrow(parent_counts), are_narrow(counts)
+  proved require if request.needs_all_counts {
+    adds_up_to(request.sets, parent_counts, start, counts, place)
+  }
+
+  claim @bytes == old @bytes
+  claim if succeeds {
+    are_narrow(counts) and every i in 0..place { counts[i] == (old counts)[i] }
+  }
+
+  claim if succeeds and request.needs_all_counts {
+    adds_up_to(request.sets, parent_counts, end, counts, member_count(request.sets[..end]))
+  }
+
+  if start == end { return }
+
+  (sets, own_counts) = (@bytes[start..end], parent_counts[start..end + padding])
+  if request.needs_all_counts {
+    prove sets == request.sets[start..end]
+    @position = @read_counts(sets, own_counts, edit counts[place..])
+    proof {
+      families.members_split(request.sets, start, end)
+      families.add_families(
+        request.sets,
+        parent_counts,
+        start,
+        end,
+        old counts,
+        counts,
+        place,
+        place + member_count(sets),
+      )
+    }
+  } else {
+    @position = @skip(sets, own_counts)
   }
 }
 
@@ -169,45 +406,62 @@ simd fn Reader.read_families(
   require parent_counts.size == parent_notes.size,
     codes.size == notes.size,
     counts.size == notes.size
+  proved require stand_for(requested, sets), are_narrow(parent_counts), are_narrow(counts)
+  claim if succeeds { are_narrow(counts) }
+  claim if succeeds {
+    adds_up_to(requested, parent_counts, sets.size, counts, member_count(requested))
+  }
 
-  var position = @position, next: Size = 0, child: Size = 0
-  for block in 0..sets.size by 64 {
+  var position = @position, next: Size = 0, child: Size = 0, block: Size = 0
+  while block < sets.size {
+    invariant next <= block and are_single(requested, next, block)
+    invariant are_narrow(counts) and adds_up_to(requested, parent_counts, next, counts, child)
+
     var several = several_in(sets, block)
     decoded = several_in(requested, block)
+    spec var seen: Int = block
     while several != 0 {
-      bit = several.trailing_zeros()
-      several &= several - 1
+      invariant max(next, block) <= seen <= block + 64 and are_single(requested, next, seen)
+      invariant has_families(several, sets, block, seen)
+      invariant are_narrow(counts) and adds_up_to(requested, parent_counts, next, counts, child)
+
+      bit = masks.first_set_bit(several)
       parent = block + bit
+      proof next_family(several, sets, block, seen, parent)
+      prove parent < sets.size and are_single(requested, next, parent)
+      prove ((decoded >> bit) & 1 == 0) == not has_bit(decoded, bit)
+      prove if has_bit(decoded, bit) {
+        requested[parent] == sets[parent]
+      } else {
+        requested[parent].count_ones() == 1
+      }
+
+      several = masks.clear_first_set_bit(several)
+      spec seen = parent + 1
       if parent >= sets.size { break }
       window = @window(position)
       family = Family.at(window, edit position, sets[parent], parent_counts[parent])
       if (decoded >> bit) & 1 == 0 { continue }
 
       // The parents since the last family each have one child.
-      while parent - next > 16 {
-        copy_row(parent_notes, next, edit notes, child)
-        copy_row(parent_counts, next, edit counts, child)
-        (next, child) = (next + 16, child + 16)
-      }
-
-      copy_row(parent_notes, next, edit notes, child)
-      copy_row(parent_counts, next, edit counts, child)
+      copy_rows(parent_notes, next, parent, edit notes, child)
+      inherit_counts(proof_only(requested), parent_counts, next, parent, edit counts, child)
       child += parent - next
       if child + 8 > notes.size { panic("there's room for each child") }
       shared = (u16.wrap(parent) <<% note_parent_shift) | (u16(family.width) << note_width_shift)
       for k in 0..8 { notes[child + k] = octants[sets[parent]][k] | shared }
       colors = read_fields(window, family.colors_at, 3 * family.width)
       for k in 0..8 { codes[child + k] = colors[k] }
-      family.share_out(window, edit counts[child..child + 8])
+      family.add_counts(window, proof_only(requested), parent_counts, parent, edit counts, child)
       (next, child) = (parent + 1, child + family.size)
     }
+
+    proof no_family_left(several, sets, block, seen)
+    block += 64
   }
 
-  for start in next..sets.size by 16 {
-    copy_row(parent_notes, start, edit notes, child + start - next)
-    copy_row(parent_counts, start, edit counts, child + start - next)
-  }
-
+  copy_rows(parent_notes, next, sets.size, edit notes, child)
+  inherit_counts(proof_only(requested), parent_counts, next, sets.size, edit counts, child)
   position
 }
 
@@ -215,32 +469,145 @@ simd fn Reader.read_families(
 simd fn Reader.read_counts(self, sets: [u8], parent_counts: [u32], edit counts: [u32]) -> Size
     fails BadFile {
   require parent_counts.size == sets.size + padding
+  proved require not sets.has(0), are_narrow(parent_counts), are_narrow(counts)
+  claim if succeeds { are_narrow(counts) }
+  claim if succeeds {
+    adds_up_to(sets, parent_counts, sets.size, counts, member_count(sets))
+  }
 
-  var position = @position, next: Size = 0, child: Size = 0
-  for block in 0..sets.size by 64 {
+  var position = @position, next: Size = 0, child: Size = 0, block: Size = 0
+  while block < sets.size {
+    invariant next <= block and are_single(sets, next, block)
+    invariant are_narrow(counts) and adds_up_to(sets, parent_counts, next, counts, child)
+
     var several = several_in(sets, block)
     while several != 0 {
-      parent = block + several.trailing_zeros()
-      several &= several - 1
+      invariant next <= block + 64
+        and are_single(sets, next, block)
+        and has_families(several, sets, block, next)
+      invariant are_narrow(counts) and adds_up_to(sets, parent_counts, next, counts, child)
+
+      parent = block + masks.first_set_bit(several)
+      proof next_family(several, sets, block, next, parent)
+      several = masks.clear_first_set_bit(several)
       window = @window(position)
       family = Family.at(window, edit position, sets[parent], parent_counts[parent])
-      while parent - next > 16 {
-        copy_row(parent_counts, next, edit counts, child)
-        (next, child) = (next + 16, child + 16)
-      }
-
-      copy_row(parent_counts, next, edit counts, child)
+      inherit_counts(proof_only(sets), parent_counts, next, parent, edit counts, child)
       child += parent - next
-      family.share_out(window, edit counts[child..child + 8])
+      family.add_counts(window, proof_only(sets), parent_counts, parent, edit counts, child)
       (next, child) = (parent + 1, child + family.size)
     }
+
+    proof no_family_left(several, sets, block, next)
+    block += 64
   }
 
-  for start in next..sets.size by 16 {
-    copy_row(parent_counts, start, edit counts, child + start - next)
-  }
-
+  inherit_counts(proof_only(sets), parent_counts, next, sets.size, edit counts, child)
   position
+}
+
+// Gives the only children of the parents from `start` up to `end` their counts, from `child` on.
+inline fn inherit_counts(
+  sets: ProofOnly<List<u8>>,
+  parents: [u32],
+  start: Size,
+  end: Size,
+  edit counts: [u32],
+  child: Size,
+) {
+  proved require start <= end <= sets.size, sets.size <= parents.size, are_single(sets, start, end)
+  proved require are_narrow(parents),
+    are_narrow(counts),
+    adds_up_to(sets, parents, start, counts, child)
+  claim are_narrow(counts) and adds_up_to(sets, parents, end, counts, child + end - start)
+
+  copy_rows(parents, start, end, edit counts, child)
+  proof {
+    families.only_children_add_up(
+      sets[start..end],
+      parents[start..end],
+      counts[child..child + end - start],
+    )
+    families.add_families(sets, parents, start, end, old counts, counts, child, child + end - start)
+  }
+}
+
+// Does the same for one parent that has several.
+inline fn Family.add_counts(
+  self,
+  window: [u8],
+  sets: ProofOnly<List<u8>>,
+  parents: [u32],
+  parent: Size,
+  edit counts: [u32],
+  child: Size,
+) fails BadFile {
+  require window.size == window_size
+  proved require parent < sets.size <= parents.size
+  proved require @size == sets[parent].count_ones(), @size + @spare == parents[parent]
+  proved require are_narrow(parents),
+    are_narrow(counts),
+    adds_up_to(sets, parents, parent, counts, child)
+  claim if succeeds {
+    are_narrow(counts) and adds_up_to(sets, parents, parent + 1, counts, child + @size)
+  }
+
+  @share_out(window, edit counts[child..child + 8])
+  proof {
+    families.one_family_adds_up(
+      sets[parent..parent + 1],
+      parents[parent..parent + 1],
+      counts[child..child + @size],
+    )
+    families.add_families(
+      sets,
+      parents,
+      parent,
+      parent + 1,
+      old counts,
+      counts,
+      child,
+      child + @size,
+    )
+  }
+}
+
+// Whether each of the parents from `start` up to `end` has just one child.
+spec fn are_single(sets: [u8], start: Int, end: Int) -> Bool {
+  every i in 0..sets.size {
+    if start <= i < end { sets[i].count_ones() == 1 }
+  }
+}
+
+// Whether a block's mask has just its parents from `next` on that have several children.
+spec fn has_families(mask: u64, sets: [u8], block: Int, next: Int) -> Bool {
+  block >= 0 and every k in 0..64 {
+    has_bit(mask, k) == (next <= block + k < sets.size and sets[block + k].count_ones() > 1)
+  }
+}
+
+proof fn next_family(mask: u64, sets: [u8], block: Int, next: Int, parent: Int) {
+  require not sets.has(0), are_single(sets, next, block), has_families(mask, sets, block, next)
+  require block <= parent <= block + 64, every k in 0..parent - block { not has_bit(mask, k) }
+  claim are_single(sets, next, parent)
+
+  prove every i in 0..sets.size {
+    if max(next, block) <= i < parent { sets[i].count_ones() == 1 }
+  } by {
+    prove not has_bit(mask, i - block)
+    prove sets[i] != 0
+  }
+}
+
+proof fn no_family_left(mask: u64, sets: [u8], block: Int, next: Int) {
+  require not sets.has(0),
+    are_single(sets, next, block),
+    has_families(mask, sets, block, next),
+    mask == 0
+  claim are_single(sets, next, block + 64)
+
+  zero_has_no_bits()
+  next_family(mask, sets, block, next, block + 64)
 }
 
 // Returns the position after some parents' fields.
@@ -283,6 +650,9 @@ data Family {
 inline fn Family.at(window: [u8], edit position: Size, set: u8, count: u32) -> Family
     fails BadFile {
   require window.size == window_size
+  claim if succeeds {
+    result.size == set.count_ones() and result.size + result.spare == count
+  }
 
   size = set.count_ones()
   width = Int((window.load_le32(0) >> (position & 7)) & 15)
@@ -296,6 +666,10 @@ inline fn Family.at(window: [u8], edit position: Size, set: u8, count: u32) -> F
 // Writes the children's counts in the first of eight lanes.
 inline fn Family.share_out(self, window: [u8], edit counts: [u32]) fails BadFile {
   require window.size == window_size, counts.size == 8
+  proved require @size + @spare < narrow_limit
+  claim if succeeds {
+    are_narrow(counts) and counts[..@size].sum() == @size + @spare
+  }
 
   // A narrow count has at most 29 bits, so seven fields of its width can't overflow a lane.
   count_width = @spare.bit_width()
@@ -304,16 +678,33 @@ inline fn Family.share_out(self, window: [u8], edit counts: [u32]) fails BadFile
     extras[k] &= field_masks[count_width] & lanes_below[@size - 1][k]
   }
 
+  prove field_masks[count_width] < narrow_limit by {
+    prove count_width <= 29
+    cases count_width
+  }
+
+  prove every k in 0..8 {
+    extras[k] < narrow_limit and (k < @size - 1 or extras[k] == 0)
+  }
+
   for k in 0..8 { sum +%= extras[k] }
+  prove sum == extras[0] + extras[1] + extras[2] + extras[3] + extras[4] + extras[5] + extras[6]
   if sum > @spare { fail :malformed }
   for k in 0..8 { counts[k] = extras[k] +% 1 }
   counts[@size - 1] = @spare - sum + 1
+  prove counts[..@size].sum() == @size + @spare by { cases @size }
 }
 
-inline fn has_several(set: u8) -> Bool { set & (set -% 1) != 0 }
+inline fn has_several(set: u8) -> Bool {
+  claim result == (set.count_ones() > 1) by bits
+
+  set & (set -% 1) != 0
+}
 
 // Returns a bit for each of up to 64 sets from `start`, which is set if it has several children.
 inline fn several_in(sets: [u8], start: Size) -> u64 {
+  claim has_families(result, sets, start, 0)
+
   if start + 64 <= sets.size { return masks.bitmask_x64(k => has_several(sets[start + k])) }
 
   var padded = [u8(0); 64]
@@ -321,7 +712,37 @@ inline fn several_in(sets: [u8], start: Size) -> u64 {
   masks.bitmask_x64(k => has_several(padded[k]))
 }
 
+// Copies the items from `start` up to `end`, and up to 16 more.
+inline fn copy_rows<T: Plain>(from: [T], start: Size, end: Size, edit to: [T], at: Size) {
+  proved require start <= end
+  claim end <= from.size and at + end - start <= to.size
+  claim every i in 0..at { identical(to[i], (old to)[i]) }
+  claim every i in at..at + end - start { identical(to[i], from[start + i - at]) }
+  claim every i in 0..to.size {
+    identical(to[i], (old to)[i])
+      or (at <= i and start + i - at < from.size and identical(to[i], from[start + i - at]))
+  }
+
+  var done: Size = 0
+  while end - start - done > 16 {
+    invariant done == 0 or (start + done <= from.size and at + done <= to.size)
+    invariant every i in 0..to.size {
+      identical(to[i], if at <= i < at + done { from[start + i - at] } else { (old to)[i] })
+    }
+
+    copy_row(from, start + done, edit to, at + done)
+    done += 16
+  }
+
+  copy_row(from, start + done, edit to, at + done)
+}
+
 inline fn copy_row<T: Plain>(from: [T], start: Size, edit to: [T], at: Size) {
+  claim start + 16 <= from.size and at + 16 <= to.size
+  claim every i in 0..to.size {
+    identical(to[i], if at <= i < at + 16 { from[start + i - at] } else { (old to)[i] })
+  }
+
   source = from[start..start + 16]
   edit target = to[at..at + 16]
   for k in 0..16 { target[k] = source[k] }
@@ -389,42 +810,107 @@ fn Reader.read_wide(
   edit codes: [u32],
   edit counts: [Int],
 ) fails BadFile {
+  proved require request.suits(@bytes),
+    request.has_children(spans),
+    request.sets.size <= parent_counts.size
+  claim if succeeds {
+    every i in 0..spans.size {
+      request.adds_up_in(request.spans[i], parent_counts, spans[i], counts)
+    }
+  }
+
+  claim if succeeds {
+    adds_up_to(request.sets, parent_counts, request.sets.size, counts, member_count(request.sets))
+  }
+
   all_notes = only_child_notes(request, 0, request.sets.size)
-  var child_notes = List<u16>(), child_codes = List<u32>()
+  var child_notes = List<u16>(), child_codes = List<u32>(), child: Size = 0
   for parent, set in request.sets {
-    first = child_notes.size
+    invariant @bytes == old @bytes
+      and adds_up_to(request.sets, parent_counts, parent, counts, child)
+
     size = @bytes[parent].count_ones()
-    var spare = parent_counts[parent] - size
+    spare = parent_counts[parent] - size
     width = if size > 1 { @field(@position, width_bits) } else { 0 }
     if spare < 0 or width > 8 { fail :malformed }
-    (colors_at, count_width) = (@position + width_bits, spare.bit_width())
+    colors_at = @position + width_bits
     counts_at = colors_at + 3 * size * width
-    if size > 1 { @position = counts_at + (size - 1) * count_width }
-    if not has_several(set) {
+    if size > 1 { @position = counts_at + (size - 1) * spare.bit_width() }
+    if has_several(set) {
+      for k in 0..size {
+        child_notes.push(
+          octants[set][k]
+            | (u16.wrap(parent) <<% note_parent_shift)
+            | (u16(width) << note_width_shift)
+        )
+        child_codes.push(u32(@field(colors_at + 3 * k * width, 3 * width)))
+      }
+    } else {
       child_notes.push(all_notes[parent])
       child_codes.push(0)
-      counts[first] = parent_counts[parent]
-      continue
     }
 
-    for k in 0..size {
-      extra = if k == size - 1 { spare } else { @field(counts_at + k * count_width, count_width) }
-      if extra > spare { fail :malformed }
-      spare -= extra
-      child_notes.push(
-        octants[set][k]
-          | (u16.wrap(parent) <<% note_parent_shift)
-          | (u16(width) << note_width_shift)
+    end = child + set.count_ones()
+    spec before = counts
+    @share_wide(counts_at, parent_counts[parent], edit counts[child..end])
+    proof {
+      families.one_family_adds_up(
+        request.sets[parent..parent + 1],
+        parent_counts[parent..parent + 1],
+        counts[child..end],
       )
-      child_codes.push(u32(@field(colors_at + 3 * k * width, 3 * width)))
-      counts[first + k] = extra + 1
+      families.add_families(
+        request.sets,
+        parent_counts,
+        parent,
+        parent + 1,
+        before,
+        counts,
+        child,
+        end,
+      )
     }
+
+    child = end
+  }
+
+  prove every i in 0..spans.size {
+    request.adds_up_in(request.spans[i], parent_counts, spans[i], counts)
+  } by {
+    start = request.spans[i].place - request.first
+    families.members_split(request.sets, start, start + request.spans[i].size)
+    families.part_adds_up(
+      request.sets,
+      parent_counts[..request.sets.size],
+      counts[..child],
+      start,
+      start + request.spans[i].size,
+    )
   }
 
   for Span { place, slot, size } in spans {
     notes[slot..slot + size].copy_from(child_notes[place..place + size])
     codes[slot..slot + size].copy_from(child_codes[place..place + size])
   }
+}
+
+// Shares a count among a family's children. An only child gets it all, and no field is read.
+fn Reader.share_wide(self, position: Int, count: Int, edit counts: [Int]) fails BadFile {
+  require counts.size > 0
+  claim if succeeds { counts.sum() == count }
+
+  var spare = count - counts.size
+  (width, last) = (spare.bit_width(), counts.size - 1)
+  for k in 0..last {
+    invariant counts[..k].sum() + spare == count - counts.size + k
+
+    extra = @field(position + k * width, width)
+    if extra > spare { fail :malformed }
+    spare -= extra
+    counts[k] = extra + 1
+  }
+
+  counts[last] = spare + 1
 }
 
 fn Reader.field(self, position: Int, width: Int) -> Int {

@@ -14,10 +14,30 @@ pub const padding = 16
 // Below this, all of a family's counts add up within 32 bits.
 pub const narrow_limit = 1 << 29
 
+pub spec fn are_narrow(counts: [u32]) -> Bool {
+  every count in counts { count < narrow_limit }
+}
+
 // Only the top of a vast scan has wide counts, so those needn't be fast.
 pub type Counts = narrow(List<u32>) | wide(List<Int>)
 
+pub spec fn Counts.values(self) -> [Int] {
+  match self {
+    :narrow(counts) => counts
+    :wide(counts) => counts
+  }
+}
+
+pub spec fn Counts.is_valid(self) -> Bool {
+  match self {
+    :narrow(counts) => are_narrow(counts)
+    :wide(_) => true
+  }
+}
+
 pub fn Counts.of(take counts: List<Int>) -> Counts {
+  claim result.is_valid() and result.values() == old counts
+
   if counts.any(count => count >= narrow_limit) { return :wide(counts) }
   :narrow(counts.map(count => u32(count)))
 }
@@ -31,6 +51,14 @@ pub inline fn Counts.at(self, place: Int) -> Int {
 
 // Neighboring cubes. The first has this place in its level, and this slot in the layer's lists.
 pub data Span { place: Size, slot: Size, size: Size }
+
+// Whether spans are in order and apart, among the places from `start` up to `end`.
+pub spec fn are_ordered(spans: [Span], start: Int, end: Int) -> Bool {
+  (every span in spans { start <= span.place and span.place + span.size <= end })
+    and every j in 0..spans.size {
+      every i in 0..j { spans[i].place + spans[i].size <= spans[j].place }
+    }
+}
 
 pub data Layer {
   height: Int,
@@ -46,8 +74,21 @@ pub data Layer {
   is_inside: Bool,  // If so, one span has every cube, and all of each one is in the box.
 }
 
+// Whether this is a layer of `size` cubes.
+pub spec fn Layer.has_cubes(self, size: Int) -> Bool { @has_run(0, size, @spans) }
+
+pub spec fn Layer.has_run(self, first: Int, size: Int, spans: [Span]) -> Bool {
+  @counts.is_valid()
+    and first + size <= @counts.values().size
+    and are_ordered(spans, first, first + size)
+    and (not @is_inside or (spans.size == 1 and spans[0].size == size))
+}
+
 // The cubes have to be of the given height.
 pub fn Layer.of(height: Int, cubes: [Cube]) -> Layer {
+  claim result.has_cubes(cubes.size) and result.height == height and not result.is_inside
+  claim every i in 0..cubes.size { result.counts.values()[i] == cubes[i].count }
+
   padded = cubes + List.filled(padding, cube.blank)
   Layer {
     height,
@@ -165,17 +206,47 @@ inline fn as_cube(x: u32, y: u32, z: u32, color: u32, count: Int) -> Cube {
 // Some neighboring cubes of a layer, which several chunks may share: `size` of them from the place
 // `first` on. `spans` has the parts of the layer's spans that are among them, and `shown` is how
 // many touch the box.
-pub data Run { layer: Frozen<Layer>, first: Size, size: Size, spans: List<Span>, shown: Size }
+pub type Run {
+  pub readonly layer: Frozen<Layer>,
+  pub readonly first: Size,
+  pub readonly size: Size,
+  pub readonly spans: List<Span>,
+  pub readonly shown: Size,
+}
+  claim @layer.has_run(@first, @size, @spans)
+
+pub spec fn Run.counts(self) -> [Int] { @layer.counts.values()[@first..@first + @size] }
+
+// How many points the cubes hold.
+pub spec fn Run.points(self) -> Int { @counts().sum() }
 
 // Returns all of a layer's cubes, given how many there are and how many touch the box.
 pub fn Run.of(take layer: Layer, size: Size, shown: Size) -> Run {
+  proved require layer.has_cubes(size)
+  claim identical(result.layer, Frozen.of(old layer)) and result.spans == old layer.spans
+  claim result.first == 0 and result.size == size and result.shown == shown
+
   spans = copy layer.spans
   Run { layer: Frozen.of(layer), first: 0, size, spans, shown }
 }
 
 pub simd fn Run.part(self, first: Size, size: Size, box: CellBox) -> Run {
+  proved require @first <= first, size > 0, first + size <= @first + @size
+  claim identical(result.layer, @layer) and result.first == first and result.size == size
+
   var spans = List<Span>(), shown = 0
-  for span in @spans[@spans.partition_point(span => span.place + span.size <= first)..] {
+  start = @spans.partition_point(span => span.place + span.size <= first)
+  for index in start..@spans.size {
+    invariant spans.size == index - start and are_ordered(spans, first, first + size)
+    invariant every own in spans {
+      own.place + own.size <= @spans[index - 1].place + @spans[index - 1].size
+    }
+
+    invariant if @layer.is_inside {
+      every own in spans { own.size == size }
+    }
+
+    span = @spans[index]
     if span.place >= first + size { break }
     place = max(span.place, first)
     own = Span {
@@ -200,15 +271,20 @@ pub fn Run.write(self, box: CellBox, edit cubes: [Cube]) { @layer.write(@spans, 
 // Takes each cube's set of children, and returns the sets of those that touch the box, and whether
 // every cube is all inside it.
 pub fn Run.clip(self, sets: [u8], box: CellBox) -> (List<u8>, Bool) {
+  proved require sets.size == @size
+  claim result.0.size == @size
+  claim if result.1 { @spans.size == 1 and @spans[0].size == @size }
+
   if @layer.is_inside { return (copy sets, true) }
 
-  var wanted = List.filled(sets.size, u8(0)), inside = 0
+  var wanted = List.filled(sets.size, u8(0))
+  var is_inside = @spans.size == 1 and @spans[0].size == sets.size
   for span in @spans {
     (start, end) = (span.place - @first, span.place - @first + span.size)
-    if @layer.clip(span, box, sets[start..end], edit wanted[start..end]) { inside += span.size }
+    if not @layer.clip(span, box, sets[start..end], edit wanted[start..end]) { is_inside = false }
   }
 
-  (wanted, inside == sets.size)
+  (wanted, is_inside)
 }
 
 simd fn Layer.clip(self, span: Span, box: CellBox, sets: [u8], edit wanted: [u8]) -> Bool {

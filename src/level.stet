@@ -21,21 +21,31 @@
 
 import ./cube { Cube }
 import ./damage { BadFile }
+import ./families { adds_up, is_kept, member_count }
 import ./fields { Request, Unpacked, members, note_parent_shift, note_unsplit, note_width_shift }
 import ./grid { CellBox }
-import ./layer { Layer, Run, Span, padding }
+import ./layer { Layer, Run, Span, are_ordered, padding }
 
 // A level whose sets have been read, and nothing else yet.
-pub data Level {
-  parents: Run,
-  bytes: [u8],       // The rest of its chunk, from its own first byte on.
-  wanted: List<u8>,  // For each parent, the set of its children that touch the box.
-  cost: Size,        // How many of those children there are.
-  is_inside: Bool,   // Whether all of every parent is in the box.
+pub type Level {
+  pub readonly parents: Run,
+  pub readonly bytes: [u8],       // The rest of its chunk, from its own first byte on.
+  pub readonly wanted: List<u8>,  // For each parent, the set of its children that touch the box.
+  pub readonly cost: Size,        // How many of those children there are.
+  is_inside: Bool,                // Whether all of every parent is in the box.
 }
+  claim @wanted.size == @parents.size <= @bytes.size
+  claim every i in 0..@parents.size { @bytes[i] != 0 }
+  claim @cost == member_count(@wanted)
+  claim if @is_inside {
+    @parents.spans.size == 1 and @parents.spans[0].size == @parents.size
+  }
+
+pub spec fn Level.sets(self) -> [u8] { @bytes[..@parents.size] }
 
 pub fn Level.open(take parents: Run, bytes: [u8], box: CellBox) -> Level fails BadFile {
   from bytes
+  claim if succeeds { identical(result.parents, old parents) }
 
   sets = bytes.slice(0, parents.size) else fail :malformed
   if sets.has(0) { fail :malformed }
@@ -46,6 +56,10 @@ pub fn Level.open(take parents: Run, bytes: [u8], box: CellBox) -> Level fails B
 
 // Returns the children, and the level's size in bytes.
 pub fn Level.descend(self) -> (Run, Size) fails BadFile {
+  // The counts of each parent's children add up to its own, whatever the bytes are.
+  claim if succeeds { adds_up(@sets(), @parents.counts(), result.0.counts()) }
+  claim if succeeds { result.0.first == 0 }
+
   @split(@bytes[..@wanted.size], [], needs_all_counts: true)
 }
 
@@ -54,19 +68,55 @@ pub fn Level.descend(self) -> (Run, Size) fails BadFile {
 pub simd fn Level.show(self, kept: [u8], box: CellBox, edit cubes: [Cube]) fails BadFile {
   require @size_shown(kept) == cubes.size
 
-  // A parent that's kept or out of sight has its first child stand in for all of them. So their
-  // fields aren't decoded, and that child is either marked as the parent or left out of the view.
+  @split(@sets_shown(kept), kept, needs_all_counts: false).0.write(box, edit cubes)
+}
+
+// A parent that's kept or out of sight has its first child stand in for all of them. So their
+// fields aren't decoded, and that child is either marked as the parent or left out of the view.
+simd fn Level.sets_shown(self, kept: [u8]) -> List<u8> {
+  claim @allows(result, kept)
+
   var sets = copy @bytes[..@wanted.size]
   wanted = @wanted[..sets.size]
   for index, edit set in sets {
-    set = if wanted[index] == 0 { set & (u8(0) -% set) } else { set }
+    invariant sets.size == @wanted.size
+    invariant every i in 0..sets.size {
+      if i < index and @wanted[i] == 0 {
+        is_one_of(sets[i], @bytes[i])
+      } else {
+        sets[i] == @bytes[i]
+      }
+    }
+
+    set = if wanted[index] == 0 { first_of(set) } else { set }
   }
 
   for index, edit set in sets[..kept.size] {
-    set = if kept[index] != 0 { set & (u8(0) -% set) } else { set }
+    invariant @allows(sets, kept[..index])
+
+    set = if kept[index] != 0 { first_of(set) } else { set }
   }
 
-  @split(sets, kept, needs_all_counts: false).0.write(box, edit cubes)
+  sets
+}
+
+spec fn Level.allows(self, sets: [u8], kept: [u8]) -> Bool {
+  sets.size == @wanted.size and every i in 0..sets.size {
+    if is_kept(kept, i) {
+      is_one_of(sets[i], @bytes[i])
+    } else {
+      sets[i] == @bytes[i] or (@wanted[i] == 0 and is_one_of(sets[i], @bytes[i]))
+    }
+  }
+}
+
+spec fn is_one_of(one: u8, set: u8) -> Bool { one.count_ones() == 1 and one & set == one }
+
+inline fn first_of(set: u8) -> u8 {
+  claim if set != 0 { is_one_of(result, set) } by bits
+  claim if set.count_ones() == 1 { result == set } by bits
+
+  set & (u8(0) -% set)
 }
 
 // Returns how many cubes `show` writes, or none if those parents can't be kept. `kept` has to be
@@ -86,6 +136,12 @@ simd fn Level.size_shown(self, kept: [u8]) -> Int? {
 }
 
 fn Level.split(self, sets: [u8], kept: [u8], needs_all_counts: Bool) -> (Run, Size) fails BadFile {
+  proved require @allows(sets, kept), not needs_all_counts or sets == @sets()
+  claim if succeeds { result.0.first == 0 }
+  claim if succeeds and (needs_all_counts or @is_inside) {
+    adds_up(sets, @parents.counts(), result.0.counts())
+  }
+
   Run { layer: above, first, .. } = @parents
   sources = @wanted_spans()
   Unpacked { spans, notes, codes, counts, children, size } = fields.unpack(@bytes, Request {
@@ -144,26 +200,61 @@ fn with_room(size: Size) -> List<u32> {
 
 // Returns spans that take in each parent that has a child in the box. They go on over short gaps.
 fn Level.wanted_spans(self) -> List<Span> {
+  claim are_ordered(result, @parents.first, @parents.first + @parents.size)
+  claim if @is_inside { result == @parents.spans }
+
   if @is_inside { return @parents.spans }
 
   var found = List<Span>()
-  for span in @parents.spans {
+  for index, span in @parents.spans {
+    invariant are_ordered(
+      found,
+      @parents.first,
+      if index < @parents.spans.size {
+        @parents.spans[index].place
+      } else {
+        @parents.first + @parents.size
+      },
+    )
+
     wanted = @wanted[span.place - @parents.first..span.place - @parents.first + span.size]
     var end = 0
     while wanted[end..].find_where(set => set != 0) is some(gap) {
-      start = end + gap
-      end = start + 1
-      while end < wanted.size {
-        ahead = wanted[end..].load_le64_padded()
-        if ahead == 0 { break }
-        end += (ahead.bit_width() + 7) >> 3
-      }
+      invariant 0 <= end <= wanted.size and are_ordered(found, @parents.first, span.place + end)
 
+      start = end + gap
+      end = next_gap(wanted, start + 1)
       found.push(Span { place: span.place + start, slot: span.slot + start, size: end - start })
     }
   }
 
   found
+}
+
+// Returns where the next long run of empty sets begins, or where the last set that isn't empty
+// ends.
+inline fn next_gap(sets: [u8], start: Size) -> Size {
+  proved require start <= sets.size
+  claim start <= result <= sets.size
+
+  var end = start
+  while end < sets.size {
+    invariant start <= end <= sets.size
+
+    ahead = sets[end..].load_le64_padded()
+    if ahead == 0 { break }
+    end += bytes_in(ahead)
+  }
+
+  end
+}
+
+inline fn bytes_in(word: u64) -> Int {
+  claim if word != 0 {
+    1 <= result <= 8 and u8.wrap(word >> (8 * (result - 1))) != 0
+  } by bits
+
+  (word.bit_width() + 7) >> 3
 }
 
 // Works out the corners and colors of a span's children, which have the given height, and appends

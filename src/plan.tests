@@ -1,16 +1,24 @@
 import ../tests/plain
 import ./cube { Count, Cube }
 import ./fixtures { run_of }
+import ./grid { Cell, CellBox }
 
 // Each cube is given as its set of children in the box, and its count. They're shared among chunks.
 fn choices_for(cubes: [(u8, Count)], budget: Size) -> List<Choice> {
-  levels = cubes.chunks(3).map(own => Level {
-    parents: run_of(own.map(((_, count)) => Cube { ..cube.blank, height: 1, count })),
-    bytes: [],
-    wanted: own.map(pair => pair.0),
-    cost: own.sum(pair => pair.0.count_ones()),
-    is_inside: false,
+  // A cube with an empty set is one that's outside the box.
+  box = CellBox { low: cube.blank.corner, high: Cell { x: 1, y: 1, z: 1 } }
+  parents = cubes.map(((set, count)) => Cube {
+    ..cube.blank,
+    corner: Cell { x: if set == 0 { 2 } else { 0 }, y: 0, z: 0 },
+    height: 1,
+    count,
   })
+
+  sets = cubes.map(pair => max(pair.0, 1))
+  levels = List.filled_by(
+    cubes.size.ceil_div(3),
+    n => Level.open(run_of(parents[3 * n..].first_items(3)), sets[3 * n..], box),
+  )
 
   fit(levels, budget)
 }
