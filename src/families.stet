@@ -5,9 +5,62 @@
 // How many members the sets have in all.
 pub spec fn member_count(sets: [u8]) -> Int { sets.sum(set => set.count_ones()) }
 
+// Whether each of the parents from `start` up to `end` has just one child.
+pub spec fn are_single(sets: [u8], start: Int, end: Int) -> Bool {
+  every i in 0..sets.size {
+    if start <= i < end { sets[i].count_ones() == 1 }
+  }
+}
+
 // Whether a view shows a parent whole, in place of its children.
 pub spec fn is_kept(kept: [u8], parent: Int) -> Bool {
   0 <= parent < kept.size and kept[parent] != 0
+}
+
+// A cube that a level leads to. If its octant is `whole`, it's the parent itself.
+pub spec data Child { parent: Int, octant: Int }
+
+pub const whole = 8
+
+pub spec fn has_octant(set: u8, octant: Int) -> Bool {
+  0 <= octant < 8 and (set >> octant) & 1 == 1
+}
+
+// The members of a set that are below `end`, in order.
+pub spec fn octants_in(set: u8, end: Int) -> [Int] {
+  claim every octant in result { has_octant(set, octant) }
+
+  if end <= 0 { return [] }
+  if has_octant(set, end - 1) {
+    octants_in(set, end - 1) + [end - 1]
+  } else {
+    octants_in(set, end - 1)
+  }
+}
+
+pub spec fn family_of(sets: [u8], kept: [u8], parent: Int) -> [Child] {
+  require 0 <= parent < sets.size
+  claim every child in result { child.parent == parent and 0 <= child.octant <= whole }
+  claim every child in result { (child.octant == whole) == is_kept(kept, parent) }
+
+  if is_kept(kept, parent) { return [Child { parent, octant: whole }] }
+  octants_in(sets[parent], 8).map(octant => Child { parent, octant })
+}
+
+// The children of the first `done` parents, in tree order.
+pub spec fn children_of(sets: [u8], kept: [u8], done: Int) -> [Child] {
+  claim every child in result { 0 <= child.parent < done and 0 <= child.octant <= whole }
+  claim every child in result { (child.octant == whole) == is_kept(kept, child.parent) }
+
+  if not (0 < done <= sets.size) { return [] }
+  children_of(sets, kept, done - 1) + family_of(sets, kept, done - 1)
+}
+
+// Whether children go through their parents from the first on, and skip none.
+pub spec fn skip_no_parent(children: [Child]) -> Bool {
+  (children.size == 0 or children[0].parent == 0) and every j in 0..children.size {
+    every i in 0..j { 0 <= children[j].parent - children[i].parent <= j - i }
+  }
 }
 
 // Whether each parent's count is the sum of its own children's.
@@ -128,6 +181,70 @@ pub proof fn part_adds_up(sets: [u8], parents: [Int], children: [Int], start: In
       unfold adds_up(sets[start..end], parents[start..end], children[from..to])
     }
   }
+}
+
+pub proof fn every_parent_has_a_child(sets: [u8], kept: [u8], done: Int) {
+  require 0 <= done <= sets.size, not sets.has(0)
+
+  spec children = children_of(sets, kept, done)
+  claim skip_no_parent(children)
+  claim if done > 0 {
+    children.size > 0 and children[children.size - 1].parent == done - 1
+  }
+
+  if done > 0 {
+    every_parent_has_a_child(sets, kept, done - 1)
+    octants_are_counted(sets[done - 1], 255, 8)
+    prove family_of(sets, kept, done - 1).size > 0
+  }
+}
+
+pub spec fn members_below(set: u8, end: Int) -> Int {
+  require 0 <= end <= 8
+
+  (u32(set) & ((u32(1) << end) - 1)).count_ones()
+}
+
+proof fn one_more_member(set: u8, end: Int) {
+  require 1 <= end <= 8
+  claim members_below(set, end)
+    == members_below(set, end - 1) + Int(has_octant(set, end - 1)) by bits
+  claim members_below(set, 8) == set.count_ones() by bits
+}
+
+pub proof fn octants_are_counted(set: u8, others: u8, end: Int) {
+  require 0 <= end <= 8
+  claim octants_in(set, end).size == members_below(set, end)
+  claim octants_in(set, end).count(octant => has_octant(others, octant))
+    == members_below(set & others, end)
+  claim every k, octant in octants_in(set, end) {
+    0 <= octant < 8 and members_below(set, octant) == k
+  }
+
+  claim members_below(set, 8) == set.count_ones()
+    and members_below(set & others, 8) == (set & others).count_ones()
+
+  one_more_member(set, max(end, 1))
+  one_more_member(set & others, max(end, 1))
+  if end > 0 {
+    octants_are_counted(set, others, end - 1)
+    prove has_octant(set & others, end - 1)
+      == (has_octant(set, end - 1) and has_octant(others, end - 1)) by bits
+  }
+}
+
+// A member is known by how many come before it.
+pub proof fn is_nth_octant(set: u8, k: Int, octant: Int) {
+  require 0 <= k < set.count_ones(), has_octant(set, octant), members_below(set, octant) == k
+  claim octants_in(set, 8).size == set.count_ones() and octants_in(set, 8)[k] == octant
+
+  octants_are_counted(set, 255, 8)
+  ranks_differ(set, octant, octants_in(set, 8)[k])
+}
+
+proof fn ranks_differ(set: u8, a: Int, b: Int) {
+  require 0 <= a < 8, 0 <= b < 8, has_octant(set, a), has_octant(set, b)
+  claim a == b or members_below(set, a) != members_below(set, b) by bits
 }
 
 pub proof fn members_split(sets: [u8], start: Int, end: Int) {

@@ -3,18 +3,17 @@
 
 import masks
 import cursor/low_bits
+import ./child_notes {
+  are_noted, are_only_child_notes, describe, note_family, note_only_children, only_child_notes,
+}
 import ./damage { BadFile }
-import ./families { adds_up, adds_up_to, member_count, word_has_members }
-import ./lanes { lanes_below, set_bits }
+import ./families {
+  Child, adds_up, adds_up_to, are_single, children_of, is_kept, member_count, word_has_members,
+}
+import ./lanes { copy_rows, lanes_below }
 import ./layer { Counts, Span, are_narrow, are_ordered, narrow_limit, padding }
 
 pub const width_bits = 4
-
-// A child's note has its octant in the low three bits, and then these. The top byte counts
-// parents, so it goes up by one from each parent of a span to the next.
-pub const note_unsplit = 8
-pub const note_width_shift = 4
-pub const note_parent_shift = 8
 
 // The children of some spans of parents. Each list ends with padding.
 pub data Unpacked {
@@ -41,6 +40,7 @@ pub spec fn Request.suits(self, bytes: [u8]) -> Bool {
   @sets.size <= bytes.size
     and stand_for(@sets, bytes[..@sets.size])
     and (not @needs_all_counts or @sets == bytes[..@sets.size])
+    and keeps_stand_ins(@sets, @kept)
     and @counts.is_valid()
     and @first + @sets.size <= @counts.values().size
     and are_ordered(@spans, @first, @first + @sets.size)
@@ -49,6 +49,56 @@ pub spec fn Request.suits(self, bytes: [u8]) -> Bool {
 spec fn stand_for(requested: [u8], sets: [u8]) -> Bool {
   requested.size == sets.size and every i in 0..sets.size {
     sets[i] != 0 and (requested[i] == sets[i] or requested[i].count_ones() == 1)
+  }
+}
+
+spec fn keeps_stand_ins(sets: [u8], kept: [u8]) -> Bool {
+  (kept.size == 0 or kept.size == sets.size) and every i in 0..sets.size {
+    if is_kept(kept, i) { sets[i].count_ones() == 1 }
+  }
+}
+
+// The children of a span of parents, which are numbered from the span's first.
+pub spec fn Request.children_in(self, parents: Span) -> [Child] {
+  (start, end) = (parents.place - @first, parents.place - @first + parents.size)
+  if start < 0 or end > @sets.size { return [] }
+  children_of(
+    @sets[start..end],
+    if end <= @kept.size { @kept[start..end] } else { [] },
+    parents.size,
+  )
+}
+
+// Whether the first `done` spans of children have their notes.
+pub spec fn Request.are_noted(self, spans: [Span], done: Int, notes: [u16]) -> Bool {
+  done <= min(spans.size, @spans.size) and every i in 0..done {
+    @children_in(@spans[i]).size == spans[i].size
+      and describe(notes, spans[i].slot, @children_in(@spans[i]))
+  }
+}
+
+// Another span's notes are written, which turns `before` into `after`.
+proof fn add_notes(request: Request, spans: [Span], index: Int, before: [u16], after: [u16]) {
+  require 0 <= index < min(spans.size, request.spans.size),
+    are_packed(spans),
+    request.are_noted(spans, index, before)
+
+  spec span = spans[index]
+  spec children = request.children_in(request.spans[index])
+
+  require after.size == before.size, span.slot + span.size + padding <= after.size
+  require every i in 0..span.slot { after[i] == before[i] }
+  require children.size == span.size,
+    describe(after[span.slot..span.slot + span.size + padding], 0, children)
+
+  claim request.are_noted(spans, index + 1, after)
+
+  prove describe(after, span.slot, children)
+  prove every i in 0..index {
+    describe(after, spans[i].slot, request.children_in(request.spans[i]))
+  } by {
+    prove spans[i].slot + spans[i].size <= span.slot
+    prove describe(before, spans[i].slot, request.children_in(request.spans[i]))
   }
 }
 
@@ -162,6 +212,10 @@ pub fn unpack(bytes: [u8], request: Request) -> Unpacked fails BadFile {
   }
 
   claim if succeeds {
+    request.are_noted(result.spans, result.spans.size, result.notes)
+  }
+
+  claim if succeeds {
     result.children == member_count(request.sets) <= result.counts.values().size
   }
 
@@ -225,6 +279,7 @@ fn Reader.read_narrow(
     request.sets.size <= parent_counts.size,
     are_narrow(counts)
   claim if succeeds { are_narrow(counts) }
+  claim if succeeds { request.are_noted(spans, spans.size, notes) }
   claim if succeeds {
     every i in 0..spans.size {
       request.adds_up_in(request.spans[i], parent_counts, spans[i], counts)
@@ -238,6 +293,7 @@ fn Reader.read_narrow(
   var end: Size = 0, place: Size = 0
   for index, span in spans {
     invariant @bytes == old @bytes and are_narrow(counts)
+    invariant request.are_noted(spans, index, notes)
     invariant end
       == if index == 0 {
         0
@@ -262,14 +318,19 @@ fn Reader.read_narrow(
     proof families.members_split(request.sets, end, start)
     @pass_over(request, parent_counts, end, start, edit counts, place)
     spec before = counts
-    spec kept = place
+    spec settled = place
+    spec noted = notes
     end = start + request.spans[index].size
     place = span.place + span.size
     proof families.members_split(request.sets, start, end)
+    kept = request.kept.slice(start, end) else []
+    prove request.children_in(request.spans[index])
+      == children_of(request.sets[start..end], kept, end - start)
     @position = @read_families(
       @bytes[start..end],
       request.sets[start..end],
-      only_child_notes(request, start, end),
+      kept,
+      only_child_notes(request.sets[start..end], kept),
       parent_counts[start..end + padding],
       edit notes[span.slot..span.slot + span.size + padding],
       edit codes[span.slot..span.slot + span.size + padding],
@@ -277,7 +338,8 @@ fn Reader.read_narrow(
     )
 
     prove request.adds_up_in(request.spans[index], parent_counts, span, counts)
-    proof counts_stay(request, parent_counts, spans, index, earlier, counts, kept)
+    proof counts_stay(request, parent_counts, spans, index, earlier, counts, settled)
+    proof add_notes(request, spans, index, noted, notes)
     proof if request.needs_all_counts {
       families.add_families(
         request.sets, parent_counts, start, end, before, counts, span.place, place,
@@ -369,33 +431,13 @@ fn Reader.pass_over(
   }
 }
 
-// Returns the note that each parent's child gets if it's the only one, and then padding.
-simd fn only_child_notes(request: Request, start: Size, end: Size) -> List<u16> {
-  sets = request.sets[start..end]
-  var notes = List.filled(sets.size + padding, u16(0))
-  for index, edit note in notes[..sets.size] {
-    set = u16(sets[index])
-    note = (u16.wrap(index) <<% note_parent_shift)
-      | min(set & 0b1010_1010, 1)
-      | min(set & 0b1100_1100, 2)
-      | min(set & 0b1111_0000, 4)
-  }
-
-  if request.kept.slice(start, end) is some(kept) {
-    for index, edit note in notes[..kept.size] {
-      note = if kept[index] != 0 { (note & ~7) | note_unsplit } else { note }
-    }
-  }
-
-  notes
-}
-
 // Decodes each family with a child in each lane, and returns the position after them. `sets` is
 // from the level, and `requested` from the request.
 simd fn Reader.read_families(
   self,
   sets: [u8],
   requested: [u8],
+  kept: [u8],
   parent_notes: [u16],
   parent_counts: [u32],
   edit notes: [u16],
@@ -407,6 +449,12 @@ simd fn Reader.read_families(
     codes.size == notes.size,
     counts.size == notes.size
   proved require stand_for(requested, sets), are_narrow(parent_counts), are_narrow(counts)
+  proved require keeps_stand_ins(requested, kept),
+    are_only_child_notes(parent_notes, requested, kept)
+  claim if succeeds {
+    are_noted(requested, kept, sets.size, notes, member_count(requested))
+  }
+
   claim if succeeds { are_narrow(counts) }
   claim if succeeds {
     adds_up_to(requested, parent_counts, sets.size, counts, member_count(requested))
@@ -415,6 +463,7 @@ simd fn Reader.read_families(
   var position = @position, next: Size = 0, child: Size = 0, block: Size = 0
   while block < sets.size {
     invariant next <= block and are_single(requested, next, block)
+    invariant are_noted(requested, kept, next, notes, child)
     invariant are_narrow(counts) and adds_up_to(requested, parent_counts, next, counts, child)
 
     var several = several_in(sets, block)
@@ -423,6 +472,7 @@ simd fn Reader.read_families(
     while several != 0 {
       invariant max(next, block) <= seen <= block + 64 and are_single(requested, next, seen)
       invariant has_families(several, sets, block, seen)
+      invariant are_noted(requested, kept, next, notes, child)
       invariant are_narrow(counts) and adds_up_to(requested, parent_counts, next, counts, child)
 
       bit = masks.first_set_bit(several)
@@ -444,12 +494,10 @@ simd fn Reader.read_families(
       if (decoded >> bit) & 1 == 0 { continue }
 
       // The parents since the last family each have one child.
-      copy_rows(parent_notes, next, parent, edit notes, child)
+      note_only_children(requested, kept, parent_notes, next, parent, edit notes, child)
       inherit_counts(proof_only(requested), parent_counts, next, parent, edit counts, child)
       child += parent - next
-      if child + 8 > notes.size { panic("there's room for each child") }
-      shared = (u16.wrap(parent) <<% note_parent_shift) | (u16(family.width) << note_width_shift)
-      for k in 0..8 { notes[child + k] = octants[sets[parent]][k] | shared }
+      note_family(requested, proof_only(kept), parent, family.width, edit notes, child)
       colors = read_fields(window, family.colors_at, 3 * family.width)
       for k in 0..8 { codes[child + k] = colors[k] }
       family.add_counts(window, proof_only(requested), parent_counts, parent, edit counts, child)
@@ -460,7 +508,7 @@ simd fn Reader.read_families(
     block += 64
   }
 
-  copy_rows(parent_notes, next, sets.size, edit notes, child)
+  note_only_children(requested, kept, parent_notes, next, sets.size, edit notes, child)
   inherit_counts(proof_only(requested), parent_counts, next, sets.size, edit counts, child)
   position
 }
@@ -569,13 +617,6 @@ inline fn Family.add_counts(
       child,
       child + @size,
     )
-  }
-}
-
-// Whether each of the parents from `start` up to `end` has just one child.
-spec fn are_single(sets: [u8], start: Int, end: Int) -> Bool {
-  every i in 0..sets.size {
-    if start <= i < end { sets[i].count_ones() == 1 }
   }
 }
 
@@ -712,42 +753,6 @@ inline fn several_in(sets: [u8], start: Size) -> u64 {
   masks.bitmask_x64(k => has_several(padded[k]))
 }
 
-// Copies the items from `start` up to `end`, and up to 16 more.
-inline fn copy_rows<T: Plain>(from: [T], start: Size, end: Size, edit to: [T], at: Size) {
-  proved require start <= end
-  claim end <= from.size and at + end - start <= to.size
-  claim every i in 0..at { identical(to[i], (old to)[i]) }
-  claim every i in at..at + end - start { identical(to[i], from[start + i - at]) }
-  claim every i in 0..to.size {
-    identical(to[i], (old to)[i])
-      or (at <= i and start + i - at < from.size and identical(to[i], from[start + i - at]))
-  }
-
-  var done: Size = 0
-  while end - start - done > 16 {
-    invariant done == 0 or (start + done <= from.size and at + done <= to.size)
-    invariant every i in 0..to.size {
-      identical(to[i], if at <= i < at + done { from[start + i - at] } else { (old to)[i] })
-    }
-
-    copy_row(from, start + done, edit to, at + done)
-    done += 16
-  }
-
-  copy_row(from, start + done, edit to, at + done)
-}
-
-inline fn copy_row<T: Plain>(from: [T], start: Size, edit to: [T], at: Size) {
-  claim start + 16 <= from.size and at + 16 <= to.size
-  claim every i in 0..to.size {
-    identical(to[i], if at <= i < at + 16 { from[start + i - at] } else { (old to)[i] })
-  }
-
-  source = from[start..start + 16]
-  edit target = to[at..at + 16]
-  for k in 0..16 { target[k] = source[k] }
-}
-
 // Returns eight fields in a row, each with whatever bits come after it.
 inline fn read_fields(window: [u8], position: Int, width: Int) -> [u32; 8] {
   require window.size == window_size, 0 <= position < 8 * (window_size - 36), 0 <= width <= 32
@@ -788,18 +793,6 @@ fn make_field_starts() -> [[[u32; 8]; 8]; 33] {
   table
 }
 
-// For each set, the octants that are in it.
-const octants: [[u16; 8]; 256] = make_octants()
-
-fn make_octants() -> [[u16; 8]; 256] {
-  var table = [[u16(0); 8]; 256]
-  for set, edit row in table {
-    for k in 0..8 { row[k] = u16(set_bits[set][k]) }
-  }
-
-  table
-}
-
 // Does what `read_narrow` does, a field at a time, for counts of any size.
 fn Reader.read_wide(
   edit self,
@@ -813,6 +806,7 @@ fn Reader.read_wide(
   proved require request.suits(@bytes),
     request.has_children(spans),
     request.sets.size <= parent_counts.size
+  claim if succeeds { request.are_noted(spans, spans.size, notes) }
   claim if succeeds {
     every i in 0..spans.size {
       request.adds_up_in(request.spans[i], parent_counts, spans[i], counts)
@@ -823,8 +817,7 @@ fn Reader.read_wide(
     adds_up_to(request.sets, parent_counts, request.sets.size, counts, member_count(request.sets))
   }
 
-  all_notes = only_child_notes(request, 0, request.sets.size)
-  var child_notes = List<u16>(), child_codes = List<u32>(), child: Size = 0
+  var widths = List<Int>(), child_codes = List<u32>(), child: Size = 0
   for parent, set in request.sets {
     invariant @bytes == old @bytes
       and adds_up_to(request.sets, parent_counts, parent, counts, child)
@@ -836,18 +829,9 @@ fn Reader.read_wide(
     colors_at = @position + width_bits
     counts_at = colors_at + 3 * size * width
     if size > 1 { @position = counts_at + (size - 1) * spare.bit_width() }
-    if has_several(set) {
-      for k in 0..size {
-        child_notes.push(
-          octants[set][k]
-            | (u16.wrap(parent) <<% note_parent_shift)
-            | (u16(width) << note_width_shift)
-        )
-        child_codes.push(u32(@field(colors_at + 3 * k * width, 3 * width)))
-      }
-    } else {
-      child_notes.push(all_notes[parent])
-      child_codes.push(0)
+    widths.push(width)
+    for k in 0..set.count_ones() {
+      child_codes.push(u32(@field(colors_at + 3 * k * width, 3 * width)))
     }
 
     end = child + set.count_ones()
@@ -888,9 +872,51 @@ fn Reader.read_wide(
     )
   }
 
+  request.write_notes(spans, widths, edit notes)
   for Span { place, slot, size } in spans {
-    notes[slot..slot + size].copy_from(child_notes[place..place + size])
     codes[slot..slot + size].copy_from(child_codes[place..place + size])
+  }
+}
+
+// Takes the width of each parent's color differences.
+fn Request.write_notes(self, spans: [Span], widths: [Int], edit notes: [u16]) {
+  proved require @has_children(spans), not @sets.has(0), keeps_stand_ins(@sets, @kept)
+  claim @are_noted(spans, spans.size, notes)
+
+  for index, span in spans {
+    invariant @are_noted(spans, index, notes)
+
+    start = @spans[index].place - @first
+    end = start + @spans[index].size
+    kept = @kept.slice(start, end) else []
+    spec noted = notes
+    prove @children_in(@spans[index]) == children_of(@sets[start..end], kept, end - start)
+    note_each(
+      @sets[start..end],
+      kept,
+      widths[start..end],
+      edit notes[span.slot..span.slot + span.size + padding],
+    )
+    proof add_notes(self, spans, index, noted, notes)
+  }
+}
+
+fn note_each(sets: [u8], kept: [u8], widths: [Int], edit notes: [u16]) {
+  proved require not sets.has(0), keeps_stand_ins(sets, kept)
+  claim are_noted(sets, kept, sets.size, notes, member_count(sets))
+
+  only = only_child_notes(sets, kept)
+  var child: Size = 0
+  for parent, set in sets {
+    invariant child == member_count(sets[..parent]) and are_noted(sets, kept, parent, notes, child)
+
+    if has_several(set) {
+      note_family(sets, proof_only(kept), parent, widths[parent], edit notes, child)
+    } else {
+      note_only_children(sets, kept, only, parent, parent + 1, edit notes, child)
+    }
+
+    child += set.count_ones()
   }
 }
 

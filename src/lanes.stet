@@ -37,3 +37,39 @@ pub inline fn pack<T: Plain>(from: [T; 8], set: u8, edit items: [T], at: Int) {
   edit own = items[at..at + 8]
   for k in 0..8 { own[k] = from[Int(set_bits[set][k] & 7)] }
 }
+
+// Copies the items from `start` up to `end`, and up to 16 more.
+pub inline fn copy_rows<T: Plain>(from: [T], start: Size, end: Size, edit to: [T], at: Size) {
+  proved require start <= end
+  claim end <= from.size and at + end - start <= to.size
+  claim every i in 0..at { identical(to[i], (old to)[i]) }
+  claim every i in at..at + end - start { identical(to[i], from[start + i - at]) }
+  claim every i in 0..to.size {
+    identical(to[i], (old to)[i])
+      or (at <= i and start + i - at < from.size and identical(to[i], from[start + i - at]))
+  }
+
+  var done: Size = 0
+  while end - start - done > 16 {
+    invariant done == 0 or (start + done <= from.size and at + done <= to.size)
+    invariant every i in 0..to.size {
+      identical(to[i], if at <= i < at + done { from[start + i - at] } else { (old to)[i] })
+    }
+
+    copy_row(from, start + done, edit to, at + done)
+    done += 16
+  }
+
+  copy_row(from, start + done, edit to, at + done)
+}
+
+inline fn copy_row<T: Plain>(from: [T], start: Size, edit to: [T], at: Size) {
+  claim start + 16 <= from.size and at + 16 <= to.size
+  claim every i in 0..to.size {
+    identical(to[i], if at <= i < at + 16 { from[start + i - at] } else { (old to)[i] })
+  }
+
+  source = from[start..start + 16]
+  edit target = to[at..at + 16]
+  for k in 0..16 { target[k] = source[k] }
+}

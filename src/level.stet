@@ -19,10 +19,11 @@
 // last. It leaves a note and a color code for each child, from which a second pass works out
 // corners and colors, with a child in each lane of a vector.
 
+import ./child_notes { note_parent_shift, note_unsplit, note_width_shift }
 import ./cube { Cube }
 import ./damage { BadFile }
 import ./families { adds_up, is_kept, member_count }
-import ./fields { Request, Unpacked, members, note_parent_shift, note_unsplit, note_width_shift }
+import ./fields { Request, Unpacked, members }
 import ./grid { CellBox }
 import ./layer { Layer, Run, Span, are_ordered, padding }
 
@@ -136,6 +137,7 @@ simd fn Level.size_shown(self, kept: [u8]) -> Int? {
 }
 
 fn Level.split(self, sets: [u8], kept: [u8], needs_all_counts: Bool) -> (Run, Size) fails BadFile {
+  require kept.size == 0 or kept.size == sets.size
   proved require @allows(sets, kept), not needs_all_counts or sets == @sets()
   claim if succeeds { result.0.first == 0 }
   claim if succeeds and (needs_all_counts or @is_inside) {
