@@ -69,6 +69,20 @@ pub spec fn Request.children_in(self, parents: Span) -> [Child] {
   )
 }
 
+pub proof fn no_parent_is_skipped(request: Request, parents: Span) {
+  require not request.sets.has(0)
+  claim families.skip_no_parent(request.children_in(parents))
+
+  (start, end) = (parents.place - request.first, parents.place - request.first + parents.size)
+  if start >= 0 and end <= request.sets.size {
+    families.every_parent_has_a_child(
+      request.sets[start..end],
+      if end <= request.kept.size { request.kept[start..end] } else { [] },
+      parents.size,
+    )
+  }
+}
+
 // Whether the first `done` spans of children have their notes.
 pub spec fn Request.are_noted(self, spans: [Span], done: Int, notes: [u16]) -> Bool {
   done <= min(spans.size, @spans.size) and every i in 0..done {

@@ -7,6 +7,7 @@ import masks
 import ./cube { Cube }
 import ./geometry { Color }
 import ./grid { Cell, CellBox }
+import ./shape { Shape }
 
 // Cubes are read and written up to this many at a time, so each list has that much spare room.
 pub const padding = 16
@@ -72,6 +73,26 @@ pub data Layer {
   // that wasn't split is one level higher than its layer.
   colors: List<u32>,
   is_inside: Bool,  // If so, one span has every cube, and all of each one is in the box.
+}
+
+pub spec fn Layer.shape_at(self, slot: Int) -> Shape { shape_in(@xs, @ys, @zs, @colors, slot) }
+
+// Whether all of a span's cubes have the layer's own height.
+pub spec fn Layer.is_even(self, span: Span) -> Bool {
+  every slot in span.slot..span.slot + span.size { @shape_at(slot).height == @height }
+}
+
+pub spec fn shape_in(xs: [u32], ys: [u32], zs: [u32], colors: [u32], slot: Int) -> Shape {
+  Shape {
+    x: item(xs, slot),
+    y: item(ys, slot),
+    z: item(zs, slot),
+    height: item(colors, slot) & 255,
+  }
+}
+
+spec fn item(list: [u32], slot: Int) -> u32 {
+  if 0 <= slot < list.size { list[slot] } else { 0 }
 }
 
 // Whether this is a layer of `size` cubes.

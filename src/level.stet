@@ -16,16 +16,16 @@
 // its parent's color and count, and takes no bits.
 //
 // A first pass (fields.stet) goes through the families in order, as each one's place depends on the
-// last. It leaves a note and a color code for each child, from which a second pass works out
-// corners and colors, with a child in each lane of a vector.
+// last. It leaves a note and a color code for each child, from which a second pass
+// (expansion.stet) works out corners and colors.
 
-import ./child_notes { note_parent_shift, note_unsplit, note_width_shift }
 import ./cube { Cube }
 import ./damage { BadFile }
+import ./expansion { layer_below }
 import ./families { adds_up, is_kept, member_count }
 import ./fields { Request, Unpacked, members }
 import ./grid { CellBox }
-import ./layer { Layer, Run, Span, are_ordered, padding }
+import ./layer { Run, Span, are_ordered }
 
 // A level whose sets have been read, and nothing else yet.
 pub type Level {
@@ -146,58 +146,10 @@ fn Level.split(self, sets: [u8], kept: [u8], needs_all_counts: Bool) -> (Run, Si
 
   Run { layer: above, first, .. } = @parents
   sources = @wanted_spans()
-  Unpacked { spans, notes, codes, counts, children, size } = fields.unpack(@bytes, Request {
-    sets,
-    kept,
-    counts: above.counts,
-    first,
-    spans: sources,
-    needs_all_counts,
-  })
-
-  slots = notes.size - padding
-  var xs = with_room(slots), ys = with_room(slots), zs = with_room(slots), colors = with_room(slots)
-  for index, span in spans {
-    source = sources[index]
-    (from, from_end) = (source.slot, source.slot + source.size + padding)
-    expand(
-      above.height - 1,
-      notes[span.slot..span.slot + span.size + padding],
-      codes[span.slot..span.slot + span.size + padding],
-      above.xs[from..from_end],
-      above.ys[from..from_end],
-      above.zs[from..from_end],
-      above.colors[from..from_end],
-      edit xs,
-      edit ys,
-      edit zs,
-      edit colors,
-    )
-  }
-
-  xs.extend([u32(0); padding])
-  ys.extend([u32(0); padding])
-  zs.extend([u32(0); padding])
-  colors.extend([u32(0); padding])
-  layer = Layer {
-    height: above.height - 1,
-    counts,
-    spans,
-    xs,
-    ys,
-    zs,
-    colors,
-    is_inside: @is_inside,
-  }
-
+  request = Request { sets, kept, counts: above.counts, first, spans: sources, needs_all_counts }
+  Unpacked { spans, notes, codes, counts, children, size } = fields.unpack(@bytes, request)
+  layer = layer_below(above, request, spans, notes, codes, counts, @is_inside)
   (Run.of(layer, children, @cost), size)
-}
-
-// Lists are left empty until they're written, as filling them first takes nearly as long again.
-fn with_room(size: Size) -> List<u32> {
-  var list = List<u32>()
-  list.reserve_exact(size + padding)
-  list
 }
 
 // Returns spans that take in each parent that has a child in the box. They go on over short gaps.
@@ -257,98 +209,4 @@ inline fn bytes_in(word: u64) -> Int {
   } by bits
 
   (word.bit_width() + 7) >> 3
-}
-
-// Works out the corners and colors of a span's children, which have the given height, and appends
-// them. Each list that's read has padding.
-simd fn expand(
-  height: Int,
-  notes: [u16],
-  codes: [u32],
-  parent_xs: [u32],
-  parent_ys: [u32],
-  parent_zs: [u32],
-  parent_colors: [u32],
-  edit xs: List<u32>,
-  edit ys: List<u32>,
-  edit zs: List<u32>,
-  edit colors: List<u32>,
-) {
-  require 0 <= height < 32, codes.size == notes.size
-  require parent_ys.size == parent_xs.size, parent_zs.size == parent_xs.size
-  require parent_colors.size == parent_xs.size
-
-  half = u32(1) << height
-  end = xs.size + notes.size - padding
-  var parent: Size = 0, number = u8(notes[0] >> note_parent_shift)
-  for at in 0..notes.size - padding by 16 {
-    // Sixteen children have at most sixteen parents, from the first one's on.
-    next_number = u8(notes[at] >> note_parent_shift)
-    parent += next_number -% number
-    number = next_number
-    if parent + 16 > parent_xs.size { panic("each child's parent is in the span") }
-
-    // The lists are too short for the processor to notice in time that they're used in order.
-    parent_xs.prefetch(parent + 128)
-    parent_ys.prefetch(parent + 128)
-    parent_zs.prefetch(parent + 128)
-    parent_colors.prefetch(parent + 128)
-    xs.prefetch(xs.size + 128)
-    ys.prefetch(xs.size + 128)
-    zs.prefetch(xs.size + 128)
-    colors.prefetch(xs.size + 128)
-    var own = [u32(0); 16], lanes = [u32(0); 16]
-    for k in 0..16 { own[k] = u32(notes[at + k]) }
-    for k in 0..16 { lanes[k] = (own[k] >> note_parent_shift) -% u32(number) }
-    xs.extend(with_half(pick(parent_xs, parent, lanes), own, 1, half))
-    ys.extend(with_half(pick(parent_ys, parent, lanes), own, 2, half))
-    zs.extend(with_half(pick(parent_zs, parent, lanes), own, 4, half))
-
-    // The low byte is the height, which goes down by one unless the parent wasn't split.
-    var color = pick(parent_colors, parent, lanes)
-    for k in 0..16 {
-      sum = add_differences(color[k], codes[at + k], Int((own[k] >> note_width_shift) & 15))
-      color[k] = if own[k] & note_unsplit != 0 { sum } else { sum -% 1 }
-    }
-
-    colors.extend(color)
-  }
-
-  xs.truncate(end)
-  ys.truncate(end)
-  zs.truncate(end)
-  colors.truncate(end)
-}
-
-// Moves the corners whose notes have an axis's bit to the high half of their parents.
-inline fn with_half(corners: [u32; 16], notes: [u32; 16], bit: u32, half: u32) -> [u32; 16] {
-  var moved = corners
-  for k in 0..16 {
-    moved[k] = if notes[k] & bit != 0 { corners[k] | half } else { corners[k] }
-  }
-
-  moved
-}
-
-// Returns items from among the sixteen at `start`, by the low four bits of each lane.
-inline fn pick(items: [u32], start: Size, lanes: [u32; 16]) -> [u32; 16] {
-  var row = [u32(0); 16], picked = [u32(0); 16]
-  for k in 0..16 { row[k] = items[start + k] }
-  for k in 0..16 { picked[k] = row[Int(lanes[k] & 15)] }
-  picked
-}
-
-// `bits` begins with three zigzag codes. The codes 0, 1, 2, 3… are the differences 0, -1, 1, -2…
-inline fn add_differences(color: u32, bits: u32, width: Int) -> u32 {
-  require 0 <= width < 16
-
-  mask = (u32(1) << width) - 1
-  codes = ((bits & mask) <<% 8)
-    | (((bits >> width) & mask) <<% 16)
-    | ((((bits >> width) >> width) & mask) <<% 24)
-  signs = codes & 0x0101_0100
-  differences = ((codes >> 1) & 0x7f7f_7f00) ^ ((signs <<% 8) -% signs)
-
-  // Each byte wraps by itself.
-  ((color & 0x7f7f_7f7f) +% (differences & 0x7f7f_7f7f)) ^ ((color ^ differences) & 0x8080_8080)
 }
