@@ -9,38 +9,61 @@ import ./link { Link, link_size }
 // All that it takes to read a chunk: where it is, and the cubes whose subtrees it has.
 pub data Branch { link: Link, roots: Run }
 
-pub fn first_level(branch: Branch, bytes: [u8], box: CellBox) -> Level fails BadFile {
+// How many of the branches' roots touch the box.
+pub spec fn shown_by(branches: [Branch]) -> Int { branches.sum(branch => branch.roots.shown) }
+
+pub spec fn all_suit(branches: [Branch], box: CellBox) -> Bool {
+  every branch in branches { branch.roots.is_even() and branch.roots.box == box }
+}
+
+pub fn first_level(branch: Branch, bytes: [u8]) -> Level fails BadFile {
+  proved require branch.roots.is_even()
+  claim if succeeds { identical(result.parents, branch.roots) }
+
   branch.link.verify(bytes)
-  Level.open(branch.roots, bytes, box)
+  Level.open(branch.roots, bytes)
 }
 
-pub fn next_level(above: Level, box: CellBox) -> Level fails BadFile {
-  (cubes, end) = above.descend()
-  Level.open(cubes, above.bytes[end..], box)
-}
+// Goes on to the next level in place, which frees the level above on the core that read it.
+pub fn step_down(edit level: Level) fails BadFile {
+  claim if succeeds { level.is_below(old level) }
 
-// Does the same in place, which frees the level above on the core that read it.
-pub fn step_down(edit level: Level, box: CellBox) fails BadFile {
   (cubes, end) = level.descend()
-  level = Level.open(cubes, level.bytes[end..], box)
+  level = Level.open(cubes, level.bytes[end..])
 }
 
 // Reads a chunk's last level, which has to be short of full depth, and returns the child chunks
 // that reach into the box.
-pub fn branches_in(last: Level, box: CellBox) -> List<Branch> fails BadFile {
+pub fn branches_in(last: Level) -> List<Branch> fails BadFile {
+  claim if succeeds {
+    all_suit(result, last.parents.box) and shown_by(result) == last.cost
+  }
+
   (cubes, end) = last.descend()
   links = last.bytes[end..]
   if links.size % link_size != 0 { fail :malformed }
 
   var branches = List<Branch>(), start = 0
-  for at in 0..links.size by link_size {
-    child = Link.parse(links[at..at + link_size])
+  proof layer.shown_at_the_ends(cubes)
+  for index in 0..links.size / link_size {
+    invariant 0 <= start <= cubes.size
+    invariant all_suit(branches, cubes.box) and shown_by(branches) == cubes.shown_before(start)
+
+    child = Link.parse(links[index * link_size..][..link_size])
     if child.subtrees == 0 or child.subtrees > cubes.size - start { fail :malformed }
-    roots = cubes.part(start, child.subtrees, box)
+    roots = cubes.part(start, child.subtrees)
     if roots.shown > 0 { branches.push(Branch { link: child, roots }) }
     start += child.subtrees
   }
 
   if start < cubes.size { fail :malformed }
   branches
+}
+
+// Does the same from the level before the last.
+pub fn branches_below(above: Level) -> List<Branch> fails BadFile {
+  claim if succeeds { all_suit(result, above.parents.box) }
+
+  (cubes, end) = above.descend()
+  branches_in(Level.open(cubes, above.bytes[end..]))
 }

@@ -15,8 +15,8 @@ fn branches_of(shares: [u32], extra_bytes: Size = 0, box: CellBox = all_cells) -
   var bytes: List<u8> = [0b1000_0011, 0]
   for subtrees in shares { Link.to("child", subtrees, 500).write(edit bytes) }
   bytes.grow_by(extra_bytes, 0)
-  branch = Branch { link: Link.to(bytes, 1, 0), roots: run_of([root]) }
-  branches_in(first_level(branch, bytes, box), box)
+  branch = Branch { link: Link.to(bytes, 1, 0), roots: run_of([root], box) }
+  branches_in(first_level(branch, bytes))
 }
 
 test "a chunk is read from its own bytes, and its links share out its lowest cubes" {

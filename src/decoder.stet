@@ -48,16 +48,15 @@ fn Decoder.add(edit self, take band: Descent, file: [u8]) fails BadFile {
     // One core can fill about a cube for every three bytes that the others read.
     paced = @cubes.size + chunks.sum(own => own.size) / 3
     room = min(paced, min(@most, @written + 16 * @part_size))
-    outcome = part.read(chunks, cube.max_count, edit @cubes, room)
-    box = part.box
-    descent.free(take part.branches)
+    outcome = part.read(chunks, max(part.shown(), cube.max_count), edit @cubes, room)
+    part.discard()
     match take outcome {
       // allow(may-not-terminate): each band is lower than the last, and there are at most 32.
       :below(next) => @add(next, file)
       :ending(ending) => {
         end = @written + ending.size()
         @cubes.grow_to(end, cube.blank)
-        ending.write(box, edit @cubes[@written..end])
+        ending.write(edit @cubes[@written..end])
         @written = end
       }
     }

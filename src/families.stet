@@ -17,6 +17,41 @@ pub spec fn is_kept(kept: [u8], parent: Int) -> Bool {
   0 <= parent < kept.size and kept[parent] != 0
 }
 
+// How many parents have a child in the box, given their sets of such children.
+pub spec fn in_view(wanted: [u8]) -> Int { wanted.count(set => set != 0) }
+
+// Whether none of the parents from `start` up to `end` has.
+pub spec fn are_unseen(wanted: [u8], start: Int, end: Int) -> Bool {
+  every i in 0..wanted.size {
+    if start <= i < end { wanted[i] == 0 }
+  }
+}
+
+// A parent can only be kept if it has a child in the box.
+pub spec fn can_keep(wanted: [u8], kept: [u8]) -> Bool {
+  (kept.size == 0 or kept.size == wanted.size) and every i in 0..wanted.size {
+    if is_kept(kept, i) { wanted[i] != 0 }
+  }
+}
+
+// How many cubes a view has for the first `done` parents.
+pub spec fn view_size(wanted: [u8], kept: [u8], done: Int) -> Int {
+  claim if kept.size == 0 and 0 <= done <= wanted.size { result == member_count(wanted[..done]) }
+
+  if not (0 < done <= wanted.size) { return 0 }
+  view_size(wanted, kept, done - 1)
+    + if is_kept(kept, done - 1) { 1 } else { wanted[done - 1].count_ones() }
+}
+
+pub proof fn unseen_add_nothing(wanted: [u8], kept: [u8], start: Int, end: Int) {
+  require 0 <= start <= end <= wanted.size, are_unseen(wanted, start, end), can_keep(wanted, kept)
+  decreases end - start
+  claim view_size(wanted, kept, end) == view_size(wanted, kept, start)
+  claim in_view(wanted[..end]) == in_view(wanted[..start])
+
+  if start < end { unseen_add_nothing(wanted, kept, start, end - 1) }
+}
+
 // A cube that a level leads to. If its octant is `whole`, it's the parent itself.
 pub spec data Child { parent: Int, octant: Int }
 

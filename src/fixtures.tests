@@ -2,7 +2,7 @@
 
 import ./cube { Cube }
 import ./grid { Cell, CellBox }
-import ./layer { Layer, Run }
+import ./layer { Run }
 
 pub const all_cells = CellBox {
   low: Cell { x: 0, y: 0, z: 0 },
@@ -10,12 +10,12 @@ pub const all_cells = CellBox {
 }
 
 // The cubes have to be of one height.
-pub fn run_of(cubes: [Cube]) -> Run {
-  Run.of(Layer.of(cubes.first()?.height else 1, cubes), cubes.size, cubes.size)
+pub fn run_of(cubes: [Cube], box: CellBox = all_cells) -> Run {
+  Run.of_cubes(cubes.first()?.height else 1, cubes, box)
 }
 
-pub fn cubes_of(run: Run, box: CellBox = all_cells) -> List<Cube> {
+pub fn cubes_of(run: Run) -> List<Cube> {
   var cubes = List.filled(run.shown, cube.blank)
-  run.write(box, edit cubes)
+  run.write(edit cubes)
   cubes
 }

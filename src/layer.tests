@@ -11,7 +11,7 @@ test "clipping agrees with the cells of each child" (low: [Corner; 3], high: [Co
 
   black = Color { red: 0, green: 0, blue: 0 }
   parent = Cube { corner: Cell { x: 4, y: 8, z: 0 }, height: 2, color: black, count: 1 }
-  (wanted, is_inside) = run_of([parent]).clip([255], box)
+  (wanted, is_inside) = run_of([parent], box).clip([255])
   expect is_inside
     == (box.low.x <= 4
       and box.high.x >= 7
@@ -27,7 +27,7 @@ test "clipping agrees with the cells of each child" (low: [Corner; 3], high: [Co
       and [y, y + 1].any(cell => box.low.y <= cell <= box.high.y)
       and [z, z + 1].any(cell => box.low.z <= cell <= box.high.z)
 
-    expect cubes_of(run_of([child]).part(0, 1, box), box) == [child].filter(_ => is_touching)
+    expect cubes_of(run_of([child], box).part(0, 1)) == [child].filter(_ => is_touching)
     expect ((wanted[0] >> octant) & 1 == 1) == is_touching
   }
 }

@@ -19,13 +19,19 @@
 // last. It leaves a note and a color code for each child, from which a second pass
 // (expansion.stet) works out corners and colors.
 
+part proofs/level
+
 import ./cube { Cube }
 import ./damage { BadFile }
-import ./expansion { layer_below }
-import ./families { adds_up, is_kept, member_count }
+import ./expansion { are_children, layer_below }
+import ./families {
+  adds_up, are_unseen, can_keep, children_of, family_of, has_octant, in_view, is_kept, member_count,
+  octants_in, view_size,
+}
 import ./fields { Request, Unpacked, members }
 import ./grid { CellBox }
-import ./layer { Run, Span, are_ordered }
+import ./layer { Layer, Run, Span, are_ordered, end_before, shown_splits, take_in }
+import ./shape
 
 // A level whose sets have been read, and nothing else yet.
 pub type Level {
@@ -38,20 +44,37 @@ pub type Level {
   claim @wanted.size == @parents.size <= @bytes.size
   claim every i in 0..@parents.size { @bytes[i] != 0 }
   claim @cost == member_count(@wanted)
+  claim take_in(@parents.spans, @parents.first, @wanted, @parents.size)
+  claim every span in @parents.spans {
+    is_clipped(@parents, span, @bytes[..@parents.size], @wanted)
+  }
+  claim if @is_inside { @wanted == @bytes[..@parents.size] } else { not @parents.layer.is_inside }
   claim if @is_inside {
     @parents.spans.size == 1 and @parents.spans[0].size == @parents.size
   }
 
+spec fn is_clipped(parents: Run, span: Span, sets: [u8], wanted: [u8]) -> Bool {
+  parents.layer.is_even(span)
+    and (parents.layer.is_inside
+      or parents.layer.clips(span, parents.first, sets, parents.box, wanted))
+}
+
 pub spec fn Level.sets(self) -> [u8] { @bytes[..@parents.size] }
 
-pub fn Level.open(take parents: Run, bytes: [u8], box: CellBox) -> Level fails BadFile {
+// Whether this level's parents are as many, in the same box, as another's children.
+pub spec fn Level.is_below(self, above: Level) -> Bool {
+  @parents.box == above.parents.box and @parents.shown == above.cost
+}
+
+pub fn Level.open(take parents: Run, bytes: [u8]) -> Level fails BadFile {
   from bytes
+  proved require parents.is_even()
   claim if succeeds { identical(result.parents, old parents) }
 
   sets = bytes.slice(0, parents.size) else fail :malformed
   if sets.has(0) { fail :malformed }
 
-  (wanted, is_inside) = parents.clip(sets, box)
+  (wanted, is_inside) = parents.clip(sets)
   Level { parents, bytes, cost: members(wanted), wanted, is_inside }
 }
 
@@ -59,17 +82,22 @@ pub fn Level.open(take parents: Run, bytes: [u8], box: CellBox) -> Level fails B
 pub fn Level.descend(self) -> (Run, Size) fails BadFile {
   // The counts of each parent's children add up to its own, whatever the bytes are.
   claim if succeeds { adds_up(@sets(), @parents.counts(), result.0.counts()) }
-  claim if succeeds { result.0.first == 0 }
+  claim if succeeds {
+    result.0.first == 0
+      and result.0.shown == @cost
+      and result.0.is_even()
+      and result.0.box == @parents.box
+  }
 
-  @split(@bytes[..@wanted.size], [], needs_all_counts: true)
+  @split(@bytes[..@wanted.size], [], @cost, needs_all_counts: true)
 }
 
 // Writes what a view shows of each parent: its children that touch the box, or the parent itself if
 // it has an entry in `kept` that isn't 0. The list has to have room for just those.
-pub simd fn Level.show(self, kept: [u8], box: CellBox, edit cubes: [Cube]) fails BadFile {
-  require @size_shown(kept) == cubes.size
+pub simd fn Level.show(self, kept: [u8], edit cubes: [Cube]) fails BadFile {
+  proved require can_keep(@wanted, kept), cubes.size == view_size(@wanted, kept, @wanted.size)
 
-  @split(@sets_shown(kept), kept, needs_all_counts: false).0.write(box, edit cubes)
+  @split(@sets_shown(kept), kept, cubes.size, needs_all_counts: false).0.write(edit cubes)
 }
 
 // A parent that's kept or out of sight has its first child stand in for all of them. So their
@@ -120,26 +148,15 @@ inline fn first_of(set: u8) -> u8 {
   set & (u8(0) -% set)
 }
 
-// Returns how many cubes `show` writes, or none if those parents can't be kept. `kept` has to be
-// empty or have an entry for each parent, and a parent can only be kept if it has a child in the
-// box.
-simd fn Level.size_shown(self, kept: [u8]) -> Int? {
-  if kept.is_empty() { return @cost }
-  if kept.size != @wanted.size { return none }
-
-  var sets = copy @wanted, keeps_unseen = false
-  for index, edit set in sets {
-    keeps_unseen |= (kept[index] != 0) & (set == 0)
-    set = if kept[index] != 0 { 1 } else { set }
-  }
-
-  if keeps_unseen { none } else { members(sets) }
-}
-
-fn Level.split(self, sets: [u8], kept: [u8], needs_all_counts: Bool) -> (Run, Size) fails BadFile {
-  require kept.size == 0 or kept.size == sets.size
+// `shown` is how many of the children touch the box.
+fn Level.split(self, sets: [u8], kept: [u8], shown: Size, needs_all_counts: Bool) -> (Run, Size)
+    fails BadFile {
+  require 1 <= @parents.layer.height <= 32
+  proved require can_keep(@wanted, kept), shown == view_size(@wanted, kept, @wanted.size)
   proved require @allows(sets, kept), not needs_all_counts or sets == @sets()
   claim if succeeds { result.0.first == 0 }
+  claim if succeeds { result.0.shown == shown and result.0.box == @parents.box }
+  claim if succeeds and kept.is_empty() { result.0.is_even() }
   claim if succeeds and (needs_all_counts or @is_inside) {
     adds_up(sets, @parents.counts(), result.0.counts())
   }
@@ -149,40 +166,80 @@ fn Level.split(self, sets: [u8], kept: [u8], needs_all_counts: Bool) -> (Run, Si
   request = Request { sets, kept, counts: above.counts, first, spans: sources, needs_all_counts }
   Unpacked { spans, notes, codes, counts, children, size } = fields.unpack(@bytes, request)
   layer = layer_below(above, request, spans, notes, codes, counts, @is_inside)
-  (Run.of(layer, children, @cost), size)
+  proof spans_are_shown(self, request, layer, sources.size)
+  proof families.unseen_add_nothing(
+    @wanted,
+    kept,
+    end_before(sources, sources.size, first),
+    sets.size,
+  )
+  proof if kept.is_empty() { children_are_even(self, request, layer) }
+  (Run.of(layer, children, shown, @parents.box), size)
 }
 
 // Returns spans that take in each parent that has a child in the box. They go on over short gaps.
 fn Level.wanted_spans(self) -> List<Span> {
   claim are_ordered(result, @parents.first, @parents.first + @parents.size)
   claim if @is_inside { result == @parents.spans }
+  claim take_in(result, @parents.first, @wanted, @parents.size)
+  claim every span in result { is_clipped(@parents, span, @sets(), @wanted) }
 
   if @is_inside { return @parents.spans }
 
   var found = List<Span>()
   for index, span in @parents.spans {
-    invariant are_ordered(
-      found,
-      @parents.first,
-      if index < @parents.spans.size {
-        @parents.spans[index].place
-      } else {
-        @parents.first + @parents.size
-      },
+    invariant @has_found(found, end_before(@parents.spans, index, @parents.first))
+
+    prove are_unseen(
+      @wanted,
+      end_before(@parents.spans, index, @parents.first),
+      span.place - @parents.first,
     )
-
-    wanted = @wanted[span.place - @parents.first..span.place - @parents.first + span.size]
-    var end = 0
-    while wanted[end..].find_where(set => set != 0) is some(gap) {
-      invariant 0 <= end <= wanted.size and are_ordered(found, @parents.first, span.place + end)
-
-      start = end + gap
-      end = next_gap(wanted, start + 1)
-      found.push(Span { place: span.place + start, slot: span.slot + start, size: end - start })
-    }
+    proof pass_unseen(
+      self,
+      found,
+      end_before(@parents.spans, index, @parents.first),
+      span.place - @parents.first,
+    )
+    @find_wanted(span, edit found)
   }
 
+  proof pass_unseen(
+    self,
+    found,
+    end_before(@parents.spans, @parents.spans.size, @parents.first),
+    @parents.size,
+  )
   found
+}
+
+// Whether these are such spans for the first `done` parents.
+spec fn Level.has_found(self, spans: [Span], done: Int) -> Bool {
+  are_ordered(spans, @parents.first, @parents.first + done)
+    and take_in(spans, @parents.first, @wanted, done)
+    and every span in spans { is_clipped(@parents, span, @sets(), @wanted) }
+}
+
+inline fn Level.find_wanted(self, span: Span, edit found: List<Span>) {
+  proved require is_clipped(@parents, span, @sets(), @wanted),
+    @has_found(found, span.place - @parents.first)
+  claim @has_found(found, span.place + span.size - @parents.first)
+
+  offset = span.place - @parents.first
+  wanted = @wanted[offset..offset + span.size]
+  var end = 0
+  while wanted[end..].find_where(set => set != 0) is some(gap) {
+    invariant 0 <= end <= wanted.size and @has_found(found, offset + end)
+
+    start = end + gap
+    proof pass_unseen(self, found, offset + end, offset + start)
+    end = next_gap(wanted, start + 1)
+    own = Span { place: span.place + start, slot: span.slot + start, size: end - start }
+    proof find_another(self, found, span, own)
+    found.push(own)
+  }
+
+  proof pass_unseen(self, found, offset + end, offset + span.size)
 }
 
 // Returns where the next long run of empty sets begins, or where the last set that isn't empty

@@ -23,8 +23,8 @@ fn written(parents: [Cube], children: [Cube]) -> List<u8> {
 
 // Returns the children in a box, and the level's size.
 fn read_all(bytes: [u8], parents: [Cube], box: CellBox = all_cells) -> (List<Cube>, Size) {
-  (children, end) = Level.open(run_of(parents), bytes, box).descend()
-  (cubes_of(children, box), end)
+  (children, end) = Level.open(run_of(parents, box), bytes).descend()
+  (cubes_of(children), end)
 }
 
 test "a level, worked by hand" {
@@ -88,7 +88,7 @@ test "a parent that's kept or out of sight doesn't disturb the ones after it" {
   box = CellBox { ..all_cells, high: Cell { x: 0, y: 3, z: 0 } }
   bytes = written(parents, children)
   var shown = List.filled(3, cube.blank)
-  Level.open(run_of(parents), bytes, box).show([1, 0, 0], box, edit shown)
+  Level.open(run_of(parents, box), bytes).show([1, 0, 0], edit shown)
   expect shown == [parents[0], children[6], children[8]]
 }
 
@@ -163,7 +163,7 @@ test "any choice of parents to keep whole is shown, in any box" (seed: u64) {
 
   bytes = plain.write_level(families)
   var shown = List.filled(expected.size, cube.blank)
-  parents = run_of(families.map(family => family.parent))
-  Level.open(parents, bytes, box).show(kept, box, edit shown)
+  parents = run_of(families.map(family => family.parent), box)
+  Level.open(parents, bytes).show(kept, edit shown)
   expect shown == expected
 }

@@ -6,6 +6,7 @@
 // more.
 
 import parallel
+import ./families { can_keep, in_view, is_kept, member_count, view_size }
 import ./layer { Counts }
 import ./level { Level }
 
@@ -15,48 +16,152 @@ pub data Choice {
   size: Size,      // How many cubes that puts in the view.
 }
 
-// The budget has to allow one for each cube that has a child in the box.
+// Whether the size is just what the choice shows of a level.
+pub spec fn Choice.suits(self, level: Level) -> Bool {
+  can_keep(level.wanted, @kept) and @size == view_size(level.wanted, @kept, level.wanted.size)
+}
+
+// The view has to have fitted the budget a level higher.
 pub fn fit(levels: [Level], budget: Size) -> List<Choice> {
+  proved require levels.sum(level => level.parents.shown) <= budget
+  claim result.size == levels.size and every i in 0..levels.size { result[i].suits(levels[i]) }
+  claim result.sum(choice => choice.size) <= budget
+
   var queues = parallel.map(
     levels,
     level => Queue.of(level.wanted, level.parents.layer.counts, level.parents.first),
   )
   var room = budget - queues.sum(queue => queue.in_view)
-  if room < 0 {
-    panic("the cubes in view were within the budget, a level higher")
+  prove every own in levels { in_view(own.wanted) <= own.parents.shown } by {
+    level.parents_were_counted(own)
   }
+
+  prove levels.sum(level => in_view(level.wanted)) <= budget
+  spec before = queues
+  prove every i in 0..levels.size { queues[i].in_view == in_view(levels[i].wanted) }
+  prove queues.sum(queue => queue.in_view) == levels.sum(level => in_view(level.wanted))
+  prove every i in 0..levels.size {
+    queues[i].in_view + unsplit(queues[i].keys) == levels[i].cost
+  }
+
+  prove queues.sum(queue => queue.in_view) + all_unsplit(queues) == levels.sum(level => level.cost)
+  split_fullest(edit queues, edit room)
+  fill_up(edit queues, edit room)
+  prove are_only_split(before, queues)
+  prove every i in 0..levels.size { are_keys_of(queues[i].keys, levels[i].wanted) } by {
+    prove are_keys_of(before[i].keys, levels[i].wanted)
+      and is_only_split(before[i].keys, queues[i].keys)
+  }
+
+  choices = parallel.filled_by(levels.size, index => queues[index].choice(levels[index].cost))
+  prove every i in 0..levels.size { choices[i].size + unsplit(queues[i].keys) == levels[i].cost }
+  prove every i in 0..levels.size { choices[i].suits(levels[i]) } by {
+    keys_give_the_size(queues[i].keys, levels[i].wanted, choices[i].kept, levels[i].wanted.size)
+  }
+
+  prove choices.sum(choice => choice.size) + all_unsplit(queues) == levels.sum(level => level.cost)
+  choices
+}
+
+// Whether each key is split, or else has what splitting its cube would add.
+spec fn are_keys_of(keys: [u32], wanted: [u8]) -> Bool {
+  keys.size == wanted.size and every i in 0..keys.size {
+    keys[i] & 7 == 0 or (keys[i] & 7) + 1 == wanted[i].count_ones()
+  }
+}
+
+spec fn is_only_split(before: [u32], after: [u32]) -> Bool {
+  after.size == before.size
+    and every i in 0..after.size { after[i] == before[i] or after[i] & 7 == 0 }
+}
+
+spec fn are_only_split(before: [Queue], after: [Queue]) -> Bool {
+  after.size == before.size
+    and every i in 0..after.size { is_only_split(before[i].keys, after[i].keys) }
+}
+
+proof fn keys_give_the_size(keys: [u32], wanted: [u8], kept: [u8], done: Int) {
+  require are_keys_of(keys, wanted), 0 <= done <= keys.size
+  require kept.size == keys.size, every i in 0..keys.size { kept[i] == keys[i] & 7 }
+  claim can_keep(wanted, kept)
+  claim view_size(wanted, kept, done) == member_count(wanted[..done]) - unsplit(keys[..done])
+
+  if done > 0 { keys_give_the_size(keys, wanted, kept, done - 1) }
+}
+
+// How many cubes it would add to split all that are still whole, or just those from a rank up.
+spec fn unsplit(keys: [u32]) -> Int { keys.sum(key => Int(key & 7)) }
+
+spec fn unsplit_from(keys: [u32], rank: Int) -> Int {
+  keys.sum(key => if key >> 3 >= rank { Int(key & 7) } else { 0 })
+}
+
+spec fn all_unsplit(queues: [Queue]) -> Int { queues.sum(queue => unsplit(queue.keys)) }
+
+// Splits cubes from the most points to the fewest, up to the first that doesn't fit.
+fn split_fullest(edit queues: [Queue], edit room: Int) {
+  proved require room >= 0
+  claim room >= 0 and old room - room == all_unsplit(old queues) - all_unsplit(queues)
+  claim are_only_split(old queues, queues)
 
   // All of the cubes above this rank fit, and those that have it may not.
   rank = last_rank(queues, room)
   costs = parallel.map(queues, queue => (queue.cost_from(rank + 1), queue.cost_from(rank)))
+  prove costs.sum(cost => cost.0) == queues.sum(queue => unsplit_from(queue.keys, rank + 1))
   room -= costs.sum(cost => cost.0)
-  var ranks = List.filled(queues.size, rank + 1)
+
+  // The queues before this one have room for all of their ties.
+  var tied: Size = 0
   for index, (above, with_ties) in costs {
-    if with_ties - above <= room {
-      ranks[index] = rank
-      room -= with_ties - above
-    } else {
-      queues[index].split_ties(rank, edit room)
-      break
-    }
+    invariant tied == index and room >= 0
+    invariant old room - room
+      == costs[..index].sum(cost => cost.1) + costs[index..].sum(cost => cost.0)
+
+    if with_ties - above > room { break }
+    room -= with_ties - above
+    tied += 1
   }
 
-  queues.parallel_each((index, edit queue) => queue.split_from(ranks[index]))
+  spec paid = costs[..tied].map(cost => cost.1) + costs[tied..].map(cost => cost.0)
+  prove old room - room == paid.sum()
+  queues.parallel_each(
+    (index, edit queue) => queue.split_from(if index < tied { rank } else { rank + 1 })
+  )
+  prove every i in 0..queues.size {
+    unsplit(queues[i].keys) + paid[i] == unsplit((old queues)[i].keys)
+  }
+
+  prove all_unsplit(queues) + paid.sum() == all_unsplit(old queues)
+  prove are_only_split(old queues, queues)
+  if tied < queues.size { queues[tied].split_ties(rank, edit room) }
+}
+
+// Uses up the room that's left, on the fullest cubes that fit in it.
+fn fill_up(edit queues: [Queue], edit room: Int) {
+  proved require room >= 0
+  claim room >= 0 and old room - room == all_unsplit(old queues) - all_unsplit(queues)
+  claim are_only_split(old queues, queues)
+
   while room > 0 {
+    invariant are_only_split(old queues, queues)
+    invariant room >= 0 and old room - room == all_unsplit(old queues) - all_unsplit(queues)
+
     best = parallel.map(queues, queue => queue.best_rank(room))
     top = best.max() else 0
     if top == 0 { break }
     queues[best.find(top) else panic("it's one of them")].split_first(top, edit room)
   }
-
-  parallel.filled_by(levels.size, index => queues[index].choice(levels[index].cost))
 }
 
 // Returns the lowest rank for which all of the cubes above it fit. Counts are usually low.
 fn last_rank(queues: [Queue], room: Int) -> u32 {
+  claim queues.sum(queue => unsplit_from(queue.keys, result + 1)) <= room
+
   var low = u32(0), high = u32(2)
   while not all_fit(queues, high + 1, room) { (low, high) = (high + 1, 4 * high) }
   while low < high {
+    invariant low <= high and queues.sum(queue => unsplit_from(queue.keys, high + 1)) <= room
+
     middle = (low + high) / 2
     if all_fit(queues, middle + 1, room) { high = middle } else { low = middle + 1 }
   }
@@ -65,6 +170,8 @@ fn last_rank(queues: [Queue], room: Int) -> u32 {
 }
 
 fn all_fit(queues: [Queue], rank: u32, room: Int) -> Bool {
+  claim result == (queues.sum(queue => unsplit_from(queue.keys, rank)) <= room)
+
   parallel.map(queues, queue => queue.cost_from(rank)).sum() <= room
 }
 
@@ -73,11 +180,16 @@ fn all_fit(queues: [Queue], rank: u32, room: Int) -> Bool {
 type Queue { keys: List<u32>, in_view: Size }
 
 simd fn Queue.of(wanted: [u8], counts: Counts, first: Size) -> Queue {
+  claim result.in_view == in_view(wanted) and are_keys_of(result.keys, wanted)
+  claim result.in_view + unsplit(result.keys) == member_count(wanted)
+
   // A count is nearly always its own rank, which vectors can work out.
   var keys = List.filled(wanted.size, u32(0)), is_ranked = false
   if counts is :narrow(all) {
     var bits = u32(0)
     for index, count in all[first..first + wanted.size] {
+      invariant every i in 0..index { keys[i] & 7 == added_by(wanted[i]) }
+
       keys[index] = (count <<% 3) | added_by(wanted[index])
       bits |= count
     }
@@ -87,14 +199,24 @@ simd fn Queue.of(wanted: [u8], counts: Counts, first: Size) -> Queue {
 
   if not is_ranked {
     for index, edit key in keys {
+      invariant every i in 0..index { keys[i] & 7 == added_by(wanted[i]) }
+
       key = (rank_of(counts.at(first + index)) << 3) | added_by(wanted[index])
     }
+  }
+
+  prove every i in 0..keys.size {
+    Int(keys[i] & 7) + Int(wanted[i] != 0) == wanted[i].count_ones()
   }
 
   Queue { keys, in_view: wanted.count(set => set != 0) }
 }
 
-inline fn added_by(set: u8) -> u32 { u32((set & (set -% 1)).count_ones()) }
+inline fn added_by(set: u8) -> u32 {
+  claim result <= 7 and result + Int(set != 0) == set.count_ones() by bits
+
+  u32((set & (set -% 1)).count_ones())
+}
 
 const exact_ranks = 1 << 24
 
@@ -110,21 +232,32 @@ fn rank_of(count: Int) -> u32 {
 
 // Returns what it would add to split every cube of a rank or above.
 simd fn Queue.cost_from(self, rank: u32) -> Int {
+  claim result == unsplit_from(@keys, rank)
+
   // A block is short enough that its sum can't overflow a lane.
-  var total = 0
-  for block in @keys.chunks(1 << 24) {
+  var total = 0, start: Size = 0
+  while start < @keys.size {
+    invariant start <= @keys.size and total == unsplit_from(@keys[..start], rank)
+
+    block = @keys[start..min(start + (1 << 24), @keys.size)]
     var sum = u32(0)
-    for key in block {
+    for index, key in block {
+      invariant sum == unsplit_from(block[..index], rank) and sum <= 7 * index
+
       sum +%= if key >> 3 >= rank { key & 7 } else { 0 }
     }
 
     total += sum
+    start += block.size
   }
 
   total
 }
 
 simd fn Queue.split_from(edit self, rank: u32) {
+  claim unsplit(@keys) == unsplit(old @keys) - unsplit_from(old @keys, rank)
+  claim is_only_split(old @keys, @keys)
+
   for edit key in @keys {
     key = if key >> 3 >= rank { key & ~7 } else { key }
   }
@@ -132,7 +265,14 @@ simd fn Queue.split_from(edit self, rank: u32) {
 
 // Splits the cubes of one rank in order, up to the first that doesn't fit.
 fn Queue.split_ties(edit self, rank: u32, edit room: Int) {
+  proved require room >= 0
+  claim room >= 0 and old room - room == unsplit(old @keys) - unsplit(@keys)
+  claim is_only_split(old @keys, @keys)
+
   for edit key in @keys {
+    invariant is_only_split(old @keys, @keys)
+    invariant room >= 0 and old room - room == unsplit(old @keys) - unsplit(@keys)
+
     if key >> 3 != rank { continue }
     if key & 7 > room { return }
     room -= key & 7
@@ -153,6 +293,9 @@ simd fn Queue.best_rank(self, room: Int) -> u32 {
 
 // Splits the first cube of a rank that there's room for.
 fn Queue.split_first(edit self, rank: u32, edit room: Int) {
+  claim room >= 0 and old room - room == unsplit(old @keys) - unsplit(@keys)
+  claim is_only_split(old @keys, @keys)
+
   index = @keys.find_where(key => key >> 3 == rank and 0 < key & 7 <= room)
     else panic("the rank is a cube's that fits")
   room -= @keys[index] & 7
@@ -161,5 +304,9 @@ fn Queue.split_first(edit self, rank: u32, edit room: Int) {
 
 // Takes what it would cost to split every cube.
 simd fn Queue.choice(self, cost: Size) -> Choice {
+  claim result.size == cost - unsplit(@keys)
+  claim result.kept.size == @keys.size
+    and every i in 0..@keys.size { result.kept[i] == @keys[i] & 7 }
+
   Choice { kept: @keys.map(key => u8(key & 7)), size: cost - @cost_from(0) }
 }

@@ -17,7 +17,7 @@ fn choices_for(cubes: [(u8, Count)], budget: Size) -> List<Choice> {
   sets = cubes.map(pair => max(pair.0, 1))
   levels = List.filled_by(
     cubes.size.ceil_div(3),
-    n => Level.open(run_of(parents[3 * n..].first_items(3)), sets[3 * n..], box),
+    n => Level.open(run_of(parents[3 * n..].first_items(3), box), sets[3 * n..]),
   )
 
   fit(levels, budget)

@@ -1,5 +1,6 @@
 // Goes down the tree inside a box, for as long as the view fits a budget.
 
+import ./chunk { shown_by }
 import ./cube { Cube }
 import ./damage { BadFile }
 import ./descent { Descent }
@@ -16,6 +17,7 @@ pub type Query {
   growth: F64 = 1.0,  // How many times more cubes were in view after the last band than before it.
 }
   claim @cubes.size <= @budget
+  claim if @pending is some(band) { shown_by(band.branches) <= @budget }
 
 // Starts with a view of just the root. `box` is none if it misses the scan.
 pub fn start(header: Header, box: CellBox?, budget: Size) -> Query {
@@ -101,26 +103,25 @@ fn Query.advance(edit self, chunks: [[u8]], shows_progress: Bool) fails BadFile 
     }
 
     :ending(ending) => {
-      resize(edit @cubes, ending.size(), budget)
-      ending.write(band.box, edit @cubes)
+      resize(edit @cubes, ending.size())
+      ending.write(edit @cubes)
     }
   }
 
-  if take replace(edit @pending, next) is some(done) { descent.free(take done.branches) }
+  if take replace(edit @pending, next) is some(done) { done.discard() }
 }
 
 fn Query.show_pending(edit self) {
   claim @budget == old @budget
 
   band = @pending else return
-  resize(edit @cubes, band.shown(), @budget)
+  resize(edit @cubes, band.shown())
   band.write(edit @cubes)
 }
 
-fn resize(edit cubes: List<Cube>, size: Size, budget: Size) {
-  claim cubes.size <= budget
+fn resize(edit cubes: List<Cube>, size: Size) {
+  claim cubes.size == size
 
-  if size > budget { panic("a view is planned to fit its budget") }
   cubes.grow_to(size, cube.blank)
   cubes.truncate(size)
 }

@@ -31,7 +31,37 @@ pub spec fn reaches(start: u32, height: Int, low: u32, high: u32) -> Bool {
 
 // Whether `wanted` has just those of a cube's children in `set` that touch the box.
 pub spec fn Shape.clips(self, set: u8, box: CellBox, wanted: u8) -> Bool {
+  opaque
+
   set & wanted == wanted and every octant in 0..8 {
     has_octant(wanted, octant) == (has_octant(set, octant) and @child(octant).touches(box))
   }
+}
+
+pub proof fn parent_of_a_seen_child_is_seen(parent: Shape, set: u8, box: CellBox, wanted: u8) {
+  require parent.clips(set, box, wanted), wanted != 0, 1 <= parent.height <= 32
+  claim parent.touches(box)
+
+  octant = wanted.trailing_zeros()
+  prove has_octant(wanted, octant) by bits
+  prove parent.child(octant).touches(box)
+  halves_are_within(parent.x, parent.height, box.low.x, box.high.x)
+  halves_are_within(parent.y, parent.height, box.low.y, box.high.y)
+  halves_are_within(parent.z, parent.height, box.low.z, box.high.z)
+}
+
+proof fn halves_are_within(start: u32, height: Int, low: u32, high: u32) {
+  require 1 <= height <= 32
+  claim if reaches(start, height - 1, low, high)
+      or reaches(start | (u32(1) << (height - 1)), height - 1, low, high) {
+    reaches(start, height, low, high)
+  } by bits
+}
+
+// Whether a box has every cell of the tree.
+pub spec fn is_boundless(box: CellBox) -> Bool {
+  (box.low.x, box.low.y, box.low.z) == (0, 0, 0)
+    and box.high.x == u32.max_value()
+    and box.high.y == u32.max_value()
+    and box.high.z == u32.max_value()
 }
