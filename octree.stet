@@ -10,7 +10,7 @@
 
 pub module
 
-import ./src/cube
+import ./src/cube { points_in }
 import ./src/damage
 import ./src/decoder
 import ./src/encoder
@@ -66,7 +66,7 @@ pub type Cloud { header: Header }
 // Takes a whole file, or just its first `header_size` bytes.
 pub fn open(file: [u8]) -> Cloud fails BadFile { Cloud { header: Header.parse(file) } }
 
-pub fn Cloud.point_count(self) -> Size { @header.root?.count else 0 }
+pub fn Cloud.point_count(self) -> Size { @header.point_count() }
 
 pub fn Cloud.precision(self) -> F64 { @header.grid.precision }
 
@@ -88,6 +88,9 @@ pub fn Cloud.center_of(self, of: Cube) -> Position {
 
 // Returns every cube at full depth, from a file that's in memory.
 pub fn Cloud.decode(self, file: [u8]) -> List<Cube> fails BadFile {
+  // The cubes' counts add up to the scan's, whatever bytes the file has.
+  claim if succeeds { points_in(result) == @point_count() }
+
   decoder.decode(@header, @header.grid.cells_in(everywhere) else return [], file)
 }
 
@@ -96,6 +99,7 @@ pub fn Cloud.decode(self, file: [u8]) -> List<Cube> fails BadFile {
 pub fn Cloud.view(self, file: [u8], box: Bounds, budget: Size) -> List<Cube>
     fails BadBox | BadFile {
   claim if succeeds { result.size <= budget }
+  claim if succeeds and box == everywhere and budget > 0 { points_in(result) == @point_count() }
 
   queries.finish_in(@query(box, budget), file)
 }
@@ -108,6 +112,7 @@ pub fn Cloud.read_view<E>(
   fetch: fn(ByteRange) -> List<u8> fails E,
 ) -> List<Cube> fails E | BadFile | BadBox {
   claim if succeeds { result.size <= budget }
+  claim if succeeds and box == everywhere and budget > 0 { points_in(result) == @point_count() }
 
   @query(box, budget).finish(fetch)
 }
@@ -115,6 +120,9 @@ pub fn Cloud.read_view<E>(
 // Starts the same view, for a caller that draws while it loads or fetches several chunks at once.
 pub fn Cloud.query(self, box: Bounds, budget: Size) -> Query fails BadBox {
   claim if succeeds { result.budget == budget }
+  claim if succeeds and box == everywhere and budget > 0 {
+    queries.leaves_nothing_out(result) and queries.points_held(result) == @point_count()
+  }
 
   Bounds { low, high } = box
   if not (low.x <= high.x and low.y <= high.y and low.z <= high.z) { fail BadBox {} }

@@ -5,12 +5,17 @@ import ./grid { CellBox }
 import ./layer { Run }
 import ./level { Level }
 import ./link { Link, link_size }
+import ./shape { is_boundless }
 
 // All that it takes to read a chunk: where it is, and the cubes whose subtrees it has.
 pub data Branch { link: Link, roots: Run }
 
 // How many of the branches' roots touch the box.
 pub spec fn shown_by(branches: [Branch]) -> Int { branches.sum(branch => branch.roots.shown) }
+
+pub spec fn points_under(branches: [Branch]) -> Int {
+  branches.sum(branch => branch.roots.points())
+}
 
 pub spec fn all_suit(branches: [Branch], box: CellBox) -> Bool {
   every branch in branches { branch.roots.is_even() and branch.roots.box == box }
@@ -39,6 +44,10 @@ pub fn branches_in(last: Level) -> List<Branch> fails BadFile {
     all_suit(result, last.parents.box) and shown_by(result) == last.cost
   }
 
+  claim if succeeds and is_boundless(last.parents.box) {
+    points_under(result) == last.parents.points()
+  }
+
   (cubes, end) = last.descend()
   links = last.bytes[end..]
   if links.size % link_size != 0 { fail :malformed }
@@ -47,11 +56,16 @@ pub fn branches_in(last: Level) -> List<Branch> fails BadFile {
   proof layer.shown_at_the_ends(cubes)
   for index in 0..links.size / link_size {
     invariant 0 <= start <= cubes.size
+    invariant if cubes.layer.is_inside { points_under(branches) == cubes.counts()[..start].sum() }
     invariant all_suit(branches, cubes.box) and shown_by(branches) == cubes.shown_before(start)
 
     child = Link.parse(links[index * link_size..][..link_size])
     if child.subtrees == 0 or child.subtrees > cubes.size - start { fail :malformed }
     roots = cubes.part(start, child.subtrees)
+    proof if cubes.layer.is_inside { layer.inside_is_all_shown(roots) }
+    prove roots.points() == cubes.counts()[start..start + child.subtrees].sum()
+    prove cubes.counts()[..start + child.subtrees].sum()
+      == cubes.counts()[..start].sum() + roots.points()
     if roots.shown > 0 { branches.push(Branch { link: child, roots }) }
     start += child.subtrees
   }
@@ -63,6 +77,9 @@ pub fn branches_in(last: Level) -> List<Branch> fails BadFile {
 // Does the same from the level before the last.
 pub fn branches_below(above: Level) -> List<Branch> fails BadFile {
   claim if succeeds { all_suit(result, above.parents.box) }
+  claim if succeeds and is_boundless(above.parents.box) {
+    points_under(result) == above.parents.points()
+  }
 
   (cubes, end) = above.descend()
   branches_in(Level.open(cubes, above.bytes[end..]))

@@ -20,6 +20,8 @@ pub data Cube {
   count: Count,    // How many points it holds.
 }
 
+pub spec fn points_in(cubes: [Cube]) -> Int { cubes.sum(cube => cube.count) }
+
 // What a list of cubes holds until they're written.
 pub const blank = Cube {
   corner: Cell { x: 0, y: 0, z: 0 },

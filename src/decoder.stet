@@ -2,16 +2,20 @@
 // budget to keep to, the tree is instead taken a part at a time, each all the way down, so that
 // little is in memory beside the result.
 
-import ./cube { Cube }
+import ./chunk { points_under }
+import ./cube { Cube, points_in }
 import ./damage { BadFile }
 import ./descent { Descent }
 import ./grid { CellBox, max_depth }
 import ./header { Header }
 import ./link
+import ./shape { is_boundless }
 
 // Enough roots to keep every core busy. Tests pass a smaller `part_size`.
 pub fn decode(header: Header, box: CellBox, file: [u8], part_size: Size = 200_000) -> List<Cube>
     fails BadFile {
+  claim if succeeds and is_boundless(box) { points_in(result) == header.point_count() }
+
   root = header.root else return []
   first = Descent.first(header, box) else return [root]
 
@@ -40,8 +44,24 @@ type Decoder {
   bands: [Extent?; max_depth + 1] = [none; max_depth + 1],
 }
 
+spec fn Decoder.points(self) -> Int { points_in(@cubes[..min(@written, @cubes.size)]) }
+
 fn Decoder.add(edit self, take band: Descent, file: [u8]) fails BadFile {
-  for part in take band.parts(@part_size) {
+  proved require @written <= @cubes.size
+  claim if succeeds { @written <= @cubes.size }
+  claim if succeeds and is_boundless(old band.box) {
+    @points() == (old self).points() + points_under(old band.branches)
+  }
+
+  parts = band.parts(@part_size)
+  spec all = parts
+  for index, part in take parts {
+    invariant @written <= @cubes.size
+    invariant if is_boundless(old band.box) {
+      @points() == (old self).points() + descent.points_of(all[..index])
+    }
+
+    spec done = @cubes[..@written]
     @note_extent(part)
     chunks = link.bytes_at(file, part.wanted())
 
@@ -50,6 +70,7 @@ fn Decoder.add(edit self, take band: Descent, file: [u8]) fails BadFile {
     room = min(paced, min(@most, @written + 16 * @part_size))
     outcome = part.read(chunks, max(part.shown(), cube.max_count), edit @cubes, room)
     part.discard()
+    prove @cubes[..@written] == done
     match take outcome {
       // allow(may-not-terminate): each band is lower than the last, and there are at most 32.
       :below(next) => @add(next, file)
@@ -57,6 +78,8 @@ fn Decoder.add(edit self, take band: Descent, file: [u8]) fails BadFile {
         end = @written + ending.size()
         @cubes.grow_to(end, cube.blank)
         ending.write(edit @cubes[@written..end])
+        prove @cubes[..@written] == done
+        prove points_in(@cubes[..end]) == points_in(done) + points_in(@cubes[@written..end])
         @written = end
       }
     }

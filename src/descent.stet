@@ -1,8 +1,8 @@
 // Reads one band of chunks, on all cores, for as long as the view fits a budget.
 
 import parallel
-import ./chunk { Branch, all_suit, shown_by }
-import ./cube { Cube }
+import ./chunk { Branch, all_suit, points_under, shown_by }
+import ./cube { Cube, points_in }
 import ./damage { BadFile }
 import ./grid { CellBox }
 import ./header { ChunkLevels, Header }
@@ -10,6 +10,7 @@ import ./layer { Run }
 import ./level { Level }
 import ./link { ByteRange }
 import ./plan { Choice }
+import ./shape { is_boundless }
 
 // The next band of chunks. All of their roots have the same height, which is above 0.
 pub type Descent {
@@ -23,6 +24,9 @@ pub type Descent {
 // Returns the first band, unless the tree has no cubes below its root.
 pub fn Descent.first(header: Header, box: CellBox) -> Descent? {
   claim if result is some(band) { band.box == box and shown_by(band.branches) <= 1 }
+  claim if result is some(band) {
+    header.root is some(root) and points_under(band.branches) == root.count
+  }
 
   root = try header.root
   roots = Run.of_cubes(root.height, [root], box)
@@ -47,15 +51,22 @@ pub fn Descent.write(self, edit cubes: [Cube]) {
   parallel.parts(edit cubes, starts, (index, edit own) => @branches[index].roots.write(edit own))
 }
 
+pub spec fn points_of(parts: [Descent]) -> Int { parts.sum(part => points_under(part.branches)) }
+
 // Divides the chunks evenly, into parts that have from `size` to about twice that many roots.
 pub fn Descent.parts(take self, size: Size) -> List<Descent> {
   require size > 0
+  claim every part in result { part.box == old @box }
+  claim points_of(result) == points_under(old @branches)
 
   total = @shown()
   share = total.ceil_div(max(total / size, 1))
   empty = Descent { box: @box, height: @height, chunk_levels: @chunk_levels, branches: [] }
   var parts = List<Descent>(), roots = 0
-  for branch in take @branches {
+  for index, branch in take @branches {
+    invariant every part in parts { part.box == empty.box }
+    invariant points_of(parts) == points_under((old @branches)[..index])
+
     if roots >= parts.size * share { parts.push(empty) }
     roots += branch.roots.shown
     parts[parts.size - 1].branches.push(branch)
@@ -75,16 +86,36 @@ pub spec fn Outcome.shown(self) -> Int {
   }
 }
 
+// Whether the box leaves nothing out, and the cubes then hold this many points.
+pub spec fn Outcome.has_all(self, points: Int) -> Bool {
+  match self {
+    :below(band) => is_boundless(band.box) and points_under(band.branches) == points
+    :ending(ending) => ending.leaves_nothing_out() and ending.points() == points
+  }
+}
+
 // The level at which a view ends, in each chunk, and what's to be shown of it.
 pub type Ending { pieces: List<Piece> = [] }
 
 type Piece { level: Level, choice: Choice }
   claim @choice.suits(@level)
 
+pub spec fn Ending.leaves_nothing_out(self) -> Bool {
+  every piece in @pieces { is_boundless(piece.level.parents.box) }
+}
+
+pub spec fn Ending.points(self) -> Int { @pieces.sum(piece => piece.level.parents.points()) }
+
+spec fn points_above(levels: [Level]) -> Int { levels.sum(level => level.parents.points()) }
+
 fn Ending.of(take levels: List<Level>, take choices: List<Choice>) -> Ending {
   proved require choices.size == levels.size,
     every i in 0..levels.size { choices[i].suits(levels[i]) }
   claim result.pieces.sum(piece => piece.choice.size) == (old choices).sum(choice => choice.size)
+  claim result.points() == points_above(old levels)
+  claim if every level in old levels { is_boundless(level.parents.box) } {
+    result.leaves_nothing_out()
+  }
 
   var pieces = List<Piece>()
   pieces.reserve_exact(levels.size)
@@ -93,6 +124,8 @@ fn Ending.of(take levels: List<Level>, take choices: List<Choice>) -> Ending {
       and every i in index..choices.size { identical(choices[i], (old choices)[i]) }
     invariant pieces.sum(piece => piece.choice.size)
       == (old choices)[..index].sum(choice => choice.size)
+    invariant pieces.size == index
+      and every i in 0..index { identical(pieces[i].level, (old levels)[i]) }
 
     pieces.push(Piece { level, choice: replace(edit choices[index], Choice { kept: [], size: 0 }) })
   }
@@ -105,15 +138,98 @@ pub fn Ending.size(self) -> Size { @pieces.sum(piece => piece.choice.size) }
 // Decodes the level straight into a list that's just long enough. If it's malformed, the list is
 // left partly written.
 pub fn Ending.write(take self, edit cubes: [Cube]) fails BadFile {
+  proved require cubes.size == @pieces.sum(piece => piece.choice.size)
+  claim if succeeds and (old self).leaves_nothing_out() { points_in(cubes) == (old self).points() }
+
   starts = bounds_of(@pieces.map(piece => piece.choice.size))
-  parallel.parts(edit cubes, starts, (index, edit own) => @pieces[index].write(edit own))
+  failures = write_pieces(@pieces, starts, edit cubes)
+  for failure in failures {
+    if failure is some(reason) { fail reason }
+  }
+
+  prove every i in 0..@pieces.size { failures[i] is none and @pieces[i].is_sound() }
+  proof if @leaves_nothing_out() { pieces_add_up(@pieces, starts, cubes, @pieces.size) }
   free(take @pieces)
 }
 
-fn Piece.write(self, edit cubes: [Cube]) fails BadFile {
-  require cubes.size == @choice.size
+// Returns each piece's failure, as proofs can't follow a parallel loop that both edits and fails.
+fn write_pieces(pieces: [Piece], starts: [Int], edit cubes: [Cube]) -> List<BadFile?> {
+  proved require are_bounds_of(starts, pieces.map(piece => piece.choice.size)),
+    starts[pieces.size] == cubes.size
+  claim result.size == pieces.size
+    and every i in 0..pieces.size { (result[i] is none) == pieces[i].is_sound() }
+  claim are_written(pieces, starts, cubes, pieces.size)
 
-  @level.show(@choice.kept, edit cubes)
+  parallel.map_parts(edit cubes, starts, (index, edit own) => {
+    invariant are_written(pieces, starts, cubes, index)
+
+    pieces[index].write(edit own)
+  })
+}
+
+fn Piece.write(self, edit cubes: [Cube]) -> BadFile? {
+  require cubes.size == @choice.size
+  claim (result is none) == @is_sound()
+  claim every i in 0..cubes.size { @allows(i, cubes[i].count) }
+
+  run = @decode() catch reason { return reason }
+  run.write(edit cubes)
+  none
+}
+
+fn Piece.decode(self) -> Run fails BadFile { @level.show(@choice.kept, @choice.size) }
+
+spec fn Piece.is_sound(self) -> Bool { @decode() returns _ }
+
+// Whether a count is right for one of the piece's cubes. Any will do unless they're all in view.
+spec fn Piece.allows(self, index: Int, count: Int) -> Bool {
+  opaque
+
+  if @decode() returns run {
+    not run.layer.is_inside or run.counts().get(index) == count
+  } else {
+    true
+  }
+}
+
+spec fn are_written(pieces: [Piece], starts: [Int], cubes: [Cube], done: Int) -> Bool {
+  done <= pieces.size < starts.size and every i in 0..done {
+    every at in 0..cubes.size {
+      if starts[i] <= at < starts[i + 1] { pieces[i].allows(at - starts[i], cubes[at].count) }
+    }
+  }
+}
+
+proof fn pieces_add_up(pieces: [Piece], starts: [Int], cubes: [Cube], done: Int) {
+  require are_bounds_of(starts, pieces.map(piece => piece.choice.size)),
+    starts[pieces.size] == cubes.size
+  require are_written(pieces, starts, cubes, pieces.size), 0 <= done <= pieces.size
+  require every piece in pieces { piece.is_sound() and is_boundless(piece.level.parents.box) }
+  claim points_in(cubes[..starts[done]])
+    == pieces[..done].sum(piece => piece.level.parents.points())
+
+  if done > 0 {
+    pieces_add_up(pieces, starts, cubes, done - 1)
+    (piece, start) = (pieces[done - 1], starts[done - 1])
+    own = cubes[start..starts[done]]
+    prove own.size == piece.choice.size
+    prove every i in 0..own.size { piece.allows(i, cubes[start + i].count) }
+    piece_adds_up(piece, own)
+  }
+}
+
+proof fn piece_adds_up(piece: Piece, cubes: [Cube]) {
+  require piece.is_sound(), is_boundless(piece.level.parents.box), cubes.size == piece.choice.size
+  require every i in 0..cubes.size { piece.allows(i, cubes[i].count) }
+  claim points_in(cubes) == piece.level.parents.points()
+
+  if piece.decode() returns run {
+    layer.inside_is_all_shown(run)
+    prove run.counts().size == cubes.size
+    prove every i in 0..cubes.size { cubes[i].count == run.counts()[i] } by {
+      unfold piece.allows(i, cubes[i].count)
+    }
+  }
 }
 
 // Takes the bytes of each wanted chunk, and meanwhile makes `cubes` at least `room` long.
@@ -128,8 +244,9 @@ pub fn Descent.read(
   room: Size,
 ) -> Outcome fails BadFile {
   proved require shown_by(@branches) <= budget
-  claim cubes.size <= max(old cubes.size, room)
+  claim (old cubes).is_prefix_of(cubes) and cubes.size <= max(old cubes.size, room)
   claim if succeeds { result.shown() <= budget }
+  claim if succeeds and is_boundless(@box) { result.has_all(points_under(@branches)) }
 
   if room - cubes.size < worth_a_core {
     cubes.grow_to(room, cube.blank)
@@ -152,16 +269,19 @@ fn Descent.read_levels(self, chunks: [[u8]], budget: Size) -> Outcome fails BadF
   require chunks.size == @branches.size
   proved require shown_by(@branches) <= budget
   claim if succeeds { result.shown() <= budget }
+  claim if succeeds and is_boundless(@box) { result.has_all(points_under(@branches)) }
 
   bottom = max(@height - @chunk_levels, 0)
   var levels =
     parallel.filled_by(chunks.size, index => chunk.first_level(@branches[index], chunks[index]))
   prove every i in 0..levels.size { identical(levels[i].parents, @branches[i].roots) }
   prove levels.sum(level => level.parents.shown) == shown_by(@branches)
+  prove points_above(levels) == points_under(@branches)
   var height = @height
   loop {
     invariant every level in levels { level.parents.box == @box }
     invariant levels.sum(level => level.parents.shown) <= budget
+    invariant points_above(levels) == points_under(@branches)
 
     height -= 1
     cost = levels.sum(level => level.cost)
@@ -182,6 +302,11 @@ fn Descent.read_levels(self, chunks: [[u8]], budget: Size) -> Outcome fails BadF
       }
 
       prove children.sum(own => shown_by(own)) == cost
+      proof if is_boundless(@box) {
+        prove every i in 0..levels.size { points_under(children[i]) == levels[i].parents.points() }
+        prove children.sum(own => points_under(own)) == points_above(levels)
+      }
+
       free(levels)
       return @below(children, bottom)
     }
@@ -196,6 +321,8 @@ fn Descent.read_levels(self, chunks: [[u8]], budget: Size) -> Outcome fails BadF
     levels = step_down(levels)
     prove every i in 0..levels.size { levels[i].parents.shown == above[i].cost }
     prove levels.sum(level => level.parents.shown) == cost
+    prove every i in 0..levels.size { levels[i].parents.points() == above[i].parents.points() }
+    prove points_above(levels) == points_above(above)
   }
 }
 
@@ -248,8 +375,16 @@ fn Descent.read_two(self, levels: [Level], budget: Size) -> List<List<Branch>>? 
     found.sum(own => shown_by(own)) <= budget and every own in found { all_suit(own, @box) }
   }
 
+  claim if is_boundless(@box) and result is some(found) {
+    found.sum(own => points_under(own)) == points_above(levels)
+  }
+
   children = parallel.map(levels, level => chunk.branches_below(level)) catch _ { return none }
   prove every i in 0..levels.size { all_suit(children[i], @box) }
+  proof if is_boundless(@box) {
+    prove every i in 0..levels.size { points_under(children[i]) == levels[i].parents.points() }
+    prove children.sum(own => points_under(own)) == points_above(levels)
+  }
 
   if children.sum(own => own.sum(branch => branch.roots.shown)) <= budget { children } else { none }
 }
@@ -258,11 +393,16 @@ fn Descent.read_two(self, levels: [Level], budget: Size) -> List<List<Branch>>? 
 fn Descent.below(self, take children: List<List<Branch>>, height: Int) -> Outcome fails BadFile {
   proved require every own in children { all_suit(own, @box) }
   claim if succeeds { result.shown() == (old children).sum(own => shown_by(own)) }
+  claim if succeeds and is_boundless(@box) {
+    result.has_all((old children).sum(own => points_under(own)))
+  }
 
   var branches = List<Branch>()
   for index, own in take children {
     invariant all_suit(branches, @box)
     invariant shown_by(branches) == (old children)[..index].sum(earlier => shown_by(earlier))
+    invariant points_under(branches)
+      == (old children)[..index].sum(earlier => points_under(earlier))
 
     branches.append(own)
   }
@@ -278,10 +418,26 @@ fn Descent.below(self, take children: List<List<Branch>>, height: Int) -> Outcom
   :below(Descent { box: @box, height, chunk_levels: @chunk_levels, branches })
 }
 
+spec fn are_bounds_of(starts: [Int], sizes: [Int]) -> Bool {
+  starts.size == sizes.size + 1
+    and starts[0] == 0
+    and (every i in 0..sizes.size { starts[i + 1] - starts[i] == sizes[i] })
+    and every j in 0..starts.size {
+      every i in 0..j { starts[i] <= starts[j] }
+    }
+}
+
 // Returns where parts of these sizes start, and where the last one ends.
 fn bounds_of(sizes: [Size]) -> List<Int> {
+  claim are_bounds_of(result, sizes) and result[sizes.size] == sizes.sum()
+
   var starts: List<Int> = [0]
-  for index, size in sizes { starts.push(starts[index] + size) }
+  for index, size in sizes {
+    invariant are_bounds_of(starts, sizes[..index]) and starts[index] == sizes[..index].sum()
+
+    starts.push(starts[index] + size)
+  }
+
   starts
 }
 

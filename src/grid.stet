@@ -8,6 +8,7 @@
 import masks
 import parallel
 import ./geometry { Bounds, Point, Position }
+import ./shape { is_boundless }
 
 // The tree has at most this many levels below its root, so that a cell's coordinate fits in a u32.
 pub const max_depth = 32
@@ -121,6 +122,12 @@ pub inline fn Grid.cells_of(self, points: [Point]) -> [[u32; batch_size]; 3] {
 // Returns the cells that touch a box, or none if the box misses the scan. A box that goes past the
 // scan takes in the rest of the tree, so a header that understates a span can't hide any points.
 pub fn Grid.cells_in(self, box: Bounds) -> CellBox? {
+  claim if is_endless(box.low.x, box.high.x)
+      and is_endless(box.low.y, box.high.y)
+      and is_endless(box.low.z, box.high.z) {
+    result is some(cells) and is_boundless(cells)
+  }
+
   (low_x, high_x) = try @x.cells_in(box.low.x, box.high.x, @precision)
   (low_y, high_y) = try @y.cells_in(box.low.y, box.high.y, @precision)
   (low_z, high_z) = try @z.cells_in(box.low.z, box.high.z, @precision)
@@ -205,7 +212,15 @@ proof fn adds_exactly(first: CellNumber, cell: u32) {
   claim identical(F64(first + cell) + 1.0, F64(first + cell + 1))
 }
 
+spec fn is_endless(low: F64, high: F64) -> Bool {
+  low == -F64.infinity() and high == F64.infinity()
+}
+
 fn Axis.cells_in(self, low: F64, high: F64, precision: F64) -> (u32, u32)? {
+  claim if is_endless(low, high) { result == (0, u32.max_value()) }
+
+  if low == -F64.infinity() and high == F64.infinity() { return (0, u32.max_value()) }
+
   start = edge(@first, precision)
   end = edge(@first + @span + 1, precision)
   if not (low < end and high >= start) { return none }

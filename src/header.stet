@@ -33,6 +33,8 @@ pub data Header {
   first_chunk: Link?,
 }
 
+pub fn Header.point_count(self) -> Size { @root?.count else 0 }
+
 pub fn Header.bytes(self) -> List<u8> {
   var output = copy magic.bytes
   output.extend([version, u8(@chunk_levels)])

@@ -4,7 +4,7 @@
 // and colors only for some spans of cubes, which take in all that touch the query's box.
 
 import masks
-import ./cube { Cube }
+import ./cube { Cube, points_in }
 import ./families { are_unseen, has_octant }
 import ./geometry { Color }
 import ./grid { Cell, CellBox }
@@ -60,6 +60,10 @@ pub spec fn are_ordered(spans: [Span], start: Int, end: Int) -> Bool {
     and every j in 0..spans.size {
       every i in 0..j { spans[i].place + spans[i].size <= spans[j].place }
     }
+}
+
+pub spec fn is_one_span(spans: [Span], size: Int) -> Bool {
+  spans.size == 1 and spans[0].size == size
 }
 
 // Where the span before this one ends, counted from the place `first`.
@@ -167,7 +171,7 @@ pub spec fn Layer.has_run(self, first: Int, size: Int, spans: [Span]) -> Bool {
   @counts.is_valid()
     and first + size <= @counts.values().size
     and are_ordered(spans, first, first + size)
-    and (not @is_inside or (spans.size == 1 and spans[0].size == size))
+    and (not @is_inside or is_one_span(spans, size))
 }
 
 // The cubes have to be of the given height.
@@ -308,15 +312,9 @@ proof fn only_low_bits(mask: u16, count: Int) {
 }
 
 // Writes the cubes of some spans that touch the box. The list has to have room for just those.
-pub simd fn Layer.write(self, spans: [Span], box: CellBox, edit cubes: [Cube]) {
+simd fn Layer.write(self, spans: [Span], box: CellBox, edit cubes: [Cube]) {
   var filled = 0
   for span in spans {
-    if @is_inside {
-      @write_all(span, edit cubes[filled..filled + span.size])
-      filled += span.size
-      continue
-    }
-
     // Cubes are written in stretches that all touch the box, and most are long.
     var stretch = Span { ..span, size: 0 }
     for at in 0..span.size by 16 {
@@ -344,6 +342,7 @@ pub simd fn Layer.write(self, spans: [Span], box: CellBox, edit cubes: [Cube]) {
 
 fn Layer.write_all(self, span: Span, edit cubes: [Cube]) {
   require cubes.size == span.size
+  claim every i in 0..cubes.size { @counts.values().get(span.place + i) == cubes[i].count }
 
   (start, end) = (span.slot, span.slot + span.size)
   (xs, ys, zs, colors) = (@xs[start..end], @ys[start..end], @zs[start..end], @colors[start..end])
@@ -361,9 +360,12 @@ fn Layer.write_all(self, span: Span, edit cubes: [Cube]) {
 fn write_cubes(xs: [u32], ys: [u32], zs: [u32], colors: [u32], counts: [u32], edit cubes: [Cube]) {
   require xs.size == cubes.size, ys.size == cubes.size, zs.size == cubes.size
   require colors.size == cubes.size, counts.size == cubes.size
+  claim every i in 0..cubes.size { cubes[i].count == counts[i] }
 
   var at: Size = 0
   while at + 8 <= cubes.size {
+    invariant at <= cubes.size and every i in 0..at { cubes[i].count == counts[i] }
+
     // The lists are too short for the processor to notice in time that they're read in order.
     xs.prefetch(at + 96)
     ys.prefetch(at + 96)
@@ -401,6 +403,7 @@ pub type Run {
 }
   claim @layer.has_run(@first, @size, @spans)
   claim @shown == @layer.shown_in(@spans, @box)
+  claim if is_boundless(@box) { is_one_span(@spans, @size) }
 
 // Whether these can be the parents of a level, which a cube that wasn't split can't.
 pub spec fn Run.is_even(self) -> Bool {
@@ -412,6 +415,14 @@ pub spec fn Run.shown_before(self, place: Int) -> Int { @spans.sum(span => @show
 
 spec fn Run.shown_of(self, span: Span, place: Int) -> Int {
   @layer.shown_between(span.slot, span.slot + min(max(place - span.place, 0), span.size), @box)
+}
+
+pub proof fn inside_is_all_shown(run: Run) {
+  require run.layer.is_inside
+  claim run.shown == run.size
+
+  slot = run.spans[0].slot
+  shown_splits(run.layer, slot, slot, slot + run.size, run.box)
 }
 
 pub proof fn shown_at_the_ends(run: Run) {
@@ -432,6 +443,7 @@ pub spec fn Run.points(self) -> Int { @counts().sum() }
 // Returns all of a layer's cubes, given how many there are and how many touch the box.
 pub fn Run.of(take layer: Layer, size: Size, shown: Size, box: CellBox) -> Run {
   proved require layer.has_cubes(size), shown == layer.shown_in(layer.spans, box)
+  proved require if is_boundless(box) { is_one_span(layer.spans, size) }
   claim identical(result.layer, Frozen.of(old layer)) and result.spans == old layer.spans
   claim result.first == 0 and result.size == size and result.shown == shown and result.box == box
 
@@ -442,6 +454,7 @@ pub fn Run.of(take layer: Layer, size: Size, shown: Size, box: CellBox) -> Run {
 // The cubes have to be of the given height.
 pub fn Run.of_cubes(height: Int, cubes: [Cube], box: CellBox) -> Run {
   claim result.is_even() and result.box == box and result.shown <= cubes.size
+  claim result.points() == points_in(cubes)
 
   layer = Layer.of(height, cubes)
   shown = layer.count_shown(layer.spans[0], box)
@@ -451,6 +464,7 @@ pub fn Run.of_cubes(height: Int, cubes: [Cube], box: CellBox) -> Run {
 pub simd fn Run.part(self, first: Size, size: Size) -> Run {
   proved require @first <= first, size > 0, first + size <= @first + @size
   claim identical(result.layer, @layer) and result.first == first and result.size == size
+  claim result.counts() == @counts()[first - @first..first - @first + size]
   claim result.shown == @shown_before(first + size) - @shown_before(first)
   claim result.box == @box and if @is_even() { result.is_even() }
 
@@ -472,7 +486,7 @@ pub simd fn Run.part(self, first: Size, size: Size) -> Run {
       own.place + own.size <= @spans[index - 1].place + @spans[index - 1].size
     }
 
-    invariant if @layer.is_inside {
+    invariant if is_one_span(@spans, @size) {
       every own in spans { own.size == size }
     }
 
@@ -500,13 +514,24 @@ pub simd fn Run.part(self, first: Size, size: Size) -> Run {
   Run { layer: @layer, first, size, spans, shown, box: @box }
 }
 
-pub fn Run.write(self, edit cubes: [Cube]) { @layer.write(@spans, @box, edit cubes) }
+pub fn Run.write(self, edit cubes: [Cube]) {
+  claim if @layer.is_inside {
+    cubes.size == @size and every i in 0..@size { cubes[i].count == @counts()[i] }
+  }
+
+  if @layer.is_inside {
+    @layer.write_all(@spans[0], edit cubes)
+  } else {
+    @layer.write(@spans, @box, edit cubes)
+  }
+}
 
 // Takes each cube's set of children, and returns the sets of those that touch the box, and whether
 // every cube is all inside it.
 pub fn Run.clip(self, sets: [u8]) -> (List<u8>, Bool) {
   proved require sets.size == @size
   claim result.0.size == @size
+  claim if is_boundless(@box) { result.1 }
   claim @layer.is_inside
     or every span in @spans { @layer.clips(span, @first, sets, @box, result.0) }
   claim take_in(@spans, @first, result.0, @size)
@@ -528,6 +553,8 @@ pub fn Run.clip(self, sets: [u8]) -> (List<u8>, Bool) {
     invariant if is_inside {
       @spans.size == 1 and @spans[0].size == @size and (index == 0 or wanted == sets)
     }
+
+    invariant if is_boundless(@box) { is_inside }
 
     spec before = wanted
     (start, end) = (span.place - @first, span.place - @first + span.size)

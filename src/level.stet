@@ -21,7 +21,6 @@
 
 part proofs/level
 
-import ./cube { Cube }
 import ./damage { BadFile }
 import ./expansion { are_children, layer_below }
 import ./families {
@@ -31,7 +30,7 @@ import ./families {
 import ./fields { Request, Unpacked, members }
 import ./grid { CellBox }
 import ./layer { Layer, Run, Span, are_ordered, end_before, shown_splits, take_in }
-import ./shape
+import ./shape { is_boundless }
 
 // A level whose sets have been read, and nothing else yet.
 pub type Level {
@@ -44,6 +43,7 @@ pub type Level {
   claim @wanted.size == @parents.size <= @bytes.size
   claim every i in 0..@parents.size { @bytes[i] != 0 }
   claim @cost == member_count(@wanted)
+  claim if is_boundless(@parents.box) { @is_inside }
   claim take_in(@parents.spans, @parents.first, @wanted, @parents.size)
   claim every span in @parents.spans {
     is_clipped(@parents, span, @bytes[..@parents.size], @wanted)
@@ -61,9 +61,11 @@ spec fn is_clipped(parents: Run, span: Span, sets: [u8], wanted: [u8]) -> Bool {
 
 pub spec fn Level.sets(self) -> [u8] { @bytes[..@parents.size] }
 
-// Whether this level's parents are as many, in the same box, as another's children.
+// Whether this level's parents are as many as another's children, and hold the same points.
 pub spec fn Level.is_below(self, above: Level) -> Bool {
-  @parents.box == above.parents.box and @parents.shown == above.cost
+  @parents.box == above.parents.box
+    and @parents.shown == above.cost
+    and @parents.points() == above.parents.points()
 }
 
 pub fn Level.open(take parents: Run, bytes: [u8]) -> Level fails BadFile {
@@ -89,15 +91,21 @@ pub fn Level.descend(self) -> (Run, Size) fails BadFile {
       and result.0.box == @parents.box
   }
 
+  claim if succeeds and is_boundless(@parents.box) { result.0.layer.is_inside }
+
   @split(@bytes[..@wanted.size], [], @cost, needs_all_counts: true)
 }
 
-// Writes what a view shows of each parent: its children that touch the box, or the parent itself if
-// it has an entry in `kept` that isn't 0. The list has to have room for just those.
-pub simd fn Level.show(self, kept: [u8], edit cubes: [Cube]) fails BadFile {
-  proved require can_keep(@wanted, kept), cubes.size == view_size(@wanted, kept, @wanted.size)
+// Returns what a view shows of each parent: its children that touch the box, or the parent itself
+// if it has an entry in `kept` that isn't 0. `size` is how many cubes that comes to.
+pub fn Level.show(self, kept: [u8], size: Size) -> Run fails BadFile {
+  proved require can_keep(@wanted, kept), size == view_size(@wanted, kept, @wanted.size)
+  claim if succeeds { result.shown == size }
+  claim if succeeds and is_boundless(@parents.box) {
+    result.layer.is_inside and result.points() == @parents.points()
+  }
 
-  @split(@sets_shown(kept), kept, cubes.size, needs_all_counts: false).0.write(edit cubes)
+  @split(@sets_shown(kept), kept, size, needs_all_counts: false).0
 }
 
 // A parent that's kept or out of sight has its first child stand in for all of them. So their
@@ -157,6 +165,7 @@ fn Level.split(self, sets: [u8], kept: [u8], shown: Size, needs_all_counts: Bool
   claim if succeeds { result.0.first == 0 }
   claim if succeeds { result.0.shown == shown and result.0.box == @parents.box }
   claim if succeeds and kept.is_empty() { result.0.is_even() }
+  claim if succeeds { result.0.layer.is_inside == @is_inside }
   claim if succeeds and (needs_all_counts or @is_inside) {
     adds_up(sets, @parents.counts(), result.0.counts())
   }

@@ -1,6 +1,6 @@
 import random
 import ../tests/plain
-import ./cube { max_count }
+import ./cube { Cube, max_count }
 import ./fixtures { all_cells, cubes_of, run_of }
 import ./geometry { Color }
 import ./grid { Cell }
@@ -87,8 +87,7 @@ test "a parent that's kept or out of sight doesn't disturb the ones after it" {
   // The box leaves out the second parent, and one child of each of the others.
   box = CellBox { ..all_cells, high: Cell { x: 0, y: 3, z: 0 } }
   bytes = written(parents, children)
-  var shown = List.filled(3, cube.blank)
-  Level.open(run_of(parents, box), bytes).show([1, 0, 0], edit shown)
+  shown = cubes_of(Level.open(run_of(parents, box), bytes).show([1, 0, 0], 3))
   expect shown == [parents[0], children[6], children[8]]
 }
 
@@ -162,8 +161,6 @@ test "any choice of parents to keep whole is shown, in any box" (seed: u64) {
   }
 
   bytes = plain.write_level(families)
-  var shown = List.filled(expected.size, cube.blank)
   parents = run_of(families.map(family => family.parent), box)
-  Level.open(parents, bytes).show(kept, edit shown)
-  expect shown == expected
+  expect cubes_of(Level.open(parents, bytes).show(kept, expected.size)) == expected
 }

@@ -1,12 +1,13 @@
 // Goes down the tree inside a box, for as long as the view fits a budget.
 
-import ./chunk { shown_by }
-import ./cube { Cube }
+import ./chunk { points_under, shown_by }
+import ./cube { Cube, points_in }
 import ./damage { BadFile }
 import ./descent { Descent }
 import ./grid { CellBox }
 import ./header { Header }
 import ./link { ByteRange }
+import ./shape { is_boundless }
 
 // A view that's being refined. It does no reading itself: fetch the ranges that `wanted` returns,
 // in any way and any order, and pass them to `refine`. `cubes` can be drawn at any time.
@@ -19,9 +20,21 @@ pub type Query {
   claim @cubes.size <= @budget
   claim if @pending is some(band) { shown_by(band.branches) <= @budget }
 
+pub spec fn leaves_nothing_out(query: Query) -> Bool {
+  if query.pending is some(band) { is_boundless(band.box) } else { true }
+}
+
+// How many points the cubes in view hold, if the box leaves nothing out.
+pub spec fn points_held(query: Query) -> Int {
+  if query.pending is some(band) { points_under(band.branches) } else { points_in(query.cubes) }
+}
+
 // Starts with a view of just the root. `box` is none if it misses the scan.
 pub fn start(header: Header, box: CellBox?, budget: Size) -> Query {
   claim result.budget == budget
+  claim if budget > 0 and box is some(cells) and is_boundless(cells) {
+    leaves_nothing_out(result) and points_held(result) == header.point_count()
+  }
 
   empty = Query { budget, cubes: [], pending: none }
   root = header.root else return empty
@@ -59,8 +72,13 @@ pub fn Query.refine(edit self, chunks: [List<u8>]) fails BadFile {
 pub fn Query.finish<E>(take self, fetch: fn(ByteRange) -> List<u8> fails E) -> List<Cube>
     fails E | BadFile {
   claim if succeeds { result.size <= old @budget }
+  claim if succeeds and leaves_nothing_out(old self) { points_in(result) == points_held(old self) }
 
   while not @is_done() {
+    invariant if leaves_nothing_out(old self) {
+      leaves_nothing_out(self) and points_held(self) == points_held(old self)
+    }
+
     chunks = @wanted().map(range => fetch(range))
     @advance(chunks.map(bytes => bytes[..]), shows_progress: false)
   }
@@ -71,8 +89,15 @@ pub fn Query.finish<E>(take self, fetch: fn(ByteRange) -> List<u8> fails E) -> L
 // Does the same from a file that's in memory, without copying its chunks.
 pub fn finish_in(take query: Query, file: [u8]) -> List<Cube> fails BadFile {
   claim if succeeds { result.size <= old query.budget }
+  claim if succeeds and leaves_nothing_out(old query) {
+    points_in(result) == points_held(old query)
+  }
 
   while not query.is_done() {
+    invariant if leaves_nothing_out(old query) {
+      leaves_nothing_out(query) and points_held(query) == points_held(old query)
+    }
+
     query.advance(link.bytes_at(file, query.wanted()), shows_progress: false)
   }
 
@@ -83,6 +108,9 @@ pub fn finish_in(take query: Query, file: [u8]) -> List<Cube> fails BadFile {
 // with anything in it.
 fn Query.advance(edit self, chunks: [[u8]], shows_progress: Bool) fails BadFile {
   claim @budget == old @budget
+  claim if succeeds and leaves_nothing_out(old self) {
+    leaves_nothing_out(self) and points_held(self) == points_held(old self)
+  }
 
   band = @pending else return
   bytes = chunks.sum(own => own.size)
