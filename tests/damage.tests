@@ -1,5 +1,7 @@
 import crc
 import octree { BadFile, Bounds, Chunking, Color, Cube, Point, Position, everywhere, header_size }
+import random
+import ./forger { Forger }
 import ./plain
 
 const points = List.filled_by(40, index => Point {
@@ -89,6 +91,18 @@ test "a forged chunk is read or refused as the plain version does" {
       expect outcome(() => cloud.view(file, box, budget) catch octree.BadBox(_) { panic("no box") })
         == outcome(() => plain.view(file, box, budget))
     }
+  }
+}
+
+test "forgeries at any depth are read or refused as the plain version does" (seed: u64) {
+  var rng = random.new(seed)
+  chunking = Chunking { levels: rng.between(1, 3), cubes: rng.between(1, 12) }
+  copies = [1, 1, 30, 1 << 24, 1 << 42][rng.below(5)]
+  source = Forger.new(plain.encode(points, [1.0, 0.25][rng.below(2)], chunking, copies))
+  for _ in 0..8 {
+    high = points[rng.below(points.size)].position
+    box = Bounds { low: Position { ..points[0].position, x: high.x * rng.float() }, high }
+    expect forger.judge(source.forge(edit rng), box, rng.between(1, 45)) is :refused | :decoded
   }
 }
 

@@ -11,14 +11,20 @@ import ../src/grid { Cell, CellBox, Grid }
 import ../src/header { Header, header_size }
 import ../src/link { ByteRange, Link, link_size }
 
-data Sample { cell: Cell, color: Color }
+data Sample { cell: Cell, color: Color, copies: Int }
 
 type Draft { subtrees: Int, levels: List<u8>, children: Int }
 
-pub fn encode(points: [Point], precision: F64, chunking: Chunking = Chunking {}) -> List<u8> {
+// Each point stands for this many `copies` of itself, so a short list can make a vast scan's file.
+pub fn encode(
+  points: [Point],
+  precision: F64,
+  chunking: Chunking = Chunking {},
+  copies: Int = 1,
+) -> List<u8> {
   cells = Grid.around(points, precision)
   var samples =
-    points.map(point => Sample { cell: cells.cell_of(point.position), color: point.color })
+    points.map(point => Sample { cell: cells.cell_of(point.position), color: point.color, copies })
   samples.sort_with((a, b) => is_before(a.cell, b.cell))
 
   var bands = List<List<Draft>>(), runs: List<[Sample]> = [samples], height = Int(cells.depth())
@@ -71,7 +77,7 @@ fn cube_of(samples: [Sample], height: Int) -> Cube {
       green: u8((samples.sum(sample => Int(sample.color.green)) + count / 2) / count),
       blue: u8((samples.sum(sample => Int(sample.color.blue)) + count / 2) / count),
     },
-    count,
+    count: samples.sum(sample => sample.copies),
   }
 }
 
