@@ -1,5 +1,5 @@
 // A plain encoder and reader, which the fast ones have to match byte for byte and cube for cube.
-// They share the grid, the header and links with the package, and nothing else. model.tests is
+// They share the grid, the header and links with the package, and nothing else. model.stet is
 // plainer still, but knows nothing of files.
 
 import cursor/low_bits

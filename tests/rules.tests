@@ -140,6 +140,21 @@ test "a file and each stage of a query are the plain version's" (seed: u64) {
   expect stages == plain.stages(file, box, budget)
 }
 
+// Counts are ranked roughly above 2^24, and are read by other code from 2^29 on.
+test "a vast scan is viewed as the model says, on both sides of each limit on counts" (seed: u64) {
+  var rng = random.new(seed)
+  points = scan(edit rng, 1.0)
+  limit = 1 << [24, 29, 32, 41][rng.below(4)]
+  copies = limit / (1 << rng.below(6)) + rng.between(-1, 1)
+  file = plain.encode(points, 1.0, chunkings[rng.below(chunkings.size)], copies)
+  for box in [everywhere, box_near(points, edit rng, 1.0)] {
+    for budget in [rng.below(points.size + 1), points.size] {
+      expect octree.open(file).view(file, box, budget)
+        == model.view(points, box, budget).map(cube => Cube { ..cube, count: cube.count * copies })
+    }
+  }
+}
+
 test "the order of the points makes no difference" (seed: u64) {
   var rng = random.new(seed)
   var points = scan(edit rng, 0.1)

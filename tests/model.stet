@@ -34,9 +34,11 @@ fn split_fullest(nodes: [Node], box: Bounds, budget: Int) -> List<Node> {
   })
 
   indexes = List.filled_by(nodes.size, index => index)
+  var size = parts.sum(part => part.size)
   for index in indexes.sorted_by(each_index => -nodes[each_index].points.size) {
     finer = children(nodes[index], box)
-    if parts.sum(part => part.size) - parts[index].size + finer.size <= budget {
+    if size - parts[index].size + finer.size <= budget {
+      size += finer.size - parts[index].size
       parts[index] = finer
     }
   }
