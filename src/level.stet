@@ -99,6 +99,7 @@ pub fn Level.descend(self) -> (Run, Size) fails BadFile {
 // Returns what a view shows of each parent: its children that touch the box, or the parent itself
 // if it has an entry in `kept` that isn't 0. `size` is how many cubes that comes to.
 pub fn Level.show(self, kept: [u8], size: Size) -> Run fails BadFile {
+  require kept.is_empty() or kept.size == @wanted.size
   proved require can_keep(@wanted, kept), size == view_size(@wanted, kept, @wanted.size)
   claim if succeeds { result.shown == size }
   claim if succeeds and is_boundless(@parents.box) {
