@@ -240,7 +240,7 @@ pub spec fn members_below(set: u8, end: Int) -> Int {
   (u32(set) & ((u32(1) << end) - 1)).count_ones()
 }
 
-proof fn one_more_member(set: u8, end: Int) {
+pub proof fn one_more_member(set: u8, end: Int) {
   require 1 <= end <= 8
   claim members_below(set, end)
     == members_below(set, end - 1) + Int(has_octant(set, end - 1)) by bits

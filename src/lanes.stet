@@ -1,5 +1,7 @@
 // Helpers for working on eight items at a time, which a `simd fn` does with one vector.
 
+import ./families { has_octant, members_below }
+
 // For each byte, the positions of its set bits. For a set of children, those are their octants.
 pub const set_bits: [[u32; 8]; 256] = make_set_bits()
 
@@ -25,6 +27,8 @@ fn make_lanes_below() -> [[u32; 8]; 9] {
 
 // Returns eight items, from `at` on.
 pub inline fn row<T: Plain>(items: [T], at: Int) -> [T; 8] {
+  claim 0 <= at <= items.size - 8 and every k in 0..8 { identical(result[k], items[at + k]) }
+
   own = items[at..at + 8]
   var found = [own[0]; 8]
   for k in 0..8 { found[k] = own[k] }
@@ -34,6 +38,17 @@ pub inline fn row<T: Plain>(items: [T], at: Int) -> [T; 8] {
 // Writes the lanes that are in a set next to each other, from `at` on. The rest of the eight items
 // there are overwritten too.
 pub inline fn pack<T: Plain>(from: [T; 8], set: u8, edit items: [T], at: Int) {
+  require 0 <= at <= items.size - 8
+  claim every k in 0..8 {
+    if has_octant(set, k) { identical(items[at + (members_below(set, k) & 7)], from[k]) }
+  }
+
+  claim every i in 0..items.size { at <= i < at + 8 or identical(items[i], (old items)[i]) }
+
+  prove every k in 0..8 {
+    if has_octant(set, k) { set_bits[set][members_below(set, k) & 7] == k }
+  } by bits
+
   edit own = items[at..at + 8]
   for k in 0..8 { own[k] = from[Int(set_bits[set][k] & 7)] }
 }

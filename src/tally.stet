@@ -5,8 +5,11 @@
 // of running totals. Averages come from those and not from the children's averages, so rounding
 // errors don't pile up.
 
+part proofs/tally
+
 import masks
 import parallel
+import ./families { has_octant, members_below, one_more_member }
 import ./fields { width_bits }
 import ./geometry { Color }
 import ./lanes { lanes_below, pack, row }
@@ -63,30 +66,74 @@ fn Tally.with_room(size: Size) -> Tally {
 
 // Returns a cube for each cell that some of the points are in.
 pub simd fn Tally.of_cells(scan: Scan, start: Size, end: Size) -> Tally {
+  require start <= end <= scan.joins.size, end <= scan.sorted.keys.size
+
+  // Each point that's the first in its cell starts a cube, and there are no others.
+  spec firsts = scan.joins[start..end]
+  claim result.size == marked_before(firsts, firsts.size)
+  claim result.has_cells(scan.sorted.keys[start..end], firsts, start, firsts.size)
+
   keys = scan.sorted.keys[start..end]
   joins = scan.joins[start..end]
-  var tally = Tally.with_room(joins.count(join => join > 0))
+  var tally = Tally.with_room(joins.count(join => join != 0))
   var sum =
     as_word(scan.totals[start / span]) +% sum_of(scan.sorted.keys[start - start % span..start])
   var next = 0
   for index, key in keys {
-    tally.tags[next] = (key & (path_mask | color_mask)) | (u64(joins[index]) <<% join_shift)
+    invariant next == marked_before(joins, index) and tally.has_cells(keys, joins, start, index)
+
+    proof marks_are_in_order(joins, index)
+    tally.tags[next] = tag_of(key, joins[index])
     tally.starts[next] = start + index
     tally.sums[next] = sum
     sum +%= widen(key)
     next += Int(joins[index] > 0)
   }
 
+  proof marks_are_in_order(joins, joins.size)
   tally.starts[next] = end
   tally.sums[next] = sum
   if tally.size < keys.size {
     for index in 0..tally.size {
+      invariant tally.has_cells(keys, joins, start, joins.size)
+
       if tally.starts[index + 1] - tally.starts[index] == 1 { continue }
-      tally.tags[index] = (tally.tags[index] & ~color_mask) | tally.average(scan, index, index + 1)
+      tally.tags[index] = with_color(tally.tags[index], tally.average(scan, index, index + 1))
     }
   }
 
   tally
+}
+
+// Whether each of the first `done` keys that's marked has a cube, which has its path.
+pub spec fn Tally.has_cells(self, keys: [u64], marks: [u8], start: Int, done: Int) -> Bool {
+  done <= min(keys.size, marks.size) and every i in 0..done {
+    place = marked_before(marks, i)
+    marks[i] == 0
+      or (place < min(@tags.size, @starts.size)
+        and @starts[place] == start + i
+        and @tags[place] & path_mask == keys[i] & path_mask)
+  }
+}
+
+// How many of the marks before `end` aren't 0.
+pub spec fn marked_before(marks: [u8], end: Int) -> Int {
+  claim 0 <= result <= max(end, 0)
+  claim if 0 <= end <= marks.size { result == marks[..end].count(mark => mark != 0) }
+
+  if 0 < end <= marks.size { marked_before(marks, end - 1) + Int(marks[end - 1] != 0) } else { 0 }
+}
+
+inline fn tag_of(key: u64, join: u8) -> u64 {
+  claim result & path_mask == key & path_mask by bits
+
+  (key & (path_mask | color_mask)) | (u64(join) <<% join_shift)
+}
+
+inline fn with_color(tag: u64, color: u32) -> u64 {
+  claim result & path_mask == tag & path_mask by bits
+
+  (tag & ~color_mask) | (color & color_mask)
 }
 
 // Joins the tallies of neighboring parts of a scan.
@@ -123,12 +170,54 @@ pub fn Tally.climb(edit self, scan: Scan, height: Int) -> List<u8> {
     }
   }
 
+  @code_level(scan, height, used)
+}
+
+// Whether the cube with a tag is its parent's first child, and the bit for its octant.
+spec fn is_first_child(tag: u64, height: Int) -> Bool { tag >> join_shift >= height + 2 }
+
+spec fn octant_of(tag: u64, used: Int) -> Int {
+  if 0 <= used < path_levels { Int((tag >> (color_bits + 3 * used)) & 7) } else { 0 }
+}
+
+// The set of the octants of a cube and its later siblings.
+spec fn set_from(tags: [u64], height: Int, used: Int, index: Int) -> u8 {
+  decreases tags.size - index
+
+  if not (0 <= index < tags.size) { return 0 }
+  is_last = index + 1 == tags.size or is_first_child(tags[index + 1], height)
+  (u8(1) << octant_of(tags[index], used))
+    | if is_last { 0 } else { set_from(tags, height, used, index + 1) }
+}
+
+// The sets of the parents of the first `done` cubes.
+spec fn sets_of(tags: [u64], height: Int, used: Int, done: Int) -> [u8] {
+  if not (0 < done <= tags.size) { return [] }
+  earlier = sets_of(tags, height, used, done - 1)
+  if is_first_child(tags[done - 1], height) {
+    earlier + [set_from(tags, height, used, done - 1)]
+  } else {
+    earlier
+  }
+}
+
+// `used` is how many of each tag's octants are below this height.
+fn Tally.code_level(edit self, scan: Scan, height: Int, used: Int) -> List<u8> {
+  require @size <= @tags.size
+
+  // The level begins with each parent's set of just its own children's octants.
+  spec tags = (old @tags)[..old @size]
+  claim @size <= result.size and result[..@size] == sets_of(tags, height, used, tags.size)
+
   var sets = List.filled(@size + padding, u8(0)), is_first = List.filled(@size + padding, u8(1))
   end = (@size + 1).round_up(8)
   mark(@tags[..end], height, used, edit sets[..end], edit is_first[..end])
   is_first[@size..].fill(1)
   parents = count_marks(is_first[..@size])
-  families = find_families(self, scan, is_first, edit sets, parents)
+  prove are_marks(is_first, tags, height)
+  families = find_families(self, scan, is_first, parents)
+  unite_sets(families, proof_only(tags), proof_only(is_first), height, used, edit sets)
+  spec united = sets
 
   // A child takes at most 24 bits for its color, 48 for its count, and a share of the width's 4.
   var bytes = List.filled(parents + 10 * (@size - parents + families.size) + 16, u8(0))
@@ -140,6 +229,11 @@ pub fn Tally.climb(edit self, scan: Scan, height: Int) -> List<u8> {
     edit @sums[..end],
     edit sets[..end],
   )
+  proof {
+    same_marks(is_first, end, tags.size)
+    sets_are_kept(tags, height, used, is_first[..end], united[..end], sets[..end], tags.size)
+  }
+
   bytes[..parents].copy_from(sets[..parents])
   @size = parents
   bytes
@@ -149,18 +243,42 @@ pub fn Tally.climb(edit self, scan: Scan, height: Int) -> List<u8> {
 simd fn mark(tags: [u64], height: Int, used: Int, edit sets: [u8], edit is_first: [u8]) {
   require sets.size == tags.size, is_first.size == tags.size, tags.size % 8 == 0
   require 0 <= used < path_levels, 0 <= height < 32
+  claim every i in 0..tags.size { is_marked(tags[i], height, used, sets[i], is_first[i]) }
 
-  // A tag's join is in its top bits, so whole tags can be compared.
-  lowest_first = u64(height + 2) <<% join_shift
-  for at in 0..tags.size by 8 {
+  var at: Size = 0
+  while at + 8 <= tags.size {
+    invariant at % 8 == 0 and at <= tags.size
+    invariant every i in 0..at { is_marked(tags[i], height, used, sets[i], is_first[i]) }
+
     var row = [u64(0); 8]
     for k in 0..8 { row[k] = tags[at + k] }
-    for k in 0..8 {
-      sets[at + k] = u8.wrap(u64(1) << Int((row[k] >> (color_bits + 3 * used)) & 7))
-    }
-
-    for k in 0..8 { is_first[at + k] = u8(row[k] >= lowest_first) }
+    mark_octants(row, used, edit sets[at..at + 8])
+    mark_firsts(row, height, edit is_first[at..at + 8])
+    at += 8
   }
+}
+
+inline fn mark_octants(tags: [u64; 8], used: Int, edit sets: [u8]) {
+  require sets.size == 8, 0 <= used < path_levels
+  claim every k in 0..8 { sets[k] == u8(1) << octant_of(tags[k], used) }
+
+  for k in 0..8 { sets[k] = octant_bit(tags[k], used) }
+}
+
+inline fn octant_bit(tag: u64, used: Int) -> u8 {
+  require 0 <= used < path_levels
+  claim result == u8(1) << octant_of(tag, used) by bits
+
+  u8.wrap(u64(1) << Int((tag >> (color_bits + 3 * used)) & 7))
+}
+
+inline fn mark_firsts(tags: [u64; 8], height: Int, edit is_first: [u8]) {
+  require is_first.size == 8, 0 <= height < 32
+  claim every k in 0..8 { is_first[k] == u8(is_first_child(tags[k], height)) }
+
+  // A tag's join is in its top bits, so whole tags can be compared.
+  lowest_first = u64(height + 2) << join_shift
+  for k in 0..8 { is_first[k] = u8(tags[k] >= lowest_first) }
 }
 
 simd fn count_marks(marks: [u8]) -> Size { marks.count(mark => mark != 0) }
@@ -168,38 +286,121 @@ simd fn count_marks(marks: [u8]) -> Size { marks.count(mark => mark != 0) }
 // A parent that has several children. An only child is the same as its parent, and takes no work.
 data Family { first: Int, size: u32 where 2 <= it <= 8, color: u32 }
 
-// Finds the families, and gives each one's first child the set of all of their octants.
-simd fn find_families(
-  tally: Tally,
-  scan: Scan,
-  is_first: [u8],
-  edit sets: [u8],
-  parents: Size,
-) -> List<Family> {
+simd fn find_families(tally: Tally, scan: Scan, is_first: [u8], parents: Size) -> List<Family> {
+  proved require tally.size < is_first.size,
+    every i, mark in is_first { mark == 1 or (mark == 0 and i < tally.size) }
+  claim are_families(result, is_first, tally.size)
+
   var families = List<Family>()
   families.reserve_exact(min(parents, tally.size - parents))
-  for block in 0..tally.size by 64 {
+  var block: Size = 0
+  while block < tally.size {
+    invariant are_families(families, is_first, block)
+
     marks = is_first[block..block + 65]
     var firsts = masks.bitmask_x64(k => marks[k] > marks[k + 1])
+    spec var seen: Int = block
     while firsts != 0 {
-      first = block + firsts.trailing_zeros()
-      firsts &= firsts - 1
-      size = (is_first.load_le64(first + 1).trailing_zeros() >> 3) + 1
-      families.push(Family {
-        first,
-        size: u32(size),
-        color: tally.average(scan, first, first + size),
-      })
-    }
-  }
+      invariant block <= seen <= block + 64 and are_families(families, is_first, seen)
+      invariant has_firsts(firsts, is_first, block, seen)
 
-  // Multiplying adds up the bytes of a word in its top one.
-  for Family { first, size, .. } in families {
-    sets[first] =
-      u8(((sets.load_le64(first) <<% (64 - 8 * Int(size))) *% 0x0101_0101_0101_0101) >> 56)
+      first = block + masks.first_set_bit(firsts)
+      proof pass_only_children(families, is_first, firsts, block, seen, first)
+      prove starts_family(is_first, first) and seen <= first
+      firsts = masks.clear_first_set_bit(firsts)
+      size = family_size(is_first, first)
+      family = Family { first, size: u32(size), color: tally.average(scan, first, first + size) }
+      proof add_family(families, is_first, family)
+      families.push(family)
+      spec seen = first + 1
+    }
+
+    proof zero_has_no_bits()
+    proof pass_only_children(families, is_first, firsts, block, seen, block + 64)
+    block += 64
   }
 
   families
+}
+
+// Returns how far it is to the next mark, or 9 if that's over 8.
+inline fn family_size(is_first: [u8], first: Size) -> Int {
+  require first + 9 <= is_first.size
+  claim 1 <= result <= 9 and (result == 9 or is_first[first + result] != 0)
+  claim every i in first + 1..first + result { is_first[i] == 0 }
+
+  word = is_first.load_le64(first + 1)
+  zeros = word.trailing_zeros() >> 3
+  proof loaded_word_has_bytes(is_first, first + 1)
+  prove every k in 0..8 {
+    (k >= zeros or byte_of(word, k) == 0) and (k != zeros or byte_of(word, k) != 0)
+  } by bits
+
+  prove every i in first + 1..first + 1 + zeros { is_first[i] == byte_of(word, i - first - 1) }
+  zeros + 1
+}
+
+// Gives each family's first child the set of all of their octants.
+simd fn unite_sets(
+  families: [Family],
+  tags: ProofOnly<List<u64>>,
+  marks: ProofOnly<List<u8>>,
+  height: Int,
+  used: Int,
+  edit sets: [u8],
+) {
+  proved require are_marks(marks, tags, height),
+    are_families(families, marks, tags.size),
+    tags.size <= sets.size
+  proved require every i in 0..tags.size { sets[i] == u8(1) << octant_of(tags[i], used) }
+  claim every i in 0..tags.size { marks[i] == 0 or sets[i] == set_from(tags, height, used, i) }
+
+  for index, Family { first, size, .. } in families {
+    invariant are_united(sets, marks, tags, height, used, after_family(families, index))
+
+    proof only_children_are_united(
+      sets,
+      marks,
+      tags,
+      height,
+      used,
+      after_family(families, index),
+      first,
+    )
+    proof family_is_united(sets, marks, tags, height, used, first, first + size)
+    sets[first] = union_at(sets, first, Int(size))
+  }
+
+  proof only_children_are_united(
+    sets,
+    marks,
+    tags,
+    height,
+    used,
+    after_family(families, families.size),
+    tags.size,
+  )
+}
+
+inline fn union_at(sets: [u8], first: Int, size: Int) -> u8 {
+  require 0 <= first <= sets.size - 8, 2 <= size <= 8
+  claim result == union_of(sets, first, first + size)
+
+  word = sets.load_le64(first)
+  proof loaded_word_has_bytes(sets, first)
+  proof bytes_unite(sets, first, size, word, 0)
+  union_in(word, size)
+}
+
+// Returns the union of a word's lowest bytes.
+inline fn union_in(word: u64, size: Int) -> u8 {
+  require 2 <= size <= 8
+  claim result == union_of_bytes(word, 0, size) by bits
+
+  eight = word <<% (64 - 8 * size)
+  four = eight | (eight >> 32)
+  two = four | (four >> 16)
+  u8.wrap(two | (two >> 8))
 }
 
 // Writes the families' bit fields from `start`, and returns where they end. Each first child is
@@ -218,7 +419,7 @@ simd fn write_fields(
     edit own_tags = tags[first..first + 9]
     writer.put_colors(own_tags, size, color, edit bytes)
     writer.put_counts(starts[first..first + 9], size, edit bytes)
-    own_tags[0] = (own_tags[0] & ~color_mask) | color
+    own_tags[0] = with_color(own_tags[0], color)
   }
 
   writer.at + Int(writer.waiting > 0)
@@ -237,16 +438,67 @@ simd fn keep_firsts(
     sums.size == tags.size,
     sets.size == tags.size
   require tags.size % 8 == 0
+  proved require every mark in is_first { mark <= 1 }
+  claim are_kept(is_first, old tags, tags, tags.size)
+    and are_kept(is_first, old starts, starts, tags.size)
+  claim are_kept(is_first, old sums, sums, tags.size)
+    and are_kept(is_first, old sets, sets, tags.size)
 
-  var next: Size = 0
-  for at in 0..tags.size by 8 {
-    // Multiplying gathers the eight marks into the top byte.
-    marks = u8((is_first.load_le64(at) *% 0x0102_0408_1020_4080) >> 56)
-    pack(row(tags, at), marks, edit tags, next)
-    pack(row(starts, at), marks, edit starts, next)
-    pack(row(sums, at), marks, edit sums, next)
-    pack(row(sets, at), marks, edit sets, next)
+  var next: Size = 0, at: Size = 0
+  while at + 8 <= tags.size {
+    invariant at % 8 == 0 and at <= tags.size and next == marked_before(is_first, at)
+    invariant are_kept(is_first, old tags, tags, at) and are_kept(is_first, old starts, starts, at)
+    invariant are_kept(is_first, old sums, sums, at) and are_kept(is_first, old sets, sets, at)
+
+    marks = gather_marks(is_first, at)
+    keep_row(is_first, proof_only(old tags), marks, at, next, edit tags)
+    keep_row(is_first, proof_only(old starts), marks, at, next, edit starts)
+    keep_row(is_first, proof_only(old sums), marks, at, next, edit sums)
+    keep_row(is_first, proof_only(old sets), marks, at, next, edit sets)
+    proof marks_are_counted(is_first, at, marks, 8)
     next += marks.count_ones()
+    at += 8
+  }
+}
+
+inline fn gather_marks(is_first: [u8], at: Size) -> u8 {
+  require at + 8 <= is_first.size
+  proved require every mark in is_first { mark <= 1 }
+  claim has_marks(result, is_first, at)
+
+  proof loaded_word_has_bytes(is_first, at)
+  low_bits_of(is_first.load_le64(at))
+}
+
+// Multiplying gathers a bit from each byte into the top one.
+inline fn low_bits_of(word: u64) -> u8 {
+  claim if every k in 0..8 { byte_of(word, k) <= 1 } {
+    every k in 0..8 { has_octant(result, k) == (byte_of(word, k) != 0) }
+  } by bits
+
+  u8((word *% 0x0102_0408_1020_4080) >> 56)
+}
+
+inline fn keep_row<T: Plain>(
+  is_first: [u8],
+  before: ProofOnly<List<T>>,
+  marks: u8,
+  at: Size,
+  next: Size,
+  edit items: [T],
+) {
+  proved require has_marks(marks, is_first, at),
+    next == marked_before(is_first, at),
+    are_kept(is_first, before, items, at)
+  claim are_kept(is_first, before, items, at + 8)
+
+  pack(row(items, at), marks, edit items, next)
+  proof marks_are_in_order(is_first, at)
+  prove every i in at..at + 8 {
+    is_first[i] == 0 or identical(items[marked_before(is_first, i)], before[i])
+  } by {
+    marks_are_counted(is_first, at, marks, i - at)
+    prove has_octant(marks, i - at)
   }
 }
 
