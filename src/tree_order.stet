@@ -9,6 +9,7 @@ import parallel
 import sorted/numbers
 import ./geometry { Color, Point }
 import ./grid { Grid, batch_size, max_depth }
+import ./scatter { Scatter, has_at, have_same_keys }
 
 // A key's red, green and blue are its lowest three bytes.
 pub const color_bits = 24
@@ -27,7 +28,7 @@ pub data Sorted {
 }
 
 // The keys of one bucket that came from one block of points.
-data Piece { path: Int, start: Int, size: u32 }
+data Piece { path: Int, start: Int, size: Size }
 
 // A block's keys fit in a core's cache. Tests pass a smaller `block_size`, so that a short list
 // takes every path.
@@ -146,7 +147,7 @@ fn group(
       pieces.push(Piece { path: bucket_path(bucket), start: 0, size: 0 })
     }
 
-    pieces[owner].size += end - run_start
+    pieces[owner].size += Int(end - run_start)
     run_start = end
     owner
   })
@@ -252,14 +253,20 @@ simd fn run_ends(buckets: [u64]) -> List<u32> {
 // Gathers and sorts keys whose paths differ only in their lowest `bits` bits. Many keys are first
 // divided by their highest bits, as the vector sort is fastest on short lists.
 fn sort_pieces(source: [u64], pieces: [Piece], bits: Int, block_size: Size, edit keys: [u64]) {
+  spec all = gathered(source, pieces, pieces.size)
+  claim if keys.size == all.size { have_same_keys(keys, all) }
+
   if bits == 0 or keys.size <= block_size / 64 {
     var filled = 0
-    for piece in pieces {
+    for index, piece in pieces {
+      invariant 0 <= filled <= keys.size and keys[..filled] == gathered(source, pieces, index)
+
       keys[filled..filled + piece.size].copy_from(source[piece.start..piece.start + piece.size])
       filled += piece.size
     }
 
-    if bits > 0 { numbers.sort_u64s(edit keys) }
+    prove if keys.size == all.size { keys == all }
+    if bits > 0 { sort_short(edit keys) }
     return
   }
 
@@ -277,17 +284,38 @@ fn sort_pieces(source: [u64], pieces: [Piece], bits: Int, block_size: Size, edit
   }
 
   starts.push(keys.size)
-  parallel.parts(edit keys, starts, (_, edit part) => {
-    if part.size <= block_size / 16 { return numbers.sort_u64s(edit part) }
-    whole = List.filled_by(part.size.ceil_div(block_size), n => Piece {
-      path: 0,
-      start: n * block_size,
-      size: u32(min(block_size, part.size - n * block_size)),
-    })
+  sort_parts(starts, bits_left, block_size, edit keys)
+}
 
-    // allow(may-not-terminate): each call takes at least three of the 39 bits.
-    sort_pieces(copy part, whole, bits_left, block_size, edit part)
+fn sort_parts(starts: [Int], bits: Int, block_size: Size, edit keys: [u64]) {
+  claim have_same_keys(keys, old keys)
+
+  parallel.parts(edit keys, starts, (_, edit part) => {
+    invariant have_same_keys(keys, old keys)
+
+    sort_part(bits, block_size, edit part)
   })
+}
+
+fn sort_part(bits: Int, block_size: Size, edit keys: [u64]) {
+  claim have_same_keys(keys, old keys)
+
+  if keys.size <= block_size / 16 { return sort_short(edit keys) }
+
+  whole = [Piece { path: 0, start: 0, size: keys.size }]
+  prove gathered(keys, whole, 1) == keys
+
+  // allow(may-not-terminate): each call takes at least three of the 39 bits.
+  sort_pieces(copy keys, whole, bits, block_size, edit keys)
+}
+
+fn sort_short(edit keys: [u64]) {
+  claim have_same_keys(keys, old keys)
+
+  numbers.sort_u64s(edit keys)
+  prove every key: u64 { keys.count_of(key) == (old keys).count_of(key) } by {
+    permutation_count_of(keys, old keys, key)
+  }
 }
 
 // Puts the pieces' keys in order of one digit, and returns where each digit's keys end.
@@ -299,24 +327,115 @@ fn divide(
   edit keys: [u64],
 ) -> List<Int> {
   require 0 <= shift < 64, 0 <= digit_bits <= 12
+  claim if keys.size == gathered(source, pieces, pieces.size).size {
+    have_same_keys(keys, gathered(source, pieces, pieces.size))
+  }
 
   mask = (u64(1) << digit_bits) - 1
-  var places = List.filled(1 << digit_bits, 0), end = 0
+  spec all = gathered(source, pieces, pieces.size)
+  spec plan = by_digit(all, shift, mask)
+  var places = count_digits(source, pieces, shift, mask), end = 0
+  for digit in 0..places.size {
+    invariant places.size == plan.names.size and end == plan.start_of(digit)
+    invariant every i in 0..places.size {
+      places[i] == if i < digit { plan.start_of(i) } else { plan.bin(i, all.size).size }
+    }
+
+    (places[digit], end) = (end, end + places[digit])
+  }
+
   for index, piece in pieces {
-    if pieces.get(index + 2) is some(later) { source.prefetch(later.start) }
-    for key in source[piece.start..piece.start + piece.size] {
-      places[Int((key >> shift) & mask)] += 1
+    invariant plan.has_placed(gathered(source, pieces, index).size, places, keys)
+
+    spec first = gathered(source, pieces, index).size
+    proof piece_is_gathered(source, pieces, index, pieces.size)
+    for k, key in source[piece.start..piece.start + piece.size] {
+      invariant plan.has_placed(first + k, places, keys)
+
+      spec (earlier_places, earlier_keys) = (places, keys)
+      prove all.get(first + k) == key
+      digit = Int(digit_of(key, shift, mask))
+      keys[places[digit]] = key
+      places[digit] += 1
+      proof scatter.place_next(plan, first + k, digit, earlier_places, earlier_keys, places, keys)
     }
   }
 
-  for edit place in places { (place, end) = (end, end + place) }
-  for piece in pieces {
-    for key in source[piece.start..piece.start + piece.size] {
-      edit place = places[Int((key >> shift) & mask)]
-      keys[place] = key
-      place += 1
-    }
-  }
-
+  proof scatter.all_are_placed(plan, places, keys, places.size)
+  proof scatter.nothing_is_lost(plan)
+  prove if keys.size == all.size { keys == plan.output() }
   places
+}
+
+// Returns how many of the pieces' keys have each digit.
+inline fn count_digits(source: [u64], pieces: [Piece], shift: Int, mask: u64) -> List<Int> {
+  require 0 <= shift < 64, mask < 1 << 12
+
+  spec plan = by_digit(gathered(source, pieces, pieces.size), shift, mask)
+  claim result.size == mask + 1
+    and every i in 0..result.size { result[i] == plan.bin(i, plan.items.size).size }
+
+  var counts = List.filled(Int(mask) + 1, 0)
+  for index, piece in pieces {
+    invariant counts.size == mask + 1 and every i in 0..counts.size {
+      counts[i] == plan.bin(i, gathered(source, pieces, index).size).size
+    }
+
+    spec first = gathered(source, pieces, index).size
+    proof piece_is_gathered(source, pieces, index, pieces.size)
+    if pieces.get(index + 2) is some(later) { source.prefetch(later.start) }
+    for k, key in source[piece.start..piece.start + piece.size] {
+      invariant counts.size == mask + 1
+        and every i in 0..counts.size { counts[i] == plan.bin(i, first + k).size }
+
+      prove plan.items.get(first + k) == key
+      counts[Int(digit_of(key, shift, mask))] += 1
+    }
+  }
+
+  counts
+}
+
+inline fn digit_of(key: u64, shift: Int, mask: u64) -> u64 {
+  claim result <= mask
+
+  (key >> (shift & 63)) & mask
+}
+
+spec fn by_digit(keys: [u64], shift: Int, mask: u64) -> Scatter {
+  opaque
+
+  require 0 <= shift < 64, mask < 1 << 12
+  claim result.items == keys and result.names.size == mask + 1 and result.is_numbered()
+  claim every i, key in keys { result.labels[i] == digit_of(key, shift, mask) }
+
+  Scatter {
+    items: keys,
+    labels: keys.map(key => digit_of(key, shift, mask)),
+    names: range_list(0, mask + 1).map(digit => u64.wrap(digit)),
+  }
+}
+
+spec fn Piece.keys_in(self, source: [u64]) -> [u64] {
+  if 0 <= @start <= source.size - @size { source[@start..@start + @size] } else { [] }
+}
+
+// The keys of the first `done` pieces.
+spec fn gathered(source: [u64], pieces: [Piece], done: Int) -> [u64] {
+  if 0 < done <= pieces.size {
+    gathered(source, pieces, done - 1) + pieces[done - 1].keys_in(source)
+  } else {
+    []
+  }
+}
+
+proof fn piece_is_gathered(source: [u64], pieces: [Piece], index: Int, done: Int) {
+  require 0 <= index < done <= pieces.size
+  claim has_at(
+    gathered(source, pieces, done),
+    gathered(source, pieces, index).size,
+    pieces[index].keys_in(source),
+  )
+
+  if index < done - 1 { piece_is_gathered(source, pieces, index, done - 1) }
 }
