@@ -13,7 +13,8 @@ import ./families { has_octant, members_below, one_more_member }
 import ./fields { width_bits }
 import ./geometry { Color }
 import ./lanes { lanes_below, pack, row }
-import ./tree_order { Sorted, color_bits }
+import ./point_keys { color_bits }
+import ./tree_order { Sorted }
 
 // Totals are kept in one word, with this many bits for each of red, green and blue. The word wraps,
 // but the difference of two is exact if they're at most `span` points apart.

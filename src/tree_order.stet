@@ -4,20 +4,15 @@
 // bits, so the points are first grouped into buckets, which are the cubes of one height. A point is
 // then a key of 64 bits, with its path inside its bucket and below that its color.
 
-import masks
+part proofs/tree_order
+
 import parallel
 import sorted/numbers
-import ./geometry { Color, Point }
-import ./grid { Grid, batch_size, max_depth }
+import ./block { Block, Piece, are_within, has_entry, hold_just }
+import ./geometry { Point }
+import ./grid { Grid, max_depth }
+import ./point_keys { BucketHeight, color_bits, is_key_of }
 import ./scatter { Scatter, has_at, have_same_keys }
-
-// A key's red, green and blue are its lowest three bytes.
-pub const color_bits = 24
-
-// A key has room for this many levels.
-const max_bucket_height = (64 - color_bits) / 3
-
-pub type BucketHeight = Int where 0 <= it <= max_bucket_height
 
 // A scan in tree order. Bucket b has the keys from starts[b] up to starts[b + 1].
 pub data Sorted {
@@ -27,51 +22,258 @@ pub data Sorted {
   starts: List<Int>,
 }
 
-// The keys of one bucket that came from one block of points.
-data Piece { path: Int, start: Int, size: Size }
+pub spec fn Sorted.keys_of(self, bucket: Int) -> [u64] { part_of(@keys, @starts, bucket) }
+
+spec fn part_of<T: Exact>(items: [T], starts: [Int], index: Int) -> [T] {
+  is_there = 0 <= index < starts.size - 1 and 0 <= starts[index] <= starts[index + 1] <= items.size
+  if is_there { items[starts[index]..starts[index + 1]] } else { [] }
+}
 
 // A block's keys fit in a core's cache. Tests pass a smaller `block_size`, so that a short list
 // takes every path.
 pub fn sort(points: [Point], cells: Grid, block_size: Size = 1 << 16) -> Sorted {
   require 1 <= block_size <= 1 << 16
 
-  // Even a shallow tree gets enough buckets to share among the cores.
-  height = (Int(cells.depth()) - 4).clamp(0, max_bucket_height)
-  var grouped = List.filled(points.size, u64(0))
-  blocks =
-    List.filled_by(points.size.ceil_div(block_size) + 1, n => min(n * block_size, points.size))
-  var pieces = parallel
-    .map_parts(edit grouped, blocks, (block, edit own) => {
-      group(points[blocks[block]..blocks[block + 1]], cells, height, blocks[block], edit own)
-    })
-    .flatten()
-
-  parallel.sort_by_int(edit pieces, piece => piece.path)
-  var paths = List<Int>(), starts = List<Int>(), first_pieces = List<Int>(), end = 0
-  for index, piece in pieces {
-    if paths.last() != piece.path {
-      paths.push(piece.path)
-      starts.push(end)
-      first_pieces.push(index)
+  // Each point has a key, in the bucket of a cell that holds it, and each key is some point's.
+  claim result.keys.size == points.size
+  claim every point in points {
+    any bucket, path in result.paths {
+      any key in result.keys_of(bucket) { is_key_of(point, cells, result.bucket_height, path, key) }
     }
-
-    end += piece.size
   }
 
-  starts.push(end)
-  first_pieces.push(pieces.size)
-  var keys = List.filled(points.size, u64(0))
-  parallel.parts(edit keys, starts, (bucket, edit own) => {
-    sort_pieces(
-      grouped,
-      pieces[first_pieces[bucket]..first_pieces[bucket + 1]],
-      3 * height,
-      block_size,
-      edit own,
-    )
-  })
+  claim every bucket, path in result.paths {
+    every key in result.keys_of(bucket) {
+      any point in points { is_key_of(point, cells, result.bucket_height, path, key) }
+    }
+  }
 
-  Sorted { keys, bucket_height: height, paths, starts }
+  // Even a shallow tree gets enough buckets to share among the cores.
+  height = (Int(cells.depth()) - 4).clamp(0, point_keys.max_bucket_height)
+  var grouped = List.filled(points.size, u64(0))
+  var pieces = group(points, cells, height, block_size, edit grouped)
+  spec unsorted = pieces
+  parallel.sort_by_int(edit pieces, piece => piece.path)
+  proof any_order_holds(points, cells, height, grouped, unsorted, pieces)
+  sorted = sort_buckets(grouped, pieces, height, block_size)
+  proof buckets_hold_the_points(points, cells, grouped, pieces, sorted)
+  sorted
+}
+
+// Makes the points' keys, a block at a time, and returns the pieces that they're in.
+fn group(
+  points: [Point],
+  cells: Grid,
+  height: BucketHeight,
+  block_size: Size,
+  edit grouped: [u64],
+) -> List<Piece> {
+  require 1 <= block_size <= 1 << 16, grouped.size == points.size
+  claim are_within(result, grouped) and hold_just(result, grouped, points, cells, height)
+
+  var starts: List<Int> = [0]
+  while starts[starts.size - 1] < points.size {
+    invariant starts.size > 0
+      and starts[starts.size - 1] <= points.size
+      and are_bounds(starts, starts[starts.size - 1])
+
+    starts.push(min(starts[starts.size - 1] + block_size, points.size))
+  }
+
+  lists = group_blocks(points, cells, height, starts, edit grouped)
+  var pieces = List<Piece>()
+  pieces.reserve_exact(lists.sum(own => own.size))
+  for index, own in lists {
+    invariant are_within(pieces, grouped)
+      and hold_just(pieces, grouped, points[..starts[index]], cells, height)
+
+    proof block_is_grouped(points, cells, height, starts, grouped, index, own)
+    proof one_more_block(
+      points,
+      cells,
+      height,
+      grouped,
+      starts[index],
+      starts[index + 1],
+      pieces,
+      own,
+    )
+    pieces.extend(own)
+  }
+
+  pieces
+}
+
+fn group_blocks(
+  points: [Point],
+  cells: Grid,
+  height: BucketHeight,
+  starts: [Int],
+  edit grouped: [u64],
+) -> List<List<Piece>> {
+  proved require are_bounds(starts, points.size), grouped.size == points.size
+  claim result.size == starts.size - 1 and every i in 0..result.size {
+    block_at(points, cells, height, starts, i) is some(own) and result[i] == own.pieces
+  }
+
+  claim are_grouped(points, cells, height, starts, grouped, starts.size - 1)
+
+  parallel.map_parts(edit grouped, starts, (index, edit keys) => {
+    invariant are_grouped(points, cells, height, starts, grouped, index)
+
+    group_block(points, cells, height, starts, index, edit keys)
+  })
+}
+
+fn group_block(
+  points: [Point],
+  cells: Grid,
+  height: BucketHeight,
+  starts: [Int],
+  index: Int,
+  edit keys: [u64],
+) -> List<Piece> {
+  spec known = block_at(points, cells, height, starts, index)
+  claim known is some(own) and result == own.pieces
+  claim every i in 0..keys.size { puts(known, i, keys[i]) }
+
+  found = block_at(points, cells, height, starts, index) else panic("each part has a block")
+  found.write(edit keys)
+  found.pieces
+}
+
+fn block_at(
+  points: [Point],
+  cells: Grid,
+  height: BucketHeight,
+  starts: [Int],
+  index: Int,
+) -> Block? {
+  claim if result is some(own) {
+    0 <= index < starts.size - 1
+      and 0 <= starts[index] <= starts[index + 1] <= points.size
+      and own.is_of(points[starts[index]..starts[index + 1]], cells, height, starts[index])
+  }
+
+  (start, end) = (try starts.get(index), try starts.get(index + 1))
+  Block.of(points[start..end], cells, height, start)
+}
+
+// Gathers each bucket's keys from its pieces, which are next to each other, and sorts them.
+fn sort_buckets(grouped: [u64], pieces: [Piece], height: BucketHeight, block_size: Size) -> Sorted {
+  proved require are_within(pieces, grouped)
+  claim result.keys.size == grouped.size and result.bucket_height == height
+  claim every path: Int {
+    every key: u64 {
+      result.has(path, key) == has_entry(pieces, grouped, path, key)
+    }
+  }
+
+  buckets = Buckets.of(proof_only(grouped), pieces)
+  var keys = List.filled(grouped.size, u64(0))
+  buckets.fill(grouped, pieces, 3 * height, block_size, edit keys)
+  spec known = buckets
+  sorted = Sorted {
+    keys,
+    bucket_height: height,
+    paths: take buckets.paths,
+    starts: take buckets.starts,
+  }
+
+  prove every path: Int {
+    every key: u64 {
+      sorted.has(path, key) == has_entry(pieces, grouped, path, key)
+    }
+  } by {
+    entry_is_kept(known, grouped, pieces, sorted, path, key)
+  }
+
+  sorted
+}
+
+// Each bucket's path, and where its keys and its pieces start. Those two end with one more entry.
+data Buckets { paths: List<Int>, starts: List<Int>, first_pieces: List<Int> }
+
+fn Buckets.of(grouped: ProofOnly<List<u64>>, pieces: [Piece]) -> Buckets {
+  proved require are_within(pieces, grouped)
+  claim result.divide(grouped, pieces, pieces.size)
+
+  var buckets = Buckets { paths: [], starts: [0], first_pieces: [0] }, next: Size = 0, end = 0
+  while next < pieces.size {
+    invariant next <= pieces.size
+      and buckets.divide(grouped, pieces, next)
+      and end == buckets.starts[buckets.paths.size]
+
+    path = pieces[next].path
+    (last, size) = bucket_end(grouped, pieces, next)
+    spec before = buckets
+    buckets.paths.push(path)
+    buckets.starts.push(end + size)
+    buckets.first_pieces.push(last)
+    proof one_more_bucket(before, buckets, grouped, pieces, next, last, path, size)
+    (next, end) = (last, end + size)
+  }
+
+  buckets
+}
+
+// Returns where the pieces of one bucket end, and how many keys they have.
+inline fn bucket_end(grouped: ProofOnly<List<u64>>, pieces: [Piece], first: Size) -> (Size, Int) {
+  require first < pieces.size
+  proved require are_within(pieces, grouped)
+  claim is_bucket(grouped, pieces, first, result.0, pieces[first].path, result.1)
+
+  var end = first, size = 0
+  while end < pieces.size and pieces[end].path == pieces[first].path {
+    invariant first <= end <= pieces.size
+      and every i in first..end { pieces[i].path == pieces[first].path }
+    invariant size == pieces[first..end].sum(piece => piece.size)
+
+    size += pieces[end].size
+    end += 1
+  }
+
+  proof gathered_is_whole(grouped, pieces[first..end], end - first)
+  (end, size)
+}
+
+fn Buckets.fill(
+  self,
+  grouped: [u64],
+  pieces: [Piece],
+  bits: Int,
+  block_size: Size,
+  edit keys: [u64],
+) {
+  require @starts.size == @paths.size + 1, @starts[@paths.size] <= keys.size
+  proved require @divide(grouped, pieces, pieces.size)
+  claim @are_filled(grouped, pieces, keys, @paths.size)
+
+  parallel.parts(edit keys, @starts, (bucket, edit own) => {
+    invariant @are_filled(grouped, pieces, keys, bucket)
+
+    @fill_one(grouped, pieces, bucket, bits, block_size, edit own)
+  })
+}
+
+fn Buckets.fill_one(
+  self,
+  grouped: [u64],
+  pieces: [Piece],
+  bucket: Int,
+  bits: Int,
+  block_size: Size,
+  edit keys: [u64],
+) {
+  claim @is_filled(grouped, pieces, bucket, keys)
+
+  sort_pieces(
+    grouped,
+    pieces[@first_pieces[bucket]..@first_pieces[bucket + 1]],
+    bits,
+    block_size,
+    edit keys,
+  )
 }
 
 // Returns the octants of the cubes that hold a point, from a height up, for as many as fit.
@@ -118,136 +320,6 @@ inline fn levels_in(path: u64) -> Int {
   claim result == (path.bit_width() + 2) / 3
 
   ((path.bit_width() + 2) * 43) >> 7
-}
-
-// Makes the keys of a block of points, with each bucket's together. The block begins at `start`.
-fn group(
-  points: [Point],
-  cells: Grid,
-  height: BucketHeight,
-  start: Int,
-  edit grouped: [u64],
-) -> List<Piece> {
-  var keys = List.filled(points.size.round_up(batch_size), u64(0))
-  var buckets = List.filled(keys.size, u64(0))
-  whole = points.size - points.size % batch_size
-  make_keys(points[..whole], cells, height, edit keys[..whole], edit buckets[..whole])
-  if whole < points.size {
-    padded = List.filled_by(batch_size, k => points[min(whole + k, points.size - 1)])
-    make_keys(padded, cells, height, edit keys[whole..], edit buckets[whole..])
-  }
-
-  // A scanner's points come in runs that share a bucket, and each run is moved as one.
-  ends = run_ends(buckets[..points.size])
-  var numbering = Map<u64, u32>(), pieces = List<Piece>(), run_start = u32(0)
-  owners = ends.map(end => {
-    bucket = buckets[run_start]
-    owner = numbering.get_or_insert(bucket, u32(pieces.size))
-    if owner == pieces.size {
-      pieces.push(Piece { path: bucket_path(bucket), start: 0, size: 0 })
-    }
-
-    pieces[owner].size += Int(end - run_start)
-    run_start = end
-    owner
-  })
-
-  var places = List<Int>(), filled = 0
-  for edit piece in pieces {
-    places.push(filled)
-    piece.start = start + filled
-    filled += piece.size
-  }
-
-  run_start = 0
-  for run, end in ends {
-    edit place = places[owners[run]]
-    for index in run_start..end {
-      grouped[place] = keys[index]
-      place += 1
-    }
-
-    run_start = end
-  }
-
-  pieces
-}
-
-// A bucket is given as its x, y and z, in 21 bits each.
-simd fn make_keys(
-  points: [Point],
-  cells: Grid,
-  height: BucketHeight,
-  edit keys: [u64],
-  edit buckets: [u64],
-) {
-  require keys.size == points.size, buckets.size == points.size, points.size % batch_size == 0
-
-  inside = (u32(1) << height) - 1
-  for at in 0..points.size by batch_size {
-    for k in 0..batch_size by 2 { points.prefetch(at + 4 * batch_size + k) }
-    batch = points[at..at + batch_size]
-    [x, y, z] = cells.cells_of(batch)
-    var colors = [u32(0); batch_size]
-    for k in 0..batch_size {
-      Color { red, green, blue } = batch[k].color
-      colors[k] = u32(red) | (u32(green) << 8) | (u32(blue) << 16)
-    }
-
-    for k in 0..batch_size {
-      low = interleave(x[k] & inside & 255, y[k] & inside & 255, z[k] & inside & 255)
-      high = interleave((x[k] & inside) >> 8, (y[k] & inside) >> 8, (z[k] & inside) >> 8)
-      keys[at + k] = (u64(high) <<% (color_bits + 24)) | (u64(low) << color_bits) | colors[k]
-    }
-
-    for k in 0..batch_size {
-      buckets[at + k] =
-        u64(x[k] >> height) | (u64(y[k] >> height) << 21) | (u64(z[k] >> height) <<% 42)
-    }
-  }
-}
-
-fn bucket_path(bucket: u64) -> Int {
-  var path = 0
-  for shift in [14, 7, 0] {
-    (x, y, z) =
-      ((bucket >> shift) & 127, (bucket >> (21 + shift)) & 127, (bucket >> (42 + shift)) & 127)
-    path = (path << 21) | interleave(u32(x), u32(y), u32(z))
-  }
-
-  path
-}
-
-// Returns the path of eight levels to a cell whose coordinates are below 256.
-inline fn interleave(x: u32, y: u32, z: u32) -> u32 {
-  spread(x) | (spread(y) <<% 1) | (spread(z) <<% 2)
-}
-
-// Moves each bit of a byte to three times its position.
-inline fn spread(byte: u32) -> u32 {
-  fours = (byte | (byte <<% 8)) & 0x00_f00f
-  twos = (fours | (fours <<% 4)) & 0x0c_30c3
-  (twos | (twos <<% 2)) & 0x24_9249
-}
-
-// Returns where each run of equal numbers ends.
-simd fn run_ends(buckets: [u64]) -> List<u32> {
-  var ends = List<u32>(), at = 0
-  while at + 64 < buckets.size {
-    var changes = masks.bitmask_x64(k => buckets[at + k] != buckets[at + k + 1])
-    while changes != 0 {
-      ends.push(u32(at + changes.trailing_zeros() + 1))
-      changes &= changes - 1
-    }
-
-    at += 64
-  }
-
-  for end in at + 1..=buckets.size {
-    if end == buckets.size or buckets[end] != buckets[end - 1] { ends.push(u32(end)) }
-  }
-
-  ends
 }
 
 // Gathers and sorts keys whose paths differ only in their lowest `bits` bits. Many keys are first
@@ -400,42 +472,4 @@ inline fn digit_of(key: u64, shift: Int, mask: u64) -> u64 {
   claim result <= mask
 
   (key >> (shift & 63)) & mask
-}
-
-spec fn by_digit(keys: [u64], shift: Int, mask: u64) -> Scatter {
-  opaque
-
-  require 0 <= shift < 64, mask < 1 << 12
-  claim result.items == keys and result.names.size == mask + 1 and result.is_numbered()
-  claim every i, key in keys { result.labels[i] == digit_of(key, shift, mask) }
-
-  Scatter {
-    items: keys,
-    labels: keys.map(key => digit_of(key, shift, mask)),
-    names: range_list(0, mask + 1).map(digit => u64.wrap(digit)),
-  }
-}
-
-spec fn Piece.keys_in(self, source: [u64]) -> [u64] {
-  if 0 <= @start <= source.size - @size { source[@start..@start + @size] } else { [] }
-}
-
-// The keys of the first `done` pieces.
-spec fn gathered(source: [u64], pieces: [Piece], done: Int) -> [u64] {
-  if 0 < done <= pieces.size {
-    gathered(source, pieces, done - 1) + pieces[done - 1].keys_in(source)
-  } else {
-    []
-  }
-}
-
-proof fn piece_is_gathered(source: [u64], pieces: [Piece], index: Int, done: Int) {
-  require 0 <= index < done <= pieces.size
-  claim has_at(
-    gathered(source, pieces, done),
-    gathered(source, pieces, index).size,
-    pieces[index].keys_in(source),
-  )
-
-  if index < done - 1 { piece_is_gathered(source, pieces, index, done - 1) }
 }

@@ -1,5 +1,5 @@
 import random
-import ./geometry { Position }
+import ./geometry { Color, Position }
 import ./grid { Cell }
 
 // The octants on the way down from a root of the greatest height.
