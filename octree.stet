@@ -57,6 +57,8 @@ BadBox is Shown {
 // units. The order of the points makes no difference.
 pub fn encode(points: [Point], precision: F64, chunking: Chunking = Chunking {}) -> List<u8>
     fails BadScan {
+  claim if succeeds { header.states_count(result, points.size) }
+
   encoder.encode(points, precision, chunking)
 }
 
@@ -92,6 +94,21 @@ pub fn Cloud.decode(self, file: [u8]) -> List<Cube> fails BadFile {
   claim if succeeds { points_in(result) == @point_count() }
 
   decoder.decode(@header, @header.grid.cells_in(everywhere) else return [], file)
+}
+
+// If a scan's file is opened and decoded, the cubes' counts add up to the number of its points.
+// That holds even if other `chunks` are read in place of the file's own.
+pub proof fn counts_add_up_to_the_input(
+  points: [Point],
+  precision: F64,
+  chunking: Chunking,
+  chunks: [u8],
+) {
+  claim if encode(points, precision, chunking) returns file
+      and open(file) returns cloud
+      and cloud.decode(chunks) returns cubes {
+    cubes.sum(found => found.count) == points.size
+  }
 }
 
 // Returns the best view of a box that has at most `budget` cubes, from a file that's in memory. The

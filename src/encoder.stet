@@ -15,7 +15,7 @@ import parallel
 import ./cube { Cube }
 import ./geometry { Point }
 import ./grid { BadScan, Cell, Grid, Height }
-import ./header { ChunkLevels, Header, header_size }
+import ./header { ChunkLevels, Header, header_size, states_count }
 import ./link { Link, link_size }
 import ./tally { Scan, Tally }
 import ./tree_order
@@ -34,17 +34,23 @@ type Draft { subtrees: u32, levels: List<u8>, children: Size }
 type Drafted { roots: Tally, bands: List<List<Draft>> }
 
 pub fn encode(points: [Point], precision: F64, chunking: Chunking) -> List<u8> fails BadScan {
+  claim if succeeds { states_count(result, points.size) }
+
   grid = Grid.around(points, precision)
   (root, bands) = draft_tree(points, grid, chunking)
   (file, first_chunk) = lay_out(bands)
   header = Header { grid, chunk_levels: chunking.levels, root, first_chunk }
   var whole = take file
-  whole[..header_size].copy_from(header.bytes())
+  start = header.bytes()
+  whole[..header_size].copy_from(start)
+  prove whole[50..58] == start[50..58]
   whole
 }
 
 // The sorted points are freed when this returns, before the file takes its own memory.
 fn draft_tree(points: [Point], grid: Grid, chunking: Chunking) -> (Cube?, List<List<Draft>>) {
+  claim (result.0?.count else 0) == points.size
+
   if points.is_empty() { return (none, []) }
 
   scan = Scan.of(tree_order.sort(points, grid))

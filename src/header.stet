@@ -35,7 +35,14 @@ pub data Header {
 
 pub fn Header.point_count(self) -> Size { @root?.count else 0 }
 
+// Whether a file's header gives this number of points.
+pub spec fn states_count(file: [u8], count: Int) -> Bool {
+  file.size >= header_size and little_endian(file[50..58]) == count
+}
+
 pub fn Header.bytes(self) -> List<u8> {
+  claim result.size == header_size and states_count(result, @point_count())
+
   var output = copy magic.bytes
   output.extend([version, u8(@chunk_levels)])
   output.put_le64(@grid.precision.bits())
@@ -44,19 +51,25 @@ pub fn Header.bytes(self) -> List<u8> {
     output.put_le32(axis.span)
   }
 
+  prove output.size == 50
+  output.put_le64(u64(@point_count()))
+  spec count_bytes = output[50..58]
+  prove little_endian(count_bytes) == @point_count()
   if @root is some(root) {
-    output.put_le_i64(root.count)
     output.extend([root.color.red, root.color.green, root.color.blue])
   }
 
   if @first_chunk is some(first) { first.write(edit output) }
   output.grow_to(checksum_at, 0)
   output.put_le32(crc.crc32c(0, output))
+  prove output[50..58] == count_bytes
   output
 }
 
 // Reads the header from the start of a file, and ignores any bytes after it.
 pub fn Header.parse(bytes: [u8]) -> Header fails BadFile {
+  claim if succeeds { states_count(bytes, result.point_count()) }
+
   if not magic.bytes.starts_with(bytes.first_items(magic.size)) { fail :not_an_octree }
   if bytes.get(4) is some(found) and found != version { fail :unknown_version(found) }
   if bytes.size < header_size { fail :truncated }
