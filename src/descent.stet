@@ -9,6 +9,7 @@ import ./header { ChunkLevels, Header }
 import ./layer { Run }
 import ./level { Level }
 import ./link { ByteRange }
+import ./listing
 import ./plan { Choice }
 import ./shape { is_boundless }
 
@@ -48,7 +49,11 @@ pub fn Descent.discard(take self) { free(take @branches) }
 // Writes the view so far, in a list that's just long enough.
 pub fn Descent.write(self, edit cubes: [Cube]) {
   starts = bounds_of(@branches.map(branch => branch.roots.shown))
-  parallel.parts(edit cubes, starts, (index, edit own) => @branches[index].roots.write(edit own))
+  parallel.parts(
+    edit cubes,
+    starts,
+    (index, edit own) => listing.write(@branches[index].roots, edit own),
+  )
 }
 
 pub spec fn points_of(parts: [Descent]) -> Int { parts.sum(part => points_under(part.branches)) }
@@ -173,7 +178,7 @@ fn Piece.write(self, edit cubes: [Cube]) -> BadFile? {
   claim every i in 0..cubes.size { @allows(i, cubes[i].count) }
 
   run = @decode() catch reason { return reason }
-  run.write(edit cubes)
+  listing.write(run, edit cubes)
   none
 }
 

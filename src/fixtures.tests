@@ -3,6 +3,7 @@
 import ./cube { Cube }
 import ./grid { Cell, CellBox }
 import ./layer { Run }
+import ./listing
 
 pub const all_cells = CellBox {
   low: Cell { x: 0, y: 0, z: 0 },
@@ -16,6 +17,6 @@ pub fn run_of(cubes: [Cube], box: CellBox = all_cells) -> Run {
 
 pub fn cubes_of(run: Run) -> List<Cube> {
   var cubes = List.filled(run.shown, cube.blank)
-  run.write(edit cubes)
+  listing.write(run, edit cubes)
   cubes
 }

@@ -7,7 +7,7 @@ import masks
 import ./cube { Cube, points_in }
 import ./families { are_unseen, has_octant }
 import ./geometry { Color }
-import ./grid { Cell, CellBox }
+import ./grid { CellBox }
 import ./shape { Shape, is_boundless, reaches }
 
 // Cubes are read and written up to this many at a time, so each list has that much spare room.
@@ -203,7 +203,7 @@ fn color_word(height: u8, color: Color) -> u32 {
 
 // Returns a bit for each of up to 16 cubes of a span from `at` on, which is set if it touches the
 // box.
-inline fn Layer.touching(self, span: Span, at: Int, box: CellBox) -> u16 {
+pub inline fn Layer.touching(self, span: Span, at: Int, box: CellBox) -> u16 {
   proved require 0 <= at < span.size
   claim every k in 0..64 {
     has_bit(u64(result), k)
@@ -230,7 +230,7 @@ inline fn Layer.touching(self, span: Span, at: Int, box: CellBox) -> u16 {
   first_lanes(found, unsplit, min(span.size - at, 16))
 }
 
-spec fn Layer.has_in_sight(self, slot: Int, box: CellBox) -> Bool {
+pub spec fn Layer.has_in_sight(self, slot: Int, box: CellBox) -> Bool {
   @shape_at(slot).height != @height or @shape_at(slot).touches(box)
 }
 
@@ -309,85 +309,6 @@ proof fn mask_is_counted(layer: Layer, start: Int, count: Int, done: Int, box: C
 proof fn only_low_bits(mask: u16, count: Int) {
   require 0 <= count <= 16, every k in 0..16 { k < count or not has_bit(u64(mask), k) }
   claim mask.count_ones() == ones_below(mask, count) by bits
-}
-
-// Writes the cubes of some spans that touch the box. The list has to have room for just those.
-simd fn Layer.write(self, spans: [Span], box: CellBox, edit cubes: [Cube]) {
-  var filled = 0
-  for span in spans {
-    // Cubes are written in stretches that all touch the box, and most are long.
-    var stretch = Span { ..span, size: 0 }
-    for at in 0..span.size by 16 {
-      var found = u32(@touching(span, at, box))
-      while found != 0 {
-        first = found.trailing_zeros()
-        size = (~(found >> first)).trailing_zeros()
-        found &= found + (u32(1) << first)
-        if stretch.slot + stretch.size == span.slot + at + first {
-          stretch.size += size
-        } else {
-          @write_all(stretch, edit cubes[filled..filled + stretch.size])
-          filled += stretch.size
-          stretch = Span { place: span.place + at + first, slot: span.slot + at + first, size }
-        }
-      }
-    }
-
-    @write_all(stretch, edit cubes[filled..filled + stretch.size])
-    filled += stretch.size
-  }
-
-  if filled < cubes.size { panic("the cubes that touch the box were counted") }
-}
-
-fn Layer.write_all(self, span: Span, edit cubes: [Cube]) {
-  require cubes.size == span.size
-  claim every i in 0..cubes.size { @counts.values().get(span.place + i) == cubes[i].count }
-
-  (start, end) = (span.slot, span.slot + span.size)
-  (xs, ys, zs, colors) = (@xs[start..end], @ys[start..end], @zs[start..end], @colors[start..end])
-  match @counts {
-    :narrow(all) =>
-      write_cubes(xs, ys, zs, colors, all[span.place..span.place + span.size], edit cubes)
-    :wide(all) => {
-      for index, edit own in cubes {
-        own = as_cube(xs[index], ys[index], zs[index], colors[index], all[span.place + index])
-      }
-    }
-  }
-}
-
-fn write_cubes(xs: [u32], ys: [u32], zs: [u32], colors: [u32], counts: [u32], edit cubes: [Cube]) {
-  require xs.size == cubes.size, ys.size == cubes.size, zs.size == cubes.size
-  require colors.size == cubes.size, counts.size == cubes.size
-  claim every i in 0..cubes.size { cubes[i].count == counts[i] }
-
-  var at: Size = 0
-  while at + 8 <= cubes.size {
-    invariant at <= cubes.size and every i in 0..at { cubes[i].count == counts[i] }
-
-    // The lists are too short for the processor to notice in time that they're read in order.
-    xs.prefetch(at + 96)
-    ys.prefetch(at + 96)
-    zs.prefetch(at + 96)
-    colors.prefetch(at + 96)
-    counts.prefetch(at + 96)
-    for k in [0, 3, 6] { cubes.prefetch(at + 64 + k) }
-    for k in 0..8 {
-      cubes[at + k] = as_cube(xs[at + k], ys[at + k], zs[at + k], colors[at + k], counts[at + k])
-    }
-
-    at += 8
-  }
-
-  for index in at..cubes.size {
-    cubes[index] = as_cube(xs[index], ys[index], zs[index], colors[index], counts[index])
-  }
-}
-
-inline fn as_cube(x: u32, y: u32, z: u32, color: u32, count: Int) -> Cube {
-  [height, red, green, blue] = color.le_bytes()
-  Cube { corner: Cell { x, y, z }, height, color: Color { red, green, blue }, count }
 }
 
 // Some neighboring cubes of a layer, which several chunks may share: `size` of them from the place
@@ -512,18 +433,6 @@ pub simd fn Run.part(self, first: Size, size: Size) -> Run {
   prove every span in rest { @shown_of(span, first + size) == @shown_of(span, first) }
   prove rest.sum(span => @shown_of(span, first + size)) == rest.sum(span => @shown_of(span, first))
   Run { layer: @layer, first, size, spans, shown, box: @box }
-}
-
-pub fn Run.write(self, edit cubes: [Cube]) {
-  claim if @layer.is_inside {
-    cubes.size == @size and every i in 0..@size { cubes[i].count == @counts()[i] }
-  }
-
-  if @layer.is_inside {
-    @layer.write_all(@spans[0], edit cubes)
-  } else {
-    @layer.write(@spans, @box, edit cubes)
-  }
 }
 
 // Takes each cube's set of children, and returns the sets of those that touch the box, and whether

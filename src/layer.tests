@@ -1,5 +1,6 @@
 import ../tests/plain
 import ./fixtures { cubes_of, run_of }
+import ./grid { Cell }
 
 type Corner = u32 where it < 16
 
