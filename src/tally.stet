@@ -594,10 +594,26 @@ inline fn Tally.average(self, scan: Scan, first: Int, end: Int) -> u32 {
   }
 
   // Halves round up.
-  [red, green, blue] =
-    channels_of(@sums[end] -% @sums[first] +% u64(count >> 1) *% widen(0x01_0101))
-  inverse = inverses[count]
-  u32(((red * inverse) >> 32) | (((green * inverse) >> 32) << 8) | (((blue * inverse) >> 32) << 16))
+  [red, green, blue] = with_halves(@sums[end] -% @sums[first], count)
+  u32(quotient(red, count) | (quotient(green, count) << 8) | (quotient(blue, count) << 16))
+}
+
+inline fn with_halves(word: u64, count: Int) -> [Int; 3] {
+  channels_of(word +% u64(count >> 1) *% widen(0x01_0101))
+}
+
+inline fn quotient(sum: Int, count: Int) -> Int { (sum * inverses[count]) >> 32 }
+
+// For up to `span` points of any colors, no channel of a word spills into the next, and multiplying
+// gives the exact rounded average.
+pub proof fn small_averages_are_exact(count: Int, sums: [Int; 3], channel: Int) {
+  require 1 <= count <= span, 0 <= channel < 3, every sum in sums { 0 <= sum <= 255 * count }
+  claim quotient(with_halves(as_word(sums), count)[channel], count)
+    == (sums[channel] + count / 2) / count
+
+  prove with_halves(as_word(sums), count)[channel] == sums[channel] + count / 2 by { cases channel }
+
+  multiplying_divides(sums[channel] + count / 2, count)
 }
 
 // Multiplying by inverses[n] and dropping 32 bits divides by n, exactly, for numbers below 2^20.

@@ -267,3 +267,32 @@ proof fn sets_are_kept(
     sets_are_kept(tags, height, used, marks, before, after, done - 1)
   }
 }
+
+// The build works this out.
+const has_good_inverses: Bool = are_inverses(inverses)
+
+fn are_inverses(table: [Int]) -> Bool {
+  table.size == span + 1 and every n in 1..table.size {
+    0 <= table[n] <= 1 << 32 and 1 << 32 <= n * table[n] < (1 << 32) + n
+  }
+}
+
+proof fn multiplying_divides(sum: Int, count: Int) {
+  require 1 <= count <= span, 0 <= sum < 256 * count
+  claim quotient(sum, count) == sum / count
+
+  prove has_good_inverses
+
+  inverse_divides(sum, count, inverses[count])
+}
+
+proof fn inverse_divides(sum: Int, count: Int, inverse: Int) {
+  require 1 <= count <= span, 0 <= sum < 256 * count, 1 << 32 <= count * inverse < (1 << 32) + count
+  claim (sum * inverse) >> 32 == sum / count
+
+  excess = count * inverse - (1 << 32)
+  prove 0 <= sum * excess < 1 << 32
+  prove count * (sum * inverse) == sum * (1 << 32) + sum * excess
+  prove (sum / count) * (1 << 32) <= sum * inverse
+  prove sum * inverse < (sum / count + 1) * (1 << 32)
+}
