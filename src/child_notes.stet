@@ -1,6 +1,8 @@
 // A child's note says where it is. It has its octant in the low three bits, and then the fields
 // below. The top byte counts parents, so it goes up by one from each parent of a span to the next.
 
+part proofs/child_notes
+
 import ./families {
   Child, are_single, children_of, family_of, has_octant, is_kept, members_below, octants_in, whole,
 }
@@ -106,43 +108,6 @@ pub inline fn note_only_children(
   proof only_children_are_noted(sets, kept, only, start, end, notes, child)
 }
 
-proof fn only_children_are_noted(
-  sets: [u8],
-  kept: [u8],
-  only: [u16],
-  start: Int,
-  end: Int,
-  notes: [u16],
-  child: Int,
-) {
-  require 0 <= start <= end <= sets.size,
-    are_single(sets, start, end),
-    child + end - start <= notes.size
-  require are_only_child_notes(only, sets, kept), are_noted(sets, kept, start, notes, child)
-  require every i in child..child + end - start { notes[i] == only[start + i - child] }
-  decreases end - start
-  claim are_noted(sets, kept, end, notes, child + end - start)
-
-  if start < end {
-    last = end - 1
-    only_children_are_noted(sets, kept, only, start, last, notes, child)
-    prove notes[child + last - start] == only[last]
-    if not is_kept(kept, last) { families.is_nth_octant(sets[last], 0, Int(only[last] & 15)) }
-    prove family_of(sets, kept, last).size == 1
-      and describes(only[last], family_of(sets, kept, last)[0])
-    one_more_is_noted(sets, kept, last, notes, child + last - start)
-  }
-}
-
-proof fn one_more_is_noted(sets: [u8], kept: [u8], parent: Int, notes: [u16], child: Int) {
-  require 0 <= parent < sets.size, are_noted(sets, kept, parent, notes, child)
-  require describe(notes, child, family_of(sets, kept, parent))
-  claim are_noted(sets, kept, parent + 1, notes, child + family_of(sets, kept, parent).size)
-
-  prove children_of(sets, kept, parent + 1)
-    == children_of(sets, kept, parent) + family_of(sets, kept, parent)
-}
-
 // Notes the children of a parent that's split, in the first of eight lanes.
 pub inline fn note_family(
   sets: [u8],
@@ -172,18 +137,6 @@ pub inline fn note_family(
     prove are_noted(sets, kept, parent, notes, child)
     one_more_is_noted(sets, kept, parent, notes, child)
   }
-}
-
-proof fn note_has_its_fields(parent: Size, width: Int, octant: u16, note: u16) {
-  require 0 <= width <= 8, octant < 8
-  require note
-    == octant | ((u16.wrap(parent) <<% note_parent_shift) | (u16(width) << note_width_shift))
-  claim note >> note_parent_shift == parent % 256 and note & 15 == octant by bits
-}
-
-proof fn table_has_octants(set: u8, k: Int) {
-  require 0 <= k < 8, k < set.count_ones()
-  claim is_member(set, k, octants[set][k]) by bits
 }
 
 // For each set, the octants that are in it.

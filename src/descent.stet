@@ -1,5 +1,7 @@
 // Reads one band of chunks, on all cores, for as long as the view fits a budget.
 
+part proofs/descent
+
 import parallel
 import ./chunk { Branch, all_suit, points_under, shown_by }
 import ./cube { Cube, points_in }
@@ -201,38 +203,6 @@ spec fn are_written(pieces: [Piece], starts: [Int], cubes: [Cube], done: Int) ->
   done <= pieces.size < starts.size and every i in 0..done {
     every at in 0..cubes.size {
       if starts[i] <= at < starts[i + 1] { pieces[i].allows(at - starts[i], cubes[at].count) }
-    }
-  }
-}
-
-proof fn pieces_add_up(pieces: [Piece], starts: [Int], cubes: [Cube], done: Int) {
-  require are_bounds_of(starts, pieces.map(piece => piece.choice.size)),
-    starts[pieces.size] == cubes.size
-  require are_written(pieces, starts, cubes, pieces.size), 0 <= done <= pieces.size
-  require every piece in pieces { piece.is_sound() and is_boundless(piece.level.parents.box) }
-  claim points_in(cubes[..starts[done]])
-    == pieces[..done].sum(piece => piece.level.parents.points())
-
-  if done > 0 {
-    pieces_add_up(pieces, starts, cubes, done - 1)
-    (piece, start) = (pieces[done - 1], starts[done - 1])
-    own = cubes[start..starts[done]]
-    prove own.size == piece.choice.size
-    prove every i in 0..own.size { piece.allows(i, cubes[start + i].count) }
-    piece_adds_up(piece, own)
-  }
-}
-
-proof fn piece_adds_up(piece: Piece, cubes: [Cube]) {
-  require piece.is_sound(), is_boundless(piece.level.parents.box), cubes.size == piece.choice.size
-  require every i in 0..cubes.size { piece.allows(i, cubes[i].count) }
-  claim points_in(cubes) == piece.level.parents.points()
-
-  if piece.decode() returns run {
-    layer.inside_is_all_shown(run)
-    prove run.counts().size == cubes.size
-    prove every i in 0..cubes.size { cubes[i].count == run.counts()[i] } by {
-      unfold piece.allows(i, cubes[i].count)
     }
   }
 }

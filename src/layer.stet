@@ -3,6 +3,8 @@
 // Every cube's count shapes the bytes of the level below, so a layer has them all. It has corners
 // and colors only for some spans of cubes, which take in all that touch the query's box.
 
+part proofs/layer
+
 import masks
 import ./cube { Cube, points_in }
 import ./families { are_unseen, has_octant }
@@ -120,16 +122,6 @@ pub spec fn Layer.shown_between(self, start: Int, end: Int, box: CellBox) -> Int
 
 pub spec fn Layer.shown_in(self, spans: [Span], box: CellBox) -> Int {
   spans.sum(span => @shown_between(span.slot, span.slot + span.size, box))
-}
-
-pub proof fn shown_splits(layer: Layer, start: Int, middle: Int, end: Int, box: CellBox) {
-  require start <= middle <= end
-  decreases end - middle
-  claim layer.shown_between(start, end, box)
-    == layer.shown_between(start, middle, box) + layer.shown_between(middle, end, box)
-  claim if layer.is_inside { layer.shown_between(middle, end, box) == end - middle }
-
-  if middle < end { shown_splits(layer, start, middle, end - 1, box) }
 }
 
 // Whether `wanted` has the children of a span's cubes that touch the box. It and `sets` begin at
@@ -294,23 +286,6 @@ spec fn ones_below(mask: u16, end: Int) -> Int {
   (u32(mask) & ((u32(1) << end) - 1)).count_ones()
 }
 
-proof fn mask_is_counted(layer: Layer, start: Int, count: Int, done: Int, box: CellBox, mask: u16) {
-  require 0 <= done <= count <= 16,
-    every k in 0..count { has_bit(u64(mask), k) == layer.shows(start + k, box) }
-  claim ones_below(mask, done) == layer.shown_between(start, start + done, box)
-
-  if done > 0 {
-    mask_is_counted(layer, start, count, done - 1, box, mask)
-    prove ones_below(mask, done)
-      == ones_below(mask, done - 1) + Int(has_bit(u64(mask), done - 1)) by bits
-  }
-}
-
-proof fn only_low_bits(mask: u16, count: Int) {
-  require 0 <= count <= 16, every k in 0..16 { k < count or not has_bit(u64(mask), k) }
-  claim mask.count_ones() == ones_below(mask, count) by bits
-}
-
 // Some neighboring cubes of a layer, which several chunks may share: `size` of them from the place
 // `first` on. `spans` has the parts of the layer's spans that are among them, and `shown` is how
 // many touch the box.
@@ -336,24 +311,6 @@ pub spec fn Run.shown_before(self, place: Int) -> Int { @spans.sum(span => @show
 
 spec fn Run.shown_of(self, span: Span, place: Int) -> Int {
   @layer.shown_between(span.slot, span.slot + min(max(place - span.place, 0), span.size), @box)
-}
-
-pub proof fn inside_is_all_shown(run: Run) {
-  require run.layer.is_inside
-  claim run.shown == run.size
-
-  slot = run.spans[0].slot
-  shown_splits(run.layer, slot, slot, slot + run.size, run.box)
-}
-
-pub proof fn shown_at_the_ends(run: Run) {
-  claim run.shown_before(run.first) == 0 and run.shown_before(run.first + run.size) == run.shown
-
-  prove every span in run.spans { run.shown_of(span, run.first) == 0 }
-  prove every span in run.spans {
-    run.shown_of(span, run.first + run.size)
-      == run.layer.shown_between(span.slot, span.slot + span.size, run.box)
-  }
 }
 
 pub spec fn Run.counts(self) -> [Int] { @layer.counts.values()[@first..@first + @size] }
@@ -552,25 +509,6 @@ inline fn either(a: u32, b: u32) -> u32 {
   claim (result == 0) == (a == 0 and b == 0) by bits
 
   a | b
-}
-
-proof fn inside_has_both_halves(start: u32, height: Int, low: u32, high: u32, low_half: u32) {
-  require 1 <= height <= 32
-
-  spec half = u32(1) << (height - 1)
-  spec last = start | half | (half -% 1)
-  claim (reaches_out(start, half, low, high) == 0) == (low <= start and last <= high)
-  claim if low <= start and last <= high {
-    halves_in(start, half, low, high, low_half) == u32.max_value()
-  }
-
-  prove start <= start | half and start | half <= last by bits
-  prove start <= start | (half -% 1) and low_half | ~low_half == u32.max_value() by bits
-  prove every a: u32 {
-    every b: u32 {
-      ((a ^ start) | (b ^ high) == 0) == (a == start and b == high)
-    }
-  }
 }
 
 // This isn't 0 if a cube has cells below `low` or above `high`.
