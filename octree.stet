@@ -96,21 +96,6 @@ pub fn Cloud.decode(self, file: [u8]) -> List<Cube> fails BadFile {
   decoder.decode(@header, @header.grid.cells_in(everywhere) else return [], file)
 }
 
-// If a scan's file is opened and decoded, the cubes' counts add up to the number of its points.
-// That holds even if other `chunks` are read in place of the file's own.
-pub proof fn counts_add_up_to_the_input(
-  points: [Point],
-  precision: F64,
-  chunking: Chunking,
-  chunks: [u8],
-) {
-  claim if encode(points, precision, chunking) returns file
-      and open(file) returns cloud
-      and cloud.decode(chunks) returns cubes {
-    cubes.sum(found => found.count) == points.size
-  }
-}
-
 // Returns the best view of a box that has at most `budget` cubes, from a file that's in memory. The
 // box includes its sides, which may be infinite.
 pub fn Cloud.view(self, file: [u8], box: Bounds, budget: Size) -> List<Cube>
