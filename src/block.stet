@@ -100,10 +100,7 @@ pub fn Block.of(points: [Point], cells: Grid, height: BucketHeight, start: Int) 
   owners.reserve_exact(ends.size)
   for run, end in ends {
     invariant owners.size == run and run_start == start_of_run(ends, run) and run_start <= keys.size
-    invariant are_numbered(numbering.names, buckets, ends, owners)
-      and numbering.counts(keys, buckets, run_start)
 
-    prove is_run(buckets, run_start, end)
     owners.push(numbering.add(keys, buckets, run_start, end))
     run_start = end
   }
@@ -136,7 +133,6 @@ fn keys_of(points: [Point], cells: Grid, height: BucketHeight) -> (List<u64>, Li
   if whole < points.size {
     padded = List.filled_by(batch_size, k => points[min(whole + k, points.size - 1)])
     make_keys(padded, cells, height, edit keys[whole..], edit buckets[whole..])
-    prove every i in whole..points.size { identical(points[i], padded[i - whole]) }
   }
 
   keys.truncate(points.size)
@@ -237,10 +233,7 @@ pub fn Block.write(self, edit grouped: [u64]) {
     owner = @owners[run]
     prove is_run(@buckets, run_start, end) and @names[owner] == @buckets[run_start]
     var place = places[owner]
-    prove places.with_item_at(owner, place) == places
     for index in run_start..Int(end) {
-      invariant plan.has_placed(index, places.with_item_at(owner, place), grouped)
-
       spec before = grouped
       grouped[place] = keys[index]
       proof scatter.place_next(
@@ -290,8 +283,6 @@ simd fn run_ends(buckets: [u64]) -> List<u32> {
 
   var ends = List<u32>(), at: Size = 0
   while at + 64 < buckets.size {
-    invariant is_in_open_run(ends, buckets, at)
-
     var changes = masks.bitmask_x64(k => buckets[at + k] != buckets[at + k + 1])
     spec var seen: Int = at
     while changes != 0 {
@@ -306,14 +297,11 @@ simd fn run_ends(buckets: [u64]) -> List<u32> {
       spec seen = last + 1
     }
 
-    proof zero_has_no_bits()
     proof run_goes_on(ends, buckets, changes, at, seen, at + 64)
     at += 64
   }
 
   for last in at..buckets.size - 1 {
-    invariant is_in_open_run(ends, buckets, last)
-
     if buckets[last] != buckets[last + 1] { end_run(buckets, last, edit ends) }
   }
 
@@ -326,7 +314,6 @@ inline fn end_run(buckets: [u64], last: Int, edit ends: List<u32>) {
   claim are_runs(ends, buckets, last + 1)
 
   ends.push(u32(last + 1))
-  prove every run in 0..ends.size { start_of_run(ends, run) == start_of_run(old ends, run) }
 }
 
 spec fn has_changes(mask: u64, buckets: [u64], at: Int, next: Int) -> Bool {

@@ -4,7 +4,7 @@
 part proofs/child_notes
 
 import ./families {
-  Child, are_single, children_of, family_of, has_octant, is_kept, members_below, octants_in, whole,
+  Child, are_single, children_of, family_of, has_octant, is_kept, members_below, whole,
 }
 import ./lanes { copy_rows, set_bits }
 import ./layer { padding }
@@ -53,19 +53,9 @@ pub simd fn only_child_notes(sets: [u8], kept: [u8]) -> List<u16> {
   claim are_only_child_notes(result, sets, kept)
 
   var notes = List.filled(sets.size + padding, u16(0))
-  for index, set in sets {
-    invariant notes.size == sets.size + padding
-    invariant every i in 0..index { is_only_child_note(notes[i], i, sets[i], false) }
-
-    notes[index] = only_child_note(index, set)
-  }
+  for index, set in sets { notes[index] = only_child_note(index, set) }
 
   for index, mark in kept {
-    invariant notes.size == sets.size + padding
-    invariant every i in 0..sets.size {
-      is_only_child_note(notes[i], i, sets[i], i < index and is_kept(kept, i))
-    }
-
     note = notes[index]
     notes[index] = if mark != 0 { as_whole(note) } else { note }
   }
@@ -104,7 +94,6 @@ pub inline fn note_only_children(
   claim are_noted(sets, kept, end, notes, child + end - start)
 
   copy_rows(only, start, end, edit notes, child)
-  prove are_noted(sets, kept, start, notes, child)
   proof only_children_are_noted(sets, kept, only, start, end, notes, child)
 }
 

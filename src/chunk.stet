@@ -55,7 +55,6 @@ pub fn branches_in(last: Level) -> List<Branch> fails BadFile {
   var branches = List<Branch>(), start = 0
   proof layer.shown_at_the_ends(cubes)
   for index in 0..links.size / link_size {
-    invariant 0 <= start <= cubes.size
     invariant if cubes.layer.is_inside { points_under(branches) == cubes.counts()[..start].sum() }
     invariant all_suit(branches, cubes.box) and shown_by(branches) == cubes.shown_before(start)
 

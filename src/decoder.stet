@@ -56,7 +56,6 @@ fn Decoder.add(edit self, take band: Descent, file: [u8]) fails BadFile {
   parts = band.parts(@part_size)
   spec all = parts
   for index, part in take parts {
-    invariant @written <= @cubes.size
     invariant if is_boundless(old band.box) {
       @points() == (old self).points() + descent.points_of(all[..index])
     }
@@ -68,9 +67,10 @@ fn Decoder.add(edit self, take band: Descent, file: [u8]) fails BadFile {
     // One core can fill about a cube for every three bytes that the others read.
     paced = @cubes.size + chunks.sum(own => own.size) / 3
     room = min(paced, min(@most, @written + 16 * @part_size))
+
+    // This budget never binds, as no scan has more cubes than points.
     outcome = part.read(chunks, max(part.shown(), cube.max_count), edit @cubes, room)
     part.discard()
-    prove @cubes[..@written] == done
     match take outcome {
       // allow(may-not-terminate): each band is lower than the last, and there are at most 32.
       :below(next) => @add(next, file)

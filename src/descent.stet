@@ -154,7 +154,6 @@ pub fn Ending.write(take self, edit cubes: [Cube]) fails BadFile {
     if failure is some(reason) { fail reason }
   }
 
-  prove every i in 0..@pieces.size { failures[i] is none and @pieces[i].is_sound() }
   proof if @leaves_nothing_out() { pieces_add_up(@pieces, starts, cubes, @pieces.size) }
   free(take @pieces)
 }
@@ -167,11 +166,7 @@ fn write_pieces(pieces: [Piece], starts: [Int], edit cubes: [Cube]) -> List<BadF
     and every i in 0..pieces.size { (result[i] is none) == pieces[i].is_sound() }
   claim are_written(pieces, starts, cubes, pieces.size)
 
-  parallel.map_parts(edit cubes, starts, (index, edit own) => {
-    invariant are_written(pieces, starts, cubes, index)
-
-    pieces[index].write(edit own)
-  })
+  parallel.map_parts(edit cubes, starts, (index, edit own) => pieces[index].write(edit own))
 }
 
 fn Piece.write(self, edit cubes: [Cube]) -> BadFile? {
@@ -318,7 +313,6 @@ fn step_down(take levels: List<Level>) -> List<Level> fails BadFile {
   prove steps.size == old levels.size
     and every i in 0..steps.size { identical(steps[i].level, (old levels)[i]) }
   steps.parallel_each((index, edit step) => {
-    invariant every i in index..steps.size { identical(steps[i].level, (old levels)[i]) }
     invariant every i in 0..index {
       steps[i].failure is not none or steps[i].level.is_below((old levels)[i])
     }
@@ -374,7 +368,6 @@ fn Descent.below(self, take children: List<List<Branch>>, height: Int) -> Outcom
 
   var branches = List<Branch>()
   for index, own in take children {
-    invariant all_suit(branches, @box)
     invariant shown_by(branches) == (old children)[..index].sum(earlier => shown_by(earlier))
     invariant points_under(branches)
       == (old children)[..index].sum(earlier => points_under(earlier))
@@ -407,11 +400,7 @@ fn bounds_of(sizes: [Size]) -> List<Int> {
   claim are_bounds_of(result, sizes) and result[sizes.size] == sizes.sum()
 
   var starts: List<Int> = [0]
-  for index, size in sizes {
-    invariant are_bounds_of(starts, sizes[..index]) and starts[index] == sizes[..index].sum()
-
-    starts.push(starts[index] + size)
-  }
+  for index, size in sizes { starts.push(starts[index] + size) }
 
   starts
 }

@@ -43,7 +43,6 @@ pub fn encode(points: [Point], precision: F64, chunking: Chunking) -> List<u8> f
   var whole = take file
   start = header.bytes()
   whole[..header_size].copy_from(start)
-  prove whole[50..58] == start[50..58]
   whole
 }
 

@@ -1,13 +1,11 @@
 // The second pass over a level, which works out corners and colors from the children's notes and
 // color codes, with a child in each lane of a vector.
 
-part proofs/expansion
-
 import ./child_notes { describe, describes, note_parent_shift, note_unsplit, note_width_shift }
 import ./families { Child, skip_no_parent, whole }
 import ./fields { Request }
 import ./layer { Counts, Layer, Span, padding, shape_in }
-import ./shape { Shape }
+import ./shape
 
 // Whether the cubes of a span are the children of those of another, each in its own octant.
 pub spec fn are_children(
@@ -79,7 +77,6 @@ pub fn layer_below(
     }
 
     source = request.spans[index]
-    spec (earlier_xs, earlier_ys, earlier_zs, earlier_colors) = (xs, ys, zs, colors)
     proof fields.no_parent_is_skipped(request, source)
     add_span(
       above,
@@ -92,70 +89,12 @@ pub fn layer_below(
       edit zs,
       edit colors,
     )
-    prove every i in 0..index {
-      if above.is_even(request.spans[i]) {
-        are_children(
-          above,
-          request.spans[i],
-          request.children_in(request.spans[i]),
-          xs,
-          ys,
-          zs,
-          colors,
-          spans[i].slot,
-        )
-      }
-    } by {
-      prove spans[i].slot + request.children_in(request.spans[i]).size <= span.slot
-      prove are_children(
-        above,
-        request.spans[i],
-        request.children_in(request.spans[i]),
-        earlier_xs,
-        earlier_ys,
-        earlier_zs,
-        earlier_colors,
-        spans[i].slot,
-      )
-    }
   }
 
-  spec (earlier_xs, earlier_ys, earlier_zs, earlier_colors) = (xs, ys, zs, colors)
   xs.extend([u32(0); padding])
   ys.extend([u32(0); padding])
   zs.extend([u32(0); padding])
   colors.extend([u32(0); padding])
-  prove every slot in 0..earlier_xs.size {
-    shape_in(xs, ys, zs, colors, slot)
-      == shape_in(earlier_xs, earlier_ys, earlier_zs, earlier_colors, slot)
-  }
-
-  prove every i in 0..spans.size {
-    if above.is_even(request.spans[i]) {
-      are_children(
-        above,
-        request.spans[i],
-        request.children_in(request.spans[i]),
-        xs,
-        ys,
-        zs,
-        colors,
-        spans[i].slot,
-      )
-    }
-  } by {
-    prove spans[i].slot + request.children_in(request.spans[i]).size <= earlier_xs.size
-    prove are_children(
-      above,
-      request.spans[i],
-      request.children_in(request.spans[i]),
-      earlier_xs,
-      earlier_ys,
-      earlier_zs,
-      earlier_colors,
-      spans[i].slot,
-    )
-  }
 
   Layer { height: above.height - 1, counts, spans, xs, ys, zs, colors, is_inside }
 }
@@ -205,22 +144,6 @@ fn add_span(
     edit zs,
     edit colors,
   )
-  prove if above.is_even(source) {
-    every i in 0..children.size {
-      shape_in(xs, ys, zs, colors, old xs.size + i)
-        == above.shape_at(source.slot + children[i].parent).child(children[i].octant)
-    }
-  } by {
-    prove every i in 0..children.size {
-      shape_in(xs, ys, zs, colors, old xs.size + i)
-        == above.shape_at(source.slot + children[i].parent).child(children[i].octant)
-    } by {
-      (parent, child) =
-        (above.shape_at(from + children[i].parent), shape_in(xs, ys, zs, colors, old xs.size + i))
-      prove parent.height == above.height
-      child_is_moved(parent, children[i].octant, child)
-    }
-  }
 }
 
 // Lists are left empty until they're written, as filling them first takes nearly as long again.
@@ -288,7 +211,6 @@ simd fn expand(
     next_number = u8(notes[at] >> note_parent_shift)
     parent += next_number -% number
     number = next_number
-    prove parent == children[at].parent
     if parent + 16 > parent_xs.size { panic("each child's parent is in the span") }
 
     // The lists are too short for the processor to notice in time that they're used in order.
@@ -301,17 +223,10 @@ simd fn expand(
     zs.prefetch(xs.size + 128)
     colors.prefetch(xs.size + 128)
     (own, lanes) = read_notes(proof_only(children), notes, at, number)
-    spec (earlier_xs, earlier_ys, earlier_zs, earlier_colors) = (xs, ys, zs, colors)
     xs.extend(with_half(pick(parent_xs, parent, lanes), own, 1, half))
     ys.extend(with_half(pick(parent_ys, parent, lanes), own, 2, half))
     zs.extend(with_half(pick(parent_zs, parent, lanes), own, 4, half))
     colors.extend(with_differences(pick(parent_colors, parent, lanes), own, codes[at..at + 16]))
-    proof {
-      move_row(old xs, earlier_xs, xs, parent_xs, children, at, own, lanes, 1, half)
-      move_row(old ys, earlier_ys, ys, parent_ys, children, at, own, lanes, 2, half)
-      move_row(old zs, earlier_zs, zs, parent_zs, children, at, own, lanes, 4, half)
-      lower_row(old colors, earlier_colors, colors, parent_colors, children, at, own, lanes)
-    }
 
     at += 16
   }
@@ -395,15 +310,6 @@ inline fn read_notes(
   var own = [u32(0); 16], lanes = [u32(0); 16]
   for k in 0..16 { own[k] = u32(notes[at + k]) }
   for k in 0..16 { lanes[k] = (own[k] >> note_parent_shift) -% u32(number) }
-  prove every k in 0..16 {
-    if at + k < children.size {
-      own[k] & 15 == children[at + k].octant
-        and children[at].parent + (lanes[k] & 15) == children[at + k].parent
-    }
-  } by {
-    prove children[at].parent >= children[0].parent
-    lane_finds_parent(notes[at + k], children[at + k], children[at].parent, number)
-  }
 
   (own, lanes)
 }

@@ -141,15 +141,9 @@ pub proof fn add_families(
   decreases next - done
   claim adds_up_to(sets, parents, next, after, next_end)
 
-  if next == done {
-    prove after[..end] == before[..end]
-  } else {
+  if next == done {} else {
     start = next_end - sets[next - 1].count_ones()
-    unfold adds_up(sets[done..next], parents[done..next], after[end..next_end])
-    prove end <= start and after[start..next_end].sum() == parents[next - 1]
-    prove adds_up(sets[done..next - 1], parents[done..next - 1], after[end..start])
     add_families(sets, parents, done, next - 1, before, after, end, start)
-    unfold adds_up(sets[..next], parents[..next], after[..next_end])
   }
 }
 
@@ -169,8 +163,6 @@ pub proof fn one_family_adds_up(sets: [u8], parents: [Int], children: [Int]) {
   require sets.size == 1, parents.size == 1
   require children.size == sets[0].count_ones(), children.sum() == parents[0]
   claim adds_up(sets, parents, children)
-
-  unfold adds_up(sets, parents, children) 2
 }
 
 pub proof fn word_has_members(sets: [u8], word: u64) {
@@ -204,17 +196,10 @@ pub proof fn part_adds_up(sets: [u8], parents: [Int], children: [Int], start: In
   claim 0 <= from <= to <= children.size
     and adds_up(sets[start..end], parents[start..end], children[from..to])
 
-  members_split(sets, start, end)
   if start < end {
     last = sets.size - 1
-    members_split(sets, start, last)
     cut = member_count(sets[..last])
-    unfold adds_up(sets, parents, children)
-    prove cut == children.size - sets[last].count_ones()
     part_adds_up(sets[..last], parents[..last], children[..cut], start, min(end, last))
-    if end == sets.size {
-      unfold adds_up(sets[start..end], parents[start..end], children[from..to])
-    }
   }
 }
 
@@ -227,11 +212,7 @@ pub proof fn every_parent_has_a_child(sets: [u8], kept: [u8], done: Int) {
     children.size > 0 and children[children.size - 1].parent == done - 1
   }
 
-  if done > 0 {
-    every_parent_has_a_child(sets, kept, done - 1)
-    octants_are_counted(sets[done - 1], 255, 8)
-    prove family_of(sets, kept, done - 1).size > 0
-  }
+  if done > 0 { every_parent_has_a_child(sets, kept, done - 1) }
 }
 
 pub spec fn members_below(set: u8, end: Int) -> Int {

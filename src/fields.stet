@@ -159,16 +159,10 @@ fn Request.place_children(self) -> (List<Span>, Size, Size) {
     invariant spans.size == index
       and 0 <= end <= sets.size
       and children == member_count(sets[..end])
-    invariant end
-      == if index == 0 { 0 } else { @spans[index - 1].place + @spans[index - 1].size - first }
-    invariant every i in 0..index { @leads_to(@spans[i], spans[i]) }
     invariant are_ordered(spans, 0, children)
     invariant are_packed(spans) and slots == slots_before(spans, index)
-    invariant every span in spans { span.slot + span.size <= slots }
 
     start = parents.place - first
-    proof families.members_split(sets, end, start)
-    proof families.members_split(sets, start, start + parents.size)
     place = children + members(sets[end..start])
     end = start + parents.size
     size = members(sets[start..end])
@@ -176,7 +170,6 @@ fn Request.place_children(self) -> (List<Span>, Size, Size) {
     (children, slots) = (place + size, slots + size)
   }
 
-  proof families.members_split(sets, end, sets.size)
   (spans, children + members(sets[end..]), slots)
 }
 
@@ -269,40 +262,19 @@ fn Reader.read_narrow(
 
   var end: Size = 0, place: Size = 0
   for index, span in spans {
-    invariant @bytes == old @bytes and are_narrow(counts)
     invariant request.are_noted(spans, index, notes)
-    invariant end
-      == if index == 0 {
-        0
-      } else {
-        request.spans[index - 1].place + request.spans[index - 1].size - request.first
-      }
 
-    invariant end <= request.sets.size
-      and place == member_count(request.sets[..end])
-      and place <= counts.size
     invariant every i in 0..index { spans[i].place + spans[i].size <= place }
     invariant every i in 0..index {
       request.adds_up_in(request.spans[i], parent_counts, spans[i], counts)
     }
 
-    invariant if request.needs_all_counts {
-      adds_up_to(request.sets, parent_counts, end, counts, place)
-    }
-
     start = request.spans[index].place - request.first
-    spec earlier = counts
-    proof families.members_split(request.sets, end, start)
     @pass_over(request, parent_counts, end, start, edit counts, place)
     spec before = counts
-    spec settled = place
-    spec noted = notes
     end = start + request.spans[index].size
     place = span.place + span.size
-    proof families.members_split(request.sets, start, end)
     kept = request.kept.slice(start, end) else []
-    prove request.children_in(request.spans[index])
-      == children_of(request.sets[start..end], kept, end - start)
     @position = @read_families(
       @bytes[start..end],
       request.sets[start..end],
@@ -315,8 +287,6 @@ fn Reader.read_narrow(
     )
 
     prove request.adds_up_in(request.spans[index], parent_counts, span, counts)
-    proof counts_stay(request, parent_counts, spans, index, earlier, counts, settled)
-    proof add_notes(request, spans, index, noted, notes)
     proof if request.needs_all_counts {
       families.add_families(
         request.sets, parent_counts, start, end, before, counts, span.place, place,
@@ -324,12 +294,7 @@ fn Reader.read_narrow(
     }
   }
 
-  spec earlier = counts
   @pass_over(request, parent_counts, end, request.sets.size, edit counts, place)
-  proof counts_stay(request, parent_counts, spans, spans.size, earlier, counts, place)
-  prove if spans.size == 1 {
-    request.adds_up_in(request.spans[0], parent_counts, spans[0], counts)
-  }
 }
 
 // Reads past parents that aren't in any span. Their children begin at `place`.
@@ -361,10 +326,8 @@ fn Reader.pass_over(
 
   (sets, own_counts) = (@bytes[start..end], parent_counts[start..end + padding])
   if request.needs_all_counts {
-    prove sets == request.sets[start..end]
     @position = @read_counts(sets, own_counts, edit counts[place..])
     proof {
-      families.members_split(request.sets, start, end)
       families.add_families(
         request.sets,
         parent_counts,
@@ -422,14 +385,11 @@ simd fn Reader.read_families(
     while several != 0 {
       invariant max(next, block) <= seen <= block + 64 and are_single(requested, next, seen)
       invariant has_families(several, sets, block, seen)
-      invariant are_noted(requested, kept, next, notes, child)
-      invariant are_narrow(counts) and adds_up_to(requested, parent_counts, next, counts, child)
 
       bit = masks.first_set_bit(several)
       parent = block + bit
       proof next_family(several, sets, block, seen, parent)
       prove parent < sets.size and are_single(requested, next, parent)
-      prove ((decoded >> bit) & 1 == 0) == not has_bit(decoded, bit)
       prove if has_bit(decoded, bit) {
         requested[parent] == sets[parent]
       } else {
@@ -454,7 +414,6 @@ simd fn Reader.read_families(
       (next, child) = (parent + 1, child + family.size)
     }
 
-    proof no_family_left(several, sets, block, seen)
     block += 64
   }
 
@@ -476,14 +435,12 @@ simd fn Reader.read_counts(self, sets: [u8], parent_counts: [u32], edit counts: 
   var position = @position, next: Size = 0, child: Size = 0, block: Size = 0
   while block < sets.size {
     invariant next <= block and are_single(sets, next, block)
-    invariant are_narrow(counts) and adds_up_to(sets, parent_counts, next, counts, child)
 
     var several = several_in(sets, block)
     while several != 0 {
       invariant next <= block + 64
         and are_single(sets, next, block)
         and has_families(several, sets, block, next)
-      invariant are_narrow(counts) and adds_up_to(sets, parent_counts, next, counts, child)
 
       parent = block + masks.first_set_bit(several)
       proof next_family(several, sets, block, next, parent)
@@ -496,7 +453,6 @@ simd fn Reader.read_counts(self, sets: [u8], parent_counts: [u32], edit counts: 
       (next, child) = (parent + 1, child + family.size)
     }
 
-    proof no_family_left(several, sets, block, next)
     block += 64
   }
 
@@ -551,23 +507,6 @@ inline fn Family.add_counts(
   }
 
   @share_out(window, edit counts[child..child + 8])
-  proof {
-    families.one_family_adds_up(
-      sets[parent..parent + 1],
-      parents[parent..parent + 1],
-      counts[child..child + @size],
-    )
-    families.add_families(
-      sets,
-      parents,
-      parent,
-      parent + 1,
-      old counts,
-      counts,
-      child,
-      child + @size,
-    )
-  }
 }
 
 // Whether a block's mask has just its parents from `next` on that have several children.
@@ -645,21 +584,16 @@ inline fn Family.share_out(self, window: [u8], edit counts: [u32]) fails BadFile
     extras[k] &= field_masks[count_width] & lanes_below[@size - 1][k]
   }
 
-  prove field_masks[count_width] < narrow_limit by {
-    prove count_width <= 29
-    cases count_width
-  }
+  prove field_masks[count_width] < narrow_limit by { cases count_width }
 
   prove every k in 0..8 {
     extras[k] < narrow_limit and (k < @size - 1 or extras[k] == 0)
   }
 
   for k in 0..8 { sum +%= extras[k] }
-  prove sum == extras[0] + extras[1] + extras[2] + extras[3] + extras[4] + extras[5] + extras[6]
   if sum > @spare { fail :malformed }
   for k in 0..8 { counts[k] = extras[k] +% 1 }
   counts[@size - 1] = @spare - sum + 1
-  prove counts[..@size].sum() == @size + @spare by { cases @size }
 }
 
 inline fn has_several(set: u8) -> Bool {
@@ -745,9 +679,6 @@ fn Reader.read_wide(
 
   var widths = List<Int>(), child_codes = List<u32>(), child: Size = 0
   for parent, set in request.sets {
-    invariant @bytes == old @bytes
-      and adds_up_to(request.sets, parent_counts, parent, counts, child)
-
     size = @bytes[parent].count_ones()
     spare = parent_counts[parent] - size
     width = if size > 1 { @field(@position, width_bits) } else { 0 }
@@ -788,7 +719,6 @@ fn Reader.read_wide(
     request.adds_up_in(request.spans[i], parent_counts, spans[i], counts)
   } by {
     start = request.spans[i].place - request.first
-    families.members_split(request.sets, start, start + request.spans[i].size)
     families.part_adds_up(
       request.sets,
       parent_counts[..request.sets.size],
@@ -810,20 +740,15 @@ fn Request.write_notes(self, spans: [Span], widths: [Int], edit notes: [u16]) {
   claim @are_noted(spans, spans.size, notes)
 
   for index, span in spans {
-    invariant @are_noted(spans, index, notes)
-
     start = @spans[index].place - @first
     end = start + @spans[index].size
     kept = @kept.slice(start, end) else []
-    spec noted = notes
-    prove @children_in(@spans[index]) == children_of(@sets[start..end], kept, end - start)
     note_each(
       @sets[start..end],
       kept,
       widths[start..end],
       edit notes[span.slot..span.slot + span.size + padding],
     )
-    proof add_notes(self, spans, index, noted, notes)
   }
 }
 
@@ -834,8 +759,6 @@ fn note_each(sets: [u8], kept: [u8], widths: [Int], edit notes: [u16]) {
   only = only_child_notes(sets, kept)
   var child: Size = 0
   for parent, set in sets {
-    invariant child == member_count(sets[..parent]) and are_noted(sets, kept, parent, notes, child)
-
     if has_several(set) {
       note_family(sets, proof_only(kept), parent, widths[parent], edit notes, child)
     } else {

@@ -62,7 +62,6 @@ pub fn Header.bytes(self) -> List<u8> {
   if @first_chunk is some(first) { first.write(edit output) }
   output.grow_to(checksum_at, 0)
   output.put_le32(crc.crc32c(0, output))
-  prove output[50..58] == count_bytes
   output
 }
 

@@ -66,11 +66,6 @@ pub inline fn copy_rows<T: Plain>(from: [T], start: Size, end: Size, edit to: [T
 
   var done: Size = 0
   while end - start - done > 16 {
-    invariant done == 0 or (start + done <= from.size and at + done <= to.size)
-    invariant every i in 0..to.size {
-      identical(to[i], if at <= i < at + done { from[start + i - at] } else { (old to)[i] })
-    }
-
     copy_row(from, start + done, edit to, at + done)
     done += 16
   }

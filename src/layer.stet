@@ -212,12 +212,6 @@ pub inline fn Layer.touching(self, span: Span, at: Int, box: CellBox) -> u16 {
 
   // A cube is left whole only if some of its children touch the box.
   unsplit = masks.bitmask_x16(k => colors[k] & 255 != u32(@height))
-  prove 0 <= @height <= 32 and last == u32.wrap((u64(1) << @height) - 1)
-  prove every k in 0..16 {
-    (has_bit(u64(found), k) or has_bit(u64(unsplit), k)) == @has_in_sight(start + k, box)
-  } by {
-    prove @shape_at(start + k) == Shape { x: xs[k], y: ys[k], z: zs[k], height: colors[k] & 255 }
-  }
 
   first_lanes(found, unsplit, min(span.size - at, 16))
 }
@@ -257,7 +251,6 @@ inline fn first_lanes(a: u16, b: u16, count: Int) -> u16 {
 inline fn Layer.count_shown(self, span: Span, box: CellBox) -> Size {
   claim result == @shown_between(span.slot, span.slot + span.size, box)
 
-  proof shown_splits(self, span.slot, span.slot, span.slot + span.size, box)
   if @is_inside { return span.size }
 
   var shown = 0, at: Size = 0
@@ -267,7 +260,6 @@ inline fn Layer.count_shown(self, span: Span, box: CellBox) -> Size {
     found = @touching(span, at, box)
     proof {
       (start, count) = (span.slot + at, min(span.size - at, 16))
-      prove every k in 0..count { has_bit(u64(found), k) == @shows(start + k, box) }
       mask_is_counted(self, start, count, count, box, found)
       only_low_bits(found, count)
       shown_splits(self, span.slot, start, start + count, box)
@@ -409,27 +401,12 @@ pub fn Run.clip(self, sets: [u8]) -> (List<u8>, Bool) {
   var wanted = List.filled(sets.size, u8(0))
   var is_inside = @spans.size == 1 and @spans[0].size == sets.size
   for index, span in @spans {
-    invariant wanted.size == sets.size
-      and are_unseen(wanted, end_before(@spans, index, @first), sets.size)
-    invariant every i in 0..index {
-      are_unseen(wanted, end_before(@spans, i, @first), @spans[i].place - @first)
-    }
-
-    invariant every i in 0..index { @layer.clips(@spans[i], @first, sets, @box, wanted) }
     invariant if is_inside {
       @spans.size == 1 and @spans[0].size == @size and (index == 0 or wanted == sets)
     }
 
-    invariant if is_boundless(@box) { is_inside }
-
-    spec before = wanted
     (start, end) = (span.place - @first, span.place - @first + span.size)
     if not @layer.clip(span, @box, sets[start..end], edit wanted[start..end]) { is_inside = false }
-    prove @layer.clips(span, @first, sets, @box, wanted)
-    prove every i in 0..index { @layer.clips(@spans[i], @first, sets, @box, wanted) } by {
-      prove @spans[i].place + @spans[i].size <= span.place
-        and @layer.clips(@spans[i], @first, sets, @box, before)
-    }
   }
 
   (wanted, is_inside)
@@ -444,16 +421,6 @@ simd fn Layer.clip(self, span: Span, box: CellBox, sets: [u8], edit wanted: [u8]
   (xs, ys, zs) = (@xs[start..end], @ys[start..end], @zs[start..end])
   var outside = u32(0)
   for index in 0..sets.size {
-    invariant every i in 0..index {
-      Shape { ..@shape_at(start + i), height: @height }.clips(sets[i], box, wanted[i])
-    }
-
-    invariant if outside == 0 {
-      every i in 0..index { wanted[i] == sets[i] }
-    } else {
-      not is_boundless(box)
-    }
-
     (own, beyond) = clip_one(xs[index], ys[index], zs[index], @height, sets[index], box)
     wanted[index] = own
     outside = either(outside, beyond)

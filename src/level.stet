@@ -24,8 +24,8 @@ part proofs/level
 import ./damage { BadFile }
 import ./expansion { are_children, layer_below }
 import ./families {
-  adds_up, are_unseen, can_keep, children_of, family_of, has_octant, in_view, is_kept, member_count,
-  octants_in, view_size,
+  adds_up, can_keep, children_of, family_of, has_octant, in_view, is_kept, member_count, octants_in,
+  view_size,
 }
 import ./fields { Request, Unpacked, members }
 import ./grid { CellBox }
@@ -117,7 +117,6 @@ simd fn Level.sets_shown(self, kept: [u8]) -> List<u8> {
   var sets = copy @bytes[..@wanted.size]
   wanted = @wanted[..sets.size]
   for index, edit set in sets {
-    invariant sets.size == @wanted.size
     invariant every i in 0..sets.size {
       if i < index and @wanted[i] == 0 {
         is_one_of(sets[i], @bytes[i])
@@ -130,8 +129,6 @@ simd fn Level.sets_shown(self, kept: [u8]) -> List<u8> {
   }
 
   for index, edit set in sets[..kept.size] {
-    invariant @allows(sets, kept[..index])
-
     set = if kept[index] != 0 { first_of(set) } else { set }
   }
 
@@ -200,26 +197,9 @@ fn Level.wanted_spans(self) -> List<Span> {
   for index, span in @parents.spans {
     invariant @has_found(found, end_before(@parents.spans, index, @parents.first))
 
-    prove are_unseen(
-      @wanted,
-      end_before(@parents.spans, index, @parents.first),
-      span.place - @parents.first,
-    )
-    proof pass_unseen(
-      self,
-      found,
-      end_before(@parents.spans, index, @parents.first),
-      span.place - @parents.first,
-    )
     @find_wanted(span, edit found)
   }
 
-  proof pass_unseen(
-    self,
-    found,
-    end_before(@parents.spans, @parents.spans.size, @parents.first),
-    @parents.size,
-  )
   found
 }
 
@@ -242,14 +222,10 @@ inline fn Level.find_wanted(self, span: Span, edit found: List<Span>) {
     invariant 0 <= end <= wanted.size and @has_found(found, offset + end)
 
     start = end + gap
-    proof pass_unseen(self, found, offset + end, offset + start)
     end = next_gap(wanted, start + 1)
     own = Span { place: span.place + start, slot: span.slot + start, size: end - start }
-    proof find_another(self, found, span, own)
     found.push(own)
   }
-
-  proof pass_unseen(self, found, offset + end, offset + span.size)
 }
 
 // Returns where the next long run of empty sets begins, or where the last set that isn't empty
@@ -260,8 +236,6 @@ inline fn next_gap(sets: [u8], start: Size) -> Size {
 
   var end = start
   while end < sets.size {
-    invariant start <= end <= sets.size
-
     ahead = sets[end..].load_le64_padded()
     if ahead == 0 { break }
     end += bytes_in(ahead)

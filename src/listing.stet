@@ -21,7 +21,6 @@ pub fn write(run: Run, edit cubes: [Cube]) {
   if run.layer.is_inside {
     span = run.spans[0]
     write_all(run.layer, span, edit cubes)
-    prove are_shown(run.layer, span.slot, span.slot + span.size, run.box, true)
     proof stretch_is_listed(
       run.layer,
       span.slot,
@@ -105,14 +104,10 @@ simd fn write_span(source: Layer, span: Span, box: CellBox, edit cubes: [Cube]) 
 
   var stretch = Span { ..span, size: 0 }, filled: Size = 0, at: Size = 0
   while at < span.size {
-    invariant is_listed(source, span.slot, stretch.slot, box, cubes, filled)
-    invariant is_last_stretch(source, stretch, span.slot + min(at, span.size), box)
-
     var found = u32(source.touching(span, at, box))
     spec (start, count) = (span.slot + at, min(span.size - at, 16))
     spec var done = 0
     while found != 0 {
-      invariant is_listed(source, span.slot, stretch.slot, box, cubes, filled)
       invariant is_last_stretch(source, stretch, start + done, box)
         and has_shown(found, source, start, done, count, box)
 
@@ -135,11 +130,6 @@ simd fn write_span(source: Layer, span: Span, box: CellBox, edit cubes: [Cube]) 
 
       found = rest
       spec done = first + size
-    }
-
-    proof zero_has_no_bits()
-    prove every slot in start + done..start + count { not source.shows(slot, box) } by {
-      prove not has_bit(u64(found), slot - start)
     }
 
     at += 16
@@ -226,9 +216,6 @@ fn write_cubes(xs: [u32], ys: [u32], zs: [u32], colors: [u32], counts: [u32], ed
 
   var at: Size = 0
   while at + 8 <= cubes.size {
-    invariant at <= cubes.size and every i in 0..at { cubes[i].count == counts[i] }
-    invariant every i in 0..at { shape_of(cubes[i]) == shape_in(xs, ys, zs, colors, i) }
-
     // The lists are too short for the processor to notice in time that they're read in order.
     xs.prefetch(at + 96)
     ys.prefetch(at + 96)

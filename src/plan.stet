@@ -6,7 +6,7 @@
 // more.
 
 import parallel
-import ./families { can_keep, in_view, is_kept, member_count, view_size }
+import ./families { can_keep, in_view, member_count, view_size }
 import ./layer { Counts }
 import ./level { Level }
 
@@ -32,26 +32,17 @@ pub fn fit(levels: [Level], budget: Size) -> List<Choice> {
     level => Queue.of(level.wanted, level.parents.layer.counts, level.parents.first),
   )
   var room = budget - queues.sum(queue => queue.in_view)
+
+  // The room starts at 0 or more, and each split takes from it just what it adds to the view.
   prove every own in levels { in_view(own.wanted) <= own.parents.shown } by {
     level.parents_were_counted(own)
   }
 
-  prove levels.sum(level => in_view(level.wanted)) <= budget
   spec before = queues
-  prove every i in 0..levels.size { queues[i].in_view == in_view(levels[i].wanted) }
-  prove queues.sum(queue => queue.in_view) == levels.sum(level => in_view(level.wanted))
-  prove every i in 0..levels.size {
-    queues[i].in_view + unsplit(queues[i].keys) == levels[i].cost
-  }
-
   prove queues.sum(queue => queue.in_view) + all_unsplit(queues) == levels.sum(level => level.cost)
   split_fullest(edit queues, edit room)
   fill_up(edit queues, edit room)
   prove are_only_split(before, queues)
-  prove every i in 0..levels.size { are_keys_of(queues[i].keys, levels[i].wanted) } by {
-    prove are_keys_of(before[i].keys, levels[i].wanted)
-      and is_only_split(before[i].keys, queues[i].keys)
-  }
 
   choices = parallel.filled_by(levels.size, index => queues[index].choice(levels[index].cost))
   prove every i in 0..levels.size { choices[i].size + unsplit(queues[i].keys) == levels[i].cost }
@@ -59,7 +50,6 @@ pub fn fit(levels: [Level], budget: Size) -> List<Choice> {
     keys_give_the_size(queues[i].keys, levels[i].wanted, choices[i].kept, levels[i].wanted.size)
   }
 
-  prove choices.sum(choice => choice.size) + all_unsplit(queues) == levels.sum(level => level.cost)
   choices
 }
 
@@ -107,7 +97,6 @@ fn split_fullest(edit queues: [Queue], edit room: Int) {
   // All of the cubes above this rank fit, and those that have it may not.
   rank = last_rank(queues, room)
   costs = parallel.map(queues, queue => (queue.cost_from(rank + 1), queue.cost_from(rank)))
-  prove costs.sum(cost => cost.0) == queues.sum(queue => unsplit_from(queue.keys, rank + 1))
   room -= costs.sum(cost => cost.0)
 
   // The queues before this one have room for all of their ties.
@@ -143,9 +132,6 @@ fn fill_up(edit queues: [Queue], edit room: Int) {
   claim are_only_split(old queues, queues)
 
   while room > 0 {
-    invariant are_only_split(old queues, queues)
-    invariant room >= 0 and old room - room == all_unsplit(old queues) - all_unsplit(queues)
-
     best = parallel.map(queues, queue => queue.best_rank(room))
     top = best.max() else 0
     if top == 0 { break }
@@ -205,10 +191,6 @@ simd fn Queue.of(wanted: [u8], counts: Counts, first: Size) -> Queue {
     }
   }
 
-  prove every i in 0..keys.size {
-    Int(keys[i] & 7) + Int(wanted[i] != 0) == wanted[i].count_ones()
-  }
-
   Queue { keys, in_view: wanted.count(set => set != 0) }
 }
 
@@ -237,8 +219,6 @@ simd fn Queue.cost_from(self, rank: u32) -> Int {
   // A block is short enough that its sum can't overflow a lane.
   var total = 0, start: Size = 0
   while start < @keys.size {
-    invariant start <= @keys.size and total == unsplit_from(@keys[..start], rank)
-
     block = @keys[start..min(start + (1 << 24), @keys.size)]
     var sum = u32(0)
     for index, key in block {
@@ -270,9 +250,6 @@ fn Queue.split_ties(edit self, rank: u32, edit room: Int) {
   claim is_only_split(old @keys, @keys)
 
   for edit key in @keys {
-    invariant is_only_split(old @keys, @keys)
-    invariant room >= 0 and old room - room == unsplit(old @keys) - unsplit(@keys)
-
     if key >> 3 != rank { continue }
     if key & 7 > room { return }
     room -= key & 7

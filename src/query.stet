@@ -75,10 +75,6 @@ pub fn Query.finish<E>(take self, fetch: fn(ByteRange) -> List<u8> fails E) -> L
   claim if succeeds and leaves_nothing_out(old self) { points_in(result) == points_held(old self) }
 
   while not @is_done() {
-    invariant if leaves_nothing_out(old self) {
-      leaves_nothing_out(self) and points_held(self) == points_held(old self)
-    }
-
     chunks = @wanted().map(range => fetch(range))
     @advance(chunks.map(bytes => bytes[..]), shows_progress: false)
   }
@@ -94,6 +90,7 @@ pub fn finish_in(take query: Query, file: [u8]) -> List<Cube> fails BadFile {
   }
 
   while not query.is_done() {
+    // No band loses a point or makes one up.
     invariant if leaves_nothing_out(old query) {
       leaves_nothing_out(query) and points_held(query) == points_held(old query)
     }

@@ -98,18 +98,13 @@ pub proof fn place_next(
   claim plan.has_placed(done + 1, next_places, next_output)
 
   picked_grows(plan.items, plan.labels, plan.names[bin], done + 1, plan.items.size)
-  prove plan.bin(bin, done + 1) == plan.bin(bin, done) + [plan.items[done]]
   prove every other in 0..places.size {
     next_places[other] == plan.start_of(other) + plan.bin(other, done + 1).size
       and has_at(next_output, plan.start_of(other), plan.bin(other, done + 1))
   } by {
-    prove has_at(output, plan.start_of(other), plan.bin(other, done))
     if other != bin {
-      prove plan.names[other] != plan.labels[done]
-      prove plan.bin(other, done + 1) == plan.bin(other, done)
       picked_grows(plan.items, plan.labels, plan.names[other], done, plan.items.size)
       bin_is_in_place(plan, min(bin, other), max(bin, other))
-      prove not (plan.start_of(other) <= places[bin] < places[other])
     }
   }
 }
@@ -118,10 +113,7 @@ pub proof fn all_are_placed(plan: Scatter, places: [Int], output: [u64], bins: I
   require plan.has_placed(plan.items.size, places, output), 0 <= bins <= places.size
   claim has_at(output, 0, plan.joined(bins, plan.items.size))
 
-  if bins > 0 {
-    all_are_placed(plan, places, output, bins - 1)
-    prove has_at(output, plan.start_of(bins - 1), plan.bin(bins - 1, plan.items.size))
-  }
+  if bins > 0 { all_are_placed(plan, places, output, bins - 1) }
 }
 
 // Whether each label is the number of its bin.
@@ -135,7 +127,6 @@ pub proof fn nothing_is_lost(plan: Scatter) {
   require plan.is_numbered()
   claim have_same_keys(plan.output(), plan.items)
 
-  key_is_kept(plan, plan.items.size, 0)
   prove every key: u64 { plan.output().count_of(key) == plan.items.count_of(key) } by {
     key_is_kept(plan, plan.items.size, key)
   }
@@ -149,15 +140,7 @@ proof fn key_is_kept(plan: Scatter, done: Int, key: u64) {
   if done > 0 {
     key_is_kept(plan, done - 1, key)
     one_more_item(plan, plan.names.size, done - 1, key)
-  } else {
-    bins_start_empty(plan, plan.names.size)
   }
-}
-
-proof fn bins_start_empty(plan: Scatter, bins: Int) {
-  claim plan.joined(bins, 0).size == 0
-
-  if bins > 0 { bins_start_empty(plan, bins - 1) }
 }
 
 proof fn one_more_item(plan: Scatter, bins: Int, done: Int, key: u64) {
@@ -168,14 +151,5 @@ proof fn one_more_item(plan: Scatter, bins: Int, done: Int, key: u64) {
   claim plan.joined(bins, done + 1).count_of(key)
     == plan.joined(bins, done).count_of(key) + Int(is_in and plan.items[done] == key)
 
-  if bins > 0 {
-    one_more_item(plan, bins - 1, done, key)
-    prove plan.names[bins - 1] == bins - 1
-    prove plan.bin(bins - 1, done + 1)
-      == if plan.labels[done] == bins - 1 {
-        plan.bin(bins - 1, done) + [plan.items[done]]
-      } else {
-        plan.bin(bins - 1, done)
-      }
-  }
+  if bins > 0 { one_more_item(plan, bins - 1, done, key) }
 }

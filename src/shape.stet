@@ -42,12 +42,7 @@ pub proof fn parent_of_a_seen_child_is_seen(parent: Shape, set: u8, box: CellBox
   require parent.clips(set, box, wanted), wanted != 0, 1 <= parent.height <= 32
   claim parent.touches(box)
 
-  octant = wanted.trailing_zeros()
-  prove has_octant(wanted, octant) by bits
-  prove parent.child(octant).touches(box)
   halves_are_within(parent.x, parent.height, box.low.x, box.high.x)
-  halves_are_within(parent.y, parent.height, box.low.y, box.high.y)
-  halves_are_within(parent.z, parent.height, box.low.z, box.high.z)
 }
 
 proof fn halves_are_within(start: u32, height: Int, low: u32, high: u32) {

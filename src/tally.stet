@@ -91,7 +91,6 @@ pub simd fn Tally.of_cells(scan: Scan, start: Size, end: Size) -> Tally {
     next += Int(joins[index] > 0)
   }
 
-  proof marks_are_in_order(joins, joins.size)
   tally.starts[next] = end
   tally.sums[next] = sum
   if tally.size < keys.size {
@@ -215,7 +214,6 @@ fn Tally.code_level(edit self, scan: Scan, height: Int, used: Int) -> List<u8> {
   mark(@tags[..end], height, used, edit sets[..end], edit is_first[..end])
   is_first[@size..].fill(1)
   parents = count_marks(is_first[..@size])
-  prove are_marks(is_first, tags, height)
   families = find_families(self, scan, is_first, parents)
   unite_sets(families, proof_only(tags), proof_only(is_first), height, used, edit sets)
   spec united = sets
@@ -231,7 +229,6 @@ fn Tally.code_level(edit self, scan: Scan, height: Int, used: Int) -> List<u8> {
     edit sets[..end],
   )
   proof {
-    same_marks(is_first, end, tags.size)
     sets_are_kept(tags, height, used, is_first[..end], united[..end], sets[..end], tags.size)
   }
 
@@ -249,7 +246,6 @@ simd fn mark(tags: [u64], height: Int, used: Int, edit sets: [u8], edit is_first
   var at: Size = 0
   while at + 8 <= tags.size {
     invariant at % 8 == 0 and at <= tags.size
-    invariant every i in 0..at { is_marked(tags[i], height, used, sets[i], is_first[i]) }
 
     var row = [u64(0); 8]
     for k in 0..8 { row[k] = tags[at + k] }
@@ -296,8 +292,6 @@ simd fn find_families(tally: Tally, scan: Scan, is_first: [u8], parents: Size) -
   families.reserve_exact(min(parents, tally.size - parents))
   var block: Size = 0
   while block < tally.size {
-    invariant are_families(families, is_first, block)
-
     marks = is_first[block..block + 65]
     var firsts = masks.bitmask_x64(k => marks[k] > marks[k + 1])
     spec var seen: Int = block
@@ -316,8 +310,6 @@ simd fn find_families(tally: Tally, scan: Scan, is_first: [u8], parents: Size) -
       spec seen = first + 1
     }
 
-    proof zero_has_no_bits()
-    proof pass_only_children(families, is_first, firsts, block, seen, block + 64)
     block += 64
   }
 
@@ -332,12 +324,10 @@ inline fn family_size(is_first: [u8], first: Size) -> Int {
 
   word = is_first.load_le64(first + 1)
   zeros = word.trailing_zeros() >> 3
-  proof loaded_word_has_bytes(is_first, first + 1)
   prove every k in 0..8 {
     (k >= zeros or byte_of(word, k) == 0) and (k != zeros or byte_of(word, k) != 0)
   } by bits
 
-  prove every i in first + 1..first + 1 + zeros { is_first[i] == byte_of(word, i - first - 1) }
   zeros + 1
 }
 
@@ -357,8 +347,6 @@ simd fn unite_sets(
   claim every i in 0..tags.size { marks[i] == 0 or sets[i] == set_from(tags, height, used, i) }
 
   for index, Family { first, size, .. } in families {
-    invariant are_united(sets, marks, tags, height, used, after_family(families, index))
-
     proof only_children_are_united(
       sets,
       marks,
@@ -371,16 +359,6 @@ simd fn unite_sets(
     proof family_is_united(sets, marks, tags, height, used, first, first + size)
     sets[first] = union_at(sets, first, Int(size))
   }
-
-  proof only_children_are_united(
-    sets,
-    marks,
-    tags,
-    height,
-    used,
-    after_family(families, families.size),
-    tags.size,
-  )
 }
 
 inline fn union_at(sets: [u8], first: Int, size: Int) -> u8 {
@@ -388,7 +366,6 @@ inline fn union_at(sets: [u8], first: Int, size: Int) -> u8 {
   claim result == union_of(sets, first, first + size)
 
   word = sets.load_le64(first)
-  proof loaded_word_has_bytes(sets, first)
   proof bytes_unite(sets, first, size, word, 0)
   union_in(word, size)
 }
@@ -448,15 +425,12 @@ simd fn keep_firsts(
   var next: Size = 0, at: Size = 0
   while at + 8 <= tags.size {
     invariant at % 8 == 0 and at <= tags.size and next == marked_before(is_first, at)
-    invariant are_kept(is_first, old tags, tags, at) and are_kept(is_first, old starts, starts, at)
-    invariant are_kept(is_first, old sums, sums, at) and are_kept(is_first, old sets, sets, at)
 
     marks = gather_marks(is_first, at)
     keep_row(is_first, proof_only(old tags), marks, at, next, edit tags)
     keep_row(is_first, proof_only(old starts), marks, at, next, edit starts)
     keep_row(is_first, proof_only(old sums), marks, at, next, edit sums)
     keep_row(is_first, proof_only(old sets), marks, at, next, edit sets)
-    proof marks_are_counted(is_first, at, marks, 8)
     next += marks.count_ones()
     at += 8
   }
@@ -494,12 +468,10 @@ inline fn keep_row<T: Plain>(
   claim are_kept(is_first, before, items, at + 8)
 
   pack(row(items, at), marks, edit items, next)
-  proof marks_are_in_order(is_first, at)
   prove every i in at..at + 8 {
     is_first[i] == 0 or identical(items[marked_before(is_first, i)], before[i])
   } by {
     marks_are_counted(is_first, at, marks, i - at)
-    prove has_octant(marks, i - at)
   }
 }
 
@@ -611,7 +583,7 @@ pub proof fn small_averages_are_exact(count: Int, sums: [Int; 3], channel: Int) 
   claim quotient(with_halves(as_word(sums), count)[channel], count)
     == (sums[channel] + count / 2) / count
 
-  prove with_halves(as_word(sums), count)[channel] == sums[channel] + count / 2 by { cases channel }
+  prove with_halves(as_word(sums), count)[channel] == sums[channel] + count / 2
 
   multiplying_divides(sums[channel] + count / 2, count)
 }

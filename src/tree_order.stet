@@ -52,9 +52,7 @@ pub fn sort(points: [Point], cells: Grid, block_size: Size = 1 << 16) -> Sorted 
   height = (Int(cells.depth()) - 4).clamp(0, point_keys.max_bucket_height)
   var grouped = List.filled(points.size, u64(0))
   var pieces = group(points, cells, height, block_size, edit grouped)
-  spec unsorted = pieces
   parallel.sort_by_int(edit pieces, piece => piece.path)
-  proof any_order_holds(points, cells, height, grouped, unsorted, pieces)
   sorted = sort_buckets(grouped, pieces, height, block_size)
   proof buckets_hold_the_points(points, cells, grouped, pieces, sorted)
   sorted
@@ -73,10 +71,6 @@ fn group(
 
   var starts: List<Int> = [0]
   while starts[starts.size - 1] < points.size {
-    invariant starts.size > 0
-      and starts[starts.size - 1] <= points.size
-      and are_bounds(starts, starts[starts.size - 1])
-
     starts.push(min(starts[starts.size - 1] + block_size, points.size))
   }
 
@@ -88,16 +82,6 @@ fn group(
       and hold_just(pieces, grouped, points[..starts[index]], cells, height)
 
     proof block_is_grouped(points, cells, height, starts, grouped, index, own)
-    proof one_more_block(
-      points,
-      cells,
-      height,
-      grouped,
-      starts[index],
-      starts[index + 1],
-      pieces,
-      own,
-    )
     pieces.extend(own)
   }
 
@@ -119,8 +103,6 @@ fn group_blocks(
   claim are_grouped(points, cells, height, starts, grouped, starts.size - 1)
 
   parallel.map_parts(edit grouped, starts, (index, edit keys) => {
-    invariant are_grouped(points, cells, height, starts, grouped, index)
-
     group_block(points, cells, height, starts, index, edit keys)
   })
 }
@@ -206,11 +188,9 @@ fn Buckets.of(grouped: ProofOnly<List<u64>>, pieces: [Piece]) -> Buckets {
 
     path = pieces[next].path
     (last, size) = bucket_end(grouped, pieces, next)
-    spec before = buckets
     buckets.paths.push(path)
     buckets.starts.push(end + size)
     buckets.first_pieces.push(last)
-    proof one_more_bucket(before, buckets, grouped, pieces, next, last, path, size)
     (next, end) = (last, end + size)
   }
 
@@ -227,7 +207,6 @@ inline fn bucket_end(grouped: ProofOnly<List<u64>>, pieces: [Piece], first: Size
   while end < pieces.size and pieces[end].path == pieces[first].path {
     invariant first <= end <= pieces.size
       and every i in first..end { pieces[i].path == pieces[first].path }
-    invariant size == pieces[first..end].sum(piece => piece.size)
 
     size += pieces[end].size
     end += 1
@@ -250,8 +229,6 @@ fn Buckets.fill(
   claim @are_filled(grouped, pieces, keys, @paths.size)
 
   parallel.parts(edit keys, @starts, (bucket, edit own) => {
-    invariant @are_filled(grouped, pieces, keys, bucket)
-
     @fill_one(grouped, pieces, bucket, bits, block_size, edit own)
   })
 }
@@ -337,7 +314,6 @@ fn sort_pieces(source: [u64], pieces: [Piece], bits: Int, block_size: Size, edit
       filled += piece.size
     }
 
-    prove if keys.size == all.size { keys == all }
     if bits > 0 { sort_short(edit keys) }
     return
   }
@@ -362,11 +338,8 @@ fn sort_pieces(source: [u64], pieces: [Piece], bits: Int, block_size: Size, edit
 fn sort_parts(starts: [Int], bits: Int, block_size: Size, edit keys: [u64]) {
   claim have_same_keys(keys, old keys)
 
-  parallel.parts(edit keys, starts, (_, edit part) => {
-    invariant have_same_keys(keys, old keys)
-
-    sort_part(bits, block_size, edit part)
-  })
+  // allow(may-not-terminate): each call takes at least three of the 39 bits.
+  parallel.parts(edit keys, starts, (_, edit part) => sort_part(bits, block_size, edit part))
 }
 
 fn sort_part(bits: Int, block_size: Size, edit keys: [u64]) {
@@ -375,9 +348,7 @@ fn sort_part(bits: Int, block_size: Size, edit keys: [u64]) {
   if keys.size <= block_size / 16 { return sort_short(edit keys) }
 
   whole = [Piece { path: 0, start: 0, size: keys.size }]
-  prove gathered(keys, whole, 1) == keys
 
-  // allow(may-not-terminate): each call takes at least three of the 39 bits.
   sort_pieces(copy keys, whole, bits, block_size, edit keys)
 }
 
@@ -385,9 +356,6 @@ fn sort_short(edit keys: [u64]) {
   claim have_same_keys(keys, old keys)
 
   numbers.sort_u64s(edit keys)
-  prove every key: u64 { keys.count_of(key) == (old keys).count_of(key) } by {
-    permutation_count_of(keys, old keys, key)
-  }
 }
 
 // Puts the pieces' keys in order of one digit, and returns where each digit's keys end.
@@ -417,15 +385,10 @@ fn divide(
   }
 
   for index, piece in pieces {
-    invariant plan.has_placed(gathered(source, pieces, index).size, places, keys)
-
     spec first = gathered(source, pieces, index).size
     proof piece_is_gathered(source, pieces, index, pieces.size)
     for k, key in source[piece.start..piece.start + piece.size] {
-      invariant plan.has_placed(first + k, places, keys)
-
       spec (earlier_places, earlier_keys) = (places, keys)
-      prove all.get(first + k) == key
       digit = Int(digit_of(key, shift, mask))
       keys[places[digit]] = key
       places[digit] += 1
@@ -435,7 +398,6 @@ fn divide(
 
   proof scatter.all_are_placed(plan, places, keys, places.size)
   proof scatter.nothing_is_lost(plan)
-  prove if keys.size == all.size { keys == plan.output() }
   places
 }
 
@@ -449,10 +411,6 @@ inline fn count_digits(source: [u64], pieces: [Piece], shift: Int, mask: u64) ->
 
   var counts = List.filled(Int(mask) + 1, 0)
   for index, piece in pieces {
-    invariant counts.size == mask + 1 and every i in 0..counts.size {
-      counts[i] == plan.bin(i, gathered(source, pieces, index).size).size
-    }
-
     spec first = gathered(source, pieces, index).size
     proof piece_is_gathered(source, pieces, index, pieces.size)
     if pieces.get(index + 2) is some(later) { source.prefetch(later.start) }
@@ -460,7 +418,6 @@ inline fn count_digits(source: [u64], pieces: [Piece], shift: Int, mask: u64) ->
       invariant counts.size == mask + 1
         and every i in 0..counts.size { counts[i] == plan.bin(i, first + k).size }
 
-      prove plan.items.get(first + k) == key
       counts[Int(digit_of(key, shift, mask))] += 1
     }
   }

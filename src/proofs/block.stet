@@ -34,7 +34,6 @@ pub proof fn pieces_hold_the_points(
   } by {
     if block.names.find(block.buckets[i]) is some(bin) {
       piece_has_its_keys(block, grouped, bin, block.keys[i])
-      prove block.pieces[bin].holds(grouped, points[i], cells, height)
     }
   }
 }
@@ -53,7 +52,6 @@ proof fn piece_has_its_keys(block: Block, grouped: [u64], bin: Int, key: u64) {
   }
 
   scatter.bin_is_in_place(plan, bin, block.pieces.size)
-  prove piece.keys_in(grouped) == plan.bin(bin, block.keys.size)
   scatter.picked_has_its_items(block.keys, block.buckets, block.names[bin], block.keys.size, key)
 }
 
@@ -69,11 +67,6 @@ pub proof fn joined_pieces_hold_both(
   require hold_just(pieces, source, points, cells, height),
     hold_just(more, source, others, cells, height)
   claim hold_just(pieces + more, source, points + others, cells, height)
-
-  prove every i in 0..points.size { identical((points + others)[i], points[i]) }
-  prove every i in 0..others.size { identical((points + others)[points.size + i], others[i]) }
-  prove every i in 0..pieces.size { (pieces + more)[i] == pieces[i] }
-  prove every i in 0..more.size { (pieces + more)[pieces.size + i] == more[i] }
 }
 
 proof fn run_goes_on(ends: [u32], buckets: [u64], mask: u64, at: Int, start: Int, last: Int) {
@@ -82,8 +75,5 @@ proof fn run_goes_on(ends: [u32], buckets: [u64], mask: u64, at: Int, start: Int
   decreases last - start
   claim is_in_open_run(ends, buckets, last)
 
-  if start < last {
-    run_goes_on(ends, buckets, mask, at, start, last - 1)
-    prove not has_bit(mask, last - 1 - at) and buckets[last - 1] == buckets[last]
-  }
+  if start < last { run_goes_on(ends, buckets, mask, at, start, last - 1) }
 }

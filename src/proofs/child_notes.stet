@@ -23,10 +23,6 @@ proof fn only_children_are_noted(
     last = end - 1
     only_children_are_noted(sets, kept, only, start, last, notes, child)
     prove notes[child + last - start] == only[last]
-    if not is_kept(kept, last) { families.is_nth_octant(sets[last], 0, Int(only[last] & 15)) }
-    prove family_of(sets, kept, last).size == 1
-      and describes(only[last], family_of(sets, kept, last)[0])
-    one_more_is_noted(sets, kept, last, notes, child + last - start)
   }
 }
 
@@ -34,9 +30,6 @@ proof fn one_more_is_noted(sets: [u8], kept: [u8], parent: Int, notes: [u16], ch
   require 0 <= parent < sets.size, are_noted(sets, kept, parent, notes, child)
   require describe(notes, child, family_of(sets, kept, parent))
   claim are_noted(sets, kept, parent + 1, notes, child + family_of(sets, kept, parent).size)
-
-  prove children_of(sets, kept, parent + 1)
-    == children_of(sets, kept, parent) + family_of(sets, kept, parent)
 }
 
 proof fn note_has_its_fields(parent: Size, width: Int, octant: u16, note: u16) {

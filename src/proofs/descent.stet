@@ -14,8 +14,6 @@ proof fn pieces_add_up(pieces: [Piece], starts: [Int], cubes: [Cube], done: Int)
     pieces_add_up(pieces, starts, cubes, done - 1)
     (piece, start) = (pieces[done - 1], starts[done - 1])
     own = cubes[start..starts[done]]
-    prove own.size == piece.choice.size
-    prove every i in 0..own.size { piece.allows(i, cubes[start + i].count) }
     piece_adds_up(piece, own)
   }
 }

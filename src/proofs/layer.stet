@@ -39,12 +39,6 @@ pub proof fn inside_is_all_shown(run: Run) {
 
 pub proof fn shown_at_the_ends(run: Run) {
   claim run.shown_before(run.first) == 0 and run.shown_before(run.first + run.size) == run.shown
-
-  prove every span in run.spans { run.shown_of(span, run.first) == 0 }
-  prove every span in run.spans {
-    run.shown_of(span, run.first + run.size)
-      == run.layer.shown_between(span.slot, span.slot + span.size, run.box)
-  }
 }
 
 proof fn inside_has_both_halves(start: u32, height: Int, low: u32, high: u32, low_half: u32) {
@@ -57,11 +51,5 @@ proof fn inside_has_both_halves(start: u32, height: Int, low: u32, high: u32, lo
     halves_in(start, half, low, high, low_half) == u32.max_value()
   }
 
-  prove start <= start | half and start | half <= last by bits
   prove start <= start | (half -% 1) and low_half | ~low_half == u32.max_value() by bits
-  prove every a: u32 {
-    every b: u32 {
-      ((a ^ start) | (b ^ high) == 0) == (a == start and b == high)
-    }
-  }
 }

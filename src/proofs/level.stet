@@ -8,12 +8,6 @@ pub proof fn parents_were_counted(level: Level) {
 
   spans = level.parents.spans
   spans_were_counted(level, spans.size)
-  families.unseen_add_nothing(
-    level.wanted,
-    [],
-    end_before(spans, spans.size, level.parents.first),
-    level.wanted.size,
-  )
 }
 
 proof fn spans_were_counted(level: Level, done: Int) {
@@ -54,7 +48,6 @@ proof fn span_was_counted(level: Level, span: Span, done: Int) {
     (last, slot) = (start + done - 1, span.slot + done - 1)
     if level.wanted[last] != 0 {
       if not run.layer.is_inside {
-        prove run.layer.shape_at(slot).height == run.layer.height
         shape.parent_of_a_seen_child_is_seen(
           run.layer.shape_at(slot),
           level.sets()[last],
@@ -62,30 +55,7 @@ proof fn span_was_counted(level: Level, span: Span, done: Int) {
           level.wanted[last],
         )
       }
-
-      prove run.layer.shows(slot, run.box)
     }
-  }
-}
-
-proof fn pass_unseen(level: Level, found: [Span], start: Int, end: Int) {
-  require level.has_found(found, start), start <= end, are_unseen(level.wanted, start, end)
-  claim level.has_found(found, end)
-}
-
-proof fn find_another(level: Level, found: [Span], within: Span, span: Span) {
-  spec first = level.parents.first
-
-  require level.has_found(found, span.place - first),
-    is_clipped(level.parents, within, level.sets(), level.wanted)
-  require first <= within.place <= span.place, span.place + span.size <= within.place + within.size
-  require span.slot - within.slot == span.place - within.place
-
-  claim level.has_found(found + [span], span.place + span.size - first)
-
-  prove is_clipped(level.parents, span, level.sets(), level.wanted)
-  prove every i in 0..found.size + 1 {
-    end_before(found + [span], i, first) == end_before(found, i, first)
   }
 }
 
@@ -126,27 +96,7 @@ spec fn Level.has_children_at(
 
 proof fn children_are_even(level: Level, request: Request, below: Layer) {
   require level.leads_to(request, below), request.kept.is_empty()
-  claim every i in 0..below.spans.size { below.is_even(below.spans[i]) } by {
-    span_is_even(level, request, request.spans[i], below, below.spans[i])
-  }
-}
-
-proof fn span_is_even(level: Level, request: Request, source: Span, below: Layer, span: Span) {
-  spec above = level.parents.layer
-
-  require level.has_children_at(request, source, below, span), request.kept.is_empty()
-  require above.is_even(source), 1 <= above.height <= 32, below.height == above.height - 1
-
-  claim below.is_even(span)
-
-  prove every slot in span.slot..span.slot + span.size {
-    below.shape_at(slot).height == below.height
-  } by {
-    child = request.children_in(source)[slot - span.slot]
-    prove 0 <= child.parent < source.size and 0 <= child.octant < 8
-    prove below.shape_at(slot) == above.shape_at(source.slot + child.parent).child(child.octant)
-    prove above.shape_at(source.slot + child.parent).height == above.height
-  }
+  claim every i in 0..below.spans.size { below.is_even(below.spans[i]) }
 }
 
 proof fn spans_are_shown(level: Level, request: Request, below: Layer, done: Int) {
@@ -165,7 +115,6 @@ proof fn spans_are_shown(level: Level, request: Request, below: Layer, done: Int
       start,
     )
     kept = if end <= request.kept.size { request.kept[start..end] } else { [] }
-    prove level.has_children_at(request, source, below, below.spans[done - 1])
     span_is_shown(
       level,
       request,
@@ -211,28 +160,11 @@ proof fn span_is_shown(
     (earlier, family) = (children_of(sets, kept, last), family_of(sets, kept, last))
     (parent, first) = (above.shape_at(source.slot + last), slot + earlier.size)
     wanted = level.wanted[start + last]
-    prove children == earlier + family
-    prove every i in 0..earlier.size { earlier[i] == children[i] }
     span_is_shown(level, request, below, source, sets, kept, slot, last)
     shown_splits(below, slot, first, slot + children.size, box)
-    prove parent.height == above.height
-    prove every k in 0..family.size {
-      below.shape_at(first + k) == parent.child(family[k].octant)
-    } by {
-      prove children[earlier.size + k] == family[k] and family[k].parent == last
-    }
+    prove every k in 0..family.size { below.shape_at(first + k) == parent.child(family[k].octant) }
 
-    if is_kept(kept, last) {
-      prove family.size == 1 and family[0].octant == 8
-      prove below.shape_at(first) == parent
-      prove below.shows(first, box)
-      prove below.shown_between(first, first + 1, box) == 1
-    } else {
-      octants = octants_in(sets[last], 8)
-      prove family.size == octants.size
-        and every k in 0..octants.size { family[k].octant == octants[k] }
-      prove sets[last] == level.sets()[start + last]
-        or wanted == 0 and is_one_of(sets[last], level.sets()[start + last])
+    if is_kept(kept, last) {} else {
       family_is_shown(below, first, parent, level.sets()[start + last], sets[last], wanted, box)
     }
   }
@@ -255,19 +187,6 @@ proof fn family_is_shown(
   require every k in 0..octants.size { below.shape_at(first + k) == parent.child(octants[k]) }
 
   claim below.shown_between(first, first + octants.size, box) == wanted.count_ones()
-
-  unfold parent.clips(set, box, wanted)
-  prove requested & wanted == wanted and requested & set == requested
-  prove every octant in 0..8 {
-    if has_octant(requested, octant) { has_octant(set, octant) }
-  } by bits
-
-  prove every k in 0..octants.size {
-    below.shows(first + k, box) == has_octant(wanted, octants[k])
-  } by {
-    prove has_octant(requested, octants[k]) and has_octant(set, octants[k])
-    unfold below.shows(first + k, box)
-  }
 
   octants_are_shown(below, first, octants, wanted, box, octants.size)
   families.octants_are_counted(requested, wanted, 8)

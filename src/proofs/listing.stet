@@ -19,13 +19,6 @@ proof fn stretch_is_found(
   claim done <= first and has_shown(rest, source, start, first + size, count, box)
   claim are_shown(source, start + done, start + first, box, false)
   claim are_shown(source, start + first, start + first + size, box, true)
-
-  prove has_bit(u64(mask), first) and has_bit(u64(mask), first + size - 1)
-  prove every slot in start + done..start + first + size {
-    source.shows(slot, box) == (slot >= start + first)
-  } by {
-    prove has_bit(u64(mask), slot - start) == (slot >= start + first)
-  }
 }
 
 proof fn stretch_is_listed(
@@ -50,6 +43,5 @@ proof fn stretch_is_listed(
 
   if first < next {
     stretch_is_listed(source, start, first, min(end, next - 1), next - 1, box)
-    prove source.shows(next - 1, box) == (next == end)
   }
 }

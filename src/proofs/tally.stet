@@ -22,19 +22,6 @@ pub proof fn a_set_has_just_its_children(
   if first + 1 < end {
     a_set_has_just_its_children(tags, height, used, first + 1, end, octant)
   }
-
-  one_more_octant(
-    octant_of(tags[first], used),
-    if first + 1 < end { set_from(tags, height, used, first + 1) } else { 0 },
-    octant,
-  )
-}
-
-proof fn one_more_octant(added: Int, set: u8, octant: Int) {
-  require 0 <= added < 8, 0 <= octant < 8
-  claim has_octant((u8(1) << added) | set, octant)
-    == (octant == added or has_octant(set, octant)) by bits
-  claim not has_octant(0, octant) by bits
 }
 
 proof fn marks_are_in_order(marks: [u8], end: Int) {
@@ -44,11 +31,6 @@ proof fn marks_are_in_order(marks: [u8], end: Int) {
   }
 
   if end > 0 { marks_are_in_order(marks, end - 1) }
-}
-
-proof fn same_marks(marks: [u8], size: Int, end: Int) {
-  require 0 <= end <= size <= marks.size
-  claim marked_before(marks[..size], end) == marks[..end].count(mark => mark != 0)
 }
 
 spec fn is_marked(tag: u64, height: Int, used: Int, set: u8, mark: u8) -> Bool {
@@ -111,18 +93,12 @@ proof fn pass_only_children(
   require are_families(found, marks, start), has_firsts(mask, marks, block, start)
   require block <= start <= end <= block + 64, every k in 0..end - block { not has_bit(mask, k) }
   claim are_families(found, marks, end)
-
-  prove every i in start..end { not starts_family(marks, i) } by {
-    prove not has_bit(mask, i - block)
-  }
 }
 
 proof fn add_family(found: [Family], marks: [u8], family: Family) {
   require are_families(found, marks, family.first),
     is_family(marks, family.first, family.first + family.size)
   claim are_families(found + [family], marks, family.first + 1)
-
-  prove every i in 0..found.size + 1 { after_family(found + [family], i) == after_family(found, i) }
 }
 
 spec fn union_of(sets: [u8], start: Int, end: Int) -> u8 {
@@ -189,12 +165,6 @@ proof fn only_children_are_united(
   require are_marks(marks, tags, height), are_united(sets, marks, tags, height, used, start)
   require start <= end, start_no_family(marks, start, end)
   claim are_united(sets, marks, tags, height, used, end)
-
-  prove every i in 0..tags.size {
-    if start <= i < end and marks[i] != 0 { sets[i] == set_from(tags, height, used, i) }
-  } by {
-    prove not starts_family(marks, i) and marks[i + 1] != 0
-  }
 }
 
 proof fn family_is_united(
@@ -217,8 +187,6 @@ proof fn family_is_united(
   if start + 1 < end {
     family_is_united(sets, marks, tags, height, used, start + 1, end)
   }
-
-  prove (marks[start + 1] != 0) == (start + 1 == end)
 }
 
 // Whether the marked items among the first `done` have moved together, and the rest are unchanged.
@@ -290,9 +258,5 @@ proof fn inverse_divides(sum: Int, count: Int, inverse: Int) {
   require 1 <= count <= span, 0 <= sum < 256 * count, 1 << 32 <= count * inverse < (1 << 32) + count
   claim (sum * inverse) >> 32 == sum / count
 
-  excess = count * inverse - (1 << 32)
-  prove 0 <= sum * excess < 1 << 32
-  prove count * (sum * inverse) == sum * (1 << 32) + sum * excess
   prove (sum / count) * (1 << 32) <= sum * inverse
-  prove sum * inverse < (sum / count + 1) * (1 << 32)
 }

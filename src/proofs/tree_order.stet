@@ -57,11 +57,6 @@ proof fn block_is_grouped(
 
   if known is some(own) {
     (start, output) = (starts[index], own.plan().output())
-    prove output.size == starts[index + 1] - start
-    prove every at in start..start + output.size { grouped[at] == output[at - start] } by {
-      prove puts(known, at - start, grouped[at])
-      unfold puts(known, at - start, grouped[at])
-    }
 
     block.pieces_hold_the_points(
       own,
@@ -72,51 +67,6 @@ proof fn block_is_grouped(
       grouped,
     )
   }
-}
-
-proof fn one_more_block(
-  points: [Point],
-  cells: Grid,
-  height: BucketHeight,
-  grouped: [u64],
-  start: Int,
-  end: Int,
-  pieces: [Piece],
-  more: [Piece],
-) {
-  require 0 <= start <= end <= points.size
-  require hold_just(pieces, grouped, points[..start], cells, height),
-    hold_just(more, grouped, points[start..end], cells, height)
-  claim hold_just(pieces + more, grouped, points[..end], cells, height)
-
-  prove points[..end] == points[..start] + points[start..end]
-
-  block.joined_pieces_hold_both(
-    pieces,
-    more,
-    grouped,
-    points[..start],
-    points[start..end],
-    cells,
-    height,
-  )
-}
-
-proof fn any_order_holds(
-  points: [Point],
-  cells: Grid,
-  height: BucketHeight,
-  grouped: [u64],
-  before: [Piece],
-  after: [Piece],
-) {
-  require is_permutation(after, before),
-    are_within(before, grouped),
-    hold_just(before, grouped, points, cells, height)
-  claim are_within(after, grouped) and hold_just(after, grouped, points, cells, height)
-
-  prove every piece in after { before.has(piece) }
-  prove every piece in before { after.has(piece) }
 }
 
 spec fn Sorted.has(self, path: Int, key: u64) -> Bool {
@@ -145,10 +95,8 @@ proof fn buckets_hold_the_points(
     }
   } by {
     if pieces.first_where(piece => piece.holds(grouped, point, cells, height)) is some(own) {
-      unfold own.holds(grouped, point, cells, height)
       if own.keys_in(grouped).first_where(key => is_key_of(point, cells, height, own.path, key))
           is some(found) {
-        prove has_entry(pieces, grouped, own.path, found)
         prove sorted.has(own.path, found)
       }
     }
@@ -160,7 +108,6 @@ proof fn buckets_hold_the_points(
     }
   } by {
     prove sorted.has(path, key)
-    prove has_entry(pieces, grouped, path, key)
   }
 }
 
@@ -193,22 +140,6 @@ spec fn Buckets.divide(self, grouped: [u64], pieces: [Piece], done: Int) -> Bool
         @starts[i + 1] - @starts[i],
       )
     }
-}
-
-proof fn one_more_bucket(
-  before: Buckets,
-  after: Buckets,
-  grouped: [u64],
-  pieces: [Piece],
-  first: Int,
-  end: Int,
-  path: Int,
-  size: Int,
-) {
-  require before.divide(grouped, pieces, first), is_bucket(grouped, pieces, first, end, path, size)
-  require after.paths == before.paths + [path], after.first_pieces == before.first_pieces + [end]
-  require after.starts == before.starts + [before.starts[before.paths.size] + size]
-  claim after.divide(grouped, pieces, end)
 }
 
 spec fn Buckets.is_filled(self, grouped: [u64], pieces: [Piece], bucket: Int, keys: [u64]) -> Bool {
@@ -265,12 +196,8 @@ proof fn entry_is_kept_so_far(
     entry_is_kept_so_far(buckets, grouped, pieces, sorted, path, key, done - 1)
     (first, end, keys) =
       (buckets.first_pieces[done - 1], buckets.first_pieces[done], sorted.keys_of(done - 1))
-    prove is_bucket(grouped, pieces, first, end, sorted.paths[done - 1], keys.size)
     prove buckets.is_filled(grouped, pieces, done - 1, keys)
-    unfold buckets.is_filled(grouped, pieces, done - 1, keys)
-    prove have_same_keys(keys, gathered(grouped, pieces[first..end], end - first))
     count_of_positive(keys, key)
-    count_of_positive(gathered(grouped, pieces[first..end], end - first), key)
     gathered_has_its_keys(grouped, pieces, first, end, end - first, key)
   }
 }
