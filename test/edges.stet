@@ -30,13 +30,9 @@ fn try_color_totals() {
 
   // A cube of each count up to the span has its own multiplier.
   for palette in [Palette.white, :halfway] {
-    for first in 1..4200 by 300 {
-      cells = List.filled_by(300, x => crowd(first + x, x)).flatten()
-      compare_decoded(
-        "every count from {first}, {palette.name}",
-        paint(cells, palette),
-        Chunking {},
-      )
+    for count in 1..4200 by 2 {
+      points = paint(crowd(count, 0) + crowd(count + 1, 1), palette)
+      compare_decoded("{count} {palette.name} points and one more", points, Chunking {})
     }
   }
 }
