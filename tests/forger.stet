@@ -38,7 +38,7 @@ pub fn Forger.forge(self, edit rng: Rng) -> List<u8> {
     (start, end) = range_at(@original, band[index]) else panic("the original is sound")
     match rng.below(8) {
       0 => change_header(edit file, edit rng)
-      1 => change_links(edit file, band[index], band[(index + 1) % band.size], edit rng)
+      1 | 2 => change_links(edit file, band[index], band[(index + 1) % band.size], edit rng)
       else => change_chunk(edit file[start..end], edit rng)
     }
   }
@@ -71,10 +71,13 @@ fn change_header(edit file: [u8], edit rng: Rng) {
 
 fn change_links(edit file: [u8], at: Int, other: Int, edit rng: Rng) {
   step = [-link_size, -1, 1, link_size, 1 << 56][rng.below(5)]
-  match rng.below(4) {
+  match rng.below(6) {
     0 => file.store_le64(at + 4, file.load_le64(at + 4) +% u64.wrap(step))
     1 => file.store_le64(at + 12, file.load_le64(at + 12) +% u64.wrap(step))
     2 => file.copy_items(other, at, link_size)
+
+    // The chunk ends early, anywhere in one of its levels.
+    3 | 4 => file.store_le64(at + 12, u64(rng.below(Int(file.load_le32(at + 12)) + 1)))
 
     // One chunk gives a subtree to another, so that they still have the right number in all.
     else => {
