@@ -60,3 +60,19 @@ test "a fetch's own failure reaches the caller" {
   cloud = open(encode(corners, 0.5))
   expect cloud.read_view(everywhere, 9, _ => fail Offline {}) fails Offline {}
 }
+
+// This finds out for itself that a file is cut short, as the fetch in demo/main.stet does.
+fn fetch_from(file: [u8], range: ByteRange) -> List<u8> fails BadFile {
+  copy (file.slice(range.offset, range.offset + range.size) else fail BadFile.truncated)
+}
+
+test "a fetch may refuse the file itself, and the caller can catch the reason" {
+  file = encode(corners, 0.5)
+  cloud = open(file)
+  _ = cloud.read_view(everywhere, 9, range => fetch_from(file[..header_size], range)) catch reason {
+    expect "{reason}" == "part of the octree file is missing"
+    return
+  }
+
+  panic("a file with no chunks was read")
+}
