@@ -1,5 +1,8 @@
 import crc
-import octree { BadFile, Bounds, Chunking, Color, Cube, Point, Position, everywhere, header_size }
+import octree {
+  BadBox, BadFile, Bounds, ByteRange, Chunking, Color, Cube, Point, Position, everywhere,
+  header_size,
+}
 import random
 import ./forger { Forger }
 import ./plain
@@ -78,6 +81,38 @@ fn outcome(view: fn() -> List<Cube> fails BadFile) -> Outcome {
   :shown(view() catch reason { return :refused(reason) })
 }
 
+// Returns a range of a file. If some of it is missing, this either says so or returns no bytes.
+fn fetch(file: [u8], range: ByteRange, is_strict: Bool) -> List<u8> fails BadFile {
+  if file.slice(range.offset, range.offset + range.size) is some(bytes) { return copy bytes }
+  if is_strict { fail :truncated }
+  []
+}
+
+test "a caller catches the same reason for damage, however it reads the file" (seed: u64) {
+  var rng = random.new(seed), file = octree.encode(points, 1.0, small_chunks)
+  cloud = octree.open(file)
+  at = rng.below(file.size)
+  if rng.chance(0.5) { file.truncate(at) } else { file[at] ^= 1 }
+
+  (budget, is_strict) = (rng.below(points.size + 2), rng.chance(0.5))
+  expected = outcome(() => cloud.view(file, everywhere, budget) catch BadBox(_) { panic("no box") })
+  fetched = Outcome.shown(
+    cloud.read_view(everywhere, budget, range => fetch(file, range, is_strict))
+  ) catch failure {
+    match failure {
+      BadFile(reason) => Outcome.refused(reason)
+      BadBox(_) => panic("no box")
+    }
+  }
+
+  query = cloud.query(everywhere, budget)
+  finished = Outcome.shown(query.finish(range => fetch(file, range, is_strict))) catch reason {
+    Outcome.refused(reason)
+  }
+
+  expect fetched == expected and finished == expected
+}
+
 test "a forged chunk is read or refused as the plain version does" {
   original = octree.encode(points, 1.0, each(small_chunks, Chunking { levels: 32 }))
   corner = Bounds { low: points[0].position, high: Position { x: 4.0, y: 9.0, z: 0.0 } }
@@ -88,7 +123,7 @@ test "a forged chunk is read or refused as the plain version does" {
     cloud = octree.open(file)
     expect outcome(() => cloud.decode(file)) == outcome(() => plain.view(file, everywhere, 1000))
     for (box, budget) in [(everywhere, 20), (corner, 5), (corner, 1000)] {
-      expect outcome(() => cloud.view(file, box, budget) catch octree.BadBox(_) { panic("no box") })
+      expect outcome(() => cloud.view(file, box, budget) catch BadBox(_) { panic("no box") })
         == outcome(() => plain.view(file, box, budget))
     }
   }
