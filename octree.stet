@@ -107,11 +107,12 @@ pub fn Cloud.view(self, file: [u8], box: Bounds, budget: Size) -> List<Cube>
 }
 
 // Returns the same view, and calls `fetch` for just the chunks that it needs, in the file's order.
+// `fetch` may fail with a BadFile, such as `:truncated`, as well as with failures of its own.
 pub fn Cloud.read_view<E>(
   self,
   box: Bounds,
   budget: Size,
-  fetch: fn(ByteRange) -> List<u8> fails E,
+  fetch: fn(ByteRange) -> List<u8> fails E | BadFile,
 ) -> List<Cube> fails E | BadFile | BadBox {
   claim if succeeds { result.size <= budget }
   claim if succeeds and box == everywhere and budget > 0 { points_in(result) == @point_count() }

@@ -69,7 +69,7 @@ pub fn Query.refine(edit self, chunks: [List<u8>]) fails BadFile {
 }
 
 // Does all of the refining that's left, calling `fetch` for each chunk, and returns the last view.
-pub fn Query.finish<E>(take self, fetch: fn(ByteRange) -> List<u8> fails E) -> List<Cube>
+pub fn Query.finish<E>(take self, fetch: fn(ByteRange) -> List<u8> fails E | BadFile) -> List<Cube>
     fails E | BadFile {
   claim if succeeds { result.size <= old @budget }
   claim if succeeds and leaves_nothing_out(old self) { points_in(result) == points_held(old self) }
