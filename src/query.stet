@@ -56,6 +56,11 @@ pub fn Query.wanted(self) -> List<ByteRange> { @pending?.wanted() else [] }
 pub fn Query.refine(edit self, chunks: [List<u8>]) fails BadFile {
   claim @budget == old @budget
 
+  // No refinement loses a point or makes one up, even if it fails.
+  claim if leaves_nothing_out(old self) {
+    leaves_nothing_out(self) and points_held(self) == points_held(old self)
+  }
+
   if @is_done() { return }
   if chunks.size != @wanted().size { fail :truncated }
 
@@ -105,7 +110,7 @@ pub fn finish_in(take query: Query, file: [u8]) -> List<Cube> fails BadFile {
 // with anything in it.
 fn Query.advance(edit self, chunks: [[u8]], shows_progress: Bool) fails BadFile {
   claim @budget == old @budget
-  claim if succeeds and leaves_nothing_out(old self) {
+  claim if leaves_nothing_out(old self) {
     leaves_nothing_out(self) and points_held(self) == points_held(old self)
   }
 
@@ -138,6 +143,8 @@ fn Query.advance(edit self, chunks: [[u8]], shows_progress: Bool) fails BadFile 
 
 fn Query.show_pending(edit self) {
   claim @budget == old @budget
+  claim leaves_nothing_out(self) == leaves_nothing_out(old self)
+    and points_held(self) == points_held(old self)
 
   band = @pending else return
   resize(edit @cubes, band.shown())
