@@ -1,7 +1,7 @@
 // Compares the package with the plain version, on scans that are large enough for many chunks and
 // for threads.
 
-import octree { Bounds, Chunking, Point, Position, everywhere }
+import octree { Bounds, Chunking, Color, Point, Position, everywhere }
 import random
 import ../bench/survey
 import ../demo/landscape
@@ -20,6 +20,21 @@ fn main() {
   compare("a shuffled scan", hills, 0.01, Chunking {})
   hills.push(Point { ..hills[0], position: Position { x: -4e6, y: 9e6, z: 1e5 } })
   compare("a scan with a stray point", hills, 0.25, Chunking {})
+  compare_crowded()
+}
+
+// The root's count is above 2^24, and the total of its reds is above 2^32.
+fn compare_crowded() {
+  copies = (1 << 22) + 1
+  points = List.filled_by(5, n => Point {
+    position: Position { x: F64(n * n / 3), y: F64(n / 4), z: 0.0 },
+    color: Color { red: 255, green: u8(254 + n % 2), blue: u8(60 * n) },
+  })
+
+  crowd = List.filled_by(points.size * copies, n => points[n % points.size])
+  if octree.encode(crowd, 1.0) != plain.encode(points, 1.0, Chunking {}, copies) {
+    fail Differs { scan: "a crowded scan", part: "the file" }
+  }
 }
 
 fn compare(scan: Str, points: [Point], precision: F64, chunking: Chunking) {
