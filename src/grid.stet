@@ -45,7 +45,7 @@ BadScan is Shown {
       :bad_precision => "the precision has to be above 0, and at most 1e290"
       :not_finite(index) => "point {index} has a coordinate that isn't finite"
       :too_far_out(index) => "point {index} is over 2^50 times the precision away from zero"
-      :too_wide => "the scan is over 2^32 times as wide as the precision"
+      :too_wide => "the scan spans over 2^32 cells on one axis, so it needs a coarser precision"
     }
   }
 }

@@ -58,6 +58,7 @@ test "a scan that no grid can hold is refused" {
   expect Grid.around([at(F64(max_cell) + 1.0)], 1.0) fails :too_far_out(0)
   expect Grid.around([at(-F64(max_cell))], 1.0).x.first == -max_cell
   expect Grid.around([at(0.0), at(4_294_967_296.0)], 1.0) fails :too_wide
+  expect Grid.around([at(0.5), at(4_294_967_296.25)], 1.0) fails :too_wide
   expect Grid.around([at(0.0), at(4_294_967_295.5)], 1.0).depth() == 32
 }
 
