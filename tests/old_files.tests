@@ -1,0 +1,50 @@
+// Files of version 1, whose cells have their edges at whole multiples of the precision. The bytes
+// here are from the encoder that wrote that version, so they mustn't be made again.
+
+import codec
+import octree { Bounds, Color, Position }
+
+fn bytes_of(lines: [Str]) -> List<u8> { codec.from_hex(lines.join("")) else panic("it's hex") }
+
+fn diagonal(at: F64) -> Position { Position { x: at, y: at, z: at } }
+
+test "an old file of two points in one cell still has one cube" {
+  // The points are (0.25, 0.25, 0.25) and (0.75, 0.75, 0.75), at a precision of 1.
+  file = bytes_of([
+    "5050434f0102000000000000f03f00000000000000000000000000000000000000000000000000000000000000",
+    "000000000002000000000000000a141e000000000000000000000000000000000000000000000000afea4f97",
+  ])
+
+  cloud = octree.open(file)
+  expect cloud.decode(file).map(cube => (cloud.bounds_of(cube), cube.count))
+    == [(Bounds { low: diagonal(0.0), high: diagonal(1.0) }, 2)]
+}
+
+test "an old file keeps its cells, counts and colors exactly" {
+  // Point n of 12 is at (0.1 (n - 3), 5,412,345 + 0.07 (n % 4), -1.7), and the first two repeat.
+  file = bytes_of([
+    "5050434f01029a9999999999b93ffdffffffffffffff0b000000badb39030000000002000000efffffffffffff",
+    "ff000000000e000000000000006001ff01000000590000000000000029000000000000007bb539cca0cc80ff03",
+    "b80400c00b00900301570400d000400103000000820000000000000031000000000000006e80f3390b0b0b9701",
+    "004401801200183b01800a001e00b21300a800e001200304020304020304023503a0005433000a40cd002800",
+  ])
+
+  cloud = octree.open(file)
+  cubes = cloud.decode(file).sorted_by(cube => cube.corner.x)
+  expect cubes.size == 12
+  for n, cube in cubes {
+    (x, y) = (F64(n - 3), F64(54_123_450 + [0, 0, 1, 2][n % 4]))
+    expect cloud.bounds_of(cube) == Bounds {
+      low: Position { x: x * 0.1, y: y * 0.1, z: -17.0 * 0.1 },
+      high: Position { x: (x + 1.0) * 0.1, y: (y + 1.0) * 0.1, z: -16.0 * 0.1 },
+    }
+
+    expect cube.count == if n < 2 { 2 } else { 1 }
+    expect cube.color == Color { red: u8(20 * n), green: u8(n % 2), blue: 255 }
+  }
+
+  // A box goes by the old cells too.
+  var box = octree.everywhere
+  (box.low.x, box.high.x) = (0.06, 0.09)
+  expect cloud.view(file, box, 9) == [cubes[3]]
+}
