@@ -7,22 +7,22 @@ fn box(low: F64, high: F64) -> Bounds {
 }
 
 const corners = [
-  point(0.1, 0.1, 0.1, 10),
-  point(0.2, 0.4, 0.3, 21),
-  point(0.6, 0.1, 0.1, 200),
-  point(3.9, 3.9, 3.9, 0),
+  point(-0.15, -0.15, -0.15, 10),
+  point(-0.05, 0.15, 0.05, 21),
+  point(0.35, -0.15, -0.15, 200),
+  point(3.65, 3.65, 3.65, 0),
 ]
 
 test "a small scan is decoded at full depth" {
   file = encode(corners, 0.5)
   cloud = open(file[..header_size])
   expect cloud.point_count() == 4 and cloud.depth() == 3 and cloud.precision() == 0.5
-  expect cloud.bounds() == box(0.0, 4.0)
+  expect cloud.bounds() == box(-0.25, 3.75)
 
   cubes = cloud.decode(file)
   expect cubes.map(found => (found.count, found.color.red)) == [(2, 16), (1, 200), (1, 0)]
-  expect cloud.bounds_of(cubes[2]) == box(3.5, 4.0)
-  expect cloud.center_of(cubes[1]) == Position { x: 0.75, y: 0.25, z: 0.25 }
+  expect cloud.bounds_of(cubes[2]) == box(3.25, 3.75)
+  expect cloud.center_of(cubes[1]) == Position { x: 0.5, y: 0.0, z: 0.0 }
 }
 
 test "a view is as fine as its budget allows, and a smaller box gets more detail" {
@@ -46,6 +46,27 @@ test "an empty scan, and one that fits in a cell" {
   single = encode(corners, 10.0)
   expect open(single).decode(single).map(found => (found.height, found.count)) == [(0, 4)]
   expect open(single).view(single, box(11.0, 12.0), 9) == []
+}
+
+test "a scan that's rounded to the precision comes back as it went in" {
+  start = each(0.0, 5_412_345.0, -5.0, -5_412_345.0)
+  points = List.filled_by(10_000, n => point(start + 0.001 * F64(n), 0.0, 0.0))
+  file = encode(points, 0.001)
+  cloud = open(file)
+  cubes = cloud.decode(file)
+  expect cubes.size == 10_000
+  for n, found in cubes {
+    Position { x, y, z } = cloud.center_of(found)
+    expect found.count == 1 and (x - points[n].position.x).abs() <= 1e-8 and y == 0.0 and z == 0.0
+  }
+}
+
+test "a centered cube includes its low sides, and not its high ones" {
+  file = encode([point(-0.5, 0.0, 0.0), point(0.49, 0.0, 0.0), point(0.5, 0.0, 0.0)], 1.0)
+  cloud = open(file)
+  expect cloud.decode(file)
+      .map(found => (cloud.bounds_of(found).low.x, cloud.bounds_of(found).high.x, found.count))
+    == [(-0.5, 0.5, 2), (0.5, 1.5, 1)]
 }
 
 test "a box with swapped corners or a NaN is refused" {

@@ -7,7 +7,7 @@ fn red_at(x: F64, y: F64, red: u8) -> Point {
 }
 
 test "a file of three chunks, worked by hand" {
-  points = [red_at(3.5, 3.5, 10), red_at(0.5, 0.5, 10), red_at(1.5, 0.5, 11)]
+  points = [red_at(3.0, 3.0, 10), red_at(0.0, 0.0, 10), red_at(1.0, 0.0, 11)]
   file = encode(points, 1.0, Chunking { levels: 1, cubes: 1 })
 
   // The root's red is 10, and its children's are 11 and 10. The first has the one spare point.
@@ -26,7 +26,7 @@ test "a file of three chunks, worked by hand" {
 
 test "a scan with one cell or none is only a header" {
   expect encode([], 1.0, Chunking {}).size == header_size
-  file = encode([red_at(0.1, 0.1, 0), red_at(0.9, 0.9, 255)], 1.0, Chunking {})
+  file = encode([red_at(-0.4, -0.4, 0), red_at(0.4, 0.4, 255)], 1.0, Chunking {})
   expect file.size == header_size
   expect Header.parse(file).root?.color.red == 128
 }

@@ -1,9 +1,9 @@
 // Turns positions into whole numbers of cells, and cells back into positions.
 //
-// Along each axis, cell n runs from `n * precision` up to, but not including,
-// `(n + 1) * precision`. Those products are rounded, so a division alone can put a point just
-// outside its cell. `edge` is therefore the only definition of a cell's sides, for the encoder and
-// the decoder alike.
+// Along each axis, cell n runs from `(n - 0.5) * precision` up to, but not including,
+// `(n + 0.5) * precision`. In a file of version 1, it's half a cell higher. Those products are
+// rounded, so a division alone can put a point just outside its cell. `edge_at` is therefore the
+// only definition of a cell's sides, for the encoder and the decoder alike.
 
 import masks
 import parallel
@@ -34,7 +34,11 @@ pub data CellBox { low: Cell, high: Cell }
 // The cells that a scan reaches along one axis are first, first + 1, and so on up to first + span.
 pub data Axis { first: CellNumber, span: u32 }
 
-pub data Grid { precision: F64, x: Axis, y: Axis, z: Axis }
+// Whole multiples of the precision are the cells' centers, or else their low sides.
+pub data Grid { precision: F64, is_centered: Bool, x: Axis, y: Axis, z: Axis }
+
+// Where cells begin, on any axis. Cell n begins `shift` cells below `n * precision`.
+data Ruler { precision: F64, shift: F64 }
 
 // Why a scan can't be encoded. A number is the index of the first point that's at fault.
 pub type BadScan = bad_precision | not_finite(Size) | too_far_out(Size) | too_wide
@@ -65,7 +69,7 @@ pub fn Grid.around(points: [Point], precision: F64) -> Grid fails BadScan {
   }
 
   Bounds { low, high } = bounds
-  limit = edge(max_cell, precision)
+  limit = F64(max_cell) * precision
   if has_nan or not is_within(low, limit) or not is_within(high, limit) {
     index = points.find_where(point => not is_within(point.position, limit))
       else panic("some point set those bounds")
@@ -73,11 +77,13 @@ pub fn Grid.around(points: [Point], precision: F64) -> Grid fails BadScan {
     fail if is_finite { BadScan.too_far_out(index) } else { BadScan.not_finite(index) }
   }
 
+  ruler = Ruler.new(precision, is_centered: true)
   Grid {
     precision,
-    x: Axis.between(low.x, high.x, precision),
-    y: Axis.between(low.y, high.y, precision),
-    z: Axis.between(low.z, high.z, precision),
+    is_centered: true,
+    x: Axis.between(low.x, high.x, ruler),
+    y: Axis.between(low.y, high.y, ruler),
+    z: Axis.between(low.z, high.z, ruler),
   }
 }
 
@@ -86,9 +92,9 @@ pub fn Grid.depth(self) -> Height { u8((@x.span | @y.span | @z.span).bit_width()
 
 // Whether a position is inside a cell.
 pub spec fn Grid.holds(self, cell: Cell, position: Position) -> Bool {
-  is_in_cell(position.x, @x.first + cell.x, @precision)
-    and is_in_cell(position.y, @y.first + cell.y, @precision)
-    and is_in_cell(position.z, @z.first + cell.z, @precision)
+  is_in_cell(position.x, @x.first + cell.x, @ruler())
+    and is_in_cell(position.y, @y.first + cell.y, @ruler())
+    and is_in_cell(position.z, @z.first + cell.z, @ruler())
 }
 
 // Returns the cell of one of the points that the grid was made for.
@@ -96,9 +102,9 @@ pub fn Grid.cell_of(self, position: Position) -> Cell {
   claim @holds(result, position)
 
   Cell {
-    x: u32(cell_number(position.x, @precision) - @x.first),
-    y: u32(cell_number(position.y, @precision) - @y.first),
-    z: u32(cell_number(position.z, @precision) - @z.first),
+    x: u32(cell_number(position.x, @ruler()) - @x.first),
+    y: u32(cell_number(position.y, @ruler()) - @y.first),
+    z: u32(cell_number(position.z, @ruler()) - @z.first),
   }
 }
 
@@ -116,7 +122,7 @@ pub inline fn Grid.cells_of(self, points: [Point]) -> [[u32; batch_size]; 3] {
     (xs[k], ys[k], zs[k]) = (x, y, z)
   }
 
-  [@x.cells_of(xs, @precision), @y.cells_of(ys, @precision), @z.cells_of(zs, @precision)]
+  [@x.cells_of(xs, @ruler()), @y.cells_of(ys, @ruler()), @z.cells_of(zs, @ruler())]
 }
 
 // Returns the cells that touch a box, or none if the box misses the scan. A box that goes past the
@@ -128,9 +134,9 @@ pub fn Grid.cells_in(self, box: Bounds) -> CellBox? {
     result is some(cells) and is_boundless(cells)
   }
 
-  (low_x, high_x) = try @x.cells_in(box.low.x, box.high.x, @precision)
-  (low_y, high_y) = try @y.cells_in(box.low.y, box.high.y, @precision)
-  (low_z, high_z) = try @z.cells_in(box.low.z, box.high.z, @precision)
+  (low_x, high_x) = try @x.cells_in(box.low.x, box.high.x, @ruler())
+  (low_y, high_y) = try @y.cells_in(box.low.y, box.high.y, @ruler())
+  (low_z, high_z) = try @z.cells_in(box.low.z, box.high.z, @ruler())
   CellBox {
     low: Cell { x: low_x, y: low_y, z: low_z },
     high: Cell { x: high_x, y: high_y, z: high_z },
@@ -147,33 +153,41 @@ pub fn Grid.bounds(self) -> Bounds {
 pub fn Grid.bounds_of(self, cells: CellBox) -> Bounds {
   Bounds {
     low: Position {
-      x: edge(@x.first + cells.low.x, @precision),
-      y: edge(@y.first + cells.low.y, @precision),
-      z: edge(@z.first + cells.low.z, @precision),
+      x: edge(@x.first + cells.low.x, @ruler()),
+      y: edge(@y.first + cells.low.y, @ruler()),
+      z: edge(@z.first + cells.low.z, @ruler()),
     },
     high: Position {
-      x: edge(@x.first + cells.high.x + 1, @precision),
-      y: edge(@y.first + cells.high.y + 1, @precision),
-      z: edge(@z.first + cells.high.z + 1, @precision),
+      x: edge(@x.first + cells.high.x + 1, @ruler()),
+      y: edge(@y.first + cells.high.y + 1, @ruler()),
+      z: edge(@z.first + cells.high.z + 1, @ruler()),
     },
   }
 }
 
-fn Axis.between(low: F64, high: F64, precision: F64) -> Axis fails BadScan {
-  first = cell_number(low, precision)
-  Axis { first, span: u32.of(cell_number(high, precision) - first) else fail :too_wide }
+inline fn Grid.ruler(self) -> Ruler { Ruler.new(@precision, @is_centered) }
+
+inline fn Ruler.new(precision: F64, is_centered: Bool) -> Ruler {
+  // The smallest F64 has no half. Its cells hold one value each, and shifted edges would be rounded
+  // together in pairs.
+  Ruler { precision, shift: if is_centered and precision > 5e-324 { 0.5 } else { 0.0 } }
 }
 
-inline fn Axis.cells_of(self, coordinates: [F64; batch_size], precision: F64) -> [u32; batch_size] {
-  claim every k in 0..batch_size { is_in_cell(coordinates[k], @first + result[k], precision) }
+fn Axis.between(low: F64, high: F64, ruler: Ruler) -> Axis fails BadScan {
+  first = cell_number(low, ruler)
+  Axis { first, span: u32.of(cell_number(high, ruler) - first) else fail :too_wide }
+}
+
+inline fn Axis.cells_of(self, coordinates: [F64; batch_size], ruler: Ruler) -> [u32; batch_size] {
+  claim every k in 0..batch_size { is_in_cell(coordinates[k], @first + result[k], ruler) }
 
   // Once 2^52 has been added to a u32, the float's low bits are that number.
   offset = F64((1 << 52) - @first)
-  scale = 1.0 / precision
+  scale = 1.0 / ruler.precision
   var guesses = [0.0; batch_size], cells = [u32(0); batch_size]
   for k in 0..batch_size {
-    nearest = (coordinates[k] * scale).round_half_even()
-    guesses[k] = if nearest * precision <= coordinates[k] { nearest } else { nearest - 1.0 }
+    nearest = (coordinates[k] * scale + ruler.shift).round_half_even()
+    guesses[k] = if edge_at(nearest, ruler) <= coordinates[k] { nearest } else { nearest - 1.0 }
   }
 
   for k in 0..batch_size { cells[k] = u32.wrap((guesses[k] + offset).bits()) }
@@ -181,8 +195,8 @@ inline fn Axis.cells_of(self, coordinates: [F64; batch_size], precision: F64) ->
   // It's the cells that are tested, and not the guesses, so nothing rests on that trick.
   var numbers = [0.0; batch_size]
   for k in 0..batch_size { numbers[k] = F64(@first) + F64(cells[k]) }
-  hits = masks.bitmask_x16(k => numbers[k] * precision <= coordinates[k])
-    & masks.bitmask_x16(k => coordinates[k] < (numbers[k] + 1.0) * precision)
+  hits = masks.bitmask_x16(k => edge_at(numbers[k], ruler) <= coordinates[k])
+    & masks.bitmask_x16(k => coordinates[k] < edge_at(numbers[k] + 1.0, ruler))
 
   prove every k in 0..batch_size {
     identical(numbers[k], F64(@first + cells[k]))
@@ -193,15 +207,13 @@ inline fn Axis.cells_of(self, coordinates: [F64; batch_size], precision: F64) ->
 
   prove if hits == 0xffff {
     every k in 0..batch_size {
-      numbers[k] * precision <= coordinates[k] < (numbers[k] + 1.0) * precision
+      edge_at(numbers[k], ruler) <= coordinates[k] < edge_at(numbers[k] + 1.0, ruler)
     }
   }
 
   // The guess can be wrong if the precision is so small that its inverse is infinite.
   if hits != 0xffff {
-    for k in 0..batch_size {
-      cells[k] = u32(cell_number(coordinates[k], precision) - @first)
-    }
+    for k in 0..batch_size { cells[k] = u32(cell_number(coordinates[k], ruler) - @first) }
   }
 
   cells
@@ -216,36 +228,38 @@ spec fn is_endless(low: F64, high: F64) -> Bool {
   low == -F64.infinity() and high == F64.infinity()
 }
 
-fn Axis.cells_in(self, low: F64, high: F64, precision: F64) -> (u32, u32)? {
+fn Axis.cells_in(self, low: F64, high: F64, ruler: Ruler) -> (u32, u32)? {
   claim if is_endless(low, high) { result == (0, u32.max_value()) }
 
   if low == -F64.infinity() and high == F64.infinity() { return (0, u32.max_value()) }
 
-  start = edge(@first, precision)
-  end = edge(@first + @span + 1, precision)
+  start = edge(@first, ruler)
+  end = edge(@first + @span + 1, ruler)
   if not (low < end and high >= start) { return none }
 
   (
-    if low <= start { 0 } else { u32(cell_number(low, precision) - @first) },
-    if high >= end { u32.max_value() } else { u32(cell_number(high, precision) - @first) },
+    if low <= start { 0 } else { u32(cell_number(low, ruler) - @first) },
+    if high >= end { u32.max_value() } else { u32(cell_number(high, ruler) - @first) },
   )
 }
 
 // Returns where a cell begins.
-fn edge(cell: Int, precision: F64) -> F64 { F64(cell) * precision }
+fn edge(cell: Int, ruler: Ruler) -> F64 { edge_at(F64(cell), ruler) }
 
-spec fn is_in_cell(coordinate: F64, cell: Int, precision: F64) -> Bool {
-  edge(cell, precision) <= coordinate and not (edge(cell + 1, precision) <= coordinate)
+inline fn edge_at(cell: F64, ruler: Ruler) -> F64 { (cell - ruler.shift) * ruler.precision }
+
+spec fn is_in_cell(coordinate: F64, cell: Int, ruler: Ruler) -> Bool {
+  edge(cell, ruler) <= coordinate and not (edge(cell + 1, ruler) <= coordinate)
 }
 
 // Returns the cell that holds a coordinate, which has to be within about `max_cell` cells of zero.
-inline fn cell_number(coordinate: F64, precision: F64) -> Int {
-  claim is_in_cell(coordinate, result, precision)
+inline fn cell_number(coordinate: F64, ruler: Ruler) -> Int {
+  claim is_in_cell(coordinate, result, ruler)
 
   // The quotient is rounded, and then cut toward zero, so it can be a step off in either direction.
-  var cell = (coordinate / precision).to_int() else panic("the coordinate is off the grid")
-  while not (edge(cell, precision) <= coordinate) { cell -= 1 }
-  while edge(cell + 1, precision) <= coordinate { cell += 1 }
+  var cell = (coordinate / ruler.precision).to_int() else panic("the coordinate is off the grid")
+  while not (edge(cell, ruler) <= coordinate) { cell -= 1 }
+  while edge(cell + 1, ruler) <= coordinate { cell += 1 }
   cell
 }
 

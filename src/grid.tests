@@ -9,7 +9,7 @@ fn along_x(low: F64, high: F64) -> Bounds {
 }
 
 test "the grid starts at the lowest cell of each axis, and is as deep as the widest needs" {
-  grid = Grid.around([at(-1.2, 10.0, 3.0), at(1.0, 10.4, 3.5)], 0.5)
+  grid = Grid.around([at(-1.3, 9.8, 3.0), at(1.0, 10.2, 3.5)], 0.5)
   expect grid.x == Axis { first: -3, span: 5 }
   expect grid.y == Axis { first: 20, span: 0 }
   expect grid.z == Axis { first: 6, span: 1 }
@@ -18,17 +18,30 @@ test "the grid starts at the lowest cell of each axis, and is as deep as the wid
 }
 
 test "a coordinate at an edge, or one step from it, is inside its cell" (cell: CellNumber) {
-  for precision in [0.001, 0.1, 0.3, 1.0, 7.0, 5e-324, 1e290] {
-    on_edge = F64(cell) * precision
-    expect cell_number(on_edge, precision) == cell
-    expect cell_number(on_edge.nextafter(-F64.infinity()), precision) == cell - 1
+  for precision in [0.001, 0.1, 0.3, 1.0, 7.0, 5e-324, 1e-323, 1.5e-323, 1e290] {
+    // A centered cell of the smallest F64 has no room below its center.
+    half = if precision == 5e-324 { 0.0 } else { 0.5 }
+    for (is_centered, shift) in [(false, 0.0), (true, half)] {
+      (ruler, on_edge) = (Ruler.new(precision, is_centered), (F64(cell) - shift) * precision)
+      expect cell_number(on_edge, ruler) == cell
+      expect cell_number(on_edge.nextafter(-F64.infinity()), ruler) == cell - 1
+    }
+  }
+}
+
+test "each multiple of the precision has its own cell, out to the limit" (any_cell: CellNumber) {
+  for precision in [0.001, 0.1, 0.3, 1.0, 7.0, 5e-324, 1e-323, 1.5e-323, 1e290] {
+    for cell in [any_cell, -max_cell, max_cell] {
+      expect Grid.around([at(F64(cell) * precision)], precision).x.first == cell
+    }
   }
 }
 
 test "a batch of points gets the cells that each gets alone" (first: CellNumber, steps: [u32; 16]) {
   for precision in [0.001, 0.1, 0.3, 1.0, 7.0, 5e-324, 1e-310, 1e290] {
     points = steps.map(step => {
-      on_edge = F64(first - first.sign() * (step / 2) - first.sign()) * precision
+      cell = first - first.sign() * (step / 2) - first.sign()
+      on_edge = edge(cell, Ruler.new(precision, is_centered: true))
       at(on_edge, on_edge.nextafter(-F64.infinity()), on_edge.nextafter(F64.infinity()))
     })
 
@@ -42,8 +55,12 @@ test "a batch of points gets the cells that each gets alone" (first: CellNumber,
 
 test "rounding doesn't put a point in the cell next door" {
   // 1.7 / 0.1 is 17, but 17 * 0.1 is above 1.7. And 4.3 / 0.1 is below 43, but 43 * 0.1 is 4.3.
-  expect cell_number(1.7, 0.1) == 16
-  expect cell_number(4.3, 0.1) == 43
+  expect cell_number(1.7, Ruler.new(0.1, is_centered: false)) == 16
+  expect cell_number(4.3, Ruler.new(0.1, is_centered: false)) == 43
+
+  // The same goes for 0.85 and 8.5 cells, and for 2.15 and 21.5 cells.
+  expect cell_number(0.85, Ruler.new(0.1, is_centered: true)) == 8
+  expect cell_number(2.15, Ruler.new(0.1, is_centered: true)) == 22
 }
 
 test "a scan that no grid can hold is refused" {
@@ -58,26 +75,27 @@ test "a scan that no grid can hold is refused" {
   expect Grid.around([at(F64(max_cell) + 1.0)], 1.0) fails :too_far_out(0)
   expect Grid.around([at(-F64(max_cell))], 1.0).x.first == -max_cell
   expect Grid.around([at(0.0), at(4_294_967_296.0)], 1.0) fails :too_wide
-  expect Grid.around([at(0.5), at(4_294_967_296.25)], 1.0) fails :too_wide
-  expect Grid.around([at(0.0), at(4_294_967_295.5)], 1.0).depth() == 32
+  expect Grid.around([at(0.25), at(4_294_967_295.5)], 1.0) fails :too_wide
+  expect Grid.around([at(-0.5), at(4_294_967_295.25)], 1.0).depth() == 32
+  expect Grid.around([at(0.5), at(4_294_967_296.25)], 1.0).depth() == 32
 }
 
 test "a box includes its sides, and a cell includes only its low side" {
-  grid = Grid.around([at(10.0), at(19.5)], 1.0)
-  expect grid.cells_in(along_x(12.0, 14.0)).map(cells => (cells.low.x, cells.high.x)) == (2, 4)
-  expect grid.cells_in(along_x(0.0, 10.0)).map(cells => (cells.low.x, cells.high.x)) == (0, 0)
-  expect grid.cells_in(along_x(19.9, 19.9)).map(cells => (cells.low.x, cells.high.x)) == (9, 9)
-  expect grid.cells_in(along_x(19.9, 1e300)).map(cells => (cells.low.x, cells.high.x))
+  grid = Grid.around([at(9.5), at(19.0)], 1.0)
+  expect grid.cells_in(along_x(11.5, 13.5)).map(cells => (cells.low.x, cells.high.x)) == (2, 4)
+  expect grid.cells_in(along_x(0.0, 9.5)).map(cells => (cells.low.x, cells.high.x)) == (0, 0)
+  expect grid.cells_in(along_x(19.4, 19.4)).map(cells => (cells.low.x, cells.high.x)) == (9, 9)
+  expect grid.cells_in(along_x(19.4, 1e300)).map(cells => (cells.low.x, cells.high.x))
     == (9, u32.max_value())
-  expect grid.cells_in(along_x(20.0, 30.0)) is none
-  expect grid.cells_in(along_x(0.0, 9.9)) is none
+  expect grid.cells_in(along_x(19.5, 30.0)) is none
+  expect grid.cells_in(along_x(0.0, 9.4)) is none
 }
 
 test "a cell's bounds are in the scan's units" {
   point = at(-0.75, 2.0, 5.25)
   grid = Grid.around([at(-3.0, 1.0, 5.0), point], 0.5)
   cell = grid.cell_of(point.position)
-  expect cell == Cell { x: 4, y: 2, z: 0 }
+  expect cell == Cell { x: 5, y: 2, z: 1 }
   expect grid.bounds_of(CellBox { low: cell, high: cell })
-    == Bounds { low: at(-1.0, 2.0, 5.0).position, high: at(-0.5, 2.5, 5.5).position }
+    == Bounds { low: at(-0.75, 1.75, 5.25).position, high: at(-0.25, 2.25, 5.75).position }
 }

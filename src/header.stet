@@ -2,7 +2,7 @@
 //
 //   at  size
 //    0     4  "PPCO"
-//    4     1  the version, which is 1
+//    4     1  the version, which is 2. Version 1 differs only in that its cells aren't centered
 //    5     1  how many levels each chunk has, from 1 to 32. The deepest chunks may have fewer
 //    6     8  the precision, as an F64
 //   14    36  for each of x, y and z, the first cell (8 bytes, signed) and the span (4 bytes)
@@ -21,7 +21,8 @@ import ./link { Link, link_size }
 pub const header_size = 89
 
 const magic = "PPCO"
-const version = 1
+const version = 2
+const uncentered_version = 1
 const checksum_at = header_size - 4
 
 pub type ChunkLevels = Int where 1 <= it <= max_depth
@@ -44,7 +45,7 @@ pub fn Header.bytes(self) -> List<u8> {
   claim result.size == header_size and states_count(result, @point_count())
 
   var output = copy magic.bytes
-  output.extend([version, u8(@chunk_levels)])
+  output.extend([if @grid.is_centered { version } else { uncentered_version }, u8(@chunk_levels)])
   output.put_le64(@grid.precision.bits())
   for axis in [@grid.x, @grid.y, @grid.z] {
     output.put_le_i64(axis.first)
@@ -70,13 +71,17 @@ pub fn Header.parse(bytes: [u8]) -> Header fails BadFile {
   claim if succeeds { states_count(bytes, result.point_count()) }
 
   if not magic.bytes.starts_with(bytes.first_items(magic.size)) { fail :not_an_octree }
-  if bytes.get(4) is some(found) and found != version { fail :unknown_version(found) }
+  if bytes.get(4) is some(found) and found != version and found != uncentered_version {
+    fail :unknown_version(found)
+  }
+
   if bytes.size < header_size { fail :truncated }
   if bytes.load_le32(checksum_at) != crc.crc32c(0, bytes[..checksum_at]) { fail :bad_checksum }
 
   chunk_levels = ChunkLevels.of(bytes[5]) else fail :malformed
   cells = Grid {
     precision: F64.from_bits(bytes.load_le64(6)),
+    is_centered: bytes[4] != uncentered_version,
     x: parse_axis(bytes[14..26]),
     y: parse_axis(bytes[26..38]),
     z: parse_axis(bytes[38..50]),

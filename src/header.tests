@@ -1,6 +1,7 @@
 const sample = Header {
   grid: Grid {
     precision: 0.5,
+    is_centered: true,
     x: Axis { first: -2, span: 5 },
     y: Axis { first: 3, span: 0 },
     z: Axis { first: 0, span: 1 },
@@ -26,7 +27,7 @@ fn forged(at: Int, word: u64) -> List<u8> {
 test "a header is laid out as its comment says, and reads back" {
   bytes = sample.bytes()
   expect bytes.size == header_size
-  expect bytes[..14] == ['P', 'P', 'C', 'O', 1, 2, 0, 0, 0, 0, 0, 0, 0xe0, 0x3f]
+  expect bytes[..14] == ['P', 'P', 'C', 'O', 2, 2, 0, 0, 0, 0, 0, 0, 0xe0, 0x3f]
   expect bytes[14..26] == [254, 255, 255, 255, 255, 255, 255, 255, 5, 0, 0, 0]
   expect bytes[50..61] == [7, 0, 0, 0, 0, 0, 0, 0, 1, 2, 3]
   expect [bytes.le32(61), bytes.le32(81)] == [1, 0xe306_9283]
@@ -37,11 +38,20 @@ test "a header is laid out as its comment says, and reads back" {
   expect Header.parse(empty.bytes()) == empty
 }
 
+test "the version says whether the cells are centered, and the checksum covers it" {
+  uncentered = Header { ..sample, grid: Grid { ..sample.grid, is_centered: false } }
+  var bytes = uncentered.bytes()
+  expect bytes[4] == 1 and Header.parse(bytes) == uncentered
+  bytes[4] = 2
+  expect Header.parse(bytes) fails :bad_checksum
+}
+
 test "a header that's cut short or changed is refused" {
   bytes = sample.bytes()
   for size in 0..header_size { expect Header.parse(bytes[..size]) fails :truncated }
   expect Header.parse("LASF") fails :not_an_octree
-  expect Header.parse(['P', 'P', 'C', 'O', 2]) fails :unknown_version(2)
+  expect Header.parse(['P', 'P', 'C', 'O', 0]) fails :unknown_version(0)
+  expect Header.parse(['P', 'P', 'C', 'O', 3]) fails :unknown_version(3)
   for at in 5..header_size {
     var changed = copy bytes
     changed[at] ^= 1

@@ -17,12 +17,12 @@ fn cell_key(position: Position) -> Int {
 }
 
 fn cell(coordinate: F64) -> Int {
-  (coordinate / precision).floor().to_int() else panic("the scan is finite")
+  (coordinate / precision + 0.5).floor().to_int() else panic("the scan is finite")
 }
 
 // Each cube, repeated by its count, has to match the points' cells one for one.
 fn has_same_cells(cloud: Cloud, cubes: [Cube], points: [Point]) -> Bool {
-  keys = cubes.flat_map(cube => List.filled(cube.count, cell_key(cloud.bounds_of(cube).low)))
+  keys = cubes.flat_map(cube => List.filled(cube.count, cell_key(cloud.center_of(cube))))
   keys.sorted() == points.map(point => cell_key(point.position)).sorted()
 }
 
@@ -42,7 +42,7 @@ fn main() {
 
   patch = Bounds {
     low: Position { x: 150.0, y: 150.0, z: 0.0 },
-    high: Position { x: 159.99, y: 159.99, z: 50.0 },
+    high: Position { x: 160.0, y: 160.0, z: 50.0 },
   }
 
   var bytes_read = 0
@@ -51,8 +51,10 @@ fn main() {
     copy file[range.offset..range.offset + range.size]
   })
 
-  inside =
-    points.filter(point => 150.0 <= point.position.x < 160.0 and 150.0 <= point.position.y < 160.0)
+  inside = points.filter(point => {
+    [point.position.x, point.position.y].all(at => cell(150.0) <= cell(at) <= cell(160.0))
+  })
+
   confirm(has_same_cells(cloud, detail, inside), "a small box gets its points at full depth")
   confirm(bytes_read < file.size / 20, "a small box reads a small part of the file")
 }

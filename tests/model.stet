@@ -1,4 +1,5 @@
-// A slow, plain version of the package, which calls none of its code. Its cells are 1 unit wide.
+// A slow, plain version of the package, which calls none of its code. Its cells are 1 unit wide,
+// and centered on whole numbers.
 
 import octree { Bounds, Cell, Color, Cube, Point, Position }
 
@@ -70,7 +71,7 @@ fn children(node: Node, box: Bounds) -> List<Node> {
 
 fn touches(first: [Int; 3], last: [Int; 3], box: Bounds) -> Bool {
   [0, 1, 2].all(axis => {
-    F64(first[axis]) <= along(box.high, axis) and along(box.low, axis) < F64(last[axis] + 1)
+    F64(first[axis]) - 0.5 <= along(box.high, axis) and along(box.low, axis) < F64(last[axis]) + 0.5
   })
 }
 
@@ -97,7 +98,9 @@ fn average(values: [u8]) -> u8 {
 }
 
 fn cell(point: Point, axis: Int) -> Int {
-  along(point.position, axis).floor().to_int() else panic("the model's points are finite")
+  at = along(point.position, axis)
+  below = at.floor().to_int() else panic("the model's points are finite")
+  if at < F64(below) + 0.5 { below } else { below + 1 }
 }
 
 pub fn along(position: Position, axis: Int) -> F64 { [position.x, position.y, position.z][axis] }

@@ -2,13 +2,13 @@
 // here are from the encoder that wrote that version, so they mustn't be made again.
 
 import codec
-import octree { Bounds, Color, Position }
+import octree { Bounds, Color, Point, Position }
 
 fn bytes_of(lines: [Str]) -> List<u8> { codec.from_hex(lines.join("")) else panic("it's hex") }
 
 fn diagonal(at: F64) -> Position { Position { x: at, y: at, z: at } }
 
-test "an old file of two points in one cell still has one cube" {
+test "an old file of two points in one cell still has one cube, where a new one has two" {
   // The points are (0.25, 0.25, 0.25) and (0.75, 0.75, 0.75), at a precision of 1.
   file = bytes_of([
     "5050434f0102000000000000f03f00000000000000000000000000000000000000000000000000000000000000",
@@ -18,6 +18,15 @@ test "an old file of two points in one cell still has one cube" {
   cloud = octree.open(file)
   expect cloud.decode(file).map(cube => (cloud.bounds_of(cube), cube.count))
     == [(Bounds { low: diagonal(0.0), high: diagonal(1.0) }, 2)]
+
+  color = cloud.decode(file)[0].color
+  anew = octree.encode([0.25, 0.75].map(at => Point { position: diagonal(at), color }), 1.0)
+  centered = octree.open(anew)
+  expect centered.decode(anew).map(cube => centered.center_of(cube))
+    == [diagonal(0.0), diagonal(1.0)]
+
+  // The old package refuses any version but 1.
+  expect anew[4] == 2
 }
 
 test "an old file keeps its cells, counts and colors exactly" {

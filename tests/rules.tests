@@ -14,7 +14,7 @@ const chunkings = [
 ]
 
 // Returns up to 80 points, in clusters that are up to 2^32 steps wide. Many of them repeat another,
-// or lie just on a step.
+// or lie just on a step or halfway between two.
 fn scan(edit rng: random.Rng, step: F64) -> List<Point> {
   width = 1 << [0, 2, 3, 5, 9, 31][rng.below(6)]
   start = rng.between(-1_000_000_000_000, 1_000_000_000_000) * rng.below(2) - width / 2
@@ -80,6 +80,31 @@ test "at full depth, the cubes hold exactly the points" (seed: u64) {
   expect cubes.all(cube => cube.height == 0)
   expect cubes.sum(cube => cube.count) == points.size and cloud.point_count() == points.size
   expect_faithful(cloud, cubes, points, everywhere)
+}
+
+test "a scan that's rounded to the precision has a cube centered on each distinct point" (
+  seed: u64,
+) {
+  var rng = random.new(seed)
+  precision = [0.001, 0.1, 0.3, 1.0, 7.0, 1e-300, 1e290][rng.below(7)]
+  points = scan(edit rng, 1.0).map(point => {
+    [x, y, z] = [0, 1, 2].map(axis => along(point.position, axis).floor() * precision)
+      else panic("there are three axes")
+    Point { ..point, position: Position { x, y, z } }
+  })
+
+  file = octree.encode(points, precision)
+  cloud = octree.open(file)
+  cubes = cloud.decode(file)
+  expect_faithful(cloud, cubes, points, everywhere)
+  for cube in cubes {
+    held = points.filter(point => holds(cloud, cube, point))
+    expect held.all(point => point.position == held[0].position)
+    for axis in 0..3 {
+      at = along(held[0].position, axis)
+      expect (along(cloud.center_of(cube), axis) - at).abs() <= 2.0 * F64.epsilon() * at.abs()
+    }
+  }
 }
 
 test "each stage of a query is within its budget and has no holes" (seed: u64) {
@@ -171,7 +196,7 @@ test "any floats are either refused or kept" (points: List<Point>, precision: F6
 
 test "a tree of the greatest depth keeps its far corners" {
   white = Color { red: 255, green: 255, blue: 255 }
-  points = [-2_147_483_648.0, 2_147_483_646.0, 2_147_483_647.5].map(at => Point {
+  points = [-2_147_483_648.5, 2_147_483_645.5, 2_147_483_647.0].map(at => Point {
     position: Position { x: at, y: at, z: at },
     color: white,
   })
