@@ -125,8 +125,9 @@ pub inline fn Grid.cells_of(self, points: [Point]) -> [[u32; batch_size]; 3] {
   [@x.cells_of(xs, @ruler()), @y.cells_of(ys, @ruler()), @z.cells_of(zs, @ruler())]
 }
 
-// Returns the cells that touch a box, or none if the box misses the scan. A box that goes past the
-// scan takes in the rest of the tree, so a header that understates a span can't hide any points.
+// Returns the cells that touch a box, or none if the box misses the scan. A box that reaches the
+// scan's last cell takes in the rest of the tree. So a cube that overhangs the scan can be wholly
+// inside it, and a header that understates a span can't hide any points.
 pub fn Grid.cells_in(self, box: Bounds) -> CellBox? {
   claim if is_endless(box.low.x, box.high.x)
       and is_endless(box.low.y, box.high.y)
@@ -234,12 +235,13 @@ fn Axis.cells_in(self, low: F64, high: F64, ruler: Ruler) -> (u32, u32)? {
   if low == -F64.infinity() and high == F64.infinity() { return (0, u32.max_value()) }
 
   start = edge(@first, ruler)
+  last = edge(@first + @span, ruler)
   end = edge(@first + @span + 1, ruler)
   if not (low < end and high >= start) { return none }
 
   (
     if low <= start { 0 } else { u32(cell_number(low, ruler) - @first) },
-    if high >= end { u32.max_value() } else { u32(cell_number(high, ruler) - @first) },
+    if high >= last { u32.max_value() } else { u32(cell_number(high, ruler) - @first) },
   )
 }
 

@@ -1,3 +1,4 @@
+import ./fixtures { all_cells }
 import ./geometry { Color }
 
 fn at(x: F64, y: F64 = 0.0, z: F64 = 0.0) -> Point {
@@ -84,11 +85,19 @@ test "a box includes its sides, and a cell includes only its low side" {
   grid = Grid.around([at(9.5), at(19.0)], 1.0)
   expect grid.cells_in(along_x(11.5, 13.5)).map(cells => (cells.low.x, cells.high.x)) == (2, 4)
   expect grid.cells_in(along_x(0.0, 9.5)).map(cells => (cells.low.x, cells.high.x)) == (0, 0)
-  expect grid.cells_in(along_x(19.4, 19.4)).map(cells => (cells.low.x, cells.high.x)) == (9, 9)
+  expect grid.cells_in(along_x(18.4, 18.4)).map(cells => (cells.low.x, cells.high.x)) == (8, 8)
+  expect grid.cells_in(along_x(19.4, 19.4)).map(cells => (cells.low.x, cells.high.x))
+    == (9, u32.max_value())
   expect grid.cells_in(along_x(19.4, 1e300)).map(cells => (cells.low.x, cells.high.x))
     == (9, u32.max_value())
   expect grid.cells_in(along_x(19.5, 30.0)) is none
   expect grid.cells_in(along_x(0.0, 9.4)) is none
+}
+
+test "a box that just has all of the points takes in the whole tree" {
+  (low, high) = (at(-3.0, 1.0, 5.0), at(9.5, 2.0, 5.0))
+  expect Grid.around([low, high], 1.0).cells_in(Bounds { low: low.position, high: high.position })
+    == all_cells
 }
 
 test "a cell's bounds are in the scan's units" {
