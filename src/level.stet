@@ -22,6 +22,7 @@
 part proofs/level
 
 import ./damage { BadFile }
+import ./enclosed
 import ./expansion { are_children, layer_below }
 import ./families {
   adds_up, can_keep, children_of, family_of, has_octant, in_view, is_kept, member_count, octants_in,
@@ -78,6 +79,13 @@ pub fn Level.open(take parents: Run, bytes: [u8]) -> Level fails BadFile {
 
   (wanted, is_inside) = parents.clip(sets)
   Level { parents, bytes, cost: members(wanted), wanted, is_inside }
+}
+
+// Returns how many of the children lie wholly inside the box.
+pub fn Level.enclosed_count(self) -> Size {
+  claim if is_boundless(@parents.box) { result == @cost }
+
+  if @is_inside { @cost } else { enclosed.count(@parents, @wanted) }
 }
 
 // Returns the children, and the level's size in bytes.

@@ -29,6 +29,17 @@ pub spec fn reaches(start: u32, height: Int, low: u32, high: u32) -> Bool {
   0 <= height <= 32 and start <= high and start | u32.wrap((u64(1) << height) - 1) >= low
 }
 
+// Whether the box has every cell of the cube.
+pub spec fn Shape.is_inside(self, box: CellBox) -> Bool {
+  is_within(@x, @height, box.low.x, box.high.x)
+    and is_within(@y, @height, box.low.y, box.high.y)
+    and is_within(@z, @height, box.low.z, box.high.z)
+}
+
+spec fn is_within(start: u32, height: Int, low: u32, high: u32) -> Bool {
+  0 <= height <= 32 and low <= start and start | u32.wrap((u64(1) << height) - 1) <= high
+}
+
 // Whether `wanted` has just those of a cube's children in `set` that touch the box.
 pub spec fn Shape.clips(self, set: u8, box: CellBox, wanted: u8) -> Bool {
   opaque
