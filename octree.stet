@@ -98,12 +98,21 @@ pub fn Cloud.decode(self, file: [u8]) -> List<Cube> fails BadFile {
 
 // Returns the best view of a box that has at most `budget` cubes, from a file that's in memory. The
 // box includes its sides, which may be infinite.
-pub fn Cloud.view(self, file: [u8], box: Bounds, budget: Size) -> List<Cube>
-    fails BadBox | BadFile {
+//
+// It looks past a level that doesn't fit for a finer one that does, and stops before any that has
+// more than `search_limit` cubes in the box. By default that's 1,000,000 or four times the budget,
+// whichever is larger. With a limit of the budget or less, it never looks ahead.
+pub fn Cloud.view(
+  self,
+  file: [u8],
+  box: Bounds,
+  budget: Size,
+  search_limit: Int? = none,
+) -> List<Cube> fails BadBox | BadFile {
   claim if succeeds { result.size <= budget }
   claim if succeeds and box == everywhere and budget > 0 { points_in(result) == @point_count() }
 
-  queries.finish_in(@query(box, budget), file)
+  queries.finish_in(@query(box, budget, search_limit), file)
 }
 
 // Returns the same view, and calls `fetch` for just the chunks that it needs, in the file's order.
@@ -113,15 +122,17 @@ pub fn Cloud.read_view<E>(
   box: Bounds,
   budget: Size,
   fetch: fn(ByteRange) -> List<u8> fails E | BadFile,
+  search_limit: Int? = none,
 ) -> List<Cube> fails E | BadFile | BadBox {
   claim if succeeds { result.size <= budget }
   claim if succeeds and box == everywhere and budget > 0 { points_in(result) == @point_count() }
 
-  @query(box, budget).finish(fetch)
+  @query(box, budget, search_limit).finish(fetch)
 }
 
 // Starts the same view, for a caller that draws while it loads or fetches several chunks at once.
-pub fn Cloud.query(self, box: Bounds, budget: Size) -> Query fails BadBox {
+pub fn Cloud.query(self, box: Bounds, budget: Size, search_limit: Int? = none) -> Query
+    fails BadBox {
   claim if succeeds { result.budget == budget }
   claim if succeeds and box == everywhere and budget > 0 {
     queries.leaves_nothing_out(result) and queries.points_held(result) == @point_count()
@@ -129,5 +140,5 @@ pub fn Cloud.query(self, box: Bounds, budget: Size) -> Query fails BadBox {
 
   Bounds { low, high } = box
   if not (low.x <= high.x and low.y <= high.y and low.z <= high.z) { fail BadBox {} }
-  queries.start(@header, @header.grid.cells_in(box), budget)
+  queries.start(@header, @header.grid.cells_in(box), budget, search_limit)
 }

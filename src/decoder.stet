@@ -5,7 +5,7 @@
 import ./chunk { points_under }
 import ./cube { Cube, points_in }
 import ./damage { BadFile }
-import ./descent { Descent }
+import ./descent { Descent, Outcome }
 import ./grid { CellBox, max_depth }
 import ./header { Header }
 import ./link
@@ -69,19 +69,19 @@ fn Decoder.add(edit self, take band: Descent, file: [u8]) fails BadFile {
     room = min(paced, min(@most, @written + 16 * @part_size))
 
     // This budget never binds, as no scan has more cubes than points.
-    outcome = part.read(chunks, max(part.shown(), cube.max_count), edit @cubes, room)
+    budget = max(part.shown(), cube.max_count)
+    Outcome { ending, below } = part.read(chunks, budget, budget, edit @cubes, room)
     part.discard()
-    match take outcome {
+    if take below is some(next) {
       // allow(may-not-terminate): each band is lower than the last, and there are at most 32.
-      :below(next) => @add(next, file)
-      :ending(ending) => {
-        end = @written + ending.size()
-        @cubes.grow_to(end, cube.blank)
-        ending.write(edit @cubes[@written..end])
-        prove @cubes[..@written] == done
-        prove points_in(@cubes[..end]) == points_in(done) + points_in(@cubes[@written..end])
-        @written = end
-      }
+      @add(next, file)
+    } else if take ending is some(last) {
+      end = @written + last.size()
+      @cubes.grow_to(end, cube.blank)
+      last.write(edit @cubes[@written..end])
+      prove @cubes[..@written] == done
+      prove points_in(@cubes[..end]) == points_in(done) + points_in(@cubes[@written..end])
+      @written = end
     }
   }
 }

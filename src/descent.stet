@@ -1,4 +1,4 @@
-// Reads one band of chunks, on all cores, for as long as the view fits a budget.
+// Reads one band of chunks, on all cores, for as long as a level that fits the budget may yet come.
 
 part proofs/descent
 
@@ -39,7 +39,7 @@ pub fn Descent.first(header: Header, box: CellBox) -> Descent? {
 
 pub fn Descent.wanted(self) -> List<ByteRange> { @branches.map(branch => branch.link.range) }
 
-// How many of the roots touch the box. Those are the view so far.
+// How many of the roots touch the box. If they fit the budget, those are the view so far.
 pub fn Descent.shown(self) -> Size {
   claim result == shown_by(@branches)
 
@@ -48,7 +48,7 @@ pub fn Descent.shown(self) -> Size {
 
 pub fn Descent.discard(take self) { free(take @branches) }
 
-// Writes the view so far, in a list that's just long enough.
+// Writes those roots, in a list that's just long enough.
 pub fn Descent.write(self, edit cubes: [Cube]) {
   starts = bounds_of(@branches.map(branch => branch.roots.shown))
   parallel.parts(
@@ -82,22 +82,25 @@ pub fn Descent.parts(take self, size: Size) -> List<Descent> {
   parts
 }
 
-// A band leads either to another, or to the end of the view.
-pub type Outcome = below(Descent) | ending(Ending)
+// What a band leads to. If the next band's roots fit the budget, they're the best view so far.
+// Otherwise `ending` is, and if there's none, the best is from an earlier band.
+pub data Outcome { ending: Ending? = none, below: Descent? = none }
 
-// How many cubes the view then has.
-pub spec fn Outcome.shown(self) -> Int {
-  match self {
-    :below(band) => shown_by(band.branches)
-    :ending(ending) => ending.pieces.sum(piece => piece.choice.size)
-  }
+pub spec fn Outcome.keeps_to(self, budget: Int, search_limit: Int) -> Bool {
+  (if @ending is some(ending) { ending.pieces.sum(piece => piece.choice.size) <= budget })
+    and if @below is some(band) { shown_by(band.branches) <= search_limit }
 }
 
-// Whether the box leaves nothing out, and the cubes then hold this many points.
-pub spec fn Outcome.has_all(self, points: Int) -> Bool {
-  match self {
-    :below(band) => is_boundless(band.box) and points_under(band.branches) == points
-    :ending(ending) => ending.leaves_nothing_out() and ending.points() == points
+// Whether the box leaves nothing out, there's no looking ahead, and the cubes then hold this many
+// points.
+pub spec fn Outcome.has_all(self, points: Int, budget: Int) -> Bool {
+  if @below is some(band) {
+    @ending is none
+      and is_boundless(band.box)
+      and shown_by(band.branches) <= budget
+      and points_under(band.branches) == points
+  } else {
+    @ending is some(ending) and ending.leaves_nothing_out() and ending.points() == points
   }
 }
 
@@ -114,6 +117,25 @@ pub spec fn Ending.leaves_nothing_out(self) -> Bool {
 pub spec fn Ending.points(self) -> Int { @pieces.sum(piece => piece.level.parents.points()) }
 
 spec fn points_above(levels: [Level]) -> Int { levels.sum(level => level.parents.points()) }
+
+// Splits all of the parents if their children fit, and otherwise as many as there's room for.
+fn Ending.fitted(take levels: List<Level>, budget: Size) -> Ending {
+  proved require levels.sum(level => level.cost) <= budget
+    or levels.sum(level => level.parents.shown) <= budget
+  claim result.pieces.sum(piece => piece.choice.size) <= budget
+  claim result.points() == points_above(old levels)
+  claim if every level in old levels { is_boundless(level.parents.box) } {
+    result.leaves_nothing_out()
+  }
+
+  choices = if levels.sum(level => level.cost) > budget {
+    plan.fit(levels, budget)
+  } else {
+    levels.map(level => Choice { kept: [], size: level.cost })
+  }
+
+  Ending.of(levels, choices)
+}
 
 fn Ending.of(take levels: List<Level>, take choices: List<Choice>) -> Ending {
   proved require choices.size == levels.size,
@@ -210,23 +232,24 @@ pub fn Descent.read(
   self,
   chunks: [[u8]],
   budget: Size,
+  search_limit: Int,
   edit cubes: List<Cube>,
   room: Size,
 ) -> Outcome fails BadFile {
-  proved require shown_by(@branches) <= budget
+  proved require budget <= search_limit, if is_boundless(@box) { shown_by(@branches) <= budget }
   claim (old cubes).is_prefix_of(cubes) and cubes.size <= max(old cubes.size, room)
-  claim if succeeds { result.shown() <= budget }
-  claim if succeeds and is_boundless(@box) { result.has_all(points_under(@branches)) }
+  claim if succeeds { result.keeps_to(budget, search_limit) }
+  claim if succeeds and is_boundless(@box) { result.has_all(points_under(@branches), budget) }
 
   if room - cubes.size < worth_a_core {
     cubes.grow_to(room, cube.blank)
-    return @read_levels(chunks, budget)
+    return @read_levels(chunks, budget, search_limit)
   }
 
   // The outcome borrows the chunks, so it can't be a job's result.
-  var outcome = Outcome.ending(Ending {})
+  var outcome = Outcome {}
   _ = parallel.both_complete(
-    () => { outcome = @read_levels(chunks, budget) },
+    () => { outcome = @read_levels(chunks, budget, search_limit) },
     () => cubes.grow_to(room, cube.blank),
   )
 
@@ -235,11 +258,12 @@ pub fn Descent.read(
 
 const worth_a_core = 20_000
 
-fn Descent.read_levels(self, chunks: [[u8]], budget: Size) -> Outcome fails BadFile {
+fn Descent.read_levels(self, chunks: [[u8]], budget: Size, search_limit: Int) -> Outcome
+    fails BadFile {
   require chunks.size == @branches.size
-  proved require shown_by(@branches) <= budget
-  claim if succeeds { result.shown() <= budget }
-  claim if succeeds and is_boundless(@box) { result.has_all(points_under(@branches)) }
+  proved require budget <= search_limit, if is_boundless(@box) { shown_by(@branches) <= budget }
+  claim if succeeds { result.keeps_to(budget, search_limit) }
+  claim if succeeds and is_boundless(@box) { result.has_all(points_under(@branches), budget) }
 
   bottom = max(@height - @chunk_levels, 0)
   var levels =
@@ -247,22 +271,25 @@ fn Descent.read_levels(self, chunks: [[u8]], budget: Size) -> Outcome fails BadF
   prove every i in 0..levels.size { identical(levels[i].parents, @branches[i].roots) }
   prove levels.sum(level => level.parents.shown) == shown_by(@branches)
   prove points_above(levels) == points_under(@branches)
-  var height = @height
+  var height = @height, ending: Ending? = none
   loop {
     invariant every level in levels { level.parents.box == @box }
-    invariant levels.sum(level => level.parents.shown) <= budget
+    invariant if is_boundless(@box) { levels.sum(level => level.parents.shown) <= budget }
+    invariant if ending is some(own) { own.pieces.sum(piece => piece.choice.size) <= budget }
     invariant points_above(levels) == points_under(@branches)
 
     height -= 1
-    cost = levels.sum(level => level.cost)
-    if cost > budget or height == 0 {
-      choices = if cost > budget {
-        plan.fit(levels, budget)
-      } else {
-        levels.map(level => Choice { kept: [], size: level.cost })
-      }
+    (shown, cost) = (levels.sum(level => level.parents.shown), levels.sum(level => level.cost))
+    if height == 0 or cost > search_limit or (cost > budget and rules_out_deeper(levels, budget)) {
+      if shown <= budget or cost <= budget { ending = Ending.fitted(levels, budget) }
+      return Outcome { ending }
+    }
 
-      return :ending(Ending.of(levels, choices))
+    // A view that ends here is kept in case no deeper level fits.
+    if cost <= budget {
+      ending = none
+    } else if shown <= budget {
+      ending = Ending.fitted(levels, budget)
     }
 
     if height == bottom {
@@ -278,13 +305,13 @@ fn Descent.read_levels(self, chunks: [[u8]], budget: Size) -> Outcome fails BadF
       }
 
       free(levels)
-      return @below(children, bottom)
+      return @below(children, bottom, ending)
     }
 
     // If the band's last level is likely to fit, it's best read while this one is in the cache.
-    growth = F64(cost) / F64(levels.sum(level => level.parents.shown))
+    growth = F64(cost) / F64(shown)
     if height - 1 == bottom and bottom > 0 and F64(cost) * growth <= F64(budget) {
-      if @read_two(levels, budget) is some(children) { return @below(children, bottom) }
+      if @read_two(levels, budget) is some(children) { return @below(children, bottom, none) }
     }
 
     spec above = levels
@@ -294,6 +321,15 @@ fn Descent.read_levels(self, chunks: [[u8]], budget: Size) -> Outcome fails BadF
     prove every i in 0..levels.size { levels[i].parents.points() == above[i].parents.points() }
     prove points_above(levels) == points_above(above)
   }
+}
+
+// Whether more of the children than the budget lie wholly inside the box.
+fn rules_out_deeper(levels: [Level], budget: Size) -> Bool {
+  claim if every level in levels { is_boundless(level.parents.box) } {
+    result == (levels.sum(level => level.cost) > budget)
+  }
+
+  parallel.map(levels, level => level.enclosed_count()).sum() > budget
 }
 
 // A pass keeps its failure for later, as proofs can't follow one that both edits and fails.
@@ -359,11 +395,22 @@ fn Descent.read_two(self, levels: [Level], budget: Size) -> List<List<Branch>>? 
 }
 
 // Takes each chunk's child chunks in the box.
-fn Descent.below(self, take children: List<List<Branch>>, height: Int) -> Outcome fails BadFile {
+fn Descent.below(
+  self,
+  take children: List<List<Branch>>,
+  height: Int,
+  take ending: Ending?,
+) -> Outcome fails BadFile {
   proved require every own in children { all_suit(own, @box) }
-  claim if succeeds { result.shown() == (old children).sum(own => shown_by(own)) }
-  claim if succeeds and is_boundless(@box) {
-    result.has_all((old children).sum(own => points_under(own)))
+
+  spec shown = (old children).sum(own => shown_by(own))
+  claim if succeeds and result.below is some(band) { shown_by(band.branches) == shown }
+  claim if succeeds and result.ending is some(own) {
+    own.pieces.is_empty() or identical(result.ending, old ending)
+  }
+
+  claim if succeeds and is_boundless(@box) and old ending is none {
+    result.has_all((old children).sum(own => points_under(own)), shown)
   }
 
   var branches = List<Branch>()
@@ -382,8 +429,8 @@ fn Descent.below(self, take children: List<List<Branch>>, height: Int) -> Outcom
     end = branch.link.range.offset + branch.link.range.size
   }
 
-  if branches.is_empty() { return :ending(Ending {}) }
-  :below(Descent { box: @box, height, chunk_levels: @chunk_levels, branches })
+  if branches.is_empty() { return Outcome { ending: Ending {} } }
+  Outcome { ending, below: Descent { box: @box, height, chunk_levels: @chunk_levels, branches } }
 }
 
 spec fn are_bounds_of(starts: [Int], sizes: [Int]) -> Bool {

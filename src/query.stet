@@ -1,9 +1,13 @@
-// Goes down the tree inside a box, for as long as the view fits a budget.
+// Goes down the tree inside a box, to the deepest level that fits a budget.
+//
+// A coarse cube can touch the box while its points lie outside, so a level that doesn't fit may
+// have one below it that does. A query looks ahead for that, through levels of up to its search
+// limit.
 
 import ./chunk { points_under, shown_by }
 import ./cube { Cube, points_in }
 import ./damage { BadFile }
-import ./descent { Descent }
+import ./descent { Descent, Outcome }
 import ./grid { CellBox }
 import ./header { Header }
 import ./link { ByteRange }
@@ -13,12 +17,17 @@ import ./shape { is_boundless }
 // in any way and any order, and pass them to `refine`. `cubes` can be drawn at any time.
 pub type Query {
   pub readonly budget: Size,
+  search_limit: Int,
   pub readonly cubes: List<Cube>,  // The view so far, in tree order.
   pending: Descent?,
   growth: F64 = 1.0,  // How many times more cubes were in view after the last band than before it.
 }
-  claim @cubes.size <= @budget
-  claim if @pending is some(band) { shown_by(band.branches) <= @budget }
+  claim @cubes.size <= @budget <= @search_limit
+
+  // No band is read for more cubes than the search limit, and a whole scan is never looked through.
+  claim if @pending is some(band) {
+    shown_by(band.branches) <= if is_boundless(band.box) { @budget } else { @search_limit }
+  }
 
 pub spec fn leaves_nothing_out(query: Query) -> Bool {
   if query.pending is some(band) { is_boundless(band.box) } else { true }
@@ -30,18 +39,19 @@ pub spec fn points_held(query: Query) -> Int {
 }
 
 // Starts with a view of just the root. `box` is none if it misses the scan.
-pub fn start(header: Header, box: CellBox?, budget: Size) -> Query {
+pub fn start(header: Header, box: CellBox?, budget: Size, given_limit: Int?) -> Query {
   claim result.budget == budget
   claim if budget > 0 and box is some(cells) and is_boundless(cells) {
     leaves_nothing_out(result) and points_held(result) == header.point_count()
   }
 
-  empty = Query { budget, cubes: [], pending: none }
+  search_limit = max(given_limit else max(1_000_000, 4 * budget), budget)
+  empty = Query { budget, search_limit, cubes: [], pending: none }
   root = header.root else return empty
   cells = box else return empty
   if budget == 0 { return empty }
 
-  Query { budget, cubes: [root], pending: Descent.first(header, cells) }
+  Query { budget, search_limit, cubes: [root], pending: Descent.first(header, cells) }
 }
 
 // Whether the view is as good as the budget allows.
@@ -51,8 +61,9 @@ pub fn Query.is_done(self) -> Bool { @pending is none }
 // done.
 pub fn Query.wanted(self) -> List<ByteRange> { @pending?.wanted() else [] }
 
-// Takes the bytes of each wanted range, in that order, and makes the view up to one band finer. If
-// it fails, the query is unchanged, so the ranges can be fetched again.
+// Takes the bytes of each wanted range, in that order, and reads one more band. While the query
+// looks ahead, its view stays the same until it finds a finer one. If this fails, the query is
+// unchanged, so the ranges can be fetched again.
 pub fn Query.refine(edit self, chunks: [List<u8>]) fails BadFile {
   claim @budget == old @budget
 
@@ -64,7 +75,7 @@ pub fn Query.refine(edit self, chunks: [List<u8>]) fails BadFile {
   if @is_done() { return }
   if chunks.size != @wanted().size { fail :truncated }
 
-  // A failure leaves the same band pending, so its roots are the view as it was.
+  // A failure leaves the same band pending, so its roots are the view as it was, if they fit.
   @advance(chunks.map(bytes => bytes[..]), shows_progress: true) catch reason {
     @show_pending()
     fail reason
@@ -106,8 +117,8 @@ pub fn finish_in(take query: Query, file: [u8]) -> List<Cube> fails BadFile {
   take query.cubes
 }
 
-// Reads the pending band. If the view ends there, it writes the view, and otherwise `cubes` is left
-// with anything in it.
+// Reads the pending band. If that leaves a band pending whose roots fit the budget, `cubes` is left
+// with anything in it, and otherwise with the best view so far.
 fn Query.advance(edit self, chunks: [[u8]], shows_progress: Bool) fails BadFile {
   claim @budget == old @budget
   claim if leaves_nothing_out(old self) {
@@ -117,36 +128,36 @@ fn Query.advance(edit self, chunks: [[u8]], shows_progress: Bool) fails BadFile 
   band = @pending else return
   bytes = chunks.sum(own => own.size)
 
+  // While it looks ahead, nothing but `cubes` has the view, so that has to outlast a failure.
+  is_looking = band.shown() > @budget
+
   // The view usually grows a little less than it last did. Each cube takes at least a bit.
   guess = (F64(band.shown()) * @growth.pow(0.8)).to_int_clamped(0, min(@budget, 8 * bytes))
   is_near_budget = 4 * guess >= @budget
   if is_near_budget { @cubes.reserve_exact(@budget - @cubes.size) }
   is_needed = shows_progress or is_near_budget or band.height <= band.chunk_levels
-  budget = @budget
-  outcome = band.read(chunks, budget, edit @cubes, if is_needed { guess } else { 0 })
-
-  var next: Descent? = none
-  match take outcome {
-    :below(below) => {
-      @growth = F64(below.shown()) / F64(band.shown())
-      next = below
-    }
-
-    :ending(ending) => {
-      resize(edit @cubes, ending.size())
-      ending.write(edit @cubes)
-    }
+  room = if is_needed and not is_looking { guess } else { 0 }
+  (budget, search_limit) = (@budget, @search_limit)
+  Outcome { ending, below } = band.read(chunks, budget, search_limit, edit @cubes, room)
+  if take ending is some(finer) {
+    var cubes = if is_looking { List<Cube>() } else { replace(edit @cubes, []) }
+    resize(edit cubes, finer.size())
+    finer.write(edit cubes)
+    @cubes = cubes
   }
 
-  if take replace(edit @pending, next) is some(done) { done.discard() }
+  if below is some(next) { @growth = F64(next.shown()) / F64(band.shown()) }
+  if take replace(edit @pending, below) is some(done) { done.discard() }
 }
 
+// Shows the pending band's roots, unless they're only being looked past.
 fn Query.show_pending(edit self) {
   claim @budget == old @budget
   claim leaves_nothing_out(self) == leaves_nothing_out(old self)
     and points_held(self) == points_held(old self)
 
   band = @pending else return
+  if band.shown() > @budget { return }
   resize(edit @cubes, band.shown())
   band.write(edit @cubes)
 }

@@ -6,7 +6,7 @@ import octree { Bounds, Cell, Color, Cube, Point, Position }
 data Node { low: [Int; 3], height: Int, points: List<Point> }
 
 // Returns the view of a box, by the rule in README.md.
-pub fn view(points: [Point], box: Bounds, budget: Int) -> List<Cube> {
+pub fn view(points: [Point], box: Bounds, budget: Int, search_limit: Int? = none) -> List<Cube> {
   if points.is_empty() or budget == 0 { return [] }
   origin = by_axis(axis => points.map(point => cell(point, axis)).min() else 0)
   last = by_axis(axis => points.map(point => cell(point, axis)).max() else 0)
@@ -14,17 +14,18 @@ pub fn view(points: [Point], box: Bounds, budget: Int) -> List<Cube> {
 
   var height = 0
   while [0, 1, 2].any(axis => last[axis] - origin[axis] >= 1 << height) { height += 1 }
-  var nodes: List<Node> = [Node { low: origin, height, points }]
-  for _ in 0..height {
-    finer = nodes.flat_map(node => children(node, box))
-    if finer.size > budget {
-      nodes = split_fullest(nodes, box, budget)
-      break
-    }
 
-    nodes = finer
+  // This takes every level up to the limit, even where the package can tell that none will fit.
+  limit = search_limit else max(1_000_000, 4 * budget)
+  var level: List<Node> = [Node { low: origin, height, points }]
+  var nodes = copy level
+  for _ in 0..height {
+    level = level.flat_map(node => children(node, box))
+    if level.size > limit and level.size > budget { break }
+    if level.size <= budget { nodes = level }
   }
 
+  if nodes.any(node => node.height > 0) { nodes = split_fullest(nodes, box, budget) }
   nodes.map(node => as_cube(node, origin))
 }
 

@@ -165,7 +165,8 @@ pub data Stage { wanted: List<ByteRange>, cubes: List<Cube> }
 type Branch { link: Link, roots: List<Cube> }
 
 // The first stage is the view before anything is read.
-pub fn stages(file: [u8], bounds: Bounds, budget: Size) -> List<Stage> fails BadFile {
+pub fn stages(file: [u8], bounds: Bounds, budget: Size, search_limit: Int? = none) -> List<Stage>
+    fails BadFile {
   start = Header.parse(file)
   var found: List<Stage> = [Stage { wanted: [], cubes: [] }]
   root = start.root else return found
@@ -174,8 +175,10 @@ pub fn stages(file: [u8], bounds: Bounds, budget: Size) -> List<Stage> fails Bad
 
   found[0].cubes.push(root)
   var branches: List<Branch> = [Branch { link: start.first_chunk else return found, roots: [root] }]
+  limit = search_limit else max(1_000_000, 4 * budget)
   while not branches.is_empty() {
-    (cubes, next) = read_band(file, branches, start.chunk_levels, box, budget)
+    (finer, next) = read_band(file, branches, start.chunk_levels, box, budget, limit)
+    cubes = finer else found[found.size - 1].cubes
     found.push(Stage { wanted: branches.map(branch => branch.link.range), cubes })
     branches = next
   }
@@ -183,37 +186,46 @@ pub fn stages(file: [u8], bounds: Bounds, budget: Size) -> List<Stage> fails Bad
   found
 }
 
-pub fn view(file: [u8], bounds: Bounds, budget: Size) -> List<Cube> fails BadFile {
-  var all = stages(file, bounds, budget)
+pub fn view(file: [u8], bounds: Bounds, budget: Size, search_limit: Int? = none) -> List<Cube>
+    fails BadFile {
+  var all = stages(file, bounds, budget, search_limit)
   (all.pop() else panic("there's always a first stage")).cubes
 }
 
+// Returns the band's finest view, if it has one that fits, and the chunks to read next.
 fn read_band(
   file: [u8],
   branches: [Branch],
   levels: Int,
   box: CellBox,
   budget: Size,
-) -> (List<Cube>, List<Branch>) fails BadFile {
+  limit: Int,
+) -> (List<Cube>?, List<Branch>) fails BadFile {
   var rests = branches.map(branch => {
     ByteRange { offset, size } = branch.link.range
     file.slice(offset, offset + size) else fail BadFile.truncated
   })
 
   for index, branch in branches { branch.link.verify(rests[index]) }
-  var cubes = branches.map(branch => branch.roots)
+  var cubes = branches.map(branch => branch.roots), best: List<Cube>? = none
   for _ in 0..levels {
     // For each parent of the level, how many children it has in the box.
     parents = cubes.flatten()
-    var sizes = List<Int>()
+    var sizes = List<Int>(), enclosed = 0
     for index, own in cubes {
       for at, parent in own {
         set = rests[index].get(at) else fail :malformed
-        sizes.push(octants_in(set).count(at_octant => touches(child_of(parent, at_octant), box)))
+        if set == 0 { fail :malformed }
+        children = octants_in(set).map(at_octant => child_of(parent, at_octant))
+        sizes.push(children.count(child => touches(child, box)))
+        enclosed += children.count(child => is_inside(child, box))
       }
     }
 
-    is_last = sizes.sum() > budget or parents[0].height == 1
+    is_last = sizes.sum() > max(limit, budget) or enclosed > budget or parents[0].height == 1
+    has_view = sizes.sum() <= budget or parents.count(parent => touches(parent, box)) <= budget
+    if is_last and not has_view { return (best, []) }
+
     splits = choose(parents.map(parent => parent.count), sizes, budget)
     var shown = List<Cube>(), first = 0
     for index, edit own in cubes {
@@ -233,7 +245,8 @@ fn read_band(
       rests[index] = rests[index][size..]
     }
 
-    if is_last { return (shown, []) }
+    if has_view { best = shown }
+    if is_last { return (best, []) }
   }
 
   var next = List<Branch>()
@@ -244,7 +257,7 @@ fn read_band(
     last = branch.link.range
   }
 
-  (cubes.flatten().filter(cube => touches(cube, box)), next)
+  (best, next)
 }
 
 // Returns which cubes to split, given their counts and their numbers of children in the box.
@@ -336,6 +349,13 @@ pub fn child_of(parent: Cube, at_octant: Int) -> Cube {
   }
 
   Cube { ..parent, corner, height: parent.height - 1 }
+}
+
+fn is_inside(cube: Cube, box: CellBox) -> Bool {
+  side = 1 << cube.height
+  box.low.x <= cube.corner.x <= Int(box.high.x) + 1 - side
+    and box.low.y <= cube.corner.y <= Int(box.high.y) + 1 - side
+    and box.low.z <= cube.corner.z <= Int(box.high.z) + 1 - side
 }
 
 pub fn touches(cube: Cube, box: CellBox) -> Bool {
