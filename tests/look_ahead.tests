@@ -94,6 +94,25 @@ test "a query shows the coarse view while it looks for the fine one" {
   expect is_whole_post(cloud, query.cubes)
 }
 
+test "looking ends as soon as more cubes than the budget are wholly inside the box" {
+  // This leaves out the floor's first row. Of the 637 cubes that are 0.16 wide, 612 are inside it.
+  file = post_on_floor(Chunking { levels: 1 })
+  box = Bounds { ..everywhere, low: Position { ..everywhere.low, y: 0.01 } }
+  expect bytes_read(file, box, 611, none) == bytes_read(file, box, 611, 611)
+  expect bytes_read(file, box, 612, none) > bytes_read(file, box, 612, 612)
+  expect bytes_read(file, above, 0, Int.max_value()) == 0
+}
+
+fn bytes_read(file: [u8], box: Bounds, budget: Size, limit: Int?) -> Int {
+  var total = 0
+  _ = octree.open(file).read_view(box, budget, range => {
+    total += range.size
+    fetch(file, range)
+  }, limit)
+
+  total
+}
+
 fn holds(bounds: Bounds, at: Position) -> Bool {
   Bounds { low, high } = bounds
   low.x <= at.x < high.x and low.y <= at.y < high.y and low.z <= at.z < high.z

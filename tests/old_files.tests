@@ -57,3 +57,19 @@ test "an old file keeps its cells, counts and colors exactly" {
   (box.low.x, box.high.x) = (0.06, 0.09)
   expect cloud.view(file, box, 9) == [cubes[3]]
 }
+
+test "an old file gets looking ahead too" {
+  // The points are (i + 0.75, j + 0.75, 0.75) for i and j from 0 to 3, and (0.75, 0.75, 1.75).
+  file = bytes_of([
+    "5050434f0102000000000000f03f00000000000000000300000000000000000000000300000000000000000000",
+    "00010000001100000000000000010203010000005900000000000000090000000000000086c3442ff1f1ebca0f",
+    "40331f0f0f0f0000",
+  ])
+
+  cloud = octree.open(file)
+  var box = octree.everywhere
+  box.low.z = 1.25
+  expect cloud.view(file, box, 1, search_limit: 1).map(cube => cube.count) == [17]
+  expect cloud.view(file, box, 1).map(cube => (cloud.center_of(cube), cube.count))
+    == [(Position { x: 0.5, y: 0.5, z: 1.5 }, 1)]
+}

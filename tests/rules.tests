@@ -154,7 +154,29 @@ test "a file and each stage of a query are the plain version's" (seed: u64) {
 
   box = box_near(points, edit rng, precision)
   budget = rng.below(points.size + 2)
-  var query = octree.open(file).query(box, budget)
+  expect stages_of(file, box, budget, none) == plain.stages(file, box, budget)
+}
+
+// Returns a scan of up to 100 points, a box that they mostly just miss, a budget and a search
+// limit. The points lie in a few layers, so that the levels' sizes can rise and fall more than
+// once.
+fn grazing(edit rng: random.Rng) -> (List<Point>, Bounds, Size, Int?) {
+  (width, side) = (1 << rng.between(3, 6), rng.between(1, 31))
+  layers = List.filled_by(3, _ => side - 1 - rng.below(1 << rng.below(4)))
+  points = List.filled_by(rng.between(1, 100), _ => {
+    z = if rng.chance(0.1) { side + rng.below(width) } else { layers[rng.below(3)] }
+    position = Position { x: F64(rng.below(width)), y: F64(rng.below(width)), z: F64(z) }
+    Point { position, color: Color { red: u8(rng.below(256)), green: 0, blue: 9 } }
+  })
+
+  var box = if rng.chance(0.3) { box_near(points, edit rng, 1.0) } else { everywhere }
+  (box.low.z, box.high.z) = (F64(side), F64(side + rng.below(2 * width)))
+  budget = rng.between(1, 3 + points.size / 4)
+  (points, box, budget, if rng.chance(0.5) { none } else { rng.below(points.size) })
+}
+
+fn stages_of(file: [u8], box: Bounds, budget: Size, limit: Int?) -> List<Stage> {
+  var query = octree.open(file).query(box, budget, limit)
   var stages: List<Stage> = [Stage { wanted: [], cubes: query.cubes }]
   while not query.is_done() {
     wanted = query.wanted()
@@ -162,7 +184,83 @@ test "a file and each stage of a query are the plain version's" (seed: u64) {
     stages.push(Stage { wanted, cubes: query.cubes })
   }
 
-  expect stages == plain.stages(file, box, budget)
+  stages
+}
+
+test "a view that looks ahead is the model's, and its stages are the plain version's" (seed: u64) {
+  var rng = random.new(seed)
+  (points, box, budget, limit) = grazing(edit rng)
+  expected = model.view(points, box, budget, limit)
+  for chunking in chunkings {
+    file = octree.encode(points, 1.0, chunking)
+    stages = stages_of(file, box, budget, limit)
+    expect octree.open(file).view(file, box, budget, limit) == expected
+    expect stages == plain.stages(file, box, budget, limit) and stages.last()?.cubes == expected
+  }
+}
+
+test "many grazing views are made finer by looking ahead, and many aren't" {
+  var rng = random.new(1), finer = 0
+  for _ in 0..200 {
+    (points, box, budget, limit) = grazing(edit rng)
+    finer += Int(model.view(points, box, budget, limit) != model.view(points, box, budget, budget))
+  }
+
+  expect 50 < finer < 150
+}
+
+// Whether each of some cubes is inside one of the others.
+fn are_within(fine: [Cube], coarse: [Cube]) -> Bool {
+  fine.all(part => coarse.any(whole => {
+    (a, b) = (part.corner, whole.corner)
+    part.height <= whole.height
+      and Int((a.x ^ b.x) | (a.y ^ b.y) | (a.z ^ b.z)) >> whole.height == 0
+  }))
+}
+
+test "no stage is over budget, has a hole or is coarser for looking ahead" (seed: u64) {
+  var rng = random.new(seed)
+  (points, box, budget, limit) = grazing(edit rng)
+  file = octree.encode(points, 1.0, chunkings[rng.below(chunkings.size)])
+  (stages, without) = (stages_of(file, box, budget, limit), stages_of(file, box, budget, budget))
+  expect stages.size >= without.size
+  for index, Stage { cubes, .. } in stages {
+    expect cubes.size <= budget
+    expect_faithful(octree.open(file), cubes, points, box)
+    expect are_within(cubes, without[min(index, without.size - 1)].cubes)
+    expect index == 0 or are_within(cubes, stages[index - 1].cubes)
+  }
+}
+
+test "a budget that's just enough for the box at full depth gets exactly those cubes" (seed: u64) {
+  var rng = random.new(seed)
+  (points, box, _, _) = grazing(edit rng)
+  file = octree.encode(points, 1.0, chunkings[rng.below(chunkings.size)])
+  cloud = octree.open(file)
+  finest = cloud.decode(file).filter(cube => {
+    points.any(point => holds(cloud, cube, point) and is_in(point, box))
+  })
+
+  // No level has more cubes than there are points.
+  expect cloud.view(file, box, max(finest.size, 1), search_limit: points.size) == finest
+}
+
+test "a view of the whole scan never looks ahead, however tight its box is" (seed: u64) {
+  var rng = random.new(seed)
+  points = scan(edit rng, 0.1)
+  file = octree.encode(points, 0.1, chunkings[rng.below(chunkings.size)])
+  sorted = List.filled_by(3, axis => points.map(point => along(point.position, axis)).sorted())
+  [x, y, z] = sorted.map(own => (own.first() else 0.0, own.last() else 0.0))
+    else panic("there are three axes")
+  tight = Bounds {
+    low: Position { x: x.0, y: y.0, z: z.0 },
+    high: Position { x: x.1, y: y.1, z: z.1 },
+  }
+
+  budget = rng.below(points.size + 2)
+  for box in [everywhere, tight, octree.open(file).bounds() else everywhere] {
+    expect stages_of(file, box, budget, none) == stages_of(file, everywhere, budget, budget)
+  }
 }
 
 // Counts are ranked roughly above 2^24, and are read by other code from 2^29 on.
