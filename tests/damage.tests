@@ -151,6 +151,65 @@ test "a refinement that fails part way through a forged chunk leaves its query a
   expect query.cubes == before and not query.is_done()
 }
 
+// The box has five of these points, and misses the others by one cell. Its levels have sizes 1, 4,
+// 9, 36 and 5, so a budget of 5 to 8 looks past two of them.
+const grazed = List.filled_by(41, n => Point {
+  position: Position { x: F64(n % 6 * 2), y: F64(n % 36 / 6 * 2), z: F64(n / 36) },
+  color: Color { red: u8(n * 6), green: u8(n % 3), blue: 9 },
+})
+
+const upper = Bounds { ..everywhere, low: Position { ..everywhere.low, z: 1.0 } }
+
+test "damage is noticed in a chunk that's only read to look ahead" {
+  var file = octree.encode(grazed, 1.0, Chunking { levels: 1, cubes: 4 })
+  cloud = octree.open(file)
+  coarse = cloud.view(file, upper, 6, search_limit: 6)
+  expect cloud.view(file, upper, 6).map(cube => cube.height) == [0; 5]
+
+  last = plain.stages(file, upper, 6, search_limit: 6).last()?.wanted.last() else panic("it reads")
+  for at in last.offset + last.size..file.size {
+    file[at] ^= 1
+    expect cloud.view(file, upper, 6, search_limit: 6) == coarse
+
+    // A budget of 4 looks through the same levels, and finds nothing that fits.
+    for budget in [4, 6] {
+      expect cloud.view(file, upper, budget) fails BadFile.bad_checksum
+      expect cloud.view(file[..at], upper, budget) fails BadFile.truncated
+    }
+
+    file[at] ^= 1
+  }
+}
+
+test "a refinement that fails while it looks ahead keeps the view, and can be tried again" {
+  file = octree.encode(grazed, 1.0, Chunking { levels: 1, cubes: 4 })
+  cloud = octree.open(file)
+  var query = cloud.query(upper, 6), sizes = List<Int>()
+  while not query.is_done() {
+    chunks = query.wanted().map(range => copy file[range.offset..range.offset + range.size])
+    before = copy query.cubes
+    expect query.refine(chunks.map(chunk => chunk.map(byte => ~byte))) fails :bad_checksum
+    expect query.cubes == before
+    query.refine(chunks)
+    sizes.push(query.cubes.size)
+  }
+
+  expect sizes == [4, 6, 6, 5] and query.cubes == cloud.view(file, upper, 6)
+}
+
+test "forgeries that are met while looking ahead are treated as the plain version does" (
+  seed: u64,
+) {
+  var rng = random.new(seed)
+  chunking = Chunking { levels: rng.between(1, 4), cubes: rng.between(1, 12) }
+  source = Forger.new(plain.encode(grazed, 1.0, chunking, [1, 30, 1 << 42][rng.below(3)]))
+  for _ in 0..8 {
+    limit: Int? = if rng.chance(0.7) { none } else { rng.below(40) }
+    expect forger.judge(source.forge(edit rng), upper, rng.between(1, 20), limit) is :refused
+      | :decoded
+  }
+}
+
 test "two links can't share a chunk" {
   twins = [0.0, 2.0].map(x => Point { ..points[0], position: Position { x, y: 0.0, z: 0.0 } })
   var file = octree.encode(twins, 1.0, Chunking { levels: 1, cubes: 1 })

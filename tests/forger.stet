@@ -102,16 +102,16 @@ fn change_chunk(edit chunk: [u8], edit rng: Rng) {
 pub type Verdict = refused | decoded | broken(Text)
 
 // Reads a file in every way, and returns whether it could be decoded, or else a rule that broke.
-pub fn judge(file: [u8], box: Bounds, budget: Size) -> Verdict {
+pub fn judge(file: [u8], box: Bounds, budget: Size, limit: Int? = none) -> Verdict {
   cloud = octree.open(file) catch _ { return :refused }
   for own_box in [box, everywhere] {
-    view = unless_refused(() => cloud.view(file, own_box, budget))
-    if view != unless_refused(() => plain.view(file, own_box, budget)) {
+    view = unless_refused(() => cloud.view(file, own_box, budget, limit))
+    if view != unless_refused(() => plain.view(file, own_box, budget, limit)) {
       return :broken("a view is the plain version's")
     }
 
     if view is some(cubes) and cubes.size > budget { return :broken("a view fits its budget") }
-    if broken_in_stages(cloud, file, own_box, budget, view) is some(rule) { return :broken(rule) }
+    if broken_in_stages(cloud, file, own_box, budget, limit, view) is some(rule) { return :broken(rule) }
   }
 
   decoded = unless_refused(() => cloud.decode(file))
@@ -132,9 +132,10 @@ fn broken_in_stages(
   file: [u8],
   box: Bounds,
   budget: Size,
+  limit: Int?,
   view: List<Cube>?,
 ) -> Text? {
-  var query = cloud.query(box, budget) catch _ { return "the box is accepted" }
+  var query = cloud.query(box, budget, limit) catch _ { return "the box is accepted" }
   while not query.is_done() {
     (cubes, wanted) = (copy query.cubes, query.wanted())
     query.refine(
