@@ -50,18 +50,29 @@ fn compare(scan: Str, points: [Point], precision: F64, chunking: Chunking) {
   for turn in 0..12 {
     box = box_for(turn, points[rng.below(points.size)].position, 50.0 * rng.float())
     budget = rng.between(1000, points.size / 2)
-    var query = cloud.query(box, budget)
-    var stages: List<Stage> = [Stage { wanted: [], cubes: query.cubes }]
-    while not query.is_done() {
-      wanted = query.wanted()
-      query.refine(wanted.map(range => copy file[range.offset..range.offset + range.size]))
-      stages.push(Stage { wanted, cubes: query.cubes })
-    }
+    if not is_plain_view(file, box, budget) { fail Differs { scan, part: "view {turn}" } }
 
-    if stages != plain.stages(file, box, budget) or cloud.view(file, box, budget) != query.cubes {
-      fail Differs { scan, part: "view {turn}" }
+    // A slice often has to look ahead if its budget is about what full depth needs.
+    if turn % 4 is 1 | 2 {
+      needed = cloud.view(file, box, points.size).size
+      if not is_plain_view(file, box, max(needed + rng.between(-9, 9), 1)) {
+        fail Differs { scan, part: "view {turn}, on a tight budget" }
+      }
     }
   }
+}
+
+fn is_plain_view(file: [u8], box: Bounds, budget: Size) -> Bool {
+  cloud = octree.open(file)
+  var query = cloud.query(box, budget)
+  var stages: List<Stage> = [Stage { wanted: [], cubes: query.cubes }]
+  while not query.is_done() {
+    wanted = query.wanted()
+    query.refine(wanted.map(range => copy file[range.offset..range.offset + range.size]))
+    stages.push(Stage { wanted, cubes: query.cubes })
+  }
+
+  stages == plain.stages(file, box, budget) and cloud.view(file, box, budget) == query.cubes
 }
 
 // Returns the whole scan, a cube or a slice, by turns.
