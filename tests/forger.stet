@@ -111,7 +111,9 @@ pub fn judge(file: [u8], box: Bounds, budget: Size, limit: Int? = none) -> Verdi
     }
 
     if view is some(cubes) and cubes.size > budget { return :broken("a view fits its budget") }
-    if broken_in_stages(cloud, file, own_box, budget, limit, view) is some(rule) { return :broken(rule) }
+    if broken_in_stages(cloud, file, own_box, budget, limit, view) is some(rule) {
+      return :broken(rule)
+    }
   }
 
   decoded = unless_refused(() => cloud.decode(file))
