@@ -5,7 +5,7 @@
 // in tree order, which is by the octants on the way down from the root (Morton order).
 
 import ./geometry { Bounds, Color, Position }
-import ./grid { Cell, CellBox, Grid, Height }
+import ./grid { Cell, CellBox, Grid, Height, edges_are_numbers }
 
 // No list is longer than this, so no scan is.
 pub const max_count = 1 << 48
@@ -40,6 +40,10 @@ pub proof fn bounds_hold_the_cell(cube: Cube, grid: Grid, position: Position) {
   claim box.low.x <= position.x < box.high.x
   claim box.low.y <= position.y < box.high.y
   claim box.low.z <= position.z < box.high.z
+
+  edges_are_numbers(grid, grid.x.first + cube.corner.x + 1)
+  edges_are_numbers(grid, grid.y.first + cube.corner.y + 1)
+  edges_are_numbers(grid, grid.z.first + cube.corner.z + 1)
 }
 
 fn Cube.cells(self) -> CellBox {

@@ -86,9 +86,9 @@ pub fn Descent.parts(take self, size: Size) -> List<Descent> {
 // Otherwise `ending` is, and if there's none, the best is from an earlier band.
 pub data Outcome { ending: Ending? = none, below: Descent? = none }
 
-pub spec fn Outcome.keeps_to(self, budget: Int, search_limit: Int) -> Bool {
+pub spec fn Outcome.keeps_to(self, box: CellBox, budget: Int, search_limit: Int) -> Bool {
   (if @ending is some(ending) { ending.pieces.sum(piece => piece.choice.size) <= budget })
-    and if @below is some(band) { shown_by(band.branches) <= search_limit }
+    and if @below is some(band) { band.box == box and shown_by(band.branches) <= search_limit }
 }
 
 // Whether the box leaves nothing out, there's no looking ahead, and the cubes then hold this many
@@ -238,7 +238,7 @@ pub fn Descent.read(
 ) -> Outcome fails BadFile {
   proved require budget <= search_limit, if is_boundless(@box) { shown_by(@branches) <= budget }
   claim (old cubes).is_prefix_of(cubes) and cubes.size <= max(old cubes.size, room)
-  claim if succeeds { result.keeps_to(budget, search_limit) }
+  claim if succeeds { result.keeps_to(@box, budget, search_limit) }
   claim if succeeds and is_boundless(@box) { result.has_all(points_under(@branches), budget) }
 
   if room - cubes.size < worth_a_core {
@@ -262,7 +262,7 @@ fn Descent.read_levels(self, chunks: [[u8]], budget: Size, search_limit: Int) ->
     fails BadFile {
   require chunks.size == @branches.size
   proved require budget <= search_limit, if is_boundless(@box) { shown_by(@branches) <= budget }
-  claim if succeeds { result.keeps_to(budget, search_limit) }
+  claim if succeeds { result.keeps_to(@box, budget, search_limit) }
   claim if succeeds and is_boundless(@box) { result.has_all(points_under(@branches), budget) }
 
   bottom = max(@height - @chunk_levels, 0)
@@ -404,7 +404,10 @@ fn Descent.below(
   proved require every own in children { all_suit(own, @box) }
 
   spec shown = (old children).sum(own => shown_by(own))
-  claim if succeeds and result.below is some(band) { shown_by(band.branches) == shown }
+  claim if succeeds and result.below is some(band) {
+    band.box == @box and shown_by(band.branches) == shown
+  }
+
   claim if succeeds and result.ending is some(own) {
     own.pieces.is_empty() or identical(result.ending, old ending)
   }

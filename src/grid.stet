@@ -220,6 +220,12 @@ inline fn Axis.cells_of(self, coordinates: [F64; batch_size], ruler: Ruler) -> [
   cells
 }
 
+// So a coordinate that isn't at or above an edge is below it.
+pub proof fn edges_are_numbers(grid: Grid, cell: Int) {
+  require is_precision(grid.precision), -2 * max_cell <= cell <= 2 * max_cell
+  claim not edge(cell, grid.ruler()).is_nan()
+}
+
 proof fn adds_exactly(first: CellNumber, cell: u32) {
   claim identical(F64(first) + F64(cell), F64(first + cell))
   claim identical(F64(first + cell) + 1.0, F64(first + cell + 1))

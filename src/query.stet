@@ -33,6 +33,10 @@ pub spec fn leaves_nothing_out(query: Query) -> Bool {
   if query.pending is some(band) { is_boundless(band.box) } else { true }
 }
 
+spec fn is_looking_ahead(query: Query) -> Bool {
+  query.pending is some(band) and shown_by(band.branches) > query.budget
+}
+
 // How many points the cubes in view hold, if the box leaves nothing out.
 pub spec fn points_held(query: Query) -> Int {
   if query.pending is some(band) { points_under(band.branches) } else { points_in(query.cubes) }
@@ -71,6 +75,8 @@ pub fn Query.refine(edit self, chunks: [List<u8>]) fails BadFile {
   claim if leaves_nothing_out(old self) {
     leaves_nothing_out(self) and points_held(self) == points_held(old self)
   }
+
+  claim if fails and is_looking_ahead(old self) { @cubes == old @cubes }
 
   if @is_done() { return }
   if chunks.size != @wanted().size { fail :truncated }
@@ -125,6 +131,9 @@ fn Query.advance(edit self, chunks: [[u8]], shows_progress: Bool) fails BadFile 
     leaves_nothing_out(self) and points_held(self) == points_held(old self)
   }
 
+  claim if fails { identical(@pending, old @pending) }
+  claim if fails and is_looking_ahead(old self) { @cubes == old @cubes }
+
   band = @pending else return
   bytes = chunks.sum(own => own.size)
 
@@ -155,6 +164,7 @@ fn Query.show_pending(edit self) {
   claim @budget == old @budget
   claim leaves_nothing_out(self) == leaves_nothing_out(old self)
     and points_held(self) == points_held(old self)
+  claim if is_looking_ahead(old self) { @cubes == old @cubes }
 
   band = @pending else return
   if band.shown() > @budget { return }
