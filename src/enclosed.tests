@@ -1,4 +1,3 @@
-import arrays
 import random
 import ../tests/plain
 import ./cube { Cube }
@@ -18,8 +17,12 @@ test "the count is of the occupied children that have all of their cells in the 
   height = [1, 2, 3, 30, 32][rng.below(5)]
   across = min(4, 1 << (32 - height))
   parents = List.filled_by(rng.between(1, 80), _ => {
-    [x, y, z] = arrays.map([0; 3], _ => u32(rng.below(across) << height))
-    Cube { ..cube.blank, corner: Cell { x, y, z }, height: u8(height) }
+    corner = List.filled_by(3, _ => u32(rng.below(across) << height))
+    Cube {
+      ..cube.blank,
+      corner: Cell { x: corner[0], y: corner[1], z: corner[2] },
+      height: u8(height),
+    }
   })
 
   // Each side of the box is on a side of some child, or one cell from it.
