@@ -25,8 +25,9 @@ None.
   starts from the deepest of them that fits the budget. What's left splits its fullest cubes.
 - The search limit is 1,000,000 or four times the budget, whichever is larger, unless one is given.
   One below the budget counts as the budget.
-- Looking ends once more cubes than the budget lie wholly inside the box. Only the scan's own cells
-  count for that, so a box that has all of the points never looks ahead.
+- Looking ends once more cubes than the budget lie wholly inside the box. A box that reaches the
+  scan's last cell on an axis counts as going on past it, so one that has all of the points never
+  looks ahead.
 - While a query looks ahead, it shows the finest view that it has found. No stage is coarser than it
   would be without looking ahead.
 - The root cube starts at the scan's lowest cell on each axis, so a coarse cube, and even its center,

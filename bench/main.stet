@@ -30,7 +30,11 @@ fn main() {
     high: Position { x: 140.0, y: 80.0, z: 50.0 },
   }
 
-  for (name, box) in [("whole", everywhere), ("tower", tower)] {
+  // This is just above the lake, so its views have to look ahead.
+  var slice = everywhere
+  (slice.low.z, slice.high.z) = (3.05, 3.07)
+
+  for (name, box) in [("whole", everywhere), ("tower", tower), ("slice", slice)] {
     for budget in [10_000, 100_000, 1_000_000] {
       var reads = 0, bytes = 0
       start = Clock.monotonic()
