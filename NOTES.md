@@ -8,34 +8,54 @@ None.
 2. Every decoded cube held one of my points.
 3. The cubes' counts add up exactly to the number of points that I put in.
 4. A query never gives me more points than my budget, at any stage, however far it looks ahead.
-5. A view has no holes: with any budget above zero, each of my points in the box is in just one of
-   its cubes. That goes for every stage of a query, however far it looks ahead.
+5. A view has no holes: with any budget above zero, each of my points that the box and the planes
+   keep is in just one of its cubes. That goes for every stage of a query, however far it looks
+   ahead, and whatever the rounding.
 6. A cube's color is the rounded average of its points, however deep it is.
 7. A damaged file is refused. It doesn't crash my viewer or show me a wrong scan.
 8. If the box's cubes at full depth fit my budget, and no level is over the search limit, I get
-   exactly those cubes.
+   exactly those cubes. With planes, that's the cubes in view. With an eye, it's for steps, and no
+   cube that's within the cutoff is split.
+9. In a finished view from an eye, no split cube looks less than half as large as a cube that's left
+   short of full depth.
 
 ## Other rules
 - In a newly encoded file, the smallest cubes are centered on whole multiples of the precision, and
   a scan's width is counted in those cells. A file of version 1 keeps its cells, which have their
   edges there. A package that only knows version 1 refuses a new file.
 - A cube includes its low sides and not its high ones, and a viewing box includes all of its sides.
-- A level's size is the number of its occupied cubes that touch the box, and can be 0. A view takes
+- A cube is in view if it touches the box, and no one plane has all eight of its corners behind it.
+  A plane keeps what lies on it, or on the side that its direction points to.
+- A level's size is the number of its occupied cubes that are in view, and can be 0. A view takes
   the levels from the root down, stopping just before the first that's over the search limit, and
   starts from the deepest of them that fits the budget. What's left splits its fullest cubes.
 - The search limit is 1,000,000 or four times the budget, whichever is larger, unless one is given.
   One below the budget counts as the budget.
-- Looking ends once more cubes than the budget lie wholly inside the box. A box that reaches the
-  scan's last cell on an axis counts as going on past it, so one that has all of the points never
-  looks ahead.
+- Looking ends once more cubes than the budget lie wholly inside the box, and are kept whole by
+  every plane. A box that reaches the scan's last cell on an axis counts as going on past it, so one
+  that has all of the points never looks ahead unless there are planes.
+- A cube's apparent size is its width over the distance from the eye to its nearest point, or over
+  the precision if that's more. One that looks no larger than the cutoff is never split.
+- With an eye, steps take the place of levels. There's one for each power of two, in which every
+  cube that looks larger than that power and the cutoff is split, short of full depth. What's left
+  of the budget goes to the cubes that the next step would split: the largest-looking first, and
+  then the fullest.
+- Rounding may decide a near tie or a grazing cube, but alike for every way of asking and every
+  chunking. A cube that's behind a plane by no more than a rounding error is kept.
+- A query with an eye or planes needs at most one round of fetches for each step or level. It fetches
+  no chunk twice, and only those that hold children of cubes that it tries to split. With an eye,
+  each round is in the file's order, but may start earlier in the file than the last one ended.
+- These are refused, with a reason and before any reading: a 17th plane, a direction of zero, a
+  negative cutoff, any of their numbers that isn't finite, and a position that's over 2^50 times the
+  precision from zero on some axis.
 - While a query looks ahead, it shows the finest view that it has found. No stage is coarser than it
   would be without looking ahead.
 - The root cube starts at the scan's lowest cell on each axis, so a coarse cube, and even its center,
   can lie past the far sides of the scan.
-- A box that misses the scan's bounds, or a budget of 0, gives an empty view and reads nothing. A
-  box with swapped corners or a NaN is refused.
+- A box that misses the scan's bounds, a plane that cuts them all away, or a budget of 0 gives an
+  empty view and reads nothing. A box with swapped corners or a NaN is refused.
 - Among cubes with equally many points, the earlier in tree order is split first. Counts above 2^24
-  are compared to 24 bits.
+  are compared to 24 bits, with or without an eye.
 - Colors have 8 bits a channel, and an average's half rounds up. Points have no other attributes.
 - A scan with no points is valid. Points that repeat are all counted.
 - The same points give the same file, in any order.
