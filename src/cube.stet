@@ -46,7 +46,7 @@ pub proof fn bounds_hold_the_cell(cube: Cube, grid: Grid, position: Position) {
   edges_are_numbers(grid, grid.z.first + cube.corner.z + 1)
 }
 
-fn Cube.cells(self) -> CellBox {
+internal fn Cube.cells(self) -> CellBox {
   last = u32((1 << @height) - 1)
   CellBox {
     low: @corner,

@@ -271,7 +271,7 @@ inline fn cell_number(coordinate: F64, ruler: Ruler) -> Int {
   cell
 }
 
-fn is_within(position: Position, limit: F64) -> Bool {
+pub fn is_within(position: Position, limit: F64) -> Bool {
   position.x.abs() <= limit and position.y.abs() <= limit and position.z.abs() <= limit
 }
 

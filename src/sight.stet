@@ -1,0 +1,136 @@
+// What a camera makes of a cube: whether it's in view, how large it looks, and when it's split.
+
+import ./cube { Cube }
+import ./geometry { Bounds, Position, unit_scale }
+import ./grid { Cell, CellBox, Grid, is_within, max_cell }
+import ./planes { Plane, Planes, Share }
+
+pub const max_planes = 16
+
+// A cube's apparent size is its width divided by its distance from this position. One that looks no
+// larger than the cutoff is never split.
+pub data Eye { position: Position, cutoff: F64 = 0.0 }
+
+// Why an eye or some planes are refused. A number is the index of the first plane that's at fault.
+pub type BadCamera =
+  | eye_not_finite
+  | eye_too_far_out
+  | bad_cutoff
+  | too_many_planes
+  | plane_not_finite(Size)
+  | plane_too_far_out(Size)
+  | no_direction(Size)
+
+BadCamera is Shown {
+  fn text(self) -> Text {
+    match self {
+      :eye_not_finite => "the eye has a coordinate that isn't finite"
+      :eye_too_far_out => "the eye is over 2^50 times the precision away from zero"
+      :bad_cutoff => "the cutoff has to be finite, and 0 or more"
+      :too_many_planes => "a view can have at most {max_planes} planes"
+      :plane_not_finite(index) => "plane {index} has a number that isn't finite"
+      :plane_too_far_out(index) => "plane {index} is over 2^50 times the precision away from zero"
+      :no_direction(index) => "plane {index} has a direction of zero"
+    }
+  }
+}
+
+// The step that splits a cube. It's the exponent bits of the greatest power of two below the cube's
+// apparent size, so steps count down. A child looks at most half as large as its parent, even after
+// rounding, so its step is always a later one.
+pub type Step = u16
+
+// The step of a cube that's at full depth, or within the cutoff.
+pub const unsplit: Step = 0
+
+// Distances are multiplied by `scale`, so that their squares can't overflow or vanish.
+pub type Sight { grid: Grid, eye: Eye?, planes: Planes, scale: F64 }
+
+pub fn Sight.new(grid: Grid, eye: Eye?, planes: [Plane]) -> Sight fails BadCamera {
+  (finite, limit) = (F64.max_value(), F64(max_cell) * grid.precision)
+  if eye is some(Eye { position, cutoff }) {
+    if not is_within(position, finite) { fail :eye_not_finite }
+    if not is_within(position, limit) { fail :eye_too_far_out }
+    if not (0.0 <= cutoff <= finite) { fail :bad_cutoff }
+  }
+
+  if planes.size > max_planes { fail :too_many_planes }
+  for index, Plane { position, direction } in planes {
+    if not (is_within(position, finite) and is_within(direction, finite)) {
+      fail :plane_not_finite(index)
+    }
+
+    if not is_within(position, limit) { fail :plane_too_far_out(index) }
+    if is_within(direction, 0.0) { fail :no_direction(index) }
+  }
+
+  Sight { grid, eye, planes: Planes.new(planes, grid.precision), scale: unit_scale(grid.precision) }
+}
+
+// Whether there's neither an eye nor a plane.
+pub fn Sight.is_plain(self) -> Bool { @eye is none and @planes.is_empty() }
+
+// Whether one plane cuts away the scan's whole bounds.
+pub fn Sight.misses_the_scan(self) -> Bool { @planes.share_of(@grid.bounds()) is :nothing }
+
+// Returns how much of a cube the box and the planes keep. It's in view unless that's nothing.
+pub fn Sight.share_of(self, of: Cube, box: CellBox) -> Share {
+  CellBox { low, high } = of.cells()
+  if not (is_at_most(low, box.high) and is_at_most(box.low, high)) { return :nothing }
+
+  share = @planes.share_of(cube.bounds(of, @grid))
+  is_inside = is_at_most(box.low, low) and is_at_most(high, box.high)
+  if share is :all_of_it and not is_inside { :some_of_it } else { share }
+}
+
+fn is_at_most(a: Cell, b: Cell) -> Bool { a.x <= b.x and a.y <= b.y and a.z <= b.z }
+
+// With no eye, this is the cube's width in cells, which makes each step a level.
+pub inline fn Sight.apparent_size(self, of: Cube) -> F64 {
+  eye = @eye?.position else return F64(1 << of.height)
+  Bounds { low, high } = cube.bounds(of, @grid)
+  @size_at(
+    of.height,
+    gap(low.x, high.x, eye.x),
+    gap(low.y, high.y, eye.y),
+    gap(low.z, high.z, eye.z),
+  )
+}
+
+inline fn gap(low: F64, high: F64, at: F64) -> F64 { max(max(low - at, at - high), 0.0) }
+
+// Takes a cube's distance from the eye along each axis.
+inline fn Sight.size_at(self, height: Int, x: F64, y: F64, z: F64) -> F64 {
+  (across, along, up) = (x * @scale, y * @scale, z * @scale)
+  cell = @grid.precision * @scale
+  cell * F64(1 << height) / max((across * across + along * along + up * up).sqrt(), cell)
+}
+
+pub inline fn Sight.step_of(self, of: Cube) -> Step {
+  if of.height == 0 { return unsplit }
+  size = @apparent_size(of)
+  if size <= (@eye?.cutoff else 0.0) { unsplit } else { step_for(size) }
+}
+
+inline fn step_for(size: F64) -> Step { u16((size.bits() - 1) >> 52) }
+
+// Takes two cubes of one height, and returns a step after which none of the cubes of that height
+// from one to the other is split.
+pub fn Sight.last_step(self, first: Cube, last: Cube) -> Step {
+  eye = @eye?.position else return step_for(@apparent_size(first))
+
+  // None of them is farther away than the far corner of their common ancestor.
+  (a, b) = (first.corner, last.corner)
+  height = max(((a.x ^ b.x) | (a.y ^ b.y) | (a.z ^ b.z)).bit_width(), Int(first.height))
+  above = u32.wrap(-(1 << height))
+  corner = Cell { x: a.x & above, y: a.y & above, z: a.z & above }
+  Bounds { low, high } = cube.bounds(Cube { ..first, corner, height: u8(height) }, @grid)
+  step_for(
+    @size_at(
+      first.height,
+      max(high.x - eye.x, eye.x - low.x),
+      max(high.y - eye.y, eye.y - low.y),
+      max(high.z - eye.z, eye.z - low.z),
+    )
+  )
+}
