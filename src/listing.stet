@@ -235,6 +235,12 @@ fn write_cubes(xs: [u32], ys: [u32], zs: [u32], colors: [u32], counts: [u32], ed
   }
 }
 
+// Returns one cube of a layer whose slots are its places, as they are when it's all in the box.
+pub inline fn cube_at(source: Layer, place: Size) -> Cube {
+  count = source.counts.at(place)
+  as_cube(source.xs[place], source.ys[place], source.zs[place], source.colors[place], count)
+}
+
 inline fn as_cube(x: u32, y: u32, z: u32, color: u32, count: Int) -> Cube {
   claim result.count == count and shape_of(result) == Shape { x, y, z, height: color & 255 }
 

@@ -1,0 +1,208 @@
+// Keeps the parts of a file that a camera's view has reached. A tier is one level of one chunk.
+//
+// The cubes of a tier are at different distances from the eye, so they're split in different steps.
+// It's decoded whole when the first of them is, and kept until the last has been.
+
+import parallel
+import ./chunk { Branch }
+import ./cube { Cube }
+import ./damage { BadFile }
+import ./descent { free }
+import ./grid { Cell, CellBox }
+import ./header { ChunkLevels, Header }
+import ./layer { Layer, Run }
+import ./level { Level }
+import ./link { ByteRange }
+import ./listing { cube_at }
+import ./sight { Sight, Step }
+
+// Where a cube's children are: the number of the tier that has them, and the cube's place among
+// that tier's parents.
+pub data Origin { tier: u32, place: u32 }
+
+pub const root_origin = Origin { tier: 0, place: 0 }
+
+const all_cells = CellBox {
+  low: Cell { x: 0, y: 0, z: 0 },
+  high: Cell { x: u32.max_value(), y: u32.max_value(), z: u32.max_value() },
+}
+
+// A copy shares what's been decoded.
+pub type Tiers {
+  depth: Int,
+  chunk_levels: ChunkLevels,
+  tiers: List<Tier>,
+  asked: List<Request> = [],   // Every chunk that's been wanted, in the file's order.
+  wanted: List<Request> = [],  // Those that haven't come yet.
+}
+
+// It has no contents once its last step has passed.
+type Tier { last_step: Step, contents: Frozen<Contents>? }
+
+type Contents = unfetched(Branch) | fetched(Rest) | decoded(Families)
+
+// A level's parents, and where it starts in its chunk.
+data Rest { parents: Run, chunk: Frozen<List<u8>>, at: Size }
+
+// `first` is the first of the chunk's roots.
+data Request { tier: u32, first: Cube, range: ByteRange }
+
+// The children of a tier's parents.
+pub type Families {
+  sets: List<u8>,
+  starts: List<u32>,  // The place of each parent's first child.
+  children: Frozen<Layer>,
+
+  // The children are shared among tiers that are numbered from `first_tier` on, and that begin at
+  // these places.
+  firsts: List<Size>,
+  first_tier: u32 = 0,
+}
+
+pub inline fn Families.set_of(self, parent: Origin) -> u8 { @sets[parent.place] }
+
+// Returns one of a parent's children, by how many come before it. The origin means nothing for a
+// child at full depth.
+pub inline fn Families.child(self, parent: Origin, index: Size) -> (Cube, Origin) {
+  place = Int(@starts[parent.place]) + index
+  own = @firsts[1..].partition_point(first => first <= place)
+  origin = Origin { tier: @first_tier + u32(own), place: u32(place - @firsts[own]) }
+  (cube_at(@children, place), origin)
+}
+
+// Starts with the root's tier, which isn't wanted yet.
+pub fn Tiers.new(header: Header, sight: Sight) -> Tiers {
+  var tiers = List<Tier>()
+  if header.root is some(root) and header.first_chunk is some(first) {
+    roots = Run.of_cubes(root.height, [root], all_cells)
+    tiers.push(Tier.of(roots, :unfetched(Branch { link: first, roots }), sight))
+  }
+
+  Tiers { depth: header.grid.depth(), chunk_levels: header.chunk_levels, tiers }
+}
+
+fn Tier.of(parents: Run, take contents: Contents, sight: Sight) -> Tier {
+  first = cube_at(parents.layer, parents.first)
+  last = cube_at(parents.layer, parents.first + parents.size - 1)
+  Tier { last_step: sight.last_step(first, last), contents: Frozen.of(contents) }
+}
+
+fn Tiers.contents(self, tier: u32) -> read Contents {
+  (@tiers[tier].contents else panic("a tier is kept until its last step")).value
+}
+
+pub inline fn Tiers.families(self, tier: u32) -> read Families {
+  :decoded(families) = @contents(tier) else panic("a tier is decoded before its cubes are split")
+  families
+}
+
+pub fn Tiers.wanted(self) -> List<ByteRange> { @wanted.map(request => request.range) }
+
+// Asks for the chunks of those of some tiers that haven't been fetched.
+pub fn Tiers.ask_for(edit self, due: [u32]) fails BadFile {
+  for tier in due {
+    :unfetched(Branch { link, roots }) = @contents(tier) else continue
+    @wanted.push(Request { tier, first: cube_at(roots.layer, roots.first), range: link.range })
+  }
+
+  @wanted.sort_with((a, b) => is_stored_before(a.first, b.first))
+  @asked.extend(@wanted)
+  @asked.sort_with((a, b) => is_stored_before(a.first, b.first))
+
+  // Links that went back could share a chunk, and so make a few bytes into billions of cubes.
+  var end = 0
+  for Request { range, .. } in @asked {
+    if range.offset < end { fail :malformed }
+    end = range.offset + range.size
+  }
+}
+
+// Chunks are stored band by band, and then in tree order.
+fn is_stored_before(a: Cube, b: Cube) -> Bool {
+  if a.height != b.height { return a.height > b.height }
+
+  // The highest bit that differs decides, and at each height z counts for most.
+  (p, q) = (a.corner, b.corner)
+  (x, y, z) = ((p.x ^ q.x).bit_width(), (p.y ^ q.y).bit_width(), (p.z ^ q.z).bit_width())
+  if z >= max(x, y) { p.z < q.z } else if y >= x { p.y < q.y } else { p.x < q.x }
+}
+
+// Takes the bytes of each wanted chunk, and decodes its first level.
+pub fn Tiers.receive(edit self, chunks: [[u8]], sight: Sight) fails BadFile {
+  require chunks.size == @wanted.size
+
+  tiers = replace(edit @wanted, []).map(request => request.tier)
+  found = parallel.filled_by(chunks.size, index => {
+    :unfetched(Branch { link, roots }) = @contents(tiers[index]) else panic("it was wanted")
+    link.verify(chunks[index])
+    @read(Rest { parents: roots, chunk: Frozen.of(copy chunks[index]), at: 0 }, sight)
+  })
+
+  @store(tiers, found)
+}
+
+// Decodes those of some tiers that haven't been. Their chunks have to have come.
+pub fn Tiers.decode(edit self, due: [u32], sight: Sight) fails BadFile {
+  tiers = due.filter(tier => @contents(tier) is not :decoded(_))
+  found = parallel.map(tiers, tier => {
+    :fetched(rest) = @contents(tier) else panic("its chunk has come")
+    @read(rest, sight)
+  })
+
+  @store(tiers, found)
+}
+
+// Returns a tier's families, and the tiers that their children are the parents of.
+fn Tiers.read(self, rest: Rest, sight: Sight) -> (Families, List<Tier>) fails BadFile {
+  Rest { parents, chunk: bytes, at } = rest
+  level = Level.open(parents, bytes.value[at..])
+  (sets, height) = (level.wanted, parents.layer.height - 1)
+  if height > 0 and (@depth - height) % @chunk_levels == 0 {
+    branches = chunk.branches_in(level)
+    firsts = branches.map(branch => branch.roots.first)
+    below = branches.map(branch => Tier.of(branch.roots, :unfetched(branch), sight))
+    return (Families.of(sets, branches[0].roots.layer, firsts), below)
+  }
+
+  (children, size) = level.descend()
+  var below = List<Tier>()
+  if height > 0 {
+    next = Rest { parents: children, chunk: bytes, at: at + size }
+    below.push(Tier.of(children, :fetched(next), sight))
+  }
+
+  (Families.of(sets, children.layer, [0]), below)
+}
+
+fn Families.of(
+  take sets: List<u8>,
+  take children: Frozen<Layer>,
+  take firsts: List<Size>,
+) -> Families {
+  var starts = List.filled(sets.size, u32(0)), place = 0
+  for index, set in sets {
+    starts[index] = u32(place)
+    place += set.count_ones()
+  }
+
+  Families { sets, starts, children, firsts }
+}
+
+fn Tiers.store(edit self, tiers: [u32], take found: List<(Families, List<Tier>)>) {
+  for index, (families, below) in take found {
+    var own = families
+    own.first_tier = u32(@tiers.size)
+    @tiers[tiers[index]].contents = Frozen.of(Contents.decoded(own))
+    @tiers.append(below)
+  }
+}
+
+// Drops the tiers that no step after this one can need.
+pub fn Tiers.pass(edit self, step: Step) {
+  var spent = List<Frozen<Contents>>()
+  for edit tier in @tiers {
+    if tier.last_step >= step and tier.contents.take() is some(contents) { spent.push(contents) }
+  }
+
+  free(spent)
+}
