@@ -204,7 +204,7 @@ const exact_ranks = 1 << 24
 
 // A higher count is rounded as an F32, whose bits are in the order of its value. So a rank has at
 // most 28 bits.
-fn rank_of(count: Int) -> u32 {
+pub fn rank_of(count: Int) -> u32 {
   if count <= exact_ranks {
     u32(count)
   } else {
