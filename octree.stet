@@ -18,7 +18,9 @@ import ./src/geometry
 import ./src/grid
 import ./src/header { Header }
 import ./src/link
+import ./src/planes as cutting
 import ./src/query as queries
+import ./src/sight { Sight }
 
 pub type Position = geometry.Position
 pub type Color = geometry.Color
@@ -30,10 +32,13 @@ pub type Height = grid.Height
 pub type Count = cube.Count
 pub type Chunking = encoder.Chunking
 pub type ChunkLevels = header.ChunkLevels
+pub type Eye = sight.Eye
+pub type Plane = cutting.Plane
 pub type Query = queries.Query
 pub type ByteRange = link.ByteRange
 pub type BadScan = grid.BadScan
 pub type BadFile = damage.BadFile
+pub type BadCamera = sight.BadCamera
 
 // How many bytes `open` needs from the start of a file.
 pub const header_size = header.header_size
@@ -138,7 +143,53 @@ pub fn Cloud.query(self, box: Bounds, budget: Size, search_limit: Int? = none) -
     queries.leaves_nothing_out(result) and queries.points_held(result) == @point_count()
   }
 
+  Camera { header: @header, sight: Sight.plain(@header.grid) }.query(box, budget, search_limit)
+}
+
+// A cloud as it's seen from an eye, or cut by planes, or both. It has each of the cloud's ways of
+// asking for a view.
+pub type Camera { header: Header, sight: Sight }
+
+// With an eye, a view is finer where its cubes look larger. It leaves out any cube that's wholly
+// behind one of the planes, of which there can be 16. This reads nothing, so make one for each
+// frame.
+pub fn Cloud.camera(self, eye: Eye? = none, planes: [Plane] = []) -> Camera fails BadCamera {
+  Camera { header: @header, sight: Sight.new(@header.grid, eye, planes) }
+}
+
+// Does what `Cloud.view` does, through the camera.
+pub fn Camera.view(
+  self,
+  file: [u8],
+  box: Bounds,
+  budget: Size,
+  search_limit: Int? = none,
+) -> List<Cube> fails BadBox | BadFile {
+  claim if succeeds { result.size <= budget }
+
+  queries.finish_in(@query(box, budget, search_limit), file)
+}
+
+// Does what `Cloud.read_view` does. With an eye, `fetch` may have to go back in the file, but it's
+// never asked for the same bytes twice.
+pub fn Camera.read_view<E>(
+  self,
+  box: Bounds,
+  budget: Size,
+  fetch: fn(ByteRange) -> List<u8> fails E | BadFile,
+  search_limit: Int? = none,
+) -> List<Cube> fails E | BadFile | BadBox {
+  claim if succeeds { result.size <= budget }
+
+  @query(box, budget, search_limit).finish(fetch)
+}
+
+// Does what `Cloud.query` does.
+pub fn Camera.query(self, box: Bounds, budget: Size, search_limit: Int? = none) -> Query
+    fails BadBox {
+  claim if succeeds { result.budget == budget }
+
   Bounds { low, high } = box
   if not (low.x <= high.x and low.y <= high.y and low.z <= high.z) { fail BadBox {} }
-  queries.start(@header, @header.grid.cells_in(box), budget, search_limit)
+  queries.start(@header, @sight, @header.grid.cells_in(box), budget, search_limit)
 }

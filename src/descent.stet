@@ -436,7 +436,7 @@ fn Descent.below(
   Outcome { ending, below: Descent { box: @box, height, chunk_levels: @chunk_levels, branches } }
 }
 
-spec fn are_bounds_of(starts: [Int], sizes: [Int]) -> Bool {
+pub spec fn are_bounds_of(starts: [Int], sizes: [Int]) -> Bool {
   starts.size == sizes.size + 1
     and starts[0] == 0
     and (every i in 0..sizes.size { starts[i + 1] - starts[i] == sizes[i] })
@@ -446,7 +446,7 @@ spec fn are_bounds_of(starts: [Int], sizes: [Int]) -> Bool {
 }
 
 // Returns where parts of these sizes start, and where the last one ends.
-fn bounds_of(sizes: [Size]) -> List<Int> {
+pub fn bounds_of(sizes: [Size]) -> List<Int> {
   claim are_bounds_of(result, sizes) and result[sizes.size] == sizes.sum()
 
   var starts: List<Int> = [0]

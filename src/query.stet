@@ -2,16 +2,18 @@
 //
 // A coarse cube can touch the box while its points lie outside, so a level that doesn't fit may
 // have one below it that does. A query looks ahead for that, through levels of up to its search
-// limit.
+// limit. With an eye, steps take the place of levels.
 
 import ./chunk { points_under, shown_by }
 import ./cube { Cube, points_in }
 import ./damage { BadFile }
 import ./descent { Descent, Outcome }
+import ./frontier { Frontier }
 import ./grid { CellBox }
 import ./header { Header }
 import ./link { ByteRange }
 import ./shape { is_boundless }
+import ./sight { Sight }
 
 // A view that's being refined. It does no reading itself: fetch the ranges that `wanted` returns,
 // in any way and any order, and pass them to `refine`. `cubes` can be drawn at any time.
@@ -19,33 +21,58 @@ pub type Query {
   pub readonly budget: Size,
   search_limit: Int,
   pub readonly cubes: List<Cube>,  // The view so far, in tree order.
-  pending: Descent?,
+  pending: Pending?,
   growth: F64 = 1.0,  // How many times more cubes were in view after the last band than before it.
 }
   claim @cubes.size <= @budget <= @search_limit
 
   // No band is read for more cubes than the search limit, and a whole scan is never looked through.
-  claim if @pending is some(band) {
+  claim if @pending is some(:band(band)) {
     shown_by(band.branches) <= if is_boundless(band.box) { @budget } else { @search_limit }
   }
 
+// A view with an eye or planes goes by steps, and any other by bands.
+type Pending = band(Descent) | step(Frontier)
+
+// Returns how many cubes are in view before the next chunks are read.
+fn Pending.shown(self) -> Size {
+  match self {
+    :band(band) => band.shown()
+    :step(step) => step.nodes.size()
+  }
+}
+
 pub spec fn leaves_nothing_out(query: Query) -> Bool {
-  if query.pending is some(band) { is_boundless(band.box) } else { true }
+  query.pending is none or (query.pending is some(:band(band)) and is_boundless(band.box))
 }
 
 spec fn is_looking_ahead(query: Query) -> Bool {
-  query.pending is some(band) and shown_by(band.branches) > query.budget
+  match query.pending {
+    some(:band(band)) => shown_by(band.branches) > query.budget
+    some(:step(step)) => step.nodes.size() > query.budget
+    none => false
+  }
 }
 
 // How many points the cubes in view hold, if the box leaves nothing out.
 pub spec fn points_held(query: Query) -> Int {
-  if query.pending is some(band) { points_under(band.branches) } else { points_in(query.cubes) }
+  if query.pending is some(:band(band)) {
+    points_under(band.branches)
+  } else {
+    points_in(query.cubes)
+  }
 }
 
 // Starts with a view of just the root. `box` is none if it misses the scan.
-pub fn start(header: Header, box: CellBox?, budget: Size, given_limit: Int?) -> Query {
+pub fn start(
+  header: Header,
+  sight: Sight,
+  box: CellBox?,
+  budget: Size,
+  given_limit: Int?,
+) -> Query {
   claim result.budget == budget
-  claim if budget > 0 and box is some(cells) and is_boundless(cells) {
+  claim if budget > 0 and sight.is_plain() and box is some(cells) and is_boundless(cells) {
     leaves_nothing_out(result) and points_held(result) == header.point_count()
   }
 
@@ -53,9 +80,15 @@ pub fn start(header: Header, box: CellBox?, budget: Size, given_limit: Int?) -> 
   empty = Query { budget, search_limit, cubes: [], pending: none }
   root = header.root else return empty
   cells = box else return empty
-  if budget == 0 { return empty }
+  if budget == 0 or sight.misses_the_scan() { return empty }
 
-  Query { budget, search_limit, cubes: [root], pending: Descent.first(header, cells) }
+  pending = if sight.is_plain() {
+    Descent.first(header, cells).map(band => Pending.band(band))
+  } else {
+    Frontier.first(header, sight, cells).map(step => Pending.step(step))
+  }
+
+  Query { budget, search_limit, cubes: [root], pending }
 }
 
 // Whether the view is as good as the budget allows.
@@ -63,9 +96,15 @@ pub fn Query.is_done(self) -> Bool { @pending is none }
 
 // Returns the chunks that the next `refine` needs, in the file's order. There are none once it's
 // done.
-pub fn Query.wanted(self) -> List<ByteRange> { @pending?.wanted() else [] }
+pub fn Query.wanted(self) -> List<ByteRange> {
+  match @pending {
+    some(:band(band)) => band.wanted()
+    some(:step(step)) => step.wanted()
+    none => []
+  }
+}
 
-// Takes the bytes of each wanted range, in that order, and reads one more band. While the query
+// Takes the bytes of each wanted range, in that order, and reads as far as they go. While the query
 // looks ahead, its view stays the same until it finds a finer one. If this fails, the query is
 // unchanged, so the ranges can be fetched again.
 pub fn Query.refine(edit self, chunks: [List<u8>]) fails BadFile {
@@ -123,8 +162,8 @@ pub fn finish_in(take query: Query, file: [u8]) -> List<Cube> fails BadFile {
   take query.cubes
 }
 
-// Reads the pending band. If that leaves a band pending whose roots fit the budget, `cubes` is left
-// with anything in it, and otherwise with the best view so far.
+// Reads the wanted chunks. If that leaves a band or a step pending that fits the budget, `cubes` is
+// left with anything in it, and otherwise with the best view so far.
 fn Query.advance(edit self, chunks: [[u8]], shows_progress: Bool) fails BadFile {
   claim @budget == old @budget
   claim if leaves_nothing_out(old self) {
@@ -134,7 +173,18 @@ fn Query.advance(edit self, chunks: [[u8]], shows_progress: Bool) fails BadFile 
   claim if fails { identical(@pending, old @pending) }
   claim if fails and is_looking_ahead(old self) { @cubes == old @cubes }
 
-  band = @pending else return
+  if @pending is some(:step(step)) {
+    frontier.Outcome { ending, next } = step.read(chunks, @budget, @search_limit)
+    if ending is some(nodes) {
+      resize(edit @cubes, nodes.size())
+      nodes.write(edit @cubes)
+    }
+
+    @pending = if take next is some(own) { :step(own) } else { none }
+    return
+  }
+
+  some(:band(band)) = @pending else return
   bytes = chunks.sum(own => own.size)
 
   // While it looks ahead, nothing but `cubes` has the view, so that has to outlast a failure.
@@ -156,20 +206,24 @@ fn Query.advance(edit self, chunks: [[u8]], shows_progress: Bool) fails BadFile 
   }
 
   if below is some(next) { @growth = F64(next.shown()) / F64(band.shown()) }
-  if take replace(edit @pending, below) is some(done) { done.discard() }
+  pending: Pending? = if take below is some(next) { :band(next) } else { none }
+  if take replace(edit @pending, pending) is some(:band(done)) { done.discard() }
 }
 
-// Shows the pending band's roots, unless they're only being looked past.
+// Shows the pending band's roots or step's cubes, unless they're only being looked past.
 fn Query.show_pending(edit self) {
   claim @budget == old @budget
   claim leaves_nothing_out(self) == leaves_nothing_out(old self)
     and points_held(self) == points_held(old self)
   claim if is_looking_ahead(old self) { @cubes == old @cubes }
 
-  band = @pending else return
-  if band.shown() > @budget { return }
-  resize(edit @cubes, band.shown())
-  band.write(edit @cubes)
+  pending = @pending else return
+  if pending.shown() > @budget { return }
+  resize(edit @cubes, pending.shown())
+  match pending {
+    :band(band) => band.write(edit @cubes)
+    :step(step) => step.nodes.write(edit @cubes)
+  }
 }
 
 fn resize(edit cubes: List<Cube>, size: Size) {

@@ -67,6 +67,10 @@ pub fn Sight.new(grid: Grid, eye: Eye?, planes: [Plane]) -> Sight fails BadCamer
   Sight { grid, eye, planes: Planes.new(planes, grid.precision), scale: unit_scale(grid.precision) }
 }
 
+pub fn Sight.plain(grid: Grid) -> Sight {
+  Sight.new(grid, none, []) catch _ { panic("there's nothing to refuse") }
+}
+
 // Whether there's neither an eye nor a plane.
 pub fn Sight.is_plain(self) -> Bool { @eye is none and @planes.is_empty() }
 

@@ -73,3 +73,22 @@ test "an old file gets looking ahead too" {
   expect cloud.view(file, box, 1).map(cube => (cloud.center_of(cube), cube.count))
     == [(Position { x: 0.5, y: 0.5, z: 1.5 }, 1)]
 }
+
+test "an eye and a plane go by an old file's cells" {
+  // The points are (n, 0, 0) for n from 0 to 15.
+  file = bytes_of([
+    "5050434f0102000000000000f03f00000000000000000f00000000000000000000000000000000000000000000",
+    "000000000010000000000000004b00000100000059000000000000002d00000000000000632362103538b8a503",
+    "f70400a000c00103037602000a00b313005000180400000086000000000000003a00000000000000e551be8d03",
+    "0303033501a0005413000a403501a0005413000a40030303030303030394000a4009a00094000a4009a0009400",
+    "0a4009a00094000a4009a000",
+  ])
+
+  cloud = octree.open(file)
+  middle = Position { x: 8.0, y: 0.0, z: 0.0 }
+  cubes = cloud.camera(octree.Eye { position: middle }).view(file, octree.everywhere, 7)
+  expect cubes.map(cube => cube.count) == [4, 2, 1, 1, 2, 2, 4]
+
+  half = cloud.camera(planes: [octree.Plane { position: middle, direction: middle }])
+  expect half.view(file, octree.everywhere, 16) == cloud.decode(file)[7..]
+}

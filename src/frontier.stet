@@ -1,0 +1,207 @@
+// Goes down the tree for a camera, a step at a time, to the deepest step that fits a budget.
+//
+// It does for steps what descent.stet does for levels. A step has cubes of many heights, so they're
+// kept in one list, in which each knows where its children are. With no eye, the steps are levels.
+
+import parallel
+import ./cube { Cube }
+import ./damage { BadFile }
+import ./descent { bounds_of, free }
+import ./fates { Candidate, Fate, size_after }
+import ./grid { CellBox }
+import ./header { Header }
+import ./link { ByteRange }
+import ./sight { Sight, Step, unsplit }
+import ./tiers { Origin, Tiers, root_origin }
+
+// A cube in view. It's whole if the box and the planes keep all of it.
+data Node { cube: Cube, origin: Origin, step: Step, is_whole: Bool }
+
+// Some neighboring cubes, which one core works on. `step` is the first that splits any of them, and
+// `due` has the tiers that it needs.
+type Part { nodes: List<Node>, step: Step, due: List<u32> }
+
+const part_size = 2048
+
+fn Part.of(take nodes: List<Node>) -> Frozen<Part> {
+  var step = unsplit, due = List<u32>()
+  for node in nodes {
+    if node.step > step { due.clear() }
+    step = max(step, node.step)
+    if node.step == step and due.last() != node.origin.tier { due.push(node.origin.tier) }
+  }
+
+  Frozen.of(Part { nodes, step, due })
+}
+
+// Cubes in tree order. A copy shares them.
+pub type Nodes { parts: List<Frozen<Part>> }
+
+pub fn Nodes.size(self) -> Size { @parts.sum(part => part.nodes.size) }
+
+// Writes the cubes in a list that's just long enough.
+pub fn Nodes.write(self, edit cubes: [Cube]) {
+  parallel.parts(edit cubes, bounds_of(@parts.map(part => part.nodes.size)), (index, edit own) => {
+    for at, node in @parts[index].nodes { own[at] = node.cube }
+  })
+}
+
+// The cubes of one step, and all that it takes to go on to the next.
+pub type Frontier { sight: Sight, box: CellBox, pub readonly nodes: Nodes, tiers: Tiers }
+
+// Returns the first step, which is the root, unless no step would split that.
+pub fn Frontier.first(header: Header, sight: Sight, box: CellBox) -> Frontier? {
+  root = try header.root
+  step = sight.step_of(root)
+  if step == unsplit { return none }
+
+  is_whole = sight.share_of(root, box) is :all_of_it
+  part = Part.of([Node { cube: root, origin: root_origin, step, is_whole }])
+  var first = Frontier {
+    sight,
+    box,
+    nodes: Nodes { parts: [part] },
+    tiers: Tiers.new(header, sight),
+  }
+
+  first.tiers.ask_for(part.due) catch _ { panic("one chunk can't be out of order") }
+  first
+}
+
+pub fn Frontier.wanted(self) -> List<ByteRange> { @tiers.wanted() }
+
+// What a round of chunks leads to. If the next frontier fits the budget, it's the best view so far.
+// Otherwise `ending` is, and if there's none, the best is from an earlier round.
+pub data Outcome { ending: Nodes? = none, next: Frontier? = none }
+
+// Takes the bytes of each wanted chunk, and goes through steps until one needs more. It works on a
+// copy, so that a failure changes nothing.
+pub fn Frontier.read(self, chunks: [[u8]], budget: Size, search_limit: Int) -> Outcome
+    fails BadFile {
+  var own = copy self, ending: Nodes? = none
+  own.tiers.receive(chunks, @sight)
+  var (step, due) = @next_step()
+  loop {
+    own.tiers.decode(due, @sight)
+    all = parallel.map(own.nodes.parts, part => own.fates_in(part, step))
+    cost = parallel.map(all, fates => size_after(fates)).sum()
+    if cost <= budget {
+      ending = none
+    } else {
+      // A view that ends here is kept in case no deeper step fits.
+      if own.nodes.size() <= budget { ending = own.after(own.fitted(all, budget)) }
+      if cost > search_limit or own.enclosed_count(all) > budget { return Outcome { ending } }
+    }
+
+    free(replace(edit own.nodes, own.after(all)).parts)
+    own.tiers.pass(step)
+    (step, due) = own.next_step()
+    if step == unsplit {
+      return Outcome { ending: if cost <= budget { own.nodes } else { ending } }
+    }
+
+    own.tiers.ask_for(due)
+    if not own.wanted().is_empty() { return Outcome { ending, next: own } }
+  }
+}
+
+// Returns the next step that splits any cube, and the tiers that it needs.
+fn Frontier.next_step(self) -> (Step, List<u32>) {
+  step = @nodes.parts.map(part => part.step).max() else unsplit
+  var due = Set<u32>()
+  for part in @nodes.parts {
+    if part.step == step { due.extend(part.due) }
+  }
+
+  (step, due.keys())
+}
+
+fn Frontier.fates_in(self, part: Part, step: Step) -> List<Fate> {
+  if part.step != step { return List.filled(part.nodes.size, Fate {}) }
+  part.nodes.map(node => if node.step == step { @split_of(node) } else { Fate {} })
+}
+
+inline fn Frontier.split_of(self, node: Node) -> Fate {
+  families = @tiers.families(node.origin.tier)
+  set = families.set_of(node.origin)
+  if node.is_whole { return Fate { is_split: true, seen: set, whole: set } }
+
+  var fate = Fate { is_split: true }, rest = set
+  for index in 0..set.count_ones() {
+    bit = rest & (0 -% rest)
+    rest ^= bit
+    share = @sight.share_of(families.child(node.origin, index).0, @box)
+    if share is not :nothing { fate.seen |= bit }
+    if share is :all_of_it { fate.whole |= bit }
+  }
+
+  fate
+}
+
+// Returns how many cubes are whole after a step. Each of those has an occupied cube in view at
+// every depth below it, so no later step is smaller than that.
+fn Frontier.enclosed_count(self, all: [List<Fate>]) -> Size {
+  parallel
+    .filled_by(all.size, index => {
+      var count = 0
+      for at, node in @nodes.parts[index].nodes {
+        fate = all[index][at]
+        count += if fate.is_split { fate.whole.count_ones() } else { Int(node.is_whole) }
+      }
+
+      count
+    })
+    .sum()
+}
+
+// Leaves only the splits that there's room for.
+fn Frontier.fitted(self, all: [List<Fate>], budget: Size) -> List<List<Fate>> {
+  candidates = parallel.filled_by(all.size, index => {
+    var own = List<Candidate>()
+    for at, Node { cube, .. } in @nodes.parts[index].nodes {
+      if all[index][at].takes_room() {
+        own.push(Candidate.new(@sight.apparent_size(cube), cube.count, index, at))
+      }
+    }
+
+    own
+  })
+
+  fates.fit(all, candidates.flatten(), budget)
+}
+
+// Returns the cubes that are in view after these splits.
+fn Frontier.after(self, all: [List<Fate>]) -> Nodes {
+  parts = parallel.filled_by(all.size, index => @split(@nodes.parts[index], all[index]))
+  Nodes { parts: parts.flatten() }
+}
+
+// A part that grows too long is divided evenly.
+fn Frontier.split(self, part: Frozen<Part>, own: [Fate]) -> List<Frozen<Part>> {
+  if not own.any(fate => fate.is_split) { return [part] }
+
+  size = size_after(own)
+  share = size.ceil_div(max(size / part_size, 1))
+  var parts = List<Frozen<Part>>(), nodes = List<Node>()
+  for at, node in part.nodes {
+    if nodes.is_empty() { nodes.reserve_exact(share + 7) }
+    if own[at].is_split { @add_children(node, own[at], edit nodes) } else { nodes.push(node) }
+    if nodes.size >= max(share, 1) { parts.push(Part.of(replace(edit nodes, []))) }
+  }
+
+  if not nodes.is_empty() { parts.push(Part.of(nodes)) }
+  parts
+}
+
+inline fn Frontier.add_children(self, parent: Node, fate: Fate, edit nodes: List<Node>) {
+  families = @tiers.families(parent.origin.tier)
+  set = families.set_of(parent.origin)
+  var rest = fate.seen
+  while rest != 0 {
+    bit = rest & (0 -% rest)
+    rest ^= bit
+    (child, origin) = families.child(parent.origin, (set & (bit - 1)).count_ones())
+    is_whole = fate.whole & bit != 0
+    nodes.push(Node { cube: child, origin, step: @sight.step_of(child), is_whole })
+  }
+}
