@@ -5,7 +5,7 @@ import random
 import ./model { along }
 import ./plain { Stage }
 
-const chunkings = [
+pub const chunkings = [
   Chunking {},
   Chunking { levels: 1, cubes: 1 },
   Chunking { levels: 2, cubes: 6 },
@@ -15,7 +15,7 @@ const chunkings = [
 
 // Returns up to 80 points, in clusters that are up to 2^32 steps wide. Many of them repeat another,
 // or lie just on a step or halfway between two.
-fn scan(edit rng: random.Rng, step: F64) -> List<Point> {
+pub fn scan(edit rng: random.Rng, step: F64) -> List<Point> {
   width = 1 << [0, 2, 3, 5, 9, 31][rng.below(6)]
   start = rng.between(-1_000_000_000_000, 1_000_000_000_000) * rng.below(2) - width / 2
   var steps = [0, 0, 0]
@@ -30,7 +30,7 @@ fn scan(edit rng: random.Rng, step: F64) -> List<Point> {
 }
 
 // Returns a box whose sides pass through points, pass near them, or are infinite.
-fn box_near(points: [Point], edit rng: random.Rng, step: F64) -> Bounds {
+pub fn box_near(points: [Point], edit rng: random.Rng, step: F64) -> Bounds {
   if points.is_empty() { return everywhere }
   a = points[rng.below(points.size)].position
   b = points[rng.below(points.size)].position
@@ -46,19 +46,19 @@ fn box_near(points: [Point], edit rng: random.Rng, step: F64) -> Bounds {
   }
 }
 
-fn holds(cloud: Cloud, cube: Cube, point: Point) -> Bool {
+pub fn holds(cloud: Cloud, cube: Cube, point: Point) -> Bool {
   Bounds { low, high } = cloud.bounds_of(cube)
   [0, 1, 2].all(axis => along(low, axis) <= along(point.position, axis) < along(high, axis))
 }
 
-fn is_in(point: Point, box: Bounds) -> Bool {
+pub fn is_in(point: Point, box: Bounds) -> Bool {
   [0, 1, 2].all(
     axis => along(box.low, axis) <= along(point.position, axis) <= along(box.high, axis)
   )
 }
 
 // Each point in the box is in one cube, and each cube tells the truth about the points in it.
-fn expect_faithful(cloud: Cloud, cubes: [Cube], points: [Point], box: Bounds) {
+pub fn expect_faithful(cloud: Cloud, cubes: [Cube], points: [Point], box: Bounds) {
   for point in points {
     if is_in(point, box) { expect cubes.count(cube => holds(cloud, cube, point)) == 1 }
   }
@@ -160,7 +160,7 @@ test "a file and each stage of a query are the plain version's" (seed: u64) {
 // Returns a scan of up to 100 points, a box that they mostly just miss, a budget and a search
 // limit. The points lie in a few layers, so that the levels' sizes can rise and fall more than
 // once.
-fn grazing(edit rng: random.Rng) -> (List<Point>, Bounds, Size, Int?) {
+pub fn grazing(edit rng: random.Rng) -> (List<Point>, Bounds, Size, Int?) {
   (width, side) = (1 << rng.between(3, 6), rng.between(1, 31))
   layers = List.filled_by(3, _ => side - 1 - rng.below(1 << rng.below(4)))
   points = List.filled_by(rng.between(1, 100), _ => {
@@ -176,7 +176,10 @@ fn grazing(edit rng: random.Rng) -> (List<Point>, Bounds, Size, Int?) {
 }
 
 fn stages_of(file: [u8], box: Bounds, budget: Size, limit: Int?) -> List<Stage> {
-  var query = octree.open(file).query(box, budget, limit)
+  stages_in(file, octree.open(file).query(box, budget, limit))
+}
+
+pub fn stages_in(file: [u8], take query: octree.Query) -> List<Stage> {
   var stages: List<Stage> = [Stage { wanted: [], cubes: query.cubes }]
   while not query.is_done() {
     wanted = query.wanted()
@@ -210,7 +213,7 @@ test "many grazing views are made finer by looking ahead, and many aren't" {
 }
 
 // Whether each of some cubes is inside one of the others.
-fn are_within(fine: [Cube], coarse: [Cube]) -> Bool {
+pub fn are_within(fine: [Cube], coarse: [Cube]) -> Bool {
   fine.all(part => coarse.any(whole => {
     (a, b) = (part.corner, whole.corner)
     part.height <= whole.height
