@@ -1,6 +1,6 @@
 import crc
 import octree {
-  BadBox, BadFile, Bounds, ByteRange, Chunking, Color, Cube, Point, Position, everywhere,
+  BadBox, BadFile, Bounds, ByteRange, Chunking, Color, Cube, Eye, Point, Position, everywhere,
   header_size,
 }
 import random
@@ -219,4 +219,54 @@ test "two links can't share a chunk" {
   file.copy_items(first_link, first_link + 24, 24)
   reseal(edit file)
   expect octree.open(file).decode(file) fails :malformed
+
+  // From here, the two links are followed in different steps.
+  camera = octree.open(file).camera(Eye { position: Position { x: -1.0, y: 0.0, z: 0.0 } })
+  expect camera.view(file, everywhere, 9) fails BadFile.malformed
+}
+
+test "a camera notices damage in just the chunks that it reads, and gives the same reasons" {
+  var file = octree.encode(points, 1.0, Chunking { levels: each(1, 2), cubes: 4 })
+  camera = octree.open(file).camera(Eye { position: points[0].position, cutoff: 0.4 })
+  var ranges = List<ByteRange>()
+  sound = camera.read_view(everywhere, 99, range => {
+    ranges.push(range)
+    fetch(file, range, true)
+  })
+
+  expect ranges.sum(range => range.size) < file.size - header_size
+  for at in header_size..file.size {
+    file[at] ^= 1 << (at % 8)
+    if ranges.any(range => range.offset <= at < range.offset + range.size) {
+      expect camera.view(file, everywhere, 99) fails BadFile.bad_checksum
+      expect camera.view(file[..at], everywhere, 99) fails BadFile.truncated
+      expect camera.read_view(
+        everywhere,
+        99,
+        range => fetch(file[..at], range, false),
+      ) fails BadFile.truncated
+    } else {
+      expect camera.view(file, everywhere, 99) == sound
+    }
+
+    file[at] ^= 1 << (at % 8)
+  }
+}
+
+test "a camera's refinement that fails can be tried again, even while it looks ahead" {
+  file = octree.encode(grazed, 1.0, Chunking { levels: 1, cubes: 4 })
+  camera = octree.open(file).camera(Eye { position: Position { x: 0.0, y: 0.0, z: 30.0 } })
+  expect camera.view(file, upper, 6) != camera.view(file, upper, 6, search_limit: 6)
+
+  var query = camera.query(upper, 6)
+  while not query.is_done() {
+    chunks = query.wanted().map(range => fetch(file, range, true))
+    before = copy query.cubes
+    expect query.refine(chunks[1..]) fails :truncated
+    expect query.refine(chunks.map(chunk => chunk.map(byte => ~byte))) fails :bad_checksum
+    expect query.cubes == before
+    query.refine(chunks)
+  }
+
+  expect query.cubes == camera.view(file, upper, 6) and query.cubes.size == 5
 }

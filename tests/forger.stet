@@ -2,7 +2,7 @@
 // package's public calls make of that.
 
 import crc
-import octree { Bounds, Cloud, Cube, everywhere, header_size }
+import octree { Bounds, Cloud, Cube, Eye, Plane, Position, Query, everywhere, header_size }
 import random { Rng }
 import ../src/link { link_size }
 import ./plain
@@ -111,14 +111,17 @@ pub fn judge(file: [u8], box: Bounds, budget: Size, limit: Int? = none) -> Verdi
     }
 
     if view is some(cubes) and cubes.size > budget { return :broken("a view fits its budget") }
-    if broken_in_stages(cloud, file, own_box, budget, limit, view) is some(rule) {
-      return :broken(rule)
-    }
+    query = cloud.query(own_box, budget, limit) catch _ { return :broken("the box is accepted") }
+    if broken_in_stages(query, file, budget, view) is some(rule) { return :broken(rule) }
   }
 
   decoded = unless_refused(() => cloud.decode(file))
   if decoded != unless_refused(() => plain.view(file, everywhere, 8 * file.size)) {
     return :broken("the decoded cubes are the plain version's")
+  }
+
+  if broken_by_camera(cloud, file, box, budget, limit, decoded) is some(rule) {
+    return :broken(rule)
   }
 
   cubes = decoded else return :refused
@@ -129,17 +132,50 @@ pub fn judge(file: [u8], box: Bounds, budget: Size, limit: Int? = none) -> Verdi
   }
 }
 
-fn broken_in_stages(
+// Looks from the scan's lowest corner, with and without a plane through it.
+fn broken_by_camera(
   cloud: Cloud,
   file: [u8],
   box: Bounds,
   budget: Size,
   limit: Int?,
-  view: List<Cube>?,
+  decoded: List<Cube>?,
 ) -> Text? {
-  var query = cloud.query(box, budget, limit) catch _ { return "the box is accepted" }
+  position = try cloud.bounds()?.low
+  half = Plane { position, direction: Position { x: 1.0, y: -1.0, z: 0.5 } }
+
+  // A forged header can put that corner too far out.
+  whole = cloud.camera(Eye { position }) catch _ { return none }
+  cut = cloud.camera(Eye { position }, [half]) catch _ { return "the plane is accepted" }
+  if unless_refused(() => whole.view(file, everywhere, 8 * file.size)) != decoded {
+    return "with budget to spare, an eye sees the decoded cubes, or refuses them too"
+  }
+
+  for (camera, own_box) in [(whole, everywhere), (cut, box)] {
+    view = unless_refused(() => camera.view(file, own_box, budget, limit))
+    if view is none and decoded is not none { return "a file that decodes has a camera's view" }
+    if own_box == everywhere and view is some(cubes) {
+      if cubes.sum(cube => cube.count) != cloud.point_count() { return "an eye sees every point" }
+    }
+
+    query = camera.query(own_box, budget, limit) catch _ { return "the box is accepted" }
+    if broken_in_stages(query, file, budget, view) is some(rule) { return rule }
+  }
+
+  none
+}
+
+fn broken_in_stages(take query: Query, file: [u8], budget: Size, view: List<Cube>?) -> Text? {
+  var fetched = List<octree.ByteRange>()
   while not query.is_done() {
     (cubes, wanted) = (copy query.cubes, query.wanted())
+    fetched.extend(wanted)
+    fetched.sort_by(range => (range.offset, range.size))
+    for index in 1..fetched.size {
+      last = fetched[index - 1]
+      if fetched[index].offset < last.offset + last.size { return "no byte is fetched twice" }
+    }
+
     query.refine(
       wanted.map(range => copy (file.slice(range.offset, range.offset + range.size) else []))
     ) catch _ {
