@@ -130,7 +130,7 @@ inline fn Frontier.split_of(self, node: Node) -> Fate {
   for index in 0..set.count_ones() {
     bit = rest & (0 -% rest)
     rest ^= bit
-    share = @sight.share_of(families.child(node.origin, index).0, @box)
+    share = @sight.share_of(families.cube(families.start_of(node.origin) + index), @box)
     if share is not :nothing { fate.seen |= bit }
     if share is :all_of_it { fate.whole |= bit }
   }
@@ -195,13 +195,17 @@ fn Frontier.split(self, part: Frozen<Part>, own: [Fate]) -> List<Frozen<Part>> {
 
 inline fn Frontier.add_children(self, parent: Node, fate: Fate, edit nodes: List<Node>) {
   families = @tiers.families(parent.origin.tier)
-  set = families.set_of(parent.origin)
+  (set, start) = (families.set_of(parent.origin), families.start_of(parent.origin))
   var rest = fate.seen
   while rest != 0 {
     bit = rest & (0 -% rest)
     rest ^= bit
-    (child, origin) = families.child(parent.origin, (set & (bit - 1)).count_ones())
-    is_whole = fate.whole & bit != 0
-    nodes.push(Node { cube: child, origin, step: @sight.step_of(child), is_whole })
+    place = start + (set & (bit - 1)).count_ones()
+    nodes.push(Node {
+      cube: families.cube(place),
+      origin: families.origin(place),
+      step: families.step(place),
+      is_whole: fate.whole & bit != 0,
+    })
   }
 }

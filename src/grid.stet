@@ -166,6 +166,23 @@ pub fn Grid.bounds_of(self, cells: CellBox) -> Bounds {
   }
 }
 
+// Does what `bounds_of` does for a cube that's `side` cells wide, in a way that suits vectors. Its
+// sums are exact, so the edges are the same.
+pub inline fn Grid.bounds_from(self, corner: Cell, side: F64) -> Bounds {
+  x = F64(@x.first) + F64(corner.x)
+  y = F64(@y.first) + F64(corner.y)
+  z = F64(@z.first) + F64(corner.z)
+  ruler = @ruler()
+  Bounds {
+    low: Position { x: edge_at(x, ruler), y: edge_at(y, ruler), z: edge_at(z, ruler) },
+    high: Position {
+      x: edge_at(x + side, ruler),
+      y: edge_at(y + side, ruler),
+      z: edge_at(z + side, ruler),
+    },
+  }
+}
+
 inline fn Grid.ruler(self) -> Ruler { Ruler.new(@precision, @is_centered) }
 
 inline fn Ruler.new(precision: F64, is_centered: Bool) -> Ruler {
@@ -296,7 +313,7 @@ inline fn lesser(a: F64, b: F64) -> F64 {
   if a < b { a } else { b }
 }
 
-inline fn greater(a: F64, b: F64) -> F64 {
+pub inline fn greater(a: F64, b: F64) -> F64 {
   if a > b { a } else { b }
 }
 

@@ -2,7 +2,7 @@
 
 import ./cube { Cube }
 import ./geometry { Bounds, Position, unit_scale }
-import ./grid { Cell, CellBox, Grid, is_within, max_cell }
+import ./grid { Cell, CellBox, Grid, greater, is_within, max_cell }
 import ./planes { Plane, Planes, Share }
 
 pub const max_planes = 16
@@ -91,50 +91,40 @@ fn is_at_most(a: Cell, b: Cell) -> Bool { a.x <= b.x and a.y <= b.y and a.z <= b
 
 // With no eye, this is the cube's width in cells, which makes each step a level.
 pub inline fn Sight.apparent_size(self, of: Cube) -> F64 {
-  eye = @eye?.position else return F64(1 << of.height)
-  Bounds { low, high } = cube.bounds(of, @grid)
-  @size_at(
-    of.height,
-    gap(low.x, high.x, eye.x),
-    gap(low.y, high.y, eye.y),
-    gap(low.z, high.z, eye.z),
-  )
+  side = F64(1 << of.height)
+  if @eye is some(eye) { @size_from(eye.position, of.corner, side) } else { side }
 }
 
-inline fn gap(low: F64, high: F64, at: F64) -> F64 { max(max(low - at, at - high), 0.0) }
-
-// Takes a cube's distance from the eye along each axis.
-inline fn Sight.size_at(self, height: Int, x: F64, y: F64, z: F64) -> F64 {
-  (across, along, up) = (x * @scale, y * @scale, z * @scale)
+inline fn Sight.size_from(self, eye: Position, corner: Cell, side: F64) -> F64 {
+  Bounds { low, high } = @grid.bounds_from(corner, side)
+  x = gap(low.x, high.x, eye.x) * @scale
+  y = gap(low.y, high.y, eye.y) * @scale
+  z = gap(low.z, high.z, eye.z) * @scale
   cell = @grid.precision * @scale
-  cell * F64(1 << height) / max((across * across + along * along + up * up).sqrt(), cell)
+  cell * side / greater((x * x + y * y + z * z).sqrt(), cell)
 }
 
-pub inline fn Sight.step_of(self, of: Cube) -> Step {
-  if of.height == 0 { return unsplit }
-  size = @apparent_size(of)
-  if size <= (@eye?.cutoff else 0.0) { unsplit } else { step_for(size) }
+inline fn gap(low: F64, high: F64, at: F64) -> F64 { greater(greater(low - at, at - high), 0.0) }
+
+pub fn Sight.step_of(self, of: Cube) -> Step {
+  @steps_of([of.corner.x], [of.corner.y], [of.corner.z], of.height)[0]
 }
 
-inline fn step_for(size: F64) -> Step { u16((size.bits() - 1) >> 52) }
+// Takes the corners of some cubes of one height.
+pub simd fn Sight.steps_of(self, xs: [u32], ys: [u32], zs: [u32], height: Int) -> List<Step> {
+  require ys.size == xs.size, zs.size == xs.size, 0 <= height <= 32
 
-// Takes two cubes of one height, and returns a step after which none of the cubes of that height
-// from one to the other is split.
-pub fn Sight.last_step(self, first: Cube, last: Cube) -> Step {
-  eye = @eye?.position else return step_for(@apparent_size(first))
+  var steps = List.filled(xs.size, unsplit)
+  if height == 0 { return steps }
 
-  // None of them is farther away than the far corner of their common ancestor.
-  (a, b) = (first.corner, last.corner)
-  height = max(((a.x ^ b.x) | (a.y ^ b.y) | (a.z ^ b.z)).bit_width(), Int(first.height))
-  above = u32.wrap(-(1 << height))
-  corner = Cell { x: a.x & above, y: a.y & above, z: a.z & above }
-  Bounds { low, high } = cube.bounds(Cube { ..first, corner, height: u8(height) }, @grid)
-  step_for(
-    @size_at(
-      first.height,
-      max(high.x - eye.x, eye.x - low.x),
-      max(high.y - eye.y, eye.y - low.y),
-      max(high.z - eye.z, eye.z - low.z),
-    )
-  )
+  side = F64(1 << height)
+  Eye { position, cutoff } = @eye else return List.filled(xs.size, step_for(side))
+  for index, edit step in steps {
+    size = @size_from(position, Cell { x: xs[index], y: ys[index], z: zs[index] }, side)
+    step = if size <= cutoff { unsplit } else { step_for(size) }
+  }
+
+  steps
 }
+
+inline fn step_for(size: F64) -> Step { u16.wrap((size.bits() -% 1) >> 52) }

@@ -64,11 +64,10 @@ test "on any path down the tree, steps come in order, and shares agree" (seed: u
   while parent.height > 0 {
     children = List.filled_by(8, octant => plain.child_of(parent, octant))
     share = sight.share_of(parent, box)
-    last = sight.last_step(children[0], children[7])
     for child in children {
       expect sight.apparent_size(child) <= sight.apparent_size(parent) / 2.0
       expect sight.step_of(child) < sight.step_of(parent)
-      expect child.height == 0 or unsplit < last <= sight.step_of(child)
+      expect cells.bounds_from(child.corner, F64(1 << child.height)) == cube.bounds(child, cells)
       expect share is :some_of_it or sight.share_of(child, box) == share
     }
 

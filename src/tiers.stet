@@ -14,7 +14,7 @@ import ./layer { Layer, Run }
 import ./level { Level }
 import ./link { ByteRange }
 import ./listing { cube_at }
-import ./sight { Sight, Step }
+import ./sight { Sight, Step, unsplit }
 
 // Where a cube's children are: the number of the tier that has them, and the cube's place among
 // that tier's parents.
@@ -52,22 +52,28 @@ pub type Families {
   sets: List<u8>,
   starts: List<u32>,  // The place of each parent's first child.
   children: Frozen<Layer>,
+  steps: List<Step>,  // These are by place, as are the children.
 
-  // The children are shared among tiers that are numbered from `first_tier` on, and that begin at
-  // these places.
+  // The children are shared among tiers that are numbered from `first_tier` on. `owners` has each
+  // child's, counted from there, and `firsts` has the place at which each begins.
+  owners: List<u32>,
   firsts: List<Size>,
   first_tier: u32 = 0,
 }
 
 pub inline fn Families.set_of(self, parent: Origin) -> u8 { @sets[parent.place] }
 
-// Returns one of a parent's children, by how many come before it. The origin means nothing for a
-// child at full depth.
-pub inline fn Families.child(self, parent: Origin, index: Size) -> (Cube, Origin) {
-  place = Int(@starts[parent.place]) + index
-  own = @firsts[1..].partition_point(first => first <= place)
-  origin = Origin { tier: @first_tier + u32(own), place: u32(place - @firsts[own]) }
-  (cube_at(@children, place), origin)
+// Returns the place of a parent's first child. The others follow it.
+pub inline fn Families.start_of(self, parent: Origin) -> Size { @starts[parent.place] }
+
+pub inline fn Families.cube(self, place: Size) -> Cube { cube_at(@children, place) }
+
+pub inline fn Families.step(self, place: Size) -> Step { @steps[place] }
+
+// This means nothing for a child at full depth.
+pub inline fn Families.origin(self, place: Size) -> Origin {
+  owner = @owners[place]
+  Origin { tier: @first_tier + owner, place: u32(place - @firsts[owner]) }
 }
 
 // Starts with the root's tier, which isn't wanted yet.
@@ -75,16 +81,20 @@ pub fn Tiers.new(header: Header, sight: Sight) -> Tiers {
   var tiers = List<Tier>()
   if header.root is some(root) and header.first_chunk is some(first) {
     roots = Run.of_cubes(root.height, [root], all_cells)
-    tiers.push(Tier.of(roots, :unfetched(Branch { link: first, roots }), sight))
+    tiers.push(Tier.of(:unfetched(Branch { link: first, roots }), [sight.step_of(root)]))
   }
 
   Tiers { depth: header.grid.depth(), chunk_levels: header.chunk_levels, tiers }
 }
 
-fn Tier.of(parents: Run, take contents: Contents, sight: Sight) -> Tier {
-  first = cube_at(parents.layer, parents.first)
-  last = cube_at(parents.layer, parents.first + parents.size - 1)
-  Tier { last_step: sight.last_step(first, last), contents: Frozen.of(contents) }
+// Takes the step of each of its parents.
+simd fn Tier.of(take contents: Contents, steps: [Step]) -> Tier {
+  var last_step = Step.max_value()
+  for step in steps {
+    last_step = min(last_step, if step == unsplit { Step.max_value() } else { step })
+  }
+
+  Tier { last_step, contents: Frozen.of(contents) }
 }
 
 fn Tiers.contents(self, tier: u32) -> read Contents {
@@ -159,33 +169,46 @@ fn Tiers.read(self, rest: Rest, sight: Sight) -> (Families, List<Tier>) fails Ba
   (sets, height) = (level.wanted, parents.layer.height - 1)
   if height > 0 and (@depth - height) % @chunk_levels == 0 {
     branches = chunk.branches_in(level)
-    firsts = branches.map(branch => branch.roots.first)
-    below = branches.map(branch => Tier.of(branch.roots, :unfetched(branch), sight))
-    return (Families.of(sets, branches[0].roots.layer, firsts), below)
+    sizes = branches.map(branch => branch.roots.size)
+    families = Families.of(sets, branches[0].roots.layer, sizes, sight)
+    below = branches.map(branch => {
+      Tier.of(:unfetched(branch), families.steps[branch.roots.first..][..branch.roots.size])
+    })
+
+    return (families, below)
   }
 
   (children, size) = level.descend()
-  var below = List<Tier>()
-  if height > 0 {
-    next = Rest { parents: children, chunk: bytes, at: at + size }
-    below.push(Tier.of(children, :fetched(next), sight))
-  }
+  families = Families.of(sets, children.layer, [children.size], sight)
+  if height == 0 { return (families, []) }
 
-  (Families.of(sets, children.layer, [0]), below)
+  next = Tier.of(:fetched(Rest { parents: children, chunk: bytes, at: at + size }), families.steps)
+  (families, [next])
 }
 
+// `sizes` says how many of the children each tier below has.
 fn Families.of(
   take sets: List<u8>,
   take children: Frozen<Layer>,
-  take firsts: List<Size>,
+  sizes: [Size],
+  sight: Sight,
 ) -> Families {
-  var starts = List.filled(sets.size, u32(0)), place = 0
+  var starts = List.filled(sets.size, u32(0)), size = 0
   for index, set in sets {
-    starts[index] = u32(place)
-    place += set.count_ones()
+    starts[index] = u32(size)
+    size += set.count_ones()
   }
 
-  Families { sets, starts, children, firsts }
+  var owners = List<u32>(), firsts = List<Size>()
+  owners.reserve_exact(size)
+  for owner, share in sizes {
+    firsts.push(owners.size)
+    owners.grow_by(share, u32(owner))
+  }
+
+  Layer { xs, ys, zs, height, .. } = children
+  steps = sight.steps_of(xs[..size], ys[..size], zs[..size], height)
+  Families { sets, starts, children, steps, owners, firsts }
 }
 
 fn Tiers.store(edit self, tiers: [u32], take found: List<(Families, List<Tier>)>) {

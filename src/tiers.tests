@@ -33,7 +33,10 @@ test "cubes can be split in any order, and no chunk is wanted twice" (seed: u64)
     for index, (own, origin) in cubes {
       if splits[index] {
         families = tiers.families(origin.tier)
-        for n in 0..families.set_of(origin).count_ones() { below.push(families.child(origin, n)) }
+        for n in 0..families.set_of(origin).count_ones() {
+          place = families.start_of(origin) + n
+          below.push((families.cube(place), families.origin(place)))
+        }
       } else {
         below.push((own, origin))
       }
