@@ -1,16 +1,22 @@
 // Decides which cubes a camera's view splits, when there isn't room for a whole step.
 //
 // The rule is plan.stet's, but the largest-looking cubes go first. Ties go to the fullest, and then
-// by tree order.
+// by tree order. The cubes are put in buckets by how large they look, and a bucket is only sorted
+// if there isn't room for all of it.
 
 import parallel
 import ./plan { rank_of }
 
 // What becomes of one cube in a step.
 pub data Fate {
-  is_split: Bool = false,
-  seen: u8 = 0,   // If the step would split it, the set of its children that are in view.
-  whole: u8 = 0,  // Those of them that the box and the planes keep all of.
+  is_split: Bool,
+  seen: u8,   // The set of its children that are in view, if the step would split it.
+  whole: u8,  // Those of them that the box and the planes keep all of.
+}
+
+// A cube that the step leaves alone stands in for an only child.
+pub inline fn Fate.unsplit(is_whole: Bool) -> Fate {
+  Fate { is_split: false, seen: 1, whole: u8(is_whole) }
 }
 
 // Returns how many cubes take its place.
@@ -24,10 +30,17 @@ pub inline fn Fate.takes_room(self) -> Bool { @size() > 1 }
 pub fn size_after(fates: [Fate]) -> Size { fates.sum(fate => fate.size()) }
 
 // A cube whose split takes room, and where its fate is.
-pub type Candidate { apparent_size: F64, rank: u32, part: u32, index: u32 }
+pub type Candidate { apparent_size: F64, rank: u32, part: u32, index: u32, added: u8 }
 
-pub inline fn Candidate.new(apparent_size: F64, count: Int, part: Size, index: Size) -> Candidate {
-  Candidate { apparent_size, rank: rank_of(count), part: u32(part), index: u32(index) }
+pub inline fn Candidate.new(
+  fate: Fate,
+  apparent_size: F64,
+  count: Int,
+  part: Size,
+  index: Size,
+) -> Candidate {
+  (rank, added) = (rank_of(count), u8(fate.size() - 1))
+  Candidate { apparent_size, rank, part: u32(part), index: u32(index), added }
 }
 
 inline fn Candidate.goes_before(self, other: Candidate) -> Bool {
@@ -36,27 +49,56 @@ inline fn Candidate.goes_before(self, other: Candidate) -> Bool {
   (@part, @index) < (other.part, other.index)
 }
 
-// Takes the fates of a whole step, part by part, and leaves only the splits that there's room for.
-pub fn fit(
-  take all: List<List<Fate>>,
-  take candidates: List<Candidate>,
-  budget: Size,
-) -> List<List<Fate>> {
-  var fates = parallel.map(all, own => own.map(fate => Fate {
-    ..fate,
-    is_split: fate.size() <= 1 and fate.is_split,
-  }))
+const bucket_bits = 6
 
+// The cubes that a step splits look larger than one power of two, and no larger than the next. So
+// the top bits of their fractions are in the order of their sizes.
+inline fn Candidate.bucket(self) -> Size {
+  Int(((@apparent_size.bits() -% 1) >> (52 - bucket_bits)) % (1 << bucket_bits))
+}
+
+// Takes the fates and the candidates of a whole step, part by part, and leaves only the splits that
+// there's room for.
+pub fn fit(all: [List<Fate>], candidates: [List<Candidate>], budget: Size) -> List<List<Fate>> {
+  var fates = parallel.map(all, own => only_free_splits(own))
   var room = budget - parallel.map(fates, own => size_after(own)).sum()
-  parallel.sort_with(edit candidates, (a, b) => a.goes_before(b))
-  for Candidate { part, index, .. } in candidates {
-    edit fate = fates[part][index]
-    added = fate.seen.count_ones() - 1
-    if added <= room {
-      fate.is_split = true
-      room -= added
+  groups = parallel.map(candidates.chunks(32).list(), parts => in_buckets(parts))
+  for bucket in reverse 0..1 << bucket_bits {
+    if room == 0 { break }
+    for Candidate { part, index, .. } in in_order(groups, bucket, room) {
+      edit fate = fates[part][index]
+      added = fate.seen.count_ones() - 1
+      if added <= room {
+        fate.is_split = true
+        room -= added
+      }
     }
   }
 
   fates
+}
+
+fn only_free_splits(fates: [Fate]) -> List<Fate> {
+  fates.map(fate => Fate { ..fate, is_split: fate.is_split and not fate.takes_room() })
+}
+
+fn in_buckets(parts: [List<Candidate>]) -> List<List<Candidate>> {
+  var buckets = List.filled(1 << bucket_bits, List<Candidate>())
+  for own in parts {
+    for candidate in own { buckets[candidate.bucket()].push(candidate) }
+  }
+
+  buckets
+}
+
+// Returns those of a bucket's candidates that may fit. If they all do, any order gives the same.
+fn in_order(groups: [List<List<Candidate>>], bucket: Size, room: Int) -> List<Candidate> {
+  var found = List<Candidate>()
+  for buckets in groups { found.extend(buckets[bucket]) }
+  if found.sum(candidate => Int(candidate.added)) > room {
+    found.retain(candidate => candidate.added <= room)
+    parallel.sort_with(edit found, (a, b) => a.goes_before(b))
+  }
+
+  found
 }

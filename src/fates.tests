@@ -5,11 +5,13 @@ data Due { apparent_size: F64, count: Int, seen: u8 }
 
 // Returns which cubes are split. They're shared among parts.
 fn splits(cubes: [Due], budget: Size) -> List<Bool> {
-  all = cubes.chunks(3).map(own => own.map(due => Fate { is_split: true, seen: due.seen }))
-  var candidates = List<Candidate>()
+  all = cubes.chunks(3)
+    .map(own => own.map(due => Fate { is_split: true, seen: due.seen, whole: 0 }))
+  var candidates = List.filled(all.size, List<Candidate>())
   for at, Due { apparent_size, count, .. } in cubes {
-    if all[at / 3][at % 3].takes_room() {
-      candidates.push(Candidate.new(apparent_size, count, at / 3, at % 3))
+    fate = all[at / 3][at % 3]
+    if fate.takes_room() {
+      candidates[at / 3].push(Candidate.new(fate, apparent_size, count, at / 3, at % 3))
     }
   }
 

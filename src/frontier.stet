@@ -90,7 +90,7 @@ pub fn Frontier.read(self, chunks: [[u8]], budget: Size, search_limit: Int) -> O
     } else {
       // A view that ends here is kept in case no deeper step fits.
       if own.nodes.size() <= budget { ending = own.after(own.fitted(all, budget)) }
-      if cost > search_limit or own.enclosed_count(all) > budget { return Outcome { ending } }
+      if cost > search_limit or enclosed_count(all) > budget { return Outcome { ending } }
     }
 
     free(replace(edit own.nodes, own.after(all)).parts)
@@ -117,8 +117,11 @@ fn Frontier.next_step(self) -> (Step, List<u32>) {
 }
 
 fn Frontier.fates_in(self, part: Part, step: Step) -> List<Fate> {
-  if part.step != step { return List.filled(part.nodes.size, Fate {}) }
-  part.nodes.map(node => if node.step == step { @split_of(node) } else { Fate {} })
+  part.nodes.map(node => if node.step == step {
+    @split_of(node)
+  } else {
+    Fate.unsplit(node.is_whole)
+  })
 }
 
 inline fn Frontier.split_of(self, node: Node) -> Fate {
@@ -126,7 +129,7 @@ inline fn Frontier.split_of(self, node: Node) -> Fate {
   set = families.set_of(node.origin)
   if node.is_whole { return Fate { is_split: true, seen: set, whole: set } }
 
-  var fate = Fate { is_split: true }, rest = set
+  var fate = Fate { is_split: true, seen: 0, whole: 0 }, rest = set
   for index in 0..set.count_ones() {
     bit = rest & (0 -% rest)
     rest ^= bit
@@ -140,18 +143,8 @@ inline fn Frontier.split_of(self, node: Node) -> Fate {
 
 // Returns how many cubes are whole after a step. Each of those has an occupied cube in view at
 // every depth below it, so no later step is smaller than that.
-fn Frontier.enclosed_count(self, all: [List<Fate>]) -> Size {
-  parallel
-    .filled_by(all.size, index => {
-      var count = 0
-      for at, node in @nodes.parts[index].nodes {
-        fate = all[index][at]
-        count += if fate.is_split { fate.whole.count_ones() } else { Int(node.is_whole) }
-      }
-
-      count
-    })
-    .sum()
+fn enclosed_count(all: [List<Fate>]) -> Size {
+  parallel.map(all, own => own.sum(fate => fate.whole.count_ones())).sum()
 }
 
 // Leaves only the splits that there's room for.
@@ -159,15 +152,16 @@ fn Frontier.fitted(self, all: [List<Fate>], budget: Size) -> List<List<Fate>> {
   candidates = parallel.filled_by(all.size, index => {
     var own = List<Candidate>()
     for at, Node { cube, .. } in @nodes.parts[index].nodes {
-      if all[index][at].takes_room() {
-        own.push(Candidate.new(@sight.apparent_size(cube), cube.count, index, at))
+      fate = all[index][at]
+      if fate.takes_room() {
+        own.push(Candidate.new(fate, @sight.apparent_size(cube), cube.count, index, at))
       }
     }
 
     own
   })
 
-  fates.fit(all, candidates.flatten(), budget)
+  fates.fit(all, candidates, budget)
 }
 
 // Returns the cubes that are in view after these splits.
