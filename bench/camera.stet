@@ -37,36 +37,50 @@ fn main() {
     Spot { position, heading: tau * rng.float() }
   })
 
+  // The kinds take turns, so that a busy machine slows them all alike.
   for budget in [200_000, 1_000_000] {
-    for kind in Kind.all { time_views(cloud, file, kind, spots, budget) }
+    var totals = List.filled(Kind.all.size, Totals {})
+    for spot in spots {
+      for index, kind in Kind.all {
+        (camera, box) = aim(cloud, kind, spot)
+        totals[index].add_view(camera, file, box, budget)
+      }
+    }
+
+    for index, Totals { direct, staged, cubes, bytes, rounds } in totals {
+      (count, zooms) = (spots.size, direct.float_seconds() / totals[0].direct.float_seconds())
+      Console.print(
+        "{Kind.all[index].name}, {budget}: {direct / count} ({zooms.to_fixed(1)} zooms), "
+          + "{staged / count} in stages, {cubes / count} cubes, "
+          + "{bytes / count / 1000} KB in {rounds / count} rounds"
+      )
+    }
   }
 }
 
-fn time_views(cloud: Cloud, file: [u8], kind: Kind, spots: [Spot], budget: Size) {
-  var direct = 0s, staged = 0s, cubes = 0, bytes = 0, rounds = 0
-  for spot in spots {
-    (camera, box) = aim(cloud, kind, spot)
-    var start = Clock.monotonic()
-    cubes += camera.view(file, box, budget).size
-    direct += Clock.monotonic() - start
+data Totals {
+  direct: Duration = 0s,
+  staged: Duration = 0s,
+  cubes: Int = 0,
+  bytes: Int = 0,
+  rounds: Int = 0,
+}
 
-    start = Clock.monotonic()
-    var query = camera.query(box, budget)
-    while not query.is_done() {
-      ranges = query.wanted()
-      query.refine(ranges.map(range => copy file[range.offset..range.offset + range.size]))
-      bytes += ranges.sum(range => range.size)
-      rounds += 1
-    }
+fn Totals.add_view(edit self, camera: Camera, file: [u8], box: Bounds, budget: Size) {
+  var start = Clock.monotonic()
+  @cubes += camera.view(file, box, budget).size
+  @direct += Clock.monotonic() - start
 
-    staged += Clock.monotonic() - start
+  start = Clock.monotonic()
+  var query = camera.query(box, budget)
+  while not query.is_done() {
+    ranges = query.wanted()
+    query.refine(ranges.map(range => copy file[range.offset..range.offset + range.size]))
+    @bytes += ranges.sum(range => range.size)
+    @rounds += 1
   }
 
-  count = spots.size
-  Console.print(
-    "{kind.name}, {budget}: {direct / count}, or {staged / count} in stages, {cubes / count} cubes, "
-      + "{bytes / count / 1000} KB in {rounds / count} rounds"
-  )
+  @staged += Clock.monotonic() - start
 }
 
 fn aim(cloud: Cloud, kind: Kind, spot: Spot) -> (Camera, Bounds) {
