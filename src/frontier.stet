@@ -12,10 +12,7 @@ import ./grid { CellBox }
 import ./header { Header }
 import ./link { ByteRange }
 import ./sight { Sight, Step, unsplit }
-import ./tiers { Origin, Tiers, root_origin }
-
-// A cube in view. It's whole if the box and the planes keep all of it.
-data Node { cube: Cube, origin: Origin, step: Step, is_whole: Bool }
+import ./tiers { Node, Origin, Tiers, root_origin }
 
 // Some neighboring cubes, which one core works on. `step` is the first that splits any of them, and
 // `due` has the tiers that it needs.
@@ -170,36 +167,61 @@ fn Frontier.after(self, all: [List<Fate>]) -> Nodes {
   Nodes { parts: parts.flatten() }
 }
 
-// A part that grows too long is divided evenly.
+// A part that grows too long is divided.
 fn Frontier.split(self, part: Frozen<Part>, own: [Fate]) -> List<Frozen<Part>> {
   if not own.any(fate => fate.is_split) { return [part] }
 
-  size = size_after(own)
-  share = size.ceil_div(max(size / part_size, 1))
-  var parts = List<Frozen<Part>>(), nodes = List<Node>()
-  for at, node in part.nodes {
-    if nodes.is_empty() { nodes.reserve_exact(share + 7) }
-    if own[at].is_split { @add_children(node, own[at], edit nodes) } else { nodes.push(node) }
-    if nodes.size >= max(share, 1) { parts.push(Part.of(replace(edit nodes, []))) }
+  share = own.size.ceil_div(max(size_after(own) / part_size, 1))
+  var parts = List<Frozen<Part>>(), start: Size = 0
+  while start < own.size {
+    end = min(start + share, own.size)
+    nodes = @replaced(part.nodes[start..end], own[start..end])
+    if not nodes.is_empty() { parts.push(Part.of(nodes)) }
+    start = end
   }
 
-  if not nodes.is_empty() { parts.push(Part.of(nodes)) }
   parts
 }
 
-inline fn Frontier.add_children(self, parent: Node, fate: Fate, edit nodes: List<Node>) {
-  families = @tiers.families(parent.origin.tier)
-  (set, start) = (families.set_of(parent.origin), families.start_of(parent.origin))
+fn Frontier.replaced(self, parents: [Node], own: [Fate]) -> List<Node> {
+  require own.size == parents.size
+
+  var nodes = List<Node>(), at: Size = 0
+  nodes.reserve_exact(size_after(own))
+  while at < parents.size {
+    (parent, fate) = (parents[at], own[at])
+    at += 1
+    if not fate.is_split {
+      nodes.push(parent)
+    } else if not parent.is_whole {
+      @add_seen(parent.origin, fate, edit nodes)
+    } else {
+      // Most whole cubes are next to others in their tier, and then so are their children.
+      var size = fate.size(), next = parent.origin.next()
+      while at < parents.size
+          and own[at].is_split
+          and parents[at].is_whole
+          and parents[at].origin == next {
+        size += own[at].size()
+        (at, next) = (at + 1, next.next())
+      }
+
+      families = @tiers.families(parent.origin.tier)
+      families.add_children(families.start_of(parent.origin), size, true, edit nodes)
+    }
+  }
+
+  nodes
+}
+
+fn Frontier.add_seen(self, parent: Origin, fate: Fate, edit nodes: List<Node>) {
+  families = @tiers.families(parent.tier)
+  (set, start) = (families.set_of(parent), families.start_of(parent))
   var rest = fate.seen
   while rest != 0 {
     bit = rest & (0 -% rest)
     rest ^= bit
     place = start + (set & (bit - 1)).count_ones()
-    nodes.push(Node {
-      cube: families.cube(place),
-      origin: families.origin(place),
-      step: families.step(place),
-      is_whole: fate.whole & bit != 0,
-    })
+    families.add_children(place, 1, fate.whole & bit != 0, edit nodes)
   }
 }

@@ -22,6 +22,12 @@ pub data Origin { tier: u32, place: u32 }
 
 pub const root_origin = Origin { tier: 0, place: 0 }
 
+pub inline fn Origin.next(self) -> Origin { Origin { ..self, place: @place + 1 } }
+
+// A cube in view. It's whole if the box and the planes keep all of it. At full depth, its origin
+// means nothing.
+pub data Node { cube: Cube, origin: Origin, step: Step, is_whole: Bool }
+
 const all_cells = CellBox {
   low: Cell { x: 0, y: 0, z: 0 },
   high: Cell { x: u32.max_value(), y: u32.max_value(), z: u32.max_value() },
@@ -68,12 +74,20 @@ pub inline fn Families.start_of(self, parent: Origin) -> Size { @starts[parent.p
 
 pub inline fn Families.cube(self, place: Size) -> Cube { cube_at(@children, place) }
 
-pub inline fn Families.step(self, place: Size) -> Step { @steps[place] }
-
-// This means nothing for a child at full depth.
-pub inline fn Families.origin(self, place: Size) -> Origin {
-  owner = @owners[place]
-  Origin { tier: @first_tier + owner, place: u32(place - @firsts[owner]) }
+// Appends `size` children, from the place `start` on.
+pub inline fn Families.add_children(
+  self,
+  start: Size,
+  size: Size,
+  is_whole: Bool,
+  edit nodes: List<Node>,
+) {
+  (steps, owners) = (@steps[start..start + size], @owners[start..start + size])
+  for index in 0..size {
+    (place, owner) = (start + index, owners[index])
+    origin = Origin { tier: @first_tier + owner, place: u32(place - @firsts[owner]) }
+    nodes.push(Node { cube: @cube(place), origin, step: steps[index], is_whole })
+  }
 }
 
 // Starts with the root's tier, which isn't wanted yet.

@@ -33,10 +33,10 @@ test "cubes can be split in any order, and no chunk is wanted twice" (seed: u64)
     for index, (own, origin) in cubes {
       if splits[index] {
         families = tiers.families(origin.tier)
-        for n in 0..families.set_of(origin).count_ones() {
-          place = families.start_of(origin) + n
-          below.push((families.cube(place), families.origin(place)))
-        }
+        var children = List<Node>()
+        size = families.set_of(origin).count_ones()
+        families.add_children(families.start_of(origin), size, true, edit children)
+        below.extend(children.map(child => (child.cube, child.origin)))
       } else {
         below.push((own, origin))
       }
