@@ -27,7 +27,22 @@ pub inline fn Fate.size(self) -> Size {
 // A split that leaves one cube or none is free.
 pub inline fn Fate.takes_room(self) -> Bool { @size() > 1 }
 
-pub fn size_after(fates: [Fate]) -> Size { fates.sum(fate => fate.size()) }
+pub spec fn cubes_after(fates: [Fate]) -> Int { fates.sum(fate => fate.size()) }
+
+pub spec fn total_after(all: [List<Fate>]) -> Int { all.sum(own => cubes_after(own)) }
+
+pub fn size_after(fates: [Fate]) -> Size {
+  claim result == cubes_after(fates)
+
+  fates.sum(fate => fate.size())
+}
+
+// Takes the fates of a whole step, part by part.
+pub fn step_size(all: [List<Fate>]) -> Int {
+  claim result == total_after(all)
+
+  parallel.map(all, own => size_after(own)).sum()
+}
 
 // A cube whose split takes room, and where its fate is.
 pub type Candidate { apparent_size: F64, rank: u32, part: u32, index: u32, added: u8 }
@@ -60,25 +75,40 @@ inline fn Candidate.bucket(self) -> Size {
 // Takes the fates and the candidates of a whole step, part by part, and leaves only the splits that
 // there's room for.
 pub fn fit(all: [List<Fate>], candidates: [List<Candidate>], budget: Size) -> List<List<Fate>> {
+  proved require all.sum(own => own.size) <= budget
+  claim result.size == all.size and total_after(result) <= budget
+
   var fates = parallel.map(all, own => only_free_splits(own))
-  var room = budget - parallel.map(fates, own => size_after(own)).sum()
+  var room = budget - step_size(fates)
   groups = parallel.map(candidates.chunks(32).list(), parts => in_buckets(parts))
   for bucket in reverse 0..1 << bucket_bits {
+    invariant fates.size == all.size and room >= 0 and total_after(fates) + room == budget
+
     if room == 0 { break }
     for Candidate { part, index, .. } in in_order(groups, bucket, room) {
-      edit fate = fates[part][index]
-      added = fate.seen.count_ones() - 1
-      if added <= room {
-        fate.is_split = true
-        room -= added
-      }
+      invariant fates.size == all.size and room >= 0 and total_after(fates) + room == budget
+
+      split_if_it_fits(edit fates[part], index, edit room)
     }
   }
 
   fates
 }
 
+inline fn split_if_it_fits(edit fates: List<Fate>, index: Size, edit room: Int) {
+  proved require room >= 0
+  claim room >= 0 and cubes_after(fates) + room == cubes_after(old fates) + old room
+
+  added = fates[index].seen.count_ones() - fates[index].size()
+  if added <= room {
+    fates[index].is_split = true
+    room -= added
+  }
+}
+
 fn only_free_splits(fates: [Fate]) -> List<Fate> {
+  claim cubes_after(result) <= fates.size
+
   fates.map(fate => Fate { ..fate, is_split: fate.is_split and not fate.takes_room() })
 }
 

@@ -7,7 +7,7 @@ import parallel
 import ./cube { Cube }
 import ./damage { BadFile }
 import ./descent { bounds_of, free }
-import ./fates { Candidate, Fate, size_after }
+import ./fates { Candidate, Fate, cubes_after, size_after, step_size, total_after }
 import ./grid { CellBox }
 import ./header { Header }
 import ./link { ByteRange }
@@ -34,7 +34,15 @@ fn Part.of(take nodes: List<Node>) -> Frozen<Part> {
 // Cubes in tree order. A copy shares them.
 pub type Nodes { parts: List<Frozen<Part>> }
 
-pub fn Nodes.size(self) -> Size { @parts.sum(part => part.nodes.size) }
+spec fn cubes_in(parts: [Frozen<Part>]) -> Int { parts.sum(part => part.nodes.size) }
+
+pub spec fn Nodes.count(self) -> Int { cubes_in(@parts) }
+
+pub fn Nodes.size(self) -> Size {
+  claim result == @count()
+
+  @parts.sum(part => part.nodes.size)
+}
 
 // Writes the cubes in a list that's just long enough.
 pub fn Nodes.write(self, edit cubes: [Cube]) {
@@ -48,6 +56,8 @@ pub type Frontier { sight: Sight, box: CellBox, pub readonly nodes: Nodes, tiers
 
 // Returns the first step, which is the root, unless no step would split that.
 pub fn Frontier.first(header: Header, sight: Sight, box: CellBox) -> Frontier? {
+  claim if result is some(first) { first.nodes.count() == 1 }
+
   root = try header.root
   step = sight.step_of(root)
   if step == unsplit { return none }
@@ -75,13 +85,20 @@ pub data Outcome { ending: Nodes? = none, next: Frontier? = none }
 // copy, so that a failure changes nothing.
 pub fn Frontier.read(self, chunks: [[u8]], budget: Size, search_limit: Int) -> Outcome
     fails BadFile {
+  proved require budget <= search_limit
+  claim if succeeds and result.ending is some(nodes) { nodes.count() <= budget }
+  claim if succeeds and result.next is some(next) { next.nodes.count() <= search_limit }
+
   var own = copy self, ending: Nodes? = none
   own.tiers.receive(chunks, @sight)
   var (step, due) = @next_step()
   loop {
+    invariant if ending is some(nodes) { nodes.count() <= budget }
+
     own.tiers.decode(due, @sight)
     all = parallel.map(own.nodes.parts, part => own.fates_in(part, step))
-    cost = parallel.map(all, fates => size_after(fates)).sum()
+    prove all.sum(fates => fates.size) == own.nodes.count()
+    cost = step_size(all)
     if cost <= budget {
       ending = none
     } else {
@@ -114,6 +131,8 @@ fn Frontier.next_step(self) -> (Step, List<u32>) {
 }
 
 fn Frontier.fates_in(self, part: Part, step: Step) -> List<Fate> {
+  claim result.size == part.nodes.size
+
   part.nodes.map(node => if node.step == step {
     @split_of(node)
   } else {
@@ -128,8 +147,7 @@ inline fn Frontier.split_of(self, node: Node) -> Fate {
 
   var fate = Fate { is_split: true, seen: 0, whole: 0 }, rest = set
   for index in 0..set.count_ones() {
-    bit = rest & (0 -% rest)
-    rest ^= bit
+    bit = take_lowest(edit rest)
     share = @sight.share_of(families.cube(families.start_of(node.origin) + index), @box)
     if share is not :nothing { fate.seen |= bit }
     if share is :all_of_it { fate.whole |= bit }
@@ -146,6 +164,9 @@ fn enclosed_count(all: [List<Fate>]) -> Size {
 
 // Leaves only the splits that there's room for.
 fn Frontier.fitted(self, all: [List<Fate>], budget: Size) -> List<List<Fate>> {
+  proved require all.sum(own => own.size) <= budget
+  claim result.size == all.size and total_after(result) <= budget
+
   candidates = parallel.filled_by(all.size, index => {
     var own = List<Candidate>()
     for at, Node { cube, .. } in @nodes.parts[index].nodes {
@@ -163,17 +184,24 @@ fn Frontier.fitted(self, all: [List<Fate>], budget: Size) -> List<List<Fate>> {
 
 // Returns the cubes that are in view after these splits.
 fn Frontier.after(self, all: [List<Fate>]) -> Nodes {
+  claim result.count() == total_after(all)
+
   parts = parallel.filled_by(all.size, index => @split(@nodes.parts[index], all[index]))
   Nodes { parts: parts.flatten() }
 }
 
 // A part that grows too long is divided.
 fn Frontier.split(self, part: Frozen<Part>, own: [Fate]) -> List<Frozen<Part>> {
+  require own.size == part.nodes.size
+  claim cubes_in(result) == cubes_after(own)
+
   if not own.any(fate => fate.is_split) { return [part] }
 
   share = own.size.ceil_div(max(size_after(own) / part_size, 1))
   var parts = List<Frozen<Part>>(), start: Size = 0
   while start < own.size {
+    invariant start <= own.size and cubes_in(parts) == cubes_after(own[..start])
+
     end = min(start + share, own.size)
     nodes = @replaced(part.nodes[start..end], own[start..end])
     if not nodes.is_empty() { parts.push(Part.of(nodes)) }
@@ -185,10 +213,13 @@ fn Frontier.split(self, part: Frozen<Part>, own: [Fate]) -> List<Frozen<Part>> {
 
 fn Frontier.replaced(self, parents: [Node], own: [Fate]) -> List<Node> {
   require own.size == parents.size
+  claim result.size == cubes_after(own)
 
   var nodes = List<Node>(), at: Size = 0
   nodes.reserve_exact(size_after(own))
   while at < parents.size {
+    invariant at <= own.size and nodes.size == cubes_after(own[..at])
+
     (parent, fate) = (parents[at], own[at])
     at += 1
     if not fate.is_split {
@@ -202,6 +233,8 @@ fn Frontier.replaced(self, parents: [Node], own: [Fate]) -> List<Node> {
           and own[at].is_split
           and parents[at].is_whole
           and parents[at].origin == next {
+        invariant at <= own.size and nodes.size + size == cubes_after(own[..at])
+
         size += own[at].size()
         (at, next) = (at + 1, next.next())
       }
@@ -215,13 +248,25 @@ fn Frontier.replaced(self, parents: [Node], own: [Fate]) -> List<Node> {
 }
 
 fn Frontier.add_seen(self, parent: Origin, fate: Fate, edit nodes: List<Node>) {
+  claim nodes.size == old nodes.size + fate.seen.count_ones()
+
   families = @tiers.families(parent.tier)
   (set, start) = (families.set_of(parent), families.start_of(parent))
   var rest = fate.seen
   while rest != 0 {
-    bit = rest & (0 -% rest)
-    rest ^= bit
+    invariant nodes.size + rest.count_ones() == old nodes.size + fate.seen.count_ones()
+
+    bit = take_lowest(edit rest)
     place = start + (set & (bit - 1)).count_ones()
     families.add_children(place, 1, fate.whole & bit != 0, edit nodes)
   }
+}
+
+// Removes a set's first member, and returns it as a set of one.
+inline fn take_lowest(edit set: u8) -> u8 {
+  claim if old set != 0 { set.count_ones() == (old set).count_ones() - 1 } by bits
+
+  bit = set & (0 -% set)
+  set ^= bit
+  bit
 }

@@ -31,6 +31,8 @@ pub type Query {
     shown_by(band.branches) <= if is_boundless(band.box) { @budget } else { @search_limit }
   }
 
+  claim if @pending is some(:step(step)) { step.nodes.count() <= @search_limit }
+
 // A view with an eye or planes goes by steps, and any other by bands.
 type Pending = band(Descent) | step(Frontier)
 
@@ -49,7 +51,7 @@ pub spec fn leaves_nothing_out(query: Query) -> Bool {
 spec fn is_looking_ahead(query: Query) -> Bool {
   match query.pending {
     some(:band(band)) => shown_by(band.branches) > query.budget
-    some(:step(step)) => step.nodes.size() > query.budget
+    some(:step(step)) => step.nodes.count() > query.budget
     none => false
   }
 }
@@ -213,8 +215,8 @@ fn Query.advance(edit self, chunks: [[u8]], shows_progress: Bool) fails BadFile 
 // Shows the pending band's roots or step's cubes, unless they're only being looked past.
 fn Query.show_pending(edit self) {
   claim @budget == old @budget
-  claim leaves_nothing_out(self) == leaves_nothing_out(old self)
-    and points_held(self) == points_held(old self)
+  claim identical(@pending, old @pending)
+  claim if @pending is not some(:step(_)) { points_held(self) == points_held(old self) }
   claim if is_looking_ahead(old self) { @cubes == old @cubes }
 
   pending = @pending else return

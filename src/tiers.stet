@@ -4,7 +4,7 @@
 // It's decoded whole when the first of them is, and kept until the last has been.
 
 import parallel
-import ./chunk { Branch }
+import ./chunk
 import ./cube { Cube }
 import ./damage { BadFile }
 import ./descent { free }
@@ -12,7 +12,7 @@ import ./grid { Cell, CellBox }
 import ./header { ChunkLevels, Header }
 import ./layer { Layer, Run }
 import ./level { Level }
-import ./link { ByteRange }
+import ./link { ByteRange, Link }
 import ./listing { cube_at }
 import ./sight { Sight, Step, unsplit }
 
@@ -45,10 +45,13 @@ pub type Tiers {
 // It has no contents once its last step has passed.
 type Tier { last_step: Step, contents: Frozen<Contents>? }
 
-type Contents = unfetched(Branch) | fetched(Rest) | decoded(Families)
+type Contents = unfetched(Link, Parents) | fetched(Rest) | decoded(Families)
+
+type Parents { run: Run }
+  claim @run.is_even() and @run.box == all_cells
 
 // A level's parents, and where it starts in its chunk.
-data Rest { parents: Run, chunk: Frozen<List<u8>>, at: Size }
+data Rest { parents: Parents, chunk: Frozen<List<u8>>, at: Size }
 
 // `first` is the first of the chunk's roots.
 data Request { tier: u32, first: Cube, range: ByteRange }
@@ -82,6 +85,8 @@ pub inline fn Families.add_children(
   is_whole: Bool,
   edit nodes: List<Node>,
 ) {
+  claim nodes.size == old nodes.size + size
+
   (steps, owners) = (@steps[start..start + size], @owners[start..start + size])
   for index in 0..size {
     (place, owner) = (start + index, owners[index])
@@ -95,7 +100,7 @@ pub fn Tiers.new(header: Header, sight: Sight) -> Tiers {
   var tiers = List<Tier>()
   if header.root is some(root) and header.first_chunk is some(first) {
     roots = Run.of_cubes(root.height, [root], all_cells)
-    tiers.push(Tier.of(:unfetched(Branch { link: first, roots }), [sight.step_of(root)]))
+    tiers.push(Tier.of(:unfetched(first, Parents { run: roots }), [sight.step_of(root)]))
   }
 
   Tiers { depth: header.grid.depth(), chunk_levels: header.chunk_levels, tiers }
@@ -125,7 +130,7 @@ pub fn Tiers.wanted(self) -> List<ByteRange> { @wanted.map(request => request.ra
 // Asks for the chunks of those of some tiers that haven't been fetched.
 pub fn Tiers.ask_for(edit self, due: [u32]) fails BadFile {
   for tier in due {
-    :unfetched(Branch { link, roots }) = @contents(tier) else continue
+    :unfetched(link, Parents { run: roots }) = @contents(tier) else continue
     @wanted.push(Request { tier, first: cube_at(roots.layer, roots.first), range: link.range })
   }
 
@@ -157,7 +162,7 @@ pub fn Tiers.receive(edit self, chunks: [[u8]], sight: Sight) fails BadFile {
 
   tiers = replace(edit @wanted, []).map(request => request.tier)
   found = parallel.filled_by(chunks.size, index => {
-    :unfetched(Branch { link, roots }) = @contents(tiers[index]) else panic("it was wanted")
+    :unfetched(link, roots) = @contents(tiers[index]) else panic("it was wanted")
     link.verify(chunks[index])
     @read(Rest { parents: roots, chunk: Frozen.of(copy chunks[index]), at: 0 }, sight)
   })
@@ -179,14 +184,15 @@ pub fn Tiers.decode(edit self, due: [u32], sight: Sight) fails BadFile {
 // Returns a tier's families, and the tiers that their children are the parents of.
 fn Tiers.read(self, rest: Rest, sight: Sight) -> (Families, List<Tier>) fails BadFile {
   Rest { parents, chunk: bytes, at } = rest
-  level = Level.open(parents, bytes.value[at..])
-  (sets, height) = (level.wanted, parents.layer.height - 1)
+  level = Level.open(parents.run, bytes.value[at..])
+  (sets, height) = (level.wanted, parents.run.layer.height - 1)
   if height > 0 and (@depth - height) % @chunk_levels == 0 {
     branches = chunk.branches_in(level)
     sizes = branches.map(branch => branch.roots.size)
     families = Families.of(sets, branches[0].roots.layer, sizes, sight)
     below = branches.map(branch => {
-      Tier.of(:unfetched(branch), families.steps[branch.roots.first..][..branch.roots.size])
+      chunk.Branch { link, roots } = branch
+      Tier.of(:unfetched(link, Parents { run: roots }), families.steps[roots.first..][..roots.size])
     })
 
     return (families, below)
@@ -196,7 +202,8 @@ fn Tiers.read(self, rest: Rest, sight: Sight) -> (Families, List<Tier>) fails Ba
   families = Families.of(sets, children.layer, [children.size], sight)
   if height == 0 { return (families, []) }
 
-  next = Tier.of(:fetched(Rest { parents: children, chunk: bytes, at: at + size }), families.steps)
+  below = Rest { parents: Parents { run: children }, chunk: bytes, at: at + size }
+  next = Tier.of(:fetched(below), families.steps)
   (families, [next])
 }
 
