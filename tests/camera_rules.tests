@@ -237,3 +237,14 @@ test "any floats are either refused or give a view" (eye: Eye?, planes: List<Pla
   cubes = camera.view(file, everywhere, 20)
   expect cubes.size <= 20 and (planes.size > 0 or cubes.sum(cube => cube.count) == points.size)
 }
+
+test "an eye that sees the whole scan never looks ahead, on any budget" (seed: u64) {
+  var rng = random.new(seed)
+  points = grazing(edit rng).0
+  file = octree.encode(points, 1.0, Chunking { levels: 1, cubes: 1 })
+  eye = Eye { position: near(points, edit rng, 1.0) }
+  for budget in 1..points.size {
+    shot = Shot { box: everywhere, budget, limit: none, eye, planes: [] }
+    expect stages(file, shot) == stages(file, Shot { ..shot, limit: budget })
+  }
+}
