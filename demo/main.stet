@@ -1,9 +1,11 @@
 // Saves a made-up scan, and then views it from the file as a viewer would: first the whole scan,
-// and then just its tower. It writes the file and two pictures to tmp/demo/.
+// then just its tower, and then through a camera. It writes the file and three pictures to
+// tmp/demo/.
 
 import io
-import octree { BadFile, Bounds, ByteRange, Cloud, Position }
+import octree { BadFile, Bounds, ByteRange, Cloud, Cube, Position, Query, everywhere }
 import ./landscape { tower_x, tower_y }
+import ./lens { Lens }
 import ./picture
 
 const budget = 200_000
@@ -27,11 +29,22 @@ fn main() {
   }
 
   show(cloud, file, tower, "tower")
+
+  // This looks past the tower, toward the trees.
+  position = Position { x: tower_x + 50.0, y: tower_y - 35.0, z: 28.0 }
+  lens = Lens.new(position, 2.4, -0.03, 1.1, picture.width, picture.height)
+  camera = cloud.camera(lens.eye(), lens.planes())
+  cubes = load(camera.query(everywhere, budget), file, "camera")
+  save("camera", picture.draw_through(cloud, cubes, lens))
 }
 
 fn show(cloud: Cloud, file: io.File, box: Bounds, name: Str) {
+  save(name, picture.draw(cloud, load(cloud.query(box, budget), file, name), box))
+}
+
+fn load(take query: Query, file: io.File, name: Str) -> List<Cube> {
   Console.print("\nViewing '{name}' with a budget of {budget.with_commas()}:")
-  var query = cloud.query(box, budget), bytes_read = 0
+  var bytes_read = 0
   while not query.is_done() {
     ranges = query.wanted()
     query.refine(ranges.map(range => fetch(file, range)))
@@ -41,7 +54,11 @@ fn show(cloud: Cloud, file: io.File, box: Bounds, name: Str) {
     Console.print("  {query.cubes.size.with_commas()} cubes after {bytes_read.with_commas()} bytes")
   }
 
-  io.save("tmp/demo/{name}.ppm", picture.draw(cloud, query.cubes, box))
+  query.cubes
+}
+
+fn save(name: Str, ppm: [u8]) {
+  io.save("tmp/demo/{name}.ppm", ppm)
   Console.print("  drawn in tmp/demo/{name}.ppm")
 }
 

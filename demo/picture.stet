@@ -1,11 +1,12 @@
-// Draws a view from above and to one side, with a square for each cube.
+// Draws a view as a picture in the PPM format, with a square for each cube.
 
-import octree { Bounds, Cloud, Cube, Position }
+import octree { Bounds, Cloud, Color, Cube, Position }
+import ./lens { Lens }
 
-const width = 1000
-const height = 700
+pub const width = 1000
+pub const height = 700
 
-// Returns a picture in the PPM format, framed around a box.
+// Looks from above and to one side, and frames the picture around a box.
 pub fn draw(cloud: Cloud, cubes: [Cube], frame: Bounds) -> List<u8> {
   Bounds { low, high } = frame
   middle = project(Position {
@@ -15,31 +16,54 @@ pub fn draw(cloud: Cloud, cubes: [Cube], frame: Bounds) -> List<u8> {
   })
 
   scale = F64(height) / (0.85 * (high.x - low.x) + 0.9 * (high.z - low.z))
-  var pixels = List.filled(3 * width * height, u8(24))
-  var distances = List.filled(width * height, F64.infinity())
+  var canvas = Canvas {}
   for cube in cubes {
     spot = project(cloud.center_of(cube))
-    reach = 0.6 * scale * cloud.precision() * F64(1 << cube.height)
-    column = F64(width / 2) + scale * (spot.x - middle.x)
-    row = F64(height / 2) - scale * (spot.y - middle.y)
-    for y in (row - reach).to_int_clamped(0, height)..(row + reach + 1.0).to_int_clamped(
-      0,
-      height,
-    ) {
-      for x in (column - reach).to_int_clamped(0, width)..(column + reach + 1.0).to_int_clamped(
-        0,
-        width,
-      ) {
-        at = y * width + x
-        if spot.z >= distances[at] { continue }
-        distances[at] = spot.z
-        pixels[3 * at..3 * at + 3].copy_from([cube.color.red, cube.color.green, cube.color.blue])
-      }
-    }
+    place = Position { x: spot.x - middle.x, y: spot.y - middle.y, z: spot.z }
+    canvas.paint(place, scale, side_of(cloud, cube), cube.color)
   }
 
-  concat(["P6\n{width} {height}\n255\n", pixels])
+  canvas.bytes()
 }
+
+// Looks through a lens, whose picture has to be as large as this one.
+pub fn draw_through(cloud: Cloud, cubes: [Cube], lens: Lens) -> List<u8> {
+  var canvas = Canvas {}
+  for cube in cubes {
+    place = lens.relative(cloud.center_of(cube))
+    if place.z <= 0.0 { continue }
+    canvas.paint(place, 1.0 / (lens.pixel * place.z), side_of(cloud, cube), cube.color)
+  }
+
+  canvas.bytes()
+}
+
+fn side_of(cloud: Cloud, cube: Cube) -> F64 { cloud.precision() * F64(1 << cube.height) }
+
+type Canvas {
+  pixels: List<u8> = List.filled(3 * width * height, u8(24)),
+  distances: List<F64> = List.filled(width * height, F64.infinity()),
+}
+
+// The place is from the middle of the picture, and `scale` is how many pixels one unit takes there.
+fn Canvas.paint(edit self, place: Position, scale: F64, side: F64, color: Color) {
+  reach = 0.6 * scale * side
+  column = F64(width / 2) + scale * place.x
+  row = F64(height / 2) - scale * place.y
+  for y in (row - reach).to_int_clamped(0, height)..(row + reach + 1.0).to_int_clamped(0, height) {
+    for x in (column - reach).to_int_clamped(0, width)..(column + reach + 1.0).to_int_clamped(
+      0,
+      width,
+    ) {
+      at = y * width + x
+      if place.z >= @distances[at] { continue }
+      @distances[at] = place.z
+      @pixels[3 * at..3 * at + 3].copy_from([color.red, color.green, color.blue])
+    }
+  }
+}
+
+fn Canvas.bytes(self) -> List<u8> { concat(["P6\n{width} {height}\n255\n", @pixels]) }
 
 // In the result, x is to the right, y is up, and z is away from the eye.
 fn project(position: Position) -> Position {
