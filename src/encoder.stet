@@ -8,7 +8,7 @@
 //     share out the cubes of its lowest level
 //
 // A file is a header (header.stet) and then the chunks, band by band and in tree order. So the
-// start of a file is a coarse view of the whole scan, and a query only ever reads forward.
+// start of a file is a coarse view of the whole scan, and a query with no eye only reads forward.
 
 import masks
 import parallel
