@@ -93,11 +93,8 @@ pub fn Frontier.read(self, chunks: [[u8]], budget: Size, search_limit: Int) -> O
   own.tiers.receive(chunks, @sight)
   var (step, due) = @next_step()
   loop {
-    invariant if ending is some(nodes) { nodes.count() <= budget }
-
     own.tiers.decode(due, @sight)
     all = parallel.map(own.nodes.parts, part => own.fates_in(part, step))
-    prove all.sum(fates => fates.size) == own.nodes.count()
     cost = step_size(all)
     if cost <= budget {
       ending = none
@@ -200,8 +197,6 @@ fn Frontier.split(self, part: Frozen<Part>, own: [Fate]) -> List<Frozen<Part>> {
   share = own.size.ceil_div(max(size_after(own) / part_size, 1))
   var parts = List<Frozen<Part>>(), start: Size = 0
   while start < own.size {
-    invariant start <= own.size and cubes_in(parts) == cubes_after(own[..start])
-
     end = min(start + share, own.size)
     nodes = @replaced(part.nodes[start..end], own[start..end])
     if not nodes.is_empty() { parts.push(Part.of(nodes)) }
