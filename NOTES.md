@@ -42,12 +42,12 @@ None.
   then the fullest.
 - Rounding may decide a near tie or a grazing cube, but alike for every way of asking and every
   chunking. A cube that's behind a plane by no more than a rounding error is kept.
-- A query with an eye or planes needs at most one round of fetches for each step or level. It fetches
-  no chunk twice, and only those that hold children of cubes that it tries to split. With an eye,
-  each round is in the file's order, but may start earlier in the file than the last one ended.
-- Making a camera refuses these, with a reason and before any reading: a 17th plane, a direction of zero, a
-  negative cutoff, any of their numbers that isn't finite, and a position that's over 2^50 times the
-  precision from zero on some axis.
+- A query with an eye or planes needs at most one round of fetches for each step or level. It
+  fetches no chunk twice, and only those that hold children of cubes that it tries to split. With an
+  eye, each round is in the file's order, but may start earlier in the file than the last one ended.
+- Making a camera refuses these, with a reason and before any reading: a 17th plane, a direction of
+  zero, a negative cutoff, any of their numbers that isn't finite, and a position that's over 2^50
+  times the precision from zero on some axis.
 - While a query looks ahead, it shows the finest view that it has found. No stage is coarser than it
   would be without looking ahead.
 - The root cube starts at the scan's lowest cell on each axis, so a coarse cube, and even its center,
