@@ -1,7 +1,10 @@
 # Notes
 
 ## Open questions
-None.
+1. May a picture that's kept from an earlier query have holes, or be over the new budget? The ticket
+   would keep it in every case, but rules 4 and 5 cover every stage, so they win, and the query then
+   shows its own stages. **So a turn, a sidestep with planes, a pan or a zoom out usually still
+   starts from the root.** Keeping the picture there would take an exception to rule 5.
 
 ## Rules that must always hold
 1. At full depth, every point that I put in lies inside a decoded cube, in old files and new.
@@ -18,6 +21,9 @@ None.
    cube that's within the cutoff is split.
 9. In a finished view from an eye, no split cube looks less than half as large as a cube that's left
    short of full depth.
+10. A query that starts from an earlier one ends on exactly the view that it would have had alone,
+    after the same fetches.
+11. Starting from a query never changes that query.
 
 ## Other rules
 - In a newly encoded file, the smallest cubes are centered on whole multiples of the precision, and
@@ -48,8 +54,8 @@ None.
 - Making a camera refuses these, with a reason and before any reading: a 17th plane, a direction of
   zero, a negative cutoff, any of their numbers that isn't finite, and a position that's over 2^50
   times the precision from zero on some axis.
-- While a query looks ahead, it shows the finest view that it has found. No stage is coarser than it
-  would be without looking ahead.
+- While a query looks ahead, its own stage is the finest view that it has found. None of those is
+  coarser than it would be without looking ahead.
 - The root cube starts at the scan's lowest cell on each axis, so a coarse cube, and even its center,
   can lie past the far sides of the scan.
 - A box that misses the scan's bounds, a plane that cuts them all away, or a budget of 0 gives an
@@ -65,3 +71,13 @@ None.
   ahead. So the start of a file that's still arriving gives a query's early stages, and a view that
   needs more than has arrived fails as truncated. Bytes after the last chunk are ignored.
 - A refinement that fails leaves its query as it was.
+- A query that starts from an earlier one shows the cubes that that one shows, less those that aren't
+  in view, with their order, counts and colors. It does so until a stage of its own has at least as
+  many cubes, or it's done, either of which may be so from the start. That reads nothing, and it
+  wants the same chunks in the same rounds as it would alone.
+- It shows its own stages from the start if those cubes are over its budget, or may have a hole.
+  They may if the new box and planes keep a place within the scan's bounds that the earlier ones
+  didn't, and that's in none of the earlier cubes, unless those cubes count all of the scan's points.
+  Only reading could tell whether such a place has a point.
+- A query can't start from one whose file has a different header. That's refused with a reason,
+  before any reading. The same file opened twice is fine.
