@@ -1,0 +1,101 @@
+// Decides whether one view's cubes can stand in for another view without leaving a hole.
+//
+// They hold every point in their own region. So a point can only be missing where the new region
+// reaches out of that one, within the scan's bounds, and between the cubes.
+
+import ./cube { Cube }
+import ./geometry { Bounds, Position }
+import ./grid { Cell, CellBox, Grid }
+import ./header { Header }
+import ./implication { is_implied }
+import ./planes { Plane }
+
+// The places that a box and some planes keep. The box includes its sides, which may be infinite.
+pub data Region { box: Bounds, planes: List<Plane> }
+
+// Returns the box that has just the positions that are in some cells.
+pub fn box_of(cells: CellBox, grid: Grid) -> Bounds { without_high_sides(grid.bounds_of(cells)) }
+
+fn without_high_sides(bounds: Bounds) -> Bounds {
+  (high, down) = (bounds.high, -F64.infinity())
+  Bounds {
+    ..bounds,
+    high: Position {
+      x: high.x.nextafter(down),
+      y: high.y.nextafter(down),
+      z: high.z.nextafter(down),
+    },
+  }
+}
+
+// Takes cubes in tree order that hold each of the scan's points in `known`, and returns whether
+// they're sure to hold each one in this region too.
+pub fn Region.is_covered_by(self, cubes: [Cube], known: Region, header: Header) -> Bool {
+  if cubes.sum(cube => cube.count) == header.point_count() { return true }
+
+  scan = without_high_sides(header.grid.bounds())
+  box = overlap(@box, scan) else return true
+  known_box = overlap(known.box, scan) else return false
+  search = Search { grid: header.grid, box, planes: @planes }
+  root = Cell { x: 0, y: 0, z: 0 }
+  not search.finds_gap(root, header.grid.depth(), cubes, sides_of(known_box) + known.planes)
+}
+
+type Search { grid: Grid, box: Bounds, planes: [Plane] }
+
+// Whether a cube of the tree has a place that the box and the planes keep, that's behind one of
+// `sides`, and that's in none of `cubes`. Those are the view's cubes that are inside it.
+fn Search.finds_gap(self, corner: Cell, height: Int, cubes: [Cube], sides: [Plane]) -> Bool {
+  max_depth 33
+
+  if cubes.first() is some(first) and first.height == height { return false }
+  cells = CellBox { low: corner, high: moved(corner, 7, u32((1 << height) - 1)) }
+  part = overlap(@box, box_of(cells, @grid)) else return false
+  walls = sides_of(part) + @planes
+  crossed = sides.filter(side => not walls.has(side) and not is_implied(side, walls))
+  if crossed.is_empty() { return false }
+  if cubes.is_empty() { return true }
+
+  var rest = cubes
+  for octant in 0..8 {
+    child = moved(corner, octant, u32(1) << (height - 1))
+    size = rest.partition_point(cube => is_within(cube.corner, child, height - 1))
+    if @finds_gap(child, height - 1, rest[..size], crossed) { return true }
+    rest = rest[size..]
+  }
+
+  false
+}
+
+// Moves a cube's corner along the axes on which an octant is in the high half.
+fn moved(corner: Cell, octant: Int, distance: u32) -> Cell {
+  Cell {
+    x: corner.x + if octant & 1 != 0 { distance } else { 0 },
+    y: corner.y + if octant & 2 != 0 { distance } else { 0 },
+    z: corner.z + if octant & 4 != 0 { distance } else { 0 },
+  }
+}
+
+fn is_within(cell: Cell, corner: Cell, height: Int) -> Bool {
+  ((cell.x ^ corner.x) | (cell.y ^ corner.y) | (cell.z ^ corner.z)).bit_width() <= height
+}
+
+fn overlap(a: Bounds, b: Bounds) -> Bounds? {
+  low = Position { x: max(a.low.x, b.low.x), y: max(a.low.y, b.low.y), z: max(a.low.z, b.low.z) }
+  high = Position {
+    x: min(a.high.x, b.high.x),
+    y: min(a.high.y, b.high.y),
+    z: min(a.high.z, b.high.z),
+  }
+
+  if low.x <= high.x and low.y <= high.y and low.z <= high.z { Bounds { low, high } } else { none }
+}
+
+// Returns six planes that keep just a box, which has to be finite.
+fn sides_of(box: Bounds) -> List<Plane> {
+  [(box.low, 1.0), (box.high, -1.0)].flat_map(((position, inward)) => [
+    Plane { position, direction: Position { x: inward, y: 0.0, z: 0.0 } },
+    Plane { position, direction: Position { x: 0.0, y: inward, z: 0.0 } },
+    Plane { position, direction: Position { x: 0.0, y: 0.0, z: inward } },
+  ])
+}
