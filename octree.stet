@@ -20,6 +20,7 @@ import ./src/header { Header }
 import ./src/link
 import ./src/planes as cutting
 import ./src/query as queries
+import ./src/region { Region }
 import ./src/sight { Sight }
 
 pub type Position = geometry.Position
@@ -39,6 +40,7 @@ pub type ByteRange = link.ByteRange
 pub type BadScan = grid.BadScan
 pub type BadFile = damage.BadFile
 pub type BadCamera = sight.BadCamera
+pub type DifferentFile = queries.DifferentFile
 
 // How many bytes `open` needs from the start of a file.
 pub const header_size = header.header_size
@@ -143,18 +145,40 @@ pub fn Cloud.query(self, box: Bounds, budget: Size, search_limit: Int? = none) -
     queries.leaves_nothing_out(result) and queries.points_held(result) == @point_count()
   }
 
-  Camera { header: @header, sight: Sight.plain(@header.grid) }.query(box, budget, search_limit)
+  @plain_camera().query(box, budget, search_limit)
+}
+
+// Starts the same query, which shows those of an earlier one's cubes that are in view until it has
+// as many of its own, or is done. That one may have a camera, and may still be loading. This reads
+// nothing, and makes no difference to what's fetched, or to the last view.
+//
+// No stage is over budget or has a hole. So if those cubes are too many, or might leave out a point
+// that has come into view, the query shows its own stages from the start.
+pub fn Cloud.query_from(
+  self,
+  earlier: Query,
+  box: Bounds,
+  budget: Size,
+  search_limit: Int? = none,
+) -> Query fails BadBox | DifferentFile {
+  claim if succeeds { result.budget == budget }
+
+  @plain_camera().query_from(earlier, box, budget, search_limit)
+}
+
+fn Cloud.plain_camera(self) -> Camera {
+  Camera { header: @header, sight: Sight.plain(@header.grid), planes: [] }
 }
 
 // A cloud as it's seen from an eye, or cut by planes, or both. It has each of the cloud's ways of
 // asking for a view.
-pub type Camera { header: Header, sight: Sight }
+pub type Camera { header: Header, sight: Sight, planes: List<Plane> }
 
 // With an eye, a view is finer where its cubes look larger. It leaves out any cube that's wholly
 // behind one of the planes, of which there can be 16. This reads nothing, so make one for each
 // frame.
 pub fn Cloud.camera(self, eye: Eye? = none, planes: [Plane] = []) -> Camera fails BadCamera {
-  Camera { header: @header, sight: Sight.new(@header.grid, eye, planes) }
+  Camera { header: @header, sight: Sight.new(@header.grid, eye, planes), planes }
 }
 
 // Does what `Cloud.view` does, through the camera.
@@ -191,5 +215,19 @@ pub fn Camera.query(self, box: Bounds, budget: Size, search_limit: Int? = none) 
 
   Bounds { low, high } = box
   if not (low.x <= high.x and low.y <= high.y and low.z <= high.z) { fail BadBox {} }
-  queries.start(@header, @sight, @header.grid.cells_in(box), budget, search_limit)
+  queries.start(@header, @sight, Region { box, planes: @planes }, budget, search_limit)
+}
+
+// Does what `Cloud.query_from` does.
+pub fn Camera.query_from(
+  self,
+  earlier: Query,
+  box: Bounds,
+  budget: Size,
+  search_limit: Int? = none,
+) -> Query fails BadBox | DifferentFile {
+  claim if succeeds { result.budget == budget }
+
+  alone = @query(box, budget, search_limit)
+  queries.start_from(alone, earlier, @sight, Region { box, planes: @planes })
 }

@@ -3,15 +3,18 @@
 // A coarse cube can touch the box while its points lie outside, so a level that doesn't fit may
 // have one below it that does. A query looks ahead for that, through levels of up to its search
 // limit. With an eye, steps take the place of levels.
+//
+// A query that starts from an earlier one does just what it would alone, behind that one's cubes.
 
+import parallel
 import ./chunk { points_under, shown_by }
 import ./cube { Cube, points_in }
 import ./damage { BadFile }
 import ./descent { Descent, Outcome }
 import ./frontier { Frontier }
-import ./grid { CellBox }
 import ./header { Header }
 import ./link { ByteRange }
+import ./region { Region, box_of }
 import ./shape { is_boundless }
 import ./sight { Sight }
 
@@ -23,8 +26,14 @@ pub type Query {
   pub readonly cubes: List<Cube>,  // The view so far, in tree order.
   pending: Pending?,
   growth: F64 = 1.0,  // How many times more cubes were in view after the last band than before it.
+  header: Header,
+  region: Region,              // Unless the budget is 0, `cubes` hold each point that's in here.
+  hidden: List<Cube>? = none,  // Its own view so far, while `cubes` are an earlier query's.
 }
   claim @cubes.size <= @budget <= @search_limit
+
+  // An earlier query's cubes are only shown until it has as many of its own, or is done.
+  claim if @hidden is some(own) { own.size < @cubes.size and @pending is not none }
 
   // No band is read for more cubes than the search limit, and a whole scan is never looked through.
   claim if @pending is some(:band(band)) {
@@ -65,23 +74,26 @@ pub spec fn points_held(query: Query) -> Int {
   }
 }
 
-// Starts with a view of just the root. `box` is none if it misses the scan.
+// Starts with a view of just the root. `asked` has the sight's planes.
 pub fn start(
   header: Header,
   sight: Sight,
-  box: CellBox?,
+  asked: Region,
   budget: Size,
   given_limit: Int?,
 ) -> Query {
-  claim result.budget == budget
-  claim if budget > 0 and sight.is_plain() and box is some(cells) and is_boundless(cells) {
+  claim result.budget == budget and result.hidden is none
+  claim if budget > 0
+      and sight.is_plain()
+      and header.grid.cells_in(asked.box) is some(cells)
+      and is_boundless(cells) {
     leaves_nothing_out(result) and points_held(result) == header.point_count()
   }
 
   search_limit = max(given_limit else max(1_000_000, 4 * budget), budget)
-  empty = Query { budget, search_limit, cubes: [], pending: none }
+  empty = Query { budget, search_limit, cubes: [], pending: none, header, region: asked }
   root = header.root else return empty
-  cells = box else return empty
+  cells = header.grid.cells_in(asked.box) else return empty
   if budget == 0 or sight.misses_the_scan() { return empty }
 
   pending = if sight.is_plain() {
@@ -90,8 +102,53 @@ pub fn start(
     Frontier.first(header, sight, cells).map(step => Pending.step(step))
   }
 
-  Query { budget, search_limit, cubes: [root], pending }
+  // A view has all of each cell that its box touches.
+  region = Region { ..asked, box: box_of(cells, header.grid) }
+  Query { budget, search_limit, cubes: [root], pending, header, region }
 }
+
+// A query's cubes only mean anything in the file that they're from.
+pub data DifferentFile {}
+
+DifferentFile is Shown {
+  fn text(self) -> Text {
+    "the earlier query is of a different file, as its header isn't the same"
+  }
+}
+
+// Makes a new query show those of an earlier one's cubes that are in view, unless they'd be over
+// its budget or might leave a hole. `sight` and `asked` are what it was started with.
+pub fn start_from(take query: Query, earlier: Query, sight: Sight, asked: Region) -> Query
+    fails DifferentFile {
+  proved require query.hidden is none
+  claim if succeeds { result.budget == old query.budget }
+
+  header = query.header
+  if earlier.header != header { fail DifferentFile {} }
+  if query.is_done() { return query }
+  cells = header.grid.cells_in(asked.box) else panic("it would be done if its box missed the scan")
+
+  // An earlier plane may keep all of the box, and yet cut the cells at its sides.
+  regions: List<Region> = [query.region, asked]
+  covered = regions.first_where(own => own.is_covered_by(earlier.cubes, earlier.region, header))
+    else return query
+  kept = parallel.filter(earlier.cubes, own => sight.share_of(own, cells) is not :nothing)
+  if kept.size > query.budget { return query }
+
+  query.region = covered
+  query.show_kept(kept)
+  query
+}
+
+// Shows an earlier query's cubes in place of its own, if it has fewer and isn't done.
+fn Query.show_kept(edit self, take kept: List<Cube>) {
+  proved require @hidden is none, kept.size <= @budget
+
+  if @cubes.size < kept.size and not @is_done() { @hidden = replace(edit @cubes, kept) }
+}
+
+// Undoes that, and returns those of the earlier query's cubes that it was showing.
+fn Query.show_own(edit self) -> List<Cube> { replace(edit @cubes, @hidden.take() else return []) }
 
 // Whether the view is as good as the budget allows.
 pub fn Query.is_done(self) -> Bool { @pending is none }
@@ -122,13 +179,17 @@ pub fn Query.refine(edit self, chunks: [List<u8>]) fails BadFile {
   if @is_done() { return }
   if chunks.size != @wanted().size { fail :truncated }
 
+  kept = @show_own()
+
   // A failure leaves the same band pending, so its roots are the view as it was, if they fit.
   @advance(chunks.map(bytes => bytes[..]), shows_progress: true) catch reason {
     @show_pending()
+    @show_kept(kept)
     fail reason
   }
 
   @show_pending()
+  @show_kept(kept)
 }
 
 // Does all of the refining that's left, calling `fetch` for each chunk, and returns the last view.
@@ -137,6 +198,7 @@ pub fn Query.finish<E>(take self, fetch: fn(ByteRange) -> List<u8> fails E | Bad
   claim if succeeds { result.size <= old @budget }
   claim if succeeds and leaves_nothing_out(old self) { points_in(result) == points_held(old self) }
 
+  _ = @show_own()
   while not @is_done() {
     chunks = @wanted().map(range => fetch(range))
     @advance(chunks.map(bytes => bytes[..]), shows_progress: false)
@@ -152,6 +214,7 @@ pub fn finish_in(take query: Query, file: [u8]) -> List<Cube> fails BadFile {
     points_in(result) == points_held(old query)
   }
 
+  _ = query.show_own()
   while not query.is_done() {
     // No band loses a point or makes one up.
     invariant if leaves_nothing_out(old query) {
@@ -167,7 +230,8 @@ pub fn finish_in(take query: Query, file: [u8]) -> List<Cube> fails BadFile {
 // Reads the wanted chunks. If that leaves a band or a step pending that fits the budget, `cubes` is
 // left with anything in it, and otherwise with the best view so far.
 fn Query.advance(edit self, chunks: [[u8]], shows_progress: Bool) fails BadFile {
-  claim @budget == old @budget
+  proved require @hidden is none
+  claim @budget == old @budget and @hidden is none
   claim if leaves_nothing_out(old self) {
     leaves_nothing_out(self) and points_held(self) == points_held(old self)
   }
@@ -214,7 +278,8 @@ fn Query.advance(edit self, chunks: [[u8]], shows_progress: Bool) fails BadFile 
 
 // Shows the pending band's roots or step's cubes, unless they're only being looked past.
 fn Query.show_pending(edit self) {
-  claim @budget == old @budget
+  proved require @hidden is none
+  claim @budget == old @budget and @hidden is none
   claim identical(@pending, old @pending)
   claim if @pending is not some(:step(_)) { points_held(self) == points_held(old self) }
   claim if is_looking_ahead(old self) { @cubes == old @cubes }

@@ -4,9 +4,9 @@ import octree {
   BadBox, BadCamera, Bounds, Camera, Chunking, Color, Cube, Eye, Plane, Point, Position, everywhere,
 }
 
-fn at(x: F64, y: F64, z: F64) -> Position { Position { x, y, z } }
+pub fn at(x: F64, y: F64, z: F64) -> Position { Position { x, y, z } }
 
-fn point(x: Int, y: Int, z: Int, red: Int = 0) -> Point {
+pub fn point(x: Int, y: Int, z: Int, red: Int = 0) -> Point {
   Point { position: at(F64(x), F64(y), F64(z)), color: Color { red: u8(red), green: 0, blue: 0 } }
 }
 
@@ -14,12 +14,12 @@ fn line() -> List<u8> {
   octree.encode(List.filled_by(16, n => point(n, 0, 0, 10 * n)), 1.0)
 }
 
-fn yard() -> List<Point> {
+pub fn yard() -> List<Point> {
   List.filled_by(65_536, n => point(n % 256, n / 256, 0))
     + List.filled_by(63, n => point(100, 100, n + 1))
 }
 
-fn fetch(file: [u8], range: octree.ByteRange) -> List<u8> {
+pub fn fetch(file: [u8], range: octree.ByteRange) -> List<u8> {
   copy file[range.offset..range.offset + range.size]
 }
 
@@ -48,7 +48,7 @@ fn line_from(x: F64, budget: Size, cutoff: F64 = 0.0) -> List<Cube> {
   view(file, octree.open(file).camera(Eye { position: at(x, 0.0, 0.0), cutoff }), budget)
 }
 
-fn counts(cubes: [Cube]) -> List<Int> { cubes.map(cube => cube.count) }
+pub fn counts(cubes: [Cube]) -> List<Int> { cubes.map(cube => cube.count) }
 
 test "a view is finer near the eye" {
   expect counts(line_from(0.0, 5)) == [1, 1, 2, 4, 8]
@@ -70,7 +70,7 @@ test "a cube that's within the cutoff isn't split, even with budget to spare" {
   expect blurred.query(everywhere, 100).is_done()
 }
 
-fn beyond(x: F64) -> Plane {
+pub fn beyond(x: F64) -> Plane {
   Plane { position: at(x, 0.0, 0.0), direction: at(1.0, 0.0, 0.0) }
 }
 
@@ -102,7 +102,7 @@ test "a section at 45 degrees has just its own cubes" {
 
 const eye = Eye { position: at(20.0, 20.0, 3.0) }
 
-fn wedge(file: [u8]) -> Camera {
+pub fn wedge(file: [u8]) -> Camera {
   directions = [at(2.0, -1.0, 0.0), at(-1.0, 2.0, 0.0)]
   octree.open(file)
     .camera(eye, directions.map(direction => Plane { position: eye.position, direction }))

@@ -1,0 +1,170 @@
+// Queries of a line and of a yard that start from earlier ones.
+
+import octree {
+  BadBox, BadFile, Bounds, Chunking, Cube, DifferentFile, Eye, Plane, Query, everywhere,
+}
+import ./camera { at, beyond, counts, fetch, point, wedge }
+import ./rules { stages_in }
+
+fn line(red_step: Int = 10) -> List<u8> {
+  octree.encode(List.filled_by(16, n => point(n, 0, 0, red_step * n)), 1.0, Chunking { levels: 1 })
+}
+
+fn yard() -> List<u8> { octree.encode(camera.yard(), 1.0, Chunking { levels: 1 }) }
+
+fn between(low: F64, high: F64) -> Bounds {
+  var box = everywhere
+  (box.low.x, box.high.x) = (low, high)
+  box
+}
+
+fn refine(file: [u8], edit query: Query) {
+  query.refine(query.wanted().map(range => fetch(file, range)))
+}
+
+fn done(file: [u8], take query: Query) -> Query {
+  while not query.is_done() { refine(file, edit query) }
+  query
+}
+
+fn shown(file: [u8], query: Query) -> List<List<Cube>> {
+  stages_in(file, query).map(stage => stage.cubes)
+}
+
+fn sizes(file: [u8], query: Query) -> List<Int> { shown(file, query).map(cubes => cubes.size) }
+
+fn reds(cubes: [Cube]) -> List<Int> { cubes.map(cube => Int(cube.color.red)) }
+
+test "the earlier cubes are shown until there are as many, even with the file opened again" {
+  file = line()
+  first = octree.open(file)
+  earlier = done(file, first.query(everywhere, 4))
+  cloud = each(first, octree.open(line()))
+  (alone, query) = (cloud.query(everywhere, 16), cloud.query_from(earlier, everywhere, 16))
+  expect sizes(file, alone) == [1, 2, 4, 8, 16] and sizes(file, query) == [4, 4, 4, 8, 16]
+  expect stages_in(file, query).map(stage => stage.wanted)
+    == stages_in(file, alone).map(stage => stage.wanted)
+}
+
+test "a refinement that fails still shows the earlier cubes" {
+  file = line()
+  cloud = octree.open(file)
+  earlier = done(file, cloud.query(everywhere, 4))
+  var query = cloud.query_from(earlier, everywhere, 16)
+  damaged = query.wanted().map(range => fetch(file, range).map(byte => ~byte))
+  expect query.refine(damaged) fails BadFile.bad_checksum
+  expect query.cubes == earlier.cubes and sizes(file, query) == [4, 4, 4, 8, 16]
+}
+
+test "a smaller box keeps the cubes that touch it" {
+  file = line()
+  cloud = octree.open(file)
+  query = cloud.query_from(done(file, cloud.query(everywhere, 8)), between(2.0, 7.0), 8)
+  expect sizes(file, cloud.query(between(2.0, 7.0), 8)) == [1, 1, 2, 3, 6]
+  expect sizes(file, query) == [3, 3, 3, 3, 6]
+  expect counts(query.cubes) == [2, 2, 2] and reds(query.cubes) == [25, 45, 65]
+}
+
+test "an eye that moves keeps its picture" {
+  file = line()
+  cloud = octree.open(file)
+  earlier = done(file, cloud.camera(Eye { position: at(0.0, 0.0, 0.0) }).query(everywhere, 5))
+  query = cloud.camera(Eye { position: at(15.0, 0.0, 0.0) }).query_from(earlier, everywhere, 5)
+  expect shown(file, query).map(cubes => counts(cubes))
+    == List.filled(4, counts(earlier.cubes)) + [[8, 4, 2, 1, 1]]
+  expect counts(earlier.cubes) == [1, 1, 2, 4, 8]
+}
+
+test "a query that's done shows its own view, however few cubes that has" {
+  file = line()
+  (cloud, position) = (octree.open(file), at(0.0, 0.0, 0.0))
+  earlier = done(file, cloud.query(everywhere, 100))
+  all = shown(
+    file,
+    cloud.camera(Eye { position, cutoff: 1.0 }).query_from(earlier, everywhere, 100),
+  )
+  expect all.size == 5 and all[..4].all(cubes => cubes == cloud.decode(file))
+  expect counts(all[4]) == [1, 1, 1, 1, 2, 2, 4, 4]
+
+  blurred = cloud.camera(Eye { position, cutoff: 16.0 }).query_from(earlier, everywhere, 100)
+  expect blurred.is_done() and counts(blurred.cubes) == [16]
+
+  aside = cloud.query_from(earlier, between(20.0, 30.0), 100)
+  expect aside.is_done() and aside.cubes == []
+}
+
+test "a plane drops the cubes that are behind it" {
+  file = line()
+  cloud = octree.open(file)
+  earlier = done(file, cloud.query(between(2.0, 13.0), 100))
+  plane = Plane { position: at(9.25, 0.0, 0.0), direction: at(-1.0, 0.0, 0.0) }
+  query = cloud.camera(planes: [plane]).query_from(earlier, between(4.0, 13.0), 100)
+  expect shown(file, query) == List.filled(5, copy cloud.decode(file)[4..10])
+}
+
+test "a query can start from one that's still loading, which is left as it was" {
+  file = line()
+  cloud = octree.open(file)
+  var first = cloud.query(everywhere, 16)
+  for _ in 0..3 { refine(file, edit first) }
+  second = cloud.query_from(first, between(0.0, 11.0), 16)
+  third = cloud.query_from(second, between(4.0, 11.0), 16)
+  expect reds(third.cubes) == [45, 65, 85, 105]
+  expect second.cubes.size == 6 and first.cubes.size == 8
+
+  refine(file, edit first)
+  expect first.cubes == cloud.decode(file)
+}
+
+test "a wedge of the yard starts from a view of all of it" {
+  file = yard()
+  earlier = done(file, octree.open(file).query(everywhere, 1000))
+  query = wedge(file).query_from(earlier, everywhere, 1000)
+  expect query.cubes.size == 457 and counts(query.cubes).sum() == 30_847
+
+  last = done(file, query).cubes
+  expect last.size == 1000 and counts(last).sum() == 29_912
+  expect last == wedge(file).view(file, everywhere, 1000)
+}
+
+test "a query of another file is refused, and so is a bad box" {
+  other = each(yard(), line(red_step: 5))
+  earlier = done(other, octree.open(other).query(everywhere, each(0, 4)))
+  cloud = octree.open(line())
+  expect cloud.query_from(earlier, everywhere, each(0, 16)) fails DifferentFile {}
+  expect cloud.camera(planes: [beyond(3.0)])
+    .query_from(earlier, everywhere, 16) fails DifferentFile {}
+  expect "{DifferentFile {}}"
+    == "the earlier query is of a different file, as its header isn't the same"
+  expect octree.open(other).query_from(earlier, between(1.0, 0.0), 16) fails BadBox {}
+}
+
+test "cubes that are over the new budget aren't kept" {
+  file = line()
+  cloud = octree.open(file)
+  earlier = done(file, cloud.query(everywhere, 16))
+  expect shown(file, cloud.query_from(earlier, everywhere, 15))
+    == shown(file, cloud.query(everywhere, 15))
+
+  // Only those that are in view count.
+  expect sizes(file, cloud.query_from(earlier, between(2.0, 7.0), 6)) == [6, 6, 6, 6, 6]
+}
+
+test "cubes that would leave a hole aren't kept" {
+  file = line()
+  cloud = octree.open(file)
+  earlier = done(
+    file,
+    each(
+      cloud.query(between(5.0, 99.0), 3),
+      cloud.camera(planes: [beyond(5.0)]).query(everywhere, 3),
+    ),
+  )
+  expect counts(earlier.cubes) == [4, 4, 4]
+  for box in [between(3.0, 15.0), everywhere] {
+    expect shown(file, cloud.query_from(earlier, box, 16)) == shown(file, cloud.query(box, 16))
+  }
+
+  // The first of them reaches back this far.
+  expect cloud.query_from(earlier, between(3.5, 15.0), 16).cubes == earlier.cubes
+}
