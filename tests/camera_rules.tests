@@ -17,13 +17,13 @@ fn near(points: [Point], edit rng: Rng, step: F64) -> Position {
   position_of(axis => along(start, axis) + F64(rng.between(-reach, reach)) / 4.0 * step)
 }
 
-fn eye_near(points: [Point], edit rng: Rng, step: F64) -> Eye {
+pub fn eye_near(points: [Point], edit rng: Rng, step: F64) -> Eye {
   cutoff = [0.0, 0.0, 0.0, 0.5, 0.2, 3.0 * rng.float()][rng.below(6)]
   Eye { position: near(points, edit rng, step), cutoff }
 }
 
 // Some are followed by one that faces them, to make a thin section.
-fn planes_near(points: [Point], edit rng: Rng, step: F64) -> List<Plane> {
+pub fn planes_near(points: [Point], edit rng: Rng, step: F64) -> List<Plane> {
   var planes = List<Plane>()
   for _ in 0..[0, 1, 1, 2, 8][rng.below(5)] {
     direction = position_of(_ => F64(rng.between(-3, 3)))
@@ -42,7 +42,7 @@ fn planes_near(points: [Point], edit rng: Rng, step: F64) -> List<Plane> {
 }
 
 // Half of these only graze their box, or a plane that stands in for its floor.
-fn shot_of_a_scan(edit rng: Rng) -> (List<Point>, Shot) {
+pub fn shot_of_a_scan(edit rng: Rng) -> (List<Point>, Shot) {
   var (points, box, budget, limit) = grazing(edit rng)
   var planes = List<Plane>()
   if rng.chance(0.5) {
@@ -139,7 +139,7 @@ test "a plane that keeps everything leaves each stage as it is with no camera" (
 }
 
 // Returns a shot whose numbers aren't round, with planes that pass exactly through points.
-fn rough_shot(points: [Point], edit rng: Rng, precision: F64) -> Shot {
+pub fn rough_shot(points: [Point], edit rng: Rng, precision: F64) -> Shot {
   planes = List.filled_by(rng.below(4), _ => Plane {
     position: rng.choice(points)?.position else position_of(_ => 0.0),
     direction: position_of(axis => [0.1, -0.3, 0.7, rng.float() - 0.5][rng.below(4)]),
@@ -154,7 +154,7 @@ fn rough_shot(points: [Point], edit rng: Rng, precision: F64) -> Shot {
   }
 }
 
-const precisions = [0.001, 0.1, 0.3, 1.0, 7.0, 1e-300, 1e290]
+pub const precisions = [0.001, 0.1, 0.3, 1.0, 7.0, 1e-300, 1e290]
 
 test "no stage of a camera's query is over budget, has a hole or is coarser than the last" (
   seed: u64,

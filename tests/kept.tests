@@ -3,6 +3,7 @@
 import octree {
   BadBox, BadFile, Bounds, Chunking, Cube, DifferentFile, Eye, Plane, Query, everywhere,
 }
+import ../demo/lens { Lens }
 import ./camera { at, beyond, counts, fetch, point, wedge }
 import ./rules { stages_in }
 
@@ -167,4 +168,35 @@ test "cubes that would leave a hole aren't kept" {
 
   // The first of them reaches back this far.
   expect cloud.query_from(earlier, between(3.5, 15.0), 16).cubes == earlier.cubes
+}
+
+test "a camera keeps its picture when it steps forward or zooms in, but not when it turns" {
+  file = yard()
+  cloud = octree.open(file)
+  cameras = [(20.0, 0.8, 1.0), (20.1, 0.8, 1.0), (20.0, 0.8, 0.9), (20.0, 0.9, 1.0)].map(
+    ((along, heading, angle)) => {
+      lens = Lens.new(at(along, along, 3.0), heading, 0.0, angle, 400, 300)
+      cloud.camera(lens.eye(), lens.planes())
+    }
+  )
+
+  earlier = done(file, cameras[0].query(everywhere, 1000))
+  kept = cameras.map(own => own.query_from(earlier, everywhere, 1000).cubes.size)
+  expect kept[0] == 1000 and kept[1] > 900 and kept[2] > 800 and kept[3] == 1
+}
+
+test "a box that an earlier plane keeps all of gets its cubes, though its last cells are cut" {
+  file = yard()
+  cloud = octree.open(file)
+  earlier = done(file, cloud.camera(planes: [beyond(250.0)]).query(everywhere, 2000))
+  query = cloud.query_from(earlier, between(250.0, 252.0), 2000)
+  expect query.cubes == cloud.view(file, between(250.0, 252.0), 2000)
+}
+
+test "a box gets the cubes of one that has the same cells, even while that one is loading" {
+  file = yard()
+  cloud = octree.open(file)
+  first = done(file, cloud.query(between(250.0, 252.0), 2000))
+  second = cloud.query_from(first, between(249.75, 252.0), 2000)
+  expect cloud.query_from(second, between(249.5, 252.25), 2000).cubes == first.cubes
 }

@@ -63,6 +63,22 @@ pub fn sighting(points: [Point], shot: Shot) -> Sighting {
   Sighting { cubes, tried }
 }
 
+// Returns those of a view's cubes that are in view in another shot of the same points.
+pub fn still_in_view(points: [Point], cubes: [Cube], shot: Shot) -> List<Cube> {
+  origin = extent(points).0
+  cubes.filter(cube => {
+    low = by_axis(axis => origin[axis] + [cube.corner.x, cube.corner.y, cube.corner.z][axis])
+    far = far_cell(Node { low, height: cube.height, points: [] })
+    touches(low, far, shot.box) and not is_cut_away(low, far, shot.planes)
+  })
+}
+
+// Returns what a query shows at each stage if it starts with some cubes, given what it would alone.
+pub fn stages_after(kept: [Cube], alone: [List<Cube>]) -> List<List<Cube>> {
+  first_own = alone.find_where(cubes => cubes.size >= kept.size) else alone.size - 1
+  List.filled(first_own, copy kept) + alone[first_own..]
+}
+
 // With no eye, this makes each step a level.
 fn Shot.apparent_size(self, node: Node) -> F64 {
   width = F64(1 << node.height)
