@@ -1,7 +1,7 @@
 // Queries of a line and of a yard that start from earlier ones.
 
 import octree {
-  BadBox, BadFile, Bounds, Chunking, Cube, DifferentFile, Eye, Plane, Query, everywhere,
+  BadBox, BadFile, Bounds, Chunking, Cube, DifferentFile, Eye, Plane, Point, Query, everywhere,
 }
 import ../demo/lens { Lens }
 import ./camera { at, beyond, counts, fetch, point, wedge }
@@ -23,12 +23,12 @@ fn refine(file: [u8], edit query: Query) {
   query.refine(query.wanted().map(range => fetch(file, range)))
 }
 
-fn done(file: [u8], take query: Query) -> Query {
+pub fn done(file: [u8], take query: Query) -> Query {
   while not query.is_done() { refine(file, edit query) }
   query
 }
 
-fn shown(file: [u8], query: Query) -> List<List<Cube>> {
+pub fn shown(file: [u8], query: Query) -> List<List<Cube>> {
   stages_in(file, query).map(stage => stage.cubes)
 }
 
@@ -199,4 +199,20 @@ test "a box gets the cubes of one that has the same cells, even while that one i
   first = done(file, cloud.query(between(250.0, 252.0), 2000))
   second = cloud.query_from(first, between(249.75, 252.0), 2000)
   expect cloud.query_from(second, between(249.5, 252.25), 2000).cubes == first.cubes
+}
+
+test "cubes that only cover part of a cell leave no hole in the query after next" {
+  points = List.filled_by(50, n => Point { ..point(0, 0, 0), position: at(2.0, F64(n), 0.0) })
+    + [Point { ..point(0, 0, 0), position: at(2.4, 45.0, 0.0) }]
+  file = octree.encode(points, 1.0, Chunking { levels: 1 })
+  cloud = octree.open(file)
+  level = Plane { position: at(0.0, 40.0, 0.0), direction: at(0.0, -1.0, 0.0) }
+  first = done(file, cloud.camera(planes: [level]).query(everywhere, 99))
+
+  // This keeps up to y = 40 where x is 2, and so only the wider box has the last point.
+  steep =
+    cloud.camera(planes: [Plane { position: at(0.0, 0.0, 0.0), direction: at(20.0, -1.0, 0.0) }])
+  second = steep.query_from(first, between(0.0, 2.0), 99)
+  expect second.cubes == first.cubes
+  expect counts(steep.query_from(second, between(0.0, 2.4), 99).cubes) == [51]
 }

@@ -1,10 +1,11 @@
 // Tries the rules for starting from an earlier query, on generated scans.
 
-import octree { BadFile, Bounds, Cube, Plane, Point, Position, Query, everywhere }
+import octree { BadFile, Bounds, Chunking, Point, Query }
 import random { Rng }
 import ./camera { fetch, point }
 import ./camera_rules { eye_near, planes_near, precisions, rough_shot, shot_of_a_scan }
-import ./model { Shot, along }
+import ./kept { done, shown }
+import ./model { Shot }
 import ./rules { box_near, chunkings, holds, scan, stages_in }
 
 fn alone(file: [u8], shot: Shot) -> Query {
@@ -15,10 +16,6 @@ fn after(earlier: Query, file: [u8], shot: Shot) -> Query {
   octree.open(file)
     .camera(shot.eye, shot.planes)
     .query_from(earlier, shot.box, shot.budget, shot.limit)
-}
-
-fn shown(file: [u8], query: Query) -> List<List<Cube>> {
-  stages_in(file, query).map(stage => stage.cubes)
 }
 
 // Each refinement is first tried with damaged bytes.
@@ -139,18 +136,23 @@ test "whatever a query starts from, it keeps to its budget, has no holes and end
   }
 }
 
+// Few queries find nothing by looking ahead and still have fewer cubes than the earlier one, so
+// this tries every budget.
 test "a query that looks ahead behind earlier cubes can be finished from any stage" (seed: u64) {
   var rng = random.new(seed)
-  (points, shot) = shot_of_a_scan(edit rng)
-  file = octree.encode(points, 1.0, chunkings[rng.below(chunkings.size)])
-  var earlier = alone(file, Shot { ..shot, eye: eye_near(points, edit rng, 1.0), limit: 0 })
-  refine_some(file, edit earlier, edit rng)
-  expected = model.sighting(points, shot).cubes
-  var query = after(earlier, file, shot)
-  loop {
-    expect query.finish(range => fetch(file, range)) == expected
-    if query.is_done() { break }
-    query.refine(query.wanted().map(range => fetch(file, range)))
+  (points, first) = shot_of_a_scan(edit rng)
+  file = octree.encode(points, 1.0, Chunking { levels: 1 })
+  eye = eye_near(points, edit rng, 1.0)
+  for budget in 2..=min(first.budget, 12) {
+    shot = Shot { ..first, budget }
+    earlier = done(file, alone(file, Shot { ..shot, eye, limit: 0 }))
+    expected = done(file, alone(file, shot)).cubes
+    var query = after(earlier, file, shot)
+    loop {
+      expect query.finish(range => fetch(file, range)) == expected
+      if query.is_done() { break }
+      query.refine(query.wanted().map(range => fetch(file, range)))
+    }
   }
 }
 
