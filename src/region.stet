@@ -8,7 +8,7 @@ import ./geometry { Bounds, Position }
 import ./grid { Cell, CellBox, Grid }
 import ./header { Header }
 import ./implication { is_implied }
-import ./planes { Plane }
+import ./planes { Plane, Planes }
 
 // The places that a box and some planes keep. The box includes its sides, which may be infinite.
 pub data Region { box: Bounds, planes: List<Plane> }
@@ -49,7 +49,10 @@ fn Search.finds_gap(self, corner: Cell, height: Int, cubes: [Cube], sides: [Plan
   if cubes.first() is some(first) and first.height == height { return false }
   cells = CellBox { low: corner, high: moved(corner, 7, u32((1 << height) - 1)) }
   part = overlap(@box, box_of(cells, @grid)) else return false
-  walls = sides_of(part) + @planes
+
+  // The exact test is slow with many planes, and few of them reach into a small cube.
+  walls = sides_of(part)
+    + @planes.filter(plane => Planes.new([plane], @grid.precision).share_of(part) is not :all_of_it)
   crossed = sides.filter(side => not walls.has(side) and not is_implied(side, walls))
   if crossed.is_empty() { return false }
   if cubes.is_empty() { return true }
