@@ -1,6 +1,10 @@
 // Rules about several of the package's calls together.
 
-import ./octree { BadBox, BadFile, BadScan, Chunking, Cloud, Cube, Point, everywhere }
+import ./octree {
+  BadBox, BadFile, BadScan, Bounds, Camera, Chunking, Cloud, Cube, DifferentFile, Point, Query,
+  everywhere,
+}
+import ./src/query { as_if_alone }
 
 pub fn round_trip(points: [Point], precision: F64, chunking: Chunking) -> List<Cube>
     fails BadScan | BadFile {
@@ -26,4 +30,29 @@ pub fn view_in_stages(cloud: Cloud, budget: Size, tries: [List<List<u8>>]) -> Li
   }
 
   if query.is_done() { query.cubes } else { none }
+}
+
+// Gives any bytes at all to a query that starts from an earlier one, and to the same query alone.
+pub fn ends_as_it_would_alone(
+  camera: Camera,
+  earlier: Query,
+  box: Bounds,
+  budget: Size,
+  search_limit: Int?,
+  tries: [List<List<u8>>],
+) -> Bool fails BadBox | DifferentFile {
+  // They want the same chunks each time, and are done together, with the same view.
+  claim if succeeds { result }
+
+  var alone = camera.query(box, budget, search_limit)
+  var query = camera.query_from(earlier, box, budget, search_limit)
+  for chunks in tries {
+    invariant identical(as_if_alone(query), alone)
+
+    if query.wanted() != alone.wanted() { return false }
+    query.refine(chunks) catch _ {}
+    alone.refine(chunks) catch _ {}
+  }
+
+  query.is_done() == alone.is_done() and (not query.is_done() or query.cubes == alone.cubes)
 }

@@ -27,13 +27,13 @@ pub type Query {
   pending: Pending?,
   growth: F64 = 1.0,  // How many times more cubes were in view after the last band than before it.
   header: Header,
-  region: Region,              // Unless the budget is 0, `cubes` hold each point that's in here.
-  hidden: List<Cube>? = none,  // Its own view so far, while `cubes` are an earlier query's.
+  region: Region,           // Unless the budget is 0, `cubes` hold each point that's in here.
+  hidden: Picture? = none,  // Its own view so far, while `cubes` are an earlier query's.
 }
   claim @cubes.size <= @budget <= @search_limit
 
   // An earlier query's cubes are only shown until it has as many of its own, or is done.
-  claim if @hidden is some(own) { own.size < @cubes.size and @pending is not none }
+  claim if @hidden is some(own) { own.cubes.size < @cubes.size and @pending is not none }
 
   // No band is read for more cubes than the search limit, and a whole scan is never looked through.
   claim if @pending is some(:band(band)) {
@@ -41,6 +41,9 @@ pub type Query {
   }
 
   claim if @pending is some(:step(step)) { step.nodes.count() <= @search_limit }
+
+// Some cubes, and a region in which they hold each point.
+type Picture { cubes: List<Cube>, region: Region }
 
 // A view with an eye or planes goes by steps, and any other by bands.
 type Pending = band(Descent) | step(Frontier)
@@ -72,6 +75,12 @@ pub spec fn points_held(query: Query) -> Int {
   } else {
     points_in(query.cubes)
   }
+}
+
+// Returns the query as it would be if it hadn't started from an earlier one.
+pub spec fn as_if_alone(query: Query) -> Query {
+  own = query.hidden else return query
+  Query { ..query, cubes: own.cubes, region: own.region, hidden: none }
 }
 
 // Starts with a view of just the root. `asked` has the sight's planes.
@@ -121,7 +130,13 @@ DifferentFile is Shown {
 pub fn start_from(take query: Query, earlier: Query, sight: Sight, asked: Region) -> Query
     fails DifferentFile {
   proved require query.hidden is none
-  claim if succeeds { result.budget == old query.budget }
+  claim fails == (earlier.header != old query.header)
+  claim if succeeds { identical(as_if_alone(result), old query) }
+
+  // It makes up no cube, count or color.
+  claim if succeeds and result.cubes != old query.cubes {
+    every own in result.cubes { earlier.cubes.has(own) }
+  }
 
   header = query.header
   if earlier.header != header { fail DifferentFile {} }
@@ -135,20 +150,27 @@ pub fn start_from(take query: Query, earlier: Query, sight: Sight, asked: Region
   kept = parallel.filter(earlier.cubes, own => sight.share_of(own, cells) is not :nothing)
   if kept.size > query.budget { return query }
 
-  query.region = covered
-  query.show_kept(kept)
+  query.show_kept(Picture { cubes: kept, region: covered })
   query
 }
 
 // Shows an earlier query's cubes in place of its own, if it has fewer and isn't done.
-fn Query.show_kept(edit self, take kept: List<Cube>) {
-  proved require @hidden is none, kept.size <= @budget
+fn Query.show_kept(edit self, take kept: Picture?) {
+  proved require @hidden is none, if kept is some(picture) { picture.cubes.size <= @budget }
 
-  if @cubes.size < kept.size and not @is_done() { @hidden = replace(edit @cubes, kept) }
+  picture = take kept else return
+  if @cubes.size < picture.cubes.size and not @is_done() { @hidden = @swap_picture(picture) }
 }
 
-// Undoes that, and returns those of the earlier query's cubes that it was showing.
-fn Query.show_own(edit self) -> List<Cube> { replace(edit @cubes, @hidden.take() else return []) }
+// Undoes that, and returns what it was showing of the earlier query's.
+fn Query.show_own(edit self) -> Picture? { @swap_picture(try @hidden.take()) }
+
+fn Query.swap_picture(edit self, take picture: Picture) -> Picture {
+  proved require @hidden is none, picture.cubes.size <= @budget
+
+  Picture { cubes, region } = take picture
+  Picture { cubes: replace(edit @cubes, cubes), region: replace(edit @region, region) }
+}
 
 // Whether the view is as good as the budget allows.
 pub fn Query.is_done(self) -> Bool { @pending is none }

@@ -5,7 +5,7 @@
 
 import ./cube { Cube }
 import ./geometry { Bounds, Position }
-import ./grid { Cell, CellBox, Grid }
+import ./grid { Cell, CellBox, Grid, Height }
 import ./header { Header }
 import ./implication { is_implied }
 import ./planes { Plane, Planes }
@@ -45,7 +45,9 @@ type Search { grid: Grid, box: Bounds, planes: [Plane] }
 
 // Whether a cube of the tree has a place that the box and the planes keep, that's behind one of
 // `sides`, and that's in none of `cubes`. Those are the view's cubes that are inside it.
-fn Search.finds_gap(self, corner: Cell, height: Int, cubes: [Cube], sides: [Plane]) -> Bool {
+fn Search.finds_gap(self, corner: Cell, height: Height, cubes: [Cube], sides: [Plane]) -> Bool {
+  decreases height
+
   if cubes.first() is some(first) and first.height == height { return false }
   cells = CellBox { low: corner, high: moved(corner, 7, u32((1 << height) - 1)) }
   part = overlap(@box, box_of(cells, @grid)) else return false
