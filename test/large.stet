@@ -1,7 +1,8 @@
 // Runs a scan that's large enough for many chunks and for threads, which plain tests don't use.
 
-import octree { Bounds, Cloud, Cube, Point, Position, everywhere }
+import octree { Bounds, Cloud, Cube, Point, Position, Query, everywhere }
 import ../demo/landscape
+import ../tests/model { along }
 
 const precision = 0.0625  // A power of two, so that a plain division finds a point's cell exactly.
 
@@ -57,4 +58,38 @@ fn main() {
 
   confirm(has_same_cells(cloud, detail, inside), "a small box gets its points at full depth")
   confirm(bytes_read < file.size / 20, "a small box reads a small part of the file")
+
+  check_kept_cubes(cloud, file, patch)
+}
+
+fn check_kept_cubes(cloud: Cloud, file: [u8], patch: Bounds) {
+  budget = 1_000_000
+  half = Bounds { ..everywhere, low: Position { ..everywhere.low, x: 100.0 } }
+  earlier = loaded(cloud.query(half, budget), file)
+  for box in [half, patch] {
+    touching = earlier.cubes.filter(cube => touches(cloud.bounds_of(cube), box))
+    query = cloud.query_from(earlier, box, budget)
+    confirm(
+      touching.size > 1000 and query.cubes == touching,
+      "a query starts with the cubes in view",
+    )
+    confirm(loaded(query, file).cubes == cloud.view(file, box, budget), "it ends as it would alone")
+  }
+
+  confirm(cloud.query_from(earlier, everywhere, budget).cubes.size == 1, "no stage has a hole")
+}
+
+fn loaded(take query: Query, file: [u8]) -> Query {
+  while not query.is_done() {
+    query.refine(query.wanted().map(range => copy file[range.offset..range.offset + range.size]))
+  }
+
+  query
+}
+
+fn touches(cube: Bounds, box: Bounds) -> Bool {
+  [0, 1, 2].all(
+    axis => along(cube.low, axis) <= along(box.high, axis)
+      and along(box.low, axis) < along(cube.high, axis)
+  )
 }

@@ -151,7 +151,11 @@ fn broken_by_camera(
     return "with budget to spare, an eye sees the decoded cubes, or refuses them too"
   }
 
-  for (camera, own_box) in [(whole, everywhere), (cut, box)] {
+  // Each is also started from the other, as far as that can be read.
+  for (camera, own_box, other, other_box) in [
+    (whole, everywhere, cut, box),
+    (cut, box, whole, everywhere),
+  ] {
     view = unless_refused(() => camera.view(file, own_box, budget, limit))
     if view is none and decoded is not none { return "a file that decodes has a camera's view" }
     if own_box == everywhere and view is some(cubes) {
@@ -160,6 +164,17 @@ fn broken_by_camera(
 
     query = camera.query(own_box, budget, limit) catch _ { return "the box is accepted" }
     if broken_in_stages(query, file, budget, view) is some(rule) { return rule }
+
+    var earlier = other.query(other_box, budget, limit) catch _ { return "the box is accepted" }
+    while not earlier.is_done() {
+      earlier.refine(bytes_of(file, earlier.wanted())) catch _ { break }
+    }
+
+    later = camera.query_from(earlier, own_box, budget, limit) catch _ {
+      return "it's the same file"
+    }
+
+    if broken_in_stages(later, file, budget, view) is some(rule) { return rule }
   }
 
   none
@@ -176,9 +191,7 @@ fn broken_in_stages(take query: Query, file: [u8], budget: Size, view: List<Cube
       if fetched[index].offset < last.offset + last.size { return "no byte is fetched twice" }
     }
 
-    query.refine(
-      wanted.map(range => copy (file.slice(range.offset, range.offset + range.size) else []))
-    ) catch _ {
+    query.refine(bytes_of(file, wanted)) catch _ {
       if query.cubes != cubes or query.wanted() != wanted { return "a failure changes nothing" }
       return if view is none { none } else { "a query fails only if its view does" }
     }
@@ -187,6 +200,11 @@ fn broken_in_stages(take query: Query, file: [u8], budget: Size, view: List<Cube
   }
 
   if view == query.cubes { none } else { "a query ends with its view" }
+}
+
+// A range that's not all in the file gets no bytes.
+fn bytes_of(file: [u8], ranges: [octree.ByteRange]) -> List<List<u8>> {
+  ranges.map(range => copy (file.slice(range.offset, range.offset + range.size) else []))
 }
 
 fn unless_refused<E>(get: fn() -> List<Cube> fails E) -> List<Cube>? {

@@ -216,3 +216,12 @@ test "cubes that only cover part of a cell leave no hole in the query after next
   expect second.cubes == first.cubes
   expect counts(steep.query_from(second, between(0.0, 2.4), 99).cubes) == [51]
 }
+
+test "a hole is found in the far corner of a tree of the greatest depth" {
+  last = (1 << 32) - 1
+  file = octree.encode([0, 9, last - 1, last].map(n => point(n, n, n)), 1.0)
+  cloud = octree.open(file)
+  earlier = done(file, cloud.query(between(0.0, F64(last - 1)), 9))
+  expect counts(cloud.query_from(earlier, between(1.0, F64(last - 1)), 9).cubes) == [1, 1]
+  expect counts(cloud.query_from(earlier, between(1.0, F64(last)), 9).cubes) == [4]
+}
