@@ -225,3 +225,13 @@ test "a hole is found in the far corner of a tree of the greatest depth" {
   expect counts(cloud.query_from(earlier, between(1.0, F64(last - 1)), 9).cubes) == [1, 1]
   expect counts(cloud.query_from(earlier, between(1.0, F64(last)), 9).cubes) == [4]
 }
+
+test "a query that starts from another has its own search limit" {
+  file = yard()
+  cloud = octree.open(file)
+  above = Bounds { ..everywhere, low: at(0.0, 0.0, 2.0) }
+  (earlier_limit, limit) = each((100, 1_000_000), (1_000_000, 100))
+  earlier = done(file, cloud.query(above, 100, earlier_limit))
+  last = done(file, cloud.query_from(earlier, above, 100, limit)).cubes
+  expect last == cloud.view(file, above, 100, limit) and last != earlier.cubes
+}
