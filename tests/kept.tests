@@ -235,3 +235,45 @@ test "a query that starts from another has its own search limit" {
   last = done(file, cloud.query_from(earlier, above, 100, limit)).cubes
   expect last == cloud.view(file, above, 100, limit) and last != earlier.cubes
 }
+
+fn sheet() -> List<u8> {
+  points = List.filled_by(10_000, n => Point {
+    ..point(0, 0, 0),
+    position: at(F64(n % 100) / 10.0, F64(n / 100) / 10.0, 0.0),
+  })
+
+  octree.encode(points, 0.001)
+}
+
+// These have passed each other by a rounding error, so exact arithmetic would keep nothing.
+const section: List<Plane> = [
+  Plane { position: at(0.1, 0.0, 0.0), direction: at(1.0, -1.0, 0.0) },
+  Plane { position: at(8.1, 8.0, 0.0), direction: at(-1.0, 1.0, 0.0) },
+]
+
+test "a section of no thickness doesn't start from a view of half of it" {
+  file = sheet()
+  cloud = octree.open(file)
+  earlier = done(file, cloud.query(between(-9.0, 5.0), 10_000))
+  expect earlier.cubes.size == 5100
+
+  query = cloud.camera(planes: section).query_from(earlier, everywhere, 10_000)
+  expect sizes(file, query) == [1, 5, 19, 77, 99, 99, 99, 99]
+  for cubes in shown(file, query) {
+    for j in 0..99 {
+      held = Point { ..point(0, 0, 0), position: at(F64(j + 1) / 10.0, F64(j) / 10.0, 0.0) }
+      expect cubes.count(cube => rules.holds(cloud, cube, held)) == 1
+    }
+  }
+}
+
+test "a section of no thickness starts from a view that has all of it" {
+  file = sheet()
+  cloud = octree.open(file)
+  cut = cloud.camera(planes: section)
+  half = done(file, cloud.query(between(-9.0, 5.0), 10_000))
+  expect sizes(file, cut.query_from(half, between(-9.0, 4.0), 10_000)) == [40; 8]
+  for first in [cloud.query(everywhere, 10_000), cut.query(everywhere, 10_000)] {
+    expect sizes(file, cut.query_from(done(file, first), everywhere, 10_000)) == [99; 8]
+  }
+}
