@@ -8,18 +8,18 @@ import ./kept { done, shown }
 import ./model { Shot }
 import ./rules { box_near, chunkings, holds, scan, stages_in }
 
-fn alone(file: [u8], shot: Shot) -> Query {
+pub fn alone(file: [u8], shot: Shot) -> Query {
   octree.open(file).camera(shot.eye, shot.planes).query(shot.box, shot.budget, shot.limit)
 }
 
-fn after(earlier: Query, file: [u8], shot: Shot) -> Query {
+pub fn after(earlier: Query, file: [u8], shot: Shot) -> Query {
   octree.open(file)
     .camera(shot.eye, shot.planes)
     .query_from(earlier, shot.box, shot.budget, shot.limit)
 }
 
 // Each refinement is first tried with damaged bytes.
-fn refine_some(file: [u8], edit query: Query, edit rng: Rng) {
+pub fn refine_some(file: [u8], edit query: Query, edit rng: Rng) {
   for _ in 0..[0, 1, 3, 99, 99][rng.below(5)] {
     if query.is_done() { break }
     (chunks, before) = (query.wanted().map(range => fetch(file, range)), copy query.cubes)
