@@ -1,11 +1,5 @@
 # Notes
 
-## Open questions
-1. May a picture that's kept from an earlier query have holes, or be over the new budget? The ticket
-   would keep it in every case, but rules 4 and 5 cover every stage, so they win, and the query then
-   shows its own stages. **So a turn, a sidestep with planes, a pan or a zoom out usually still
-   starts from the root.** Keeping the picture there would take an exception to rule 5.
-
 ## Rules that must always hold
 1. At full depth, every point that I put in lies inside a decoded cube, in old files and new.
 2. Every decoded cube held one of my points.
@@ -13,7 +7,7 @@
 4. A query never gives me more points than my budget, at any stage, however far it looks ahead.
 5. A view has no holes: with any budget above zero, each of my points that the box and the planes
    keep is in just one of its cubes. That goes for every stage of a query, however far it looks
-   ahead, and whatever the rounding.
+   ahead, whatever the rounding, and whichever query of that scan it started from.
 6. A cube's color is the rounded average of its points, however deep it is.
 7. A damaged file is refused. It doesn't crash my viewer or show me a wrong scan.
 8. If the box's cubes at full depth fit my budget, and no level is over the search limit, I get
@@ -78,6 +72,7 @@
 - It shows its own stages from the start if those cubes are over its budget, or may have a hole.
   They may if the new box and planes keep a place within the scan's bounds that the earlier ones
   didn't, and that's in none of the earlier cubes, unless those cubes count all of the scan's points.
-  Only reading could tell whether such a place has a point.
+  Only reading could tell whether such a place has a point. A place that the new planes miss by only
+  a rounding error counts as kept.
 - A query can't start from one whose file has a different header. That's refused with a reason,
   before any reading. The same file opened twice is fine.

@@ -16,8 +16,7 @@ data Row { factors: List<Integer>, constant: Integer, sources: u32 }
 pub fn is_implied(plane: Plane, others: [Plane]) -> Bool {
   require others.size < 32
 
-  Position { x, y, z } = plane.direction
-  behind: List<Plane> = [Plane { ..plane, direction: Position { x: -x, y: -y, z: -z } }]
+  behind: List<Plane> = [plane.reversed()]
   var rows = rows_of(behind + others)
   for done in 0..3 { rows = without_first_axis(rows, most_sources: done + 2) }
 

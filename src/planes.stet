@@ -26,6 +26,43 @@ fn Plane.scaled(self) -> Plane {
   Plane { ..self, direction: Position { x: x * scale, y: y * scale, z: z * scale } }
 }
 
+pub fn Plane.reversed(self) -> Plane {
+  Position { x, y, z } = @direction
+  Plane { ..self, direction: Position { x: -x, y: -y, z: -z } }
+}
+
+// Whether it's another plane, or that one moved forward along each axis that it moved on. Then it
+// keeps nothing that the other doesn't, even by rounding.
+pub fn Plane.is_in_front_of(self, other: Plane) -> Bool {
+  Plane { position, direction } = @scaled()
+  direction == other.scaled().direction
+    and (position.x - other.position.x) * direction.x.sign() >= 0.0
+    and (position.y - other.position.y) * direction.y.sign() >= 0.0
+    and (position.z - other.position.z) * direction.z.sign() >= 0.0
+}
+
+// Moves it back past each place in some bounds that it misses by only a rounding error, or by some
+// number of those. That covers what `share_of` keeps, and the rounding of the positions themselves.
+pub fn Plane.widened(self, bounds: Bounds, errors: F64 = 1.0) -> Plane {
+  (Bounds { low, high }, Position { x, y, z }) = (bounds, @position)
+  distance = errors * max(
+    rounding_error(low.x, high.x, x),
+    max(rounding_error(low.y, high.y, y), rounding_error(low.z, high.z, z)),
+  )
+
+  position = Position {
+    x: x - distance * @direction.x.sign(),
+    y: y - distance * @direction.y.sign(),
+    z: z - distance * @direction.z.sign(),
+  }
+
+  Plane { ..self, position }
+}
+
+fn rounding_error(low: F64, high: F64, position: F64) -> F64 {
+  2.0 * slack * max(position - low, high - position) + slack * position.abs() + 5e-324
+}
+
 pub fn Planes.is_empty(self) -> Bool { @planes.is_empty() }
 
 // Nothing is kept if one plane has all eight corners behind it, and all of it is if none has any.

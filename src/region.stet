@@ -4,13 +4,14 @@
 // reaches out of that one, within the scan's bounds, and between the cubes.
 
 import ./cube { Cube }
-import ./geometry { Bounds, Position }
+import ./geometry { Bounds, Position, dot }
 import ./grid { Cell, CellBox, Grid, Height }
 import ./header { Header }
 import ./implication { is_implied }
 import ./planes { Plane, Planes }
 
-// The places that a box and some planes keep. The box includes its sides, which may be infinite.
+// The places that a box and some planes keep, even if only by rounding. The box includes its sides,
+// which may be infinite.
 pub data Region { box: Bounds, planes: List<Plane> }
 
 // Returns the box that has just the positions that are in some cells.
@@ -36,9 +37,48 @@ pub fn Region.is_covered_by(self, cubes: [Cube], known: Region, header: Header) 
   scan = without_high_sides(header.grid.bounds())
   box = overlap(@box, scan) else return true
   known_box = overlap(known.box, scan) else return false
-  search = Search { grid: header.grid, box, planes: @planes }
+  search = Search { grid: header.grid, box, planes: @planes.map(plane => plane.widened(box)) }
   root = Cell { x: 0, y: 0, z: 0 }
-  not search.finds_gap(root, header.grid.depth(), cubes, sides_of(known_box) + known.planes)
+  sides = known.planes.filter(side => not is_no_wider(@planes, side, box))
+  not search.finds_gap(root, header.grid.depth(), cubes, sides_of(known_box) + sides)
+}
+
+// Whether some planes are rounded just as an earlier one was, and keep no more than it. Once they
+// were widened, they'd seem to reach past it wherever they touch it.
+fn is_no_wider(planes: [Plane], side: Plane, box: Bounds) -> Bool {
+  if planes.any(plane => plane.is_in_front_of(side)) { return true }
+
+  // A view that narrows touches the earlier planes at its eye. One that's as thin as a section
+  // could come within a rounding error of places that are far behind the eye.
+  at_eye = planes.filter(plane => plane.position == side.position)
+  is_narrower(at_eye.map(plane => plane.direction), side.direction)
+    and is_implied(
+      side.widened(box, errors: 1000.0),
+      sides_of(box) + at_eye.map(plane => plane.widened(box)),
+    )
+}
+
+// Takes the directions of planes that all go through zero, and returns whether `outer` keeps all
+// that the others do, with room for rounding. That's the same at any scale, so this only looks at
+// the sides of one cube.
+fn is_narrower(directions: [Position], outer: Position) -> Bool {
+  zero = Position { x: 0.0, y: 0.0, z: 0.0 }
+  cube = Bounds {
+    low: Position { x: -1.0, y: -1.0, z: -1.0 },
+    high: Position { x: 1.0, y: 1.0, z: 1.0 },
+  }
+
+  planes = directions.map(direction => Plane { position: zero, direction }.widened(cube))
+  sides_of(cube).all(side => {
+    // An axis that all of the planes run along makes no difference to any of them.
+    is_unused = dot(outer, side.direction) == 0.0
+      and directions.all(direction => dot(direction, side.direction) == 0.0)
+    is_unused
+      or is_implied(
+        Plane { position: zero, direction: outer },
+        sides_of(cube) + planes + [side.reversed()],
+      )
+  })
 }
 
 type Search { grid: Grid, box: Bounds, planes: [Plane] }

@@ -41,8 +41,48 @@ test "a box can be within some planes, and planes can be within a box" {
 
   var steep = copy slanted
   steep.planes[0].position.x = 3.0
-  expect steep.is_covered_by([], strip(2.5, 99.0), flat)
+  expect steep.is_covered_by([], strip(2.5 - 1e-12, 99.0), flat)
   expect not steep.is_covered_by([], strip(2.75, 99.0), flat)
+
+  // It only misses a place just short of (2.5, -0.5) by a rounding error.
+  expect not steep.is_covered_by([], strip(2.5, 99.0), flat)
+}
+
+fn cut_by(position: Position, directions: [Position]) -> Region {
+  strip(-F64.infinity(), F64.infinity(), directions.map(direction => Plane { position, direction }))
+}
+
+test "a plane covers itself, and itself moved forward by the least bit but not back" {
+  (x, direction) = (each(0.0, 0.1, 7.5), each(at(1.0, 0.0), at(0.3, -0.7, 0.1)))
+  known = cut_by(at(x, 3.0), [direction])
+  answers = [-9.0, x, 9.0].map(toward => {
+    cut_by(at(x.nextafter(toward), 3.0), [direction]).is_covered_by([], known, flat)
+  })
+
+  expect answers == [false, true, true]
+}
+
+test "a wedge or a pyramid covers one that's a hair narrower, wherever its eye is" {
+  (eye, sides) = (each(at(3.1, 4.2, 0.3), at(3.5, 4.5, -0.5), at(0.0, 0.0)), each(2, 4))
+  views = [0.7, 0.7 - 1e-13].map(width => {
+    all = [at(width, 1.0), at(width, -1.0), at(width, 0.0, 1.0), at(width, 0.0, -1.0)]
+    cut_by(eye, all[..sides])
+  })
+
+  expect views[1].is_covered_by([], views[0], flat)
+  expect not views[0].is_covered_by([], views[1], flat)
+}
+
+test "a wedge that's as thin as a rounding error reaches behind its edge" {
+  var far = flat
+  far.grid.y.first = 5_412_345
+  edge = at(8.0, 5_412_348.0)
+  answers = [1e-16, 1e-11, 0.01].map(width => {
+    cut_by(edge, [at(width, 1.0), at(width, -1.0)])
+      .is_covered_by([], cut_by(edge, [at(1.0, 0.0)]), far)
+  })
+
+  expect answers == [false, false, true]
 }
 
 test "cubes cover what they overhang, unless there's a gap between them" {
