@@ -1,0 +1,118 @@
+// Starts queries from pictures of up to a million cubes, each of which has to take under a second.
+
+import math { tau }
+import octree { Bounds, Cloud, Color, Plane, Point, Position, Query, everywhere }
+
+data Broken { rule: Text }
+
+fn confirm(holds: Bool, rule: Str) {
+  if not holds { fail Broken { rule } }
+}
+
+fn main() {
+  check_the_floor()
+  check_the_road()
+}
+
+fn check_the_floor() {
+  scan = Scan.of(with_post(4000, 4000, 0.01, at(20.0, 20.0, 0.0)))
+  earlier = scan.loaded(scan.query(top(0.01), 1_000_000))
+  confirm(earlier.cubes.size == 1_000_000, "the floor fills its budget")
+
+  raised = scan.start("a raised plane", earlier, top(0.02), 1_000_000)
+  confirm(raised.cubes == earlier.cubes, "a raised plane keeps the floor")
+
+  small = scan.start("a small budget", earlier, top(0.02), 1000)
+  confirm(small.cubes.size == 1, "a small budget starts from the root")
+
+  high = scan.start("a high plane", earlier, top(1.0), 1_000_000)
+  confirm(high.cubes.size == 1, "a high plane starts from the root")
+
+  boxed = scan.loaded(scan.query(box_up_to(0.01), 1_000_000))
+  taller = scan.start("a taller box", boxed, box_up_to(0.02), 1_000_000)
+  confirm(taller.cubes == earlier.cubes, "a taller box keeps the floor")
+}
+
+fn check_the_road() {
+  scan = Scan.of(with_post(100_000, 200, 0.02, at(50.0, 0.0, 0.0)))
+  earlier = scan.loaded(scan.query(tube(0.05), 50_000))
+  alone = scan.query(tube(0.06), 50_000)
+  wider = scan.start("a wider tube", earlier, tube(0.06), 50_000)
+  confirm(wider.cubes == earlier.cubes or wider.cubes == alone.cubes, "a tube shows either picture")
+
+  last = scan.loaded(wider).cubes
+  confirm(last.size == 50_000 and last == scan.loaded(alone).cubes, "a tube ends as it would alone")
+}
+
+fn at(x: F64, y: F64, z: F64) -> Position { Position { x, y, z } }
+
+fn gray(position: Position) -> Point {
+  Point { position, color: Color { red: 128, green: 128, blue: 128 } }
+}
+
+// Returns a level raster, and a post that's 3 m high.
+fn with_post(columns: Size, rows: Size, pitch: F64, foot: Position) -> List<Point> {
+  List.filled_by(
+    columns * rows + 300,
+    n => gray(
+      if n < 300 {
+        Position { ..foot, z: 0.01 * F64(n + 1) }
+      } else {
+        at(pitch * F64((n - 300) / rows), pitch * F64((n - 300) % rows), 0.0)
+      }
+    ),
+  )
+}
+
+data View { box: Bounds = everywhere, planes: List<Plane> = [] }
+
+fn top(height: F64) -> View {
+  View { planes: [Plane { position: at(0.0, 0.0, height), direction: at(0.0, 0.0, -1.0) }] }
+}
+
+fn box_up_to(height: F64) -> View {
+  View { box: Bounds { low: at(-9.0, -9.0, -9.0), high: at(99.0, 99.0, height) } }
+}
+
+fn tube(radius: F64) -> View {
+  planes = List.filled_by(16, side => {
+    angle = tau * F64(side) / 16.0
+    (cos, sin) = (angle.cos(), angle.sin())
+    Plane { position: at(0.0, 1.0 - radius * cos, -radius * sin), direction: at(0.0, cos, sin) }
+  })
+
+  View { planes }
+}
+
+data Scan { file: List<u8>, cloud: Cloud }
+
+fn Scan.of(points: [Point]) -> Scan {
+  file = octree.encode(points, 0.01)
+  Scan { cloud: octree.open(file), file }
+}
+
+fn Scan.query(self, view: View, budget: Size) -> Query {
+  @cloud.camera(planes: view.planes).query(view.box, budget)
+}
+
+fn Scan.loaded(self, take query: Query) -> Query {
+  while not query.is_done() {
+    query.refine(query.wanted().map(range => copy @file[range.offset..][..range.size]))
+  }
+
+  query
+}
+
+// Other scripts share the machine, so a slow start is tried again.
+fn Scan.start(self, name: Str, earlier: Query, view: View, budget: Size) -> Query {
+  camera = @cloud.camera(planes: view.planes)
+  for _ in 0..5 {
+    before = Clock.monotonic()
+    query = camera.query_from(earlier, view.box, budget)
+    time = Clock.monotonic() - before
+    Console.print("{name}: {query.cubes.size} of {earlier.cubes.size} cubes in {time}")
+    if time < 1s { return query }
+  }
+
+  fail Broken { rule: "{name} starts in under a second" }
+}
