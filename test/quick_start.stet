@@ -2,6 +2,7 @@
 
 import math { tau }
 import octree { Bounds, Cloud, Color, Plane, Point, Position, Query, everywhere }
+import random { Rng }
 
 data Broken { rule: Text }
 
@@ -12,6 +13,7 @@ fn confirm(holds: Bool, rule: Str) {
 fn main() {
   check_the_floor()
   check_the_road()
+  for shape in Shape.all { check_drawn_moves(shape) }
 }
 
 fn check_the_floor() {
@@ -42,6 +44,64 @@ fn check_the_road() {
 
   last = scan.loaded(wider).cubes
   confirm(last.size == 50_000 and last == scan.loaded(alone).cubes, "a tube ends as it would alone")
+}
+
+// Each of these solids has a million cubes that are 2 cells wide, and one point far above it.
+table Shape | length: Int | width: Int | height: Int {
+  sheet     | 2000        | 2000       | 1
+  rod       | 2_000_000   | 2          | 1
+  block     | 200         | 200        | 200
+}
+
+// A view that grows into cubes that were already shown is the slowest to search for a hole.
+fn check_drawn_moves(shape: Shape) {
+  (width, height) = (shape.width, shape.height)
+  var points = List.filled_by(shape.length * width * height, n => {
+    gray(at(0.01 * F64(n / height / width), 0.01 * F64(n / height % width), 0.01 * F64(n % height)))
+  })
+
+  points.push(gray(at(0.0, 0.0, 9.0)))
+  scan = Scan.of(points)
+  for seed in 0..12 {
+    var rng = random.new(seed)
+    first = view_around(shape, edit rng)
+    earlier = scan.loaded(scan.query(first, 1_000_000))
+    _ = scan.start("{shape.name} {seed}", earlier, grown(first, edit rng), 1_000_000)
+  }
+}
+
+// Returns up to 16 planes that graze a solid: a stack of lids, a tube or a cone.
+fn view_around(shape: Shape, edit rng: Rng) -> View {
+  (count, turn) = ([1, 2, 5, 16, 16][rng.below(5)], [0.0, tau][rng.below(2)])
+  (slant, stray) = ([0.0, 1e-9, 1e-3][rng.below(3)], [0.0, 1e-300][rng.below(2)])
+  (wide, tall) = (0.005 * F64(shape.width - 1), 0.005 * F64(shape.height - 1))
+  planes = List.filled_by(count, side => {
+    angle = turn * F64(side) / F64(count)
+    (cos, sin) = (angle.cos(), angle.sin())
+
+    // A tiny number beside a large one makes exact arithmetic slow.
+    Plane {
+      position: at(stray, wide + (wide + 0.001) * sin, tall + (tall + 0.001) * cos),
+      direction: at(slant * rng.float() / F64(shape.length) + stray, -sin, -cos),
+    }
+  })
+
+  View { planes }
+}
+
+// Moves some of the planes outward, and may tilt them a little.
+fn grown(view: View, edit rng: Rng) -> View {
+  (distance, tilt) = ([1e-9, 0.002][rng.below(2)], [0.0, 1e-9][rng.below(2)])
+  share = [0.0, 0.5, 1.0][rng.below(3)]
+  var next = copy view
+  for index, edit plane in next.planes {
+    if index > 0 and not rng.chance(share) { continue }
+    plane.position.y -= distance * plane.direction.y
+    plane.position.z -= distance * plane.direction.z
+    plane.direction.x += tilt * (rng.float() - 0.5)
+  }
+
+  next
 }
 
 fn at(x: F64, y: F64, z: F64) -> Position { Position { x, y, z } }
