@@ -3,8 +3,6 @@
 // A place in the scan's own units, such as meters.
 pub data Position { x: F64, y: F64, z: F64 }
 
-pub inline fn dot(a: Position, b: Position) -> F64 { a.x * b.x + a.y * b.y + a.z * b.z }
-
 // A box whose sides are parallel to the axes.
 pub data Bounds { low: Position, high: Position }
 

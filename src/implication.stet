@@ -1,78 +1,104 @@
-// Decides whether one plane keeps everything that some others do.
+// Shows that some planes keep no place in a box, though each may keep a part of it.
 //
-// The planes of two views often share an eye, or are parallel, and rounding would decide those
-// cases by chance. So this works in whole numbers. It looks for a place that's behind the one plane
-// and kept by the others, by taking out one axis at a time (Fourier-Motzkin elimination).
+// They keep none if some sum of multiples of them is negative all over the box. A few pivots of the
+// dual simplex method look for such a sum. Rounding can lead those astray, but only the test of the
+// sum gives the answer, and that allows for its own rounding.
 
-import big { Integer }
-import ./geometry { Position }
+import vectors { Vec3, vec3 }
+import ./geometry { Bounds, Position, unit_scale }
 import ./planes { Plane }
 
-// Says that `constant` plus each factor times its coordinate is at least 0. It's a sum of multiples
-// of the rows in the set `sources`. If that has the first row, the total has to be above 0.
-data Row { factors: List<Integer>, constant: Integer, sources: u32 }
+// Says that `constant + factors.dot(place)` is at least 0, where each of the place's coordinates
+// goes from 0 to 1 across the box.
+data Row { factors: Vec3<F64>, constant: F64 }
 
-// All of the numbers have to be finite.
-pub fn is_implied(plane: Plane, others: [Plane]) -> Bool {
-  require others.size < 32
+const box_sides = [
+  Row { factors: vec3(1.0, 0.0, 0.0), constant: 0.0 },
+  Row { factors: vec3(0.0, 1.0, 0.0), constant: 0.0 },
+  Row { factors: vec3(0.0, 0.0, 1.0), constant: 0.0 },
+  Row { factors: vec3(-1.0, 0.0, 0.0), constant: 1.0 },
+  Row { factors: vec3(0.0, -1.0, 0.0), constant: 1.0 },
+  Row { factors: vec3(0.0, 0.0, -1.0), constant: 1.0 },
+]
 
-  behind: List<Plane> = [plane.reversed()]
-  var rows = rows_of(behind + others)
-  for done in 0..3 { rows = without_first_axis(rows, most_sources: done + 2) }
+// The pivots climb to the lowest place that's kept. Up is at an odd angle, so that ties are rare.
+const up = vec3(1.0, 0.7548776662466927, 0.5698402909980532)
 
-  rows.any(row => row.constant.sign() < 0 or (row.constant.is_zero() and row.sources & 1 != 0))
-}
+// This bounds the time if rounding makes them go in a circle.
+const max_pivots = 24
 
-fn rows_of(planes: [Plane]) -> List<Row> {
-  positions = whole_numbers(planes.map(plane => plane.position))
-  List.filled_by(planes.size, index => {
-    factors = whole_numbers([planes[index].direction])
-    var constant = Integer.from_int(0)
-    for axis, factor in factors {
-      constant = constant.sub(factor.mul(positions[3 * index + axis]))
-    }
+// All of the numbers have to be finite. The answer may be false if the planes come within a few
+// rounding errors of keeping a place.
+pub fn surely_keep_nothing(planes: [Plane], box: Bounds) -> Bool {
+  var rows = planes.map(plane => Row.of(plane, box))
+  rows.extend(box_sides)
+  var basis = [box_sides[0], box_sides[1], box_sides[2]]
+  for _ in 0..max_pivots {
+    // The basis's three planes meet at a corner. Each edge from there leaves just one of them.
+    (a, b, c) = (basis[0].factors, basis[1].factors, basis[2].factors)
+    inverse = 1.0 / a.dot(b.cross(c))
+    edges = [b.cross(c).scale(inverse), c.cross(a).scale(inverse), a.cross(b).scale(inverse)]
+    var corner = vec3(0.0, 0.0, 0.0)
+    for index, edge in edges { corner -= edge.scale(basis[index].constant) }
 
-    Row { factors, constant, sources: u32(1) << index }
-  })
-}
+    broken = rows.min_by(row => row.at(corner)) else panic("a box has sides")
+    if broken.at(corner) >= 0.0 or basis.has(broken) { return false }
 
-// Returns the coordinates, all multiplied by one power of two.
-fn whole_numbers(positions: [Position]) -> List<Integer> {
-  parts = positions.flat_map(own => [own.x, own.y, own.z].map(number => number.frexp()))
-  lowest = parts.map(((_, exponent)) => exponent).min() else return []
-  parts.map(((fraction, exponent)) => {
-    Integer.from_int(fraction.ldexp(53).to_int() else panic("it's finite")).shl(exponent - lowest)
-  })
-}
-
-// Each lower limit on the axis has to be below each upper one. A row with more sources than one
-// over the number of axes that are gone follows from the others (Chernikov's rule), so it's left
-// out.
-fn without_first_axis(rows: [Row], most_sources: Int) -> List<Row> {
-  var rest = rows.filter(row => row.factors[0].is_zero())
-  for edit row in rest { _ = row.factors.remove(0) }
-
-  uppers = rows.filter(row => row.factors[0].sign() < 0)
-  for lower in rows {
-    if lower.factors[0].sign() <= 0 { continue }
-    for upper in uppers {
-      if (lower.sources | upper.sources).count_ones() <= most_sources {
-        rest.push(joined(lower, upper))
+    // If no edge leads toward the row that the corner breaks, the basis cancels it.
+    var sum = broken, leaving = 0, least_climb = F64.infinity()
+    for index, edge in edges {
+      gain = broken.factors.dot(edge)
+      if gain < 0.0 { sum = sum.plus(basis[index], times: -gain) }
+      if gain > 0.0 and up.dot(edge) / gain < least_climb {
+        (leaving, least_climb) = (index, up.dot(edge) / gain)
       }
     }
+
+    if sum.is_negative() { return true }
+    basis[leaving] = broken
   }
 
-  rest
+  false
 }
 
-// Adds the multiples of two rows that make their first factors cancel.
-fn joined(lower: Row, upper: Row) -> Row {
-  (up, down) = (lower.factors[0], upper.factors[0])
+// A term is rounded at most 12 times on its way into the test of a sum. This allows for 16.
+const slack = 8.0 * F64.epsilon()
+
+// Processors are very slow with numbers near the smallest F64, so any part of a direction that's
+// smaller than this is left out.
+const negligible = 1e-60
+
+// This is more than all that a row or a sum can lose by that, or by underflow.
+const lost = 100.0 * negligible
+
+// The row keeps a little more than the plane, so that no sum is negative only by rounding. It's
+// scaled by powers of two, so that nothing overflows and no row outweighs another.
+fn Row.of(plane: Plane, box: Bounds) -> Row {
+  (start, size) = (vector(box.low) - vector(plane.position), vector(box.high) - vector(box.low))
+  scale = unit_scale(max(start.max_abs_component(), size.max_abs_component()))
+  direction =
+    vector(plane.scaled().direction).map(part => if part.abs() < negligible { 0.0 } else { part })
+  (terms, factors) = (start.scale(scale).times(direction), size.scale(scale).times(direction))
+  error = slack * total(terms.abs() + factors.abs()) + lost
+  weight = unit_scale(error / slack)
+  Row { factors: factors.scale(weight), constant: (total(terms) + error) * weight }
+}
+
+fn Row.at(self, place: Vec3<F64>) -> F64 { @constant + @factors.dot(place) }
+
+fn Row.plus(self, other: Row, times: F64) -> Row {
   Row {
-    factors: List.filled_by(lower.factors.size - 1, axis => {
-      upper.factors[axis + 1].mul(up).sub(lower.factors[axis + 1].mul(down))
-    }),
-    constant: upper.constant.mul(up).sub(lower.constant.mul(down)),
-    sources: lower.sources | upper.sources,
+    factors: @factors + other.factors.scale(times),
+    constant: @constant + other.constant * times,
   }
 }
+
+// Whether it's negative all over the box.
+fn Row.is_negative(self) -> Bool {
+  most = @constant + total(@factors.max(vec3(0.0, 0.0, 0.0)))
+  @factors.is_finite() and most.is_finite() and most < -lost
+}
+
+fn vector(position: Position) -> Vec3<F64> { vec3(position.x, position.y, position.z) }
+
+fn total(parts: Vec3<F64>) -> F64 { parts.x + parts.y + parts.z }

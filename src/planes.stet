@@ -17,18 +17,26 @@ pub type Planes { planes: List<Plane>, scale: F64 }
 
 // The numbers have to be finite, and each position as near to zero as a scan's point.
 pub fn Planes.new(planes: [Plane], precision: F64) -> Planes {
-  Planes { planes: planes.map(plane => plane.scaled()), scale: unit_scale(precision) }
+  Planes {
+    planes: planes.map(plane => plane.scaled().times(headroom)),
+    scale: unit_scale(precision),
+  }
 }
 
-fn Plane.scaled(self) -> Plane {
+// Processors are very slow with numbers near the smallest F64. Making directions this long keeps
+// even their smallest parts away from those.
+const headroom = 1.0.ldexp(200)
+
+pub fn Plane.scaled(self) -> Plane {
   Position { x, y, z } = @direction
-  scale = unit_scale(max(x.abs(), max(y.abs(), z.abs())))
-  Plane { ..self, direction: Position { x: x * scale, y: y * scale, z: z * scale } }
+  @times(unit_scale(max(x.abs(), max(y.abs(), z.abs()))))
 }
 
-pub fn Plane.reversed(self) -> Plane {
+pub fn Plane.reversed(self) -> Plane { @times(-1.0) }
+
+fn Plane.times(self, factor: F64) -> Plane {
   Position { x, y, z } = @direction
-  Plane { ..self, direction: Position { x: -x, y: -y, z: -z } }
+  Plane { ..self, direction: Position { x: x * factor, y: y * factor, z: z * factor } }
 }
 
 // Whether it's another plane, or that one moved forward along each axis that it moved on. Then it
@@ -67,17 +75,48 @@ pub fn Planes.is_empty(self) -> Bool { @planes.is_empty() }
 
 // Nothing is kept if one plane has all eight corners behind it, and all of it is if none has any.
 pub fn Planes.share_of(self, bounds: Bounds) -> Share {
-  Bounds { low, high } = bounds
   var share = Share.all_of_it
-  for Plane { position, direction } in @planes {
-    x = @reach(low.x, high.x, position.x, direction.x)
-    y = @reach(low.y, high.y, position.y, direction.y)
-    z = @reach(low.z, high.z, position.z, direction.z)
-    if x.most + y.most + z.most < -underflow { return :nothing }
-    if x.least + y.least + z.least < -underflow { share = :some_of_it }
+  for plane in @planes {
+    own = @share_by(plane, bounds)
+    if own is :nothing { return :nothing }
+    if own is :some_of_it { share = :some_of_it }
   }
 
   share
+}
+
+// Takes a set of the planes, with a bit for each, and returns those that keep only some of a cube.
+// It's none if one keeps nothing.
+pub fn Planes.cutting(self, bounds: Bounds, among: u32) -> u32? {
+  var found = among, rest = among
+  while rest != 0 {
+    index = rest.trailing_zeros()
+    rest &= rest - 1
+    own = @share_by(@planes[index], bounds)
+    if own is :nothing { return none }
+    if own is :all_of_it { found ^= u32(1) << index }
+  }
+
+  found
+}
+
+// Returns those in such a set, or all of them.
+pub fn Planes.chosen(self, set: u32 = u32.max_value()) -> List<Plane> {
+  var found = List<Plane>()
+  for index, plane in @planes {
+    if (set >> index) & 1 != 0 { found.push(plane) }
+  }
+
+  found
+}
+
+inline fn Planes.share_by(self, plane: Plane, bounds: Bounds) -> Share {
+  (Plane { position, direction }, Bounds { low, high }) = (plane, bounds)
+  x = @reach(low.x, high.x, position.x, direction.x)
+  y = @reach(low.y, high.y, position.y, direction.y)
+  z = @reach(low.z, high.z, position.z, direction.z)
+  if x.most + y.most + z.most < -underflow { return :nothing }
+  if x.least + y.least + z.least < -underflow { :some_of_it } else { :all_of_it }
 }
 
 // What one axis adds to a corner's distance in front of a plane.
@@ -96,7 +135,7 @@ inline fn Planes.reach(self, low: F64, high: F64, position: F64, direction: F64)
 const slack = 4.0 * F64.epsilon()
 
 // This is more than all that a sum can lose to numbers that are too small for an F64.
-const underflow = 1e-300
+const underflow = 1e-300 * headroom
 
 inline fn raised(term: F64) -> F64 {
   term * if term < 0.0 { 1.0 - slack } else { 1.0 + slack }

@@ -14,7 +14,7 @@ import ./descent { Descent, Outcome }
 import ./frontier { Frontier }
 import ./header { Header }
 import ./link { ByteRange }
-import ./region { Region, box_of }
+import ./region { Region, box_of, first_covered, work_limit }
 import ./shape { is_boundless }
 import ./sight { Sight }
 
@@ -145,8 +145,8 @@ pub fn start_from(take query: Query, earlier: Query, sight: Sight, asked: Region
 
   // An earlier plane may keep all of the box, and yet cut the cells at its sides.
   regions: List<Region> = [query.region, asked]
-  covered = regions.first_where(own => own.is_covered_by(earlier.cubes, earlier.region, header))
-    else return query
+  work = work_limit(earlier.cubes.size)
+  covered = first_covered(regions, earlier.cubes, earlier.region, header, work) else return query
   kept = parallel.filter(earlier.cubes, own => sight.share_of(own, cells) is not :nothing)
   if kept.size > query.budget { return query }
 

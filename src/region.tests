@@ -27,6 +27,10 @@ fn strip(low: F64, high: F64, planes: [Plane] = []) -> Region {
   Region { box: Bounds { low: at(low, -far, -far), high: at(high, far, far) }, planes }
 }
 
+fn Region.is_covered_by(self, cubes: [Cube], known: Region, header: Header) -> Bool {
+  first_covered([self], cubes, known, header, work_limit(cubes.size)) is not none
+}
+
 test "any cubes cover a region that's within their own, as far as the scan goes" {
   known = strip(2.0, 15.5)
   expect strip(2.0, 9.0).is_covered_by([], known, flat)
@@ -104,4 +108,18 @@ test "cubes that count all of the scan's points cover any region" {
     cubes = [Cube { ..square(0, 0, 3), count }]
     expect strip(-9.0, 99.0).is_covered_by(cubes, strip(3.0, 4.0), flat) == (count == 100)
   }
+}
+
+test "the search gives up once its work is over the limit, unless the root settles it" {
+  // These fill x from 0 to 3. Searching the root and its first child reaches them both.
+  (cubes, known) = ([square(0, 0, 2), square(0, 4, 2)], strip(2.0, 3.0))
+  left = Plane { position: at(0.0, 0.0), direction: at(1.0, 0.0) }
+  for (region, work) in [(strip(0.0, 3.0), 2), (strip(-9.0, 3.0, [left]), 4)] {
+    expect first_covered([region], cubes, known, flat, work) == region
+    expect first_covered([region], cubes, known, flat, work - 1) is none
+    expect first_covered([region, strip(2.5, 3.0)], cubes, known, flat, 0) == strip(2.5, 3.0)
+  }
+
+  wedge = cut_by(at(4.0, 3.0), [at(1.0, 1.0), at(1.0, -1.0)])
+  expect first_covered([wedge], cubes, strip(3.0, 99.0), flat, 0) == wedge
 }

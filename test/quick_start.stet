@@ -62,7 +62,7 @@ fn check_drawn_moves(shape: Shape) {
 
   points.push(gray(at(0.0, 0.0, 9.0)))
   scan = Scan.of(points)
-  for seed in 0..12 {
+  for seed in 0..20 {
     var rng = random.new(seed)
     first = view_around(shape, edit rng)
     earlier = scan.loaded(scan.query(first, 1_000_000))
@@ -73,13 +73,13 @@ fn check_drawn_moves(shape: Shape) {
 // Returns up to 16 planes that graze a solid: a stack of lids, a tube or a cone.
 fn view_around(shape: Shape, edit rng: Rng) -> View {
   (count, turn) = ([1, 2, 5, 16, 16][rng.below(5)], [0.0, tau][rng.below(2)])
-  (slant, stray) = ([0.0, 1e-9, 1e-3][rng.below(3)], [0.0, 1e-300][rng.below(2)])
+  (slant, stray) = ([0.0, 1e-9, 1e-3][rng.below(3)], [0.0, 1e-300, 5e-324][rng.below(3)])
   (wide, tall) = (0.005 * F64(shape.width - 1), 0.005 * F64(shape.height - 1))
   planes = List.filled_by(count, side => {
     angle = turn * F64(side) / F64(count)
     (cos, sin) = (angle.cos(), angle.sin())
 
-    // A tiny number beside a large one makes exact arithmetic slow.
+    // Tiny numbers can slow down exact arithmetic and floats alike.
     Plane {
       position: at(stray, wide + (wide + 0.001) * sin, tall + (tall + 0.001) * cos),
       direction: at(slant * rng.float() / F64(shape.length) + stray, -sin, -cos),
