@@ -1,7 +1,11 @@
 // Runs the viewer's loop that README.md shows.
 
 import octree { ByteRange, Cloud, Cube, Eye, everywhere }
+import random
 import ./camera { at, yard }
+import ./camera_rules { eye_near }
+import ./kept { shown }
+import ./rules { chunkings, scan }
 
 // The eye is at each of `path` in turn, for one frame.
 type Window { path: List<Eye>, drawn: List<List<Cube>> = [] }
@@ -32,8 +36,8 @@ const source: Str = embed "viewer.tests"
 
 test "that's the loop in README.md" {
   start = readme.cut_text("## Keeping the picture").1?.cut_text("```stet\n").1
-  shown = start?.cut_text("\n```").0 else panic("the README shows a loop")
-  own = shown.replace("200_000", "budget").replace("range.offset, range.size", "range")
+  block = start?.cut_text("\n```").0 else panic("the README shows a loop")
+  own = block.replace("200_000", "budget").replace("range.offset, range.size", "range")
   expect unspaced(source).contains("\{{unspaced(own)}}")
 }
 
@@ -59,4 +63,32 @@ test "a walk across the yard has a full picture that follows the eye" {
 
   expect drawn[620]
     == cloud.camera(Eye { position: at(170.0, 20.0, 3.0) }).view(file, everywhere, 10_000)
+}
+
+test "however the eye moves, the picture is full and recent, and ends on the last eye's view" (
+  seed: u64,
+) {
+  var rng = random.new(seed)
+  points = scan(edit rng, 1.0)
+  file = octree.encode(points, 1.0, chunkings[rng.below(chunkings.size)])
+  (budget, restlessness) = (rng.below(points.size + 2), [0.05, 0.5, 1.0][rng.below(3)])
+  var path: List<Eye> = [eye_near(points, edit rng, 1.0)]
+  for frame in 0..rng.below(80) {
+    path.push(if rng.chance(restlessness) { eye_near(points, edit rng, 1.0) } else { path[frame] })
+  }
+
+  // A query takes a frame for each round, and may have to wait for the one before it.
+  alone = path.map(eye => shown(file, octree.open(file).camera(eye).query(everywhere, budget)))
+  rounds = max(alone.map(stages => stages.size - 1).max() else 0, 1)
+  last = path.size - 1
+  path.grow_by(2 * rounds, path[last])
+  drawn = frames(file, path, budget)
+  for frame in rounds..path.size {
+    recent = alone[min(max(frame - 2 * rounds, 0), last)..=min(frame, last)]
+    expect recent.any(stages => stages.has(drawn[frame]))
+    expect recent.any(stages => stages[stages.size - 1].size <= drawn[frame].size)
+  }
+
+  // The first frame has one round and no more.
+  expect drawn[0] == alone[0][min(1, alone[0].size - 1)] and drawn.last() == alone[last].last()
 }
