@@ -14,15 +14,15 @@ fn Window.is_open(self) -> Bool { @drawn.size < @path.size }
 
 fn Window.eye(self) -> Eye { @path[@drawn.size] }
 
-fn Window.has_moved(self) -> Bool { @drawn.size > 0 and @eye() != @path[@drawn.size - 1] }
-
 fn Window.draw(edit self, cubes: [Cube]) { @drawn.push(cubes) }
 
 fn run_viewer(cloud: Cloud, edit window: Window, budget: Size, fetch: fn(ByteRange) -> List<u8>) {
-  var query = cloud.camera(window.eye()).query(everywhere, budget)
+  var eye = window.eye()
+  var query = cloud.camera(eye).query(everywhere, budget)
   while window.is_open() {
-    if window.has_moved() {
-      query = cloud.camera(window.eye()).query_from(query, everywhere, budget)
+    if query.is_done() and window.eye() != eye {
+      eye = window.eye()
+      query = cloud.camera(eye).query_from(query, everywhere, budget)
     }
 
     if not query.is_done() { query.refine(query.wanted().map(range => fetch(range))) }
