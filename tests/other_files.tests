@@ -1,10 +1,11 @@
 // Scans that are nearly the same, and mustn't be taken for each other.
 
-import octree { BadFile, Color, DifferentFile, Point, everywhere }
-import ./camera { at }
+import octree { BadFile, Chunking, Color, DifferentFile, Point, everywhere, header_size }
+import random
+import ./camera { at, point }
 import ./kept { done }
 
-pub fn raster(lifted: (Int, Int)) -> List<Point> {
+fn raster(lifted: (Int, Int)) -> List<Point> {
   List.filled_by(128 * 128, n => Point {
     position: at(F64(n / 128), F64(n % 128), if (n / 128, n % 128) == lifted { 1.0 } else { 0.0 }),
     color: Color { red: 128, green: 128, blue: 128 },
@@ -17,4 +18,27 @@ test "a raster with another point lifted is another file" {
   earlier = done(first, octree.open(first).query(everywhere, 20_000))
   expect octree.open(other).query_from(earlier, everywhere, 20_000) fails DifferentFile {}
   expect octree.open(first).decode(other) fails BadFile.bad_checksum
+}
+
+// By chance, one pair of these would share a header in about 100,000 runs, and two pairs never.
+test "scans that differ by the same small change in different places have different headers" (
+  seed: u64,
+) {
+  var rng = random.new(seed)
+  chunking = Chunking { levels: rng.between(1, 3), cubes: [1, 4, 16][rng.below(3)] }
+  (width, change) = ([1, 4, 16][rng.below(3)], rng.below(4))
+  points = List.filled_by(256, n => point(n % width, n / width, 0))
+  files = List.filled_by(points.size, index => {
+    var own = copy points
+    match change {
+      0 => own[index].position.z = 1.0
+      1 => own[index].color.red = 1
+      2 => own.push(points[index])
+      else => _ = own.remove(index)
+    }
+
+    octree.encode(own, 1.0, chunking)
+  })
+
+  expect Set.of(files.map(file => copy file[..header_size])).size >= Set.of(files).size - 1
 }

@@ -1,0 +1,22 @@
+// Encodes a raster once for each point that could be lifted, and counts the different headers.
+
+import octree { Color, Point, Position, header_size }
+
+data TooFewHeaders { count: Int }
+
+fn main() {
+  var points = List.filled_by(128 * 128, n => Point {
+    position: Position { x: F64(n / 128), y: F64(n % 128), z: 0.0 },
+    color: Color { red: 128, green: 128, blue: 128 },
+  })
+
+  var headers = Set<List<u8>>()
+  for index in 0..points.size {
+    points[index].position.z = 1.0
+    headers.add(copy octree.encode(points, 1.0)[..header_size])
+    points[index].position.z = 0.0
+  }
+
+  Console.print("{points.size} rasters have {headers.size} headers")
+  if headers.size < 16_380 { fail TooFewHeaders { count: headers.size } }
+}
