@@ -18,11 +18,12 @@
 10. A query that starts from an earlier one ends on exactly the view that it would have had alone,
     after the same fetches.
 11. Starting from a query never changes that query.
+12. A file that opened in an earlier release gives the same cubes as it did.
 
 ## Other rules
 - In a newly encoded file, the smallest cubes are centered on whole multiples of the precision, and
   a scan's width is counted in those cells. A file of version 1 keeps its cells, which have their
-  edges there. A package that only knows version 1 refuses a new file.
+  edges there. A package that only knows versions 1 and 2 refuses a new file.
 - A cube includes its low sides and not its high ones, and a viewing box includes all of its sides.
 - A cube is in view if it touches the box, and no one plane has all eight of its corners behind it.
   A plane keeps what lies on it, or on the side that its direction points to.
@@ -69,10 +70,12 @@
   in view, with their order, counts and colors. It does so until a stage of its own has at least as
   many cubes, or it's done, either of which may be so from the start. That reads nothing, and it
   wants the same chunks in the same rounds as it would alone.
-- It shows its own stages from the start if those cubes are over its budget, or may have a hole.
-  They may if the new box and planes keep a place within the scan's bounds that the earlier ones
-  didn't, and that's in none of the earlier cubes, unless those cubes count all of the scan's points.
-  Only reading could tell whether such a place has a point. A place that the new planes miss by only
-  a rounding error counts as kept.
+- It shows its own stages from the start if those cubes are over its budget, or may have a hole, or
+  if ruling one out is over README.md's limit on work. They may have one if the new box and planes
+  keep a place within the scan's bounds that the earlier ones didn't, and that's in none of the
+  earlier cubes, unless those cubes count all of the scan's points. Only reading could tell whether
+  such a place has a point. A place that the new planes miss by only a rounding error counts as
+  kept.
 - A query can't start from one whose file has a different header. That's refused with a reason,
-  before any reading. The same file opened twice is fine.
+  before any reading. The same file opened twice is fine, but a file of version 2 and the same
+  points encoded anew are different files.

@@ -10,7 +10,7 @@ import ./grid { CellBox }
 import ./header { ChunkLevels, Header }
 import ./layer { Run }
 import ./level { Level }
-import ./link { ByteRange }
+import ./link { ByteRange, Checksum }
 import ./listing
 import ./plan { Choice }
 import ./shape { is_boundless }
@@ -20,6 +20,7 @@ pub type Descent {
   pub readonly box: CellBox,
   pub readonly height: Int,
   pub readonly chunk_levels: ChunkLevels,
+  checksum: Checksum,
   pub readonly branches: List<Branch>,
 }
   claim all_suit(@branches, @box)
@@ -34,7 +35,13 @@ pub fn Descent.first(header: Header, box: CellBox) -> Descent? {
   root = try header.root
   roots = Run.of_cubes(root.height, [root], box)
   branch = Branch { link: try header.first_chunk, roots }
-  Descent { box, height: root.height, chunk_levels: header.chunk_levels, branches: [branch] }
+  Descent {
+    box,
+    height: root.height,
+    chunk_levels: header.chunk_levels,
+    checksum: header.checksum,
+    branches: [branch],
+  }
 }
 
 pub fn Descent.wanted(self) -> List<ByteRange> { @branches.map(branch => branch.link.range) }
@@ -68,7 +75,14 @@ pub fn Descent.parts(take self, size: Size) -> List<Descent> {
 
   total = @shown()
   share = total.ceil_div(max(total / size, 1))
-  empty = Descent { box: @box, height: @height, chunk_levels: @chunk_levels, branches: [] }
+  empty = Descent {
+    box: @box,
+    height: @height,
+    chunk_levels: @chunk_levels,
+    checksum: @checksum,
+    branches: [],
+  }
+
   var parts = List<Descent>(), roots = 0
   for index, branch in take @branches {
     invariant every part in parts { part.box == empty.box }
@@ -266,8 +280,10 @@ fn Descent.read_levels(self, chunks: [[u8]], budget: Size, search_limit: Int) ->
   claim if succeeds and is_boundless(@box) { result.has_all(points_under(@branches), budget) }
 
   bottom = max(@height - @chunk_levels, 0)
-  var levels =
-    parallel.filled_by(chunks.size, index => chunk.first_level(@branches[index], chunks[index]))
+  var levels = parallel.filled_by(
+    chunks.size,
+    index => chunk.first_level(@branches[index], chunks[index], @checksum),
+  )
   prove every i in 0..levels.size { identical(levels[i].parents, @branches[i].roots) }
   prove levels.sum(level => level.parents.shown) == shown_by(@branches)
   prove points_above(levels) == points_under(@branches)
@@ -433,7 +449,16 @@ fn Descent.below(
   }
 
   if branches.is_empty() { return Outcome { ending: Ending {} } }
-  Outcome { ending, below: Descent { box: @box, height, chunk_levels: @chunk_levels, branches } }
+  Outcome {
+    ending,
+    below: Descent {
+      box: @box,
+      height,
+      chunk_levels: @chunk_levels,
+      checksum: @checksum,
+      branches,
+    },
+  }
 }
 
 pub spec fn are_bounds_of(starts: [Int], sizes: [Int]) -> Bool {

@@ -1,3 +1,5 @@
+import xxh
+
 const sample = Header {
   grid: Grid {
     precision: 0.5,
@@ -27,10 +29,10 @@ fn forged(at: Int, word: u64) -> List<u8> {
 test "a header is laid out as its comment says, and reads back" {
   bytes = sample.bytes()
   expect bytes.size == header_size
-  expect bytes[..14] == ['P', 'P', 'C', 'O', 2, 2, 0, 0, 0, 0, 0, 0, 0xe0, 0x3f]
+  expect bytes[..14] == ['P', 'P', 'C', 'O', 3, 2, 0, 0, 0, 0, 0, 0, 0xe0, 0x3f]
   expect bytes[14..26] == [254, 255, 255, 255, 255, 255, 255, 255, 5, 0, 0, 0]
   expect bytes[50..61] == [7, 0, 0, 0, 0, 0, 0, 0, 1, 2, 3]
-  expect [bytes.le32(61), bytes.le32(81)] == [1, 0xe306_9283]
+  expect [bytes.le32(61), bytes.le32(81)] == [1, xxh.xxh32([0x83, 0x92, 0x06, 0xe3])]
   expect [bytes.le64(65), bytes.le64(73)] == [89, 9]
   expect Header.parse(bytes) == sample
 
@@ -38,11 +40,12 @@ test "a header is laid out as its comment says, and reads back" {
   expect Header.parse(empty.bytes()) == empty
 }
 
-test "the version says whether the cells are centered, and the checksum covers it" {
-  uncentered = Header { ..sample, grid: Grid { ..sample.grid, is_centered: false } }
-  var bytes = uncentered.bytes()
-  expect bytes[4] == 1 and Header.parse(bytes) == uncentered
-  bytes[4] = 2
+test "the version says what the cells and the links are like, and the checksum covers it" {
+  (version, is_centered) = each((1, false), (2, true))
+  older = Header { ..sample, grid: Grid { ..sample.grid, is_centered }, checksum: :plain }
+  var bytes = older.bytes()
+  expect bytes[4] == version and Header.parse(bytes) == older
+  bytes[4] += 1
   expect Header.parse(bytes) fails :bad_checksum
 }
 
@@ -51,7 +54,7 @@ test "a header that's cut short or changed is refused" {
   for size in 0..header_size { expect Header.parse(bytes[..size]) fails :truncated }
   expect Header.parse("LASF") fails :not_an_octree
   expect Header.parse(['P', 'P', 'C', 'O', 0]) fails :unknown_version(0)
-  expect Header.parse(['P', 'P', 'C', 'O', 3]) fails :unknown_version(3)
+  expect Header.parse(['P', 'P', 'C', 'O', 4]) fails :unknown_version(4)
   for at in 5..header_size {
     var changed = copy bytes
     changed[at] ^= 1
@@ -70,9 +73,10 @@ test "an impossible header is refused, though its checksum is right" {
 }
 
 test "a link accepts only its own chunk" {
-  first = Link.to("abc", 1, 0)
-  expect first.verify("abc") succeeds
-  expect first.verify("ab") fails :truncated
-  expect first.verify("abd") fails :bad_checksum
-  expect first.verify("abcd") fails :bad_checksum
+  kind = each(Checksum.all)
+  first = Link.to("abc", 1, 0, kind)
+  expect first.verify("abc", kind) succeeds
+  expect first.verify("ab", kind) fails :truncated
+  expect first.verify("abd", kind) fails :bad_checksum
+  expect first.verify("abcd", kind) fails :bad_checksum
 }

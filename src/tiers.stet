@@ -12,7 +12,7 @@ import ./grid { Cell, CellBox }
 import ./header { ChunkLevels, Header }
 import ./layer { Layer, Run }
 import ./level { Level }
-import ./link { ByteRange, Link }
+import ./link { ByteRange, Checksum, Link }
 import ./listing { cube_at }
 import ./sight { Sight, Step, unsplit }
 
@@ -37,6 +37,7 @@ const all_cells = CellBox {
 pub type Tiers {
   depth: Int,
   chunk_levels: ChunkLevels,
+  checksum: Checksum,
   tiers: List<Tier>,
   asked: List<Request> = [],   // Every chunk that's been wanted, in the file's order.
   wanted: List<Request> = [],  // Those that haven't come yet.
@@ -103,7 +104,12 @@ pub fn Tiers.new(header: Header, sight: Sight) -> Tiers {
     tiers.push(Tier.of(:unfetched(first, Parents { run: roots }), [sight.step_of(root)]))
   }
 
-  Tiers { depth: header.grid.depth(), chunk_levels: header.chunk_levels, tiers }
+  Tiers {
+    depth: header.grid.depth(),
+    chunk_levels: header.chunk_levels,
+    checksum: header.checksum,
+    tiers,
+  }
 }
 
 // Takes the step of each of its parents.
@@ -163,7 +169,7 @@ pub fn Tiers.receive(edit self, chunks: [[u8]], sight: Sight) fails BadFile {
   tiers = replace(edit @wanted, []).map(request => request.tier)
   found = parallel.filled_by(chunks.size, index => {
     :unfetched(link, roots) = @contents(tiers[index]) else panic("it was wanted")
-    link.verify(chunks[index])
+    link.verify(chunks[index], @checksum)
     @read(Rest { parents: roots, chunk: Frozen.of(copy chunks[index]), at: 0 }, sight)
   })
 

@@ -17,12 +17,15 @@ const small_chunks = Chunking { levels: 2, cubes: 4 }
 // Makes the checksums of the header and the first chunk right again, as a forger would.
 fn reseal(edit file: [u8]) {
   first_end = header_size + Int(file.load_le64(73))
-  file.store_le32(81, crc.crc32c(0, file[header_size..first_end]))
+  file.store_le32(81, forger.checksum_of(file[header_size..first_end], version: file[4]))
   file.store_le32(85, crc.crc32c(0, file[..85]))
 }
 
-test "a change to any byte is noticed" {
-  var file = octree.encode(points, 1.0, small_chunks)
+test "a change to any byte is noticed, in a new file or one of version 2" {
+  var file = each(
+    octree.encode(points, 1.0, small_chunks),
+    plain.encode(points, 1.0, small_chunks, checksum: :plain),
+  )
   cloud = octree.open(file)
   for at in header_size..file.size {
     file[at] ^= 1 << (at % 8)

@@ -4,6 +4,7 @@
 import crc
 import octree { Bounds, Cloud, Cube, Eye, Plane, Position, Query, everywhere, header_size }
 import random { Rng }
+import xxh
 import ../src/link { link_size }
 import ./plain
 
@@ -45,11 +46,16 @@ pub fn Forger.forge(self, edit rng: Rng) -> List<u8> {
 
   for at in reverse @bands.flatten() {
     (start, end) = range_at(file, at) else continue
-    file.store_le32(at + 20, crc.crc32c(0, file[start..end]))
+    file.store_le32(at + 20, checksum_of(file[start..end], version: file[4]))
   }
 
   file.store_le32(header_size - 4, crc.crc32c(0, file[..header_size - 4]))
   file
+}
+
+pub fn checksum_of(chunk: [u8], version: u8) -> u32 {
+  sum = crc.crc32c(0, chunk)
+  if version < 3 { sum } else { xxh.xxh32(sum.le_bytes()) }
 }
 
 // Returns the bytes that a link leads to, if they're in the file.

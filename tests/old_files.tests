@@ -26,7 +26,7 @@ test "an old file of two points in one cell still has one cube, where a new one 
     == [diagonal(0.0), diagonal(1.0)]
 
   // The old package refuses any version but 1.
-  expect anew[4] == 2
+  expect anew[4] == 3
 }
 
 test "an old file keeps its cells, counts and colors exactly" {

@@ -1,9 +1,16 @@
-// Scans that are nearly the same, and mustn't be taken for each other.
+// Scans that are nearly the same, and mustn't be taken for each other, and files of version 2,
+// whose headers may not tell them apart.
 
+import codec
 import octree { BadFile, Chunking, Color, DifferentFile, Point, everywhere, header_size }
 import random
+import sha256
 import ./camera { at, point }
+import ./camera_rules { shot_of_a_scan }
 import ./kept { done }
+import ./kept_rules { alone }
+import ./plain
+import ./rules { chunkings, stages_in }
 
 fn raster(lifted: (Int, Int)) -> List<Point> {
   List.filled_by(128 * 128, n => Point {
@@ -41,4 +48,35 @@ test "scans that differ by the same small change in different places have differ
   })
 
   expect Set.of(files.map(file => copy file[..header_size])).size >= Set.of(files).size - 1
+}
+
+test "a raster's points give the same file in any order" {
+  var points = raster((20, 20)), rng = random.new(1)
+  rng.shuffle(edit points)
+  expect octree.encode(points, 1.0) == octree.encode(raster((20, 20)), 1.0)
+}
+
+test "a raster of version 2 opens, and a query of it starts from another" {
+  // This hash is of the file that version 2's encoder wrote, so it mustn't be made again.
+  file = plain.encode(raster((20, 20)), 1.0, checksum: :plain)
+  expect codec.hex(sha256.sha256(file))
+    == "8cc113b7f05712ac00a6eaa09ee9a9635ddb7a7989137ec541480e73772566bc"
+
+  (cubes, anew) = (octree.open(file).decode(file), octree.encode(raster((20, 20)), 1.0))
+  expect cubes.size == 16_384 and cubes == octree.open(anew).decode(anew)
+
+  earlier = done(file, octree.open(file).query(everywhere, 20_000))
+  expect octree.open(file).query_from(earlier, everywhere, 20_000).cubes == cubes
+
+  // Earlier releases refuse any version above 2.
+  expect anew.size == file.size and (file[4], anew[4]) == (2, 3)
+}
+
+test "a file of version 2 has the same stages and fetches as a new one" (seed: u64) {
+  var rng = random.new(seed)
+  (points, shot) = shot_of_a_scan(edit rng)
+  chunking = chunkings[rng.below(chunkings.size)]
+  older = plain.encode(points, 1.0, chunking, checksum: :plain)
+  anew = octree.encode(points, 1.0, chunking)
+  expect stages_in(older, alone(older, shot)) == stages_in(anew, alone(anew, shot))
 }

@@ -9,18 +9,20 @@ import ../src/encoder { Chunking }
 import ../src/geometry { Bounds, Color, Point }
 import ../src/grid { Cell, CellBox, Grid }
 import ../src/header { Header, header_size }
-import ../src/link { ByteRange, Link, link_size }
+import ../src/link { ByteRange, Checksum, Link, link_size }
 
 data Sample { cell: Cell, color: Color, copies: Int }
 
 type Draft { subtrees: Int, levels: List<u8>, children: Int }
 
 // Each point stands for this many `copies` of itself, so a short list can make a vast scan's file.
+// With plain checksums, the file is of version 2.
 pub fn encode(
   points: [Point],
   precision: F64,
   chunking: Chunking = Chunking {},
   copies: Int = 1,
+  checksum: Checksum = :scrambled,
 ) -> List<u8> {
   cells = Grid.around(points, precision)
   var samples =
@@ -43,9 +45,10 @@ pub fn encode(
     (runs, height) = (below, bottom)
   }
 
-  (chunks, first_chunk) = write_bands(bands)
+  (chunks, first_chunk) = write_bands(bands, checksum)
   root: Cube? = if samples.is_empty() { none } else { cube_of(samples, cells.depth()) }
-  Header { grid: cells, chunk_levels: chunking.levels, root, first_chunk }.bytes() + chunks
+  Header { grid: cells, chunk_levels: chunking.levels, root, first_chunk, checksum }.bytes()
+    + chunks
 }
 
 fn is_before(a: Cell, b: Cell) -> Bool {
@@ -139,7 +142,7 @@ fn zigzag(value: u8, from: u8) -> Int {
 }
 
 // Returns all that comes after the header, and the first chunk's link.
-fn write_bands(bands: [List<Draft>]) -> (List<u8>, Link?) {
+fn write_bands(bands: [List<Draft>], checksum: Checksum) -> (List<u8>, Link?) {
   sizes = bands.map(band => band.sum(draft => draft.levels.size + link_size * draft.children))
   var later = List<u8>(), links = List<Link>()
   for index, band in reverse bands {
@@ -149,7 +152,7 @@ fn write_bands(bands: [List<Draft>]) -> (List<u8>, Link?) {
       var chunk = copy draft.levels
       for child in links[next..next + draft.children] { child.write(edit chunk) }
       next += draft.children
-      own.push(Link.to(chunk, u32(draft.subtrees), start + bytes.size))
+      own.push(Link.to(chunk, u32(draft.subtrees), start + bytes.size, checksum))
       bytes.extend(chunk)
     }
 
@@ -177,7 +180,7 @@ pub fn stages(file: [u8], bounds: Bounds, budget: Size, search_limit: Int? = non
   var branches: List<Branch> = [Branch { link: start.first_chunk else return found, roots: [root] }]
   limit = search_limit else max(1_000_000, 4 * budget)
   while not branches.is_empty() {
-    (finer, next) = read_band(file, branches, start.chunk_levels, box, budget, limit)
+    (finer, next) = read_band(file, branches, start, box, budget, limit)
     cubes = finer else found[found.size - 1].cubes
     found.push(Stage { wanted: branches.map(branch => branch.link.range), cubes })
     branches = next
@@ -196,7 +199,7 @@ pub fn view(file: [u8], bounds: Bounds, budget: Size, search_limit: Int? = none)
 fn read_band(
   file: [u8],
   branches: [Branch],
-  levels: Int,
+  start: Header,
   box: CellBox,
   budget: Size,
   limit: Int,
@@ -206,9 +209,9 @@ fn read_band(
     file.slice(offset, offset + size) else fail BadFile.truncated
   })
 
-  for index, branch in branches { branch.link.verify(rests[index]) }
+  for index, branch in branches { branch.link.verify(rests[index], start.checksum) }
   var cubes = branches.map(branch => branch.roots), best: List<Cube>? = none
-  for _ in 0..levels {
+  for _ in 0..start.chunk_levels {
     // For each parent of the level, how many children it has in the box.
     parents = cubes.flatten()
     var sizes = List<Int>(), enclosed = 0
