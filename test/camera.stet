@@ -6,6 +6,7 @@ import octree { Chunking, Eye, Plane, Point, Position, everywhere }
 import ../bench/survey
 import ../demo/landscape
 import ../demo/lens { Lens }
+import ../tests/helpers/loading { done }
 import ../tests/model { Shot }
 
 data Differs { scan: Text, shot: Int }
@@ -32,11 +33,7 @@ fn compare(scan: Str, points: [Point]) {
     Console.print("{scan}, shot {index}: {expected.size} cubes")
     for file in files {
       camera = octree.open(file).camera(shot.eye, shot.planes)
-      var query = camera.query(shot.box, shot.budget)
-      while not query.is_done() {
-        query.refine(query.wanted().map(range => copy file[range.offset..][..range.size]))
-      }
-
+      query = done(file, camera.query(shot.box, shot.budget))
       if query.cubes != expected or camera.view(file, shot.box, shot.budget) != expected {
         fail Differs { scan, shot: index }
       }

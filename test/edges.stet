@@ -3,6 +3,7 @@
 
 import octree { Bounds, Chunking, Color, Point, Position, everywhere }
 import random
+import ../tests/helpers/loading { done }
 import ../tests/model
 
 data Differs { scan: Text, part: Text }
@@ -179,11 +180,7 @@ fn compare_decoded(scan: Str, points: [Point], chunking: Chunking) {
 
 fn compare_view(scan: Str, points: [Point], file: [u8], box: Bounds, budget: Size) {
   cloud = octree.open(file)
-  var query = cloud.query(box, budget)
-  while not query.is_done() {
-    query.refine(query.wanted().map(range => copy file[range.offset..range.offset + range.size]))
-  }
-
+  query = done(file, cloud.query(box, budget))
   expected = model.view(points, box, budget)
   if cloud.view(file, box, budget) != expected or query.cubes != expected {
     fail Differs { scan, part: "a view of {budget}" }

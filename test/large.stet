@@ -2,15 +2,11 @@
 
 import octree { Bounds, Cloud, Cube, Point, Position, Query, everywhere }
 import ../demo/landscape
+import ../tests/helpers/loading { done, fetch }
+import ../tests/helpers/scripts { confirm }
 import ../tests/model { along }
 
 const precision = 0.0625  // A power of two, so that a plain division finds a point's cell exactly.
-
-data Broken { rule: Text }
-
-fn confirm(holds: Bool, rule: Str) {
-  if not holds { fail Broken { rule } }
-}
 
 // The scan is within 2^16 cells of zero on each axis.
 fn cell_key(position: Position) -> Int {
@@ -49,7 +45,7 @@ fn main() {
   var bytes_read = 0
   detail = cloud.read_view(patch, 100_000, range => {
     bytes_read += range.size
-    copy file[range.offset..range.offset + range.size]
+    fetch(file, range)
   })
 
   inside = points.filter(point => {
@@ -65,7 +61,7 @@ fn main() {
 fn check_kept_cubes(cloud: Cloud, file: [u8], patch: Bounds) {
   budget = 1_000_000
   half = Bounds { ..everywhere, low: Position { ..everywhere.low, x: 100.0 } }
-  earlier = loaded(cloud.query(half, budget), file)
+  earlier = done(file, cloud.query(half, budget))
   for box in [half, patch] {
     touching = earlier.cubes.filter(cube => touches(cloud.bounds_of(cube), box))
     query = cloud.query_from(earlier, box, budget)
@@ -73,18 +69,10 @@ fn check_kept_cubes(cloud: Cloud, file: [u8], patch: Bounds) {
       touching.size > 1000 and query.cubes == touching,
       "a query starts with the cubes in view",
     )
-    confirm(loaded(query, file).cubes == cloud.view(file, box, budget), "it ends as it would alone")
+    confirm(done(file, query).cubes == cloud.view(file, box, budget), "it ends as it would alone")
   }
 
   confirm(cloud.query_from(earlier, everywhere, budget).cubes.size == 1, "no stage has a hole")
-}
-
-fn loaded(take query: Query, file: [u8]) -> Query {
-  while not query.is_done() {
-    query.refine(query.wanted().map(range => copy file[range.offset..range.offset + range.size]))
-  }
-
-  query
 }
 
 fn touches(cube: Bounds, box: Bounds) -> Bool {

@@ -3,12 +3,8 @@
 import math { tau }
 import octree { Bounds, Cloud, Color, Plane, Point, Position, Query, everywhere }
 import random { Rng }
-
-data Broken { rule: Text }
-
-fn confirm(holds: Bool, rule: Str) {
-  if not holds { fail Broken { rule } }
-}
+import ../tests/helpers/loading { done }
+import ../tests/helpers/scripts { Broken, confirm }
 
 fn main() {
   check_the_floor()
@@ -18,7 +14,7 @@ fn main() {
 
 fn check_the_floor() {
   scan = Scan.of(with_post(4000, 4000, 0.01, at(20.0, 20.0, 0.0)))
-  earlier = scan.loaded(scan.query(top(0.01), 1_000_000))
+  earlier = done(scan.file, scan.query(top(0.01), 1_000_000))
   confirm(earlier.cubes.size == 1_000_000, "the floor fills its budget")
 
   raised = scan.start("a raised plane", earlier, top(0.02), 1_000_000)
@@ -30,20 +26,23 @@ fn check_the_floor() {
   high = scan.start("a high plane", earlier, top(1.0), 1_000_000)
   confirm(high.cubes.size == 1, "a high plane starts from the root")
 
-  boxed = scan.loaded(scan.query(box_up_to(0.01), 1_000_000))
+  boxed = done(scan.file, scan.query(box_up_to(0.01), 1_000_000))
   taller = scan.start("a taller box", boxed, box_up_to(0.02), 1_000_000)
   confirm(taller.cubes == earlier.cubes, "a taller box keeps the floor")
 }
 
 fn check_the_road() {
   scan = Scan.of(with_post(100_000, 200, 0.02, at(50.0, 0.0, 0.0)))
-  earlier = scan.loaded(scan.query(tube(0.05), 50_000))
+  earlier = done(scan.file, scan.query(tube(0.05), 50_000))
   alone = scan.query(tube(0.06), 50_000)
   wider = scan.start("a wider tube", earlier, tube(0.06), 50_000)
   confirm(wider.cubes == earlier.cubes or wider.cubes == alone.cubes, "a tube shows either picture")
 
-  last = scan.loaded(wider).cubes
-  confirm(last.size == 50_000 and last == scan.loaded(alone).cubes, "a tube ends as it would alone")
+  last = done(scan.file, wider).cubes
+  confirm(
+    last.size == 50_000 and last == done(scan.file, alone).cubes,
+    "a tube ends as it would alone",
+  )
 }
 
 // Each of these solids has a million cubes that are 2 cells wide, and one point far above it.
@@ -65,7 +64,7 @@ fn check_drawn_moves(shape: Shape) {
   for seed in 0..20 {
     var rng = random.new(seed)
     first = view_around(shape, edit rng)
-    earlier = scan.loaded(scan.query(first, 1_000_000))
+    earlier = done(scan.file, scan.query(first, 1_000_000))
     _ = scan.start("{shape.name} {seed}", earlier, grown(first, edit rng), 1_000_000)
   }
 }
@@ -153,14 +152,6 @@ fn Scan.of(points: [Point]) -> Scan {
 
 fn Scan.query(self, view: View, budget: Size) -> Query {
   @cloud.camera(planes: view.planes).query(view.box, budget)
-}
-
-fn Scan.loaded(self, take query: Query) -> Query {
-  while not query.is_done() {
-    query.refine(query.wanted().map(range => copy @file[range.offset..][..range.size]))
-  }
-
-  query
 }
 
 // Other scripts share the machine, so a slow start is tried again.

@@ -5,6 +5,7 @@ import octree { Bounds, Chunking, Color, Point, Position, everywhere }
 import random
 import ../bench/survey
 import ../demo/landscape
+import ../tests/helpers/loading { stages_in }
 import ../tests/plain { Stage }
 
 data Differs { scan: Text, part: Text }
@@ -64,15 +65,9 @@ fn compare(scan: Str, points: [Point], precision: F64, chunking: Chunking) {
 
 fn is_plain_view(file: [u8], box: Bounds, budget: Size) -> Bool {
   cloud = octree.open(file)
-  var query = cloud.query(box, budget)
-  var stages: List<Stage> = [Stage { wanted: [], cubes: query.cubes }]
-  while not query.is_done() {
-    wanted = query.wanted()
-    query.refine(wanted.map(range => copy file[range.offset..range.offset + range.size]))
-    stages.push(Stage { wanted, cubes: query.cubes })
-  }
-
-  stages == plain.stages(file, box, budget) and cloud.view(file, box, budget) == query.cubes
+  stages = stages_in(file, cloud.query(box, budget))
+  stages == plain.stages(file, box, budget)
+    and stages.last()?.cubes == cloud.view(file, box, budget)
 }
 
 // Returns the whole scan, a cube or a slice, by turns.

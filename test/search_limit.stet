@@ -1,6 +1,7 @@
 // Goes to both sides of the default search limit, which takes levels of a million cubes.
 
 import octree { Bounds, Color, Point, Position, everywhere }
+import ../tests/helpers/loading { done, fetch }
 
 data Differs { budget: Int, level: Int }
 
@@ -30,12 +31,7 @@ fn look_past(level: Size, budget: Size, is_found: Bool) {
     cubes.sum(cube => cube.count) == points.size and cubes == cloud.view(file, box, budget, budget)
   }
 
-  var query = cloud.query(box, budget)
-  while not query.is_done() {
-    query.refine(query.wanted().map(range => copy file[range.offset..range.offset + range.size]))
-  }
-
-  fetched =
-    cloud.read_view(box, budget, range => copy file[range.offset..range.offset + range.size])
+  query = done(file, cloud.query(box, budget))
+  fetched = cloud.read_view(box, budget, range => fetch(file, range))
   if not (is_right and query.cubes == cubes and fetched == cubes) { fail Differs { budget, level } }
 }

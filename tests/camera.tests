@@ -3,6 +3,7 @@
 import octree {
   BadBox, BadCamera, Bounds, Camera, Chunking, Color, Cube, Eye, Plane, Point, Position, everywhere,
 }
+import ./helpers/loading { done, fetch, shown }
 
 pub fn at(x: F64, y: F64, z: F64) -> Position { Position { x, y, z } }
 
@@ -19,10 +20,6 @@ pub fn yard() -> List<Point> {
     + List.filled_by(63, n => point(100, 100, n + 1))
 }
 
-pub fn fetch(file: [u8], range: octree.ByteRange) -> List<u8> {
-  copy file[range.offset..range.offset + range.size]
-}
-
 // Asks for a view in every way, and expects them to agree.
 fn view(
   file: [u8],
@@ -33,13 +30,7 @@ fn view(
 ) -> List<Cube> {
   cubes = camera.view(file, box, budget, limit)
   expect camera.read_view(box, budget, range => fetch(file, range), limit) == cubes
-
-  var query = camera.query(box, budget, limit)
-  while not query.is_done() {
-    query.refine(query.wanted().map(range => fetch(file, range)))
-  }
-
-  expect query.cubes == cubes
+  expect done(file, camera.query(box, budget, limit)).cubes == cubes
   cubes
 }
 
@@ -128,12 +119,12 @@ test "each stage of that view fits its budget, and has each kept point once" {
 
   expect kept.size == 27_911
   file = octree.encode(points, 1.0, Chunking { levels: 1 })
-  var query = wedge(file).query(everywhere, 1000)
-  loop {
-    expect query.cubes.size <= 1000
-    var shown = Map<(Int, Int, Int, Int), Int>()
-    for Cube { corner, height, .. } in query.cubes {
-      shown.increment((corner.x >> height, corner.y >> height, corner.z >> height, height))
+  stages = shown(file, wedge(file).query(everywhere, 1000))
+  for cubes in stages {
+    expect cubes.size <= 1000
+    var times = Map<(Int, Int, Int, Int), Int>()
+    for Cube { corner, height, .. } in cubes {
+      times.increment((corner.x >> height, corner.y >> height, corner.z >> height, height))
     }
 
     for own in kept {
@@ -141,18 +132,15 @@ test "each stage of that view fits its budget, and has each kept point once" {
         else panic("there are three axes")
       var holders = 0
       for height in 0..=8 {
-        holders += shown.get((x >> height, y >> height, z >> height, height)) else 0
+        holders += times.get((x >> height, y >> height, z >> height, height)) else 0
       }
 
       expect holders == 1
     }
-
-    if query.is_done() { break }
-    query.refine(query.wanted().map(range => fetch(file, range)))
   }
 
   usual = octree.encode(points, 1.0)
-  expect query.cubes == view(usual, wedge(usual), 1000)
+  expect stages.last() == view(usual, wedge(usual), 1000)
 }
 
 test "a view from an eye looks ahead, up to its search limit" {

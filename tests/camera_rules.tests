@@ -2,9 +2,10 @@
 
 import octree { Bounds, ByteRange, Chunking, Cloud, Cube, Eye, Plane, Point, Position, everywhere }
 import random { Rng }
+import ./helpers/loading { alone, stages_in }
 import ./model { Shot, along }
 import ./plain { Stage }
-import ./rules { are_within, box_near, chunkings, expect_faithful, grazing, holds, scan, stages_in }
+import ./rules { are_within, box_near, chunkings, expect_faithful, grazing, holds, scan }
 
 fn position_of(coordinate: fn(Int) -> F64) -> Position {
   Position { x: coordinate(0), y: coordinate(1), z: coordinate(2) }
@@ -64,10 +65,7 @@ fn view(file: [u8], shot: Shot) -> List<Cube> {
   octree.open(file).camera(shot.eye, shot.planes).view(file, shot.box, shot.budget, shot.limit)
 }
 
-fn stages(file: [u8], shot: Shot) -> List<Stage> {
-  camera = octree.open(file).camera(shot.eye, shot.planes)
-  stages_in(file, camera.query(shot.box, shot.budget, shot.limit))
-}
+fn stages(file: [u8], shot: Shot) -> List<Stage> { stages_in(file, alone(file, shot)) }
 
 test "a camera's view is the model's, however the file is chunked and however it's asked for" (
   seed: u64,

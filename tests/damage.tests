@@ -5,6 +5,7 @@ import octree {
 }
 import random
 import ./forger { Forger }
+import ./helpers/loading { fetch, wanted_chunks }
 import ./plain
 
 const points = List.filled_by(40, index => Point {
@@ -49,7 +50,7 @@ test "a refinement that fails can be tried again" {
   cloud = octree.open(file)
   var query = cloud.query(everywhere, 30)
   while not query.is_done() {
-    chunks = query.wanted().map(range => copy file[range.offset..range.offset + range.size])
+    chunks = wanted_chunks(file, query)
     before = copy query.cubes
     expect query.refine(chunks[1..]) fails :truncated
     expect query.refine(chunks.map(chunk => chunk.reversed())) fails :bad_checksum
@@ -85,7 +86,7 @@ fn outcome(view: fn() -> List<Cube> fails BadFile) -> Outcome {
 }
 
 // Returns a range of a file. If some of it is missing, this either says so or returns no bytes.
-fn fetch(file: [u8], range: ByteRange, is_strict: Bool) -> List<u8> fails BadFile {
+fn try_fetch(file: [u8], range: ByteRange, is_strict: Bool) -> List<u8> fails BadFile {
   if file.slice(range.offset, range.offset + range.size) is some(bytes) { return copy bytes }
   if is_strict { fail :truncated }
   []
@@ -100,7 +101,7 @@ test "a caller catches the same reason for damage, however it reads the file" (s
   (budget, is_strict) = (rng.below(points.size + 2), rng.chance(0.5))
   expected = outcome(() => cloud.view(file, everywhere, budget) catch BadBox(_) { panic("no box") })
   fetched = Outcome.shown(
-    cloud.read_view(everywhere, budget, range => fetch(file, range, is_strict))
+    cloud.read_view(everywhere, budget, range => try_fetch(file, range, is_strict))
   ) catch failure {
     match failure {
       BadFile(reason) => Outcome.refused(reason)
@@ -109,7 +110,7 @@ test "a caller catches the same reason for damage, however it reads the file" (s
   }
 
   query = cloud.query(everywhere, budget)
-  finished = Outcome.shown(query.finish(range => fetch(file, range, is_strict))) catch reason {
+  finished = Outcome.shown(query.finish(range => try_fetch(file, range, is_strict))) catch reason {
     Outcome.refused(reason)
   }
 
@@ -189,7 +190,7 @@ test "a refinement that fails while it looks ahead keeps the view, and can be tr
   cloud = octree.open(file)
   var query = cloud.query(upper, 6), sizes = List<Int>()
   while not query.is_done() {
-    chunks = query.wanted().map(range => copy file[range.offset..range.offset + range.size])
+    chunks = wanted_chunks(file, query)
     before = copy query.cubes
     expect query.refine(chunks.map(chunk => chunk.map(byte => ~byte))) fails :bad_checksum
     expect query.cubes == before
@@ -234,7 +235,7 @@ test "a camera notices damage in just the chunks that it reads, and gives the sa
   var ranges = List<ByteRange>()
   sound = camera.read_view(everywhere, 99, range => {
     ranges.push(range)
-    fetch(file, range, true)
+    fetch(file, range)
   })
 
   expect ranges.sum(range => range.size) < file.size - header_size
@@ -246,7 +247,7 @@ test "a camera notices damage in just the chunks that it reads, and gives the sa
       expect camera.read_view(
         everywhere,
         99,
-        range => fetch(file[..at], range, false),
+        range => try_fetch(file[..at], range, false),
       ) fails BadFile.truncated
     } else {
       expect camera.view(file, everywhere, 99) == sound
@@ -263,7 +264,7 @@ test "a camera's refinement that fails can be tried again, even while it looks a
 
   var query = camera.query(upper, 6)
   while not query.is_done() {
-    chunks = query.wanted().map(range => fetch(file, range, true))
+    chunks = wanted_chunks(file, query)
     before = copy query.cubes
     expect query.refine(chunks[1..]) fails :truncated
     expect query.refine(chunks.map(chunk => chunk.map(byte => ~byte))) fails :bad_checksum

@@ -4,8 +4,9 @@ import octree {
   BadBox, BadFile, Bounds, Chunking, Cube, DifferentFile, Eye, Plane, Point, Query, everywhere,
 }
 import ../demo/lens { Lens }
-import ./camera { at, beyond, counts, fetch, point, wedge }
-import ./rules { stages_in }
+import ./camera { at, beyond, counts, point, wedge }
+import ./helpers/loading { done, refine, shown, sizes, stages_in, wanted_chunks }
+import ./rules
 
 fn line(red_step: Int = 10) -> List<u8> {
   octree.encode(List.filled_by(16, n => point(n, 0, 0, red_step * n)), 1.0, Chunking { levels: 1 })
@@ -18,21 +19,6 @@ fn between(low: F64, high: F64) -> Bounds {
   (box.low.x, box.high.x) = (low, high)
   box
 }
-
-fn refine(file: [u8], edit query: Query) {
-  query.refine(query.wanted().map(range => fetch(file, range)))
-}
-
-pub fn done(file: [u8], take query: Query) -> Query {
-  while not query.is_done() { refine(file, edit query) }
-  query
-}
-
-pub fn shown(file: [u8], query: Query) -> List<List<Cube>> {
-  stages_in(file, query).map(stage => stage.cubes)
-}
-
-fn sizes(file: [u8], query: Query) -> List<Int> { shown(file, query).map(cubes => cubes.size) }
 
 fn reds(cubes: [Cube]) -> List<Int> { cubes.map(cube => Int(cube.color.red)) }
 
@@ -52,7 +38,7 @@ test "a refinement that fails still shows the earlier cubes" {
   cloud = octree.open(file)
   earlier = done(file, cloud.query(everywhere, 4))
   var query = cloud.query_from(earlier, everywhere, 16)
-  damaged = query.wanted().map(range => fetch(file, range).map(byte => ~byte))
+  damaged = wanted_chunks(file, query).map(chunk => chunk.map(byte => ~byte))
   expect query.refine(damaged) fails BadFile.bad_checksum
   expect query.cubes == earlier.cubes and sizes(file, query) == [4, 4, 4, 8, 16]
 }

@@ -3,9 +3,9 @@
 import octree { Plane, Point, Position, everywhere }
 import random { Rng }
 import ./camera { at, point }
-import ./kept { done, shown }
+import ./helpers/loading { after, alone, done, shown }
+import ./kept_rules { refine_some }
 import ./model { Shot, along }
-import ./kept_rules { after, alone, refine_some }
 import ./rules { holds, is_in }
 
 // The points of a block of 6 by 6 by 2, which are all at their cells' centers or all at corners.

@@ -2,27 +2,17 @@
 
 import octree { BadFile, Bounds, Chunking, Point, Query }
 import random { Rng }
-import ./camera { fetch, point }
+import ./camera { point }
 import ./camera_rules { eye_near, planes_near, precisions, rough_shot, shot_of_a_scan }
-import ./kept { done, shown }
+import ./helpers/loading { after, alone, done, fetch, shown, stages_in, wanted_chunks, watch }
 import ./model { Shot }
-import ./rules { box_near, chunkings, holds, scan, stages_in }
-
-pub fn alone(file: [u8], shot: Shot) -> Query {
-  octree.open(file).camera(shot.eye, shot.planes).query(shot.box, shot.budget, shot.limit)
-}
-
-pub fn after(earlier: Query, file: [u8], shot: Shot) -> Query {
-  octree.open(file)
-    .camera(shot.eye, shot.planes)
-    .query_from(earlier, shot.box, shot.budget, shot.limit)
-}
+import ./rules { box_near, chunkings, holds, scan }
 
 // Each refinement is first tried with damaged bytes.
 pub fn refine_some(file: [u8], edit query: Query, edit rng: Rng) {
   for _ in 0..[0, 1, 3, 99, 99][rng.below(5)] {
     if query.is_done() { break }
-    (chunks, before) = (query.wanted().map(range => fetch(file, range)), copy query.cubes)
+    (chunks, before) = (wanted_chunks(file, query), copy query.cubes)
     expect query.refine(chunks.map(chunk => chunk.map(byte => ~byte))) fails BadFile.bad_checksum
     expect query.cubes == before
     query.refine(chunks)
@@ -147,12 +137,9 @@ test "a query that looks ahead behind earlier cubes can be finished from any sta
     shot = Shot { ..first, budget }
     earlier = done(file, alone(file, Shot { ..shot, eye, limit: 0 }))
     expected = done(file, alone(file, shot)).cubes
-    var query = after(earlier, file, shot)
-    loop {
+    _ = watch(file, after(earlier, file, shot), query => {
       expect query.finish(range => fetch(file, range)) == expected
-      if query.is_done() { break }
-      query.refine(query.wanted().map(range => fetch(file, range)))
-    }
+    })
   }
 }
 

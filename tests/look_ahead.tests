@@ -1,6 +1,7 @@
 // Views of a post on a floor, through boxes that only graze the floor.
 
 import octree { Bounds, Chunking, Cloud, Color, Cube, Point, Position, everywhere }
+import ./helpers/loading { fetch, shown }
 
 fn point(x: F64, y: F64, z: F64) -> Point {
   Point { position: Position { x, y, z }, color: Color { red: 9, green: 9, blue: 9 } }
@@ -55,10 +56,6 @@ test "no way of viewing looks past a level that's over the search limit" {
   }
 }
 
-fn fetch(file: [u8], range: octree.ByteRange) -> List<u8> {
-  copy file[range.offset..range.offset + range.size]
-}
-
 test "what's left of the budget splits the deepest level that fits" {
   file = post_on_floor()
   cloud = octree.open(file)
@@ -80,18 +77,16 @@ test "a box with no points in it is empty, if the search gets that far" {
 test "a query shows the coarse view while it looks for the fine one" {
   file = post_on_floor(Chunking { levels: 1 })
   cloud = octree.open(file)
-  var query = cloud.query(above, 1000), sizes: List<Int> = [query.cubes.size]
-  while not query.is_done() {
-    query.refine(query.wanted().map(range => fetch(file, range)))
-    sizes.push(query.cubes.size)
-    expect query.cubes.size != 1000 or is_mostly_floor(query.cubes)
+  stages = shown(file, cloud.query(above, 1000))
+  for cubes in stages {
+    expect cubes.size != 1000 or is_mostly_floor(cubes)
     for own in post()[4..] {
-      expect query.cubes.count(cube => holds(cloud.bounds_of(cube), own.position)) == 1
+      expect cubes.count(cube => holds(cloud.bounds_of(cube), own.position)) == 1
     }
   }
 
-  expect sizes == [1, 4, 17, 52, 175, 637, 1000, 49, 98, 195]
-  expect is_whole_post(cloud, query.cubes)
+  expect stages.map(cubes => cubes.size) == [1, 4, 17, 52, 175, 637, 1000, 49, 98, 195]
+  expect is_whole_post(cloud, stages[stages.size - 1])
 }
 
 test "looking ends as soon as more cubes than the budget are wholly inside the box" {

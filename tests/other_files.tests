@@ -7,10 +7,9 @@ import random
 import sha256
 import ./camera { at, point }
 import ./camera_rules { shot_of_a_scan }
-import ./kept { done }
-import ./kept_rules { alone }
+import ./helpers/loading { alone, done, stages_in }
 import ./plain
-import ./rules { chunkings, stages_in }
+import ./rules { chunkings }
 
 fn raster(lifted: (Int, Int)) -> List<Point> {
   List.filled_by(128 * 128, n => Point {

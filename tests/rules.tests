@@ -2,6 +2,7 @@
 
 import octree { Bounds, Chunking, Cloud, Color, Cube, Point, Position, everywhere }
 import random
+import ./helpers/loading { stages_in }
 import ./model { along }
 import ./plain { Stage }
 
@@ -114,23 +115,23 @@ test "each stage of a query is within its budget and has no holes" (seed: u64) {
   cloud = octree.open(file)
   box = box_near(points, edit rng, 0.1)
   budget = rng.below(points.size + 2) + 1
-  var query = cloud.query(box, budget), read_up_to = octree.header_size
-  loop {
-    expect query.cubes.size <= budget
-    expect_faithful(cloud, query.cubes, points, box)
-    if query.is_done() { break }
-    query.refine(query.wanted().map(range => {
+  stages = stages_in(file, cloud.query(box, budget))
+  var read_up_to = octree.header_size
+  for Stage { wanted, cubes } in stages {
+    expect cubes.size <= budget
+    expect_faithful(cloud, cubes, points, box)
+    for range in wanted {
       expect range.offset >= read_up_to
       read_up_to = range.offset + range.size
-      copy file[range.offset..read_up_to]
-    }))
+    }
   }
 
-  expect query.cubes == cloud.view(file, box, budget)
+  last = stages[stages.size - 1].cubes
+  expect last == cloud.view(file, box, budget)
 
   // A split adds at most seven cubes, so there's less room than that unless nothing is left to
   // split.
-  expect query.cubes.size > budget - 7 or query.cubes.all(cube => cube.height == 0)
+  expect last.size > budget - 7 or last.all(cube => cube.height == 0)
 }
 
 test "a view is the plain version's, however the file is chunked" (seed: u64) {
@@ -177,17 +178,6 @@ pub fn grazing(edit rng: random.Rng) -> (List<Point>, Bounds, Size, Int?) {
 
 fn stages_of(file: [u8], box: Bounds, budget: Size, limit: Int?) -> List<Stage> {
   stages_in(file, octree.open(file).query(box, budget, limit))
-}
-
-pub fn stages_in(file: [u8], take query: octree.Query) -> List<Stage> {
-  var stages: List<Stage> = [Stage { wanted: [], cubes: query.cubes }]
-  while not query.is_done() {
-    wanted = query.wanted()
-    query.refine(wanted.map(range => copy file[range.offset..range.offset + range.size]))
-    stages.push(Stage { wanted, cubes: query.cubes })
-  }
-
-  stages
 }
 
 test "a view that looks ahead is the model's, and its stages are the plain version's" (seed: u64) {

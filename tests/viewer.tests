@@ -4,7 +4,7 @@ import octree { ByteRange, Cloud, Cube, Eye, everywhere }
 import random
 import ./camera { at, yard }
 import ./camera_rules { eye_near }
-import ./kept { shown }
+import ./helpers/loading { shown }
 import ./rules { chunkings, scan }
 
 // The eye is at each of `path` in turn, for one frame.
@@ -45,7 +45,7 @@ fn unspaced(code: Str) -> Text { code.words().list().join("") }
 
 fn frames(file: [u8], path: [Eye], budget: Size) -> List<List<Cube>> {
   var window = Window { path }
-  run_viewer(octree.open(file), edit window, budget, range => camera.fetch(file, range))
+  run_viewer(octree.open(file), edit window, budget, range => loading.fetch(file, range))
   window.drawn
 }
 
