@@ -1,16 +1,14 @@
-fn point(x: F64, y: F64, z: F64, red: u8 = 0) -> Point {
-  Point { position: Position { x, y, z }, color: Color { red, green: 7, blue: 255 } }
-}
+import ./tests/helpers/shorthand { at, point }
 
 fn box(low: F64, high: F64) -> Bounds {
-  Bounds { low: point(low, low, low).position, high: point(high, high, high).position }
+  Bounds { low: at(low, low, low), high: at(high, high, high) }
 }
 
 const corners = [
-  point(-0.15, -0.15, -0.15, 10),
-  point(-0.05, 0.15, 0.05, 21),
-  point(0.35, -0.15, -0.15, 200),
-  point(3.65, 3.65, 3.65, 0),
+  point(-0.15, -0.15, -0.15, Color { red: 10, green: 7, blue: 255 }),
+  point(-0.05, 0.15, 0.05, Color { red: 21, green: 7, blue: 255 }),
+  point(0.35, -0.15, -0.15, Color { red: 200, green: 7, blue: 255 }),
+  point(3.65, 3.65, 3.65, Color { red: 0, green: 7, blue: 255 }),
 ]
 
 test "a small scan is decoded at full depth" {

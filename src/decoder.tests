@@ -1,15 +1,11 @@
 import random
+import ../tests/helpers/shorthand { at, cell_point }
 import ../tests/plain
 import ./encoder { Chunking }
 import ./fixtures { all_cells }
-import ./geometry { Bounds, Color, Point, Position }
+import ./geometry { Bounds }
 import ./header { header_size }
 import ./link { Link, link_size }
-
-fn at(x: Int, y: Int = 0) -> Point {
-  color = Color { red: u8(x % 256), green: u8(y % 256), blue: 0 }
-  Point { position: Position { x: F64(x), y: F64(y), z: 0.0 }, color }
-}
 
 fn decoded(file: [u8], part_size: Size) -> List<Cube> {
   decode(Header.parse(file), all_cells, file, part_size)
@@ -17,10 +13,14 @@ fn decoded(file: [u8], part_size: Size) -> List<Cube> {
 
 test "the cubes are the plain version's, however the tree is divided" (seed: u64) {
   var rng = random.new(seed)
-  points = List.filled_by(rng.below(150), _ => at(rng.below(1 << rng.below(9)), rng.below(20)))
+  points = List.filled_by(rng.below(150), _ => {
+    (x, y) = (rng.below(1 << rng.below(9)), rng.below(20))
+    cell_point(x, y, red: x, green: y)
+  })
+
   chunking = Chunking { levels: rng.between(1, 3), cubes: rng.between(1, 12) }
   file = encoder.encode(points, 1.0, chunking)
-  box = Bounds { low: at(0).position, high: at(999, 999).position }
+  box = Bounds { low: at(0.0), high: at(999.0, 999.0) }
   for part_size in [1, 3, 20] {
     expect decoded(file, part_size) == plain.view(file, box, 999)
   }
@@ -30,7 +30,7 @@ test "the cubes are the plain version's, however the tree is divided" (seed: u64
 // upper ones are 0 and 1, the lower ones are 2 and 3, and a chunk that's left out shares its twin's
 // bytes.
 fn stored_in(order: [Int]) -> List<u8> {
-  twins = [at(0), Point { ..at(4), color: at(0).color }]
+  twins = [cell_point(0), cell_point(4)]
   var header = Header.parse(encoder.encode(twins, 1.0, Chunking { levels: 1, cubes: 1 }))
   var offsets = [0; 4], end = header_size + 2 + 2 * link_size
   for chunk in order {

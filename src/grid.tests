@@ -1,16 +1,10 @@
+import ../tests/helpers/shorthand { at, point }
 import ./fixtures { all_cells }
-import ./geometry { Color }
 
-fn at(x: F64, y: F64 = 0.0, z: F64 = 0.0) -> Point {
-  Point { position: Position { x, y, z }, color: Color { red: 0, green: 0, blue: 0 } }
-}
-
-fn along_x(low: F64, high: F64) -> Bounds {
-  Bounds { low: at(low).position, high: at(high).position }
-}
+fn along_x(low: F64, high: F64) -> Bounds { Bounds { low: at(low), high: at(high) } }
 
 test "the grid starts at the lowest cell of each axis, and is as deep as the widest needs" {
-  grid = Grid.around([at(-1.3, 9.8, 3.0), at(1.0, 10.2, 3.5)], 0.5)
+  grid = Grid.around([point(-1.3, 9.8, 3.0), point(1.0, 10.2, 3.5)], 0.5)
   expect grid.x == Axis { first: -3, span: 5 }
   expect grid.y == Axis { first: 20, span: 0 }
   expect grid.z == Axis { first: 6, span: 1 }
@@ -33,7 +27,7 @@ test "a coordinate at an edge, or one step from it, is inside its cell" (cell: C
 test "each multiple of the precision has its own cell, out to the limit" (any_cell: CellNumber) {
   for precision in [0.001, 0.1, 0.3, 1.0, 7.0, 5e-324, 1e-323, 1.5e-323, 1e290] {
     for cell in [any_cell, -max_cell, max_cell] {
-      expect Grid.around([at(F64(cell) * precision)], precision).x.first == cell
+      expect Grid.around([point(F64(cell) * precision)], precision).x.first == cell
     }
   }
 }
@@ -43,13 +37,13 @@ test "a batch of points gets the cells that each gets alone" (first: CellNumber,
     points = steps.map(step => {
       cell = first - first.sign() * (step / 2) - first.sign()
       on_edge = edge(cell, Ruler.new(precision, is_centered: true))
-      at(on_edge, on_edge.nextafter(-F64.infinity()), on_edge.nextafter(F64.infinity()))
+      point(on_edge, on_edge.nextafter(-F64.infinity()), on_edge.nextafter(F64.infinity()))
     })
 
     grid = Grid.around(points, precision)
     [x, y, z] = grid.cells_of(points)
-    for k, point in points {
-      expect Cell { x: x[k], y: y[k], z: z[k] } == grid.cell_of(point.position)
+    for k, held in points {
+      expect Cell { x: x[k], y: y[k], z: z[k] } == grid.cell_of(held.position)
     }
   }
 }
@@ -66,23 +60,26 @@ test "rounding doesn't put a point in the cell next door" {
 
 test "a scan that no grid can hold is refused" {
   for precision in [0.0, -1.0, F64.nan(), F64.infinity(), 1e291] {
-    expect Grid.around([at(0.0)], precision) fails :bad_precision
+    expect Grid.around([point(0.0)], precision) fails :bad_precision
   }
 
-  expect Grid.around([at(0.0), at(0.0, F64.nan())], 1.0) fails :not_finite(1)
-  expect Grid.around([at(0.0), at(F64.nan()), at(1.0), at(1e300)], 1.0) fails :not_finite(1)
-  expect Grid.around([at(0.0), at(1e300), at(F64.nan())], 1.0) fails :too_far_out(1)
-  expect Grid.around([at(0.0, 0.0, -F64.infinity())], 1.0) fails :not_finite(0)
-  expect Grid.around([at(F64(max_cell) + 1.0)], 1.0) fails :too_far_out(0)
-  expect Grid.around([at(-F64(max_cell))], 1.0).x.first == -max_cell
-  expect Grid.around([at(0.0), at(4_294_967_296.0)], 1.0) fails :too_wide
-  expect Grid.around([at(0.25), at(4_294_967_295.5)], 1.0) fails :too_wide
-  expect Grid.around([at(-0.5), at(4_294_967_295.25)], 1.0).depth() == 32
-  expect Grid.around([at(0.5), at(4_294_967_296.25)], 1.0).depth() == 32
+  expect Grid.around([point(0.0), point(0.0, F64.nan())], 1.0) fails :not_finite(1)
+  expect Grid.around(
+    [point(0.0), point(F64.nan()), point(1.0), point(1e300)],
+    1.0,
+  ) fails :not_finite(1)
+  expect Grid.around([point(0.0), point(1e300), point(F64.nan())], 1.0) fails :too_far_out(1)
+  expect Grid.around([point(0.0, 0.0, -F64.infinity())], 1.0) fails :not_finite(0)
+  expect Grid.around([point(F64(max_cell) + 1.0)], 1.0) fails :too_far_out(0)
+  expect Grid.around([point(-F64(max_cell))], 1.0).x.first == -max_cell
+  expect Grid.around([point(0.0), point(4_294_967_296.0)], 1.0) fails :too_wide
+  expect Grid.around([point(0.25), point(4_294_967_295.5)], 1.0) fails :too_wide
+  expect Grid.around([point(-0.5), point(4_294_967_295.25)], 1.0).depth() == 32
+  expect Grid.around([point(0.5), point(4_294_967_296.25)], 1.0).depth() == 32
 }
 
 test "a box includes its sides, and a cell includes only its low side" {
-  grid = Grid.around([at(9.5), at(19.0)], 1.0)
+  grid = Grid.around([point(9.5), point(19.0)], 1.0)
   expect grid.cells_in(along_x(11.5, 13.5)).map(cells => (cells.low.x, cells.high.x)) == (2, 4)
   expect grid.cells_in(along_x(0.0, 9.5)).map(cells => (cells.low.x, cells.high.x)) == (0, 0)
   expect grid.cells_in(along_x(18.4, 18.4)).map(cells => (cells.low.x, cells.high.x)) == (8, 8)
@@ -95,16 +92,16 @@ test "a box includes its sides, and a cell includes only its low side" {
 }
 
 test "a box that just has all of the points takes in the whole tree" {
-  (low, high) = (at(-3.0, 1.0, 5.0), at(9.5, 2.0, 5.0))
+  (low, high) = (point(-3.0, 1.0, 5.0), point(9.5, 2.0, 5.0))
   expect Grid.around([low, high], 1.0).cells_in(Bounds { low: low.position, high: high.position })
     == all_cells
 }
 
 test "a cell's bounds are in the scan's units" {
-  point = at(-0.75, 2.0, 5.25)
-  grid = Grid.around([at(-3.0, 1.0, 5.0), point], 0.5)
-  cell = grid.cell_of(point.position)
+  held = point(-0.75, 2.0, 5.25)
+  grid = Grid.around([point(-3.0, 1.0, 5.0), held], 0.5)
+  cell = grid.cell_of(held.position)
   expect cell == Cell { x: 5, y: 2, z: 1 }
   expect grid.bounds_of(CellBox { low: cell, high: cell })
-    == Bounds { low: at(-0.75, 1.75, 5.25).position, high: at(-0.25, 2.25, 5.75).position }
+    == Bounds { low: at(-0.75, 1.75, 5.25), high: at(-0.25, 2.25, 5.75) }
 }

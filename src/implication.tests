@@ -1,6 +1,5 @@
 import random
-
-fn at(x: F64, y: F64, z: F64) -> Position { Position { x, y, z } }
+import ../tests/helpers/shorthand { at, scaled }
 
 fn around(center: Position, reach: F64) -> Bounds {
   Position { x, y, z } = center
@@ -135,8 +134,4 @@ test "a place that's exactly on each plane is never ruled out, though products a
     low: scaled(low, unit),
     high: scaled(high, unit),
   })
-}
-
-fn scaled(numbers: [Int], unit: F64) -> Position {
-  at(F64(numbers[0]) * unit, F64(numbers[1]) * unit, F64(numbers[2]) * unit)
 }

@@ -1,6 +1,5 @@
 import random
-
-fn at(x: F64, y: F64, z: F64) -> Position { Position { x, y, z } }
+import ../tests/helpers/shorthand { at, scaled }
 
 fn share(planes: [Plane], low: Position, high: Position, precision: F64 = 1.0) -> Share {
   Planes.new(planes, precision).share_of(Bounds { low, high })
@@ -29,10 +28,6 @@ test "a cube is only cut away by one plane that has all of it behind" {
 
 // Returns a whole number of up to that many bits, which an F64 holds exactly.
 fn whole(edit rng: random.Rng, bits: Int) -> Int { rng.between(-(1 << bits), 1 << bits) }
-
-fn scaled(numbers: [Int], unit: F64) -> Position {
-  at(F64(numbers[0]) * unit, F64(numbers[1]) * unit, F64(numbers[2]) * unit)
-}
 
 test "a corner that's exactly on a plane is kept, though its products are rounded" (seed: u64) {
   var rng = random.new(seed)

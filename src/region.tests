@@ -1,7 +1,6 @@
+import ../tests/helpers/shorthand { at }
 import ./cube
 import ./grid { Axis }
-
-fn at(x: F64, y: F64, z: F64 = 0.0) -> Position { Position { x, y, z } }
 
 // A flat scan of 100 points, which is 16 by 8 cells.
 const flat = Header {

@@ -1,8 +1,7 @@
 import random { Rng }
+import ../tests/helpers/shorthand { at }
 import ../tests/plain
 import ./grid { Axis }
-
-fn at(x: F64, y: F64, z: F64) -> Position { Position { x, y, z } }
 
 fn grid_of(precision: F64, first: Int = 0) -> Grid {
   axis = Axis { first, span: u32.max_value() }

@@ -1,15 +1,12 @@
 // Encodes a raster once for each point that could be lifted, and counts the different headers.
 
-import octree { Color, Point, Position, header_size }
+import octree { header_size }
+import ../tests/helpers/scans { raster }
 
 data TooFewHeaders { count: Int }
 
 fn main() {
-  var points = List.filled_by(128 * 128, n => Point {
-    position: Position { x: F64(n / 128), y: F64(n % 128), z: 0.0 },
-    color: Color { red: 128, green: 128, blue: 128 },
-  })
-
+  var points = raster()
   var headers = Set<List<u8>>()
   for index in 0..points.size {
     points[index].position.z = 1.0

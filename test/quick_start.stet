@@ -1,10 +1,11 @@
 // Starts queries from pictures of up to a million cubes, each of which has to take under a second.
 
 import math { tau }
-import octree { Bounds, Cloud, Color, Plane, Point, Position, Query, everywhere }
+import octree { Bounds, Cloud, Plane, Point, Position, Query, everywhere }
 import random { Rng }
 import ../tests/helpers/loading { done }
 import ../tests/helpers/scripts { Broken, confirm }
+import ../tests/helpers/shorthand { at, gray, point }
 
 fn main() {
   check_the_floor()
@@ -56,10 +57,15 @@ table Shape | length: Int | width: Int | height: Int {
 fn check_drawn_moves(shape: Shape) {
   (width, height) = (shape.width, shape.height)
   var points = List.filled_by(shape.length * width * height, n => {
-    gray(at(0.01 * F64(n / height / width), 0.01 * F64(n / height % width), 0.01 * F64(n % height)))
+    point(
+      0.01 * F64(n / height / width),
+      0.01 * F64(n / height % width),
+      0.01 * F64(n % height),
+      gray,
+    )
   })
 
-  points.push(gray(at(0.0, 0.0, 9.0)))
+  points.push(point(0.0, 0.0, 9.0, gray))
   scan = Scan.of(points)
   for seed in 0..20 {
     var rng = random.new(seed)
@@ -103,24 +109,13 @@ fn grown(view: View, edit rng: Rng) -> View {
   next
 }
 
-fn at(x: F64, y: F64, z: F64) -> Position { Position { x, y, z } }
-
-fn gray(position: Position) -> Point {
-  Point { position, color: Color { red: 128, green: 128, blue: 128 } }
-}
-
 // Returns a level raster, and a post that's 3 m high.
 fn with_post(columns: Size, rows: Size, pitch: F64, foot: Position) -> List<Point> {
-  List.filled_by(
-    columns * rows + 300,
-    n => gray(
-      if n < 300 {
-        Position { ..foot, z: 0.01 * F64(n + 1) }
-      } else {
-        at(pitch * F64((n - 300) / rows), pitch * F64((n - 300) % rows), 0.0)
-      }
-    ),
-  )
+  List.filled_by(columns * rows + 300, n => if n < 300 {
+    point(foot.x, foot.y, 0.01 * F64(n + 1), gray)
+  } else {
+    point(pitch * F64((n - 300) / rows), pitch * F64((n - 300) % rows), 0.0, gray)
+  })
 }
 
 data View { box: Bounds = everywhere, planes: List<Plane> = [] }

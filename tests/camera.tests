@@ -1,24 +1,11 @@
 // Views of a line and of a yard, from an eye and through cutting planes.
 
 import octree {
-  BadBox, BadCamera, Bounds, Camera, Chunking, Color, Cube, Eye, Plane, Point, Position, everywhere,
+  BadBox, BadCamera, Bounds, Camera, Chunking, Cube, Eye, Plane, Position, everywhere,
 }
 import ./helpers/loading { done, fetch, shown }
-
-pub fn at(x: F64, y: F64, z: F64) -> Position { Position { x, y, z } }
-
-pub fn point(x: Int, y: Int, z: Int, red: Int = 0) -> Point {
-  Point { position: at(F64(x), F64(y), F64(z)), color: Color { red: u8(red), green: 0, blue: 0 } }
-}
-
-fn line() -> List<u8> {
-  octree.encode(List.filled_by(16, n => point(n, 0, 0, 10 * n)), 1.0)
-}
-
-pub fn yard() -> List<Point> {
-  List.filled_by(65_536, n => point(n % 256, n / 256, 0))
-    + List.filled_by(63, n => point(100, 100, n + 1))
-}
+import ./helpers/scans { file_of, line, wedge, yard, yard_eye }
+import ./helpers/shorthand { at, beyond, cell_point, counts }
 
 // Asks for a view in every way, and expects them to agree.
 fn view(
@@ -35,20 +22,18 @@ fn view(
 }
 
 fn line_from(x: F64, budget: Size, cutoff: F64 = 0.0) -> List<Cube> {
-  file = line()
+  file = file_of(line())
   view(file, octree.open(file).camera(Eye { position: at(x, 0.0, 0.0), cutoff }), budget)
 }
-
-pub fn counts(cubes: [Cube]) -> List<Int> { cubes.map(cube => cube.count) }
 
 test "a view is finer near the eye" {
   expect counts(line_from(0.0, 5)) == [1, 1, 2, 4, 8]
   expect line_from(0.0, 5).map(cube => cube.color.red) == [0, 10, 25, 55, 115]
   expect counts(line_from(0.0, 6)) == [1, 1, 1, 1, 4, 8]
-  expect line_from(0.0, 16) == octree.open(line()).decode(line())
+  expect line_from(0.0, 16) == octree.open(file_of(line())).decode(file_of(line()))
   expect counts(line_from(15.0, 5)) == [8, 4, 2, 1, 1]
   expect counts(line_from(7.5, 5)) == [4, 2, 2, 4, 4]
-  expect counts(view(line(), octree.open(line()).camera(), 5)) == [2, 2, 4, 4, 4]
+  expect counts(view(file_of(line()), octree.open(file_of(line())).camera(), 5)) == [2, 2, 4, 4, 4]
   expect line_from(0.0, 0) == []
 }
 
@@ -57,16 +42,12 @@ test "a cube that's within the cutoff isn't split, even with budget to spare" {
   expect counts(line_from(0.0, 100, cutoff: 0.5)) == [1, 1, 1, 1, 1, 1, 2, 2, 2, 4]
   expect counts(line_from(0.0, 100, cutoff: 16.0)) == [16]
 
-  blurred = octree.open(line()).camera(Eye { position: at(0.0, 0.0, 0.0), cutoff: 16.0 })
+  blurred = octree.open(file_of(line())).camera(Eye { position: at(0.0, 0.0, 0.0), cutoff: 16.0 })
   expect blurred.query(everywhere, 100).is_done()
 }
 
-pub fn beyond(x: F64) -> Plane {
-  Plane { position: at(x, 0.0, 0.0), direction: at(1.0, 0.0, 0.0) }
-}
-
 test "a plane keeps the cubes that it touches, and one that cuts away the scan reads nothing" {
-  file = line()
+  file = file_of(line())
   cloud = octree.open(file)
   cells = cloud.decode(file)
   expect view(file, cloud.camera(planes: [beyond(3.5)]), 100) == cells[3..]
@@ -79,7 +60,7 @@ test "a plane keeps the cubes that it touches, and one that cuts away the scan r
 }
 
 test "a section at 45 degrees has just its own cubes" {
-  file = octree.encode(yard(), 1.0)
+  file = file_of(yard())
   cloud = octree.open(file)
   section = cloud.camera(planes: [
     Plane { position: at(0.25, 0.0, 0.0), direction: at(-1.0, 1.0, 0.0) },
@@ -91,16 +72,8 @@ test "a section at 45 degrees has just its own cubes" {
   expect cubes == cloud.decode(file).filter(cube => (Int(cube.corner.x) - cube.corner.y).abs() <= 1)
 }
 
-const eye = Eye { position: at(20.0, 20.0, 3.0) }
-
-pub fn wedge(file: [u8]) -> Camera {
-  directions = [at(2.0, -1.0, 0.0), at(-1.0, 2.0, 0.0)]
-  octree.open(file)
-    .camera(eye, directions.map(direction => Plane { position: eye.position, direction }))
-}
-
 test "a wedge of the yard is seen from its tip" {
-  file = octree.encode(yard(), 1.0)
+  file = file_of(yard())
   cubes = view(file, wedge(file), 1000)
   expect cubes.size == 1000 and counts(cubes).sum() == 29_912
   expect List.filled_by(5, height => cubes.count(cube => cube.height == height))
@@ -144,21 +117,21 @@ test "each stage of that view fits its budget, and has each kept point once" {
 }
 
 test "a view from an eye looks ahead, up to its search limit" {
-  file = octree.encode(yard(), 1.0)
+  file = file_of(yard())
   cloud = octree.open(file)
   box = Bounds { ..everywhere, low: Position { ..everywhere.low, z: 2.0 } }
   post = cloud.decode(file).filter(cube => cube.corner.z >= 2)
   expect post.size == 62
-  expect view(file, cloud.camera(eye), 100, box) == post
-  expect view(file, cloud.camera(eye), 100, box, 2669) == post
+  expect view(file, cloud.camera(yard_eye), 100, box) == post
+  expect view(file, cloud.camera(yard_eye), 100, box, 2669) == post
   for limit in [2668, 100] {
-    coarse = view(file, cloud.camera(eye), 100, box, limit)
+    coarse = view(file, cloud.camera(yard_eye), 100, box, limit)
     expect coarse.size == 99 and counts(coarse).sum() == 65_279
   }
 }
 
 test "a bad eye or plane is refused before anything is read" {
-  cloud = octree.open(line())
+  cloud = octree.open(file_of(line()))
   zero = at(0.0, 0.0, 0.0)
   expect cloud.camera(Eye { position: at(0.0, F64.nan(), 0.0) }) fails BadCamera.eye_not_finite
   expect cloud.camera(Eye { position: at(F64(1 << 51), 0.0, 0.0) }) fails BadCamera.eye_too_far_out
@@ -167,13 +140,14 @@ test "a bad eye or plane is refused before anything is read" {
     Plane { position: zero, direction: zero },
   ]) fails BadCamera.no_direction(0)
   expect cloud.camera(planes: List.filled(17, beyond(0.0))) fails BadCamera.too_many_planes
-  expect cloud.camera(eye).query(Bounds { low: eye.position, high: zero }, 9) fails BadBox {}
-  expect line_from(F64(1 << 50), 16) == cloud.decode(line())
+  expect cloud.camera(yard_eye)
+    .query(Bounds { low: yard_eye.position, high: zero }, 9) fails BadBox {}
+  expect line_from(F64(1 << 50), 16) == cloud.decode(file_of(line()))
 }
 
 test "a camera sees an empty scan, and one that fits in a cell" {
-  (empty, single) = (octree.encode([], 1.0), octree.encode([point(5, 0, 0)], 1.0))
-  expect view(empty, octree.open(empty).camera(eye, [beyond(0.0)]), 9) == []
-  expect counts(view(single, octree.open(single).camera(eye, [beyond(5.5)]), 9)) == [1]
-  expect view(single, octree.open(single).camera(eye, [beyond(5.75)]), 9) == []
+  (empty, single) = (octree.encode([], 1.0), octree.encode([cell_point(5, 0, 0)], 1.0))
+  expect view(empty, octree.open(empty).camera(yard_eye, [beyond(0.0)]), 9) == []
+  expect counts(view(single, octree.open(single).camera(yard_eye, [beyond(5.5)]), 9)) == [1]
+  expect view(single, octree.open(single).camera(yard_eye, [beyond(5.75)]), 9) == []
 }

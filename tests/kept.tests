@@ -1,32 +1,17 @@
 // Queries of a line and of a yard that start from earlier ones.
 
-import octree {
-  BadBox, BadFile, Bounds, Chunking, Cube, DifferentFile, Eye, Plane, Point, Query, everywhere,
-}
+import octree { BadBox, BadFile, Bounds, Chunking, DifferentFile, Eye, Plane, everywhere }
 import ../demo/lens { Lens }
-import ./camera { at, beyond, counts, point, wedge }
 import ./helpers/loading { done, refine, shown, sizes, stages_in, wanted_chunks }
+import ./helpers/scans { by_level, file_of, line, wedge, yard }
+import ./helpers/shorthand { at, between, beyond, cell_point, counts, point, reds }
 import ./rules
 
-fn line(red_step: Int = 10) -> List<u8> {
-  octree.encode(List.filled_by(16, n => point(n, 0, 0, red_step * n)), 1.0, Chunking { levels: 1 })
-}
-
-fn yard() -> List<u8> { octree.encode(camera.yard(), 1.0, Chunking { levels: 1 }) }
-
-fn between(low: F64, high: F64) -> Bounds {
-  var box = everywhere
-  (box.low.x, box.high.x) = (low, high)
-  box
-}
-
-fn reds(cubes: [Cube]) -> List<Int> { cubes.map(cube => Int(cube.color.red)) }
-
 test "the earlier cubes are shown until there are as many, even with the file opened again" {
-  file = line()
+  file = file_of(line(), by_level)
   first = octree.open(file)
   earlier = done(file, first.query(everywhere, 4))
-  cloud = each(first, octree.open(line()))
+  cloud = each(first, octree.open(file_of(line(), by_level)))
   (alone, query) = (cloud.query(everywhere, 16), cloud.query_from(earlier, everywhere, 16))
   expect sizes(file, alone) == [1, 2, 4, 8, 16] and sizes(file, query) == [4, 4, 4, 8, 16]
   expect stages_in(file, query).map(stage => stage.wanted)
@@ -34,7 +19,7 @@ test "the earlier cubes are shown until there are as many, even with the file op
 }
 
 test "a refinement that fails still shows the earlier cubes" {
-  file = line()
+  file = file_of(line(), by_level)
   cloud = octree.open(file)
   earlier = done(file, cloud.query(everywhere, 4))
   var query = cloud.query_from(earlier, everywhere, 16)
@@ -44,7 +29,7 @@ test "a refinement that fails still shows the earlier cubes" {
 }
 
 test "a smaller box keeps the cubes that touch it" {
-  file = line()
+  file = file_of(line(), by_level)
   cloud = octree.open(file)
   query = cloud.query_from(done(file, cloud.query(everywhere, 8)), between(2.0, 7.0), 8)
   expect sizes(file, cloud.query(between(2.0, 7.0), 8)) == [1, 1, 2, 3, 6]
@@ -53,7 +38,7 @@ test "a smaller box keeps the cubes that touch it" {
 }
 
 test "an eye that moves keeps its picture" {
-  file = line()
+  file = file_of(line(), by_level)
   cloud = octree.open(file)
   earlier = done(file, cloud.camera(Eye { position: at(0.0, 0.0, 0.0) }).query(everywhere, 5))
   query = cloud.camera(Eye { position: at(15.0, 0.0, 0.0) }).query_from(earlier, everywhere, 5)
@@ -63,7 +48,7 @@ test "an eye that moves keeps its picture" {
 }
 
 test "a query that's done shows its own view, however few cubes that has" {
-  file = line()
+  file = file_of(line(), by_level)
   (cloud, position) = (octree.open(file), at(0.0, 0.0, 0.0))
   earlier = done(file, cloud.query(everywhere, 100))
   all = shown(
@@ -81,7 +66,7 @@ test "a query that's done shows its own view, however few cubes that has" {
 }
 
 test "a plane drops the cubes that are behind it" {
-  file = line()
+  file = file_of(line(), by_level)
   cloud = octree.open(file)
   earlier = done(file, cloud.query(between(2.0, 13.0), 100))
   plane = Plane { position: at(9.25, 0.0, 0.0), direction: at(-1.0, 0.0, 0.0) }
@@ -90,7 +75,7 @@ test "a plane drops the cubes that are behind it" {
 }
 
 test "a query can start from one that's still loading, which is left as it was" {
-  file = line()
+  file = file_of(line(), by_level)
   cloud = octree.open(file)
   var first = cloud.query(everywhere, 16)
   for _ in 0..3 { refine(file, edit first) }
@@ -104,7 +89,7 @@ test "a query can start from one that's still loading, which is left as it was" 
 }
 
 test "a wedge of the yard starts from a view of all of it" {
-  file = yard()
+  file = file_of(yard(), by_level)
   earlier = done(file, octree.open(file).query(everywhere, 1000))
   query = wedge(file).query_from(earlier, everywhere, 1000)
   expect query.cubes.size == 457 and counts(query.cubes).sum() == 30_847
@@ -115,9 +100,9 @@ test "a wedge of the yard starts from a view of all of it" {
 }
 
 test "a query of another file is refused, and so is a bad box" {
-  other = each(yard(), line(red_step: 5))
+  other = each(file_of(yard(), by_level), file_of(line(red_step: 5), by_level))
   earlier = done(other, octree.open(other).query(everywhere, each(0, 4)))
-  cloud = octree.open(line())
+  cloud = octree.open(file_of(line(), by_level))
   expect cloud.query_from(earlier, everywhere, each(0, 16)) fails DifferentFile {}
   expect cloud.camera(planes: [beyond(3.0)])
     .query_from(earlier, everywhere, 16) fails DifferentFile {}
@@ -127,7 +112,7 @@ test "a query of another file is refused, and so is a bad box" {
 }
 
 test "cubes that are over the new budget aren't kept" {
-  file = line()
+  file = file_of(line(), by_level)
   cloud = octree.open(file)
   earlier = done(file, cloud.query(everywhere, 16))
   expect shown(file, cloud.query_from(earlier, everywhere, 15))
@@ -138,7 +123,7 @@ test "cubes that are over the new budget aren't kept" {
 }
 
 test "cubes that would leave a hole aren't kept" {
-  file = line()
+  file = file_of(line(), by_level)
   cloud = octree.open(file)
   earlier = done(
     file,
@@ -157,7 +142,7 @@ test "cubes that would leave a hole aren't kept" {
 }
 
 test "a camera keeps its picture when it steps forward or zooms in, but not when it turns" {
-  file = yard()
+  file = file_of(yard(), by_level)
   cloud = octree.open(file)
   cameras = [(20.0, 0.8, 1.0), (20.1, 0.8, 1.0), (20.0, 0.8, 0.9), (20.0, 0.9, 1.0)].map(
     ((along, heading, angle)) => {
@@ -172,7 +157,7 @@ test "a camera keeps its picture when it steps forward or zooms in, but not when
 }
 
 test "a box that an earlier plane keeps all of gets its cubes, though its last cells are cut" {
-  file = yard()
+  file = file_of(yard(), by_level)
   cloud = octree.open(file)
   earlier = done(file, cloud.camera(planes: [beyond(250.0)]).query(everywhere, 2000))
   query = cloud.query_from(earlier, between(250.0, 252.0), 2000)
@@ -180,7 +165,7 @@ test "a box that an earlier plane keeps all of gets its cubes, though its last c
 }
 
 test "a box gets the cubes of one that has the same cells, even while that one is loading" {
-  file = yard()
+  file = file_of(yard(), by_level)
   cloud = octree.open(file)
   first = done(file, cloud.query(between(250.0, 252.0), 2000))
   second = cloud.query_from(first, between(249.75, 252.0), 2000)
@@ -188,8 +173,7 @@ test "a box gets the cubes of one that has the same cells, even while that one i
 }
 
 test "cubes that only cover part of a cell leave no hole in the query after next" {
-  points = List.filled_by(50, n => Point { ..point(0, 0, 0), position: at(2.0, F64(n), 0.0) })
-    + [Point { ..point(0, 0, 0), position: at(2.4, 45.0, 0.0) }]
+  points = List.filled_by(50, n => point(2.0, F64(n), 0.0)) + [point(2.4, 45.0, 0.0)]
   file = octree.encode(points, 1.0, Chunking { levels: 1 })
   cloud = octree.open(file)
   level = Plane { position: at(0.0, 40.0, 0.0), direction: at(0.0, -1.0, 0.0) }
@@ -205,7 +189,7 @@ test "cubes that only cover part of a cell leave no hole in the query after next
 
 test "a hole is found in the far corner of a tree of the greatest depth" {
   last = (1 << 32) - 1
-  file = octree.encode([0, 9, last - 1, last].map(n => point(n, n, n)), 1.0)
+  file = octree.encode([0, 9, last - 1, last].map(n => cell_point(n, n, n)), 1.0)
   cloud = octree.open(file)
   earlier = done(file, cloud.query(between(0.0, F64(last - 1)), 9))
   expect counts(cloud.query_from(earlier, between(1.0, F64(last - 1)), 9).cubes) == [1, 1]
@@ -213,7 +197,7 @@ test "a hole is found in the far corner of a tree of the greatest depth" {
 }
 
 test "a query that starts from another has its own search limit" {
-  file = yard()
+  file = file_of(yard(), by_level)
   cloud = octree.open(file)
   above = Bounds { ..everywhere, low: at(0.0, 0.0, 2.0) }
   (earlier_limit, limit) = each((100, 1_000_000), (1_000_000, 100))
@@ -223,10 +207,7 @@ test "a query that starts from another has its own search limit" {
 }
 
 fn sheet() -> List<u8> {
-  points = List.filled_by(10_000, n => Point {
-    ..point(0, 0, 0),
-    position: at(F64(n % 100) / 10.0, F64(n / 100) / 10.0, 0.0),
-  })
+  points = List.filled_by(10_000, n => point(F64(n % 100) / 10.0, F64(n / 100) / 10.0, 0.0))
 
   octree.encode(points, 0.001)
 }
@@ -247,7 +228,7 @@ test "a section of no thickness doesn't start from a view of half of it" {
   expect sizes(file, query) == [1, 5, 19, 77, 99, 99, 99, 99]
   for cubes in shown(file, query) {
     for j in 0..99 {
-      held = Point { ..point(0, 0, 0), position: at(F64(j + 1) / 10.0, F64(j) / 10.0, 0.0) }
+      held = point(F64(j + 1) / 10.0, F64(j) / 10.0, 0.0)
       expect cubes.count(cube => rules.holds(cloud, cube, held)) == 1
     }
   }

@@ -2,8 +2,8 @@
 
 import octree { Plane, Point, Position, everywhere }
 import random { Rng }
-import ./camera { at, point }
 import ./helpers/loading { after, alone, done, shown }
+import ./helpers/shorthand { at, point }
 import ./kept_rules { refine_some }
 import ./model { Shot, along }
 import ./rules { holds, is_in }
@@ -81,7 +81,7 @@ fn nearly_keeps(plane: Plane, position: Position, precision: F64) -> Bool {
 fn follow_grazing_shots(edit rng: Rng) -> Int {
   (block, main) = (lattice(edit rng), cut(edit rng))
   points = List.filled_by(72, n => Point {
-    ..point(0, 0, 0),
+    ..point(0.0),
     position: block.place([n % 6, n / 6 % 6, n / 36]),
   })
 

@@ -1,10 +1,10 @@
 // Tries the rules for starting from an earlier query, on generated scans.
 
-import octree { BadFile, Bounds, Chunking, Point, Query }
+import octree { BadFile, Chunking, Point, Query }
 import random { Rng }
-import ./camera { point }
 import ./camera_rules { eye_near, planes_near, precisions, rough_shot, shot_of_a_scan }
 import ./helpers/loading { after, alone, done, fetch, shown, stages_in, wanted_chunks, watch }
+import ./helpers/shorthand { cell_point }
 import ./model { Shot }
 import ./rules { box_near, chunkings, holds, scan }
 
@@ -146,7 +146,7 @@ test "a query that looks ahead behind earlier cubes can be finished from any sta
 test "a box keeps the earlier cubes unless it has a new cell that's in none of them" (seed: u64) {
   var rng = random.new(seed)
   (depth, share) = (rng.between(1, 4), [0.2, 0.6, 0.95][rng.below(3)])
-  cells = List.filled_by(7 * 6 * depth, n => point(n % 7, n / 7 % 6, n / 42))
+  cells = List.filled_by(7 * 6 * depth, n => cell_point(n % 7, n / 7 % 6, n / 42))
   var points: List<Point> = [cells[0], cells[cells.size - 1]]
   for cell in cells {
     if rng.chance(share) { points.push(cell) }

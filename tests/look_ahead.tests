@@ -2,15 +2,16 @@
 
 import octree { Bounds, Chunking, Cloud, Color, Cube, Point, Position, everywhere }
 import ./helpers/loading { fetch, shown }
+import ./helpers/shorthand { at, point }
 
-fn point(x: F64, y: F64, z: F64) -> Point {
-  Point { position: Position { x, y, z }, color: Color { red: 9, green: 9, blue: 9 } }
+const dark = Color { red: 9, green: 9, blue: 9 }
+
+fn post() -> List<Point> {
+  List.filled_by(199, n => point(2.0, 2.0, 0.01 * F64(n + 1), dark))
 }
 
-fn post() -> List<Point> { List.filled_by(199, n => point(2.0, 2.0, 0.01 * F64(n + 1))) }
-
 fn post_on_floor(chunking: Chunking = Chunking {}) -> List<u8> {
-  floor = List.filled_by(160_000, n => point(0.01 * F64(n % 400), 0.01 * F64(n / 400), 0.0))
+  floor = List.filled_by(160_000, n => point(0.01 * F64(n % 400), 0.01 * F64(n / 400), 0.0, dark))
   octree.encode(floor + post(), 0.01, chunking)
 }
 
@@ -67,7 +68,7 @@ test "what's left of the budget splits the deepest level that fits" {
 test "a box with no points in it is empty, if the search gets that far" {
   file = post_on_floor()
   cloud = octree.open(file)
-  box = Bounds { low: point(0.0, 0.0, 0.05).position, high: point(1.0, 1.0, 0.5).position }
+  box = Bounds { low: at(0.0, 0.0, 0.05), high: at(1.0, 1.0, 0.5) }
   expect cloud.view(file, box, 10) == []
 
   coarse = cloud.view(file, box, 10, search_limit: 10)
@@ -108,7 +109,7 @@ fn bytes_read(file: [u8], box: Bounds, budget: Size, limit: Int?) -> Int {
   total
 }
 
-fn holds(bounds: Bounds, at: Position) -> Bool {
+fn holds(bounds: Bounds, place: Position) -> Bool {
   Bounds { low, high } = bounds
-  low.x <= at.x < high.x and low.y <= at.y < high.y and low.z <= at.z < high.z
+  low.x <= place.x < high.x and low.y <= place.y < high.y and low.z <= place.z < high.z
 }

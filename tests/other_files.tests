@@ -2,21 +2,15 @@
 // whose headers may not tell them apart.
 
 import codec
-import octree { BadFile, Chunking, Color, DifferentFile, Point, everywhere, header_size }
+import octree { BadFile, Chunking, DifferentFile, everywhere, header_size }
 import random
 import sha256
-import ./camera { at, point }
 import ./camera_rules { shot_of_a_scan }
 import ./helpers/loading { alone, done, stages_in }
+import ./helpers/scans { raster }
+import ./helpers/shorthand { cell_point }
 import ./plain
 import ./rules { chunkings }
-
-fn raster(lifted: (Int, Int)) -> List<Point> {
-  List.filled_by(128 * 128, n => Point {
-    position: at(F64(n / 128), F64(n % 128), if (n / 128, n % 128) == lifted { 1.0 } else { 0.0 }),
-    color: Color { red: 128, green: 128, blue: 128 },
-  })
-}
 
 test "a raster with another point lifted is another file" {
   first = octree.encode(raster((20, 20)), 1.0)
@@ -33,7 +27,7 @@ test "scans that differ by the same small change in different places have differ
   var rng = random.new(seed)
   chunking = Chunking { levels: rng.between(1, 3), cubes: [1, 4, 16][rng.below(3)] }
   (width, change) = ([1, 4, 16][rng.below(3)], rng.below(4))
-  points = List.filled_by(256, n => point(n % width, n / width, 0))
+  points = List.filled_by(256, n => cell_point(n % width, n / width, 0))
   files = List.filled_by(points.size, index => {
     var own = copy points
     match change {

@@ -2,9 +2,10 @@
 
 import octree { ByteRange, Cloud, Cube, Eye, everywhere }
 import random
-import ./camera { at, yard }
 import ./camera_rules { eye_near }
 import ./helpers/loading { shown }
+import ./helpers/scans { yard }
+import ./helpers/shorthand { at }
 import ./rules { chunkings, scan }
 
 // The eye is at each of `path` in turn, for one frame.
