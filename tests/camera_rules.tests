@@ -1,65 +1,15 @@
 // Tries the rules for an eye and for cutting planes on generated scans.
 
-import octree { Bounds, ByteRange, Chunking, Cloud, Cube, Eye, Plane, Point, Position, everywhere }
-import random { Rng }
+import octree { Bounds, ByteRange, Chunking, Cloud, Cube, Eye, Plane, Position, everywhere }
+import random
+import ./helpers/checks { are_within, expect_faithful, holds, is_in }
+import ./helpers/drawn {
+  chunkings, eye_near, grazing, near, precisions, rough_shot, scan, shot_of_a_scan,
+}
 import ./helpers/loading { alone, stages_in }
+import ./helpers/shorthand { position_of }
 import ./model { Shot, along }
 import ./plain { Stage }
-import ./rules { are_within, box_near, chunkings, expect_faithful, grazing, holds, scan }
-
-fn position_of(coordinate: fn(Int) -> F64) -> Position {
-  Position { x: coordinate(0), y: coordinate(1), z: coordinate(2) }
-}
-
-// Returns a place that's some quarters of a step from a point, which makes for many exact ties.
-fn near(points: [Point], edit rng: Rng, step: F64) -> Position {
-  start = rng.choice(points)?.position else position_of(_ => 0.0)
-  reach = [0, 2, 8, 200][rng.below(4)]
-  position_of(axis => along(start, axis) + F64(rng.between(-reach, reach)) / 4.0 * step)
-}
-
-pub fn eye_near(points: [Point], edit rng: Rng, step: F64) -> Eye {
-  cutoff = [0.0, 0.0, 0.0, 0.5, 0.2, 3.0 * rng.float()][rng.below(6)]
-  Eye { position: near(points, edit rng, step), cutoff }
-}
-
-// Some are followed by one that faces them, to make a thin section.
-pub fn planes_near(points: [Point], edit rng: Rng, step: F64) -> List<Plane> {
-  var planes = List<Plane>()
-  for _ in 0..[0, 1, 1, 2, 8][rng.below(5)] {
-    direction = position_of(_ => F64(rng.between(-3, 3)))
-    if direction == position_of(_ => 0.0) { continue }
-    position = near(points, edit rng, step)
-    planes.push(Plane { position, direction })
-    if rng.chance(0.3) {
-      planes.push(Plane {
-        position: Position { ..position, x: position.x + direction.x * step },
-        direction: position_of(axis => -along(direction, axis)),
-      })
-    }
-  }
-
-  planes
-}
-
-// Half of these only graze their box, or a plane that stands in for its floor.
-pub fn shot_of_a_scan(edit rng: Rng) -> (List<Point>, Shot) {
-  var (points, box, budget, limit) = grazing(edit rng)
-  var planes = List<Plane>()
-  if rng.chance(0.5) {
-    points = scan(edit rng, 1.0)
-    box = if rng.chance(0.3) { box_near(points, edit rng, 1.0) } else { everywhere }
-    budget = rng.below(points.size + 2)
-    planes = planes_near(points, edit rng, 1.0)
-  } else if rng.chance(0.5) {
-    direction = Position { x: 0.0, y: F64(rng.below(2)) / 64.0, z: 1.0 }
-    planes.push(Plane { position: Position { x: 0.0, y: 0.0, z: box.low.z }, direction })
-    box.low.z = -F64.infinity()
-  }
-
-  eye: Eye? = if rng.chance(0.75) { eye_near(points, edit rng, 1.0) } else { none }
-  (points, Shot { box, budget, limit, eye, planes })
-}
 
 fn view(file: [u8], shot: Shot) -> List<Cube> {
   octree.open(file).camera(shot.eye, shot.planes).view(file, shot.box, shot.budget, shot.limit)
@@ -136,24 +86,6 @@ test "a plane that keeps everything leaves each stage as it is with no camera" (
     == plain.stages(file, box, budget, limit)
 }
 
-// Returns a shot whose numbers aren't round, with planes that pass exactly through points.
-pub fn rough_shot(points: [Point], edit rng: Rng, precision: F64) -> Shot {
-  planes = List.filled_by(rng.below(4), _ => Plane {
-    position: rng.choice(points)?.position else position_of(_ => 0.0),
-    direction: position_of(axis => [0.1, -0.3, 0.7, rng.float() - 0.5][rng.below(4)]),
-  })
-
-  Shot {
-    box: if rng.chance(0.3) { box_near(points, edit rng, precision) } else { everywhere },
-    budget: rng.below(points.size + 2) + 1,
-    limit: none,
-    eye: if rng.chance(0.75) { eye_near(points, edit rng, precision) } else { none },
-    planes,
-  }
-}
-
-pub const precisions = [0.001, 0.1, 0.3, 1.0, 7.0, 1e-300, 1e290]
-
 test "no stage of a camera's query is over budget, has a hole or is coarser than the last" (
   seed: u64,
 ) {
@@ -162,7 +94,7 @@ test "no stage of a camera's query is over budget, has a hole or is coarser than
   points = scan(edit rng, precision)
   shot = rough_shot(points, edit rng, precision)
   kept = points.filter(point => {
-    rules.is_in(point, shot.box) and shot.planes.all(plane => model.keeps(plane, point.position))
+    is_in(point, shot.box) and shot.planes.all(plane => model.keeps(plane, point.position))
   })
 
   file = octree.encode(points, precision, chunkings[rng.below(chunkings.size)])

@@ -2,10 +2,10 @@
 
 import octree { BadBox, BadFile, Bounds, Chunking, DifferentFile, Eye, Plane, everywhere }
 import ../demo/lens { Lens }
+import ./helpers/checks { holds }
 import ./helpers/loading { done, refine, shown, sizes, stages_in, wanted_chunks }
 import ./helpers/scans { by_level, file_of, line, wedge, yard }
 import ./helpers/shorthand { at, between, beyond, cell_point, counts, point, reds }
-import ./rules
 
 test "the earlier cubes are shown until there are as many, even with the file opened again" {
   file = file_of(line(), by_level)
@@ -229,7 +229,7 @@ test "a section of no thickness doesn't start from a view of half of it" {
   for cubes in shown(file, query) {
     for j in 0..99 {
       held = point(F64(j + 1) / 10.0, F64(j) / 10.0, 0.0)
-      expect cubes.count(cube => rules.holds(cloud, cube, held)) == 1
+      expect cubes.count(cube => holds(cloud, cube, held)) == 1
     }
   }
 }

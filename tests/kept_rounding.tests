@@ -2,11 +2,10 @@
 
 import octree { Plane, Point, Position, everywhere }
 import random { Rng }
+import ./helpers/checks { holds, is_in, refine_some }
 import ./helpers/loading { after, alone, done, shown }
 import ./helpers/shorthand { at, point }
-import ./kept_rules { refine_some }
 import ./model { Shot, along }
-import ./rules { holds, is_in }
 
 // The points of a block of 6 by 6 by 2, which are all at their cells' centers or all at corners.
 data Lattice { precision: F64, first: F64, pitch: F64 }

@@ -1,23 +1,14 @@
 // Tries the rules for starting from an earlier query, on generated scans.
 
-import octree { BadFile, Chunking, Point, Query }
+import octree { Chunking, Point }
 import random { Rng }
-import ./camera_rules { eye_near, planes_near, precisions, rough_shot, shot_of_a_scan }
-import ./helpers/loading { after, alone, done, fetch, shown, stages_in, wanted_chunks, watch }
+import ./helpers/checks { holds, is_in, refine_some }
+import ./helpers/drawn {
+  box_near, chunkings, eye_near, planes_near, precisions, rough_shot, scan, shot_of_a_scan,
+}
+import ./helpers/loading { after, alone, done, fetch, shown, stages_in, watch }
 import ./helpers/shorthand { cell_point }
 import ./model { Shot }
-import ./rules { box_near, chunkings, holds, scan }
-
-// Each refinement is first tried with damaged bytes.
-pub fn refine_some(file: [u8], edit query: Query, edit rng: Rng) {
-  for _ in 0..[0, 1, 3, 99, 99][rng.below(5)] {
-    if query.is_done() { break }
-    (chunks, before) = (wanted_chunks(file, query), copy query.cubes)
-    expect query.refine(chunks.map(chunk => chunk.map(byte => ~byte))) fails BadFile.bad_checksum
-    expect query.cubes == before
-    query.refine(chunks)
-  }
-}
 
 // Returns a shot that keeps no place that another doesn't.
 fn narrowed(shot: Shot, points: [Point], edit rng: Rng) -> Shot {
@@ -112,7 +103,7 @@ test "whatever a query starts from, it keeps to its budget, has no holes and end
     expect stages_in(file, earlier) == before
 
     wanted = points.filter(held => {
-      rules.is_in(held, shot.box) and shot.planes.all(plane => model.keeps(plane, held.position))
+      is_in(held, shot.box) and shot.planes.all(plane => model.keeps(plane, held.position))
     })
 
     for stage in all {
@@ -167,8 +158,8 @@ test "a box keeps the earlier cubes unless it has a new cell that's in none of t
 
   shot = Shot { ..nudged(first, edit rng, 1.0), budget: 40 }
   has_gap = cells.any(cell => {
-    rules.is_in(cell, shot.box)
-      and not rules.is_in(cell, first.box)
+    is_in(cell, shot.box)
+      and not is_in(cell, first.box)
       and not earlier.cubes.any(cube => holds(cloud, cube, cell))
   })
 

@@ -1,6 +1,7 @@
 // Views of a post on a floor, through boxes that only graze the floor.
 
 import octree { Bounds, Chunking, Cloud, Color, Cube, Point, Position, everywhere }
+import ./helpers/checks { holds }
 import ./helpers/loading { fetch, shown }
 import ./helpers/shorthand { at, point }
 
@@ -81,9 +82,7 @@ test "a query shows the coarse view while it looks for the fine one" {
   stages = shown(file, cloud.query(above, 1000))
   for cubes in stages {
     expect cubes.size != 1000 or is_mostly_floor(cubes)
-    for own in post()[4..] {
-      expect cubes.count(cube => holds(cloud.bounds_of(cube), own.position)) == 1
-    }
+    for own in post()[4..] { expect cubes.count(cube => holds(cloud, cube, own)) == 1 }
   }
 
   expect stages.map(cubes => cubes.size) == [1, 4, 17, 52, 175, 637, 1000, 49, 98, 195]
@@ -107,9 +106,4 @@ fn bytes_read(file: [u8], box: Bounds, budget: Size, limit: Int?) -> Int {
   }, limit)
 
   total
-}
-
-fn holds(bounds: Bounds, place: Position) -> Bool {
-  Bounds { low, high } = bounds
-  low.x <= place.x < high.x and low.y <= place.y < high.y and low.z <= place.z < high.z
 }

@@ -5,12 +5,11 @@ import codec
 import octree { BadFile, Chunking, DifferentFile, everywhere, header_size }
 import random
 import sha256
-import ./camera_rules { shot_of_a_scan }
+import ./helpers/drawn { chunkings, shot_of_a_scan }
 import ./helpers/loading { alone, done, stages_in }
 import ./helpers/scans { raster }
 import ./helpers/shorthand { cell_point }
 import ./plain
-import ./rules { chunkings }
 
 test "a raster with another point lifted is another file" {
   first = octree.encode(raster((20, 20)), 1.0)

@@ -1,75 +1,12 @@
 // Tries the rules of NOTES.md on generated scans, through the package's interface.
 
-import octree { Bounds, Chunking, Cloud, Color, Cube, Point, Position, everywhere }
+import octree { Bounds, Color, Cube, Point, Position, everywhere }
 import random
+import ./helpers/checks { are_within, expect_faithful, holds, is_in }
+import ./helpers/drawn { box_near, chunkings, grazing, scan }
 import ./helpers/loading { stages_in }
 import ./model { along }
 import ./plain { Stage }
-
-pub const chunkings = [
-  Chunking {},
-  Chunking { levels: 1, cubes: 1 },
-  Chunking { levels: 2, cubes: 6 },
-  Chunking { levels: 3, cubes: 20 },
-  Chunking { levels: 32, cubes: 1 },
-]
-
-// Returns up to 80 points, in clusters that are up to 2^32 steps wide. Many of them repeat another,
-// or lie just on a step or halfway between two.
-pub fn scan(edit rng: random.Rng, step: F64) -> List<Point> {
-  width = 1 << [0, 2, 3, 5, 9, 31][rng.below(6)]
-  start = rng.between(-1_000_000_000_000, 1_000_000_000_000) * rng.below(2) - width / 2
-  var steps = [0, 0, 0]
-  List.filled_by(rng.below(81), _ => {
-    jump = min(width, 1 << [0, 1, 3, 31][rng.below(4)])
-    for edit along_axis in steps { along_axis = (along_axis + rng.below(jump)) % width }
-    place = steps.map(count => (F64(start + count) + F64(rng.below(3)) / 4.0) * step)
-    [red, green, blue] = rng.bytes(3)[..] else panic("there are three bytes")
-    position = Position { x: place[0], y: place[1], z: place[2] }
-    Point { position, color: Color { red, green: green / 64, blue } }
-  })
-}
-
-// Returns a box whose sides pass through points, pass near them, or are infinite.
-pub fn box_near(points: [Point], edit rng: random.Rng, step: F64) -> Bounds {
-  if points.is_empty() { return everywhere }
-  a = points[rng.below(points.size)].position
-  b = points[rng.below(points.size)].position
-  sides = List.filled_by(3, axis => {
-    nudge = F64(rng.between(-2, 2)) * step
-    ends = [along(a, axis), along(b, axis) + nudge].sorted()
-    if rng.chance(0.4) { (-F64.infinity(), F64.infinity()) } else { (ends[0], ends[1]) }
-  })
-
-  Bounds {
-    low: Position { x: sides[0].0, y: sides[1].0, z: sides[2].0 },
-    high: Position { x: sides[0].1, y: sides[1].1, z: sides[2].1 },
-  }
-}
-
-pub fn holds(cloud: Cloud, cube: Cube, point: Point) -> Bool {
-  Bounds { low, high } = cloud.bounds_of(cube)
-  [0, 1, 2].all(axis => along(low, axis) <= along(point.position, axis) < along(high, axis))
-}
-
-pub fn is_in(point: Point, box: Bounds) -> Bool {
-  [0, 1, 2].all(
-    axis => along(box.low, axis) <= along(point.position, axis) <= along(box.high, axis)
-  )
-}
-
-// Each point in the box is in one cube, and each cube tells the truth about the points in it.
-pub fn expect_faithful(cloud: Cloud, cubes: [Cube], points: [Point], box: Bounds) {
-  for point in points {
-    if is_in(point, box) { expect cubes.count(cube => holds(cloud, cube, point)) == 1 }
-  }
-
-  for cube in cubes {
-    held = points.filter(point => holds(cloud, cube, point))
-    expect held.size > 0 and cube.count == held.size
-    expect cube.color == model.average_color(held)
-  }
-}
 
 test "at full depth, the cubes hold exactly the points" (seed: u64) {
   var rng = random.new(seed)
@@ -158,24 +95,6 @@ test "a file and each stage of a query are the plain version's" (seed: u64) {
   expect stages_of(file, box, budget, none) == plain.stages(file, box, budget)
 }
 
-// Returns a scan of up to 100 points, a box that they mostly just miss, a budget and a search
-// limit. The points lie in a few layers, so that the levels' sizes can rise and fall more than
-// once.
-pub fn grazing(edit rng: random.Rng) -> (List<Point>, Bounds, Size, Int?) {
-  (width, side) = (1 << rng.between(3, 6), rng.between(1, 31))
-  layers = List.filled_by(3, _ => side - 1 - rng.below(1 << rng.below(4)))
-  points = List.filled_by(rng.between(1, 100), _ => {
-    z = if rng.chance(0.1) { side + rng.below(width) } else { layers[rng.below(3)] }
-    position = Position { x: F64(rng.below(width)), y: F64(rng.below(width)), z: F64(z) }
-    Point { position, color: Color { red: u8(rng.below(256)), green: 0, blue: 9 } }
-  })
-
-  var box = if rng.chance(0.3) { box_near(points, edit rng, 1.0) } else { everywhere }
-  (box.low.z, box.high.z) = (F64(side), F64(side + rng.below(2 * width)))
-  budget = rng.between(1, 3 + points.size / 4)
-  (points, box, budget, if rng.chance(0.5) { none } else { rng.below(points.size) })
-}
-
 fn stages_of(file: [u8], box: Bounds, budget: Size, limit: Int?) -> List<Stage> {
   stages_in(file, octree.open(file).query(box, budget, limit))
 }
@@ -200,15 +119,6 @@ test "many grazing views are made finer by looking ahead, and many aren't" {
   }
 
   expect 50 < finer < 150
-}
-
-// Whether each of some cubes is inside one of the others.
-pub fn are_within(fine: [Cube], coarse: [Cube]) -> Bool {
-  fine.all(part => coarse.any(whole => {
-    (a, b) = (part.corner, whole.corner)
-    part.height <= whole.height
-      and Int((a.x ^ b.x) | (a.y ^ b.y) | (a.z ^ b.z)) >> whole.height == 0
-  }))
 }
 
 test "no stage is over budget, has a hole or is coarser for looking ahead" (seed: u64) {

@@ -2,11 +2,10 @@
 
 import octree { ByteRange, Cloud, Cube, Eye, everywhere }
 import random
-import ./camera_rules { eye_near }
+import ./helpers/drawn { chunkings, eye_near, scan }
 import ./helpers/loading { shown }
 import ./helpers/scans { yard }
 import ./helpers/shorthand { at }
-import ./rules { chunkings, scan }
 
 // The eye is at each of `path` in turn, for one frame.
 type Window { path: List<Eye>, drawn: List<List<Cube>> = [] }

@@ -8,6 +8,11 @@ pub const gray = Color { red: 128, green: 128, blue: 128 }
 
 pub fn at(x: F64, y: F64 = 0.0, z: F64 = 0.0) -> Position { Position { x, y, z } }
 
+// Takes the coordinate on each axis, from 0 to 2.
+pub fn position_of(coordinate: fn(Int) -> F64) -> Position {
+  Position { x: coordinate(0), y: coordinate(1), z: coordinate(2) }
+}
+
 // Returns the position whose coordinates are three whole numbers of a unit.
 pub fn scaled(numbers: [Int], unit: F64) -> Position {
   at(F64(numbers[0]) * unit, F64(numbers[1]) * unit, F64(numbers[2]) * unit)
