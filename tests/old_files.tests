@@ -1,8 +1,15 @@
-// Files of version 1, whose cells have their edges at whole multiples of the precision. The bytes
-// here are from the encoder that wrote that version, so they mustn't be made again.
+// Files of earlier versions. Version 1's cells have their edges at whole multiples of the
+// precision. Its bytes here are from the encoder that wrote that version, so they mustn't be made
+// again. Version 2 only differs from a new file in its checksums, so the plain encoder writes it.
 
 import codec
-import octree { Bounds, Color, Point, Position }
+import octree { Bounds, Color, Point, Position, everywhere }
+import random
+import sha256
+import ./helpers/drawn { chunkings, shot_of_a_scan }
+import ./helpers/loading { alone, done, stages_in }
+import ./helpers/scans { raster }
+import ./plain
 
 fn bytes_of(lines: [Str]) -> List<u8> { codec.from_hex(lines.join("")) else panic("it's hex") }
 
@@ -53,7 +60,7 @@ test "an old file keeps its cells, counts and colors exactly" {
   }
 
   // A box goes by the old cells too.
-  var box = octree.everywhere
+  var box = everywhere
   (box.low.x, box.high.x) = (0.06, 0.09)
   expect cloud.view(file, box, 9) == [cubes[3]]
 }
@@ -67,7 +74,7 @@ test "an old file gets looking ahead too" {
   ])
 
   cloud = octree.open(file)
-  var box = octree.everywhere
+  var box = everywhere
   box.low.z = 1.25
   expect cloud.view(file, box, 1, search_limit: 1).map(cube => cube.count) == [17]
   expect cloud.view(file, box, 1).map(cube => (cloud.center_of(cube), cube.count))
@@ -86,9 +93,34 @@ test "an eye and a plane go by an old file's cells" {
 
   cloud = octree.open(file)
   middle = Position { x: 8.0, y: 0.0, z: 0.0 }
-  cubes = cloud.camera(octree.Eye { position: middle }).view(file, octree.everywhere, 7)
+  cubes = cloud.camera(octree.Eye { position: middle }).view(file, everywhere, 7)
   expect cubes.map(cube => cube.count) == [4, 2, 1, 1, 2, 2, 4]
 
   half = cloud.camera(planes: [octree.Plane { position: middle, direction: middle }])
-  expect half.view(file, octree.everywhere, 16) == cloud.decode(file)[7..]
+  expect half.view(file, everywhere, 16) == cloud.decode(file)[7..]
+}
+
+test "a raster of version 2 opens, and a query of it starts from another" {
+  // This hash is of the file that version 2's encoder wrote, so it mustn't be made again.
+  file = plain.encode(raster((20, 20)), 1.0, checksum: :plain)
+  expect codec.hex(sha256.sha256(file))
+    == "8cc113b7f05712ac00a6eaa09ee9a9635ddb7a7989137ec541480e73772566bc"
+
+  (cubes, anew) = (octree.open(file).decode(file), octree.encode(raster((20, 20)), 1.0))
+  expect cubes.size == 16_384 and cubes == octree.open(anew).decode(anew)
+
+  earlier = done(file, octree.open(file).query(everywhere, 20_000))
+  expect octree.open(file).query_from(earlier, everywhere, 20_000).cubes == cubes
+
+  // Earlier releases refuse any version above 2.
+  expect anew.size == file.size and (file[4], anew[4]) == (2, 3)
+}
+
+test "a file of version 2 has the same stages and fetches as a new one" (seed: u64) {
+  var rng = random.new(seed)
+  (points, shot) = shot_of_a_scan(edit rng)
+  chunking = chunkings[rng.below(chunkings.size)]
+  older = plain.encode(points, 1.0, chunking, checksum: :plain)
+  anew = octree.encode(points, 1.0, chunking)
+  expect stages_in(older, alone(older, shot)) == stages_in(anew, alone(anew, shot))
 }
