@@ -6,13 +6,9 @@ import math { tau }
 import octree { Bounds, Camera, Cloud, Eye, Plane, Position, everywhere }
 import random
 import ../demo/lens { Lens }
+import ../tests/helpers/loading { refine }
+import ./setup { box_around, points_asked }
 import ./survey
-
-data BadArgument {}
-
-BadArgument is Shown {
-  fn text(self) -> Text { "usage: camera [POINTS]" }
-}
 
 type Kind = zoom | perspective | eye_alone | section
 
@@ -20,13 +16,7 @@ type Kind = zoom | perspective | eye_alone | section
 data Spot { position: Position, heading: F64 }
 
 fn main() {
-  size = match Env.args() {
-    [] => 50_000_000
-    [argument] => argument.to_int() else fail BadArgument {}
-    else => fail BadArgument {}
-  }
-
-  if size < 1 { fail BadArgument {} }
+  size = points_asked("camera", usual: 50_000_000)
   file = octree.encode(survey.scan(size), 0.001)
   cloud = octree.open(file)
   low = cloud.bounds()?.low else panic("the scan has points")
@@ -74,10 +64,9 @@ fn Totals.add_view(edit self, camera: Camera, file: [u8], box: Bounds, budget: S
   start = Clock.monotonic()
   var query = camera.query(box, budget)
   while not query.is_done() {
-    ranges = query.wanted()
-    query.refine(ranges.map(range => copy file[range.offset..range.offset + range.size]))
-    @bytes += ranges.sum(range => range.size)
+    @bytes += query.wanted().sum(range => range.size)
     @rounds += 1
+    refine(file, edit query)
   }
 
   @staged += Clock.monotonic() - start
@@ -86,11 +75,7 @@ fn Totals.add_view(edit self, camera: Camera, file: [u8], box: Bounds, budget: S
 fn aim(cloud: Cloud, kind: Kind, spot: Spot) -> (Camera, Bounds) {
   Spot { position, heading } = spot
   match kind {
-    :zoom => {
-      Position { x, y, z } = position
-      low = Position { x: x - 20.0, y: y - 20.0, z: z - 20.0 }
-      (cloud.camera(), Bounds { low, high: Position { x: x + 20.0, y: y + 20.0, z: z + 20.0 } })
-    }
+    :zoom => (cloud.camera(), box_around(position, 40.0))
 
     // With no cutoff, these fill their budgets.
     :eye_alone => (cloud.camera(Eye { position }), everywhere)

@@ -4,20 +4,11 @@
 
 import octree { Bounds, Position, everywhere }
 import ../demo/landscape
-
-data BadArgument {}
-
-BadArgument is Shown {
-  fn text(self) -> Text { "usage: bench [POINTS]" }
-}
+import ../tests/helpers/loading { fetch }
+import ./setup { points_asked }
 
 fn main() {
-  size = match Env.args() {
-    [] => 20_000_000
-    [argument] => Size.of(argument.to_int() else fail BadArgument {}) else fail BadArgument {}
-    else => fail BadArgument {}
-  }
-
+  size = points_asked("bench", usual: 20_000_000, least: 0)
   points = landscape.scan(size)
   var start = Clock.monotonic()
   file = octree.encode(points, 0.01)
@@ -41,7 +32,7 @@ fn main() {
       cubes = cloud.read_view(box, budget, range => {
         reads += 1
         bytes += range.size
-        copy file[range.offset..range.offset + range.size]
+        fetch(file, range)
       })
 
       time = Clock.monotonic() - start

@@ -7,24 +7,14 @@ import math { tau }
 import octree { Bounds, Camera, Cloud, Position, everywhere }
 import random
 import ../demo/lens { Lens }
+import ../tests/helpers/loading { done }
+import ./setup { box_around, points_asked }
 import ./survey
-
-data BadArgument {}
-
-BadArgument is Shown {
-  fn text(self) -> Text { "usage: moves [POINTS]" }
-}
 
 type Move = eye_alone | forward | narrower | sidestep | turn | smaller_box | pan
 
 fn main() {
-  size = match Env.args() {
-    [] => 50_000_000
-    [argument] => argument.to_int() else fail BadArgument {}
-    else => fail BadArgument {}
-  }
-
-  if size < 1 { fail BadArgument {} }
+  size = points_asked("moves", usual: 50_000_000)
   file = octree.encode(survey.scan(size), 0.001)
   cloud = octree.open(file)
   low = cloud.bounds()?.low else panic("the scan has points")
@@ -36,10 +26,7 @@ fn main() {
         at = Position { x: low.x + x, y: low.y + y, z: low.z + 0.008 * x + 0.012 * y + 1.7 }
         heading = tau * rng.float()
         (first, first_box) = aim(cloud, move, at, heading, 0.0)
-        var earlier = first.query(first_box, budget)
-        while not earlier.is_done() {
-          earlier.refine(earlier.wanted().map(range => copy file[range.offset..][..range.size]))
-        }
+        earlier = done(file, first.query(first_box, budget))
 
         (camera, box) = aim(cloud, move, at, heading, 0.1)
         start = Clock.monotonic()
@@ -62,8 +49,8 @@ fn aim(cloud: Cloud, move: Move, at: Position, heading: F64, amount: F64) -> (Ca
   (east, north) = (amount * heading.cos(), amount * heading.sin())
   aside = Position { ..at, x: at.x + north, y: at.y - east }
   (position, facing, angle) = match move {
-    :smaller_box => return (cloud.camera(), box_around(at, 20.0 - amount))
-    :pan => return (cloud.camera(), box_around(aside, 20.0))
+    :smaller_box => return (cloud.camera(), box_around(at, 40.0 - 2.0 * amount))
+    :pan => return (cloud.camera(), box_around(aside, 40.0))
     :forward => (Position { ..at, x: at.x + east, y: at.y + north }, heading, 1.0)
     :narrower => (at, heading, 1.0 - amount)
     :eye_alone | :sidestep => (aside, heading, 1.0)
@@ -77,12 +64,4 @@ fn aim(cloud: Cloud, move: Move, at: Position, heading: F64, amount: F64) -> (Ca
   }
 
   (cloud.camera(octree.Eye { position }, planes), everywhere)
-}
-
-fn box_around(center: Position, half: F64) -> Bounds {
-  Position { x, y, z } = center
-  Bounds {
-    low: Position { x: x - half, y: y - half, z: z - half },
-    high: Position { x: x + half, y: y + half, z: z + half },
-  }
 }

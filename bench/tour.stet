@@ -7,26 +7,16 @@ import crc
 import octree { Bounds, Cloud, Cube, Point, Position, everywhere }
 import parallel
 import random
+import ../tests/helpers/loading { refine }
+import ./setup { box_around, points_asked }
 import ./survey
-
-data BadArgument {}
-
-BadArgument is Shown {
-  fn text(self) -> Text { "usage: tour [POINTS]" }
-}
 
 type Kind = whole | zoom | pan | slice
 
 data View { kind: Kind, box: Bounds, budget: Size }
 
 fn main() {
-  size = match Env.args() {
-    [] => 50_000_000
-    [argument] => argument.to_int() else fail BadArgument {}
-    else => fail BadArgument {}
-  }
-
-  if size < 1 { fail BadArgument {} }
+  size = points_asked("tour", usual: 50_000_000)
   (file, views) = encode_survey(size)
   cloud = octree.open(file)
   for kind in Kind.all {
@@ -58,9 +48,7 @@ fn time_views(cloud: Cloud, file: [u8], views: [View], is_staged: Bool) {
     if is_staged {
       var query = cloud.query(view.box, view.budget)
       while not query.is_done() {
-        query.refine(
-          query.wanted().map(range => copy file[range.offset..range.offset + range.size])
-        )
+        refine(file, edit query)
         time += Clock.monotonic() - start
         total +%= digest(query.cubes)
         start = Clock.monotonic()
@@ -110,14 +98,6 @@ fn plan_views(points: [Point]) -> List<View> {
   }
 
   boxes.map(((kind, box)) => View { kind, box, budget: rng.between(100_000, 2_000_000) })
-}
-
-fn box_around(center: Position, side: F64) -> Bounds {
-  half = side / 2.0
-  Bounds {
-    low: Position { x: center.x - half, y: center.y - half, z: center.z - half },
-    high: Position { x: center.x + half, y: center.y + half, z: center.z + half },
-  }
 }
 
 // Depends on every field of every cube, and on their order.
