@@ -4,7 +4,7 @@ import octree {
   BadBox, BadCamera, Bounds, Camera, Chunking, Cube, Eye, Plane, Position, everywhere,
 }
 import ./helpers/loading { done, fetch, shown }
-import ./helpers/scans { file_of, line, wedge, yard, yard_eye }
+import ./helpers/scans { by_level, file_of, line, wedge, yard, yard_eye }
 import ./helpers/shorthand { at, beyond, cell_point, counts }
 
 // Asks for a view in every way, and expects them to agree.
@@ -150,4 +150,18 @@ test "a camera sees an empty scan, and one that fits in a cell" {
   expect view(empty, octree.open(empty).camera(yard_eye, [beyond(0.0)]), 9) == []
   expect counts(view(single, octree.open(single).camera(yard_eye, [beyond(5.5)]), 9)) == [1]
   expect view(single, octree.open(single).camera(yard_eye, [beyond(5.75)]), 9) == []
+}
+
+test "a box can be a single place, with or without an eye" {
+  file = file_of(line(), by_level)
+  cloud = octree.open(file)
+  camera = each(cloud.camera(), cloud.camera(Eye { position: at(0.0) }))
+  for (x, center, red) in [(3.5, 4.0, 40), (-0.5, 0.0, 0)] {
+    [cube] = view(file, camera, 16, Bounds { low: at(x), high: at(x) }) else panic("there's one")
+    expect cube.height == 0 and cloud.center_of(cube) == at(center)
+    expect cube.count == 1 and cube.color.red == red
+  }
+
+  past = camera.query(Bounds { low: at(15.5), high: at(15.5) }, 16)
+  expect past.is_done() and past.cubes == []
 }

@@ -5,7 +5,9 @@ import octree {
 }
 import random
 import ./forger { Forger }
-import ./helpers/loading { fetch, wanted_chunks }
+import ./helpers/loading { done, fetch, sizes, wanted_chunks }
+import ./helpers/scans { by_level, file_of, line }
+import ./helpers/shorthand { counts }
 import ./plain
 
 const points = List.filled_by(40, index => Point {
@@ -273,4 +275,34 @@ test "a camera's refinement that fails can be tried again, even while it looks a
   }
 
   expect query.cubes == camera.view(file, upper, 6) and query.cubes.size == 5
+}
+
+const line_start = Eye { position: Position { x: 0.0, y: 0.0, z: 0.0 } }
+
+test "bytes after the last chunk are ignored" {
+  sound = file_of(line(), by_level)
+  file = sound + List.filled(100, u8(255))
+  cloud = octree.open(file)
+  expect cloud.decode(file).size == 16 and cloud.decode(file) == cloud.decode(sound)
+  expect counts(cloud.view(file, everywhere, 4)) == [4, 4, 4, 4]
+  expect counts(cloud.camera(line_start).view(file, everywhere, 5)) == [1, 1, 2, 4, 8]
+}
+
+test "an extra chunk or an extra byte is refused, until the query is done" {
+  file = file_of(line(), by_level)
+  cloud = octree.open(file)
+  var (query, stages) = each(
+    (cloud.query(everywhere, 16), [1, 2, 4, 8, 16]),
+    (cloud.camera(line_start).query(everywhere, 16), [1, 2, 3, 4, 16]),
+  )
+
+  [chunk] = wanted_chunks(file, query) else panic("a new query wants one chunk")
+  expect query.refine([chunk, chunk]) fails :truncated
+  expect query.refine([chunk + [0]]) fails :bad_checksum
+  expect sizes(file, query) == stages
+
+  query = done(file, query)
+  query.refine([chunk])
+  query.refine([])
+  expect query.is_done() and query.cubes == cloud.decode(file)
 }

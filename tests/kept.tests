@@ -244,3 +244,58 @@ test "a section of no thickness starts from a view that has all of it" {
     expect sizes(file, cut.query_from(done(file, first), everywhere, 10_000)) == [99; 8]
   }
 }
+
+test "a file with other levels in its chunks is another file, but a bad box is refused first" {
+  file = file_of(line(), by_level)
+  earlier = done(file, octree.open(file).query(everywhere, 4))
+  other = octree.open(file_of(line(), Chunking { levels: 2 }))
+  expect other.query_from(earlier, everywhere, 16) fails DifferentFile {}
+  expect other.query_from(earlier, between(1.0, 0.0), 16) fails BadBox {}
+
+  // The line is too short for this to cut it differently.
+  same = file_of(line(), Chunking { levels: 1, cubes: 1000 })
+  expect sizes(same, octree.open(same).query_from(earlier, everywhere, 16)) == [4, 4, 4, 8, 16]
+}
+
+test "a query with a budget of 0 has no cubes to hand on, and takes none" {
+  file = file_of(line(), by_level)
+  cloud = octree.open(file)
+  expect sizes(file, cloud.query_from(cloud.query(everywhere, 0), everywhere, 16))
+    == [1, 2, 4, 8, 16]
+
+  query = cloud.query_from(done(file, cloud.query(everywhere, 4)), everywhere, 0)
+  expect query.is_done() and query.cubes == []
+}
+
+test "a copy of a query that shows earlier cubes is refined by itself" {
+  file = file_of(line(), by_level)
+  cloud = octree.open(file)
+  earlier = done(file, cloud.camera(Eye { position: at(0.0) }).query(everywhere, 5))
+  var query = cloud.camera(Eye { position: at(15.0) }).query_from(earlier, everywhere, 5)
+  for _ in 0..2 { refine(file, edit query) }
+
+  wanted = query.wanted()
+  last = done(file, copy query).cubes
+  expect counts(last) == [8, 4, 2, 1, 1]
+  expect counts(query.cubes) == [1, 1, 2, 4, 8] and query.wanted() == wanted
+
+  for _ in 0..2 { refine(file, edit query) }
+  expect query.is_done() and query.cubes == last
+}
+
+test "a slanted plane may lose the picture at another length, or by another of its points" {
+  file = file_of(yard())
+  cloud = octree.open(file)
+  first = Plane { position: at(200.0), direction: at(1.0, -1.0) }
+  earlier = done(file, cloud.camera(planes: [first]).query(everywhere, 10_000))
+  expect earlier.cubes.size == 1653
+
+  (plane, stages) = each(
+    (Plane { ..first, direction: at(2.0, -2.0) }, [1653; 5]),
+    (Plane { ..first, direction: at(3.0, -3.0) }, [1, 1, 10, 120, 1653]),
+    (Plane { ..first, position: at(201.0, 1.0) }, [1, 1, 10, 120, 1653]),
+  )
+
+  query = cloud.camera(planes: [plane]).query_from(earlier, everywhere, 10_000)
+  expect sizes(file, query) == stages and done(file, query).cubes == earlier.cubes
+}

@@ -3,12 +3,12 @@
 // again. Version 2 only differs from a new file in its checksums, so the plain encoder writes it.
 
 import codec
-import octree { Bounds, Color, Point, Position, everywhere }
+import octree { Bounds, Color, DifferentFile, Point, Position, everywhere }
 import random
 import sha256
 import ./helpers/drawn { chunkings, shot_of_a_scan }
-import ./helpers/loading { alone, done, stages_in }
-import ./helpers/scans { raster }
+import ./helpers/loading { alone, done, sizes, stages_in }
+import ./helpers/scans { file_of, line, raster }
 import ./plain
 
 fn bytes_of(lines: [Str]) -> List<u8> { codec.from_hex(lines.join("")) else panic("it's hex") }
@@ -81,16 +81,19 @@ test "an old file gets looking ahead too" {
     == [(Position { x: 0.5, y: 0.5, z: 1.5 }, 1)]
 }
 
-test "an eye and a plane go by an old file's cells" {
-  // The points are (n, 0, 0) for n from 0 to 15.
-  file = bytes_of([
+// The points are the line's, which are (n, 0, 0) for n from 0 to 15.
+fn old_line() -> List<u8> {
+  bytes_of([
     "5050434f0102000000000000f03f00000000000000000f00000000000000000000000000000000000000000000",
     "000000000010000000000000004b00000100000059000000000000002d00000000000000632362103538b8a503",
     "f70400a000c00103037602000a00b313005000180400000086000000000000003a00000000000000e551be8d03",
     "0303033501a0005413000a403501a0005413000a40030303030303030394000a4009a00094000a4009a0009400",
     "0a4009a00094000a4009a000",
   ])
+}
 
+test "an eye and a plane go by an old file's cells" {
+  file = old_line()
   cloud = octree.open(file)
   middle = Position { x: 8.0, y: 0.0, z: 0.0 }
   cubes = cloud.camera(octree.Eye { position: middle }).view(file, everywhere, 7)
@@ -98,6 +101,16 @@ test "an eye and a plane go by an old file's cells" {
 
   half = cloud.camera(planes: [octree.Plane { position: middle, direction: middle }])
   expect half.view(file, everywhere, 16) == cloud.decode(file)[7..]
+}
+
+test "a query of an old file starts from another, but one of its points encoded anew doesn't" {
+  file = old_line()
+  cloud = octree.open(file)
+  eye = octree.Eye { position: Position { x: 8.0, y: 0.0, z: 0.0 } }
+  earlier = done(file, cloud.camera(eye).query(everywhere, 7))
+  expect sizes(file, cloud.query_from(earlier, everywhere, 16)) == [7, 7, 16]
+  expect sizes(file, cloud.query(everywhere, 16)) == [1, 4, 16]
+  expect octree.open(file_of(line())).query_from(earlier, everywhere, 16) fails DifferentFile {}
 }
 
 test "a raster of version 2 opens, and a query of it starts from another" {
