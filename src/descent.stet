@@ -12,6 +12,7 @@ import ./layer { Run }
 import ./level { Level }
 import ./link { ByteRange, Checksum }
 import ./listing
+import ./lists { are_starts_of, free, starts_of }
 import ./plan { Choice }
 import ./shape { is_boundless }
 
@@ -57,7 +58,7 @@ pub fn Descent.discard(take self) { free(take @branches) }
 
 // Writes those roots, in a list that's just long enough.
 pub fn Descent.write(self, edit cubes: [Cube]) {
-  starts = bounds_of(@branches.map(branch => branch.roots.shown))
+  starts = starts_of(@branches.map(branch => branch.roots.shown))
   parallel.parts(
     edit cubes,
     starts,
@@ -184,7 +185,7 @@ pub fn Ending.write(take self, edit cubes: [Cube]) fails BadFile {
   proved require cubes.size == @pieces.sum(piece => piece.choice.size)
   claim if succeeds and (old self).leaves_nothing_out() { points_in(cubes) == (old self).points() }
 
-  starts = bounds_of(@pieces.map(piece => piece.choice.size))
+  starts = starts_of(@pieces.map(piece => piece.choice.size))
   failures = write_pieces(@pieces, starts, edit cubes)
   for failure in failures {
     if failure is some(reason) { fail reason }
@@ -196,7 +197,7 @@ pub fn Ending.write(take self, edit cubes: [Cube]) fails BadFile {
 
 // Returns each piece's failure, as proofs can't follow a parallel loop that both edits and fails.
 fn write_pieces(pieces: [Piece], starts: [Int], edit cubes: [Cube]) -> List<BadFile?> {
-  proved require are_bounds_of(starts, pieces.map(piece => piece.choice.size)),
+  proved require are_starts_of(starts, pieces.map(piece => piece.choice.size)),
     starts[pieces.size] == cubes.size
   claim result.size == pieces.size
     and every i in 0..pieces.size { (result[i] is none) == pieces[i].is_sound() }
@@ -459,32 +460,4 @@ fn Descent.below(
       branches,
     },
   }
-}
-
-pub spec fn are_bounds_of(starts: [Int], sizes: [Int]) -> Bool {
-  starts.size == sizes.size + 1
-    and starts[0] == 0
-    and (every i in 0..sizes.size { starts[i + 1] - starts[i] == sizes[i] })
-    and every j in 0..starts.size {
-      every i in 0..j { starts[i] <= starts[j] }
-    }
-}
-
-// Returns where parts of these sizes start, and where the last one ends.
-pub fn bounds_of(sizes: [Size]) -> List<Int> {
-  claim are_bounds_of(result, sizes) and result[sizes.size] == sizes.sum()
-
-  var starts: List<Int> = [0]
-  for index, size in sizes { starts.push(starts[index] + size) }
-
-  starts
-}
-
-// A large view has thousands of lists, which would take one core a while to free.
-pub fn free<T>(take items: List<T>) {
-  if items.size < 64 { return }
-
-  var slots = List<T?>()
-  for item in take items { slots.push(item) }
-  slots.parallel_each((_, edit slot) => { slot = none })
 }

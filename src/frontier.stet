@@ -6,11 +6,11 @@
 import parallel
 import ./cube { Cube }
 import ./damage { BadFile }
-import ./descent { bounds_of, free }
 import ./fates { Candidate, Fate, cubes_after, size_after, step_size, total_after }
 import ./grid { CellBox }
 import ./header { Header }
 import ./link { ByteRange }
+import ./lists { free, starts_of }
 import ./sight { Sight, Step, unsplit }
 import ./tiers { Node, Origin, Tiers, root_origin }
 
@@ -46,7 +46,7 @@ pub fn Nodes.size(self) -> Size {
 
 // Writes the cubes in a list that's just long enough.
 pub fn Nodes.write(self, edit cubes: [Cube]) {
-  parallel.parts(edit cubes, bounds_of(@parts.map(part => part.nodes.size)), (index, edit own) => {
+  parallel.parts(edit cubes, starts_of(@parts.map(part => part.nodes.size)), (index, edit own) => {
     for at, node in @parts[index].nodes { own[at] = node.cube }
   })
 }

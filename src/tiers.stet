@@ -7,13 +7,13 @@ import parallel
 import ./chunk
 import ./cube { Cube }
 import ./damage { BadFile }
-import ./descent { free }
 import ./grid { Cell, CellBox }
 import ./header { ChunkLevels, Header }
 import ./layer { Layer, Run }
 import ./level { Level }
 import ./link { ByteRange, Checksum, Link }
 import ./listing { cube_at }
+import ./lists { free }
 import ./sight { Sight, Step, unsplit }
 
 // Where a cube's children are: the number of the tier that has them, and the cube's place among

@@ -3,7 +3,7 @@
 part of descent
 
 proof fn pieces_add_up(pieces: [Piece], starts: [Int], cubes: [Cube], done: Int) {
-  require are_bounds_of(starts, pieces.map(piece => piece.choice.size)),
+  require are_starts_of(starts, pieces.map(piece => piece.choice.size)),
     starts[pieces.size] == cubes.size
   require are_written(pieces, starts, cubes, pieces.size), 0 <= done <= pieces.size
   require every piece in pieces { piece.is_sound() and is_boundless(piece.level.parents.box) }

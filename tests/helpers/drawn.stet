@@ -120,7 +120,7 @@ pub fn shot_of_a_scan(edit rng: Rng) -> (List<Point>, Shot) {
 pub fn rough_shot(points: [Point], edit rng: Rng, precision: F64) -> Shot {
   planes = List.filled_by(rng.below(4), _ => Plane {
     position: rng.choice(points)?.position else position_of(_ => 0.0),
-    direction: position_of(axis => [0.1, -0.3, 0.7, rng.float() - 0.5][rng.below(4)]),
+    direction: position_of(_ => [0.1, -0.3, 0.7, rng.float() - 0.5][rng.below(4)]),
   })
 
   Shot {
