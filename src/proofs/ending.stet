@@ -1,6 +1,6 @@
 // Why the cubes that each core writes add up to the whole.
 
-part of descent
+part of ending
 
 proof fn pieces_add_up(pieces: [Piece], starts: [Int], cubes: [Cube], done: Int) {
   require are_starts_of(starts, pieces.map(piece => piece.choice.size)),
