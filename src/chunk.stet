@@ -4,8 +4,9 @@ import ./damage { BadFile }
 import ./grid { CellBox }
 import ./layer { Run }
 import ./level { Level }
-import ./link { Checksum, Link, link_size }
+import ./link { Link, link_size }
 import ./shape { is_boundless }
+import ./version { Version }
 
 // All that it takes to read a chunk: where it is, and the cubes whose subtrees it has.
 pub data Branch { link: Link, roots: Run }
@@ -21,11 +22,11 @@ pub spec fn all_suit(branches: [Branch], box: CellBox) -> Bool {
   every branch in branches { branch.roots.is_even() and branch.roots.box == box }
 }
 
-pub fn first_level(branch: Branch, bytes: [u8], checksum: Checksum) -> Level fails BadFile {
+pub fn first_level(branch: Branch, bytes: [u8], version: Version) -> Level fails BadFile {
   proved require branch.roots.is_even()
   claim if succeeds { identical(result.parents, branch.roots) }
 
-  branch.link.verify(bytes, checksum)
+  branch.link.verify(bytes, version)
   Level.open(branch.roots, bytes)
 }
 

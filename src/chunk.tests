@@ -16,7 +16,7 @@ fn branches_of(shares: [u32], extra_bytes: Size = 0, box: CellBox = all_cells) -
   for subtrees in shares { Link.to("child", subtrees, 500).write(edit bytes) }
   bytes.grow_by(extra_bytes, 0)
   branch = Branch { link: Link.to(bytes, 1, 0), roots: run_of([root], box) }
-  branches_in(first_level(branch, bytes, :scrambled))
+  branches_in(first_level(branch, bytes, :v3))
 }
 
 test "a chunk is read from its own bytes, and its links share out its lowest cubes" {

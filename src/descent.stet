@@ -6,20 +6,19 @@ import ./cube { Cube }
 import ./damage { BadFile }
 import ./ending { Ending, points_above }
 import ./grid { CellBox }
-import ./header { ChunkLevels, Header }
+import ./header { Header }
 import ./layer { Run }
 import ./level { Level }
-import ./link { ByteRange, Checksum }
+import ./link { ByteRange }
 import ./listing
 import ./lists { free, starts_of }
 import ./shape { is_boundless }
 
 // The next band of chunks. All of their roots have the same height, which is above 0.
 pub type Descent {
+  header: Header,
   pub readonly box: CellBox,
   pub readonly height: Int,
-  pub readonly chunk_levels: ChunkLevels,
-  checksum: Checksum,
   pub readonly branches: List<Branch>,
 }
   claim all_suit(@branches, @box)
@@ -34,14 +33,18 @@ pub fn Descent.first(header: Header, box: CellBox) -> Descent? {
   root = try header.root
   roots = Run.of_cubes(root.height, [root], box)
   branch = Branch { link: try header.first_chunk, roots }
-  Descent {
-    box,
-    height: root.height,
-    chunk_levels: header.chunk_levels,
-    checksum: header.checksum,
-    branches: [branch],
-  }
+  Descent { header, box, height: root.height, branches: [branch] }
 }
+
+// Returns other chunks of the same file, to be read in the same box.
+fn Descent.band_of(self, take branches: List<Branch>, height: Int) -> Descent {
+  proved require all_suit(branches, @box)
+
+  Descent { ..self, height, branches }
+}
+
+// Returns the height of the lowest cubes in its chunks.
+pub fn Descent.bottom(self) -> Int { max(@height - @header.chunk_levels, 0) }
 
 pub fn Descent.wanted(self) -> List<ByteRange> { @branches.map(branch => branch.link.range) }
 
@@ -74,14 +77,7 @@ pub fn Descent.parts(take self, size: Size) -> List<Descent> {
 
   total = @shown()
   share = total.ceil_div(max(total / size, 1))
-  empty = Descent {
-    box: @box,
-    height: @height,
-    chunk_levels: @chunk_levels,
-    checksum: @checksum,
-    branches: [],
-  }
-
+  empty = @band_of([], @height)
   var parts = List<Descent>(), roots = 0
   for index, branch in take @branches {
     invariant every part in parts { part.box == empty.box }
@@ -158,10 +154,10 @@ fn Descent.read_levels(self, chunks: [[u8]], budget: Size, search_limit: Int) ->
   claim if succeeds { result.keeps_to(@box, budget, search_limit) }
   claim if succeeds and is_boundless(@box) { result.has_all(points_under(@branches), budget) }
 
-  bottom = max(@height - @chunk_levels, 0)
+  bottom = @bottom()
   var levels = parallel.filled_by(
     chunks.size,
-    index => chunk.first_level(@branches[index], chunks[index], @checksum),
+    index => chunk.first_level(@branches[index], chunks[index], @header.version),
   )
   prove every i in 0..levels.size { identical(levels[i].parents, @branches[i].roots) }
   prove levels.sum(level => level.parents.shown) == shown_by(@branches)
@@ -328,14 +324,5 @@ fn Descent.below(
   }
 
   if branches.is_empty() { return Outcome { ending: Ending.empty() } }
-  Outcome {
-    ending,
-    below: Descent {
-      box: @box,
-      height,
-      chunk_levels: @chunk_levels,
-      checksum: @checksum,
-      branches,
-    },
-  }
+  Outcome { ending, below: @band_of(branches, height) }
 }

@@ -19,6 +19,7 @@ import ./header { ChunkLevels, Header, header_size, states_count }
 import ./link { Link, link_size }
 import ./tally { Scan, Tally }
 import ./tree_order
+import ./version { latest_version }
 
 // How a tree is cut into chunks. Larger numbers mean fewer reads, and more bytes that a view reads
 // but doesn't use. They don't affect what a view shows.
@@ -39,7 +40,14 @@ pub fn encode(points: [Point], precision: F64, chunking: Chunking) -> List<u8> f
   grid = Grid.around(points, precision)
   (root, bands) = draft_tree(points, grid, chunking)
   (file, first_chunk) = lay_out(bands)
-  header = Header { grid, chunk_levels: chunking.levels, root, first_chunk }
+  header = Header {
+    version: latest_version,
+    grid,
+    chunk_levels: chunking.levels,
+    root,
+    first_chunk,
+  }
+
   var whole = take file
   start = header.bytes()
   whole[..header_size].copy_from(start)

@@ -2,8 +2,7 @@
 //
 //   at  size
 //    0     4  "PPCO"
-//    4     1  the version, which is 3. In version 2, links have plain CRCs (link.stet). In version
-//            1, they do too, and cells aren't centered
+//    4     1  the version's number (version.stet)
 //    5     1  how many levels each chunk has, from 1 to 32. The deepest chunks may have fewer
 //    6     8  the precision, as an F64
 //   14    36  for each of x, y and z, the first cell (8 bytes, signed) and the span (4 bytes)
@@ -17,27 +16,23 @@ import ./cube { Count, Cube }
 import ./damage { BadFile }
 import ./geometry { Color }
 import ./grid { Axis, Cell, CellNumber, Grid, max_depth }
-import ./link { Checksum, Link, link_size }
+import ./link { Link, link_size }
+import ./version { Version }
 
 pub const header_size = 89
 
 const magic = "PPCO"
-const last_version = 3
 const checksum_at = header_size - 4
 
 pub type ChunkLevels = Int where 1 <= it <= max_depth
 
 pub data Header {
+  version: Version,
   grid: Grid,
   chunk_levels: ChunkLevels,
   root: Cube?,  // An empty scan has none.
   first_chunk: Link?,
-  checksum: Checksum = :scrambled,
-}
-
-fn Header.version(self) -> u8 {
-  if not @grid.is_centered { 1 } else if @checksum is :plain { 2 } else { last_version }
-}
+} where grid.is_centered == version.has_centered_cells
 
 pub fn Header.point_count(self) -> Size { @root?.count else 0 }
 
@@ -50,7 +45,7 @@ pub fn Header.bytes(self) -> List<u8> {
   claim result.size == header_size and states_count(result, @point_count())
 
   var output = copy magic.bytes
-  output.extend([@version(), u8(@chunk_levels)])
+  output.extend([@version.number, u8(@chunk_levels)])
   output.put_le64(@grid.precision.bits())
   for axis in [@grid.x, @grid.y, @grid.z] {
     output.put_le_i64(axis.first)
@@ -76,18 +71,15 @@ pub fn Header.parse(bytes: [u8]) -> Header fails BadFile {
   claim if succeeds { states_count(bytes, result.point_count()) }
 
   if not magic.bytes.starts_with(bytes.first_items(magic.size)) { fail :not_an_octree }
-  if bytes.get(4) is some(found) and not (1 <= found <= last_version) {
-    fail :unknown_version(found)
-  }
-
+  number = bytes.get(4) else fail :truncated
+  version = Version.numbered(number) else fail :unknown_version(number)
   if bytes.size < header_size { fail :truncated }
   if bytes.load_le32(checksum_at) != crc.crc32c(0, bytes[..checksum_at]) { fail :bad_checksum }
 
   chunk_levels = ChunkLevels.of(bytes[5]) else fail :malformed
-  checksum = if bytes[4] >= 3 { Checksum.scrambled } else { Checksum.plain }
   cells = Grid {
     precision: F64.from_bits(bytes.load_le64(6)),
-    is_centered: bytes[4] >= 2,
+    is_centered: version.has_centered_cells,
     x: parse_axis(bytes[14..26]),
     y: parse_axis(bytes[26..38]),
     z: parse_axis(bytes[38..50]),
@@ -95,7 +87,7 @@ pub fn Header.parse(bytes: [u8]) -> Header fails BadFile {
 
   if not grid.is_precision(cells.precision) { fail :malformed }
   if bytes.load_le64(50) == 0 {
-    return Header { grid: cells, chunk_levels, root: none, first_chunk: none, checksum }
+    return Header { version, grid: cells, chunk_levels, root: none, first_chunk: none }
   }
 
   root = Cube {
@@ -106,12 +98,12 @@ pub fn Header.parse(bytes: [u8]) -> Header fails BadFile {
   }
 
   if root.height == 0 {
-    return Header { grid: cells, chunk_levels, root, first_chunk: none, checksum }
+    return Header { version, grid: cells, chunk_levels, root, first_chunk: none }
   }
 
   first_chunk = Link.parse(bytes[61..61 + link_size])
   if first_chunk.subtrees != 1 { fail :malformed }
-  Header { grid: cells, chunk_levels, root, first_chunk, checksum }
+  Header { version, grid: cells, chunk_levels, root, first_chunk }
 }
 
 fn parse_axis(bytes: [u8]) -> Axis fails BadFile {

@@ -1,6 +1,7 @@
 import xxh
 
 const sample = Header {
+  version: :v3,
   grid: Grid {
     precision: 0.5,
     is_centered: true,
@@ -41,10 +42,11 @@ test "a header is laid out as its comment says, and reads back" {
 }
 
 test "the version says what the cells and the links are like, and the checksum covers it" {
-  (version, is_centered) = each((1, false), (2, true))
-  older = Header { ..sample, grid: Grid { ..sample.grid, is_centered }, checksum: :plain }
+  (version, number, is_centered) = each((Version.v1, 1, false), (Version.v2, 2, true))
+  older = Header { ..sample, version, grid: Grid { ..sample.grid, is_centered } }
   var bytes = older.bytes()
-  expect bytes[4] == version and Header.parse(bytes) == older
+  expect bytes[4] == number and Header.parse(bytes) == older
+  expect not version.scrambles_checksums
   bytes[4] += 1
   expect Header.parse(bytes) fails :bad_checksum
 }
@@ -73,10 +75,10 @@ test "an impossible header is refused, though its checksum is right" {
 }
 
 test "a link accepts only its own chunk" {
-  kind = each(Checksum.all)
-  first = Link.to("abc", 1, 0, kind)
-  expect first.verify("abc", kind) succeeds
-  expect first.verify("ab", kind) fails :truncated
-  expect first.verify("abd", kind) fails :bad_checksum
-  expect first.verify("abcd", kind) fails :bad_checksum
+  version = each(Version.all)
+  first = Link.to("abc", 1, 0, version)
+  expect first.verify("abc", version) succeeds
+  expect first.verify("ab", version) fails :truncated
+  expect first.verify("abd", version) fails :bad_checksum
+  expect first.verify("abcd", version) fails :bad_checksum
 }

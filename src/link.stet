@@ -4,7 +4,7 @@
 //   4 bytes   how many subtrees the chunk has
 //   8 bytes   its offset in the file
 //   8 bytes   its size
-//   4 bytes   its checksum, which is the XXH32 of its CRC-32C. Before version 3, it's just the CRC
+//   4 bytes   its checksum, which is its CRC-32C, scrambled by XXH32 if the version says so
 //
 // A chunk's checksum is kept in its parent, so a sound chunk from the wrong place or the wrong file
 // is refused too, and the header depends on all of the file.
@@ -12,6 +12,7 @@
 import crc
 import xxh
 import ./damage { BadFile }
+import ./version { Version, latest_version }
 
 pub const link_size = 24
 
@@ -28,21 +29,25 @@ pub fn bytes_at(file: [u8], ranges: [ByteRange]) -> List<[u8]> fails BadFile {
 // A chunk's CRC covers its children's checksums. CRCs are linear, so if those are plain CRCs too,
 // the same change in two places often comes out the same at the top. Scrambling each one stops
 // that. No two CRCs scramble to the same number, so it notices all the damage that a CRC does.
-pub type Checksum = plain | scrambled
-
-fn Checksum.of(self, chunk: [u8]) -> u32 {
+fn checksum_of(chunk: [u8], version: Version) -> u32 {
   sum = crc.crc32c(0, chunk)
-  match self {
-    :plain => sum
-    :scrambled => xxh.xxh32(sum.le_bytes())
-  }
+  if version.scrambles_checksums { xxh.xxh32(sum.le_bytes()) } else { sum }
 }
 
 pub data Link { subtrees: u32, range: ByteRange, checksum: u32 }
 
 // Returns a link to a chunk that's stored at the given offset.
-pub fn Link.to(chunk: [u8], subtrees: u32, offset: Size, kind: Checksum = :scrambled) -> Link {
-  Link { subtrees, range: ByteRange { offset, size: chunk.size }, checksum: kind.of(chunk) }
+pub fn Link.to(
+  chunk: [u8],
+  subtrees: u32,
+  offset: Size,
+  version: Version = latest_version,
+) -> Link {
+  Link {
+    subtrees,
+    range: ByteRange { offset, size: chunk.size },
+    checksum: checksum_of(chunk, version),
+  }
 }
 
 pub fn Link.write(self, edit output: List<u8>) {
@@ -65,7 +70,7 @@ pub fn Link.parse(bytes: [u8]) -> Link fails BadFile {
 }
 
 // Fails unless these are the bytes of the linked chunk.
-pub fn Link.verify(self, chunk: [u8], kind: Checksum) fails BadFile {
+pub fn Link.verify(self, chunk: [u8], version: Version) fails BadFile {
   if chunk.size < @range.size { fail :truncated }
-  if chunk.size > @range.size or kind.of(chunk) != @checksum { fail :bad_checksum }
+  if chunk.size > @range.size or checksum_of(chunk, version) != @checksum { fail :bad_checksum }
 }

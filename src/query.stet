@@ -282,7 +282,7 @@ fn Query.advance(edit self, chunks: [[u8]], shows_progress: Bool) fails BadFile 
   guess = (F64(band.shown()) * @growth.pow(0.8)).to_int_clamped(0, min(@budget, 8 * bytes))
   is_near_budget = 4 * guess >= @budget
   if is_near_budget { @cubes.reserve_exact(@budget - @cubes.size) }
-  is_needed = shows_progress or is_near_budget or band.height <= band.chunk_levels
+  is_needed = shows_progress or is_near_budget or band.bottom() == 0
   room = if is_needed and not is_looking { guess } else { 0 }
   (budget, search_limit) = (@budget, @search_limit)
   Outcome { ending, below } = band.read(chunks, budget, search_limit, edit @cubes, room)

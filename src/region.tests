@@ -4,6 +4,7 @@ import ./grid { Axis }
 
 // A flat scan of 100 points, which is 16 by 8 cells.
 const flat = Header {
+  version: :v3,
   grid: Grid {
     precision: 1.0,
     is_centered: true,

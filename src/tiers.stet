@@ -8,10 +8,10 @@ import ./chunk
 import ./cube { Cube }
 import ./damage { BadFile }
 import ./grid { Cell, CellBox }
-import ./header { ChunkLevels, Header }
+import ./header { Header }
 import ./layer { Layer, Run }
 import ./level { Level }
-import ./link { ByteRange, Checksum, Link }
+import ./link { ByteRange, Link }
 import ./listing { cube_at }
 import ./lists { free }
 import ./sight { Sight, Step, unsplit }
@@ -35,9 +35,7 @@ const all_cells = CellBox {
 
 // A copy shares what's been decoded.
 pub type Tiers {
-  depth: Int,
-  chunk_levels: ChunkLevels,
-  checksum: Checksum,
+  header: Header,
   tiers: List<Tier>,
   asked: List<Request> = [],   // Every chunk that's been wanted, in the file's order.
   wanted: List<Request> = [],  // Those that haven't come yet.
@@ -104,12 +102,7 @@ pub fn Tiers.new(header: Header, sight: Sight) -> Tiers {
     tiers.push(Tier.of(:unfetched(first, Parents { run: roots }), [sight.step_of(root)]))
   }
 
-  Tiers {
-    depth: header.grid.depth(),
-    chunk_levels: header.chunk_levels,
-    checksum: header.checksum,
-    tiers,
-  }
+  Tiers { header, tiers }
 }
 
 // Takes the step of each of its parents.
@@ -169,7 +162,7 @@ pub fn Tiers.receive(edit self, chunks: [[u8]], sight: Sight) fails BadFile {
   tiers = replace(edit @wanted, []).map(request => request.tier)
   found = parallel.filled_by(chunks.size, index => {
     :unfetched(link, roots) = @contents(tiers[index]) else panic("it was wanted")
-    link.verify(chunks[index], @checksum)
+    link.verify(chunks[index], @header.version)
     @read(Rest { parents: roots, chunk: Frozen.of(copy chunks[index]), at: 0 }, sight)
   })
 
@@ -192,7 +185,7 @@ fn Tiers.read(self, rest: Rest, sight: Sight) -> (Families, List<Tier>) fails Ba
   Rest { parents, chunk: bytes, at } = rest
   level = Level.open(parents.run, bytes.value[at..])
   (sets, height) = (level.wanted, parents.run.layer.height - 1)
-  if height > 0 and (@depth - height) % @chunk_levels == 0 {
+  if height > 0 and (@header.grid.depth() - height) % @header.chunk_levels == 0 {
     branches = chunk.branches_in(level)
     sizes = branches.map(branch => branch.roots.size)
     families = Families.of(sets, branches[0].roots.layer, sizes, sight)

@@ -27,7 +27,7 @@ fn reseal(edit file: [u8]) {
 test "a change to any byte is noticed, in a new file or one of version 2" {
   var file = each(
     octree.encode(points, 1.0, small_chunks),
-    plain.encode(points, 1.0, small_chunks, checksum: :plain),
+    plain.encode(points, 1.0, small_chunks, version: :v2),
   )
   cloud = octree.open(file)
   for at in header_size..file.size {

@@ -115,7 +115,7 @@ test "a query of an old file starts from another, but one of its points encoded 
 
 test "a raster of version 2 opens, and a query of it starts from another" {
   // This hash is of the file that version 2's encoder wrote, so it mustn't be made again.
-  file = plain.encode(raster((20, 20)), 1.0, checksum: :plain)
+  file = plain.encode(raster((20, 20)), 1.0, version: :v2)
   expect codec.hex(sha256.sha256(file))
     == "8cc113b7f05712ac00a6eaa09ee9a9635ddb7a7989137ec541480e73772566bc"
 
@@ -133,7 +133,7 @@ test "a file of version 2 has the same stages and fetches as a new one" (seed: u
   var rng = random.new(seed)
   (points, shot) = shot_of_a_scan(edit rng)
   chunking = chunkings[rng.below(chunkings.size)]
-  older = plain.encode(points, 1.0, chunking, checksum: :plain)
+  older = plain.encode(points, 1.0, chunking, version: :v2)
   anew = octree.encode(points, 1.0, chunking)
   expect stages_in(older, alone(older, shot)) == stages_in(anew, alone(anew, shot))
 }

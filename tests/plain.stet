@@ -9,20 +9,21 @@ import ../src/encoder { Chunking }
 import ../src/geometry { Bounds, Color, Point }
 import ../src/grid { Cell, CellBox, Grid }
 import ../src/header { Header, header_size }
-import ../src/link { ByteRange, Checksum, Link, link_size }
+import ../src/link { ByteRange, Link, link_size }
+import ../src/version { Version, latest_version }
 
 data Sample { cell: Cell, color: Color, copies: Int }
 
 type Draft { subtrees: Int, levels: List<u8>, children: Int }
 
 // Each point stands for this many `copies` of itself, so a short list can make a vast scan's file.
-// With plain checksums, the file is of version 2.
+// The version has to be one with centered cells.
 pub fn encode(
   points: [Point],
   precision: F64,
   chunking: Chunking = Chunking {},
   copies: Int = 1,
-  checksum: Checksum = :scrambled,
+  version: Version = latest_version,
 ) -> List<u8> {
   cells = Grid.around(points, precision)
   var samples =
@@ -45,10 +46,9 @@ pub fn encode(
     (runs, height) = (below, bottom)
   }
 
-  (chunks, first_chunk) = write_bands(bands, checksum)
+  (chunks, first_chunk) = write_bands(bands, version)
   root: Cube? = if samples.is_empty() { none } else { cube_of(samples, cells.depth()) }
-  Header { grid: cells, chunk_levels: chunking.levels, root, first_chunk, checksum }.bytes()
-    + chunks
+  Header { version, grid: cells, chunk_levels: chunking.levels, root, first_chunk }.bytes() + chunks
 }
 
 fn is_before(a: Cell, b: Cell) -> Bool {
@@ -142,7 +142,7 @@ fn zigzag(value: u8, from: u8) -> Int {
 }
 
 // Returns all that comes after the header, and the first chunk's link.
-fn write_bands(bands: [List<Draft>], checksum: Checksum) -> (List<u8>, Link?) {
+fn write_bands(bands: [List<Draft>], version: Version) -> (List<u8>, Link?) {
   sizes = bands.map(band => band.sum(draft => draft.levels.size + link_size * draft.children))
   var later = List<u8>(), links = List<Link>()
   for index, band in reverse bands {
@@ -152,7 +152,7 @@ fn write_bands(bands: [List<Draft>], checksum: Checksum) -> (List<u8>, Link?) {
       var chunk = copy draft.levels
       for child in links[next..next + draft.children] { child.write(edit chunk) }
       next += draft.children
-      own.push(Link.to(chunk, u32(draft.subtrees), start + bytes.size, checksum))
+      own.push(Link.to(chunk, u32(draft.subtrees), start + bytes.size, version))
       bytes.extend(chunk)
     }
 
@@ -209,7 +209,7 @@ fn read_band(
     file.slice(offset, offset + size) else fail BadFile.truncated
   })
 
-  for index, branch in branches { branch.link.verify(rests[index], start.checksum) }
+  for index, branch in branches { branch.link.verify(rests[index], start.version) }
   var cubes = branches.map(branch => branch.roots), best: List<Cube>? = none
   for _ in 0..start.chunk_levels {
     // For each parent of the level, how many children it has in the box.
