@@ -8,7 +8,7 @@ import ./damage { BadFile }
 import ./descent { Descent, Outcome }
 import ./grid { CellBox, max_depth }
 import ./header { Header }
-import ./link
+import ./link { Extent, no_extent }
 import ./shape { is_boundless }
 
 // Enough roots to keep every core busy. Tests pass a smaller `part_size`.
@@ -23,7 +23,10 @@ pub fn decode(header: Header, box: CellBox, file: [u8], part_size: Size = 200_00
   var decoder = Decoder { part_size, most: min(root.count, file.size) }
   decoder.cubes.reserve_exact(decoder.most)
   decoder.add(first, file)
-  decoder.check_bands()
+
+  // Each band has to be stored after the one above it.
+  var extent = no_extent
+  for band in reverse decoder.bands { extent.append(band) }
 
   var cubes = take decoder.cubes
   cubes.truncate(decoder.written)
@@ -31,17 +34,15 @@ pub fn decode(header: Header, box: CellBox, file: [u8], part_size: Size = 200_00
   cubes
 }
 
-// The bytes that a band's chunks have been found in so far.
-data Extent { start: Int, end: Int }
-
 type Decoder {
   part_size: Size,
   most: Size,  // A guess at how many cubes there can be.
   cubes: List<Cube> = [],
   written: Size = 0,  // The cubes after these are blank.
 
-  // These are by the height of their roots.
-  bands: [Extent?; max_depth + 1] = [none; max_depth + 1],
+  // Where each band's chunks have been so far, by the height of their roots. `Descent.read` only
+  // sees the order of the chunks in one part.
+  bands: [Extent; max_depth + 1] = [no_extent; max_depth + 1],
 }
 
 spec fn Decoder.points(self) -> Int { points_in(@cubes[..min(@written, @cubes.size)]) }
@@ -61,8 +62,9 @@ fn Decoder.add(edit self, take band: Descent, file: [u8]) fails BadFile {
     }
 
     spec done = @cubes[..@written]
-    @note_extent(part)
-    chunks = link.bytes_at(file, part.wanted())
+    wanted = part.wanted()
+    for range in wanted { @bands[part.height].add(range) }
+    chunks = link.bytes_at(file, wanted)
 
     // One core can fill about a cube for every three bytes that the others read.
     paced = @cubes.size + chunks.sum(own => own.size) / 3
@@ -83,24 +85,5 @@ fn Decoder.add(edit self, take band: Descent, file: [u8]) fails BadFile {
       prove points_in(@cubes[..end]) == points_in(done) + points_in(@cubes[@written..end])
       @written = end
     }
-  }
-}
-
-// Links that went back could share a chunk. `Descent.read` refuses that within a part, and these
-// two do between parts.
-fn Decoder.note_extent(edit self, part: Descent) fails BadFile {
-  ranges = part.wanted()
-  (first, last) = (ranges[0], ranges[ranges.size - 1])
-  edit extent = @bands[part.height]
-  if extent is some(earlier) and first.offset < earlier.end { fail :malformed }
-  extent = Extent { start: extent?.start else first.offset, end: last.offset + last.size }
-}
-
-fn Decoder.check_bands(self) fails BadFile {
-  var end = 0
-  for band in reverse @bands {
-    extent = band else continue
-    if extent.start < end { fail :malformed }
-    end = extent.end
   }
 }

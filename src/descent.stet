@@ -9,7 +9,7 @@ import ./grid { CellBox }
 import ./header { Header }
 import ./layer { Run }
 import ./level { Level }
-import ./link { ByteRange }
+import ./link { ByteRange, no_extent }
 import ./listing
 import ./lists { free, starts_of }
 import ./shape { is_boundless }
@@ -316,12 +316,9 @@ fn Descent.below(
     branches.append(own)
   }
 
-  // Links that went back could share a chunk, and so make a few bytes into billions of cubes.
-  var end = @branches.last().map(last => last.link.range.offset + last.link.range.size) else 0
-  for branch in branches {
-    if branch.link.range.offset < end { fail :malformed }
-    end = branch.link.range.offset + branch.link.range.size
-  }
+  var extent = no_extent
+  if @branches.last() is some(last) { extent.add(last.link.range) }
+  for branch in branches { extent.add(branch.link.range) }
 
   if branches.is_empty() { return Outcome { ending: Ending.empty() } }
   Outcome { ending, below: @band_of(branches, height) }

@@ -11,7 +11,7 @@ import ./grid { Cell, CellBox }
 import ./header { Header }
 import ./layer { Layer, Run }
 import ./level { Level }
-import ./link { ByteRange, Link }
+import ./link { ByteRange, Link, no_extent }
 import ./listing { cube_at }
 import ./lists { free }
 import ./sight { Sight, Step, unsplit }
@@ -137,12 +137,8 @@ pub fn Tiers.ask_for(edit self, due: [u32]) fails BadFile {
   @asked.extend(@wanted)
   @asked.sort_with((a, b) => is_stored_before(a.first, b.first))
 
-  // Links that went back could share a chunk, and so make a few bytes into billions of cubes.
-  var end = 0
-  for Request { range, .. } in @asked {
-    if range.offset < end { fail :malformed }
-    end = range.offset + range.size
-  }
+  var extent = no_extent
+  for request in @asked { extent.add(request.range) }
 }
 
 // Chunks are stored band by band, and then in tree order.
