@@ -4,7 +4,7 @@
 part proofs/child_notes
 
 import ./families {
-  Child, are_single, children_of, family_of, has_octant, is_kept, members_below, whole,
+  Child, are_single, children_of, family_of, has_octant, is_unsplit, members_below, no_octant,
 }
 import ./lanes { copy_rows, set_bits }
 import ./layer { padding }
@@ -24,19 +24,21 @@ pub spec fn describe(notes: [u16], start: Int, children: [Child]) -> Bool {
 }
 
 // Whether the first `end` notes are those of the first `done` parents' children.
-pub spec fn are_noted(sets: [u8], kept: [u8], done: Int, notes: [u16], end: Int) -> Bool {
-  children_of(sets, kept, done).size == end and describe(notes, 0, children_of(sets, kept, done))
+pub spec fn are_noted(sets: [u8], unsplit: [u8], done: Int, notes: [u16], end: Int) -> Bool {
+  children_of(sets, unsplit, done).size == end
+    and describe(notes, 0, children_of(sets, unsplit, done))
 }
 
-pub spec fn are_only_child_notes(notes: [u16], sets: [u8], kept: [u8]) -> Bool {
-  sets.size <= notes.size
-    and every i in 0..sets.size { is_only_child_note(notes[i], i, sets[i], is_kept(kept, i)) }
+pub spec fn are_only_child_notes(notes: [u16], sets: [u8], unsplit: [u8]) -> Bool {
+  sets.size <= notes.size and every i in 0..sets.size {
+    is_only_child_note(notes[i], i, sets[i], is_unsplit(unsplit, i))
+  }
 }
 
-spec fn is_only_child_note(note: u16, parent: Int, set: u8, is_whole: Bool) -> Bool {
+spec fn is_only_child_note(note: u16, parent: Int, set: u8, is_parent: Bool) -> Bool {
   note >> note_parent_shift == parent % 256
-    and if is_whole {
-      note & 15 == whole
+    and if is_parent {
+      note & 15 == no_octant
     } else {
       set.count_ones() != 1 or is_member(set, 0, Int(note & 15))
     }
@@ -48,16 +50,16 @@ spec fn is_member(set: u8, k: Int, octant: Int) -> Bool {
 }
 
 // Returns the note that each parent's child gets if it's the only one, and then padding.
-pub simd fn only_child_notes(sets: [u8], kept: [u8]) -> List<u16> {
-  require kept.size <= sets.size
-  claim are_only_child_notes(result, sets, kept)
+pub simd fn only_child_notes(sets: [u8], unsplit: [u8]) -> List<u16> {
+  require unsplit.size <= sets.size
+  claim are_only_child_notes(result, sets, unsplit)
 
   var notes = List.filled(sets.size + padding, u16(0))
   for index, set in sets { notes[index] = only_child_note(index, set) }
 
-  for index, mark in kept {
+  for index, mark in unsplit {
     note = notes[index]
-    notes[index] = if mark != 0 { as_whole(note) } else { note }
+    notes[index] = if mark != 0 { as_unsplit(note) } else { note }
   }
 
   notes
@@ -73,8 +75,9 @@ inline fn only_child_note(parent: Size, set: u8) -> u16 {
     | min(u16(set) & 0b1111_0000, 4)
 }
 
-inline fn as_whole(note: u16) -> u16 {
-  claim result >> note_parent_shift == note >> note_parent_shift and result & 15 == whole by bits
+inline fn as_unsplit(note: u16) -> u16 {
+  claim result >> note_parent_shift == note >> note_parent_shift
+    and result & 15 == no_octant by bits
 
   (note & ~7) | note_unsplit
 }
@@ -82,7 +85,7 @@ inline fn as_whole(note: u16) -> u16 {
 // Notes the only children of the parents from `start` up to `end`, from `child` on.
 pub inline fn note_only_children(
   sets: [u8],
-  kept: [u8],
+  unsplit: [u8],
   only: [u16],
   start: Size,
   end: Size,
@@ -90,25 +93,26 @@ pub inline fn note_only_children(
   child: Size,
 ) {
   proved require start <= end <= sets.size, are_single(sets, start, end)
-  proved require are_only_child_notes(only, sets, kept), are_noted(sets, kept, start, notes, child)
-  claim are_noted(sets, kept, end, notes, child + end - start)
+  proved require are_only_child_notes(only, sets, unsplit),
+    are_noted(sets, unsplit, start, notes, child)
+  claim are_noted(sets, unsplit, end, notes, child + end - start)
 
   copy_rows(only, start, end, edit notes, child)
-  proof only_children_are_noted(sets, kept, only, start, end, notes, child)
+  proof only_children_are_noted(sets, unsplit, only, start, end, notes, child)
 }
 
 // Notes the children of a parent that's split, in the first of eight lanes.
 pub inline fn note_family(
   sets: [u8],
-  kept: ProofOnly<List<u8>>,
+  unsplit: ProofOnly<List<u8>>,
   parent: Size,
   width: Int,
   edit notes: [u16],
   child: Size,
 ) {
   require parent < sets.size, 0 <= width <= 8, child + 8 <= notes.size
-  proved require not is_kept(kept, parent), are_noted(sets, kept, parent, notes, child)
-  claim are_noted(sets, kept, parent + 1, notes, child + sets[parent].count_ones())
+  proved require not is_unsplit(unsplit, parent), are_noted(sets, unsplit, parent, notes, child)
+  claim are_noted(sets, unsplit, parent + 1, notes, child + sets[parent].count_ones())
 
   set = sets[parent]
   shared = (u16.wrap(parent) <<% note_parent_shift) | (u16(width) << note_width_shift)
@@ -116,15 +120,15 @@ pub inline fn note_family(
   proof {
     families.octants_are_counted(set, 255, 8)
     prove every k in 0..set.count_ones() {
-      describes(notes[child + k], family_of(sets, kept, parent)[k])
+      describes(notes[child + k], family_of(sets, unsplit, parent)[k])
     } by {
       table_has_octants(set, k)
       families.is_nth_octant(set, k, octants[set][k])
       note_has_its_fields(parent, width, octants[set][k], notes[child + k])
     }
 
-    prove are_noted(sets, kept, parent, notes, child)
-    one_more_is_noted(sets, kept, parent, notes, child)
+    prove are_noted(sets, unsplit, parent, notes, child)
+    one_more_is_noted(sets, unsplit, parent, notes, child)
   }
 }
 

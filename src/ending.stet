@@ -48,7 +48,7 @@ pub fn Ending.fitted(take levels: List<Level>, budget: Size) -> Ending {
   choices = if levels.sum(level => level.cost) > budget {
     plan.fit(levels, budget)
   } else {
-    levels.map(level => Choice { kept: [], size: level.cost })
+    levels.map(level => Choice { unsplit: [], size: level.cost })
   }
 
   Ending.of(levels, choices)
@@ -73,7 +73,10 @@ fn Ending.of(take levels: List<Level>, take choices: List<Choice>) -> Ending {
     invariant pieces.size == index
       and every i in 0..index { identical(pieces[i].level, (old levels)[i]) }
 
-    pieces.push(Piece { level, choice: replace(edit choices[index], Choice { kept: [], size: 0 }) })
+    pieces.push(Piece {
+      level,
+      choice: replace(edit choices[index], Choice { unsplit: [], size: 0 }),
+    })
   }
 
   Ending { pieces }
@@ -122,7 +125,7 @@ fn Piece.write(self, edit cubes: [Cube]) -> BadFile? {
   none
 }
 
-fn Piece.decode(self) -> Run fails BadFile { @level.show(@choice.kept, @choice.size) }
+fn Piece.decode(self) -> Run fails BadFile { @level.show(@choice.unsplit, @choice.size) }
 
 spec fn Piece.is_sound(self) -> Bool { @decode() returns _ }
 

@@ -2,10 +2,9 @@
 // color codes, with a child in each lane of a vector.
 
 import ./child_notes { describe, describes, note_parent_shift, note_unsplit, note_width_shift }
-import ./families { Child, skip_no_parent, whole }
+import ./families { Child, skip_no_parent, no_octant }
 import ./fields { Request }
 import ./layer { Counts, Layer, Span, padding, shape_in }
-import ./shape
 
 // Whether the cubes of a span are the children of those of another, each in its own octant.
 pub spec fn are_children(
@@ -115,7 +114,7 @@ fn add_span(
     describe(notes, 0, children),
     skip_no_parent(children)
   proved require every child in children {
-    0 <= child.octant <= whole and child.parent < source.size
+    0 <= child.octant <= no_octant and child.parent < source.size
   }
 
   proved require ys.size == xs.size, zs.size == xs.size, colors.size == xs.size
@@ -179,7 +178,7 @@ simd fn expand(
   claim are_moved(old ys, ys, parent_ys, children, children.size, 2, u32(1) << height)
   claim are_moved(old zs, zs, parent_zs, children, children.size, 4, u32(1) << height)
   claim are_lowered(old colors, colors, parent_colors, children, children.size)
-  proved require every child in children { child.octant <= whole }
+  proved require every child in children { child.octant <= no_octant }
   proved require ys.size == xs.size, zs.size == xs.size, colors.size == xs.size
   claim xs.size == old xs.size + children.size
   claim ys.size == xs.size and zs.size == xs.size and colors.size == xs.size
@@ -276,13 +275,13 @@ spec fn are_lowered(
       and is_lowered(
         parents[children[i].parent],
         after[before.size + i],
-        children[i].octant == whole,
+        children[i].octant == no_octant,
       )
   }
 }
 
-spec fn is_lowered(parent: u32, child: u32, is_whole: Bool) -> Bool {
-  parent & 255 == 0 or child & 255 == (parent & 255) - Int(not is_whole)
+spec fn is_lowered(parent: u32, child: u32, is_parent: Bool) -> Bool {
+  parent & 255 == 0 or child & 255 == (parent & 255) - Int(not is_parent)
 }
 
 // Whether the lanes have the notes of the children from `at` on, and their parents' distances from

@@ -12,9 +12,9 @@ pub spec fn are_single(sets: [u8], start: Int, end: Int) -> Bool {
   }
 }
 
-// Whether a view shows a parent whole, in place of its children.
-pub spec fn is_kept(kept: [u8], parent: Int) -> Bool {
-  0 <= parent < kept.size and kept[parent] != 0
+// Whether a view shows a parent itself, in place of its children.
+pub spec fn is_unsplit(unsplit: [u8], parent: Int) -> Bool {
+  0 <= parent < unsplit.size and unsplit[parent] != 0
 }
 
 // How many parents have a child in the box, given their sets of such children.
@@ -27,35 +27,37 @@ pub spec fn are_unseen(wanted: [u8], start: Int, end: Int) -> Bool {
   }
 }
 
-// A parent can only be kept if it has a child in the box.
-pub spec fn can_keep(wanted: [u8], kept: [u8]) -> Bool {
-  (kept.size == 0 or kept.size == wanted.size) and every i in 0..wanted.size {
-    if is_kept(kept, i) { wanted[i] != 0 }
+// A parent can only be left unsplit if it has a child in the box.
+pub spec fn can_leave_unsplit(wanted: [u8], unsplit: [u8]) -> Bool {
+  (unsplit.size == 0 or unsplit.size == wanted.size) and every i in 0..wanted.size {
+    if is_unsplit(unsplit, i) { wanted[i] != 0 }
   }
 }
 
 // How many cubes a view has for the first `done` parents.
-pub spec fn view_size(wanted: [u8], kept: [u8], done: Int) -> Int {
-  claim if kept.size == 0 and 0 <= done <= wanted.size { result == member_count(wanted[..done]) }
+pub spec fn view_size(wanted: [u8], unsplit: [u8], done: Int) -> Int {
+  claim if unsplit.size == 0 and 0 <= done <= wanted.size { result == member_count(wanted[..done]) }
 
   if not (0 < done <= wanted.size) { return 0 }
-  view_size(wanted, kept, done - 1)
-    + if is_kept(kept, done - 1) { 1 } else { wanted[done - 1].count_ones() }
+  view_size(wanted, unsplit, done - 1)
+    + if is_unsplit(unsplit, done - 1) { 1 } else { wanted[done - 1].count_ones() }
 }
 
-pub proof fn unseen_add_nothing(wanted: [u8], kept: [u8], start: Int, end: Int) {
-  require 0 <= start <= end <= wanted.size, are_unseen(wanted, start, end), can_keep(wanted, kept)
+pub proof fn unseen_add_nothing(wanted: [u8], unsplit: [u8], start: Int, end: Int) {
+  require 0 <= start <= end <= wanted.size,
+    are_unseen(wanted, start, end),
+    can_leave_unsplit(wanted, unsplit)
   decreases end - start
-  claim view_size(wanted, kept, end) == view_size(wanted, kept, start)
+  claim view_size(wanted, unsplit, end) == view_size(wanted, unsplit, start)
   claim in_view(wanted[..end]) == in_view(wanted[..start])
 
-  if start < end { unseen_add_nothing(wanted, kept, start, end - 1) }
+  if start < end { unseen_add_nothing(wanted, unsplit, start, end - 1) }
 }
 
-// A cube that a level leads to. If its octant is `whole`, it's the parent itself.
+// A cube that a level leads to. If it's the parent itself, its octant is `no_octant`.
 pub spec data Child { parent: Int, octant: Int }
 
-pub const whole = 8
+pub const no_octant = 8
 
 pub spec fn has_octant(set: u8, octant: Int) -> Bool {
   0 <= octant < 8 and (set >> octant) & 1 == 1
@@ -73,22 +75,24 @@ pub spec fn octants_in(set: u8, end: Int) -> [Int] {
   }
 }
 
-pub spec fn family_of(sets: [u8], kept: [u8], parent: Int) -> [Child] {
+pub spec fn family_of(sets: [u8], unsplit: [u8], parent: Int) -> [Child] {
   require 0 <= parent < sets.size
-  claim every child in result { child.parent == parent and 0 <= child.octant <= whole }
-  claim every child in result { (child.octant == whole) == is_kept(kept, parent) }
+  claim every child in result { child.parent == parent and 0 <= child.octant <= no_octant }
+  claim every child in result { (child.octant == no_octant) == is_unsplit(unsplit, parent) }
 
-  if is_kept(kept, parent) { return [Child { parent, octant: whole }] }
+  if is_unsplit(unsplit, parent) { return [Child { parent, octant: no_octant }] }
   octants_in(sets[parent], 8).map(octant => Child { parent, octant })
 }
 
 // The children of the first `done` parents, in tree order.
-pub spec fn children_of(sets: [u8], kept: [u8], done: Int) -> [Child] {
-  claim every child in result { 0 <= child.parent < done and 0 <= child.octant <= whole }
-  claim every child in result { (child.octant == whole) == is_kept(kept, child.parent) }
+pub spec fn children_of(sets: [u8], unsplit: [u8], done: Int) -> [Child] {
+  claim every child in result { 0 <= child.parent < done and 0 <= child.octant <= no_octant }
+  claim every child in result {
+    (child.octant == no_octant) == is_unsplit(unsplit, child.parent)
+  }
 
   if not (0 < done <= sets.size) { return [] }
-  children_of(sets, kept, done - 1) + family_of(sets, kept, done - 1)
+  children_of(sets, unsplit, done - 1) + family_of(sets, unsplit, done - 1)
 }
 
 // Whether children go through their parents from the first on, and skip none.
@@ -203,16 +207,16 @@ pub proof fn part_adds_up(sets: [u8], parents: [Int], children: [Int], start: In
   }
 }
 
-pub proof fn every_parent_has_a_child(sets: [u8], kept: [u8], done: Int) {
+pub proof fn every_parent_has_a_child(sets: [u8], unsplit: [u8], done: Int) {
   require 0 <= done <= sets.size, not sets.has(0)
 
-  spec children = children_of(sets, kept, done)
+  spec children = children_of(sets, unsplit, done)
   claim skip_no_parent(children)
   claim if done > 0 {
     children.size > 0 and children[children.size - 1].parent == done - 1
   }
 
-  if done > 0 { every_parent_has_a_child(sets, kept, done - 1) }
+  if done > 0 { every_parent_has_a_child(sets, unsplit, done - 1) }
 }
 
 pub spec fn members_below(set: u8, end: Int) -> Int {

@@ -10,7 +10,7 @@ import ./child_notes {
 }
 import ./damage { BadFile }
 import ./families {
-  Child, adds_up, adds_up_to, are_single, children_of, is_kept, member_count, word_has_members,
+  Child, adds_up, adds_up_to, are_single, children_of, is_unsplit, member_count, word_has_members,
 }
 import ./lanes { copy_rows, lanes_below }
 import ./layer { Counts, Span, are_narrow, are_ordered, narrow_limit, padding }
@@ -23,7 +23,7 @@ pub data Unpacked {
   notes: List<u16>,  // These are by slot, as are the codes.
   codes: List<u32>,  // The low bits are the child's color differences, and the rest mean nothing.
   counts: Counts,    // These are by place.
-  children: Size,    // How many there are in the whole level.
+  children: Size,    // How many there are in all of the level.
   size: Size,        // The level's, in bytes.
 }
 
@@ -31,7 +31,7 @@ pub data Unpacked {
 pub data Request {
   // Each is the level's own set, or one child that stands in for a family that isn't to be decoded.
   sets: [u8],
-  kept: [u8],  // If a parent has an entry here that isn't 0, its child is marked as unsplit.
+  unsplit: [u8],  // If a parent's entry here isn't 0, its child is marked as the parent itself.
   counts: read Counts,
   first: Size,  // The first parent's place, which the counts and spans go by.
   spans: [Span],
@@ -42,7 +42,7 @@ pub spec fn Request.suits(self, bytes: [u8]) -> Bool {
   @sets.size <= bytes.size
     and stand_for(@sets, bytes[..@sets.size])
     and (not @needs_all_counts or @sets == bytes[..@sets.size])
-    and keeps_stand_ins(@sets, @kept)
+    and unsplit_have_stand_ins(@sets, @unsplit)
     and @counts.is_valid()
     and @first + @sets.size <= @counts.values().size
     and are_ordered(@spans, @first, @first + @sets.size)
@@ -54,9 +54,9 @@ spec fn stand_for(requested: [u8], sets: [u8]) -> Bool {
   }
 }
 
-spec fn keeps_stand_ins(sets: [u8], kept: [u8]) -> Bool {
-  (kept.size == 0 or kept.size == sets.size) and every i in 0..sets.size {
-    if is_kept(kept, i) { sets[i].count_ones() == 1 }
+spec fn unsplit_have_stand_ins(sets: [u8], unsplit: [u8]) -> Bool {
+  (unsplit.size == 0 or unsplit.size == sets.size) and every i in 0..sets.size {
+    if is_unsplit(unsplit, i) { sets[i].count_ones() == 1 }
   }
 }
 
@@ -66,7 +66,7 @@ pub spec fn Request.children_in(self, parents: Span) -> [Child] {
   if start < 0 or end > @sets.size { return [] }
   children_of(
     @sets[start..end],
-    if end <= @kept.size { @kept[start..end] } else { [] },
+    if end <= @unsplit.size { @unsplit[start..end] } else { [] },
     parents.size,
   )
 }
@@ -274,12 +274,12 @@ fn Reader.read_narrow(
     spec before = counts
     end = start + request.spans[index].size
     place = span.place + span.size
-    kept = request.kept.slice(start, end) else []
+    unsplit = request.unsplit.slice(start, end) else []
     @position = @read_families(
       @bytes[start..end],
       request.sets[start..end],
-      kept,
-      only_child_notes(request.sets[start..end], kept),
+      unsplit,
+      only_child_notes(request.sets[start..end], unsplit),
       parent_counts[start..end + padding],
       edit notes[span.slot..span.slot + span.size + padding],
       edit codes[span.slot..span.slot + span.size + padding],
@@ -350,7 +350,7 @@ simd fn Reader.read_families(
   self,
   sets: [u8],
   requested: [u8],
-  kept: [u8],
+  unsplit: [u8],
   parent_notes: [u16],
   parent_counts: [u32],
   edit notes: [u16],
@@ -362,10 +362,10 @@ simd fn Reader.read_families(
     codes.size == notes.size,
     counts.size == notes.size
   proved require stand_for(requested, sets), are_narrow(parent_counts), are_narrow(counts)
-  proved require keeps_stand_ins(requested, kept),
-    are_only_child_notes(parent_notes, requested, kept)
+  proved require unsplit_have_stand_ins(requested, unsplit),
+    are_only_child_notes(parent_notes, requested, unsplit)
   claim if succeeds {
-    are_noted(requested, kept, sets.size, notes, member_count(requested))
+    are_noted(requested, unsplit, sets.size, notes, member_count(requested))
   }
 
   claim if succeeds { are_narrow(counts) }
@@ -376,7 +376,7 @@ simd fn Reader.read_families(
   var position = @position, next: Size = 0, child: Size = 0, block: Size = 0
   while block < sets.size {
     invariant next <= block and are_single(requested, next, block)
-    invariant are_noted(requested, kept, next, notes, child)
+    invariant are_noted(requested, unsplit, next, notes, child)
     invariant are_narrow(counts) and adds_up_to(requested, parent_counts, next, counts, child)
 
     var several = several_in(sets, block)
@@ -404,10 +404,10 @@ simd fn Reader.read_families(
       if (decoded >> bit) & 1 == 0 { continue }
 
       // The parents since the last family each have one child.
-      note_only_children(requested, kept, parent_notes, next, parent, edit notes, child)
+      note_only_children(requested, unsplit, parent_notes, next, parent, edit notes, child)
       inherit_counts(proof_only(requested), parent_counts, next, parent, edit counts, child)
       child += parent - next
-      note_family(requested, proof_only(kept), parent, family.width, edit notes, child)
+      note_family(requested, proof_only(unsplit), parent, family.width, edit notes, child)
       colors = read_fields(window, family.colors_at, 3 * family.width)
       for k in 0..8 { codes[child + k] = colors[k] }
       family.add_counts(window, proof_only(requested), parent_counts, parent, edit counts, child)
@@ -417,7 +417,7 @@ simd fn Reader.read_families(
     block += 64
   }
 
-  note_only_children(requested, kept, parent_notes, next, sets.size, edit notes, child)
+  note_only_children(requested, unsplit, parent_notes, next, sets.size, edit notes, child)
   inherit_counts(proof_only(requested), parent_counts, next, sets.size, edit counts, child)
   position
 }
@@ -736,33 +736,33 @@ fn Reader.read_wide(
 
 // Takes the width of each parent's color differences.
 fn Request.write_notes(self, spans: [Span], widths: [Int], edit notes: [u16]) {
-  proved require @has_children(spans), not @sets.has(0), keeps_stand_ins(@sets, @kept)
+  proved require @has_children(spans), not @sets.has(0), unsplit_have_stand_ins(@sets, @unsplit)
   claim @are_noted(spans, spans.size, notes)
 
   for index, span in spans {
     start = @spans[index].place - @first
     end = start + @spans[index].size
-    kept = @kept.slice(start, end) else []
+    unsplit = @unsplit.slice(start, end) else []
     note_each(
       @sets[start..end],
-      kept,
+      unsplit,
       widths[start..end],
       edit notes[span.slot..span.slot + span.size + padding],
     )
   }
 }
 
-fn note_each(sets: [u8], kept: [u8], widths: [Int], edit notes: [u16]) {
-  proved require not sets.has(0), keeps_stand_ins(sets, kept)
-  claim are_noted(sets, kept, sets.size, notes, member_count(sets))
+fn note_each(sets: [u8], unsplit: [u8], widths: [Int], edit notes: [u16]) {
+  proved require not sets.has(0), unsplit_have_stand_ins(sets, unsplit)
+  claim are_noted(sets, unsplit, sets.size, notes, member_count(sets))
 
-  only = only_child_notes(sets, kept)
+  only = only_child_notes(sets, unsplit)
   var child: Size = 0
   for parent, set in sets {
     if has_several(set) {
-      note_family(sets, proof_only(kept), parent, widths[parent], edit notes, child)
+      note_family(sets, proof_only(unsplit), parent, widths[parent], edit notes, child)
     } else {
-      note_only_children(sets, kept, only, parent, parent + 1, edit notes, child)
+      note_only_children(sets, unsplit, only, parent, parent + 1, edit notes, child)
     }
 
     child += set.count_ones()

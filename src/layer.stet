@@ -210,7 +210,7 @@ pub inline fn Layer.touching(self, span: Span, at: Int, box: CellBox) -> u16 {
     reaching(zs, last, box.low.z, box.high.z),
   )
 
-  // A cube is left whole only if some of its children touch the box.
+  // A cube is left unsplit only if some of its children touch the box.
   unsplit = masks.bitmask_x16(k => colors[k] & 255 != u32(@height))
 
   first_lanes(found, unsplit, min(span.size - at, 16))

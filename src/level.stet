@@ -25,8 +25,8 @@ import ./damage { BadFile }
 import ./enclosed
 import ./expansion { are_children, layer_below }
 import ./families {
-  adds_up, can_keep, children_of, family_of, has_octant, in_view, is_kept, member_count, octants_in,
-  view_size,
+  adds_up, can_leave_unsplit, children_of, family_of, has_octant, in_view, is_unsplit, member_count,
+  octants_in, view_size,
 }
 import ./fields { Request, Unpacked, members }
 import ./grid { CellBox }
@@ -105,22 +105,23 @@ pub fn Level.descend(self) -> (Run, Size) fails BadFile {
 }
 
 // Returns what a view shows of each parent: its children that touch the box, or the parent itself
-// if it has an entry in `kept` that isn't 0. `size` is how many cubes that comes to.
-pub fn Level.show(self, kept: [u8], size: Size) -> Run fails BadFile {
-  require kept.is_empty() or kept.size == @wanted.size
-  proved require can_keep(@wanted, kept), size == view_size(@wanted, kept, @wanted.size)
+// if it has an entry in `unsplit` that isn't 0. `size` is how many cubes that comes to.
+pub fn Level.show(self, unsplit: [u8], size: Size) -> Run fails BadFile {
+  require unsplit.is_empty() or unsplit.size == @wanted.size
+  proved require can_leave_unsplit(@wanted, unsplit),
+    size == view_size(@wanted, unsplit, @wanted.size)
   claim if succeeds { result.shown == size }
   claim if succeeds and is_boundless(@parents.box) {
     result.layer.is_inside and result.points() == @parents.points()
   }
 
-  @split(@sets_shown(kept), kept, size, needs_all_counts: false).0
+  @split(@sets_shown(unsplit), unsplit, size, needs_all_counts: false).0
 }
 
-// A parent that's kept or out of sight has its first child stand in for all of them. So their
+// A parent that's unsplit or out of sight has its first child stand in for all of them. So their
 // fields aren't decoded, and that child is either marked as the parent or left out of the view.
-simd fn Level.sets_shown(self, kept: [u8]) -> List<u8> {
-  claim @allows(result, kept)
+simd fn Level.sets_shown(self, unsplit: [u8]) -> List<u8> {
+  claim @allows(result, unsplit)
 
   var sets = copy @bytes[..@wanted.size]
   wanted = @wanted[..sets.size]
@@ -136,16 +137,16 @@ simd fn Level.sets_shown(self, kept: [u8]) -> List<u8> {
     set = if wanted[index] == 0 { first_of(set) } else { set }
   }
 
-  for index, edit set in sets[..kept.size] {
-    set = if kept[index] != 0 { first_of(set) } else { set }
+  for index, edit set in sets[..unsplit.size] {
+    set = if unsplit[index] != 0 { first_of(set) } else { set }
   }
 
   sets
 }
 
-spec fn Level.allows(self, sets: [u8], kept: [u8]) -> Bool {
+spec fn Level.allows(self, sets: [u8], unsplit: [u8]) -> Bool {
   sets.size == @wanted.size and every i in 0..sets.size {
-    if is_kept(kept, i) {
+    if is_unsplit(unsplit, i) {
       is_one_of(sets[i], @bytes[i])
     } else {
       sets[i] == @bytes[i] or (@wanted[i] == 0 and is_one_of(sets[i], @bytes[i]))
@@ -163,14 +164,15 @@ inline fn first_of(set: u8) -> u8 {
 }
 
 // `shown` is how many of the children touch the box.
-fn Level.split(self, sets: [u8], kept: [u8], shown: Size, needs_all_counts: Bool) -> (Run, Size)
+fn Level.split(self, sets: [u8], unsplit: [u8], shown: Size, needs_all_counts: Bool) -> (Run, Size)
     fails BadFile {
   require 1 <= @parents.layer.height <= 32
-  proved require can_keep(@wanted, kept), shown == view_size(@wanted, kept, @wanted.size)
-  proved require @allows(sets, kept), not needs_all_counts or sets == @sets()
+  proved require can_leave_unsplit(@wanted, unsplit),
+    shown == view_size(@wanted, unsplit, @wanted.size)
+  proved require @allows(sets, unsplit), not needs_all_counts or sets == @sets()
   claim if succeeds { result.0.first == 0 }
   claim if succeeds { result.0.shown == shown and result.0.box == @parents.box }
-  claim if succeeds and kept.is_empty() { result.0.is_even() }
+  claim if succeeds and unsplit.is_empty() { result.0.is_even() }
   claim if succeeds { result.0.layer.is_inside == @is_inside }
   claim if succeeds and (needs_all_counts or @is_inside) {
     adds_up(sets, @parents.counts(), result.0.counts())
@@ -178,17 +180,17 @@ fn Level.split(self, sets: [u8], kept: [u8], shown: Size, needs_all_counts: Bool
 
   Run { layer: above, first, .. } = @parents
   sources = @wanted_spans()
-  request = Request { sets, kept, counts: above.counts, first, spans: sources, needs_all_counts }
+  request = Request { sets, unsplit, counts: above.counts, first, spans: sources, needs_all_counts }
   Unpacked { spans, notes, codes, counts, children, size } = fields.unpack(@bytes, request)
   layer = layer_below(above, request, spans, notes, codes, counts, @is_inside)
   proof spans_are_shown(self, request, layer, sources.size)
   proof families.unseen_add_nothing(
     @wanted,
-    kept,
+    unsplit,
     end_before(sources, sources.size, first),
     sets.size,
   )
-  proof if kept.is_empty() { children_are_even(self, request, layer) }
+  proof if unsplit.is_empty() { children_are_even(self, request, layer) }
   (Run.of(layer, children, shown, @parents.box), size)
 }
 

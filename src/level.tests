@@ -75,7 +75,7 @@ test "an impossible level is refused" {
   expect read_all([], parents) fails :malformed
 }
 
-test "a parent that's kept or out of sight doesn't disturb the ones after it" {
+test "a parent that's unsplit or out of sight doesn't disturb the ones after it" {
   parents = [cube_at(0, 0, 0, 1, 9), cube_at(2, 0, 0, 1, 9), cube_at(0, 2, 0, 1, 9)]
   children = parents.flat_map(parent => List.filled_by(3, octant => Cube {
     corner: plain.child_of(parent, octant).corner,
@@ -147,20 +147,20 @@ test "any level reads back in any box, and a changed one is read as the plain ve
   expect read_all(bytes, parents) == (changed.flat_map(family => family.children), size)
 }
 
-test "any choice of parents to keep whole is shown, in any box" (seed: u64) {
+test "any choice of parents to leave unsplit is shown, in any box" (seed: u64) {
   var rng = random.new(seed)
   families = any_level(edit rng)
   low = Cell { x: u32(rng.below(families.size)), y: u32(rng.below(2)), z: 0 }
   box = CellBox { low, high: Cell { x: low.x + u32(rng.below(600)), y: 1, z: u32(rng.below(2)) } }
-  var kept = List<u8>(), expected = List<Cube>()
+  var unsplit = List<u8>(), expected = List<Cube>()
   for family in families {
     children = family.children.filter(child => plain.touches(child, box))
-    is_kept = children.size > 1 and rng.chance(0.5)
-    kept.push(u8(is_kept))
-    if is_kept { expected.push(family.parent) } else { expected.extend(children) }
+    is_left = children.size > 1 and rng.chance(0.5)
+    unsplit.push(u8(is_left))
+    if is_left { expected.push(family.parent) } else { expected.extend(children) }
   }
 
   bytes = plain.write_level(families)
   parents = run_of(families.map(family => family.parent), box)
-  expect cubes_of(Level.open(parents, bytes).show(kept, expected.size)) == expected
+  expect cubes_of(Level.open(parents, bytes).show(unsplit, expected.size)) == expected
 }

@@ -1,4 +1,4 @@
-// Decides which cubes of a level a view shows whole, and which it splits into their children.
+// Decides which cubes of a level a view leaves unsplit, and which it splits into their children.
 //
 // The rule is to go through the cubes from the most points to the fewest, and split each one that
 // there's still room for. That needs no sort. A search finds the count down to which every cube
@@ -6,19 +6,20 @@
 // more.
 
 import parallel
-import ./families { can_keep, in_view, member_count, view_size }
+import ./families { can_leave_unsplit, in_view, member_count, view_size }
 import ./layer { Counts }
 import ./level { Level }
 
 // What a view does with one chunk's part of a level.
 pub data Choice {
-  kept: List<u8>,  // For each cube, 0 if it's split. This is empty if they all are.
-  size: Size,      // How many cubes that puts in the view.
+  unsplit: List<u8>,  // For each cube, 0 if it's split. This is empty if they all are.
+  size: Size,         // How many cubes that puts in the view.
 }
 
 // Whether the size is just what the choice shows of a level.
 pub spec fn Choice.suits(self, level: Level) -> Bool {
-  can_keep(level.wanted, @kept) and @size == view_size(level.wanted, @kept, level.wanted.size)
+  can_leave_unsplit(level.wanted, @unsplit)
+    and @size == view_size(level.wanted, @unsplit, level.wanted.size)
 }
 
 // The view has to have fitted the budget a level higher.
@@ -39,15 +40,19 @@ pub fn fit(levels: [Level], budget: Size) -> List<Choice> {
   }
 
   spec before = queues
-  prove queues.sum(queue => queue.in_view) + all_unsplit(queues) == levels.sum(level => level.cost)
+  prove queues.sum(queue => queue.in_view) + all_cost_left(queues)
+    == levels.sum(level => level.cost)
   split_fullest(edit queues, edit room)
   fill_up(edit queues, edit room)
   prove are_only_split(before, queues)
 
   choices = parallel.filled_by(levels.size, index => queues[index].choice(levels[index].cost))
-  prove every i in 0..levels.size { choices[i].size + unsplit(queues[i].keys) == levels[i].cost }
+  prove every i in 0..levels.size {
+    choices[i].size + cost_left(queues[i].keys) == levels[i].cost
+  }
+
   prove every i in 0..levels.size { choices[i].suits(levels[i]) } by {
-    keys_give_the_size(queues[i].keys, levels[i].wanted, choices[i].kept, levels[i].wanted.size)
+    keys_give_the_size(queues[i].keys, levels[i].wanted, choices[i].unsplit, levels[i].wanted.size)
   }
 
   choices
@@ -70,28 +75,28 @@ spec fn are_only_split(before: [Queue], after: [Queue]) -> Bool {
     and every i in 0..after.size { is_only_split(before[i].keys, after[i].keys) }
 }
 
-proof fn keys_give_the_size(keys: [u32], wanted: [u8], kept: [u8], done: Int) {
+proof fn keys_give_the_size(keys: [u32], wanted: [u8], unsplit: [u8], done: Int) {
   require are_keys_of(keys, wanted), 0 <= done <= keys.size
-  require kept.size == keys.size, every i in 0..keys.size { kept[i] == keys[i] & 7 }
-  claim can_keep(wanted, kept)
-  claim view_size(wanted, kept, done) == member_count(wanted[..done]) - unsplit(keys[..done])
+  require unsplit.size == keys.size, every i in 0..keys.size { unsplit[i] == keys[i] & 7 }
+  claim can_leave_unsplit(wanted, unsplit)
+  claim view_size(wanted, unsplit, done) == member_count(wanted[..done]) - cost_left(keys[..done])
 
-  if done > 0 { keys_give_the_size(keys, wanted, kept, done - 1) }
+  if done > 0 { keys_give_the_size(keys, wanted, unsplit, done - 1) }
 }
 
-// How many cubes it would add to split all that are still whole, or just those from a rank up.
-spec fn unsplit(keys: [u32]) -> Int { keys.sum(key => Int(key & 7)) }
+// How many cubes it would add to split all that are still unsplit, or just those from a rank up.
+spec fn cost_left(keys: [u32]) -> Int { keys.sum(key => Int(key & 7)) }
 
-spec fn unsplit_from(keys: [u32], rank: Int) -> Int {
+spec fn cost_left_from(keys: [u32], rank: Int) -> Int {
   keys.sum(key => if key >> 3 >= rank { Int(key & 7) } else { 0 })
 }
 
-spec fn all_unsplit(queues: [Queue]) -> Int { queues.sum(queue => unsplit(queue.keys)) }
+spec fn all_cost_left(queues: [Queue]) -> Int { queues.sum(queue => cost_left(queue.keys)) }
 
 // Splits cubes from the most points to the fewest, up to the first that doesn't fit.
 fn split_fullest(edit queues: [Queue], edit room: Int) {
   proved require room >= 0
-  claim room >= 0 and old room - room == all_unsplit(old queues) - all_unsplit(queues)
+  claim room >= 0 and old room - room == all_cost_left(old queues) - all_cost_left(queues)
   claim are_only_split(old queues, queues)
 
   // All of the cubes above this rank fit, and those that have it may not.
@@ -117,10 +122,10 @@ fn split_fullest(edit queues: [Queue], edit room: Int) {
     (index, edit queue) => queue.split_from(if index < tied { rank } else { rank + 1 })
   )
   prove every i in 0..queues.size {
-    unsplit(queues[i].keys) + paid[i] == unsplit((old queues)[i].keys)
+    cost_left(queues[i].keys) + paid[i] == cost_left((old queues)[i].keys)
   }
 
-  prove all_unsplit(queues) + paid.sum() == all_unsplit(old queues)
+  prove all_cost_left(queues) + paid.sum() == all_cost_left(old queues)
   prove are_only_split(old queues, queues)
   if tied < queues.size { queues[tied].split_ties(rank, edit room) }
 }
@@ -128,7 +133,7 @@ fn split_fullest(edit queues: [Queue], edit room: Int) {
 // Uses up the room that's left, on the fullest cubes that fit in it.
 fn fill_up(edit queues: [Queue], edit room: Int) {
   proved require room >= 0
-  claim room >= 0 and old room - room == all_unsplit(old queues) - all_unsplit(queues)
+  claim room >= 0 and old room - room == all_cost_left(old queues) - all_cost_left(queues)
   claim are_only_split(old queues, queues)
 
   while room > 0 {
@@ -141,12 +146,12 @@ fn fill_up(edit queues: [Queue], edit room: Int) {
 
 // Returns the lowest rank for which all of the cubes above it fit. Counts are usually low.
 fn last_rank(queues: [Queue], room: Int) -> u32 {
-  claim queues.sum(queue => unsplit_from(queue.keys, result + 1)) <= room
+  claim queues.sum(queue => cost_left_from(queue.keys, result + 1)) <= room
 
   var low = u32(0), high = u32(2)
   while not all_fit(queues, high + 1, room) { (low, high) = (high + 1, 4 * high) }
   while low < high {
-    invariant low <= high and queues.sum(queue => unsplit_from(queue.keys, high + 1)) <= room
+    invariant low <= high and queues.sum(queue => cost_left_from(queue.keys, high + 1)) <= room
 
     middle = (low + high) / 2
     if all_fit(queues, middle + 1, room) { high = middle } else { low = middle + 1 }
@@ -156,7 +161,7 @@ fn last_rank(queues: [Queue], room: Int) -> u32 {
 }
 
 fn all_fit(queues: [Queue], rank: u32, room: Int) -> Bool {
-  claim result == (queues.sum(queue => unsplit_from(queue.keys, rank)) <= room)
+  claim result == (queues.sum(queue => cost_left_from(queue.keys, rank)) <= room)
 
   parallel.map(queues, queue => queue.cost_from(rank)).sum() <= room
 }
@@ -167,7 +172,7 @@ type Queue { keys: List<u32>, in_view: Size }
 
 simd fn Queue.of(wanted: [u8], counts: Counts, first: Size) -> Queue {
   claim result.in_view == in_view(wanted) and are_keys_of(result.keys, wanted)
-  claim result.in_view + unsplit(result.keys) == member_count(wanted)
+  claim result.in_view + cost_left(result.keys) == member_count(wanted)
 
   // A count is nearly always its own rank, which vectors can work out.
   var keys = List.filled(wanted.size, u32(0)), is_ranked = false
@@ -214,7 +219,7 @@ pub fn rank_of(count: Int) -> u32 {
 
 // Returns what it would add to split every cube of a rank or above.
 simd fn Queue.cost_from(self, rank: u32) -> Int {
-  claim result == unsplit_from(@keys, rank)
+  claim result == cost_left_from(@keys, rank)
 
   // A block is short enough that its sum can't overflow a lane.
   var total = 0, start: Size = 0
@@ -222,7 +227,7 @@ simd fn Queue.cost_from(self, rank: u32) -> Int {
     block = @keys[start..min(start + (1 << 24), @keys.size)]
     var sum = u32(0)
     for index, key in block {
-      invariant sum == unsplit_from(block[..index], rank) and sum <= 7 * index
+      invariant sum == cost_left_from(block[..index], rank) and sum <= 7 * index
 
       sum +%= if key >> 3 >= rank { key & 7 } else { 0 }
     }
@@ -235,7 +240,7 @@ simd fn Queue.cost_from(self, rank: u32) -> Int {
 }
 
 simd fn Queue.split_from(edit self, rank: u32) {
-  claim unsplit(@keys) == unsplit(old @keys) - unsplit_from(old @keys, rank)
+  claim cost_left(@keys) == cost_left(old @keys) - cost_left_from(old @keys, rank)
   claim is_only_split(old @keys, @keys)
 
   for edit key in @keys {
@@ -246,7 +251,7 @@ simd fn Queue.split_from(edit self, rank: u32) {
 // Splits the cubes of one rank in order, up to the first that doesn't fit.
 fn Queue.split_ties(edit self, rank: u32, edit room: Int) {
   proved require room >= 0
-  claim room >= 0 and old room - room == unsplit(old @keys) - unsplit(@keys)
+  claim room >= 0 and old room - room == cost_left(old @keys) - cost_left(@keys)
   claim is_only_split(old @keys, @keys)
 
   for edit key in @keys {
@@ -257,7 +262,7 @@ fn Queue.split_ties(edit self, rank: u32, edit room: Int) {
   }
 }
 
-// Returns the highest rank of a whole cube that there's room to split, or 0.
+// Returns the highest rank of an unsplit cube that there's room to split, or 0.
 simd fn Queue.best_rank(self, room: Int) -> u32 {
   most = u32(min(room, 7))
   var best = u32(0)
@@ -270,7 +275,7 @@ simd fn Queue.best_rank(self, room: Int) -> u32 {
 
 // Splits the first cube of a rank that there's room for.
 fn Queue.split_first(edit self, rank: u32, edit room: Int) {
-  claim room >= 0 and old room - room == unsplit(old @keys) - unsplit(@keys)
+  claim room >= 0 and old room - room == cost_left(old @keys) - cost_left(@keys)
   claim is_only_split(old @keys, @keys)
 
   index = @keys.find_where(key => key >> 3 == rank and 0 < key & 7 <= room)
@@ -281,9 +286,9 @@ fn Queue.split_first(edit self, rank: u32, edit room: Int) {
 
 // Takes what it would cost to split every cube.
 simd fn Queue.choice(self, cost: Size) -> Choice {
-  claim result.size == cost - unsplit(@keys)
-  claim result.kept.size == @keys.size
-    and every i in 0..@keys.size { result.kept[i] == @keys[i] & 7 }
+  claim result.size == cost - cost_left(@keys)
+  claim result.unsplit.size == @keys.size
+    and every i in 0..@keys.size { result.unsplit[i] == @keys[i] & 7 }
 
-  Choice { kept: @keys.map(key => u8(key & 7)), size: cost - @cost_from(0) }
+  Choice { unsplit: @keys.map(key => u8(key & 7)), size: cost - @cost_from(0) }
 }

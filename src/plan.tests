@@ -24,7 +24,7 @@ fn choices_for(cubes: [(u8, Count)], budget: Size) -> List<Choice> {
 }
 
 fn splits(cubes: [(u8, Count)], budget: Size) -> List<Bool> {
-  choices_for(cubes, budget).flat_map(choice => choice.kept.map(kept => kept == 0))
+  choices_for(cubes, budget).flat_map(choice => choice.unsplit.map(unsplit => unsplit == 0))
 }
 
 test "the fullest cubes are split first, and a smaller split takes up what's left" {

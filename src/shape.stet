@@ -1,13 +1,13 @@
 // Where cubes are, for claims to use. None of this is built.
 
-import ./families { has_octant, whole }
+import ./families { has_octant, no_octant }
 import ./grid { CellBox }
 
 // A cube's lowest cell and its height, without what's in it.
 pub spec data Shape { x: u32, y: u32, z: u32, height: Int }
 
 pub spec fn Shape.child(self, octant: Int) -> Shape {
-  if not (0 <= octant < whole and 1 <= @height <= 32) { return self }
+  if not (0 <= octant < no_octant and 1 <= @height <= 32) { return self }
 
   half = u32(1) << (@height - 1)
   Shape {

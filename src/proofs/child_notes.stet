@@ -4,7 +4,7 @@ part of child_notes
 
 proof fn only_children_are_noted(
   sets: [u8],
-  kept: [u8],
+  unsplit: [u8],
   only: [u16],
   start: Int,
   end: Int,
@@ -14,22 +14,22 @@ proof fn only_children_are_noted(
   require 0 <= start <= end <= sets.size,
     are_single(sets, start, end),
     child + end - start <= notes.size
-  require are_only_child_notes(only, sets, kept), are_noted(sets, kept, start, notes, child)
+  require are_only_child_notes(only, sets, unsplit), are_noted(sets, unsplit, start, notes, child)
   require every i in child..child + end - start { notes[i] == only[start + i - child] }
   decreases end - start
-  claim are_noted(sets, kept, end, notes, child + end - start)
+  claim are_noted(sets, unsplit, end, notes, child + end - start)
 
   if start < end {
     last = end - 1
-    only_children_are_noted(sets, kept, only, start, last, notes, child)
+    only_children_are_noted(sets, unsplit, only, start, last, notes, child)
     prove notes[child + last - start] == only[last]
   }
 }
 
-proof fn one_more_is_noted(sets: [u8], kept: [u8], parent: Int, notes: [u16], child: Int) {
-  require 0 <= parent < sets.size, are_noted(sets, kept, parent, notes, child)
-  require describe(notes, child, family_of(sets, kept, parent))
-  claim are_noted(sets, kept, parent + 1, notes, child + family_of(sets, kept, parent).size)
+proof fn one_more_is_noted(sets: [u8], unsplit: [u8], parent: Int, notes: [u16], child: Int) {
+  require 0 <= parent < sets.size, are_noted(sets, unsplit, parent, notes, child)
+  require describe(notes, child, family_of(sets, unsplit, parent))
+  claim are_noted(sets, unsplit, parent + 1, notes, child + family_of(sets, unsplit, parent).size)
 }
 
 proof fn note_has_its_fields(parent: Size, width: Int, octant: u16, note: u16) {

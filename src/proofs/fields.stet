@@ -10,7 +10,7 @@ pub proof fn no_parent_is_skipped(request: Request, parents: Span) {
   if start >= 0 and end <= request.sets.size {
     families.every_parent_has_a_child(
       request.sets[start..end],
-      if end <= request.kept.size { request.kept[start..end] } else { [] },
+      if end <= request.unsplit.size { request.unsplit[start..end] } else { [] },
       parents.size,
     )
   }

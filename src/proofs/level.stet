@@ -62,8 +62,8 @@ proof fn span_was_counted(level: Level, span: Span, done: Int) {
 // Whether `below` has the children that a request asks of a level, each in its own octant.
 spec fn Level.leads_to(self, request: Request, below: Layer) -> Bool {
   request.first == @parents.first
-    and @allows(request.sets, request.kept)
-    and can_keep(@wanted, request.kept)
+    and @allows(request.sets, request.unsplit)
+    and can_leave_unsplit(@wanted, request.unsplit)
     and @has_found(request.spans, @parents.size)
     and 1 <= @parents.layer.height <= 32
     and below.height == @parents.layer.height - 1
@@ -95,14 +95,14 @@ spec fn Level.has_children_at(
 }
 
 proof fn children_are_even(level: Level, request: Request, below: Layer) {
-  require level.leads_to(request, below), request.kept.is_empty()
+  require level.leads_to(request, below), request.unsplit.is_empty()
   claim every i in 0..below.spans.size { below.is_even(below.spans[i]) }
 }
 
 proof fn spans_are_shown(level: Level, request: Request, below: Layer, done: Int) {
   require level.leads_to(request, below), 0 <= done <= below.spans.size
   claim below.shown_in(below.spans[..done], level.parents.box)
-    == view_size(level.wanted, request.kept, end_before(request.spans, done, request.first))
+    == view_size(level.wanted, request.unsplit, end_before(request.spans, done, request.first))
 
   if done > 0 {
     source = request.spans[done - 1]
@@ -110,61 +110,64 @@ proof fn spans_are_shown(level: Level, request: Request, below: Layer, done: Int
     spans_are_shown(level, request, below, done - 1)
     families.unseen_add_nothing(
       level.wanted,
-      request.kept,
+      request.unsplit,
       end_before(request.spans, done - 1, request.first),
       start,
     )
-    kept = if end <= request.kept.size { request.kept[start..end] } else { [] }
+    unsplit = if end <= request.unsplit.size { request.unsplit[start..end] } else { [] }
     span_is_shown(
       level,
       request,
       below,
       source,
       request.sets[start..end],
-      kept,
+      unsplit,
       below.spans[done - 1].slot,
       source.size,
     )
   }
 }
 
-// `sets` and `kept` are the span's parts of the request's.
+// `sets` and `unsplit` are the span's parts of the request's.
 proof fn span_is_shown(
   level: Level,
   request: Request,
   below: Layer,
   source: Span,
   sets: [u8],
-  kept: [u8],
+  unsplit: [u8],
   slot: Int,
   done: Int,
 ) {
   spec above = level.parents.layer
   spec box = level.parents.box
   spec start = source.place - request.first
-  spec children = children_of(sets, kept, done)
+  spec children = children_of(sets, unsplit, done)
 
   require level.leads_to(request, below),
     is_clipped(level.parents, source, level.sets(), level.wanted)
   require 0 <= done <= source.size, 0 <= start, start + source.size <= request.sets.size
   require sets == request.sets[start..start + source.size]
-  require every i in 0..source.size { is_kept(kept, i) == is_kept(request.kept, start + i) }
+  require every i in 0..source.size {
+    is_unsplit(unsplit, i) == is_unsplit(request.unsplit, start + i)
+  }
+
   require are_children(above, source, children, below.xs, below.ys, below.zs, below.colors, slot)
 
   claim below.shown_between(slot, slot + children.size, box)
-    == view_size(level.wanted, request.kept, start + done)
-      - view_size(level.wanted, request.kept, start)
+    == view_size(level.wanted, request.unsplit, start + done)
+      - view_size(level.wanted, request.unsplit, start)
 
   if done > 0 {
     last = done - 1
-    (earlier, family) = (children_of(sets, kept, last), family_of(sets, kept, last))
+    (earlier, family) = (children_of(sets, unsplit, last), family_of(sets, unsplit, last))
     (parent, first) = (above.shape_at(source.slot + last), slot + earlier.size)
     wanted = level.wanted[start + last]
-    span_is_shown(level, request, below, source, sets, kept, slot, last)
+    span_is_shown(level, request, below, source, sets, unsplit, slot, last)
     shown_splits(below, slot, first, slot + children.size, box)
     prove every k in 0..family.size { below.shape_at(first + k) == parent.child(family[k].octant) }
 
-    if is_kept(kept, last) {} else {
+    if is_unsplit(unsplit, last) {} else {
       family_is_shown(below, first, parent, level.sets()[start + last], sets[last], wanted, box)
     }
   }
