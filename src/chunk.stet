@@ -31,7 +31,7 @@ pub fn first_level(branch: Branch, bytes: [u8], version: Version) -> Level fails
 }
 
 // Goes on to the next level in place, which frees the level above on the core that read it.
-pub fn step_down(edit level: Level) fails BadFile {
+pub fn go_down(edit level: Level) fails BadFile {
   claim if succeeds { level.is_below(old level) }
 
   (cubes, end) = level.descend()

@@ -176,7 +176,7 @@ fn Descent.read_levels(self, chunks: [[u8]], budget: Size, search_limit: Int) ->
       return Outcome { ending }
     }
 
-    // A view that ends here is kept in case no deeper level fits.
+    // A view that ends here is saved in case no deeper level fits.
     if cost <= budget {
       ending = none
     } else if shown <= budget {
@@ -206,7 +206,7 @@ fn Descent.read_levels(self, chunks: [[u8]], budget: Size, search_limit: Int) ->
     }
 
     spec above = levels
-    levels = step_down(levels)
+    levels = next_levels(levels)
     prove every i in 0..levels.size { levels[i].parents.shown == above[i].cost }
     prove levels.sum(level => level.parents.shown) == cost
     prove every i in 0..levels.size { levels[i].parents.points() == above[i].parents.points() }
@@ -223,44 +223,45 @@ fn rules_out_deeper(levels: [Level], budget: Size) -> Bool {
   parallel.map(levels, level => level.enclosed_count()).sum() > budget
 }
 
-// A pass keeps its failure for later, as proofs can't follow one that both edits and fails.
-data Step { level: Level, failure: BadFile? = none }
+// An attempt to read a chunk's next level. It saves its failure for later, as proofs can't follow a
+// parallel loop that both edits and fails.
+data Attempt { level: Level, failure: BadFile? = none }
 
 // Reads the next level of each chunk.
-fn step_down(take levels: List<Level>) -> List<Level> fails BadFile {
+fn next_levels(take levels: List<Level>) -> List<Level> fails BadFile {
   claim if succeeds {
     result.size == old levels.size
       and every i in 0..result.size { result[i].is_below((old levels)[i]) }
   }
 
-  var steps = List<Step>(), below = List<Level>()
-  steps.reserve_exact(levels.size)
+  var attempts = List<Attempt>(), below = List<Level>()
+  attempts.reserve_exact(levels.size)
   below.reserve_exact(levels.size)
-  for level in take levels { steps.push(Step { level }) }
-  prove steps.size == old levels.size
-    and every i in 0..steps.size { identical(steps[i].level, (old levels)[i]) }
-  steps.parallel_each((index, edit step) => {
+  for level in take levels { attempts.push(Attempt { level }) }
+  prove attempts.size == old levels.size
+    and every i in 0..attempts.size { identical(attempts[i].level, (old levels)[i]) }
+  attempts.parallel_each((index, edit attempt) => {
     invariant every i in 0..index {
-      steps[i].failure is not none or steps[i].level.is_below((old levels)[i])
+      attempts[i].failure is not none or attempts[i].level.is_below((old levels)[i])
     }
 
-    step.run()
+    attempt.run()
   })
 
-  for index, step in take steps {
+  for index, attempt in take attempts {
     invariant below.size == index and every i in 0..index { below[i].is_below((old levels)[i]) }
 
-    if step.failure is some(reason) { fail reason }
-    below.push(take step.level)
+    if attempt.failure is some(reason) { fail reason }
+    below.push(take attempt.level)
   }
 
   below
 }
 
-fn Step.run(edit self) {
+fn Attempt.run(edit self) {
   claim @failure is not none or @level.is_below(old @level)
 
-  chunk.step_down(edit @level) catch reason { @failure = reason }
+  chunk.go_down(edit @level) catch reason { @failure = reason }
 }
 
 // Reads the last two levels of each chunk. Returns none if the second doesn't fit, or if either is

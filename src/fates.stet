@@ -1,4 +1,4 @@
-// Decides which cubes a camera's view splits, when there isn't room for a whole step.
+// Decides which cubes a camera's view splits, when there isn't room for all of a step.
 //
 // The rule is plan.stet's, but the largest-looking cubes go first. Ties go to the fullest, and then
 // by tree order. The cubes are put in buckets by how large they look, and a bucket is only sorted
@@ -10,13 +10,13 @@ import ./plan { rank_of }
 // What becomes of one cube in a step.
 pub data Fate {
   is_split: Bool,
-  seen: u8,   // The set of its children that are in view, if the step would split it.
-  whole: u8,  // Those of them that the box and the planes keep all of.
+  seen: u8,      // The set of its children that are in view, if the step would split it.
+  enclosed: u8,  // Those of them that the box and the planes keep all of.
 }
 
 // A cube that the step leaves alone stands in for an only child.
-pub inline fn Fate.unsplit(is_whole: Bool) -> Fate {
-  Fate { is_split: false, seen: 1, whole: u8(is_whole) }
+pub inline fn Fate.unsplit(is_enclosed: Bool) -> Fate {
+  Fate { is_split: false, seen: 1, enclosed: u8(is_enclosed) }
 }
 
 // Returns how many cubes take its place.
@@ -37,7 +37,7 @@ pub fn size_after(fates: [Fate]) -> Size {
   fates.sum(fate => fate.size())
 }
 
-// Takes the fates of a whole step, part by part.
+// Takes the fates of a step, part by part.
 pub fn step_size(all: [List<Fate>]) -> Int {
   claim result == total_after(all)
 
@@ -72,7 +72,7 @@ inline fn Candidate.bucket(self) -> Size {
   Int(((@apparent_size.bits() -% 1) >> (52 - bucket_bits)) % (1 << bucket_bits))
 }
 
-// Takes the fates and the candidates of a whole step, part by part, and leaves only the splits that
+// Takes the fates and the candidates of a step, part by part, and leaves only the splits that
 // there's room for.
 pub fn fit(all: [List<Fate>], candidates: [List<Candidate>], budget: Size) -> List<List<Fate>> {
   proved require all.sum(own => own.size) <= budget

@@ -6,7 +6,7 @@ data Due { apparent_size: F64, count: Int, seen: u8 }
 // Returns which cubes are split. They're shared among parts.
 fn splits(cubes: [Due], budget: Size) -> List<Bool> {
   all = cubes.chunks(3)
-    .map(own => own.map(due => Fate { is_split: true, seen: due.seen, whole: 0 }))
+    .map(own => own.map(due => Fate { is_split: true, seen: due.seen, enclosed: 0 }))
   var candidates = List.filled(all.size, List<Candidate>())
   for at, Due { apparent_size, count, .. } in cubes {
     fate = all[at / 3][at % 3]

@@ -1,7 +1,8 @@
 // Goes down the tree for a camera, a step at a time, to the deepest step that fits a budget.
 //
 // It does for steps what descent.stet does for levels. A step has cubes of many heights, so they're
-// kept in one list, in which each knows where its children are. With no eye, the steps are levels.
+// stored in one list, in which each knows where its children are. With no eye, the steps are
+// levels.
 
 import parallel
 import ./cube { Cube }
@@ -62,8 +63,8 @@ pub fn Frontier.first(header: Header, sight: Sight, box: CellBox) -> Frontier? {
   step = sight.step_of(root)
   if step == unsplit { return none }
 
-  is_whole = sight.share_of(root, box) is :all_of_it
-  part = Part.of([Node { cube: root, origin: root_origin, step, is_whole }])
+  is_enclosed = sight.share_of(root, box) is :all_of_it
+  part = Part.of([Node { cube: root, origin: root_origin, step, is_enclosed }])
   var first = Frontier {
     sight,
     box,
@@ -99,7 +100,7 @@ pub fn Frontier.read(self, chunks: [[u8]], budget: Size, search_limit: Int) -> O
     if cost <= budget {
       ending = none
     } else {
-      // A view that ends here is kept in case no deeper step fits.
+      // A view that ends here is saved in case no deeper step fits.
       if own.nodes.size() <= budget { ending = own.after(own.fitted(all, budget)) }
       if cost > search_limit or enclosed_count(all) > budget { return Outcome { ending } }
     }
@@ -133,30 +134,30 @@ fn Frontier.fates_in(self, part: Part, step: Step) -> List<Fate> {
   part.nodes.map(node => if node.step == step {
     @split_of(node)
   } else {
-    Fate.unsplit(node.is_whole)
+    Fate.unsplit(node.is_enclosed)
   })
 }
 
 inline fn Frontier.split_of(self, node: Node) -> Fate {
   families = @tiers.families(node.origin.tier)
   set = families.set_of(node.origin)
-  if node.is_whole { return Fate { is_split: true, seen: set, whole: set } }
+  if node.is_enclosed { return Fate { is_split: true, seen: set, enclosed: set } }
 
-  var fate = Fate { is_split: true, seen: 0, whole: 0 }, rest = set
+  var fate = Fate { is_split: true, seen: 0, enclosed: 0 }, rest = set
   for index in 0..set.count_ones() {
     bit = take_lowest(edit rest)
     share = @sight.share_of(families.cube(families.start_of(node.origin) + index), @box)
     if share is not :nothing { fate.seen |= bit }
-    if share is :all_of_it { fate.whole |= bit }
+    if share is :all_of_it { fate.enclosed |= bit }
   }
 
   fate
 }
 
-// Returns how many cubes are whole after a step. Each of those has an occupied cube in view at
+// Returns how many cubes are enclosed after a step. Each of those has an occupied cube in view at
 // every depth below it, so no later step is smaller than that.
 fn enclosed_count(all: [List<Fate>]) -> Size {
-  parallel.map(all, own => own.sum(fate => fate.whole.count_ones())).sum()
+  parallel.map(all, own => own.sum(fate => fate.enclosed.count_ones())).sum()
 }
 
 // Leaves only the splits that there's room for.
@@ -219,14 +220,14 @@ fn Frontier.replaced(self, parents: [Node], own: [Fate]) -> List<Node> {
     at += 1
     if not fate.is_split {
       nodes.push(parent)
-    } else if not parent.is_whole {
+    } else if not parent.is_enclosed {
       @add_seen(parent.origin, fate, edit nodes)
     } else {
-      // Most whole cubes are next to others in their tier, and then so are their children.
+      // Most enclosed cubes are next to others in their tier, and then so are their children.
       var size = fate.size(), next = parent.origin.next()
       while at < parents.size
           and own[at].is_split
-          and parents[at].is_whole
+          and parents[at].is_enclosed
           and parents[at].origin == next {
         invariant at <= own.size and nodes.size + size == cubes_after(own[..at])
 
@@ -253,7 +254,7 @@ fn Frontier.add_seen(self, parent: Origin, fate: Fate, edit nodes: List<Node>) {
 
     bit = take_lowest(edit rest)
     place = start + (set & (bit - 1)).count_ones()
-    families.add_children(place, 1, fate.whole & bit != 0, edit nodes)
+    families.add_children(place, 1, fate.enclosed & bit != 0, edit nodes)
   }
 }
 

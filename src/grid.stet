@@ -70,10 +70,10 @@ pub fn Grid.around(points: [Point], precision: F64) -> Grid fails BadScan {
 
   Bounds { low, high } = bounds
   limit = F64(max_cell) * precision
-  if has_nan or not is_within(low, limit) or not is_within(high, limit) {
-    index = points.find_where(point => not is_within(point.position, limit))
+  if has_nan or not is_bounded_by(low, limit) or not is_bounded_by(high, limit) {
+    index = points.find_where(point => not is_bounded_by(point.position, limit))
       else panic("some point set those bounds")
-    is_finite = is_within(points[index].position, F64.max_value())
+    is_finite = is_bounded_by(points[index].position, F64.max_value())
     fail if is_finite { BadScan.too_far_out(index) } else { BadScan.not_finite(index) }
   }
 
@@ -288,7 +288,8 @@ inline fn cell_number(coordinate: F64, ruler: Ruler) -> Int {
   cell
 }
 
-pub fn is_within(position: Position, limit: F64) -> Bool {
+// Whether each coordinate is a number that's no farther from zero than a limit.
+pub fn is_bounded_by(position: Position, limit: F64) -> Bool {
   position.x.abs() <= limit and position.y.abs() <= limit and position.z.abs() <= limit
 }
 

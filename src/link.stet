@@ -6,8 +6,8 @@
 //   8 bytes   its size
 //   4 bytes   its checksum, which is its CRC-32C, scrambled by XXH32 if the version says so
 //
-// A chunk's checksum is kept in its parent, so a sound chunk from the wrong place or the wrong file
-// is refused too, and the header depends on all of the file.
+// A chunk's checksum is stored in its parent, so a sound chunk from the wrong place or the wrong
+// file is refused too, and the header depends on all of the file.
 
 import crc
 import xxh

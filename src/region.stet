@@ -40,10 +40,10 @@ pub fn first_covered(
   header: Header,
   work: Int,
 ) -> Region? {
-  is_whole = cubes.sum(cube => cube.count) == header.point_count()
+  has_every_point = cubes.sum(cube => cube.count) == header.point_count()
   var work_left = work
   for region in regions {
-    if is_whole or not region.may_have_gap(cubes, known, header.grid, edit work_left) {
+    if has_every_point or not region.may_have_gap(cubes, known, header.grid, edit work_left) {
       return region
     }
   }
@@ -113,7 +113,7 @@ fn Search.finds_gap(
   var rest = cubes
   for octant in 0..8 {
     child = moved(corner, octant, half)
-    size = rest.partition_point(cube => is_within(cube.corner, child, height - 1))
+    size = rest.partition_point(cube => is_in_cube(cube.corner, child, height - 1))
     halves = Bounds {
       low: by_octant(octant, part.low, middle),
       high: by_octant(octant, below, part.high),
@@ -184,7 +184,7 @@ fn moved(corner: Cell, octant: Int, distance: u32) -> Cell {
   }
 }
 
-fn is_within(cell: Cell, corner: Cell, height: Int) -> Bool {
+fn is_in_cube(cell: Cell, corner: Cell, height: Int) -> Bool {
   ((cell.x ^ corner.x) | (cell.y ^ corner.y) | (cell.z ^ corner.z)).bit_width() <= height
 }
 

@@ -31,12 +31,13 @@ pub spec fn reaches(start: u32, height: Int, low: u32, high: u32) -> Bool {
 
 // Whether the box has every cell of the cube.
 pub spec fn Shape.is_inside(self, box: CellBox) -> Bool {
-  is_within(@x, @height, box.low.x, box.high.x)
-    and is_within(@y, @height, box.low.y, box.high.y)
-    and is_within(@z, @height, box.low.z, box.high.z)
+  lies_between(@x, @height, box.low.x, box.high.x)
+    and lies_between(@y, @height, box.low.y, box.high.y)
+    and lies_between(@z, @height, box.low.z, box.high.z)
 }
 
-spec fn is_within(start: u32, height: Int, low: u32, high: u32) -> Bool {
+// Whether all of a cube's cells are from `low` to `high`, along one axis.
+spec fn lies_between(start: u32, height: Int, low: u32, high: u32) -> Bool {
   0 <= height <= 32 and low <= start and start | u32.wrap((u64(1) << height) - 1) <= high
 }
 

@@ -2,7 +2,7 @@
 
 import ./cube { Cube }
 import ./geometry { Bounds, Position, unit_scale }
-import ./grid { Cell, CellBox, Grid, greater, is_within, max_cell }
+import ./grid { Cell, CellBox, Grid, greater, is_bounded_by, max_cell }
 import ./planes { Plane, Planes, Share }
 
 pub const max_planes = 16
@@ -49,19 +49,19 @@ pub type Sight { grid: Grid, eye: Eye?, planes: Planes, scale: F64 }
 pub fn Sight.new(grid: Grid, eye: Eye?, planes: [Plane]) -> Sight fails BadCamera {
   (finite, limit) = (F64.max_value(), F64(max_cell) * grid.precision)
   if eye is some(Eye { position, cutoff }) {
-    if not is_within(position, finite) { fail :eye_not_finite }
-    if not is_within(position, limit) { fail :eye_too_far_out }
+    if not is_bounded_by(position, finite) { fail :eye_not_finite }
+    if not is_bounded_by(position, limit) { fail :eye_too_far_out }
     if not (0.0 <= cutoff <= finite) { fail :bad_cutoff }
   }
 
   if planes.size > max_planes { fail :too_many_planes }
   for index, Plane { position, direction } in planes {
-    if not (is_within(position, finite) and is_within(direction, finite)) {
+    if not (is_bounded_by(position, finite) and is_bounded_by(direction, finite)) {
       fail :plane_not_finite(index)
     }
 
-    if not is_within(position, limit) { fail :plane_too_far_out(index) }
-    if is_within(direction, 0.0) { fail :no_direction(index) }
+    if not is_bounded_by(position, limit) { fail :plane_too_far_out(index) }
+    if is_bounded_by(direction, 0.0) { fail :no_direction(index) }
   }
 
   Sight { grid, eye, planes: Planes.new(planes, grid.precision), scale: unit_scale(grid.precision) }

@@ -1,7 +1,7 @@
-// Keeps the parts of a file that a camera's view has reached. A tier is one level of one chunk.
+// Holds the parts of a file that a camera's view has reached. A tier is one level of one chunk.
 //
 // The cubes of a tier are at different distances from the eye, so they're split in different steps.
-// It's decoded whole when the first of them is, and kept until the last has been.
+// All of it is decoded when the first of them is, and it's held until the last has been.
 
 import parallel
 import ./chunk
@@ -24,9 +24,9 @@ pub const root_origin = Origin { tier: 0, place: 0 }
 
 pub inline fn Origin.next(self) -> Origin { Origin { ..self, place: @place + 1 } }
 
-// A cube in view. It's whole if the box and the planes keep all of it. At full depth, its origin
+// A cube in view. It's enclosed if the box and the planes keep all of it. At full depth, its origin
 // means nothing.
-pub data Node { cube: Cube, origin: Origin, step: Step, is_whole: Bool }
+pub data Node { cube: Cube, origin: Origin, step: Step, is_enclosed: Bool }
 
 const all_cells = CellBox {
   low: Cell { x: 0, y: 0, z: 0 },
@@ -81,7 +81,7 @@ pub inline fn Families.add_children(
   self,
   start: Size,
   size: Size,
-  is_whole: Bool,
+  is_enclosed: Bool,
   edit nodes: List<Node>,
 ) {
   claim nodes.size == old nodes.size + size
@@ -90,7 +90,7 @@ pub inline fn Families.add_children(
   for index in 0..size {
     (place, owner) = (start + index, owners[index])
     origin = Origin { tier: @first_tier + owner, place: u32(place - @firsts[owner]) }
-    nodes.push(Node { cube: @cube(place), origin, step: steps[index], is_whole })
+    nodes.push(Node { cube: @cube(place), origin, step: steps[index], is_enclosed })
   }
 }
 
@@ -116,7 +116,7 @@ simd fn Tier.of(take contents: Contents, steps: [Step]) -> Tier {
 }
 
 fn Tiers.contents(self, tier: u32) -> read Contents {
-  (@tiers[tier].contents else panic("a tier is kept until its last step")).value
+  (@tiers[tier].contents else panic("a tier is held until its last step")).value
 }
 
 pub inline fn Tiers.families(self, tier: u32) -> read Families {

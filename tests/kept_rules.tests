@@ -163,8 +163,8 @@ test "a box keeps the earlier cubes unless it has a new cell that's in none of t
       and not earlier.cubes.any(cube => holds(cloud, cube, cell))
   })
 
-  is_whole = earlier.cubes.sum(cube => cube.count) == points.size
+  has_every_point = earlier.cubes.sum(cube => cube.count) == points.size
   (kept, own) = (model.still_in_view(points, earlier.cubes, shot), shown(file, alone(file, shot)))
   expect shown(file, after(earlier, file, shot))
-    == if is_whole or not has_gap { model.stages_after(kept, own) } else { own }
+    == if has_every_point or not has_gap { model.stages_after(kept, own) } else { own }
 }

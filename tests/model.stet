@@ -56,7 +56,7 @@ pub fn sighting(points: [Point], shot: Shot) -> Sighting {
     if due.size > 0 { step = step.flat_map(node => shot.refined(node, power)) }
     if step.size > limit and step.size > budget { break }
     if step.size <= budget { (best, best_power) = (step, power) }
-    if step.count(node => shot.keeps_whole(node, last)) > budget { is_looking = false }
+    if step.count(node => shot.encloses(node, last)) > budget { is_looking = false }
   }
 
   cubes = shot.split_largest(best, best_power - 1).map(node => as_cube(node, origin))
@@ -123,7 +123,7 @@ fn Shot.split_largest(self, nodes: [Node], power: Int) -> List<Node> {
 }
 
 // A box that reaches the scan's last cell goes on past it.
-fn Shot.keeps_whole(self, node: Node, last: [Int; 3]) -> Bool {
+fn Shot.encloses(self, node: Node, last: [Int; 3]) -> Bool {
   end = by_axis(axis => min(far_cell(node)[axis], last[axis]))
   touches(node.low, node.low, @box)
     and touches(end, end, @box)
