@@ -2,11 +2,12 @@
 //
 // They keep none if some sum of multiples of them is negative all over the box. A few pivots of the
 // dual simplex method look for such a sum. Rounding can lead those astray, but only the test of the
-// sum gives the answer, and that allows for its own rounding.
+// sum gives the answer, and that allows for its own rounding (rounding.stet).
 
 import vectors { Vec3, vec3 }
 import ./geometry { Bounds, Position, unit_scale }
 import ./planes { Plane }
+import ./rounding { negligible, sum_slack, sum_underflow }
 
 // Says that `constant + factors.dot(place)` is at least 0, where each of the place's coordinates
 // goes from 0 to 1 across the box.
@@ -61,16 +62,6 @@ pub fn surely_keep_nothing(planes: [Plane], box: Bounds) -> Bool {
   false
 }
 
-// A term is rounded at most 12 times on its way into the test of a sum. This allows for 16.
-const slack = 8.0 * F64.epsilon()
-
-// Processors are very slow with numbers near the smallest F64, so any part of a direction that's
-// smaller than this is left out.
-const negligible = 1e-60
-
-// This is more than all that a row or a sum can lose by that, or by underflow.
-const lost = 100.0 * negligible
-
 // The row keeps a little more than the plane, so that no sum is negative only by rounding. It's
 // scaled by powers of two, so that nothing overflows and no row outweighs another.
 fn Row.of(plane: Plane, box: Bounds) -> Row {
@@ -79,8 +70,8 @@ fn Row.of(plane: Plane, box: Bounds) -> Row {
   direction =
     vector(plane.scaled().direction).map(part => if part.abs() < negligible { 0.0 } else { part })
   (terms, factors) = (start.scale(scale).times(direction), size.scale(scale).times(direction))
-  error = slack * total(terms.abs() + factors.abs()) + lost
-  weight = unit_scale(error / slack)
+  error = sum_slack * total(terms.abs() + factors.abs()) + sum_underflow
+  weight = unit_scale(error / sum_slack)
   Row { factors: factors.scale(weight), constant: (total(terms) + error) * weight }
 }
 
@@ -96,7 +87,7 @@ fn Row.plus(self, other: Row, times: F64) -> Row {
 // Whether it's negative all over the box.
 fn Row.is_negative(self) -> Bool {
   most = @constant + total(@factors.max(vec3(0.0, 0.0, 0.0)))
-  @factors.is_finite() and most.is_finite() and most < -lost
+  @factors.is_finite() and most.is_finite() and most < -sum_underflow
 }
 
 fn vector(position: Position) -> Vec3<F64> { vec3(position.x, position.y, position.z) }

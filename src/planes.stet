@@ -1,10 +1,11 @@
 // Decides what a view's cutting planes keep.
 //
-// A point that a plane keeps must never be lost to rounding, so each test leans toward keeping, by
-// a little more than its own error can be. Every operation also keeps its operands' order. So if a
-// corner passes, so does any corner that's farther forward, and a cube's children agree with it.
+// A point that a plane keeps must never be lost to rounding, so each test leans toward keeping
+// (rounding.stet). Every operation also preserves its operands' order. So if a corner passes, so
+// does any corner that's farther forward, and a cube's children agree with it.
 
 import ./geometry { Bounds, Position, unit_scale }
+import ./rounding { corner_underflow, headroom, raised, rounding_error }
 
 // It keeps what lies on it, or on the side that its direction points to. That can have any length.
 pub data Plane { position: Position, direction: Position }
@@ -23,10 +24,6 @@ pub fn Planes.new(planes: [Plane], precision: F64) -> Planes {
   }
 }
 
-// Processors are very slow with numbers near the smallest F64. Making directions this long keeps
-// even their smallest parts away from those.
-const headroom = 1.0.ldexp(200)
-
 pub fn Plane.scaled(self) -> Plane {
   Position { x, y, z } = @direction
   @times(unit_scale(max(x.abs(), max(y.abs(), z.abs()))))
@@ -37,16 +34,6 @@ pub fn Plane.reversed(self) -> Plane { @times(-1.0) }
 fn Plane.times(self, factor: F64) -> Plane {
   Position { x, y, z } = @direction
   Plane { ..self, direction: Position { x: x * factor, y: y * factor, z: z * factor } }
-}
-
-// Whether it's another plane, or that one moved forward along each axis that it moved on. Then it
-// keeps nothing that the other doesn't, even by rounding.
-pub fn Plane.is_in_front_of(self, other: Plane) -> Bool {
-  Plane { position, direction } = @scaled()
-  direction == other.scaled().direction
-    and (position.x - other.position.x) * direction.x.sign() >= 0.0
-    and (position.y - other.position.y) * direction.y.sign() >= 0.0
-    and (position.z - other.position.z) * direction.z.sign() >= 0.0
 }
 
 // Moves it back past each place in some bounds that it misses by only a rounding error, or by some
@@ -65,10 +52,6 @@ pub fn Plane.widened(self, bounds: Bounds, errors: F64 = 1.0) -> Plane {
   }
 
   Plane { ..self, position }
-}
-
-fn rounding_error(low: F64, high: F64, position: F64) -> F64 {
-  2.0 * slack * max(position - low, high - position) + slack * position.abs() + 5e-324
 }
 
 pub fn Planes.is_empty(self) -> Bool { @planes.is_empty() }
@@ -115,8 +98,8 @@ inline fn Planes.share_by(self, plane: Plane, bounds: Bounds) -> Share {
   x = @reach(low.x, high.x, position.x, direction.x)
   y = @reach(low.y, high.y, position.y, direction.y)
   z = @reach(low.z, high.z, position.z, direction.z)
-  if x.most + y.most + z.most < -underflow { return :nothing }
-  if x.least + y.least + z.least < -underflow { :some_of_it } else { :all_of_it }
+  if x.most + y.most + z.most < -corner_underflow { return :nothing }
+  if x.least + y.least + z.least < -corner_underflow { :some_of_it } else { :all_of_it }
 }
 
 // What one axis adds to a corner's distance in front of a plane.
@@ -128,15 +111,4 @@ inline fn Planes.reach(self, low: F64, high: F64, position: F64, direction: F64)
     least: raised((back - position) * @scale * direction),
     most: raised((front - position) * @scale * direction),
   }
-}
-
-// A term is rounded four times on its way into a sum. This allows for eight, so that it also covers
-// a point that's only kept by the rounding in a caller's own dot product.
-const slack = 4.0 * F64.epsilon()
-
-// This is more than all that a sum can lose to numbers that are too small for an F64.
-const underflow = 1e-300 * headroom
-
-inline fn raised(term: F64) -> F64 {
-  term * if term < 0.0 { 1.0 - slack } else { 1.0 + slack }
 }

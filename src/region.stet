@@ -1,14 +1,17 @@
 // Decides whether one view's cubes can stand in for another view without leaving a hole.
 //
 // They hold every point in their own region. So a point can only be missing where the new region
-// reaches out of that one, within the scan's bounds, and between the cubes.
+// reaches out of that one, within the scan's bounds, and between the cubes. rounding.stet says why
+// rounding can't hide such a place from the search.
 
+import ./boxes { just_below, overlap, part_in_octant, parts_outside, without_high_sides }
 import ./cube { Cube }
-import ./geometry { Bounds, Position }
+import ./geometry { Bounds }
 import ./grid { Cell, CellBox, Grid, Height }
 import ./header { Header }
 import ./implication { surely_keep_nothing }
 import ./planes { Plane, Planes }
+import ./touching { is_no_wider }
 
 // The places that a box and some planes keep, even if only by rounding. The box includes its sides,
 // which may be infinite.
@@ -16,15 +19,6 @@ pub data Region { box: Bounds, planes: List<Plane> }
 
 // Returns the box that has just the positions that are in some cells.
 pub fn box_of(cells: CellBox, grid: Grid) -> Bounds { without_high_sides(grid.bounds_of(cells)) }
-
-fn without_high_sides(bounds: Bounds) -> Bounds {
-  Bounds { ..bounds, high: next_to(bounds.high, -F64.infinity()) }
-}
-
-inline fn next_to(position: Position, toward: F64) -> Position {
-  Position { x, y, z } = position
-  Position { x: x.nextafter(toward), y: y.nextafter(toward), z: z.nextafter(toward) }
-}
 
 // Returns how much work it may take to rule out a hole in a picture of some cubes. Each cube of the
 // tree that's searched counts as one, and one more for each new plane that cuts it.
@@ -109,17 +103,12 @@ fn Search.finds_gap(
 
   half = u32(1) << (height - 1)
   middle = @grid.bounds_from(corner, F64(half)).high
-  below = next_to(middle, -F64.infinity())
+  below = just_below(middle)
   var rest = cubes
   for octant in 0..8 {
     child = moved(corner, octant, half)
     size = rest.partition_point(cube => is_in_cube(cube.corner, child, height - 1))
-    halves = Bounds {
-      low: by_octant(octant, part.low, middle),
-      high: by_octant(octant, below, part.high),
-    }
-
-    if overlap(part, halves) is some(own) {
+    if part_in_octant(part, octant, below, middle) is some(own) {
       if @finds_gap(child, height - 1, own, rest[..size], cutting, edit work_left) { return true }
     }
 
@@ -127,52 +116,6 @@ fn Search.finds_gap(
   }
 
   false
-}
-
-// Takes each coordinate from `high` if the octant is in the high half of that axis.
-inline fn by_octant(octant: Int, low: Position, high: Position) -> Position {
-  Position {
-    x: if octant & 1 != 0 { high.x } else { low.x },
-    y: if octant & 2 != 0 { high.y } else { low.y },
-    z: if octant & 4 != 0 { high.z } else { low.z },
-  }
-}
-
-// Whether some planes are rounded just as an earlier one was, and keep no more than it. Once they
-// were widened, they'd seem to reach past it wherever they touch it.
-fn is_no_wider(planes: [Plane], side: Plane, box: Bounds) -> Bool {
-  if planes.any(plane => plane.is_in_front_of(side)) { return true }
-
-  // A view that narrows touches the earlier planes at its eye. One that's as thin as a section
-  // could come within a rounding error of places that are far behind the eye.
-  at_eye = planes.filter(plane => plane.position == side.position)
-  is_narrower(at_eye.map(plane => plane.direction), side.direction)
-    and is_implied(side.widened(box, errors: 1000.0), at_eye, box)
-}
-
-// Takes the directions of planes that all go through zero, and returns whether `outer` keeps all
-// that the others do, with room for rounding. That's the same at any scale, so this only looks at
-// a shell around zero. The shell leaves out any axis that all of the planes run along.
-fn is_narrower(directions: [Position], outer: Position) -> Bool {
-  zero = Position { x: 0.0, y: 0.0, z: 0.0 }
-  planes = directions.map(direction => Plane { position: zero, direction })
-  reach = Position {
-    x: if outer.x != 0.0 or directions.any(own => own.x != 0.0) { 2.0 } else { 0.0 },
-    y: if outer.y != 0.0 or directions.any(own => own.y != 0.0) { 2.0 } else { 0.0 },
-    z: if outer.z != 0.0 or directions.any(own => own.z != 0.0) { 2.0 } else { 0.0 },
-  }
-
-  parts_outside(around_zero(Position { x: 1.0, y: 1.0, z: 1.0 }), around_zero(reach))
-    .all(part => is_implied(Plane { position: zero, direction: outer }, planes, part))
-}
-
-fn around_zero(high: Position) -> Bounds {
-  Bounds { low: Position { x: -high.x, y: -high.y, z: -high.z }, high }
-}
-
-// Whether a side keeps all of a box that some planes keep, even if they only do so by rounding.
-fn is_implied(side: Plane, planes: [Plane], box: Bounds) -> Bool {
-  surely_keep_nothing(planes.map(plane => plane.widened(box)) + [side.reversed()], box)
 }
 
 // Moves a cube's corner along the axes on which an octant is in the high half.
@@ -186,28 +129,4 @@ fn moved(corner: Cell, octant: Int, distance: u32) -> Cell {
 
 fn is_in_cube(cell: Cell, corner: Cell, height: Int) -> Bool {
   ((cell.x ^ corner.x) | (cell.y ^ corner.y) | (cell.z ^ corner.z)).bit_width() <= height
-}
-
-fn overlap(a: Bounds, b: Bounds) -> Bounds? {
-  low = Position { x: max(a.low.x, b.low.x), y: max(a.low.y, b.low.y), z: max(a.low.z, b.low.z) }
-  high = Position {
-    x: min(a.high.x, b.high.x),
-    y: min(a.high.y, b.high.y),
-    z: min(a.high.z, b.high.z),
-  }
-
-  if low.x <= high.x and low.y <= high.y and low.z <= high.z { Bounds { low, high } } else { none }
-}
-
-// Returns the part of a finite box that's past each side of another, where there is one.
-fn parts_outside(inner: Bounds, box: Bounds) -> List<Bounds> {
-  (below, above) = (next_to(inner.low, -F64.infinity()), next_to(inner.high, F64.infinity()))
-  [
-    Bounds { ..box, high: Position { ..box.high, x: below.x } },
-    Bounds { ..box, high: Position { ..box.high, y: below.y } },
-    Bounds { ..box, high: Position { ..box.high, z: below.z } },
-    Bounds { ..box, low: Position { ..box.low, x: above.x } },
-    Bounds { ..box, low: Position { ..box.low, y: above.y } },
-    Bounds { ..box, low: Position { ..box.low, z: above.z } },
-  ].filter_map(part => overlap(part, box))
 }

@@ -1,5 +1,6 @@
 import ../tests/helpers/shorthand { at }
 import ./cube
+import ./geometry { Position }
 import ./grid { Axis }
 
 // A flat scan of 100 points, which is 16 by 8 cells.
@@ -87,6 +88,17 @@ test "a wedge that's as thin as a rounding error reaches behind its edge" {
   })
 
   expect answers == [false, false, true]
+}
+
+test "a narrowing wedge is recognized at half a degree wide, but not at a tenth" {
+  eye = at(8.0, 3.0)
+  answers = [0.1, 0.5].map(degrees => {
+    width = (degrees / 2.0).to_radians().tan()
+    cut_by(eye, [at(width, 1.0), at(width, -1.0)])
+      .is_covered_by([], cut_by(eye, [at(1.0, 0.0)]), flat)
+  })
+
+  expect answers == [false, true]
 }
 
 test "cubes cover what they overhang, unless there's a gap between them" {
