@@ -20,8 +20,7 @@ import ./src/header { Header }
 import ./src/link
 import ./src/planes as cutting
 import ./src/query as queries
-import ./src/region { Region }
-import ./src/sight { Sight }
+import ./src/viewpoint { Viewpoint }
 
 pub type Position = geometry.Position
 pub type Color = geometry.Color
@@ -33,13 +32,13 @@ pub type Height = grid.Height
 pub type Count = cube.Count
 pub type Chunking = encoder.Chunking
 pub type ChunkLevels = header.ChunkLevels
-pub type Eye = sight.Eye
+pub type Eye = viewpoint.Eye
 pub type Plane = cutting.Plane
 pub type Query = queries.Query
 pub type ByteRange = link.ByteRange
 pub type BadScan = grid.BadScan
 pub type BadFile = damage.BadFile
-pub type BadCamera = sight.BadCamera
+pub type BadCamera = viewpoint.BadCamera
 pub type DifferentFile = queries.DifferentFile
 
 // How many bytes `open` needs from the start of a file.
@@ -166,19 +165,17 @@ pub fn Cloud.query_from(
   @plain_camera().query_from(earlier, box, budget, search_limit)
 }
 
-fn Cloud.plain_camera(self) -> Camera {
-  Camera { header: @header, sight: Sight.plain(@header.grid), planes: [] }
-}
+fn Cloud.plain_camera(self) -> Camera { Camera { header: @header, viewpoint: Viewpoint.plain() } }
 
 // A cloud as it's seen from an eye, or cut by planes, or both. It has each of the cloud's ways of
 // asking for a view.
-pub type Camera { header: Header, sight: Sight, planes: List<Plane> }
+pub type Camera { header: Header, viewpoint: Viewpoint }
 
 // With an eye, a view is finer where its cubes look larger. It leaves out any cube that's wholly
 // behind one of the planes, of which there can be 16. This reads nothing, so make one for each
 // frame.
 pub fn Cloud.camera(self, eye: Eye? = none, planes: [Plane] = []) -> Camera fails BadCamera {
-  Camera { header: @header, sight: Sight.new(@header.grid, eye, planes), planes }
+  Camera { header: @header, viewpoint: Viewpoint.new(eye, planes, @precision()) }
 }
 
 // Does what `Cloud.view` does, through the camera.
@@ -215,7 +212,7 @@ pub fn Camera.query(self, box: Bounds, budget: Size, search_limit: Int? = none) 
 
   Bounds { low, high } = box
   if not (low.x <= high.x and low.y <= high.y and low.z <= high.z) { fail BadBox {} }
-  queries.start(@header, @sight, Region { box, planes: @planes }, budget, search_limit)
+  queries.start(@header, @viewpoint, box, budget, search_limit)
 }
 
 // Does what `Cloud.query_from` does.
@@ -229,5 +226,5 @@ pub fn Camera.query_from(
   claim if succeeds { result.budget == budget }
 
   alone = @query(box, budget, search_limit)
-  queries.start_from(alone, earlier, @sight, Region { box, planes: @planes })
+  queries.start_from(alone, earlier, @viewpoint, box)
 }

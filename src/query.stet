@@ -12,11 +12,13 @@ import ./cube { Cube, points_in }
 import ./damage { BadFile }
 import ./descent { Descent, Outcome }
 import ./frontier { Frontier }
+import ./geometry { Bounds }
 import ./header { Header }
 import ./link { ByteRange }
 import ./region { Region, box_of, first_covered, work_limit }
 import ./shape { is_boundless }
 import ./sight { Sight }
+import ./viewpoint { Viewpoint }
 
 // A view that's being refined. It does no reading itself: fetch the ranges that `wanted` returns,
 // in any way and any order, and pass them to `refine`. `cubes` can be drawn at any time.
@@ -83,29 +85,31 @@ pub spec fn as_if_alone(query: Query) -> Query {
   Query { ..query, cubes: own.cubes, region: own.region, hidden: none }
 }
 
-// Starts with a view of just the root. `asked` has the sight's planes.
+// Starts with a view of just the root.
 pub fn start(
   header: Header,
-  sight: Sight,
-  asked: Region,
+  viewpoint: Viewpoint,
+  box: Bounds,
   budget: Size,
   given_limit: Int?,
 ) -> Query {
   claim result.budget == budget and result.hidden is none
   claim if budget > 0
-      and sight.is_plain()
-      and header.grid.cells_in(asked.box) is some(cells)
+      and viewpoint.is_plain()
+      and header.grid.cells_in(box) is some(cells)
       and is_boundless(cells) {
     leaves_nothing_out(result) and points_held(result) == header.point_count()
   }
 
   search_limit = max(given_limit else max(1_000_000, 4 * budget), budget)
+  asked = Region { box, planes: viewpoint.planes }
   empty = Query { budget, search_limit, cubes: [], pending: none, header, region: asked }
   root = header.root else return empty
-  cells = header.grid.cells_in(asked.box) else return empty
+  cells = header.grid.cells_in(box) else return empty
+  sight = Sight.new(header.grid, viewpoint)
   if budget == 0 or sight.misses_the_scan() { return empty }
 
-  pending = if sight.is_plain() {
+  pending = if viewpoint.is_plain() {
     Descent.first(header, cells).map(band => Pending.band(band))
   } else {
     Frontier.first(header, sight, cells).map(step => Pending.step(step))
@@ -126,8 +130,8 @@ DifferentFile is Shown {
 }
 
 // Makes a new query show those of an earlier one's cubes that are in view, unless they'd be over
-// its budget or might leave a hole. `sight` and `asked` are what it was started with.
-pub fn start_from(take query: Query, earlier: Query, sight: Sight, asked: Region) -> Query
+// its budget or might leave a hole. `viewpoint` and `box` are what it was started with.
+pub fn start_from(take query: Query, earlier: Query, viewpoint: Viewpoint, box: Bounds) -> Query
     fails DifferentFile {
   proved require query.hidden is none
   claim fails == (earlier.header != old query.header)
@@ -141,12 +145,13 @@ pub fn start_from(take query: Query, earlier: Query, sight: Sight, asked: Region
   header = query.header
   if earlier.header != header { fail DifferentFile {} }
   if query.is_done() { return query }
-  cells = header.grid.cells_in(asked.box) else panic("it would be done if its box missed the scan")
+  cells = header.grid.cells_in(box) else panic("it would be done if its box missed the scan")
 
   // An earlier plane may keep all of the box, and yet cut the cells at its sides.
-  regions: List<Region> = [query.region, asked]
+  regions: List<Region> = [query.region, Region { ..query.region, box }]
   work = work_limit(earlier.cubes.size)
   covered = first_covered(regions, earlier.cubes, earlier.region, header, work) else return query
+  sight = Sight.new(header.grid, viewpoint)
   kept = parallel.filter(earlier.cubes, own => sight.share_of(own, cells) is not :nothing)
   if kept.size > query.budget { return query }
 

@@ -1,11 +1,16 @@
 import random { Rng }
 import ../tests/helpers/shorthand { at }
 import ../tests/plain
-import ./grid { Axis }
+import ./grid { Axis, max_cell }
+import ./planes { Plane }
 
 fn grid_of(precision: F64, first: Int = 0) -> Grid {
   axis = Axis { first, span: u32.max_value() }
   Grid { precision, is_centered: false, x: axis, y: axis, z: axis }
+}
+
+fn sight_of(cells: Grid, eye: Eye, planes: [Plane]) -> Sight {
+  Sight.new(cells, Viewpoint.new(eye, planes, cells.precision))
 }
 
 fn cube_at(x: u32, y: u32, z: u32, height: u8) -> Cube {
@@ -17,7 +22,7 @@ test "a cube's apparent size is its width over its distance, which is at least t
   sizes = [at(1.0, 4.0, 2.0), at(11.0, 16.0, 4.0), at(3.0, 9.0, 1.0), at(5.0, 9.0, 1.0)].map(
     eye => {
       position = at(eye.x * unit, eye.y * unit, eye.z * unit)
-      Sight.new(grid_of(unit), Eye { position }, []).apparent_size(cube_at(4, 8, 0, 2))
+      sight_of(grid_of(unit), Eye { position }, []).apparent_size(cube_at(4, 8, 0, 2))
     }
   )
 
@@ -28,12 +33,12 @@ test "a step splits the cubes that look larger than both its power and the cutof
   // Their apparent sizes are 2, 1, 1/2, 1/3 and 1/4.
   cubes = [u32(0), 2, 4, 6, 8].map(x => cube_at(x, 0, 0, 1))
   eye = Eye { position: at(0.0, 0.0, 0.0) }
-  sight = Sight.new(grid_of(1.0), eye, [])
+  sight = sight_of(grid_of(1.0), eye, [])
   steps = cubes.map(own => sight.step_of(own))
   expect steps.map(step => Int(steps[0] - step)) == [0, 1, 2, 2, 3]
   expect sight.step_of(cube_at(0, 0, 0, 0)) == unsplit
 
-  blurred = Sight.new(grid_of(1.0), Eye { ..eye, cutoff: 0.5 }, [])
+  blurred = sight_of(grid_of(1.0), Eye { ..eye, cutoff: 0.5 }, [])
   expect cubes.map(own => blurred.step_of(own)) == [steps[0], steps[1], unsplit, unsplit, unsplit]
 }
 
@@ -53,7 +58,7 @@ test "on any path down the tree, steps come in order, and shares agree" (seed: u
   cells = Grid { ..grid_of(precision, rng.between(-1, 1) * max_cell), is_centered: rng.chance(0.5) }
   direction = at(rng.float() - 0.5, rng.float() - 0.5, 0.1)
   plane = Plane { position: somewhere(edit rng, cells), direction }
-  sight = Sight.new(cells, Eye { position: somewhere(edit rng, cells) }, [plane])
+  sight = sight_of(cells, Eye { position: somewhere(edit rng, cells) }, [plane])
   box = CellBox {
     low: Cell { x: 1, y: 0, z: 0 },
     high: Cell { x: 1 << 31, y: 1 << 31, z: 1 << 31 },
@@ -71,28 +76,5 @@ test "on any path down the tree, steps come in order, and shares agree" (seed: u
     }
 
     parent = children[if rng.chance(0.9) { 0 } else { rng.below(8) }]
-  }
-}
-
-test "each refusal gives its reason, and the plane that's at fault" {
-  cells = grid_of(0.5)
-  (zero, up, edge) = (at(0.0, -0.0, 0.0), at(0.0, 0.0, 1.0), at(0.0, (-1.0).ldexp(49), 0.0))
-  beyond = Position { ..edge, y: edge.y - 0.125 }
-  odd = at(0.0, 0.0, each(F64.nan(), F64.infinity(), -F64.infinity()))
-  sound = Plane { position: edge, direction: up }
-  expect not Sight.new(cells, Eye { position: edge }, List.filled(16, sound)).is_plain()
-
-  expect Sight.new(cells, Eye { position: odd }, []) fails :eye_not_finite
-  expect Sight.new(cells, Eye { position: beyond }, []) fails :eye_too_far_out
-  expect Sight.new(cells, Eye { position: zero, cutoff: odd.z }, []) fails :bad_cutoff
-  expect Sight.new(cells, Eye { position: zero, cutoff: -5e-324 }, []) fails :bad_cutoff
-  expect Sight.new(cells, none, List.filled(17, sound)) fails :too_many_planes
-  for (plane, reason) in [
-    (Plane { position: odd, direction: up }, BadCamera.plane_not_finite(1)),
-    (Plane { position: zero, direction: odd }, BadCamera.plane_not_finite(1)),
-    (Plane { position: beyond, direction: up }, BadCamera.plane_too_far_out(1)),
-    (Plane { position: zero, direction: zero }, BadCamera.no_direction(1)),
-  ] {
-    expect Sight.new(cells, none, [sound, plane, plane]) fails found and found == reason
   }
 }

@@ -2,6 +2,7 @@ import random
 import ../tests/plain
 import ./encoder { Chunking }
 import ./geometry { Color, Point, Position }
+import ./viewpoint { Viewpoint }
 
 fn scattered(edit rng: random.Rng) -> List<Point> {
   List.filled_by(rng.between(2, 60), n => Point {
@@ -15,7 +16,7 @@ test "cubes can be split in any order, and no chunk is wanted twice" (seed: u64)
   chunking = Chunking { levels: rng.between(1, 7), cubes: rng.between(1, 12) }
   file = encoder.encode(scattered(edit rng), 1.0, chunking)
   start = Header.parse(file)
-  plain_sight = Sight.new(start.grid, none, [])
+  plain_sight = Sight.new(start.grid, Viewpoint.plain())
   var tiers = Tiers.new(start, plain_sight), fetched = List<ByteRange>()
   var cubes: List<(Cube, Origin)> = [(start.root else panic("it has points"), root_origin)]
   while cubes.any(((own, _)) => own.height > 0) {
@@ -54,7 +55,7 @@ test "with no eye, a tier is dropped as soon as its level has been split" {
   var rng = random.new(1)
   file = encoder.encode(scattered(edit rng), 1.0, Chunking {})
   start = Header.parse(file)
-  plain_sight = Sight.new(start.grid, none, [])
+  plain_sight = Sight.new(start.grid, Viewpoint.plain())
   var tiers = Tiers.new(start, plain_sight)
   tiers.ask_for([0])
   tiers.receive(link.bytes_at(file, tiers.wanted()), plain_sight)
