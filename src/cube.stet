@@ -30,6 +30,14 @@ pub const blank = Cube {
   count: 1,
 }
 
+// Makes a list ready for a view of some size to be written over it.
+pub fn resize(edit cubes: List<Cube>, size: Size) {
+  claim cubes.size == size
+
+  cubes.grow_to(size, blank)
+  cubes.truncate(size)
+}
+
 pub fn bounds(cube: Cube, grid: Grid) -> Bounds { grid.bounds_of(cube.cells()) }
 
 // A position in a cell is inside the bounds that a caller is given for that cell's cube.

@@ -5,7 +5,7 @@
 // levels.
 
 import parallel
-import ./cube { Cube }
+import ./cube { Cube, resize }
 import ./damage { BadFile }
 import ./fates { Candidate, Fate, cubes_after, size_after, step_size, total_after }
 import ./grid { CellBox }
@@ -80,11 +80,34 @@ pub fn Frontier.wanted(self) -> List<ByteRange> { @tiers.wanted() }
 
 // What a round of chunks leads to. If the next frontier fits the budget, it's the best view so far.
 // Otherwise `ending` is, and if there's none, the best is from an earlier round.
-pub data Outcome { ending: Nodes? = none, next: Frontier? = none }
+data Outcome { ending: Nodes? = none, next: Frontier? = none }
 
-// Takes the bytes of each wanted chunk, and goes through steps until one needs more. It works on a
-// copy, so that a failure changes nothing.
-pub fn Frontier.read(self, chunks: [[u8]], budget: Size, search_limit: Int) -> Outcome
+// Takes the bytes of each wanted chunk, and returns the step that's next. If the view ends before
+// that, even for now, it's written in `cubes`.
+pub fn Frontier.read(
+  self,
+  chunks: [[u8]],
+  budget: Size,
+  search_limit: Int,
+  edit cubes: List<Cube>,
+) -> Frontier? fails BadFile {
+  proved require cubes.size <= budget <= search_limit
+  claim cubes.size <= budget
+  claim if fails { cubes == old cubes }
+  claim if succeeds and result is some(next) { next.nodes.count() <= search_limit }
+
+  Outcome { ending, next } = @take_steps(chunks, budget, search_limit)
+  if ending is some(nodes) {
+    resize(edit cubes, nodes.size())
+    nodes.write(edit cubes)
+  }
+
+  next
+}
+
+// Goes through steps until one needs more chunks. It works on a copy, so that a failure changes
+// nothing.
+fn Frontier.take_steps(self, chunks: [[u8]], budget: Size, search_limit: Int) -> Outcome
     fails BadFile {
   proved require budget <= search_limit
   claim if succeeds and result.ending is some(nodes) { nodes.count() <= budget }

@@ -1,20 +1,17 @@
-// Goes down the tree inside a box, to the deepest level that fits a budget.
+// A view that's loaded in stages, which may start by showing an earlier query's cubes.
 //
-// A coarse cube can touch the box while its points lie outside, so a level that doesn't fit may
-// have one below it that does. A query looks ahead for that, through levels of up to its search
-// limit. With an eye, steps take the place of levels.
-//
-// A query that starts from an earlier one does just what it would alone, behind that one's cubes.
+// progress.stet finds the query's own view. While earlier cubes are being reused, that goes on just
+// as it would alone, out of sight.
 
 import parallel
-import ./chunk { points_under, shown_by }
+import ./bands { Bands }
 import ./cube { Cube, points_in }
 import ./damage { BadFile }
-import ./descent { Descent, Outcome }
 import ./frontier { Frontier }
 import ./geometry { Bounds }
 import ./header { Header }
 import ./link { ByteRange }
+import ./progress { Progress, by_bands, by_steps }
 import ./region { Region, box_of, first_covered, work_limit }
 import ./shape { is_boundless }
 import ./sight { Sight }
@@ -25,64 +22,35 @@ import ./viewpoint { Viewpoint }
 pub type Query {
   pub readonly budget: Size,
   search_limit: Int,
-  pub readonly cubes: List<Cube>,  // The view so far, in tree order.
-  pending: Pending?,
-  growth: F64 = 1.0,  // How many times more cubes were in view after the last band than before it.
   header: Header,
-  region: Region,           // Unless the budget is 0, `cubes` hold each point that's in here.
-  hidden: Picture? = none,  // Its own view so far, while `cubes` are an earlier query's.
+  progress: Progress,
+
+  // These two are always what it shows, whether that's its own view or an earlier query's.
+  pub readonly cubes: List<Cube>,  // The view so far, in tree order.
+  region: Region,  // Unless the budget is 0, `cubes` hold each point that's in here.
+
+  // Its own view so far, while it's reusing an earlier query's. Once it shows this, it never goes
+  // back.
+  waiting: Picture? = none,
 }
   claim @cubes.size <= @budget <= @search_limit
+  claim @progress.keeps_to(@budget, @search_limit)
 
   // An earlier query's cubes are only shown until it has as many of its own, or is done.
-  claim if @hidden is some(own) { own.cubes.size < @cubes.size and @pending is not none }
-
-  // No band is read for more cubes than the search limit, and a whole scan is never looked through.
-  claim if @pending is some(:band(band)) {
-    shown_by(band.branches) <= if is_boundless(band.box) { @budget } else { @search_limit }
-  }
-
-  claim if @pending is some(:step(step)) { step.nodes.count() <= @search_limit }
+  claim if @waiting is some(own) { own.cubes.size < @cubes.size and @progress is not :done }
 
 // Some cubes, and a region in which they hold each point.
 type Picture { cubes: List<Cube>, region: Region }
 
-// A view with an eye or planes goes by steps, and any other by bands.
-type Pending = band(Descent) | step(Frontier)
-
-// Returns how many cubes are in view before the next chunks are read.
-fn Pending.shown(self) -> Size {
-  match self {
-    :band(band) => band.shown()
-    :step(step) => step.nodes.size()
-  }
-}
-
-pub spec fn leaves_nothing_out(query: Query) -> Bool {
-  query.pending is none or (query.pending is some(:band(band)) and is_boundless(band.box))
-}
-
-spec fn is_looking_ahead(query: Query) -> Bool {
-  match query.pending {
-    some(:band(band)) => shown_by(band.branches) > query.budget
-    some(:step(step)) => step.nodes.count() > query.budget
-    none => false
-  }
-}
+pub spec fn leaves_nothing_out(query: Query) -> Bool { query.progress.leaves_nothing_out() }
 
 // How many points the cubes in view hold, if the box leaves nothing out.
-pub spec fn points_held(query: Query) -> Int {
-  if query.pending is some(:band(band)) {
-    points_under(band.branches)
-  } else {
-    points_in(query.cubes)
-  }
-}
+pub spec fn points_held(query: Query) -> Int { query.progress.points_held(query.cubes) }
 
 // Returns the query as it would be if it hadn't started from an earlier one.
 pub spec fn as_if_alone(query: Query) -> Query {
-  own = query.hidden else return query
-  Query { ..query, cubes: own.cubes, region: own.region, hidden: none }
+  own = query.waiting else return query
+  Query { ..query, cubes: own.cubes, region: own.region, waiting: none }
 }
 
 // Starts with a view of just the root.
@@ -93,7 +61,7 @@ pub fn start(
   budget: Size,
   given_limit: Int?,
 ) -> Query {
-  claim result.budget == budget and result.hidden is none
+  claim result.budget == budget and result.waiting is none
   claim if budget > 0
       and viewpoint.is_plain()
       and header.grid.cells_in(box) is some(cells)
@@ -103,21 +71,21 @@ pub fn start(
 
   search_limit = max(given_limit else max(1_000_000, 4 * budget), budget)
   asked = Region { box, planes: viewpoint.planes }
-  empty = Query { budget, search_limit, cubes: [], pending: none, header, region: asked }
+  empty = Query { budget, search_limit, header, progress: :done, cubes: [], region: asked }
   root = header.root else return empty
   cells = header.grid.cells_in(box) else return empty
   sight = Sight.new(header.grid, viewpoint)
   if budget == 0 or sight.misses_the_scan() { return empty }
 
-  pending = if viewpoint.is_plain() {
-    Descent.first(header, cells).map(band => Pending.band(band))
+  progress = if viewpoint.is_plain() {
+    by_bands(Bands.first(header, cells))
   } else {
-    Frontier.first(header, sight, cells).map(step => Pending.step(step))
+    by_steps(Frontier.first(header, sight, cells))
   }
 
   // A view has all of each cell that its box touches.
   region = Region { ..asked, box: box_of(cells, header.grid) }
-  Query { budget, search_limit, cubes: [root], pending, header, region }
+  Query { budget, search_limit, header, progress, cubes: [root], region }
 }
 
 // A query's cubes only mean anything in the file that they're from.
@@ -133,7 +101,7 @@ DifferentFile is Shown {
 // its budget or might leave a hole. `viewpoint` and `box` are what it was started with.
 pub fn start_from(take query: Query, earlier: Query, viewpoint: Viewpoint, box: Bounds) -> Query
     fails DifferentFile {
-  proved require query.hidden is none
+  proved require query.waiting is none
   claim fails == (earlier.header != old query.header)
   claim if succeeds { identical(as_if_alone(result), old query) }
 
@@ -152,43 +120,19 @@ pub fn start_from(take query: Query, earlier: Query, viewpoint: Viewpoint, box: 
   work = work_limit(earlier.cubes.size)
   covered = first_covered(regions, earlier.cubes, earlier.region, header, work) else return query
   sight = Sight.new(header.grid, viewpoint)
-  kept = parallel.filter(earlier.cubes, own => sight.share_of(own, cells) is not :nothing)
-  if kept.size > query.budget { return query }
+  reused = parallel.filter(earlier.cubes, own => sight.share_of(own, cells) is not :nothing)
+  if not (query.cubes.size < reused.size <= query.budget) { return query }
 
-  query.show_kept(Picture { cubes: kept, region: covered })
-  query
-}
-
-// Shows an earlier query's cubes in place of its own, if it has fewer and isn't done.
-fn Query.show_kept(edit self, take kept: Picture?) {
-  proved require @hidden is none, if kept is some(picture) { picture.cubes.size <= @budget }
-
-  picture = take kept else return
-  if @cubes.size < picture.cubes.size and not @is_done() { @hidden = @swap_picture(picture) }
-}
-
-// Undoes that, and returns what it was showing of the earlier query's.
-fn Query.show_own(edit self) -> Picture? { @swap_picture(try @hidden.take()) }
-
-fn Query.swap_picture(edit self, take picture: Picture) -> Picture {
-  proved require @hidden is none, picture.cubes.size <= @budget
-
-  Picture { cubes, region } = take picture
-  Picture { cubes: replace(edit @cubes, cubes), region: replace(edit @region, region) }
+  own = Picture { cubes: query.cubes, region: query.region }
+  Query { ..query, cubes: reused, region: covered, waiting: own }
 }
 
 // Whether the view is as good as the budget allows.
-pub fn Query.is_done(self) -> Bool { @pending is none }
+pub fn Query.is_done(self) -> Bool { @progress is :done }
 
 // Returns the chunks that the next `refine` needs, in the file's order. There are none once it's
 // done.
-pub fn Query.wanted(self) -> List<ByteRange> {
-  match @pending {
-    some(:band(band)) => band.wanted()
-    some(:step(step)) => step.wanted()
-    none => []
-  }
-}
+pub fn Query.wanted(self) -> List<ByteRange> { @progress.wanted() }
 
 // Takes the bytes of each wanted range, in that order, and reads as far as they go. While the query
 // looks ahead, its view stays the same until it finds a finer one. If this fails, the query is
@@ -201,22 +145,19 @@ pub fn Query.refine(edit self, chunks: [List<u8>]) fails BadFile {
     leaves_nothing_out(self) and points_held(self) == points_held(old self)
   }
 
-  claim if fails and is_looking_ahead(old self) { @cubes == old @cubes }
+  claim if fails and (old @progress).is_looking_ahead(@budget) { @cubes == old @cubes }
 
   if @is_done() { return }
   if chunks.size != @wanted().size { fail :truncated }
 
-  kept = @show_own()
+  edit own_cubes = if edit @waiting is some(own) { own.cubes } else { @cubes }
+  bytes = chunks.map(chunk => chunk[..])
+  @progress.advance(bytes, @budget, @search_limit, edit own_cubes, shows_progress: true)
 
-  // A failure leaves the same band pending, so its roots are the view as it was, if they fit.
-  @advance(chunks.map(bytes => bytes[..]), shows_progress: true) catch reason {
-    @show_pending()
-    @show_kept(kept)
-    fail reason
+  has_caught_up = own_cubes.size >= @cubes.size or @progress is :done
+  if has_caught_up and take @waiting.take() is some(own) {
+    (@cubes, @region) = (own.cubes, own.region)
   }
-
-  @show_pending()
-  @show_kept(kept)
 }
 
 // Does all of the refining that's left, calling `fetch` for each chunk, and returns the last view.
@@ -225,13 +166,15 @@ pub fn Query.finish<E>(take self, fetch: fn(ByteRange) -> List<u8> fails E | Bad
   claim if succeeds { result.size <= old @budget }
   claim if succeeds and leaves_nothing_out(old self) { points_in(result) == points_held(old self) }
 
-  _ = @show_own()
-  while not @is_done() {
-    chunks = @wanted().map(range => fetch(range))
-    @advance(chunks.map(bytes => bytes[..]), shows_progress: false)
+  (budget, search_limit) = (@budget, @search_limit)
+  var (progress, cubes) = @own_part()
+  while progress is not :done {
+    chunks = progress.wanted().map(range => fetch(range))
+    bytes = chunks.map(chunk => chunk[..])
+    progress.advance(bytes, budget, search_limit, edit cubes, shows_progress: false)
   }
 
-  take @cubes
+  cubes
 }
 
 // Does the same from a file that's in memory, without copying its chunks.
@@ -241,88 +184,23 @@ pub fn finish_in(take query: Query, file: [u8]) -> List<Cube> fails BadFile {
     points_in(result) == points_held(old query)
   }
 
-  _ = query.show_own()
-  while not query.is_done() {
+  Query { budget, search_limit, .. } = query
+  var (progress, cubes) = query.own_part()
+  while progress is not :done {
     // No band loses a point or makes one up.
     invariant if leaves_nothing_out(old query) {
-      leaves_nothing_out(query) and points_held(query) == points_held(old query)
+      progress.leaves_nothing_out() and progress.points_held(cubes) == points_held(old query)
     }
 
-    query.advance(link.bytes_at(file, query.wanted()), shows_progress: false)
+    bytes = link.bytes_at(file, progress.wanted())
+    progress.advance(bytes, budget, search_limit, edit cubes, shows_progress: false)
   }
 
-  take query.cubes
+  cubes
 }
 
-// Reads the wanted chunks. If that leaves a band or a step pending that fits the budget, `cubes` is
-// left with anything in it, and otherwise with the best view so far.
-fn Query.advance(edit self, chunks: [[u8]], shows_progress: Bool) fails BadFile {
-  proved require @hidden is none
-  claim @budget == old @budget and @hidden is none
-  claim if leaves_nothing_out(old self) {
-    leaves_nothing_out(self) and points_held(self) == points_held(old self)
-  }
-
-  claim if fails { identical(@pending, old @pending) }
-  claim if fails and is_looking_ahead(old self) { @cubes == old @cubes }
-
-  if @pending is some(:step(step)) {
-    frontier.Outcome { ending, next } = step.read(chunks, @budget, @search_limit)
-    if ending is some(nodes) {
-      resize(edit @cubes, nodes.size())
-      nodes.write(edit @cubes)
-    }
-
-    @pending = if take next is some(own) { :step(own) } else { none }
-    return
-  }
-
-  some(:band(band)) = @pending else return
-  bytes = chunks.sum(own => own.size)
-
-  // While it looks ahead, nothing but `cubes` has the view, so that has to outlast a failure.
-  is_looking = band.shown() > @budget
-
-  // The view usually grows a little less than it last did. Each cube takes at least a bit.
-  guess = (F64(band.shown()) * @growth.pow(0.8)).to_int_clamped(0, min(@budget, 8 * bytes))
-  is_near_budget = 4 * guess >= @budget
-  if is_near_budget { @cubes.reserve_exact(@budget - @cubes.size) }
-  is_needed = shows_progress or is_near_budget or band.bottom() == 0
-  room = if is_needed and not is_looking { guess } else { 0 }
-  (budget, search_limit) = (@budget, @search_limit)
-  Outcome { ending, below } = band.read(chunks, budget, search_limit, edit @cubes, room)
-  if take ending is some(finer) {
-    var cubes = if is_looking { List<Cube>() } else { replace(edit @cubes, []) }
-    resize(edit cubes, finer.size())
-    finer.write(edit cubes)
-    @cubes = cubes
-  }
-
-  if below is some(next) { @growth = F64(next.shown()) / F64(band.shown()) }
-  pending: Pending? = if take below is some(next) { :band(next) } else { none }
-  if take replace(edit @pending, pending) is some(:band(done)) { done.discard() }
-}
-
-// Shows the pending band's roots or step's cubes, unless they're only being looked past.
-fn Query.show_pending(edit self) {
-  proved require @hidden is none
-  claim @budget == old @budget and @hidden is none
-  claim identical(@pending, old @pending)
-  claim if @pending is not some(:step(_)) { points_held(self) == points_held(old self) }
-  claim if is_looking_ahead(old self) { @cubes == old @cubes }
-
-  pending = @pending else return
-  if pending.shown() > @budget { return }
-  resize(edit @cubes, pending.shown())
-  match pending {
-    :band(band) => band.write(edit @cubes)
-    :step(step) => step.nodes.write(edit @cubes)
-  }
-}
-
-fn resize(edit cubes: List<Cube>, size: Size) {
-  claim cubes.size == size
-
-  cubes.grow_to(size, cube.blank)
-  cubes.truncate(size)
+// Returns its progress and its own view, and frees any cubes that it was reusing.
+fn Query.own_part(take self) -> (Progress, List<Cube>) {
+  Query { progress, cubes, waiting, .. } = take self
+  (progress, if take waiting is some(own) { own.cubes } else { cubes })
 }
