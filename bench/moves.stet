@@ -1,5 +1,5 @@
 // Times starting a query from a finished one in the site survey, and counts how often each kind of
-// move keeps the picture.
+// move reuses the picture.
 //
 //     moves [POINTS]
 
@@ -20,7 +20,7 @@ fn main() {
   low = cloud.bounds()?.low else panic("the scan has points")
   for budget in [200_000, 1_000_000] {
     for move in Move.all {
-      var rng = random.new(7), times = List<Duration>(), kept = 0
+      var rng = random.new(7), times = List<Duration>(), reused = 0
       for _ in 0..40 {
         (x, y) = (40.0 + 220.0 * rng.float(), 30.0 + 40.0 * rng.float())
         at = Position { x: low.x + x, y: low.y + y, z: low.z + 0.008 * x + 0.012 * y + 1.7 }
@@ -32,12 +32,12 @@ fn main() {
         start = Clock.monotonic()
         query = camera.query_from(earlier, box, budget)
         times.push(Clock.monotonic() - start)
-        kept += Int(query.cubes.size > 1)
+        reused += Int(query.cubes.size > 1)
       }
 
       times.sort()
       Console.print(
-        "{move.name}, {budget}: kept {kept} of {times.size} times, "
+        "{move.name}, {budget}: reused {reused} of {times.size} times, "
           + "typically in {times[times.size / 2]} and at most {times[times.size - 1]}"
       )
     }

@@ -1,6 +1,6 @@
 // Runs a scan that's large enough for many chunks and for threads, which plain tests don't use.
 
-import octree { Bounds, Cloud, Cube, Point, Position, Query, everywhere }
+import octree { Bounds, Cloud, Cube, Point, Position, everywhere }
 import ../demo/landscape
 import ../tests/helpers/loading { done, fetch }
 import ../tests/helpers/scripts { confirm }
@@ -55,10 +55,10 @@ fn main() {
   confirm(has_same_cells(cloud, detail, inside), "a small box gets its points at full depth")
   confirm(bytes_read < file.size / 20, "a small box reads a small part of the file")
 
-  check_kept_cubes(cloud, file, patch)
+  check_reused_cubes(cloud, file, patch)
 }
 
-fn check_kept_cubes(cloud: Cloud, file: [u8], patch: Bounds) {
+fn check_reused_cubes(cloud: Cloud, file: [u8], patch: Bounds) {
   budget = 1_000_000
   half = Bounds { ..everywhere, low: Position { ..everywhere.low, x: 100.0 } }
   earlier = done(file, cloud.query(half, budget))

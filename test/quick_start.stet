@@ -19,7 +19,7 @@ fn check_the_floor() {
   confirm(earlier.cubes.size == 1_000_000, "the floor fills its budget")
 
   raised = scan.start("a raised plane", earlier, top(0.02), 1_000_000)
-  confirm(raised.cubes == earlier.cubes, "a raised plane keeps the floor")
+  confirm(raised.cubes == earlier.cubes, "a raised plane reuses the floor")
 
   small = scan.start("a small budget", earlier, top(0.02), 1000)
   confirm(small.cubes.size == 1, "a small budget starts from the root")
@@ -29,7 +29,7 @@ fn check_the_floor() {
 
   boxed = done(scan.file, scan.query(box_up_to(0.01), 1_000_000))
   taller = scan.start("a taller box", boxed, box_up_to(0.02), 1_000_000)
-  confirm(taller.cubes == earlier.cubes, "a taller box keeps the floor")
+  confirm(taller.cubes == earlier.cubes, "a taller box reuses the floor")
 }
 
 fn check_the_road() {

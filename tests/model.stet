@@ -74,9 +74,9 @@ pub fn still_in_view(points: [Point], cubes: [Cube], shot: Shot) -> List<Cube> {
 }
 
 // Returns what a query shows at each stage if it starts with some cubes, given what it would alone.
-pub fn stages_after(kept: [Cube], alone: [List<Cube>]) -> List<List<Cube>> {
-  first_own = alone.find_where(cubes => cubes.size >= kept.size) else alone.size - 1
-  List.filled(first_own, copy kept) + alone[first_own..]
+pub fn stages_after(reused: [Cube], alone: [List<Cube>]) -> List<List<Cube>> {
+  first_own = alone.find_where(cubes => cubes.size >= reused.size) else alone.size - 1
+  List.filled(first_own, copy reused) + alone[first_own..]
 }
 
 // With no eye, this makes each step a level.

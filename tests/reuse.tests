@@ -28,7 +28,7 @@ test "a refinement that fails still shows the earlier cubes" {
   expect query.cubes == earlier.cubes and sizes(file, query) == [4, 4, 4, 8, 16]
 }
 
-test "a smaller box keeps the cubes that touch it" {
+test "a smaller box reuses the cubes that touch it" {
   file = file_of(line(), by_level)
   cloud = octree.open(file)
   query = cloud.query_from(done(file, cloud.query(everywhere, 8)), between(2.0, 7.0), 8)
@@ -37,7 +37,7 @@ test "a smaller box keeps the cubes that touch it" {
   expect counts(query.cubes) == [2, 2, 2] and reds(query.cubes) == [25, 45, 65]
 }
 
-test "an eye that moves keeps its picture" {
+test "an eye that moves reuses its picture" {
   file = file_of(line(), by_level)
   cloud = octree.open(file)
   earlier = done(file, cloud.camera(Eye { position: at(0.0, 0.0, 0.0) }).query(everywhere, 5))
@@ -111,7 +111,7 @@ test "a query of another file is refused, and so is a bad box" {
   expect octree.open(other).query_from(earlier, between(1.0, 0.0), 16) fails BadBox {}
 }
 
-test "cubes that are over the new budget aren't kept" {
+test "cubes that are over the new budget aren't reused" {
   file = file_of(line(), by_level)
   cloud = octree.open(file)
   earlier = done(file, cloud.query(everywhere, 16))
@@ -122,7 +122,7 @@ test "cubes that are over the new budget aren't kept" {
   expect sizes(file, cloud.query_from(earlier, between(2.0, 7.0), 6)) == [6, 6, 6, 6, 6]
 }
 
-test "cubes that would leave a hole aren't kept" {
+test "cubes that would leave a hole aren't reused" {
   file = file_of(line(), by_level)
   cloud = octree.open(file)
   earlier = done(
@@ -141,7 +141,7 @@ test "cubes that would leave a hole aren't kept" {
   expect cloud.query_from(earlier, between(3.5, 15.0), 16).cubes == earlier.cubes
 }
 
-test "a camera keeps its picture when it steps forward or zooms in, but not when it turns" {
+test "a camera reuses its picture when it steps forward or zooms in, but not when it turns" {
   file = file_of(yard(), by_level)
   cloud = octree.open(file)
   cameras = [(20.0, 0.8, 1.0), (20.1, 0.8, 1.0), (20.0, 0.8, 0.9), (20.0, 0.9, 1.0)].map(
@@ -152,8 +152,8 @@ test "a camera keeps its picture when it steps forward or zooms in, but not when
   )
 
   earlier = done(file, cameras[0].query(everywhere, 1000))
-  kept = cameras.map(own => own.query_from(earlier, everywhere, 1000).cubes.size)
-  expect kept[0] == 1000 and kept[1] > 900 and kept[2] > 800 and kept[3] == 1
+  reused = cameras.map(own => own.query_from(earlier, everywhere, 1000).cubes.size)
+  expect reused[0] == 1000 and reused[1] > 900 and reused[2] > 800 and reused[3] == 1
 }
 
 test "a box that an earlier plane keeps all of gets its cubes, though its last cells are cut" {

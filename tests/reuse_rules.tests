@@ -43,10 +43,10 @@ fn follow_narrower_shots(edit rng: Rng) -> Int {
   for _ in 0..4 {
     refine_some(file, edit query, edit rng)
     shot = narrowed(shot, points, edit rng)
-    (kept, own) = (model.still_in_view(points, query.cubes, shot), shown(file, alone(file, shot)))
+    (reused, own) = (model.still_in_view(points, query.cubes, shot), shown(file, alone(file, shot)))
     query = after(query, file, shot)
     expect shown(file, query)
-      == if kept.size <= shot.budget { model.stages_after(kept, own) } else { own }
+      == if reused.size <= shot.budget { model.stages_after(reused, own) } else { own }
     changed += Int(query.cubes != own[0])
   }
 
@@ -134,7 +134,7 @@ test "a query that looks ahead behind earlier cubes can be finished from any sta
   }
 }
 
-test "a box keeps the earlier cubes unless it has a new cell that's in none of them" (seed: u64) {
+test "a box reuses the earlier cubes unless it has a new cell that's in none of them" (seed: u64) {
   var rng = random.new(seed)
   (depth, share) = (rng.between(1, 4), [0.2, 0.6, 0.95][rng.below(3)])
   cells = List.filled_by(7 * 6 * depth, n => cell_point(n % 7, n / 7 % 6, n / 42))
@@ -164,7 +164,7 @@ test "a box keeps the earlier cubes unless it has a new cell that's in none of t
   })
 
   has_every_point = earlier.cubes.sum(cube => cube.count) == points.size
-  (kept, own) = (model.still_in_view(points, earlier.cubes, shot), shown(file, alone(file, shot)))
+  (reused, own) = (model.still_in_view(points, earlier.cubes, shot), shown(file, alone(file, shot)))
   expect shown(file, after(earlier, file, shot))
-    == if has_every_point or not has_gap { model.stages_after(kept, own) } else { own }
+    == if has_every_point or not has_gap { model.stages_after(reused, own) } else { own }
 }

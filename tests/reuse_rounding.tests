@@ -1,4 +1,4 @@
-// Looks for holes in kept pictures where only rounding says what the planes keep.
+// Looks for holes in reused pictures where only rounding says what the planes keep.
 
 import octree { Plane, Point, Position, everywhere }
 import random { Rng }
