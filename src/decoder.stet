@@ -8,7 +8,7 @@ import ./damage { BadFile }
 import ./descent { Descent, Outcome }
 import ./grid { CellBox, max_depth }
 import ./header { Header }
-import ./link { Extent, no_extent }
+import ./link { Extent, joined_in_order, no_extent }
 import ./shape { is_boundless }
 
 // Enough roots to keep every core busy. Tests pass a smaller `part_size`.
@@ -25,8 +25,7 @@ pub fn decode(header: Header, box: CellBox, file: [u8], part_size: Size = 200_00
   decoder.add(first, file)
 
   // Each band has to be stored after the one above it.
-  var extent = no_extent
-  for band in reverse decoder.bands { extent.append(band) }
+  _ = joined_in_order(decoder.bands.reversed())
 
   var cubes = take decoder.cubes
   cubes.truncate(decoder.written)
@@ -63,7 +62,8 @@ fn Decoder.add(edit self, take band: Descent, file: [u8]) fails BadFile {
 
     spec done = @cubes[..@written]
     wanted = part.wanted()
-    for range in wanted { @bands[part.height].add(range) }
+    edit extent = @bands[part.height]
+    extent = joined_in_order([extent] + wanted.map(range => Extent.of(range)))
     chunks = link.bytes_at(file, wanted)
 
     // One core can fill about a cube for every three bytes that the others read.

@@ -9,7 +9,7 @@ import ./grid { CellBox }
 import ./header { Header }
 import ./layer { Run }
 import ./level { Level }
-import ./link { ByteRange, no_extent }
+import ./link { ByteRange, Extent, joined_in_order }
 import ./listing
 import ./lists { free, starts_of }
 import ./shape { is_boundless }
@@ -317,9 +317,9 @@ fn Descent.below(
     branches.append(own)
   }
 
-  var extent = no_extent
-  if @branches.last() is some(last) { extent.add(last.link.range) }
-  for branch in branches { extent.add(branch.link.range) }
+  // The next band has to be stored after this one.
+  last = @branches.last_items(1).map(branch => Extent.of(branch.link.range))
+  _ = joined_in_order(last + branches.map(branch => Extent.of(branch.link.range)))
 
   if branches.is_empty() { return Outcome { ending: Ending.empty() } }
   Outcome { ending, below: @band_of(branches, height) }

@@ -27,21 +27,25 @@ pub fn bytes_at(file: [u8], ranges: [ByteRange]) -> List<[u8]> fails BadFile {
 }
 
 // The stretch of a file that some chunks are in.
-//
-// Links that went back could share a chunk, and so make a few bytes into billions of cubes. So each
-// reader adds its chunks to an extent, in the order that an encoder stores them in.
 pub type Extent { start: Int, end: Int }
 
 pub const no_extent = Extent { start: Int.max_value(), end: 0 }
 
-pub fn Extent.add(edit self, range: ByteRange) fails BadFile {
-  @append(Extent { start: range.offset, end: range.offset + range.size })
+pub fn Extent.of(range: ByteRange) -> Extent {
+  Extent { start: range.offset, end: range.offset + range.size }
 }
 
-// Fails if the later chunks begin before these end.
-pub fn Extent.append(edit self, later: Extent) fails BadFile {
-  if later.start < @end { fail :malformed }
-  (@start, @end) = (min(@start, later.start), max(@end, later.end))
+// Joins extents that an encoder would store in this order, and fails if one begins before the last
+// has ended. Links that went back could share a chunk, and so make a few bytes into billions of
+// cubes.
+pub fn joined_in_order(extents: [Extent]) -> Extent fails BadFile {
+  var all = no_extent
+  for Extent { start, end } in extents {
+    if start < all.end { fail :malformed }
+    all = Extent { start: min(all.start, start), end: max(all.end, end) }
+  }
+
+  all
 }
 
 // A chunk's CRC covers its children's checksums. CRCs are linear, so if those are plain CRCs too,

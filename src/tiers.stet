@@ -11,7 +11,7 @@ import ./grid { Cell, CellBox }
 import ./header { Header }
 import ./layer { Layer, Run }
 import ./level { Level }
-import ./link { ByteRange, Link, no_extent }
+import ./link { ByteRange, Extent, Link, joined_in_order }
 import ./listing { cube_at }
 import ./lists { free }
 import ./sight { Sight, Step, unsplit }
@@ -136,9 +136,7 @@ pub fn Tiers.ask_for(edit self, due: [u32]) fails BadFile {
   @wanted.sort_with((a, b) => is_stored_before(a.first, b.first))
   @asked.extend(@wanted)
   @asked.sort_with((a, b) => is_stored_before(a.first, b.first))
-
-  var extent = no_extent
-  for request in @asked { extent.add(request.range) }
+  _ = joined_in_order(@asked.map(request => Extent.of(request.range)))
 }
 
 // Chunks are stored band by band, and then in tree order.
