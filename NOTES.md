@@ -27,8 +27,7 @@ These are the ones that neither SPEC.md nor README.md gives.
   file, in any order.
 - The precision has to be above 0 and at most 1e290, which keeps every edge finite.
 - Colors have 8 bits a channel, and an average's half rounds up. Points have no other attributes.
-- The root cube starts at the scan's lowest cell on each axis, so a coarse cube, and even its center,
-  can lie past the far sides of the scan.
+- The root cube starts at the scan's lowest cell on each axis.
 
 **Views**
 - A cube includes its low sides and not its high ones, and a viewing box includes all of its sides.

@@ -1,9 +1,9 @@
 // Runs the viewer's loop that README.md shows.
 
-import octree { ByteRange, Cloud, Cube, Eye, everywhere }
+import octree { Cloud, Cube, Eye, everywhere }
 import random
 import ./helpers/drawn { chunkings, eye_near, scan }
-import ./helpers/loading { shown }
+import ./helpers/loading { fetch, shown }
 import ./helpers/scans { yard }
 import ./helpers/shorthand { at }
 
@@ -16,7 +16,7 @@ fn Window.eye(self) -> Eye { @path[@drawn.size] }
 
 fn Window.draw(edit self, cubes: [Cube]) { @drawn.push(cubes) }
 
-fn run_viewer(cloud: Cloud, edit window: Window, budget: Size, fetch: fn(ByteRange) -> List<u8>) {
+fn run_viewer(cloud: Cloud, edit window: Window, budget: Size, file: [u8]) {
   var eye = window.eye()
   var query = cloud.camera(eye).query(everywhere, budget)
   while window.is_open() {
@@ -25,7 +25,9 @@ fn run_viewer(cloud: Cloud, edit window: Window, budget: Size, fetch: fn(ByteRan
       query = cloud.camera(eye).query_from(query, everywhere, budget)
     }
 
-    if not query.is_done() { query.refine(query.wanted().map(range => fetch(range))) }
+    if not query.is_done() {
+      query.refine(query.wanted().map(range => fetch(file, range)))
+    }
 
     window.draw(query.cubes)
   }
@@ -35,9 +37,9 @@ const readme: Str = embed "../README.md"
 const source: Str = embed "viewer.tests"
 
 test "that's the loop in README.md" {
-  start = readme.cut_text("## Keeping the picture").1?.cut_text("```stet\n").1
+  start = readme.cut_text("## Reusing the picture").1?.cut_text("```stet\n").1
   block = start?.cut_text("\n```").0 else panic("the README shows a loop")
-  own = block.replace("200_000", "budget").replace("range.offset, range.size", "range")
+  own = block.replace("200_000", "budget")
   expect unspaced(source).contains("\{{unspaced(own)}}")
 }
 
@@ -45,7 +47,7 @@ fn unspaced(code: Str) -> Text { code.words().list().join("") }
 
 fn frames(file: [u8], path: [Eye], budget: Size) -> List<List<Cube>> {
   var window = Window { path }
-  run_viewer(octree.open(file), edit window, budget, range => loading.fetch(file, range))
+  run_viewer(octree.open(file), edit window, budget, file)
   window.drawn
 }
 
