@@ -97,7 +97,7 @@ pub fn Progress.advance(
 fn Progress.show(self, budget: Size, edit cubes: List<Cube>) {
   proved require cubes.size <= budget
   claim cubes.size <= budget
-  claim if self is :done { cubes == old cubes }
+  claim if self is :done or @is_looking_ahead(budget) { cubes == old cubes }
 
   match self {
     :bands(bands) if bands.next.shown() <= budget => {
