@@ -1,3 +1,4 @@
+import ./tests/helpers/loading { fetch }
 import ./tests/helpers/shorthand { at, point }
 
 fn box(low: F64, high: F64) -> Bounds {
@@ -80,15 +81,10 @@ test "a fetch's own failure reaches the caller" {
   expect cloud.read_view(everywhere, 9, _ => fail Offline {}) fails Offline {}
 }
 
-// This finds out for itself that a file is cut short, as the fetch in demo/main.stet does.
-fn fetch_from(file: [u8], range: ByteRange) -> List<u8> fails BadFile {
-  copy (file.slice(range.offset, range.offset + range.size) else fail BadFile.truncated)
-}
-
 test "a fetch may refuse the file itself, and the caller can catch the reason" {
   file = encode(corners, 0.5)
   cloud = open(file)
-  _ = cloud.read_view(everywhere, 9, range => fetch_from(file[..header_size], range)) catch reason {
+  _ = cloud.read_view(everywhere, 9, range => fetch(file[..header_size], range)) catch reason {
     expect "{reason}" == "part of the octree file is missing"
     return
   }

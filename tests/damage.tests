@@ -89,9 +89,10 @@ fn outcome(view: fn() -> List<Cube> fails BadFile) -> Outcome {
 
 // Returns a range of a file. If some of it is missing, this either says so or returns no bytes.
 fn try_fetch(file: [u8], range: ByteRange, is_strict: Bool) -> List<u8> fails BadFile {
-  if file.slice(range.offset, range.offset + range.size) is some(bytes) { return copy bytes }
-  if is_strict { fail :truncated }
-  []
+  fetch(file, range) catch reason {
+    if is_strict { fail reason }
+    []
+  }
 }
 
 test "a caller catches the same reason for damage, however it reads the file" (seed: u64) {

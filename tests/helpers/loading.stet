@@ -1,11 +1,11 @@
 // Loads queries from a file that's in memory.
 
-import octree { ByteRange, Cube, Query }
+import octree { BadFile, ByteRange, Cube, Query }
 import ../model { Shot }
 import ../plain { Stage }
 
 pub fn fetch(file: [u8], range: ByteRange) -> List<u8> {
-  copy file[range.offset..range.offset + range.size]
+  copy (file.slice(range.offset, range.offset + range.size) else fail BadFile.truncated)
 }
 
 pub fn wanted_chunks(file: [u8], query: Query) -> List<List<u8>> {
